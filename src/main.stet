@@ -1,0 +1,62 @@
+// The command line. It exits with 1 if an archive is refused, and with 2 for a wrong option or a
+// file that can't be read or written.
+import cli
+import io
+import ./archive
+import ./damage { Damage }
+import ./frame
+
+// Packs a render farm's logs, and unpacks them byte for byte.
+type Command =
+  | pack(log: cli.File?, Pack)          // compress a log, or standard input
+  | unpack(archive: cli.File?, Unpack)  // restore the log in an archive, or in standard input
+
+data Pack {
+  out: cli.File?,  // save the archive here instead of printing it
+  block_size: archive.BlockLimit = frame.max_block_size,  // pack this much of the log at a time
+}
+
+data Unpack {
+  out: cli.File?,  // save the log here instead of printing it
+}
+
+Command is cli.Cli
+Pack is cli.Cli { out as "-o --out FILE", block_size as "--block-size BYTES" }
+Unpack is cli.Cli { out as "-o --out FILE" }
+
+type OutputIsInput {}
+
+// Opens the input, and refuses one that the output would replace.
+fn open_input(input: Path?, output: Path?) -> io.Reader {
+  if input is some(from) and output is some(to) and io.is_same_file(from, to) {
+    fail OutputIsInput {}
+  }
+
+  io.reader_or_stdin(input)
+}
+
+fn run(command: Command) {
+  match command {
+    :pack(file, options) => {
+      var log = open_input(file?.path(), options.out?.path())
+      io.save_or_print(options.out?.path(), add => archive.pack(edit log, options.block_size, add))
+    }
+    :unpack(file, options) => {
+      var packed = open_input(file?.path(), options.out?.path())
+      io.save_or_print(options.out?.path(), add => archive.unpack(edit packed, add))
+    }
+  }
+}
+
+fn main() -> u8 {
+  command = cli.read<Command>("farmlog") catch e { return cli.report(e) }
+  run(command) catch e {
+    return match e {
+      Damage(damage) => io.report(1, "farmlog: {damage.message}")
+      OutputIsInput(_) => io.report(2, "farmlog: the output would replace the input")
+      io.Error(error) => io.report(2, "farmlog: {error}")
+    }
+  }
+
+  0
+}

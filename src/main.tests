@@ -1,0 +1,118 @@
+// These tests run the real main on a simulated machine.
+import server/scenarios {
+  CommandResult, check_all_or_nothing, check_concurrent, read_file, read_file_bytes, run_command,
+  write_file,
+}
+
+const sample = "frame 1 done\nframe 2 done\nframe 3 done\nframe 4 done\nframe 5 done\nframe 6 don"
+
+fn with_tool(scene: fn()) {
+  scenarios.run(main, autostart: false, files: [("log", sample)], scene)
+}
+
+fn packed(log: [u8], block_size: Int) -> List<u8> {
+  expect run_command("pack -o packed --block-size {block_size}", input: log) == CommandResult {}
+  read_file_bytes("packed") else panic("pack succeeded")
+}
+
+fn refusal(damage: Damage) -> CommandResult {
+  CommandResult { exit_code: 1, stderr: "farmlog: {damage.message}\n" }
+}
+
+fn unpack_to_file(bytes: [u8]) -> CommandResult { run_command("unpack -o restored", input: bytes) }
+
+// Splits an archive into its signature and its frames.
+fn parts_of(bytes: [u8]) -> List<List<u8>> {
+  var parts = [copy bytes[..5]].list(), rest = bytes[5..]
+  while not rest.is_empty() {
+    size = frame.measure(rest)
+    parts.push(rest[..size])
+    rest = rest[size..]
+  }
+
+  parts
+}
+
+test "any bytes come back, in blocks of any size" (log: List<u8>, size: u8) with scenarios {
+  with_tool(() => {
+    expect unpack_to_file(packed(log, 1 + Int(size))) == CommandResult {}
+    expect read_file_bytes("restored") == log
+  })
+}
+
+test "a named log is packed, and is printed when it's unpacked" with scenarios {
+  with_tool(() => {
+    expect run_command("pack log -o packed") == CommandResult {}
+    expect run_command("unpack packed") == CommandResult { stdout: sample }
+  })
+}
+
+test "an archive that's cut short anywhere is refused" with scenarios {
+  with_tool(() => {
+    bytes = packed(sample, 60)
+    for size in 0..bytes.size { expect unpack_to_file(bytes[..size]) == refusal(:truncated) }
+    expect read_file("restored") is none
+  })
+}
+
+test "an archive with any one byte changed is refused" with scenarios {
+  with_tool(() => {
+    bytes = packed(sample, 60)
+    var expected = List.filled(4, Damage.not_an_archive) + [:other_version]
+    for part in parts_of(bytes)[1..] {
+      expected.grow_by(frame.header_size, :bad_header)
+      expected.grow_by(part.size - frame.header_size, :bad_checksum)
+    }
+
+    for at, damage in expected {
+      var damaged = copy bytes
+      damaged[at] ^= u8(1) << (at % 8)
+      expect unpack_to_file(damaged) == refusal(damage)
+    }
+
+    expect read_file("restored") is none
+  })
+}
+
+test "blocks that are lost, repeated, swapped or foreign are refused" with scenarios {
+  with_tool(() => {
+    [start, a, b, end] = parts_of(packed(sample, 60)) else panic("there are two blocks")
+    foreign = parts_of(packed(sample.replace("1", "7"), 60))[1]
+    for frames in [a + end, b + end, a + a + b + end, b + a + end, foreign + b + end, end] {
+      expect unpack_to_file(start + frames) == refusal(:wrong_contents)
+    }
+
+    expect unpack_to_file(start + a + b + end + start) == refusal(:trailing_bytes)
+
+    // Only the blocks before the damage are printed.
+    expect run_command("unpack", input: start + a + a + end).stdout == sample.first_bytes(52)
+  })
+}
+
+test "a command that fails leaves the files as they were" with scenarios {
+  with_tool(() => {
+    write_file("kept", "precious")
+    expect run_command("unpack log -o kept") == refusal(:not_an_archive)
+    expect run_command("pack missing -o kept")
+      == CommandResult { exit_code: 2, stderr: "farmlog: \"missing\": no such file or folder\n" }
+    expect run_command("pack kept -o ./kept")
+      == CommandResult { exit_code: 2, stderr: "farmlog: the output would replace the input\n" }
+    expect run_command("pack log -o kept --block-size 0").exit_code == 2
+    expect read_file("kept") == "precious"
+  })
+}
+
+test "whatever fails, the archive is the old one or the new one" with scenarios {
+  with_tool(() => {
+    _ = packed("an older log\n", 60)
+    check_all_or_nothing("pack log -o packed", reads: ["unpack packed"])
+  })
+}
+
+test "two commands at once act as if one ran after the other" with scenarios {
+  other = each("pack -o packed", "unpack packed")
+  with_tool(() => {
+    _ = packed("an older log\n", 60)
+    check_concurrent("pack log -o packed", other, reads: ["unpack packed"])
+  })
+}
