@@ -4,12 +4,14 @@ import cli
 import io
 import ./archive
 import ./damage { Damage }
+import ./farm
 import ./frame
 
 // Packs a render farm's logs, and unpacks them byte for byte.
 type Command =
   | pack(log: cli.File?, Pack)          // compress a log, or standard input
   | unpack(archive: cli.File?, Unpack)  // restore the log in an archive, or in standard input
+  | simulate(Simulate)                  // write the log of a simulated farm
 
 data Pack {
   out: cli.File?,  // save the archive here instead of printing it
@@ -20,9 +22,16 @@ data Unpack {
   out: cli.File?,  // save the log here instead of printing it
 }
 
+data Simulate {
+  out: cli.File?,           // save the log here instead of printing it
+  size: Size = 50_000_000,  // how much to write
+  seed: Int = 1,            // the same seed gives the same log
+}
+
 Command is cli.Cli
 Pack is cli.Cli { out as "-o --out FILE", block_size as "--block-size BYTES" }
 Unpack is cli.Cli { out as "-o --out FILE" }
+Simulate is cli.Cli { out as "-o --out FILE", size as "--size BYTES" }
 
 type OutputIsInput {}
 
@@ -44,6 +53,9 @@ fn run(command: Command) {
     :unpack(file, options) => {
       var packed = open_input(file?.path(), options.out?.path())
       io.save_or_print(options.out?.path(), add => archive.unpack(edit packed, add))
+    }
+    :simulate(options) => {
+      io.save_or_print(options.out?.path(), add => farm.write_log(options.size, options.seed, add))
     }
   }
 }

@@ -116,3 +116,12 @@ test "two commands at once act as if one ran after the other" with scenarios {
     check_concurrent("pack log -o packed", other, reads: ["unpack packed"])
   })
 }
+
+test "a simulated log is printed or saved" with scenarios {
+  with_tool(() => {
+    printed = run_command("simulate --size 300 --seed 7").stdout
+    expect printed.size == 300 and printed.starts_with("2027-01-05T18:00:00.")
+    expect run_command("simulate --size 300 --seed 7 -o night") == CommandResult {}
+    expect read_file("night") == printed
+  })
+}
