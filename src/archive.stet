@@ -1,7 +1,10 @@
 // An archive is a signature, a frame for each block of the log, and an empty frame that marks the
 // end. Blocks are packed separately, so only a few of them are in memory at a time.
+import cores
 import crc
 import io
+import parallel
+import ./block
 import ./damage { Damage }
 import ./frame { Frame }
 
@@ -10,17 +13,32 @@ const version: u8 = 1
 
 pub type BlockLimit = Int where 1 <= it <= frame.max_block_size
 
+// One block is worked on for each core, up to a limit that bounds the memory on a large machine.
+fn batch_size() -> Int { min(cores.count(), 8) }
+
 pub fn pack(edit log: io.Reader, block_limit: BlockLimit, add: fn([u8]) fails io.Error) {
   add(concat([signature, [version]]))
   var log_checksum = u32(0)
-  while log.fill(block_limit) > 0 {
-    block = copy first_block(log.buffered(), block_limit)
-    log.skip(block.size)
-    log_checksum = crc.crc32c(log_checksum, block)
-    add(frame.write(Frame { log_size: block.size, log_checksum, packed: block }))
+  while log.fill(1) > 0 {
+    blocks = read_blocks(edit log, block_limit)
+    for i, packed in take parallel.map(blocks, bytes => block.pack(bytes)) {
+      log_checksum = crc.crc32c(log_checksum, blocks[i])
+      add(frame.write(Frame { log_size: blocks[i].size, log_checksum, packed }))
+    }
   }
 
   add(frame.write(Frame { log_size: 0, log_checksum, packed: [] }))
+}
+
+fn read_blocks(edit log: io.Reader, limit: BlockLimit) -> List<List<u8>> {
+  var blocks = List<List<u8>>()
+  while blocks.size < batch_size() and log.fill(limit) > 0 {
+    bytes = copy first_block(log.buffered(), limit)
+    log.skip(bytes.size)
+    blocks.push(bytes)
+  }
+
+  blocks
 }
 
 // Returns as many whole lines as fit in the limit. A line that's longer than that is cut.
@@ -34,12 +52,14 @@ pub fn unpack(edit archive: io.Reader, add: fn([u8]) fails io.Error) {
   read_signature(edit archive)
   var log_checksum = u32(0)
   loop {
-    next = read_frame(edit archive)
-    if next.packed.size != next.log_size { fail Damage.malformed }
-    log_checksum = crc.crc32c(log_checksum, next.packed)
-    if log_checksum != next.log_checksum { fail Damage.wrong_contents }
-    if next.log_size == 0 { break }
-    add(next.packed)
+    frames = read_frames(edit archive)
+    for i, bytes in parallel.map(frames, next => block.unpack(next.packed, next.log_size)) {
+      log_checksum = crc.crc32c(log_checksum, bytes)
+      if log_checksum != frames[i].log_checksum { fail Damage.wrong_contents }
+      add(bytes)
+    }
+
+    if has_ended(frames) { break }
   }
 
   if archive.fill(1) > 0 { fail Damage.trailing_bytes }
@@ -52,6 +72,17 @@ fn read_signature(edit archive: io.Reader) {
   found_version = archive.buffered().get(signature.size) else fail Damage.truncated
   if found_version != version { fail Damage.other_version }
   archive.skip(signature.size + 1)
+}
+
+fn has_ended(frames: [Frame]) -> Bool { frames.last() is some(last) and last.log_size == 0 }
+
+fn read_frames(edit archive: io.Reader) -> List<Frame> {
+  var frames = List<Frame>()
+  while frames.size < batch_size() and not has_ended(frames) {
+    frames.push(read_frame(edit archive))
+  }
+
+  frames
 }
 
 fn read_frame(edit archive: io.Reader) -> Frame {
