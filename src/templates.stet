@@ -1,0 +1,197 @@
+// Learns the templates in a block.
+//
+// A line's *pattern* is the line with a 0 for each token that isn't a plain word, and its *shape*
+// is the line with a 0 for every token. Most lines have a pattern that's been seen, and go where
+// that went. A line with a new one joins the cluster of its shape that shares the most words with
+// it, if that's over half of them. A cluster of a few lines or more becomes a template, with a slot
+// for each token that isn't the same in all of them.
+import ./frame
+import ./tokens { Span }
+
+pub const max_templates = 4095
+const min_lines = 3
+
+// These bound the memory and time that text with no pattern can take. They only affect how well
+// it's compressed.
+const max_clusters = 1 << 15
+const max_patterns = 1 << 16
+const max_candidates = 64
+
+// A template's number is one more than its index. This stands for a line that has no template.
+pub const leftover: u16 = 0
+
+// The text before each slot, and then the rest of the line, with its newline if it has one.
+pub data Template { pieces: List<List<u8>> } where pieces.size >= 1
+
+pub fn Template.slot_count(self) -> Size { @pieces.size - 1 }
+
+pub data Learned {
+  templates: List<Template> = [],
+  order: List<u16> = [],         // The template number of each line.
+  leftovers: List<u8> = [],      // The lines that have no template.
+  slots: List<List<Span>> = [],  // The values in the first template's slots, then the second's…
+}
+
+// A set of a line's tokens, with a bit for each.
+type TokenSet = u64
+
+inline fn each_in(set: TokenSet, visit: fn(Int)) {
+  var left = set
+  while left != 0 {
+    visit(left.trailing_zeros())
+    left &= left - 1
+  }
+}
+
+// `first_token` is an index into the block's tokens.
+type Line { span: Span, first_token: u32, cluster: u16? }
+
+// `words` are the plain words of the first line, and `fixed` are the tokens that all lines share.
+type Cluster { first: Line, tokens: TokenSet, words: TokenSet, fixed: TokenSet, line_count: Size }
+
+type Learner {
+  log: [u8],
+  spans: List<Span> = [],
+  lines: List<Line> = [],
+  clusters: List<Cluster> = [],
+  by_pattern: Map<List<u8>, u16> = Map(),
+  by_shape: Map<List<u8>, List<u16>> = Map(),
+}
+
+pub fn learn(log: [u8]) -> Learned {
+  require log.size <= frame.max_block_size
+
+  var learner = Learner { log }, pattern = List<u8>(), start = 0
+  while start < log.size { start = learner.add_line(start, edit pattern) }
+  learner.gather()
+}
+
+// Puts the line that starts here in a cluster, and returns where it ends.
+fn Learner.add_line(edit self, start: Int, edit pattern: List<u8>) -> Int {
+  log = @log
+  newline = start + log[start..].find_or_end('\n')
+  end = min(newline + 1, log.size)
+  first_token = @spans.size
+  var words: TokenSet = 0, copied = start
+  pattern.clear()
+  tokens.split(log[start..newline], (from, to, is_word) => {
+    words |= u64(Int(is_word)) << (@spans.size - first_token)
+    @spans.push(Span { start: u32(start + from), end: u32(start + to) })
+    if not is_word {
+      pattern.extend(log[copied..start + from])
+      pattern.push('0')
+      copied = start + to
+    }
+  })
+
+  pattern.extend(log[copied..end])
+  span = Span { start: u32(start), end: u32(end) }
+  var line = Line { span, first_token: u32(first_token), cluster: none }
+  line.cluster = @by_pattern.get(pattern) else @place_pattern(pattern, line, words)
+  if line.cluster is some(index) {
+    still_fixed = @shared_tokens(@clusters[index], line, @clusters[index].fixed)
+    @clusters[index].fixed = still_fixed
+    @clusters[index].line_count += 1
+  }
+
+  @lines.push(line)
+  end
+}
+
+// Chooses a cluster for the latest line, whose pattern is new.
+fn Learner.place_pattern(edit self, pattern: [u8], line: Line, words: TokenSet) -> u16? {
+  token_count = @spans.size - Int(line.first_token)
+  every_token: TokenSet = u64.wrap((i128(1) << token_count) - 1)
+  shape = @pieces(line, every_token).join("0".bytes)
+  var index = @closest_cluster(shape, line, words)
+  if index is none and @clusters.size < max_clusters {
+    index = u16(@clusters.size)
+    @by_shape.get_or_insert(shape, []).push(u16(@clusters.size))
+    @clusters.push(Cluster {
+      first: line,
+      tokens: every_token,
+      words,
+      fixed: every_token,
+      line_count: 0,
+    })
+  }
+
+  if index is some(found) and @by_pattern.size < max_patterns { @by_pattern[pattern] = found }
+  index
+}
+
+fn Learner.closest_cluster(self, shape: [u8], line: Line, words: TokenSet) -> u16? {
+  var best: u16? = none, best_count = -1
+  for index in (try @by_shape.get(shape)).last_items(max_candidates) {
+    cluster = @clusters[index]
+    count = @shared_tokens(cluster, line, cluster.fixed & cluster.words & words).count_ones()
+    if count > best_count and is_similar(count, (cluster.words | words).count_ones()) {
+      (best, best_count) = (index, count)
+    }
+  }
+
+  best
+}
+
+fn is_similar(shared_words: Int, all_words: Int) -> Bool {
+  2 * shared_words > all_words or all_words == 0
+}
+
+// Returns those of the given tokens that the line has in common with the cluster's first line.
+inline fn Learner.shared_tokens(self, cluster: Cluster, line: Line, among: TokenSet) -> TokenSet {
+  var same = among
+  each_in(among, i => {
+    if @token(line, i).of(@log) != @token(cluster.first, i).of(@log) { same ^= u64(1) << i }
+  })
+
+  same
+}
+
+inline fn Learner.token(self, line: Line, i: Int) -> Span { @spans[Int(line.first_token) + i] }
+
+// Returns the parts of a line that are left when the given tokens are cut out.
+fn Learner.pieces(self, line: Line, cut: TokenSet) -> List<List<u8>> {
+  var pieces = List<List<u8>>(), from = line.span.start
+  each_in(cut, i => {
+    pieces.push(@log[from..@token(line, i).start])
+    from = @token(line, i).end
+  })
+
+  pieces.push(@log[from..line.span.end])
+  pieces
+}
+
+// Where a cluster's lines go.
+type Destination { number: u16 = leftover, first_slot: Size = 0, slots: TokenSet = 0 }
+
+// Makes templates of the largest clusters, and deals each line's values out to its slots.
+fn Learner.gather(self) -> Learned {
+  var learned = Learned {}, destinations = List.filled(@clusters.size, Destination {})
+  largest_first = List.filled_by(@clusters.size, i => i).sorted_by(i => -@clusters[i].line_count)
+  for index in largest_first.first_items(max_templates) {
+    cluster = @clusters[index]
+    if cluster.line_count < min_lines { break }
+    slots = cluster.tokens & ~cluster.fixed
+    learned.templates.push(Template { pieces: @pieces(cluster.first, slots) })
+    destinations[index] = Destination {
+      number: u16(learned.templates.size),
+      first_slot: learned.slots.size,
+      slots,
+    }
+
+    learned.slots.grow_by(slots.count_ones(), [])
+  }
+
+  for line in @lines {
+    destination = if line.cluster is some(index) { destinations[index] } else { Destination {} }
+    learned.order.push(destination.number)
+    if destination.number == leftover { learned.leftovers.extend(line.span.of(@log)) }
+    var slot = destination.first_slot
+    each_in(destination.slots, i => {
+      learned.slots[slot].push(@token(line, i))
+      slot += 1
+    })
+  }
+
+  learned
+}
