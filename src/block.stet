@@ -1,16 +1,14 @@
 // Packs and unpacks one block of a log. A block that wouldn't shrink is stored as it is, which its
 // size gives away.
-import ./byte_coder
 import ./damage { Damage }
-import ./entropy { Decoder, Encoder }
 import ./frame { BlockSize }
+import ./layout
+import ./slots
 
 pub fn pack(log: [u8]) -> List<u8> {
   require log.size <= frame.max_block_size
 
-  var encoder = Encoder(), writer = byte_coder.Writer(log.size)
-  writer.put(edit encoder, log)
-  packed = encoder.finish()
+  packed = layout.write(slots.to_columns(log), log.size)
   if packed.size >= log.size { return log }
 
   // The operator may delete the log next, so a bug in a coder has to be caught now.
@@ -21,9 +19,5 @@ pub fn pack(log: [u8]) -> List<u8> {
 
 pub fn unpack(packed: [u8], log_size: BlockSize) -> List<u8> fails Damage {
   if packed.size == log_size { return packed }
-  var decoder = Decoder(packed), reader = byte_coder.Reader(log_size)
-  log = reader.text(edit decoder)
-  decoder.finish()
-  if log.size != log_size { fail :malformed }
-  log
+  layout.read(packed, log_size).restore(log_size)
 }
