@@ -1,5 +1,6 @@
 // A block as columns: its templates, the order of its lines, and a stream for each slot.
 import ./damage { Damage }
+import ./fields { Field }
 import ./frame { BlockSize }
 import ./templates { Template }
 
@@ -7,13 +8,16 @@ import ./templates { Template }
 pub type Lines = List<u8>
 
 // A slot's values, one for each line of its template.
-pub type Stream = | text(Lines)
+pub type Stream =
+  | text(Lines)
+  | names(Field, List<u32>)  // Indexes into the field's dictionary.
 
 pub data Columns {
   templates: List<Template>,
-  order: List<u16>,       // The template number of each line.
-  leftovers: List<u8>,    // The lines that have no template.
-  streams: List<Stream>,  // The first template's slots, then the second's, and so on.
+  order: List<u16>,           // The template number of each line.
+  leftovers: List<u8>,        // The lines that have no template.
+  dictionaries: List<Lines>,  // One for each field.
+  streams: List<Stream>,      // The first template's slots, then the second's, and so on.
 }
 
 // How far a template's lines have been restored.
@@ -29,6 +33,7 @@ pub fn Columns.restore(self, log_size: BlockSize) -> List<u8> fails Damage {
     slot_count += template.slot_count()
   }
 
+  entries = @dictionaries.map(lines => lines.split('\n').list())
   var log = List<u8>(), leftovers = @leftovers[..], text_done = List.filled(@streams.size, Size(0))
   log.reserve(log_size)
   for number in @order {
@@ -44,6 +49,7 @@ pub fn Columns.restore(self, log_size: BlockSize) -> List<u8> fails Damage {
         slot = done.first_slot + i - 1
         match @streams[slot] {
           :text(lines) => log.extend(next_line(lines, edit text_done[slot]))
+          :names(field, indexes) => log.extend(entries[field][indexes[done.lines_done]])
         }
 
         log.extend(pieces[i])

@@ -4,11 +4,13 @@
 //   the templates       their number, and for each, its number of slots and its pieces
 //   the order of lines  their number, and the template number of each
 //   the leftover lines
-//   each slot's stream  whose length is the number of lines that its template has
+//   the dictionaries    their number, and the text of each
+//   each slot's stream  its kind, and a value for each line that its template has
 import ./byte_coder
-import ./columns { Columns, Stream }
+import ./columns { Columns, Lines, Stream }
 import ./damage { Damage }
 import ./entropy { Decoder, Encoder, NumberModel, Odds, Width }
+import ./fields { Field }
 import ./frame { BlockSize }
 import ./templates { Template }
 import ./tokens
@@ -17,7 +19,7 @@ import ./tokens
 fn text_capacity(log_size: BlockSize) -> byte_coder.Capacity { 2 * log_size }
 
 // The width of a symbol that can be any number up to `largest`.
-fn width_for(largest: BlockSize) -> Width { u64(largest).bit_width() }
+fn width_for(largest: Size) -> Width { u64(largest).bit_width() }
 
 // What came after a template the last time. If that came twice running, it's likely to again, so
 // one bit says whether it does.
@@ -28,7 +30,27 @@ fn Successor.learn(edit self, number: Size) {
   @number = number
 }
 
-type Writer { encoder: Encoder, texts: byte_coder.Writer, counts: NumberModel = NumberModel() }
+// What's been learned about a field, from the streams of its earlier slots.
+type FieldModel { entry_count: Size, width: Width, entries: List<Odds> }
+
+fn FieldModel.new(dictionary: Lines) -> FieldModel {
+  entry_count = dictionary.count(byte => byte == '\n')
+  width = width_for(max(entry_count - 1, 0))
+  FieldModel { entry_count, width, entries: entropy.new_tree(width) }
+}
+
+// The format depends on the order of these cases.
+type StreamKind = text | names
+
+// What the writer and the reader both learn as they go.
+type Models {
+  counts: NumberModel = NumberModel(),
+  kinds: NumberModel = NumberModel(),
+  field_numbers: NumberModel = NumberModel(),
+  fields: List<FieldModel> = [],
+}
+
+type Writer { encoder: Encoder, texts: byte_coder.Writer, models: Models = Models {} }
 
 pub fn write(block: Columns, log_size: BlockSize) -> List<u8> {
   var writer = Writer { encoder: Encoder(), texts: byte_coder.Writer(text_capacity(log_size)) }
@@ -40,11 +62,17 @@ pub fn write(block: Columns, log_size: BlockSize) -> List<u8> {
 
   writer.put_order(block.order, block.templates.size)
   writer.put_text(block.leftovers)
+  writer.put_count(block.dictionaries.size)
+  for dictionary in block.dictionaries {
+    writer.put_text(dictionary)
+    writer.models.fields.push(FieldModel(dictionary))
+  }
+
   for stream in block.streams { writer.put_stream(stream) }
   (take writer.encoder).finish()
 }
 
-fn Writer.put_count(edit self, count: Size) { @encoder.put_number(edit @counts, count) }
+fn Writer.put_count(edit self, count: Size) { @encoder.put_number(edit @models.counts, count) }
 fn Writer.put_text(edit self, text: [u8]) { @texts.put(edit @encoder, text) }
 
 fn Writer.put_order(edit self, order: [u16], template_count: Size) {
@@ -64,11 +92,28 @@ fn Writer.put_order(edit self, order: [u16], template_count: Size) {
 
 fn Writer.put_stream(edit self, stream: Stream) {
   match stream {
-    :text(lines) => @put_text(lines)
+    :text(lines) => {
+      @put_kind(:text)
+      @put_text(lines)
+    }
+    :names(field, indexes) => {
+      @put_kind(:names)
+      @put_field(field)
+      edit model = @models.fields[field]
+      for index in indexes { @encoder.put_symbol(edit model.entries, model.width, index) }
+    }
   }
 }
 
-type Reader { decoder: Decoder, texts: byte_coder.Reader, counts: NumberModel = NumberModel() }
+fn Writer.put_kind(edit self, kind: StreamKind) {
+  @encoder.put_number(edit @models.kinds, Int(kind))
+}
+
+fn Writer.put_field(edit self, field: Field) {
+  @encoder.put_number(edit @models.field_numbers, field)
+}
+
+type Reader { decoder: Decoder, texts: byte_coder.Reader, models: Models = Models {} }
 
 // Every count is checked against the size of the log, so a small block can't claim much memory.
 pub fn read(bytes: [u8], log_size: BlockSize) -> Columns fails Damage {
@@ -76,6 +121,8 @@ pub fn read(bytes: [u8], log_size: BlockSize) -> Columns fails Damage {
   found = List.filled_by(reader.count(templates.max_templates), _ => reader.template())
   order = reader.order(found.size, log_size)
   leftovers = reader.text()
+  dictionaries = List.filled_by(reader.count(fields.max_fields), _ => reader.text())
+  reader.models.fields = dictionaries.map(dictionary => FieldModel(dictionary))
 
   var line_counts = List.filled(found.size + 1, 0)
   for number in order { line_counts[number] += 1 }
@@ -84,17 +131,17 @@ pub fn read(bytes: [u8], log_size: BlockSize) -> Columns fails Damage {
   for i, template in found {
     value_count += line_counts[i + 1] * template.slot_count()
     if value_count > log_size { fail :malformed }
-    for _ in 0..template.slot_count() { streams.push(reader.stream()) }
+    for _ in 0..template.slot_count() { streams.push(reader.stream(line_counts[i + 1])) }
   }
 
   reader.decoder.finish()
-  Columns { templates: found, order, leftovers, streams }
+  Columns { templates: found, order, leftovers, dictionaries, streams }
 }
 
 fn Reader.count(edit self, limit: Int) -> Size fails Damage {
   claim if succeeds { result <= limit }
 
-  @decoder.number_up_to(edit @counts, limit)
+  @decoder.number_up_to(edit @models.counts, limit)
 }
 
 fn Reader.text(edit self) -> List<u8> fails Damage { @texts.text(edit @decoder) }
@@ -120,4 +167,25 @@ fn Reader.order(edit self, template_count: Size, log_size: BlockSize) -> List<u1
   order
 }
 
-fn Reader.stream(edit self) -> Stream fails Damage { :text(@text()) }
+fn Reader.stream(edit self, size: Size) -> Stream fails Damage {
+  match StreamKind.all[@decoder.number_up_to(edit @models.kinds, StreamKind.all.size - 1)] {
+    :text => :text(@text())
+    :names => @names(size)
+  }
+}
+
+fn Reader.field(edit self) -> Field fails Damage {
+  @decoder.number_up_to(edit @models.field_numbers, @models.fields.size - 1)
+}
+
+fn Reader.names(edit self, size: Size) -> Stream fails Damage {
+  field = @field()
+  edit model = @models.fields[field]
+  indexes = List.filled_by(size, _ => {
+    index = @decoder.symbol(edit model.entries, model.width)
+    if index >= model.entry_count { fail Damage.malformed }
+    u32(index)
+  })
+
+  :names(field, indexes)
+}

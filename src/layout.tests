@@ -16,9 +16,22 @@ test "more lines or values than the log has bytes are refused" {
     templates: [Template { pieces: [[], [], []] }],
     order: List.filled(10, u16(1)),
     leftovers: [],
+    dictionaries: [],
     streams: [:text([]), :text([])],
   }
 
   expect read(write(block, 100), 20) == block
   expect read(write(block, 100), each(9, 19)) fails :malformed
+}
+
+test "an index that's beyond its dictionary is refused" {
+  block = Columns {
+    templates: [Template { pieces: [[], []] }],
+    order: [1],
+    leftovers: [],
+    dictionaries: ["a\nb\nc\n".bytes],
+    streams: [:names(0, [3])],
+  }
+
+  expect read(write(block, 100), 100) fails :malformed
 }

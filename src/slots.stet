@@ -1,20 +1,60 @@
 // Turns a block into columns, choosing how each slot is coded.
 import ./columns { Columns, Lines, Stream }
+import ./fields { Field }
 import ./templates { Learned }
 import ./tokens { Span }
 
 pub fn to_columns(log: [u8]) -> Columns {
   Learned { templates: found, order, leftovers, slots } = take templates.learn(log)
-  streams = slots.map(values => Stream.text(as_lines(log, values)))
-  Columns { templates: found, order, leftovers, streams }
+  field_of = fields.assign(found)
+
+  var word_slots = List.filled((field_of.max() else -1) + 1, List<Size>())
+  for slot, field in field_of { word_slots[field].push(slot) }
+
+  var streams = List.filled(slots.size, Stream.text([]))
+  dictionaries = List.filled_by(word_slots.size, field => {
+    code_words(log, slots, field, word_slots[field], edit streams)
+  })
+
+  Columns { templates: found, order, leftovers, dictionaries, streams }
+}
+
+// Sets the streams of a field's slots, and returns its dictionary. If over half of the values are
+// new, the slots are left as text, and the dictionary is empty.
+fn code_words(
+  log: [u8],
+  slots: [List<Span>],
+  field: Field,
+  members: [Size],
+  edit streams: [Stream],
+) -> Lines {
+  max_entries = members.sum(slot => slots[slot].size) / 2
+  var entries = Map<List<u8>, u32>()
+  for slot in members {
+    var indexes = List<u32>()
+    for value in slots[slot] {
+      indexes.push(entries.get_or_insert(value.of(log), u32(entries.size)))
+      if entries.size > max_entries {
+        for member in members { streams[member] = :text(as_lines(log, slots[member])) }
+        return []
+      }
+    }
+
+    streams[slot] = :names(field, indexes)
+  }
+
+  var dictionary = List<u8>()
+  for entry, _ in entries { add_line(edit dictionary, entry) }
+  dictionary
 }
 
 fn as_lines(log: [u8], values: [Span]) -> Lines {
   var lines = List<u8>()
-  for value in values {
-    lines.extend(value.of(log))
-    lines.push('\n')
-  }
-
+  for value in values { add_line(edit lines, value.of(log)) }
   lines
+}
+
+fn add_line(edit lines: Lines, value: [u8]) {
+  lines.extend(value)
+  lines.push('\n')
 }
