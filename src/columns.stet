@@ -1,16 +1,34 @@
 // A block as columns: its templates, the order of its lines, and a stream for each slot.
 import ./damage { Damage }
+import ./entropy { Natural }
 import ./fields { Field }
+import ./formats { Format, Value }
 import ./frame { BlockSize }
+import ./prediction { Earlier, Prediction }
 import ./templates { Template }
 
 // Values that are each followed by a newline, which no value has in it.
 pub type Lines = List<u8>
 
+pub fn add_line(edit lines: Lines, value: [u8]) {
+  lines.extend(value)
+  lines.push('\n')
+}
+
+// `literals` are the values that the format can't write exactly.
+pub data Numbers {
+  field: Field,
+  format: Format,
+  prediction: Prediction,
+  codes: List<Natural>,
+  literals: Lines,
+}
+
 // A slot's values, one for each line of its template.
 pub type Stream =
   | text(Lines)
   | names(Field, List<u32>)  // Indexes into the field's dictionary.
+  | numbers(Numbers)
 
 pub data Columns {
   templates: List<Template>,
@@ -20,21 +38,18 @@ pub data Columns {
   streams: List<Stream>,      // The first template's slots, then the second's, and so on.
 }
 
-// How far a template's lines have been restored.
-type Progress { first_slot: Size, lines_done: Size = 0 }
+// How far a slot has been restored. `text_done` counts the bytes of its text or its literals.
+type Progress { values_done: Size = 0, text_done: Size = 0, last_value: Value = 0 }
 
 // Puts the log back together. It fails unless the columns make exactly `log_size` bytes.
 pub fn Columns.restore(self, log_size: BlockSize) -> List<u8> fails Damage {
   claim if succeeds { result.size == log_size }
 
-  var progress = List<Progress>(), slot_count = 0
-  for template in @templates {
-    progress.push(Progress { first_slot: slot_count })
-    slot_count += template.slot_count()
-  }
-
+  bounds = templates.slot_bounds(@templates)
   entries = @dictionaries.map(lines => lines.split('\n').list())
-  var log = List<u8>(), leftovers = @leftovers[..], text_done = List.filled(@streams.size, Size(0))
+  var progress = List.filled(@streams.size, Progress {})
+  var last_in_field = [Value(0); fields.max_fields]
+  var log = List<u8>(), leftovers = @leftovers[..]
   log.reserve(log_size)
   for number in @order {
     if number == templates.leftover {
@@ -43,20 +58,21 @@ pub fn Columns.restore(self, log_size: BlockSize) -> List<u8> fails Damage {
       leftovers = leftovers[end..]
     } else {
       pieces = @templates[number - 1].pieces
-      edit done = progress[number - 1]
       log.extend(pieces[0])
-      for i in 1..pieces.size {
-        slot = done.first_slot + i - 1
+      for i, piece in pieces[1..] {
+        slot = bounds[number - 1] + i
+        edit done = progress[slot]
         match @streams[slot] {
-          :text(lines) => log.extend(next_line(lines, edit text_done[slot]))
-          :names(field, indexes) => log.extend(entries[field][indexes[done.lines_done]])
+          :text(lines) => log.extend(done.next_line(lines))
+          :names(field, indexes) => log.extend(entries[field][indexes[done.values_done]])
+          :numbers(numbers) =>
+            numbers.restore_next(edit done, edit last_in_field[numbers.field], edit log)
         }
 
-        log.extend(pieces[i])
+        done.values_done += 1
+        log.extend(piece)
         if log.size > log_size { fail :malformed }
       }
-
-      done.lines_done += 1
     }
 
     if log.size > log_size { fail :malformed }
@@ -66,9 +82,26 @@ pub fn Columns.restore(self, log_size: BlockSize) -> List<u8> fails Damage {
   log
 }
 
-fn next_line(lines: [u8], edit done: Size) -> [u8] fails Damage {
-  rest = lines[done..]
+inline fn Numbers.restore_next(
+  self,
+  edit done: Progress,
+  edit last_in_field: Value,
+  edit log: List<u8>,
+) fails Damage {
+  code = @codes[done.values_done]
+  if code == prediction.literal { return log.extend(done.next_line(@literals)) }
+  earlier = Earlier { in_slot: done.last_value, in_field: last_in_field }
+  value = @prediction.value(code, earlier) else fail :malformed
+  if not @format.write(value, edit log) { fail :malformed }
+  done.last_value = value
+  last_in_field = value
+}
+
+fn Progress.next_line(edit self, lines: [u8]) -> [u8] fails Damage {
+  from lines
+
+  rest = lines[@text_done..]
   size = rest.find('\n') else fail :malformed
-  done += size + 1
+  @text_done += size + 1
   rest[..size]
 }

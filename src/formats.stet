@@ -2,7 +2,9 @@
 // write again exactly, so 007, 7 and 7.0 each need their own.
 
 // Small enough that the code for any difference between two values fits in an Int.
-pub type Value = Int where -(1 << 61) < it < 1 << 61
+pub const max_value = (1 << 61) - 1
+
+pub type Value = Int where -max_value <= it <= max_value
 
 const max_digits = 18
 
@@ -18,6 +20,19 @@ pub fn Format.of(token: [u8]) -> Format? {
   width = try Digits.of(if whole.starts_with("0") { whole.size } else { 1 })
   format = Format.decimal(width, try Digits.of(fraction?.size else 0))
   if format.read(token) is none { none } else { format }
+}
+
+// The number that stands for a format in an archive.
+pub fn Format.id(self) -> Size {
+  claim Format.from_id(result) == self
+
+  match self {
+    :decimal(width, places) => 32 * places + width
+  }
+}
+
+pub fn Format.from_id(id: Int) -> Format? {
+  :decimal(try Digits.of(id % 32), try Digits.of(id / 32))
 }
 
 pub fn Format.read(self, token: [u8]) -> Value? {

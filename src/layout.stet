@@ -7,11 +7,13 @@
 //   the dictionaries    their number, and the text of each
 //   each slot's stream  its kind, and a value for each line that its template has
 import ./byte_coder
-import ./columns { Columns, Lines, Stream }
+import ./columns { Columns, Lines, Numbers, Stream }
 import ./damage { Damage }
 import ./entropy { Decoder, Encoder, NumberModel, Odds, Width }
 import ./fields { Field }
+import ./formats { Format, Value }
 import ./frame { BlockSize }
+import ./prediction { Prediction }
 import ./templates { Template }
 import ./tokens
 
@@ -31,7 +33,12 @@ fn Successor.learn(edit self, number: Size) {
 }
 
 // What's been learned about a field, from the streams of its earlier slots.
-type FieldModel { entry_count: Size, width: Width, entries: List<Odds> }
+type FieldModel {
+  entry_count: Size,
+  width: Width,
+  entries: List<Odds>,
+  differences: NumberModel = NumberModel(),
+}
 
 fn FieldModel.new(dictionary: Lines) -> FieldModel {
   entry_count = dictionary.count(byte => byte == '\n')
@@ -39,15 +46,25 @@ fn FieldModel.new(dictionary: Lines) -> FieldModel {
   FieldModel { entry_count, width, entries: entropy.new_tree(width) }
 }
 
-// The format depends on the order of these cases.
-type StreamKind = text | names
+// The archive's format depends on the order of these cases.
+type StreamKind = text | names | from_lowest | from_slot | from_field
 
 // What the writer and the reader both learn as they go.
 type Models {
   counts: NumberModel = NumberModel(),
   kinds: NumberModel = NumberModel(),
   field_numbers: NumberModel = NumberModel(),
+  formats: NumberModel = NumberModel(),
+  lowest: NumberModel = NumberModel(),
+  codes: NumberModel = NumberModel(),
   fields: List<FieldModel> = [],
+}
+
+// Differences within a field look the same in all of its slots. Other codes start afresh.
+fn Models.for_codes(edit self, field: Field, kind: Prediction) -> edit NumberModel {
+  if kind is :last_in_field { return @fields[field].differences }
+  @codes = NumberModel()
+  @codes
 }
 
 type Writer { encoder: Encoder, texts: byte_coder.Writer, models: Models = Models {} }
@@ -102,7 +119,25 @@ fn Writer.put_stream(edit self, stream: Stream) {
       edit model = @models.fields[field]
       for index in indexes { @encoder.put_symbol(edit model.entries, model.width, index) }
     }
+    :numbers(numbers) => @put_numbers(numbers)
   }
+}
+
+fn Writer.put_numbers(edit self, numbers: Numbers) {
+  match numbers.prediction {
+    :lowest(lowest) => {
+      @put_kind(:from_lowest)
+      @encoder.put_number(edit @models.lowest, prediction.zigzag(lowest))
+    }
+    :last_in_slot => @put_kind(:from_slot)
+    :last_in_field => @put_kind(:from_field)
+  }
+
+  @put_field(numbers.field)
+  @encoder.put_number(edit @models.formats, numbers.format.id())
+  edit model = @models.for_codes(numbers.field, numbers.prediction)
+  for code in numbers.codes { @encoder.put_number(edit model, code) }
+  if numbers.codes.has(prediction.literal) { @put_text(numbers.literals) }
 }
 
 fn Writer.put_kind(edit self, kind: StreamKind) {
@@ -171,6 +206,12 @@ fn Reader.stream(edit self, size: Size) -> Stream fails Damage {
   match StreamKind.all[@decoder.number_up_to(edit @models.kinds, StreamKind.all.size - 1)] {
     :text => :text(@text())
     :names => @names(size)
+    :from_lowest => {
+      lowest = prediction.from_zigzag(@decoder.number(edit @models.lowest))
+      @numbers(size, :lowest(Value.of(lowest) else fail :malformed))
+    }
+    :from_slot => @numbers(size, :last_in_slot)
+    :from_field => @numbers(size, :last_in_field)
   }
 }
 
@@ -188,4 +229,13 @@ fn Reader.names(edit self, size: Size) -> Stream fails Damage {
   })
 
   :names(field, indexes)
+}
+
+fn Reader.numbers(edit self, size: Size, kind: Prediction) -> Stream fails Damage {
+  field = @field()
+  format = Format.from_id(@decoder.number(edit @models.formats)) else fail :malformed
+  edit model = @models.for_codes(field, kind)
+  codes = List.filled_by(size, _ => @decoder.number(edit model))
+  literals = if codes.has(prediction.literal) { @text() } else { [] }
+  :numbers(Numbers { field, format, prediction: kind, codes, literals })
 }

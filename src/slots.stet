@@ -1,22 +1,33 @@
 // Turns a block into columns, choosing how each slot is coded.
 import ./columns { Columns, Lines, Stream }
 import ./fields { Field }
-import ./templates { Learned }
+import ./numbers
+import ./templates
 import ./tokens { Span }
 
 pub fn to_columns(log: [u8]) -> Columns {
-  Learned { templates: found, order, leftovers, slots } = take templates.learn(log)
-  field_of = fields.assign(found)
-
+  learned = templates.learn(log)
+  field_of = fields.assign(learned.templates)
+  var streams = List.filled(field_of.size, Stream.text([]))
   var word_slots = List.filled((field_of.max() else -1) + 1, List<Size>())
-  for slot, field in field_of { word_slots[field].push(slot) }
+  for slot, coded in take numbers.code_slots(log, learned, field_of) {
+    match take coded {
+      some(stream) => streams[slot] = :numbers(stream)
+      none => word_slots[field_of[slot]].push(slot)
+    }
+  }
 
-  var streams = List.filled(slots.size, Stream.text([]))
   dictionaries = List.filled_by(word_slots.size, field => {
-    code_words(log, slots, field, word_slots[field], edit streams)
+    code_words(log, learned.slots, field, word_slots[field], edit streams)
   })
 
-  Columns { templates: found, order, leftovers, dictionaries, streams }
+  Columns {
+    templates: learned.templates,
+    order: learned.order,
+    leftovers: learned.leftovers,
+    dictionaries,
+    streams,
+  }
 }
 
 // Sets the streams of a field's slots, and returns its dictionary. If over half of the values are
@@ -44,17 +55,12 @@ fn code_words(
   }
 
   var dictionary = List<u8>()
-  for entry, _ in entries { add_line(edit dictionary, entry) }
+  for entry, _ in entries { columns.add_line(edit dictionary, entry) }
   dictionary
 }
 
 fn as_lines(log: [u8], values: [Span]) -> Lines {
   var lines = List<u8>()
-  for value in values { add_line(edit lines, value.of(log)) }
+  for value in values { columns.add_line(edit lines, value.of(log)) }
   lines
-}
-
-fn add_line(edit lines: Lines, value: [u8]) {
-  lines.extend(value)
-  lines.push('\n')
 }

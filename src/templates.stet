@@ -25,6 +25,13 @@ pub data Template { pieces: List<List<u8>> } where pieces.size >= 1
 
 pub fn Template.slot_count(self) -> Size { @pieces.size - 1 }
 
+// Template n has the slots from `result[n - 1]` up to `result[n]`.
+pub fn slot_bounds(templates: [Template]) -> List<Int> {
+  var bounds: List<Int> = [0]
+  for i, template in templates { bounds.push(bounds[i] + template.slot_count()) }
+  bounds
+}
+
 pub data Learned {
   templates: List<Template> = [],
   order: List<u16> = [],         // The template number of each line.
