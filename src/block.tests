@@ -15,7 +15,7 @@ test "noise is stored as it is" {
 test "the farm's log shrinks, and comes back" {
   log = simulated_log(200_000, 1)
   packed = pack(log)
-  expect packed.size < log.size / 4
+  expect packed.size < log.size / 10
   expect unpack(packed, log.size) == log
 }
 

@@ -58,3 +58,12 @@ test "padding is part of the format, even if the first value has none" {
   stream = numbers_in(columns_of(lines_of("frame ", "1000 0999 0007 12345")), 0)
   expect stream.format == :decimal(4, 0) and stream.literals == []
 }
+
+test "timestamps become differences, across midnight, a leap second and a step back" {
+  times = ["2016-12-31T23:59:58", "2016-12-31T23:59:59", "2016-12-31T23:59:60"].list()
+    + ["2017-01-01T00:00:01", "2017-01-01T00:00:00"]
+  stream = numbers_in(columns_of(times.map(time => "{time} tick\n").join("")), 0)
+  expect stream.format == :date_time(:letter_t, 0)
+  expect stream.literals == "2016-12-31T23:59:60\n".bytes
+  expect stream.codes[1..].all(code => code <= 5)
+}
