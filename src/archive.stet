@@ -4,7 +4,8 @@ import cores
 import crc
 import io
 import parallel
-import ./block
+import ./block { Unpacked }
+import ./costs { Cost, Costs }
 import ./damage { Damage }
 import ./frame { Frame }
 
@@ -47,16 +48,33 @@ fn first_block(log: [u8], limit: BlockLimit) -> [u8] {
   log[..(log[..limit].find_last('\n') else limit - 1) + 1]
 }
 
-// Passes each block of the log to `add`, once it has passed its checks.
 pub fn unpack(edit archive: io.Reader, add: fn([u8]) fails io.Error) {
+  each_block(edit archive, unpacked => add(unpacked.log))
+}
+
+// Checks the whole archive. Returns the size of its log, and where its own bytes went.
+pub fn survey(edit archive: io.Reader) -> (Int, Costs) {
+  var log_size = 0, spent = Costs {}
+  spent.charge(:framing, Cost { bytes: signature.size + 1 })
+  each_block(edit archive, unpacked => {
+    log_size += unpacked.log.size
+    spent.add(unpacked.costs)
+    spent.charge(:framing, Cost { count: 1, bytes: frame.header_size })
+  })
+
+  (log_size, spent)
+}
+
+// Visits each block once it has passed its checks, down to the empty one at the end.
+fn each_block(edit archive: io.Reader, visit: fn(Unpacked) fails io.Error) {
   read_signature(edit archive)
   var log_checksum = u32(0)
   loop {
     frames = read_frames(edit archive)
-    for i, bytes in parallel.map(frames, next => block.unpack(next.packed, next.log_size)) {
-      log_checksum = crc.crc32c(log_checksum, bytes)
+    for i, unpacked in parallel.map(frames, next => block.unpack(next.packed, next.log_size)) {
+      log_checksum = crc.crc32c(log_checksum, unpacked.log)
       if log_checksum != frames[i].log_checksum { fail Damage.wrong_contents }
-      add(bytes)
+      visit(unpacked)
     }
 
     if has_ended(frames) { break }

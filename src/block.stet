@@ -1,5 +1,6 @@
 // Packs and unpacks one block of a log. A block that wouldn't shrink is stored as it is, which its
 // size gives away.
+import ./costs { Cost, Costs }
 import ./damage { Damage }
 import ./frame { BlockSize }
 import ./layout
@@ -13,11 +14,19 @@ pub fn pack(log: [u8]) -> List<u8> {
 
   // The operator may delete the log next, so a bug in a coder has to be caught now.
   restored = unpack(packed, log.size) catch _ { panic("a block that was just packed is refused") }
-  if restored != log { panic("a block that was just packed unpacks to other bytes") }
+  if restored.log != log { panic("a block that was just packed unpacks to other bytes") }
   packed
 }
 
-pub fn unpack(packed: [u8], log_size: BlockSize) -> List<u8> fails Damage {
-  if packed.size == log_size { return packed }
-  layout.read(packed, log_size).restore(log_size)
+pub data Unpacked { log: List<u8>, costs: Costs }
+
+pub fn unpack(packed: [u8], log_size: BlockSize) -> Unpacked fails Damage {
+  if packed.size == log_size {
+    var spent = Costs {}
+    spent.charge(:stored, Cost { count: Int(log_size > 0), bytes: log_size })
+    return Unpacked { log: packed, costs: spent }
+  }
+
+  (columns, spent) = layout.read(packed, log_size)
+  Unpacked { log: columns.restore(log_size), costs: spent }
 }

@@ -3,7 +3,7 @@ import ./farm { simulated_log }
 
 test "any bytes come back" (piece: List<u8>, copies: u8) {
   log = piece.repeat(Int(copies % 8))
-  expect unpack(pack(log), log.size) == log
+  expect unpack(pack(log), log.size).log == log
 }
 
 test "noise is stored as it is" {
@@ -16,7 +16,7 @@ test "the farm's log shrinks, and comes back" {
   log = simulated_log(200_000, 1)
   packed = pack(log)
   expect packed.size < log.size / 10
-  expect unpack(packed, log.size) == log
+  expect unpack(packed, log.size).log == log
 }
 
 test "a block of another size than its frame says is refused" {

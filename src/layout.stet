@@ -8,6 +8,7 @@
 //   each slot's stream  its kind, and a value for each line that its template has
 import ./byte_coder
 import ./columns { Columns, Lines, Numbers, Stream }
+import ./costs { Cost, Costs, Part }
 import ./damage { Damage }
 import ./entropy { Decoder, Encoder, NumberModel, Odds, Width }
 import ./fields { Field }
@@ -148,29 +149,54 @@ fn Writer.put_field(edit self, field: Field) {
   @encoder.put_number(edit @models.field_numbers, field)
 }
 
-type Reader { decoder: Decoder, texts: byte_coder.Reader, models: Models = Models {} }
+// `charged` is how many of the block's bytes are accounted for in `costs`.
+type Reader {
+  decoder: Decoder,
+  texts: byte_coder.Reader,
+  models: Models = Models {},
+  costs: Costs = Costs {},
+  charged: Size = 0,
+}
 
-// Every count is checked against the size of the log, so a small block can't claim much memory.
-pub fn read(bytes: [u8], log_size: BlockSize) -> Columns fails Damage {
+// Returns the columns, and what each part of them took. Every count is checked against the size of
+// the log, so a small block can't claim much memory.
+pub fn read(bytes: [u8], log_size: BlockSize) -> (Columns, Costs) fails Damage {
   var reader = Reader { decoder: Decoder(bytes), texts: byte_coder.Reader(text_capacity(log_size)) }
+  reader.charge(:framing, 0)
   found = List.filled_by(reader.count(templates.max_templates), _ => reader.template())
+  reader.charge(:templates, found.size)
   order = reader.order(found.size, log_size)
+  reader.charge(:order, order.size)
+
+  var line_counts = List.filled(found.size + 1, Size(0))
+  for number in order { line_counts[number] += 1 }
+
   leftovers = reader.text()
+  reader.charge(:leftovers, line_counts[templates.leftover])
   dictionaries = List.filled_by(reader.count(fields.max_fields), _ => reader.text())
   reader.models.fields = dictionaries.map(dictionary => FieldModel(dictionary))
-
-  var line_counts = List.filled(found.size + 1, 0)
-  for number in order { line_counts[number] += 1 }
+  reader.charge(:dictionaries, reader.models.fields.sum(model => model.entry_count))
 
   var streams = List<Stream>(), value_count = 0
   for i, template in found {
-    value_count += line_counts[i + 1] * template.slot_count()
+    line_count = line_counts[i + 1]
+    value_count += line_count * template.slot_count()
     if value_count > log_size { fail :malformed }
-    for _ in 0..template.slot_count() { streams.push(reader.stream(line_counts[i + 1])) }
+    start = reader.charged
+    for _ in 0..template.slot_count() { streams.push(reader.stream(line_count)) }
+    cost = Cost { count: line_count, bytes: reader.charged - start }
+    reader.costs.charge_template(template.pieces.join("*".bytes), cost)
   }
 
   reader.decoder.finish()
-  Columns { templates: found, order, leftovers, dictionaries, streams }
+  (Columns { templates: found, order, leftovers, dictionaries, streams }, reader.costs)
+}
+
+// Charges a part for the bytes that have been read since the last charge. The range coder reads
+// four at a time, so a few may go to the part before or after.
+fn Reader.charge(edit self, part: Part, count: Int) {
+  @costs.charge(part, Cost { count, bytes: @decoder.position - @charged })
+  @charged = @decoder.position
 }
 
 fn Reader.count(edit self, limit: Int) -> Size fails Damage {
@@ -204,7 +230,11 @@ fn Reader.order(edit self, template_count: Size, log_size: BlockSize) -> List<u1
 
 fn Reader.stream(edit self, size: Size) -> Stream fails Damage {
   match StreamKind.all[@decoder.number_up_to(edit @models.kinds, StreamKind.all.size - 1)] {
-    :text => :text(@text())
+    :text => {
+      lines = @text()
+      @charge(:text, size)
+      :text(lines)
+    }
     :names => @names(size)
     :from_lowest => {
       lowest = prediction.from_zigzag(@decoder.number(edit @models.lowest))
@@ -228,6 +258,7 @@ fn Reader.names(edit self, size: Size) -> Stream fails Damage {
     u32(index)
   })
 
+  @charge(:names, size)
   :names(field, indexes)
 }
 
@@ -236,6 +267,9 @@ fn Reader.numbers(edit self, size: Size, kind: Prediction) -> Stream fails Damag
   format = Format.from_id(@decoder.number(edit @models.formats)) else fail :malformed
   edit model = @models.for_codes(field, kind)
   codes = List.filled_by(size, _ => @decoder.number(edit model))
-  literals = if codes.has(prediction.literal) { @text() } else { [] }
+  literal_count = codes.count(code => code == prediction.literal)
+  @charge(Part.of_numbers(format, kind), size - literal_count)
+  literals = if literal_count > 0 { @text() } else { [] }
+  @charge(:literals, literal_count)
   :numbers(Numbers { field, format, prediction: kind, codes, literals })
 }

@@ -6,11 +6,13 @@ import ./archive
 import ./damage { Damage }
 import ./farm
 import ./frame
+import ./report
 
 // Packs a render farm's logs, and unpacks them byte for byte.
 type Command =
   | pack(log: cli.File?, Pack)          // compress a log, or standard input
   | unpack(archive: cli.File?, Unpack)  // restore the log in an archive, or in standard input
+  | report(archive: cli.File?, Report)  // check an archive, and show where its bytes went
   | simulate(Simulate)                  // write the log of a simulated farm
 
 data Pack {
@@ -22,6 +24,10 @@ data Unpack {
   out: cli.File?,  // save the log here instead of printing it
 }
 
+data Report {
+  top: Size = 10,  // how many of the costliest templates to list
+}
+
 data Simulate {
   out: cli.File?,           // save the log here instead of printing it
   size: Size = 50_000_000,  // how much to write
@@ -31,6 +37,7 @@ data Simulate {
 Command is cli.Cli
 Pack is cli.Cli { out as "-o --out FILE", block_size as "--block-size BYTES" }
 Unpack is cli.Cli { out as "-o --out FILE" }
+Report is cli.Cli { top as "--top N" }
 Simulate is cli.Cli { out as "-o --out FILE", size as "--size BYTES" }
 
 type OutputIsInput {}
@@ -53,6 +60,11 @@ fn run(command: Command) {
     :unpack(file, options) => {
       var packed = open_input(file?.path(), options.out?.path())
       io.save_or_print(options.out?.path(), add => archive.unpack(edit packed, add))
+    }
+    :report(file, options) => {
+      var packed = io.reader_or_stdin(file?.path())
+      (log_size, costs) = archive.survey(edit packed)
+      io.write_stdout(report.text(costs, log_size, options.top))
     }
     :simulate(options) => {
       io.save_or_print(options.out?.path(), add => farm.write_log(options.size, options.seed, add))

@@ -3,6 +3,7 @@ import server/scenarios {
   CommandResult, check_all_or_nothing, check_concurrent, read_file, read_file_bytes, run_command,
   write_file,
 }
+import ./farm { simulated_log }
 
 const sample = "frame 1 done\nframe 2 done\nframe 3 done\nframe 4 done\nframe 5 done\nframe 6 don"
 
@@ -123,5 +124,24 @@ test "a simulated log is printed or saved" with scenarios {
     expect printed.size == 300 and printed.starts_with("2027-01-05T18:00:00.")
     expect run_command("simulate --size 300 --seed 7 -o night") == CommandResult {}
     expect read_file("night") == printed
+  })
+}
+
+test "the report accounts for every byte of the archive" (size: u16, seed: u8) with scenarios {
+  block_size = each(100, 20_000)  // Most of the small blocks are stored.
+  with_tool(() => {
+    bytes = packed(simulated_log(size / 2, seed), block_size)
+    printed = run_command("report packed --top 0").stdout
+    sizes = "{(Int(size) / 2).with_commas()} bytes of log in {bytes.size.with_commas()} ("
+    expect printed.starts_with(sizes)
+    amounts =
+      printed.lines()[3..].filter_map(row => row.trim().cut(' ').0.replace(",", "").to_int())
+    expect amounts.sum() == bytes.size
+  })
+}
+
+test "a damaged archive gets no report" with scenarios {
+  with_tool(() => {
+    expect run_command("report", input: packed(sample, 60)[..40]) == refusal(:truncated)
   })
 }
