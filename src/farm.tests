@@ -25,3 +25,7 @@ test "a mess changes only the last line" {
     expect log.starts_with(line) and log[line.size..] != line.trim().bytes
   }
 }
+
+test "a message can have several choices" {
+  expect wordings("<a|b> to <c|d>") == ["a to c", "a to d", "b to c", "b to d"]
+}
