@@ -9,6 +9,9 @@ import ./tokens
 // Beyond this many, the last field takes every new label.
 pub const max_fields = 1024
 
+// Only the end of a long label counts, or each slot after a huge gap would keep a copy of it.
+const max_label_size = 100
+
 pub type Field = Int where 0 <= it < max_fields
 
 // Returns the field of each slot. Fields are numbered in the order of their first slots.
@@ -18,6 +21,7 @@ pub fn assign(found: [Template]) -> List<Field> {
     var label = List<u8>()
     for piece in template.pieces[..template.slot_count()] {
       if last_word_start(piece) is some(start) { label = piece[start..] } else { label += piece }
+      label.remove_range(0, max(label.size - max_label_size, 0))
       fields.push(by_label.get_or_insert(label, min(by_label.size, max_fields - 1)))
       label.push('\n')  // This stands for the slot, since no piece before a slot has one.
     }

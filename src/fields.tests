@@ -16,3 +16,8 @@ test "the last field takes the labels that are beyond the limit" {
   texts = List.filled_by(max_fields + 2, i => "key{i}=*\n")
   expect fields_of(texts.map(text => text[..])).last_items(4) == [1022, 1023, 1023, 1023]
 }
+
+test "only the end of a long label counts" {
+  gap = " ".repeat(max_label_size)
+  expect fields_of(["a{gap}*\n", "b{gap}*\n"]) == [0, 0]
+}
