@@ -44,6 +44,9 @@ fn read_blocks(edit log: io.Reader, limit: BlockLimit) -> List<List<u8>> {
 
 // Returns as many whole lines as fit in the limit. A line that's longer than that is cut.
 fn first_block(log: [u8], limit: BlockLimit) -> [u8] {
+  claim log.starts_with(result) and result.size <= limit
+  claim result.is_empty() == log.is_empty()
+
   if log.size < limit { return log }
   log[..(log[..limit].find_last('\n') else limit - 1) + 1]
 }

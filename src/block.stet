@@ -9,6 +9,9 @@ import ./slots
 pub fn pack(log: [u8]) -> List<u8> {
   require log.size <= frame.max_block_size
 
+  claim result.size <= log.size
+  claim unpack(result, log.size).log == log  // This rests on the check below.
+
   packed = layout.write(slots.to_columns(log), log.size)
   if packed.size >= log.size { return log }
 
