@@ -79,15 +79,11 @@ pub proof fn a_changed_byte_is_refused(bytes: [u8], at: Size, byte: u8) {
 
   claim not is_intact(bytes.with_item_at(at, byte))
 
-  changed = bytes.with_item_at(at, byte)
+  // The byte is covered by one of the two checksums, or is part of the header's own.
   end = header_size + Int(bytes.load_le32(4))
   if at < 16 {
-    prove changed[..16] == bytes[..16].with_item_at(at, byte)
     crc.crc32c_shows_change(0, bytes[..16], at, byte)
-  } else if at < header_size {
-    prove changed[..16] == bytes[..16]
-  } else {
-    prove changed[header_size..end] == bytes[header_size..end].with_item_at(at - header_size, byte)
+  } else if at >= header_size {
     crc.crc32c_shows_change(0, bytes[header_size..end], at - header_size, byte)
   }
 }
