@@ -73,7 +73,7 @@ fn parse_chatter(text: Str) -> Chatter {
 
 fn wordings(message: Str) -> List<Text> {
   (before, some(rest)) = message.cut('<') else return [message]
-  (choices, some(after)) = rest.cut('>') else panic("choices end with >")
+  (choices, some(after)) = rest.cut('>') else return [message]
   endings = wordings(after)
   choices.split('|').list().flat_map(choice => endings.map(ending => "{before}{choice}{ending}"))
 }

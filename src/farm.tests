@@ -29,3 +29,5 @@ test "a mess changes only the last line" {
 test "a message can have several choices" {
   expect wordings("<a|b> to <c|d>") == ["a to c", "a to d", "b to c", "b to d"]
 }
+
+test "a < that's never closed is just text" { expect wordings("load < 5") == ["load < 5"] }
