@@ -1,5 +1,10 @@
 import random
+import ./columns { Columns, Numbers }
+import ./entropy { Natural }
 import ./farm { simulated_log }
+import ./formats { Format }
+import ./prediction { Prediction }
+import ./templates { Template }
 
 test "any bytes come back" (piece: List<u8>, copies: u8) {
   log = piece.repeat(Int(copies % 8))
@@ -22,4 +27,74 @@ test "the farm's log shrinks, and comes back" {
 test "a block of another size than its frame says is refused" {
   log = simulated_log(2000, 1)
   expect unpack(pack(log), log.size + each(-1, 1)) fails :malformed
+}
+
+// Values of every type, beside ones that only look like them.
+table Scrap     | text: Str {
+  small         | "7"
+  large         | "999999999999999999"
+  lowest        | "-999999999999999999"
+  oversized     | "18446744073709551616"
+  padded        | "007"
+  negative_zero | "-0"
+  fraction      | "0.50"
+  clock         | "23:59:59"
+  leap_second   | "2016-12-31T23:59:60"
+  dated         | "2027-01-05T18:00:00"
+  far_future    | "9999-12-31 23:59:59.999999999"
+  name          | "node-01"
+  word          | "zoë"
+  junk          | "\0\r"
+  nothing       | ""
+}
+
+test "a slot can hold any mix of values" (usual: Scrap, rows: List<(Scrap, Scrap)>, end: List<u8>) {
+  var log = "at {usual.text} it was {usual.text} again\n".repeat(40)
+  for (first, second) in rows { log.add("at {first.text} it was {second.text} again\n") }
+  bytes = concat([log, end])
+  expect unpack(pack(bytes), bytes.size).log == bytes
+}
+
+// Anyone can give a forged block the right checksum. It may unpack to anything of the right size,
+// which the log's checksum then has to match, but it mustn't crash.
+fn expect_no_crash(forged: [u8], log_size: BlockSize) {
+  unpacked = unpack(forged, log_size) catch damage {
+    expect damage == :malformed
+    return
+  }
+
+  expect unpacked.log.size == log_size
+}
+
+test "a block of arbitrary bytes doesn't crash" (forged: List<u8>, log_size: u16) {
+  expect_no_crash(forged, log_size)
+}
+
+test "a block with any one byte changed doesn't crash" {
+  log = simulated_log(4000, each(1, 2))
+  packed = pack(log)
+  for at in 0..packed.size {
+    var forged = copy packed
+    forged[at] ^= u8(1) << (at % 8)
+    expect_no_crash(forged, log.size)
+  }
+}
+
+// A changed byte derails the range coder long before the log is rebuilt, so these are coded
+// properly, with nonsense in them.
+test "well-coded numbers that make no sense don't crash" (
+  format: Format,
+  prediction: Prediction,
+  codes: List<Natural>,
+  literals: List<u8>,
+) {
+  forged = Columns {
+    templates: [Template { pieces: [[], "\n".bytes] }],
+    order: List.filled(codes.size, u16(1)),
+    leftovers: [],
+    dictionaries: [[]],
+    streams: [:numbers(Numbers { field: 0, format, prediction, codes, literals })],
+  }
+
+  expect_no_crash(layout.write(forged, 10_000), 10_000)
 }

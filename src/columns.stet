@@ -41,7 +41,8 @@ pub data Columns {
 // How far a slot has been restored. `text_done` counts the bytes of its text or its literals.
 type Progress { values_done: Size = 0, text_done: Size = 0, last_value: Value = 0 }
 
-// Puts the log back together. It fails unless the columns make exactly `log_size` bytes.
+// Puts the log back together. It fails unless the columns make exactly `log_size` bytes. Their
+// indexes, and the lengths of their lists of codes, are checked as `layout.read` reads them.
 pub fn Columns.restore(self, log_size: BlockSize) -> List<u8> fails Damage {
   claim if succeeds { result.size == log_size }
 
