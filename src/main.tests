@@ -145,3 +145,14 @@ test "a damaged archive gets no report" with scenarios {
     expect run_command("report", input: packed(sample, 60)[..40]) == refusal(:truncated)
   })
 }
+
+// The writer and the reader share their models, so a change to one of those would pass every round
+// trip, and yet make the archives that people have kept unreadable. Don't make this one again.
+const kept_archive: [u8] = embed "../test/fixtures/version1.flog"
+const kept_log: Str = embed "../test/fixtures/version1.txt"
+
+test "an archive from the first version still unpacks" with scenarios {
+  with_tool(() => {
+    expect run_command("unpack", input: kept_archive) == CommandResult { stdout: kept_log }
+  })
+}
