@@ -3,7 +3,7 @@
 ## Open questions about the spec
 - **What does "refused" mean for an archive that's unpacked into a pipe?** Memory is bounded, so
   blocks are printed as they pass their checks. The good blocks before the damage may have been
-  printed by the time the command fails. With `--out`, nothing is written.
+  printed by the time the command fails. With `-o`, nothing is written.
 
 ## Rules that must always hold
 1. Unpacking gives me back every byte that I packed, whatever was in the log.
@@ -14,3 +14,15 @@
 5. Memory doesn't grow with the size of the log.
 6. A command that fails leaves my files as they were.
 7. The report accounts for every byte of the archive, once.
+
+## Other rules
+- `-o` replaces an existing file, unless that's the input that was named. The input is never
+  removed.
+- An archive has to end at its end marker, so two archives that are joined together are refused.
+- A file that grows while it's being packed is packed as far as it went when it was opened.
+- The same log and block size give the same archive, on any number of cores.
+- A simulated log has exactly the size that was asked for, so it usually stops in mid-line.
+- In the report, "counters" are the numbers that were coded as differences. A template's bytes are
+  those of its slots' streams. A stream's share can be off by a few bytes, but the total is exact.
+- The report shows the first 200 bytes of a template, and counts those that begin alike as one. Past
+  20,000 templates it forgets the cheaper half, so their rows may then be too low.
