@@ -12,27 +12,27 @@ With no file, a command reads standard input, and with no `-o`, it prints. It ex
 archive is refused, and with 2 for a wrong option or a file that can't be read or written. The
 report checks the whole archive, and shows where its bytes went:
 
-    50,000,000 bytes of log in 2,774,797 (18.0 to 1)
+    50,000,000 bytes of log in 2,776,657 (18.0 to 1)
 
       bytes  share    count  bits each  part
-    560,344  20.2%  539,430        8.3  timestamps
-    331,408  11.9%  730,142        3.6  counters
-    783,544  28.2%  850,512        7.4  other numbers
-    545,128  19.6%  673,271        6.5  names and paths
-     56,984   2.1%   14,806       30.8  dictionary entries
-    191,304   6.9%   36,966       41.4  text values
-        532   0.0%       63       67.6  literal values
-     30,020   1.1%    1,301      184.6  templates
-    267,684   9.6%  503,480        4.3  order of lines
-      7,488   0.3%      136      440.5  leftover lines
+    560,544  20.2%  539,745        8.3  timestamps
+    331,732  11.9%  730,597        3.6  counters
+    784,084  28.2%  850,981        7.4  other numbers
+    545,816  19.7%  675,445        6.5  names and paths
+     57,300   2.1%   14,880       30.8  dictionary entries
+    191,424   6.9%   37,001       41.4  text values
+        500   0.0%       63       63.5  literal values
+     29,552   1.1%    1,301      181.7  templates
+    267,844   9.6%  503,776        4.3  order of lines
+      7,500   0.3%      136      441.2  leftover lines
         361   0.0%       13      222.2  headers and checksums
 
       bytes  share    lines  bits each  template
-    418,216  15.1%  100,637       33.2  *Z #* * INFO render: frame * bucket */240 done in *s
-    252,484   9.1%   44,159       45.7  *Z #* * INFO render: frame * *% complete, * rays/pixel, *MB in use
-    216,208   7.8%   38,982       44.4  *Z #* * DEBUG agent: heartbeat load=* temp=*C free=*MB
+    418,464  15.1%  100,699       33.2  *Z #* * INFO render: frame * bucket */240 done in *s
+    252,660   9.1%   44,189       45.7  *Z #* * INFO render: frame * *% complete, * rays/pixel, *MB in use
+    216,276   7.8%   38,998       44.4  *Z #* * DEBUG agent: heartbeat load=* temp=*C free=*MB
 
-For that log, gzip takes 10.0 MB and xz 5.7 MB. On four cores, packing it took 0.25 s and 80 MB of
+For that log, gzip takes 10.0 MB and xz 5.8 MB. On four cores, packing it took 0.25 s and 80 MB of
 memory, and unpacking 0.15 s and 40 MB. A 2 GB log took 100 MB. The worst of a dozen 50 MB inputs
 that were made to be awkward took 4 s, and another took 150 MB for each core. Logs that aren't
 mostly numbers in fixed messages gain less: a package manager's came out 10% larger than with xz.
