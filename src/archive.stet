@@ -3,86 +3,146 @@
 import cores
 import crc
 import io
-import parallel
 import ./block { Unpacked }
+import ./checksum
 import ./costs { Cost, Costs }
+import ./crew { Leader, Trays }
 import ./damage { Damage }
 import ./frame { Frame }
+import ./report
+import ./source { BlockLimit, Piece }
 
 const signature = "FLOG"
 const version: u8 = 1
 
-pub type BlockLimit = Int where 1 <= it <= frame.max_block_size
+fn worker_count() -> Int { min(cores.count(), crew.max_workers) }
 
-// One block is worked on for each core, up to a limit that bounds the memory on a large machine.
-fn batch_size() -> Int { min(cores.count(), 8) }
+// A worker's frame has the checksum of its own block alone.
+type Packing = packed(Frame) | unreadable(io.Error)
 
-pub fn pack(edit log: io.Reader, block_limit: BlockLimit, add: fn([u8]) fails io.Error) {
-  add(concat([signature, [version]]))
-  var log_checksum = u32(0)
-  while log.fill(1) > 0 {
-    blocks = read_blocks(edit log, block_limit)
-    for i, packed in take parallel.map(blocks, bytes => block.pack(bytes)) {
-      log_checksum = crc.crc32c(log_checksum, blocks[i])
-      add(frame.write(Frame { log_size: blocks[i].size, log_checksum, packed }))
-    }
+locked port Packers = Trays<Piece, Packing>
+
+// Without paths, this and `unpack` use the standard streams.
+pub fn pack(input: Path?, output: Path?, limit: BlockLimit) {
+  file = source.open_if_large(input, limit)
+  workers = worker_count()
+  with Packers = crew.trays<Piece, Packing>() {
+    cores.each(1 + workers, core => {
+      if core > 0 { return pack_pieces(file) }
+      if file is some(large) {
+        // Its pieces hold no memory until they're worked on, so more of them can wait.
+        size = large.size()
+        write_archive(output, 2 * workers, send => source.cut_file(large, size, limit, send))
+      } else {
+        var log = io.reader_or_stdin(input)
+        write_archive(output, workers + 1, send => source.cut_stream(edit log, limit, send))
+      }
+    })
   }
-
-  add(frame.write(Frame { log_size: 0, log_checksum, packed: [] }))
 }
 
-fn read_blocks(edit log: io.Reader, limit: BlockLimit) -> List<List<u8>> {
-  var blocks = List<List<u8>>()
-  while blocks.size < batch_size() and log.fill(limit) > 0 {
-    bytes = copy first_block(log.buffered(), limit)
-    log.skip(bytes.size)
-    blocks.push(bytes)
-  }
-
-  blocks
-}
-
-// Returns as many whole lines as fit in the limit. A line that's longer than that is cut.
-fn first_block(log: [u8], limit: BlockLimit) -> [u8] {
-  claim log.starts_with(result) and result.size <= limit
-  claim result.is_empty() == log.is_empty()
-
-  if log.size < limit { return log }
-  log[..(log[..limit].find_last('\n') else limit - 1) + 1]
-}
-
-pub fn unpack(edit archive: io.Reader, add: fn([u8]) fails io.Error) {
-  each_block(edit archive, unpacked => add(unpacked.log))
-}
-
-// Checks the whole archive. Returns the size of its log, and where its own bytes went.
-pub fn survey(edit archive: io.Reader) -> (Int, Costs) {
-  var log_size = 0, spent = Costs {}
-  spent.charge(:framing, Cost { bytes: signature.size + 1 })
-  each_block(edit archive, unpacked => {
-    log_size += unpacked.log.size
-    spent.add(unpacked.costs)
-    spent.charge(:framing, Cost { count: 1, bytes: frame.header_size })
+fn pack_pieces(file: read io.File?) {
+  var buffer = List<u8>()
+  crew.serve(Packers, piece => {
+    size = piece.load(file, edit buffer) catch e { return Packing.unreadable(e) }
+    log = buffer[..size]
+    :packed(Frame { log_size: size, log_checksum: crc.crc32c(0, log), packed: block.pack(log) })
   })
+}
 
-  (log_size, spent)
+fn write_archive(
+  output: Path?,
+  in_flight: Int,
+  cut: fn(fn(take Piece) fails io.Error) fails io.Error,
+) {
+  io.save_or_print(output, add => {
+    add(concat([signature, [version]]))
+    var leader = Leader<Packing>.new(in_flight), log_checksum = u32(0)
+    cut(piece => {
+      if leader.is_full() { add(next_frame(edit leader, edit log_checksum)) }
+      crew.send(Packers, edit leader, piece)
+    })
+
+    crew.dismiss(Packers)
+    while leader.is_waiting() { add(next_frame(edit leader, edit log_checksum)) }
+    add(frame.write(Frame { log_size: 0, log_checksum, packed: [] }))
+  })
+}
+
+fn next_frame(edit leader: Leader<Packing>, edit log_checksum: u32) -> List<u8> {
+  match take crew.receive(Packers, edit leader) {
+    :packed(alone) => {
+      log_checksum = checksum.join(log_checksum, alone.log_checksum, alone.log_size)
+      frame.write(Frame { ..alone, log_checksum })
+    }
+    :unreadable(error) => fail error
+  }
+}
+
+// `earlier_checksum` is the one in the frame before, which is checked before this block is used.
+type Order { frame: Frame, earlier_checksum: u32 }
+type Unpacking = unpacked(Unpacked) | refused(Damage)
+
+locked port Unpackers = Trays<Order, Unpacking>
+
+pub fn unpack(input: Path?, output: Path?) {
+  with Unpackers = crew.trays<Order, Unpacking>() {
+    cores.each(1 + worker_count(), core => {
+      if core > 0 { return unpack_frames() }
+      var archive = io.reader_or_stdin(input)
+      io.save_or_print(output, add => each_block(edit archive, unpacked => add(unpacked.log)))
+    })
+  }
+}
+
+// Checks the whole archive, and prints where its bytes went.
+pub fn survey(input: Path?, template_count: Size) {
+  with Unpackers = crew.trays<Order, Unpacking>() {
+    cores.each(1 + worker_count(), core => {
+      if core > 0 { return unpack_frames() }
+      var archive = io.reader_or_stdin(input), log_size = 0, spent = Costs {}
+      spent.charge(:framing, Cost { bytes: signature.size + 1 })
+      each_block(edit archive, unpacked => {
+        log_size += unpacked.log.size
+        spent.add(unpacked.costs)
+        spent.charge(:framing, Cost { count: 1, bytes: frame.header_size })
+      })
+
+      io.write_stdout(report.text(spent, log_size, template_count))
+    })
+  }
+}
+
+fn unpack_frames() {
+  crew.serve(Unpackers, order => {
+    unpacked = block.unpack(order.frame.packed, order.frame.log_size) catch damage {
+      return Unpacking.refused(damage)
+    }
+
+    is_right = crc.crc32c(order.earlier_checksum, unpacked.log) == order.frame.log_checksum
+    if is_right { :unpacked(unpacked) } else { :refused(:wrong_contents) }
+  })
 }
 
 // Visits each block once it has passed its checks, down to the empty one at the end.
 fn each_block(edit archive: io.Reader, visit: fn(Unpacked) fails io.Error) {
   read_signature(edit archive)
-  var log_checksum = u32(0)
-  loop {
-    frames = read_frames(edit archive)
-    for i, unpacked in parallel.map(frames, next => block.unpack(next.packed, next.log_size)) {
-      log_checksum = crc.crc32c(log_checksum, unpacked.log)
-      if log_checksum != frames[i].log_checksum { fail Damage.wrong_contents }
-      visit(unpacked)
+  var leader = Leader<Unpacking>.new(worker_count() + 1), log_checksum = u32(0), has_ended = false
+  while not has_ended or leader.is_waiting() {
+    if has_ended or leader.is_full() {
+      match take crew.receive(Unpackers, edit leader) {
+        :unpacked(unpacked) => visit(unpacked)
+        :refused(damage) => fail damage
+      }
+    } else {
+      next = read_frame(edit archive)
+      has_ended = next.log_size == 0
+      earlier_checksum = replace(edit log_checksum, next.log_checksum)
+      crew.send(Unpackers, edit leader, Order { frame: next, earlier_checksum })
     }
-
-    if has_ended(frames) { break }
   }
 
+  crew.dismiss(Unpackers)
   if archive.fill(1) > 0 { fail Damage.trailing_bytes }
 }
 
@@ -93,17 +153,6 @@ fn read_signature(edit archive: io.Reader) {
   found_version = archive.buffered().get(signature.size) else fail Damage.truncated
   if found_version != version { fail Damage.other_version }
   archive.skip(signature.size + 1)
-}
-
-fn has_ended(frames: [Frame]) -> Bool { frames.last() is some(last) and last.log_size == 0 }
-
-fn read_frames(edit archive: io.Reader) -> List<Frame> {
-  var frames = List<Frame>()
-  while frames.size < batch_size() and not has_ended(frames) {
-    frames.push(read_frame(edit archive))
-  }
-
-  frames
 }
 
 fn read_frame(edit archive: io.Reader) -> Frame {

@@ -6,7 +6,7 @@ import ./archive
 import ./damage { Damage }
 import ./farm
 import ./frame
-import ./report
+import ./source
 
 // Packs a render farm's logs, and unpacks them byte for byte.
 type Command =
@@ -17,7 +17,7 @@ type Command =
 
 data Pack {
   out: cli.File?,  // save the archive here instead of printing it
-  block_size: archive.BlockLimit = frame.max_block_size,  // pack this much of the log at a time
+  block_size: source.BlockLimit = frame.max_block_size,  // pack this much of the log at a time
 }
 
 data Unpack {
@@ -42,30 +42,23 @@ Simulate is cli.Cli { out as "-o --out FILE", size as "--size BYTES" }
 
 type OutputIsInput {}
 
-// Opens the input, and refuses one that the output would replace.
-fn open_input(input: Path?, output: Path?) -> io.Reader {
+fn refuse_replacing(input: Path?, output: Path?) {
   if input is some(from) and output is some(to) and io.is_same_file(from, to) {
     fail OutputIsInput {}
   }
-
-  io.reader_or_stdin(input)
 }
 
 fn run(command: Command) {
   match command {
     :pack(file, options) => {
-      var log = open_input(file?.path(), options.out?.path())
-      io.save_or_print(options.out?.path(), add => archive.pack(edit log, options.block_size, add))
+      refuse_replacing(file?.path(), options.out?.path())
+      archive.pack(file?.path(), options.out?.path(), options.block_size)
     }
     :unpack(file, options) => {
-      var packed = open_input(file?.path(), options.out?.path())
-      io.save_or_print(options.out?.path(), add => archive.unpack(edit packed, add))
+      refuse_replacing(file?.path(), options.out?.path())
+      archive.unpack(file?.path(), options.out?.path())
     }
-    :report(file, options) => {
-      var packed = io.reader_or_stdin(file?.path())
-      (log_size, costs) = archive.survey(edit packed)
-      io.write_stdout(report.text(costs, log_size, options.top))
-    }
+    :report(file, options) => archive.survey(file?.path(), options.top)
     :simulate(options) => {
       io.save_or_print(options.out?.path(), add => farm.write_log(options.size, options.seed, add))
     }

@@ -41,6 +41,17 @@ test "any bytes come back, in blocks of any size" (log: List<u8>, size: u8) with
   })
 }
 
+test "a file is cut into the same blocks as a stream" (size: u16, limit: u8) with scenarios {
+  // Some lines are longer than a block, and one is longer than a look at the file.
+  log = simulated_log(size % 2000, 1) + List.filled(each(0, 5000), u8('x'))
+  block_size = 1 + 40 * Int(limit)
+  with_tool(() => {
+    write_file("night", log)
+    expect run_command("pack night -o named --block-size {block_size}") == CommandResult {}
+    expect read_file_bytes("named") == packed(log, block_size)
+  })
+}
+
 test "a named log is packed, and is printed when it's unpacked" with scenarios {
   with_tool(() => {
     expect run_command("pack log -o packed") == CommandResult {}

@@ -1,0 +1,77 @@
+// Cuts a log into blocks. A large file's blocks are only located here, so that each core can read
+// its own.
+import io
+import ./frame
+
+pub type BlockLimit = Int where 1 <= it <= frame.max_block_size
+
+pub type Piece = held(List<u8>) | in_file(at: Int, size: frame.BlockSize)
+
+// Returns the file if it's an ordinary one of more than a block. Anything else is read in order.
+pub fn open_if_large(input: Path?, limit: BlockLimit) -> io.File? {
+  path = try input
+  found = try io.stat(path)
+  if found.kind is :file and found.size > limit { io.open(path) } else { none }
+}
+
+pub fn cut_stream<E>(edit log: io.Reader, limit: BlockLimit, visit: fn(take Piece) fails E) {
+  while log.fill(limit) > 0 {
+    bytes = copy first_block(log.buffered(), limit)
+    log.skip(bytes.size)
+    visit(:held(bytes))
+  }
+}
+
+// Returns as many whole lines as fit in the limit. A line that's longer than that is cut.
+fn first_block(log: [u8], limit: BlockLimit) -> [u8] {
+  claim log.starts_with(result) and result.size <= limit
+  claim result.is_empty() == log.is_empty()
+
+  if log.size < limit { return log }
+  log[..(log[..limit].find_last('\n') else limit - 1) + 1]
+}
+
+// Cuts the first `size` bytes of a file in the same places as `cut_stream` would.
+pub fn cut_file<E>(file: io.File, size: Size, limit: BlockLimit, visit: fn(take Piece) fails E) {
+  var at = 0
+  while at < size {
+    end = if size - at < limit { size } else { last_line_end(file, at, at + limit) }
+    visit(:in_file(at, end - at))
+    at = end
+  }
+}
+
+const probe_size = 4096
+
+// Returns `end` if no line ends in the range.
+fn last_line_end(file: io.File, start: Int, end: Int) -> Int {
+  var probe = [u8(0); probe_size], to = end
+  while to > start {
+    from = max(to - probe_size, start)
+    read_exactly(file, from, edit probe[..to - from])
+    if probe[..to - from].find_last('\n') is some(newline) { return from + newline + 1 }
+    to = from
+  }
+
+  end
+}
+
+// Fails if the file has become shorter, as a Reader does.
+fn read_exactly(file: io.File, at: Int, edit into: [u8]) {
+  if file.read_at(at, edit into) < into.size { fail file.error(:busy) }
+}
+
+// Puts the piece's bytes at the start of `buffer`, which is reused, and returns their number.
+pub fn Piece.load(take self, file: read io.File?, edit buffer: List<u8>) -> frame.BlockSize {
+  match take self {
+    :held(bytes) => {
+      buffer = bytes
+      buffer.size
+    }
+    :in_file(at, size) => {
+      buffer.grow_to(size, 0)
+      read_exactly(file else panic("a piece of a file has one"), at, edit buffer[..size])
+      size
+    }
+  }
+}
