@@ -1,0 +1,343 @@
+// The entropy coder for a whole stream of Ints, whose number the reader already knows. A stream is
+// written in whichever of these ways suits it:
+//
+//   plain    its lowest value, and each value's distance from that in a fixed width
+//   coded    a Huffman code for each value's sign and top bits, followed by its other bits
+//   sparse   its usual value, and streams for where the others are and what they are
+//   split    a stream of high halves and one of low halves, for values too wide for the others
+//
+// Distances wrap, so any Ints come back.
+import ../damage { Damage }
+import ./bits { Reader, Tip, Width, Writer }
+import ./huffman { Code }
+
+// The archive's format depends on the order of these cases.
+type Method = plain | coded | sparse | split
+
+// What the values are, which decides how they're grouped into symbols.
+pub type Kind =
+  | amounts      // Those that are near each other are about as likely.
+  | differences  // The same, but they lie around zero.
+  | labels       // Each small one has odds of its own.
+  | bytes
+
+// How many bits after a value's leading one go into its symbol.
+type Precision = Int where 0 <= it <= 7
+
+fn Kind.precision(self, count: Size) -> Precision {
+  match self {
+    :amounts | :differences => (u64(count).bit_width() - 8).clamp(1, 4)
+    :labels => (u64(count).bit_width() - 4).clamp(1, 7)
+    :bytes => 7
+  }
+}
+
+const max_width = 44
+
+// A shorter stream can't pay for a table.
+const min_coded = 12
+
+// A long stream is decoded from four places at once, since each code waits for the one before it.
+const lane_count = 4
+const min_laned = 256
+
+pub fn put(edit writer: Writer, values: [Int], kind: Kind) { put_at(edit writer, values, kind, 0) }
+
+// A stream may be split, and then sparse. Its parts are one level further down.
+const max_depth = 2
+
+fn put_at(edit writer: Writer, values: [Int], kind: Kind, depth: Int) {
+  if values.is_empty() { return }
+  (lowest, highest) = bounds(values)
+  width = u64.wrap(highest -% lowest).bit_width()
+  if width > max_width { return put_split(edit writer, values) }
+  if width == 0 or values.size < min_coded { return put_plain(edit writer, values, lowest, width) }
+  if depth < max_depth and usual_value(values) is some(usual) {
+    return put_sparse(edit writer, values, usual, kind)
+  }
+
+  base = if kind is :amounts { lowest } else { 0.clamp(lowest, highest) }
+  magnitude = max(highest - base, base - lowest)
+  var precision = kind.precision(values.size)
+  while symbol_of(-1 - magnitude, precision) >= huffman.max_symbols { precision -= 1 }
+
+  var symbols = List.filled(values.size, u16(0))
+  find_symbols(values, base, precision, edit symbols)
+  counts = count_symbols(symbols, symbol_of(-1 - magnitude, precision) + 1)
+  if counts[symbols[0]] == u32(values.size) { return put_plain(edit writer, values, lowest, width) }
+
+  // A table takes about five bits for each symbol. Plain values are quicker, so they win a tie.
+  codes = huffman.build(counts)
+  cost = codes.sum(code => 5 + Int(counts[code.symbol]) * total_width(code, precision))
+  if cost + cost / 128 >= width * values.size {
+    return put_plain(edit writer, values, lowest, width)
+  }
+
+  put_method(edit writer, :coded)
+  writer.put_int(base)
+  writer.put(u64(precision), 3)
+  huffman.put(edit writer, codes)
+  writer.make_room(cost + 128)
+  put_lanes(edit writer, values, symbols, encodings(codes, base, precision))
+}
+
+fn put_method(edit writer: Writer, method: Method) { writer.put(u64(Int(method)), 2) }
+
+simd fn bounds(values: [Int]) -> (Int, Int) {
+  var lowest = Int.max_value(), highest = Int.min_value()
+  for value in values {
+    (lowest, highest) = (min(lowest, value), max(highest, value))
+  }
+
+  (lowest, highest)
+}
+
+fn put_split(edit writer: Writer, values: [Int]) {
+  put_method(edit writer, :split)
+  put_at(edit writer, values.map(value => value >> 32), :amounts, 1)
+  put_at(edit writer, values.map(value => value & 0xffff_ffff), :amounts, 1)
+}
+
+simd fn put_plain(edit writer: Writer, values: [Int], lowest: Int, width: Width) {
+  put_method(edit writer, :plain)
+  writer.put_int(lowest)
+  writer.put_count(width)
+  if width == 0 { return }
+  writer.make_room(width * values.size)
+  var tip = writer.tip
+  edit bytes = writer.bytes[..]
+  for value in values { tip.put(edit bytes, u64.wrap(value -% lowest), width) }
+  writer.tip = tip
+}
+
+// Returns a value that makes up two thirds of the stream. It may miss one that barely does.
+simd fn usual_value(values: [Int]) -> Int? {
+  var candidate = 0, lead = 0
+  for i in 0..16 {
+    value = values[i * values.size / 16]
+    candidate = if lead == 0 { value } else { candidate }
+    lead += if value == candidate { 1 } else { -1 }
+  }
+
+  if lead < 4 { return none }
+  var count = 0
+  for value in values { count += Int(value == candidate) }
+  if 3 * count >= 2 * values.size { candidate } else { none }
+}
+
+simd fn put_sparse(edit writer: Writer, values: [Int], usual: Int, kind: Kind) {
+  var gaps = List<Int>(), others = List<Int>(), next = 0
+  for start in 0..values.size by 64 {
+    var unusual = u64(0)
+    for k, value in values[start..].first_items(64) { unusual |= u64(Int(value != usual)) << k }
+    while unusual != 0 {
+      at = start + unusual.trailing_zeros()
+      gaps.push(at - next)
+      others.push(values[at])
+      next = at + 1
+      unusual &= unusual - 1
+    }
+  }
+
+  put_method(edit writer, :sparse)
+  writer.put_int(usual)
+  writer.put_count(others.size)
+  put_at(edit writer, gaps, :amounts, max_depth)
+  put_at(edit writer, others, kind, max_depth)
+}
+
+// A symbol stands for the distances that have the same sign, width and top bits. Those of small
+// distances stand for only one.
+inline fn symbol_of(distance: Int, precision: Precision) -> Int {
+  magnitude = u64.wrap(distance ^ (distance >> 63))
+  extra = (magnitude >> (precision + 1)).bit_width()
+  2 *% ((extra << precision) +% Int.wrap(magnitude >> (extra & 63))) +% Int(distance < 0)
+}
+
+// The number of bits that follow a symbol's code.
+inline fn extra_width(symbol: Size, precision: Precision) -> Size {
+  max((symbol >> (precision + 1)) - 1, 0)
+}
+
+inline fn total_width(code: Code, precision: Precision) -> Size {
+  code.length + extra_width(code.symbol, precision)
+}
+
+// The lowest distance that has this symbol.
+inline fn first_of(symbol: Size, precision: Precision) -> Int {
+  extra = extra_width(symbol, precision)
+  top = symbol / 2 - (extra << precision)
+  (if symbol % 2 == 0 { top } else { -1 - top }) * (1 << extra)
+}
+
+simd fn find_symbols(values: [Int], base: Int, precision: Precision, edit symbols: [u16]) {
+  require symbols.size == values.size
+
+  whole = values.size & ~7
+  for at in 0..whole by 8 {
+    var row = [0; 8]
+    for k in 0..8 { row[k] = symbol_of(values[at + k] -% base, precision) }
+    for k in 0..8 { symbols[at + k] = u16.wrap(row[k]) }
+  }
+
+  for i in whole..values.size { symbols[i] = u16(symbol_of(values[i] - base, precision)) }
+}
+
+fn count_symbols(symbols: [u16], alphabet_size: Size) -> List<u32> {
+  var counts = List.filled(alphabet_size, u32(0))
+  for symbol in symbols { counts[symbol] += 1 }
+  counts
+}
+
+// A value's field is `(value << length) + offset`, which wraps to its code and its extra bits.
+type Encoding { offset: u64 = 0, length: huffman.Length = 1, width: Width = 0 }
+
+fn encodings(codes: [Code], base: Int, precision: Precision) -> List<Encoding> {
+  var table = List.filled(codes[codes.size - 1].symbol + 1, Encoding {})
+  for code in codes {
+    first = u64.wrap(base +% first_of(code.symbol, precision))
+    table[code.symbol] = Encoding {
+      offset: code.bits -% (first <<% code.length),
+      length: code.length,
+      width: total_width(code, precision),
+    }
+  }
+
+  table
+}
+
+// The width of the field that gives a lane's size in bits.
+fn lane_size_width(lane_size: Size) -> Width { u64(56 * lane_size).bit_width() }
+
+// The last lane also has the values that are left over, and needs no size.
+fn put_lanes(edit writer: Writer, values: [Int], symbols: [u16], table: [Encoding]) {
+  if values.size < min_laned { return put_codes(edit writer, values, symbols, table) }
+  size = values.size / lane_count
+  sizes_at = writer.position()
+  for _ in 1..lane_count { writer.tip.put(edit writer.bytes, 0, lane_size_width(size)) }
+  for lane in 0..lane_count - 1 {
+    start = writer.position()
+    put_codes(edit writer, values.chunk(lane, size), symbols.chunk(lane, size), table)
+    writer.patch(sizes_at + lane * lane_size_width(size), u64(writer.position() - start))
+  }
+
+  done = (lane_count - 1) * size
+  put_codes(edit writer, values[done..], symbols[done..], table)
+}
+
+simd fn put_codes(edit writer: Writer, values: [Int], symbols: [u16], table: [Encoding]) {
+  require symbols.size == values.size
+
+  var tip = writer.tip
+  edit bytes = writer.bytes[..]
+  for i, value in values {
+    encoding = table[symbols[i]]
+    tip.put(edit bytes, (u64.wrap(value) <<% encoding.length) +% encoding.offset, encoding.width)
+  }
+
+  writer.tip = tip
+}
+
+// Fills `values` from the stream.
+pub fn read(edit reader: Reader, edit values: [Int]) fails Damage {
+  read_at(edit reader, edit values, 0)
+}
+
+fn read_at(edit reader: Reader, edit values: [Int], depth: Int) fails Damage {
+  if values.is_empty() { return }
+  match Method.all[Int(reader.field(2))] {
+    :plain => read_plain(edit reader, edit values)
+    :coded => read_coded(edit reader, edit values)
+    :sparse if depth < max_depth => read_sparse(edit reader, edit values)
+    :split if depth == 0 => read_split(edit reader, edit values)
+    else => fail :malformed
+  }
+}
+
+simd fn read_plain(edit reader: Reader, edit values: [Int]) fails Damage {
+  lowest = reader.int()
+  width = reader.count(max_width)
+  if width == 0 { return values.fill(lowest) }
+  bytes = reader.bytes
+  var position = reader.position
+  for edit value in values {
+    value = lowest +% Int(bits.window(bytes, position) & bits.low_mask(width))
+    position += width
+  }
+
+  reader.position = position
+}
+
+simd fn read_sparse(edit reader: Reader, edit values: [Int]) fails Damage {
+  values.fill(reader.int())
+  var gaps = List.filled(reader.count(values.size), 0), others = List.filled(gaps.size, 0), next = 0
+  read_at(edit reader, edit gaps, max_depth)
+  read_at(edit reader, edit others, max_depth)
+  for i, gap in gaps {
+    if not 0 <= gap < values.size - next { fail :malformed }
+    values[next + gap] = others[i]
+    next += gap + 1
+  }
+}
+
+fn read_split(edit reader: Reader, edit values: [Int]) fails Damage {
+  var low_halves = List.filled(values.size, 0)
+  read_at(edit reader, edit values, 1)
+  read_at(edit reader, edit low_halves, 1)
+  for i, low in low_halves { values[i] = (values[i] <<% 32) | low }
+}
+
+// An entry has its symbol's first distance above two bytes: the code's length, and then its width
+// with the extra bits.
+type Decoding = Int
+
+fn decodings(codes: [Code], precision: Precision) -> List<Decoding> fails Damage {
+  var longest = 1
+  for code in codes { longest = max(longest, code.length) }
+  var table = List.filled(1 << longest, 0)
+  for code in codes {
+    if extra_width(code.symbol, precision) + precision >= max_width { fail :malformed }
+    widths = (code.length << 8) | total_width(code, precision)
+    entry = first_of(code.symbol, precision) * 65_536 + widths
+    for at in Int(code.bits)..table.size by 1 << code.length { table[at] = entry }
+  }
+
+  table
+}
+
+inline fn decode(bytes: [u8], edit position: Size, table: [Decoding], base: Int) -> Int
+    fails Damage {
+  word = bits.window(bytes, position)
+  entry = table[Int.wrap(word) & (table.size - 1)]
+  position += entry & 63
+  extra = (word & ((u64(1) << (entry & 63)) - 1)) >> ((entry >> 8) & 63)
+  base +% (entry >> 16) +% Int.wrap(extra)
+}
+
+simd fn read_coded(edit reader: Reader, edit values: [Int]) fails Damage {
+  base = reader.int()
+  precision = Int(reader.field(3))
+  table = decodings(huffman.read(edit reader), precision)
+  bytes = reader.bytes
+  var done = 0
+  if values.size >= min_laned {
+    size = values.size / lane_count
+    var starts = [Size(0); lane_count]
+    for lane in 1..lane_count { starts[lane] = Int(reader.field(lane_size_width(size))) }
+    starts[0] = reader.position
+    for lane in 1..lane_count { starts[lane] += starts[lane - 1] }
+    var positions = copy starts
+    for i in 0..size {
+      for lane in 0..lane_count {
+        values[lane * size + i] = decode(bytes, edit positions[lane], table, base)
+      }
+    }
+
+    if positions[..lane_count - 1] != starts[1..] { fail :malformed }
+    (done, reader.position) = (lane_count * size, positions[lane_count - 1])
+  }
+
+  var position = reader.position
+  for edit value in values[done..] { value = decode(bytes, edit position, table, base) }
+  reader.position = position
+}

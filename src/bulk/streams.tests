@@ -1,0 +1,65 @@
+import random
+
+fn written(values: [Int], kind: Kind) -> List<u8> {
+  var writer = Writer {}
+  put(edit writer, values, kind)
+  writer.finish()
+}
+
+fn read_back(bytes: [u8], count: Size) -> List<Int> {
+  var reader = Reader { bytes }, values = List.filled(count, 0)
+  read(edit reader, edit values)
+  reader.finish()
+  values
+}
+
+// Mostly small steps from `middle`, with a share of them up to `width` bits wide.
+fn drawn(count: Size, middle: Int, width: Int, percent: Int, seed: Int) -> List<Int> {
+  var rng = random.new(seed)
+  List.filled_by(count, _ => {
+    step = rng.below(1 << rng.below(width + 1)) * (if rng.below(4) == 0 { -1 } else { 1 })
+    if rng.below(100) < percent { middle +% step } else { middle }
+  })
+}
+
+test "any Ints come back" (values: List<Int>, kind: Kind) {
+  expect read_back(written(values, kind), values.size) == values
+}
+
+test "long streams come back" (count: u16, middle: Int, width: u8, percent: u8, kind: Kind) {
+  values = drawn(count % 1500, middle, width % 63, percent, count)
+  expect read_back(written(values, kind), values.size) == values
+}
+
+test "streams on either side of the widest that isn't split come back" {
+  edge = (1 << max_width) - each(0, 1)
+  values = drawn(3000, 0, 3, 100, 1).map(step => step.abs()) + [edge, 0]
+  signed = if each(true, false) { values } else { values.map(value => -value) }
+  expect read_back(written(signed, each(Kind.all)), signed.size) == signed
+}
+
+test "a distance is its symbol's first, plus its extra bits" (number: Int, precision: Precision) {
+  distance = number >> (63 - max_width)
+  symbol = symbol_of(distance, precision)
+  expect 0 <= distance - first_of(symbol, precision) < 1 << extra_width(symbol, precision)
+}
+
+test "a stream costs little more than its entropy" {
+  var rng = random.new(1)
+  expect written(List.filled(10_000, 48_000), :amounts).size < 16
+  expect written(List.filled_by(10_000, _ => 5000 + rng.below(1024)), :amounts).size < 12_520
+
+  // 6.64 bits a value would be 8,305 bytes, and 0.469 would be 586.
+  expect written(List.filled_by(10_000, _ => rng.below(100)), :labels).size < 8500
+  expect written(List.filled_by(10_000, _ => Int(rng.below(10) == 0)), :differences).size < 630
+}
+
+test "a stream with any one bit changed doesn't crash" {
+  values = drawn(300, 7, each(5, 50), each(20, 100), 1)
+  bytes = written(values, :amounts)
+  for at in 0..8 * min(bytes.size, 100) {
+    var forged = copy bytes
+    forged[at / 8] ^= u8(1) << (at % 8)
+    _ = read_back(forged, values.size) catch damage { expect damage == :malformed }
+  }
+}
