@@ -124,7 +124,7 @@ pub fn Reader.text(edit self, edit decoder: Decoder) -> List<u8> fails Damage {
 }
 
 // Appends `length` bytes from `distance` back. They may overlap the bytes that they add.
-fn repeat(edit history: List<u8>, distance: Size, length: Size) {
+pub fn repeat(edit history: List<u8>, distance: Size, length: Size) {
   require 1 <= distance <= history.size
 
   from = history.size - distance
