@@ -9,7 +9,7 @@ import ./frame
 import ./tokens { Span }
 
 pub const max_templates = 4095
-const min_lines = 3
+pub const min_lines = 3
 
 // These bound the memory and time that text with no pattern can take. They only affect how well
 // it's compressed.
@@ -56,7 +56,7 @@ type Line { span: Span, first_token: u32, cluster: u16? }
 // `words` are the plain words of the first line, and `fixed` are the tokens that all lines share.
 type Cluster { first: Line, tokens: TokenSet, words: TokenSet, fixed: TokenSet, line_count: Size }
 
-type Learner {
+pub type Learner {
   log: [u8],
   spans: List<Span> = [],
   lines: List<Line> = [],
@@ -71,6 +71,29 @@ pub fn learn(log: [u8]) -> Learned {
   var learner = Learner { log }, pattern = List<u8>(), start = 0
   while start < log.size { start = learner.add_line(start, edit pattern) }
   learner.gather()
+}
+
+// These are for a caller that shows the learner only some of a block's lines.
+
+pub fn Learner.new(log: [u8]) -> Learner { Learner { log } }
+
+// Returns the index of the cluster that the line which starts here has joined.
+pub fn Learner.place(edit self, start: Int) -> u16? {
+  var pattern = List<u8>()
+  _ = @add_line(start, edit pattern)
+  @lines[@lines.size - 1].cluster
+}
+
+pub fn Learner.cluster_count(self) -> Size { @clusters.size }
+
+// Whether a token that's expected to change has been the same in all of the cluster's lines.
+pub fn Learner.has_fixed_values(self, index: Size) -> Bool {
+  @clusters[index].fixed & ~@clusters[index].words != 0
+}
+
+pub fn Learner.template(self, index: Size) -> Template {
+  cluster = @clusters[index]
+  Template { pieces: @pieces(cluster.first, cluster.tokens & ~cluster.fixed) }
 }
 
 // Puts the line that starts here in a cluster, and returns where it ends.
@@ -179,7 +202,7 @@ fn Learner.gather(self) -> Learned {
     cluster = @clusters[index]
     if cluster.line_count < min_lines { break }
     slots = cluster.tokens & ~cluster.fixed
-    learned.templates.push(Template { pieces: @pieces(cluster.first, slots) })
+    learned.templates.push(@template(index))
     destinations[index] = Destination {
       number: u16(learned.templates.size),
       first_slot: learned.slots.size,
