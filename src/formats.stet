@@ -25,7 +25,7 @@ pub type Format =
   | time_of_day(places: Digits)                      // 18:00:00.250
   | date_time(separator: Separator, places: Digits)  // 2027-01-05T18:00:00.250
 
-const day_seconds = 86_400
+pub const day_seconds = 86_400
 
 // Dates count from 2000, which keeps nanoseconds in range until 2073.
 const epoch_day = 10_957

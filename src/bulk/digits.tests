@@ -1,0 +1,86 @@
+// Each of these compares a quick way with `Format`, which is the plain one.
+
+fn plain_token(format: Format, value: Value) -> List<u8> {
+  var token = List<u8>()
+  expect format.write(value, edit token)
+  token
+}
+
+fn word_at(bytes: [u8], at: Int) -> u64 { concat([bytes, "                "]).load_le64(at) }
+
+fn Decimal.read(self, word: u64) -> (Int, Int) {
+  if @places == 0 { @read_whole(word) } else { @read_fraction(word) }
+}
+
+fn Decimal.write(self, value: Int) -> (u64, Int) {
+  if @places == 0 { @write_whole(value) } else { @write_fraction(value) }
+}
+
+test "a decimal is read and written just if it fits in a word" (number: i32, shift: u8) {
+  (width, places) = (each(0, 1, 2, 5, 8), each(0, 1, 3, 6))
+  decimal = Decimal.of(width, places) else return
+  for value in [Int(number) >> (shift % 32), 10.pow(shift % 10), 10.pow(shift % 10) - 1] {
+    token = plain_token(:decimal(width, places), value)
+    size = if value >= 0 and token.size <= 8 { token.size } else { 0 }
+    (word, written_size) = decimal.write(value)
+    expect word.le_bytes()[..written_size] == token[..size]
+    if size > 0 { expect decimal.read(word_at(token, 0)) == (value, size) }
+  }
+}
+
+test "whatever is read is a token that the format reads" {
+  (width, places) = (each(1, 2), each(0..=2))
+  decimal = Decimal.of(width, places) else panic("it's short")
+  start = each("", "123", "12345")
+  var candidates: List<Text> = [start]
+  for _ in 0..4 {
+    candidates = candidates.flat_map(text => ["0", "9", ".", ":", "/"].map(next => text + next))
+    for text in candidates {
+      (value, size) = decimal.read(word_at(text, 0))
+      if size > 0 {
+        expect Format.decimal(width, places).read(text.bytes[..size]) == value
+      }
+    }
+  }
+}
+
+fn Day.token(self, value: Int) -> List<u8> {
+  (clock, fraction) = @write(value)
+  concat([@date[..@date_size], clock.le_bytes(), fraction.le_bytes()[..@time_size() - 8]])
+}
+
+fn Day.read_token(self, token: [u8]) -> Int? {
+  (value, is_read) = @read(word_at(token, @date_size), word_at(token, @date_size + 8))
+  if is_read { value } else { none }
+}
+
+test "a timestamp is read and written as its format does" (
+  seconds: i32,
+  units: u32,
+  places: Places,
+) {
+  format = each(Format.time_of_day(places), :date_time(:space, places))
+  whole = if format is :time_of_day(_) { Int(seconds).floor_mod(86_400) } else { Int(seconds) }
+  value = whole * 10.pow(places) + each(Int(units) % 10.pow(places), 10.pow(places) - 1)
+  day = Day.of(format, value) else panic("it's in range")
+  token = plain_token(format, value)
+  expect day.has(value) and day.token(value) == token and day.read_token(token) == value
+}
+
+test "every second of a day is written" {
+  day = Day.of(:time_of_day(6), 0) else panic("it's in range")
+  for second in 0..86_400 {
+    value = second * 1_000_000 + 999_999
+    (clock, fraction) = day.write(value)
+    expect day.read(clock, fraction) == (value, true)
+  }
+
+  expect not day.has(each(-1, 86_400_000_000))
+}
+
+test "a time with one byte changed is read as its format reads it" {
+  var token = copy "23:59:50.25".bytes
+  token[each(0..token.size)] = "01469 /:.\u{7f}".bytes[each(0..10)]
+  day = Day.of(:time_of_day(2), 0) else panic("it's in range")
+  expect day.read_token(token) == Format.time_of_day(2).read(token)
+}
