@@ -10,7 +10,7 @@ import ./tokens { Span }
 const sample_size = 32
 
 // Returns the format that reads the most of an even sample, if that's over half of it.
-fn choose_format(log: [u8], values: [Span]) -> Format? {
+pub fn choose_format(log: [u8], values: [Span]) -> Format? {
   count = min(values.size, sample_size)
   sample = List.filled_by(count, i => values[i * values.size / count].of(log))
   var tried = List<Format>(), best: Format? = none, best_count = count / 2

@@ -51,7 +51,7 @@ pub inline fn split(line: [u8], visit: fn(Int, Int, Bool)) {
 }
 
 // Returns the end of the timestamp or the number that starts here, if one does.
-inline fn value_end(line: [u8], start: Int) -> Int? {
+pub inline fn value_end(line: [u8], start: Int) -> Int? {
   first_digit = start + Int(line[start] == '-')
   whole_end = digits_end(line, first_digit)
   if whole_end == first_digit { return none }

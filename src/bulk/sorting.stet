@@ -12,7 +12,7 @@ import ../templates { Learner, Template, leftover }
 pub const max_line_size = 4096
 
 // Loads are wide, and those for a line that doesn't match may go a template's length beyond it.
-pub const padding = max_line_size + 256
+pub const padding = max_line_size + 512
 
 // A block, followed by bytes that don't matter.
 pub data Padded { bytes: [u8], size: BlockSize } where bytes.size >= size + padding
