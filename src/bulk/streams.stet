@@ -243,6 +243,12 @@ pub fn read(edit reader: Reader, edit values: [Int]) fails Damage {
   read_at(edit reader, edit values, 0)
 }
 
+pub fn read_list(edit reader: Reader, count: Size) -> List<Int> fails Damage {
+  var values = List.filled(count, 0)
+  read(edit reader, edit values)
+  values
+}
+
 fn read_at(edit reader: Reader, edit values: [Int], depth: Int) fails Damage {
   if values.is_empty() { return }
   match Method.all[Int(reader.field(2))] {

@@ -93,9 +93,9 @@ simd fn find_matches(history: [u8], start: Size, edit recent: [[u32; 2]]) -> Ste
 pub fn read(edit reader: bits.Reader, edit history: List<u8>, capacity: Size) fails Damage {
   size = reader.count(capacity - history.size)
   match_count = reader.count(size / min_match)
-  runs = read_stream(edit reader, match_count)
-  lengths = read_stream(edit reader, match_count)
-  distances = read_stream(edit reader, match_count)
+  runs = streams.read_list(edit reader, match_count)
+  lengths = streams.read_list(edit reader, match_count)
+  distances = streams.read_list(edit reader, match_count)
   var unmatched = size, last_run = size
   for i, run in runs {
     if not 0 <= run <= last_run or not 0 <= lengths[i] <= last_run - run - min_match {
@@ -106,7 +106,8 @@ pub fn read(edit reader: bits.Reader, edit history: List<u8>, capacity: Size) fa
     last_run -= run + lengths[i] + min_match
   }
 
-  bytes = read_stream(edit reader, unmatched).map(value => u8.of(value) else fail Damage.malformed)
+  bytes =
+    streams.read_list(edit reader, unmatched).map(value => u8.of(value) else fail Damage.malformed)
   history.reserve(size)
   var done = 0
   for i, run in runs {
@@ -117,10 +118,4 @@ pub fn read(edit reader: bits.Reader, edit history: List<u8>, capacity: Size) fa
   }
 
   history.extend(bytes[done..])
-}
-
-fn read_stream(edit reader: bits.Reader, count: Size) -> List<Int> fails Damage {
-  var values = List.filled(count, 0)
-  streams.read(edit reader, edit values)
-  values
 }

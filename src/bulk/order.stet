@@ -1,0 +1,76 @@
+// Writes the order of a block's lines. Some templates are nearly always followed by the same one,
+// their *successor*. The lines after those have a stream of their own, in which 0 is as expected.
+import ../damage { Damage }
+import ./bits { Reader, Writer }
+import ./streams
+
+// Successors are looked for in this many lines.
+const sample_size = 8192
+
+// One more than a template number, or 0 for none.
+type Successor = u16
+
+type Tally { last: u16 = 0, repeated: Successor = 0, count: u16 = 0, repeats: u16 = 0 }
+
+fn find_successors(order: [u16], template_count: Size) -> List<Successor> {
+  var tallies = List.filled(template_count + 1, Tally {})
+  for i in 1..min(order.size, sample_size) {
+    edit tally = tallies[order[i - 1]]
+    is_repeat = order[i] == tally.last
+    tally.repeated = if is_repeat { order[i] + 1 } else { tally.repeated }
+    tally.repeats += u16(Int(is_repeat))
+    tally.count += 1
+    tally.last = order[i]
+  }
+
+  tallies.map(tally => if 2 * tally.repeats > tally.count { tally.repeated } else { 0 })
+}
+
+pub fn put(edit writer: Writer, order: [u16], template_count: Size) {
+  successors = find_successors(order, template_count)
+  var free = List<Int>(), following = List<Int>(), expected: Successor = 0
+  free.reserve(order.size)
+  for number in order {
+    if expected == 0 {
+      free.push(number)
+    } else {
+      following.push(if number + 1 == expected { 0 } else { number + 1 })
+    }
+
+    expected = successors[number]
+  }
+
+  streams.put(edit writer, successors.map(successor => Int(successor)), :labels)
+  for stream in [free[..], following[..]] {
+    writer.put_count(stream.size)
+    streams.put(edit writer, stream, :labels)
+  }
+}
+
+// Also returns how many lines have each template number.
+pub fn read(edit reader: Reader, template_count: Size, max_lines: Size) -> (List<u16>, List<u32>)
+    fails Damage {
+  successors = streams.read_list(edit reader, template_count + 1)
+  free = streams.read_list(edit reader, reader.count(max_lines))
+  following = streams.read_list(edit reader, reader.count(max_lines - free.size))
+  var order = List.filled(free.size + following.size, u16(0))
+  var counts = List.filled(successors.size, u32(0))
+  var free_done = 0, following_done = 0, expected = 0
+  for edit line in order {
+    var number = 0
+    if expected == 0 {
+      number = free.get(free_done) else fail :malformed
+      free_done += 1
+    } else {
+      code = following.get(following_done) else fail :malformed
+      number = (if code == 0 { expected } else { code }) -% 1
+      following_done += 1
+    }
+
+    expected = successors.get(number) else fail :malformed
+    counts[number] += 1
+    line = u16(number)
+  }
+
+  (order, counts)
+}
