@@ -3,7 +3,8 @@
 import cores
 import crc
 import io
-import ./block { Unpacked }
+import ./block { Unpacked, Version, Workspace }
+import ./bulk/sorting { Padded }
 import ./checksum
 import ./costs { Cost, Costs }
 import ./crew { Leader, Trays }
@@ -13,7 +14,9 @@ import ./report
 import ./source { BlockLimit, Piece }
 
 const signature = "FLOG"
-const version: u8 = 1
+
+// The log's checksum starts from this, so an archive whose version has been changed is refused.
+fn first_checksum(version: Version) -> u32 { u32(version.byte) - 1 }
 
 fn worker_count() -> Int { min(cores.count(), crew.max_workers) }
 
@@ -42,11 +45,12 @@ pub fn pack(input: Path?, output: Path?, limit: BlockLimit) {
 }
 
 fn pack_pieces(file: read io.File?) {
-  var buffer = List<u8>()
+  var buffer = List<u8>(), workspace = Workspace()
   crew.serve(Packers, piece => {
     size = piece.load(file, edit buffer) catch e { return Packing.unreadable(e) }
-    log = buffer[..size]
-    :packed(Frame { log_size: size, log_checksum: crc.crc32c(0, log), packed: block.pack(log) })
+    log_checksum = crc.crc32c(0, buffer[..size])
+    packed = workspace.pack(Padded { bytes: buffer, size })
+    :packed(Frame { log_size: size, log_checksum, packed })
   })
 }
 
@@ -56,8 +60,8 @@ fn write_archive(
   cut: fn(fn(take Piece) fails io.Error) fails io.Error,
 ) {
   io.save_or_print(output, add => {
-    add(concat([signature, [version]]))
-    var leader = Leader<Packing>.new(in_flight), log_checksum = u32(0)
+    add(concat([signature, [Version.second.byte]]))
+    var leader = Leader<Packing>.new(in_flight), log_checksum = first_checksum(:second)
     cut(piece => {
       if leader.is_full() { add(next_frame(edit leader, edit log_checksum)) }
       crew.send(Packers, edit leader, piece)
@@ -80,7 +84,8 @@ fn next_frame(edit leader: Leader<Packing>, edit log_checksum: u32) -> List<u8> 
 }
 
 // `earlier_checksum` is the one in the frame before, which is checked before this block is used.
-type Order { frame: Frame, earlier_checksum: u32 }
+// `spare` held an earlier block, and is passed back for its memory.
+type Order { frame: Frame, version: Version, earlier_checksum: u32, spare: List<u8> }
 type Unpacking = unpacked(Unpacked) | refused(Damage)
 
 locked port Unpackers = Trays<Order, Unpacking>
@@ -114,31 +119,38 @@ pub fn survey(input: Path?, template_count: Size) {
 }
 
 fn unpack_frames() {
+  var workspace = Workspace()
   crew.serve(Unpackers, order => {
-    unpacked = block.unpack(order.frame.packed, order.frame.log_size) catch damage {
+    Order { frame: next, version, earlier_checksum, spare } = take order
+    unpacked = workspace.unpack(next.packed, next.log_size, version, spare) catch damage {
       return Unpacking.refused(damage)
     }
 
-    is_right = crc.crc32c(order.earlier_checksum, unpacked.log) == order.frame.log_checksum
+    is_right = crc.crc32c(earlier_checksum, unpacked.log) == next.log_checksum
     if is_right { :unpacked(unpacked) } else { :refused(:wrong_contents) }
   })
 }
 
 // Visits each block once it has passed its checks, down to the empty one at the end.
 fn each_block(edit archive: io.Reader, visit: fn(Unpacked) fails io.Error) {
-  read_signature(edit archive)
-  var leader = Leader<Unpacking>.new(worker_count() + 1), log_checksum = u32(0), has_ended = false
+  version = read_signature(edit archive)
+  var leader = Leader<Unpacking>.new(worker_count() + 1), log_checksum = first_checksum(version)
+  var has_ended = false, spare = List<u8>()
   while not has_ended or leader.is_waiting() {
     if has_ended or leader.is_full() {
       match take crew.receive(Unpackers, edit leader) {
-        :unpacked(unpacked) => visit(unpacked)
+        :unpacked(unpacked) => {
+          visit(unpacked)
+          spare = take unpacked.log
+        }
         :refused(damage) => fail damage
       }
     } else {
       next = read_frame(edit archive)
       has_ended = next.log_size == 0
       earlier_checksum = replace(edit log_checksum, next.log_checksum)
-      crew.send(Unpackers, edit leader, Order { frame: next, earlier_checksum })
+      order = Order { frame: next, version, earlier_checksum, spare: spare.take() }
+      crew.send(Unpackers, edit leader, order)
     }
   }
 
@@ -146,13 +158,13 @@ fn each_block(edit archive: io.Reader, visit: fn(Unpacked) fails io.Error) {
   if archive.fill(1) > 0 { fail Damage.trailing_bytes }
 }
 
-fn read_signature(edit archive: io.Reader) {
+fn read_signature(edit archive: io.Reader) -> Version {
   _ = archive.fill(signature.size + 1)
   start = archive.buffered().first_items(signature.size)
   if not signature.bytes.starts_with(start) { fail Damage.not_an_archive }
-  found_version = archive.buffered().get(signature.size) else fail Damage.truncated
-  if found_version != version { fail Damage.other_version }
+  byte = archive.buffered().get(signature.size) else fail Damage.truncated
   archive.skip(signature.size + 1)
+  Version.all.first_where(version => version.byte == byte) else fail Damage.other_version
 }
 
 fn read_frame(edit archive: io.Reader) -> Frame {

@@ -1,35 +1,138 @@
 // Packs and unpacks one block of a log. A block that wouldn't shrink is stored as it is, which its
-// size gives away.
+// size gives away. Any other starts with a byte for its method.
+import ./bulk/layout as bulk_layout
+import ./bulk/matching
+import ./bulk/rendering
+import ./bulk/sorting { Padded }
+import ./bulk/table { Table }
 import ./costs { Cost, Costs }
 import ./damage { Damage }
 import ./frame { BlockSize }
 import ./layout
 import ./slots
 
-pub fn pack(log: [u8]) -> List<u8> {
+// The archive's format depends on the order of these cases.
+type Method =
+  | adaptive  // Learns as it goes, so it suits short streams and free text.
+  | bulk      // Many times as fast, but it has to pay for its tables.
+
+// The first version's blocks are all adaptive, and have no byte to say so.
+pub table Version | byte: u8 {
+  first           | 1
+  second          | 2
+}
+
+// The large buffers that a core keeps from block to block. What's in them makes no difference.
+pub type Workspace {
+  values: List<Int> = [],
+  codes: List<Int> = [],
+  stage: List<u8> = [],
+  stretch: List<u8> = [],
+}
+
+pub fn Workspace.new() -> Workspace { Workspace {} }
+
+// The operator may delete the log next, so a bug in a coder has to be caught now. Each method
+// unpacks what it has packed.
+pub fn Workspace.pack(edit self, padded: Padded) -> List<u8> {
+  claim result.size <= padded.size
+  tested claim unpacked_afresh(result, padded.size) == padded.log()
+
+  log = padded.log()
+  packed = @pack_in_bulk(padded) else pack_adaptively(log)
+  if packed.size >= log.size { log } else { packed }
+}
+
+fn unpacked_afresh(packed: [u8], log_size: BlockSize) -> List<u8> fails Damage {
+  var workspace = Workspace()
+  take workspace.unpack(packed, log_size, :second, []).log
+}
+
+// A smaller block can't pay for the tables.
+const min_bulk_size = 1 << 19
+
+// Returns none if the adaptive method would do much better.
+fn Workspace.pack_in_bulk(edit self, padded: Padded) -> List<u8>? {
+  if padded.size < min_bulk_size { return none }
+  var block = matching.to_table(padded, @values.take())
+  if not suits_bulk(block, padded.size) {
+    @values = take block.values
+    return none
+  }
+
+  packed = concat([[u8(Int(Method.bulk))], bulk_layout.write(block, edit @codes)])
+  is_same = {
+    (block, _) = bulk_layout.read(packed[1..], padded.size, take block.values, edit @codes)
+    rendering.restores_to(block, padded.log(), edit @stage, edit @stretch)
+  } catch _ {
+    panic("a block that was just packed is refused")
+  }
+
+  if not is_same { panic("a block that was just packed unpacks to other bytes") }
+  @values = take block.values
+  packed
+}
+
+// The log has to be mostly templates, with enough values in each slot.
+fn suits_bulk(block: Table, log_size: BlockSize) -> Bool {
+  slot_count = block.groups.sum(group => group.slots.size)
+  value_count = block.groups.sum(group => group.slots.size * group.row_count)
+  8 * block.text_size() <= log_size and 32 * slot_count <= value_count <= log_size
+}
+
+fn pack_adaptively(log: [u8]) -> List<u8> {
   require log.size <= frame.max_block_size
 
-  claim result.size <= log.size
-  claim unpack(result, log.size).log == log  // This rests on the check below.
+  packed = concat([[u8(Int(Method.adaptive))], layout.write(slots.to_columns(log), log.size)])
+  if packed.size >= log.size { return packed }
+  restored = unpack_adaptive(packed[1..], log.size) catch _ {
+    panic("a block that was just packed is refused")
+  }
 
-  packed = layout.write(slots.to_columns(log), log.size)
-  if packed.size >= log.size { return log }
-
-  // The operator may delete the log next, so a bug in a coder has to be caught now.
-  restored = unpack(packed, log.size) catch _ { panic("a block that was just packed is refused") }
   if restored.log != log { panic("a block that was just packed unpacks to other bytes") }
   packed
 }
 
 pub data Unpacked { log: List<u8>, costs: Costs }
 
-pub fn unpack(packed: [u8], log_size: BlockSize) -> Unpacked fails Damage {
+// `spare` is only passed for its memory.
+pub fn Workspace.unpack(
+  edit self,
+  packed: [u8],
+  log_size: BlockSize,
+  version: Version,
+  take spare: List<u8>,
+) -> Unpacked fails Damage {
   if packed.size == log_size {
     var spent = Costs {}
     spent.charge(:stored, Cost { count: Int(log_size > 0), bytes: log_size })
     return Unpacked { log: packed, costs: spent }
   }
 
+  if version is :first { return unpack_adaptive(packed, log_size) }
+  method = Method.all.get(packed.first() else fail :malformed) else fail :malformed
+  var unpacked = match method {
+    :adaptive => unpack_adaptive(packed[1..], log_size)
+    :bulk => @unpack_bulk(packed[1..], log_size, spare)
+  }
+
+  unpacked.costs.charge(:framing, Cost { bytes: 1 })
+  unpacked
+}
+
+fn unpack_adaptive(packed: [u8], log_size: BlockSize) -> Unpacked fails Damage {
   (columns, spent) = layout.read(packed, log_size)
   Unpacked { log: columns.restore(log_size), costs: spent }
+}
+
+fn Workspace.unpack_bulk(
+  edit self,
+  packed: [u8],
+  log_size: BlockSize,
+  take log: List<u8>,
+) -> Unpacked fails Damage {
+  (block, spent) = bulk_layout.read(packed, log_size, @values.take(), edit @codes)
+  rendering.restore(block, log_size, edit @stage, edit log)
+  @values = take block.values
+  Unpacked { log, costs: spent }
 }

@@ -1,10 +1,22 @@
 import random
+import ./bulk/sorting { padded_copy }
 import ./columns { Columns, Numbers }
 import ./entropy { Natural }
 import ./farm { simulated_log }
 import ./formats { Format }
 import ./prediction { Prediction }
 import ./templates { Template }
+
+fn pack(log: [u8]) -> List<u8> {
+  var workspace = Workspace()
+  bytes = padded_copy(log)
+  workspace.pack(Padded { bytes, size: log.size })
+}
+
+fn unpack(packed: [u8], log_size: BlockSize) -> Unpacked {
+  var workspace = Workspace()
+  workspace.unpack(packed, log_size, :second, [])
+}
 
 test "any bytes come back" (piece: List<u8>, copies: u8) {
   log = piece.repeat(Int(copies % 8))
@@ -22,6 +34,24 @@ test "the farm's log shrinks, and comes back" {
   packed = pack(log)
   expect packed.size < log.size / 10
   expect unpack(packed, log.size).log == log
+}
+
+test "a large block is packed in bulk, nearly as small, whatever the workspace last held" {
+  var workspace = Workspace()
+  for seed in [1, 2] {
+    log = simulated_log(1_000_000, seed)
+    bytes = padded_copy(log)
+    packed = workspace.pack(Padded { bytes, size: log.size })
+    expect packed[0] == u8(Int(Method.bulk)) and packed == pack(log)
+    expect workspace.unpack(packed, log.size, :second, bytes).log == log
+    expect 100 * packed.size < 110 * pack_adaptively(log).size
+  }
+}
+
+test "a large block that's mostly free text is packed adaptively" {
+  var rng = random.new(1)
+  log = rng.bytes(1000).replace("\n", " ").repeat(min_bulk_size / 1000 + 1)
+  expect pack(log)[0] == u8(Int(Method.adaptive))
 }
 
 test "a block of another size than its frame says is refused" {
@@ -96,5 +126,5 @@ test "well-coded numbers that make no sense don't crash" (
     streams: [:numbers(Numbers { field: 0, format, prediction, codes, literals })],
   }
 
-  expect_no_crash(layout.write(forged, 10_000), 10_000)
+  expect_no_crash(concat([[u8(Int(Method.adaptive))], layout.write(forged, 10_000)]), 10_000)
 }

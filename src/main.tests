@@ -86,6 +86,14 @@ test "an archive with any one byte changed is refused" with scenarios {
   })
 }
 
+test "an archive that's relabeled as the other version is refused" with scenarios {
+  with_tool(() => {
+    var bytes = packed(each("", "too short to shrink"), 60)
+    bytes[4] = 1
+    expect unpack_to_file(bytes) == refusal(:wrong_contents)
+  })
+}
+
 test "blocks that are lost, repeated, swapped or foreign are refused" with scenarios {
   with_tool(() => {
     [start, a, b, end] = parts_of(packed(sample, 60)) else panic("there are two blocks")

@@ -1,6 +1,7 @@
 // Cuts a log into blocks. A large file's blocks are only located here, so that each core can read
 // its own.
 import io
+import ./bulk/sorting { padding }
 import ./frame
 
 pub type BlockLimit = Int where 1 <= it <= frame.max_block_size
@@ -16,7 +17,10 @@ pub fn open_if_large(input: Path?, limit: BlockLimit) -> io.File? {
 
 pub fn cut_stream<E>(edit log: io.Reader, limit: BlockLimit, visit: fn(take Piece) fails E) {
   while log.fill(limit) > 0 {
-    bytes = copy first_block(log.buffered(), limit)
+    block = first_block(log.buffered(), limit)
+    var bytes = List<u8>()
+    bytes.reserve_exact(block.size + padding)
+    bytes.extend(block)
     log.skip(bytes.size)
     visit(:held(bytes))
   }
@@ -61,15 +65,17 @@ fn read_exactly(file: io.File, at: Int, edit into: [u8]) {
   if file.read_at(at, edit into) < into.size { fail file.error(:busy) }
 }
 
-// Puts the piece's bytes at the start of `buffer`, which is reused, and returns their number.
+// Puts the piece's bytes at the start of `buffer`, with padding after them, and returns their
+// number.
 pub fn Piece.load(take self, file: read io.File?, edit buffer: List<u8>) -> frame.BlockSize {
   match take self {
     :held(bytes) => {
       buffer = bytes
-      buffer.size
+      buffer.grow_by(padding, 0)
+      buffer.size - padding
     }
     :in_file(at, size) => {
-      buffer.grow_to(size, 0)
+      buffer.grow_to(size + padding, 0)
       read_exactly(file else panic("a piece of a file has one"), at, edit buffer[..size])
       size
     }

@@ -364,7 +364,7 @@ inline fn Batch.add_times(
   }
 }
 
-// Writes the whole log at the start of `log`. It fails unless the table makes `log_size` bytes.
+// Replaces `log` with the table's. It fails unless the table makes `log_size` bytes.
 pub fn restore(block: Table, log_size: Size, edit stage: List<u8>, edit log: List<u8>)
     fails Damage {
   var renderer = Renderer(block), size = 0
@@ -374,6 +374,7 @@ pub fn restore(block: Table, log_size: Size, edit stage: List<u8>, edit log: Lis
   }
 
   if size != log_size { fail :malformed }
+  log.truncate(log_size)
 }
 
 // Whether `restore` would make this log. It takes only a stretch's memory.

@@ -36,7 +36,6 @@ pub fn plainly_restored(block: Table) -> List<u8>? {
 pub fn restored(block: Table, log_size: Size) -> List<u8> {
   var stage = List<u8>(), log = List<u8>()
   restore(block, log_size, edit stage, edit log)
-  log.truncate(log_size)
   log
 }
 

@@ -17,6 +17,8 @@ pub const padding = max_line_size + 512
 // A block, followed by bytes that don't matter.
 pub data Padded { bytes: [u8], size: BlockSize } where bytes.size >= size + padding
 
+pub fn Padded.log(self) -> [u8] { @bytes[..@size] }
+
 const window = 128
 
 // Any `window` bytes of this are a mask for the start of a window.
@@ -73,7 +75,7 @@ pub type Sorter {
 
 pub simd fn Sorter.new(log: Padded) -> Sorter {
   bytes = log.bytes
-  var learner = Learner(bytes[..log.size]), starts = List<u32>(), clusters = List<ClusterNumber>()
+  var learner = Learner(log.log()), starts = List<u32>(), clusters = List<ClusterNumber>()
   var seen = List.filled(1 << seen_bits, Seen {}), seen_count = 0, start = 0
   last_end = (bytes[..log.size].find_last('\n') else -1) + 1
   while start < last_end {

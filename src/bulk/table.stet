@@ -35,6 +35,17 @@ pub data Table {
   values: List<Int>,          // It's reused from block to block, so it may be longer than needed.
 }
 
+// How many bytes go to the general coder.
+pub fn Table.text_size(self) -> Size {
+  var size = @leftovers.size + @dictionaries.sum(dictionary => dictionary.size)
+  for group in @groups {
+    size += group.template.pieces.sum(piece => piece.size + 1)
+    for slot in group.slots { size += slot.literals.sum(literal => literal.text.size + 1) }
+  }
+
+  size
+}
+
 pub inline fn Slot.column(self, values: [Int], row_count: Size) -> [Int] {
   from values
 
