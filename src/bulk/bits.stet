@@ -14,9 +14,9 @@ pub data Tip { size: Size = 0, pending: u64 = 0, pending_count: Int = 0 }
 // `bytes` needs room for eight more.
 pub inline fn Tip.put(edit self, edit bytes: [u8], field: u64, width: Width) {
   word = @pending | (field <<% @pending_count)
-  count = @pending_count + width
+  count = @pending_count +% width
   bytes.store_le64(@size, word)
-  self = Tip { size: @size + count / 8, pending: word >> (count & 56), pending_count: count & 7 }
+  self = Tip { size: @size + (count >> 3), pending: word >> (count & 56), pending_count: count & 7 }
 }
 
 pub data Writer { bytes: List<u8> = [], tip: Tip = Tip {} }

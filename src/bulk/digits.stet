@@ -1,10 +1,14 @@
 // Reads and writes the common cases of each format, as eight bytes in a word with the first lowest.
-// Nothing here branches on a value, so a loop can do eight at once in a vector. A size of 0 says
-// that it isn't a common case, and is left to `Format`.
+// Each function does a vector of values at once. A size of 0 says that a value isn't a common case,
+// and is left to `Format`.
 //
 // The arithmetic wraps because a word's bytes are separate numbers, and because an uncommon case is
 // worked out along with the rest, and only then thrown away.
 import ../formats { Digits, Format, Value }
+import ./table { lanes }
+
+pub type Words = [u64; lanes]
+pub type Numbers = [Int; lanes]
 
 const each_byte: u64 = 0x0101_0101_0101_0101
 const zeros = each_byte * '0'
@@ -13,30 +17,84 @@ inline fn low_bytes(count: Int) -> u64 {
   if count >= 8 { ~u64(0) } else { (u64(1) << (8 * count)) - 1 }
 }
 
+// The same as `trailing_zeros`, which has no vector form.
+pub inline fn low_zeros(word: u64) -> Int { (~word & (word -% 1)).bit_width() }
+
 // Sets the top bit of each byte that's over 9.
 inline fn over_nine(word: u64) -> u64 {
   (((word & (each_byte * 0x7f)) +% each_byte * 0x76) | word) & (each_byte * 0x80)
 }
 
-// The number that eight digits make.
-inline fn from_digits(digits: u64) -> Int {
-  pairs = (digits *% 10 +% (digits >> 8)) & 0x00ff_00ff_00ff_00ff
-  fours = (pairs *% 100 +% (pairs >> 16)) & 0x0000_ffff_0000_ffff
-  Int((fours & 0xffff) * 10_000 + (fours >> 32))
+// These go through bytes so that each step can use the narrowest lanes that its numbers fit in.
+type Bytes = [u8; 8 * lanes]
+
+inline fn to_bytes(words: Words) -> Bytes {
+  var bytes = [u8(0); 8 * lanes]
+  for k in 0..lanes { bytes.store_le64(8 * k, words[k]) }
+  bytes
 }
 
-// The eight digits of a number below 100,000,000.
-inline fn to_digits(number: u64) -> u64 {
-  high = ((number & 0xffff_ffff) * 3_518_437_209) >> 45
-  fours = high | ((number -% high * 10_000) <<% 32)
-  hundreds = ((fours *% 10_486) >> 20) & 0x0000_007f_0000_007f
-  split_pairs(hundreds | ((fours -% hundreds * 100) <<% 16), 0x000f_000f_000f_000f)
+inline fn to_words(bytes: Bytes) -> Words {
+  var words = [u64(0); lanes]
+  for k in 0..lanes { words[k] = bytes.load_le64(8 * k) }
+  words
 }
 
-// Turns numbers below 100, in the bytes that `places` marks, into two digits each.
-inline fn split_pairs(pairs: u64, places: u64) -> u64 {
-  tens = ((pairs *% 103) >> 10) & places
-  tens | ((pairs -% tens *% 10) <<% 8)
+// The number that each word's eight digits make.
+inline fn from_digits(words: Words) -> Numbers {
+  var bytes = to_bytes(words), numbers = [0; lanes]
+  for k in 0..4 * lanes {
+    digits = bytes.load_le16(2 * k)
+    bytes.store_le16(2 * k, (digits *% (10 * 256 + 1)) >> 8)
+  }
+
+  for k in 0..2 * lanes {
+    pairs = bytes.load_le32(4 * k)
+    bytes.store_le32(4 * k, (pairs *% (100 * 65_536 + 1)) >> 16)
+  }
+
+  fours = to_words(bytes)
+  for k in 0..lanes {
+    numbers[k] = Int((fours[k] & 0xffff_ffff) * 10_000 + (fours[k] >> 32))
+  }
+
+  numbers
+}
+
+// The eight digits of each number, if it's below 100,000,000.
+inline fn to_digits(numbers: Numbers) -> Words {
+  var fours = [u64(0); lanes]
+  for k in 0..lanes {
+    number = u64.wrap(numbers[k]) & 0xffff_ffff
+    high = (number * 3_518_437_209) >> 45
+    fours[k] = high +% ((number -% high * 10_000) <<% 32)
+  }
+
+  var bytes = to_bytes(fours), hundreds = [u8(0); 8 * lanes]
+  for k in 0..4 * lanes {
+    four = bytes.load_le16(2 * k)
+    high = u16((u32(four) * 5243) >> 16) >> 3
+    hundreds.store_le16(2 * k, high)
+    bytes.store_le16(2 * k, four -% high *% 100)
+  }
+
+  for k in 0..2 * lanes {
+    bytes.store_le32(4 * k, hundreds.load_le32(4 * k) | (bytes.load_le32(4 * k) <<% 16))
+  }
+
+  split_pairs(to_words(bytes))
+}
+
+// Turns each sixteen bits, which hold a number below 100, into two digits.
+inline fn split_pairs(pairs: Words) -> Words {
+  var bytes = to_bytes(pairs)
+  for k in 0..4 * lanes {
+    pair = bytes.load_le16(2 * k)
+    tens = u16((u32(pair) * 6554) >> 16)
+    bytes.store_le16(2 * k, (pair <<% 8) -% tens *% (10 * 256 - 1))
+  }
+
+  to_words(bytes)
 }
 
 type Places = Int where 0 <= it <= 6
@@ -49,50 +107,78 @@ pub fn Decimal.of(width: Digits, places: Digits) -> Decimal? {
   Decimal { width: max(width, 1), places }
 }
 
-// Returns the value that the word starts with, and its size. More digits may follow.
-pub inline fn Decimal.read_whole(self, word: u64) -> (Int, Int) {
-  digits = word ^ zeros
-  size = over_nine(digits).trailing_zeros() >> 3
-  value = from_digits(digits <<% ((64 - 8 * size) & 63))
-  (value, if @is_canonical(digits, size) { size } else { 0 })
+// These return the value that each word starts with, and its size. More digits may follow.
+
+pub inline fn Decimal.read_whole(self, words: Words) -> (Numbers, Numbers) {
+  var aligned = [u64(0); lanes], sizes = [0; lanes]
+  for k in 0..lanes {
+    digits = words[k] ^ zeros
+    whole_bits = low_zeros(over_nine(digits)) & ~7
+    aligned[k] = digits <<% ((64 - whole_bits) & 63)
+    sizes[k] = if (8 * @width <= whole_bits) & (whole_bits <= @most_bits(digits)) {
+      whole_bits >> 3
+    } else {
+      0
+    }
+  }
+
+  (from_digits(aligned), sizes)
 }
 
-pub inline fn Decimal.read_fraction(self, word: u64) -> (Int, Int) {
-  bytes = word ^ zeros
-  whole_size = over_nine(bytes).trailing_zeros() >> 3
-  point_bit = (8 * whole_size) & 63
-  whole = (u64(1) << point_bit) - 1
-  count = whole_size + @places
-  digits = ((bytes & whole) | ((bytes >> 8) & ~whole)) <<% ((64 - 8 * count) & 63)
-  has_point = (word >> point_bit) & 0xff == '.'
-  is_read = has_point & (count < 8) & (over_nine(digits) == 0) & @is_canonical(bytes, whole_size)
-  (from_digits(digits), if is_read { count + 1 } else { 0 })
+pub inline fn Decimal.read_fraction(self, words: Words) -> (Numbers, Numbers) {
+  var aligned = [u64(0); lanes], sizes = [0; lanes]
+  for k in 0..lanes {
+    bytes = words[k] ^ zeros
+    whole_bits = low_zeros(over_nine(bytes)) & 56
+    whole = (u64(1) << whole_bits) - 1
+    digit_bits = whole_bits + 8 * @places
+    aligned[k] = ((bytes & whole) | ((bytes >> 8) & ~whole)) <<% ((64 - digit_bits) & 63)
+    flaws = over_nine(aligned[k]) | (((words[k] >> whole_bits) & 0xff) ^ '.')
+    fits = (8 * @width <= whole_bits) & (whole_bits <= min(@most_bits(bytes), 56 - 8 * @places))
+    sizes[k] = if fits & (flaws == 0) { (digit_bits >> 3) + 1 } else { 0 }
+  }
+
+  (from_digits(aligned), sizes)
 }
 
-// Whether the whole part has just as many leading zeros as the format would write.
-inline fn Decimal.is_canonical(self, digits: u64, whole_size: Int) -> Bool {
-  (whole_size == @width) | ((whole_size > @width) & (digits & 0xff != 0))
+// A whole part that starts with a zero can't be wider than the format's padding.
+inline fn Decimal.most_bits(self, digits: u64) -> Int {
+  if digits & 0xff == 0 { 8 * @width } else { 64 }
 }
 
-// Returns a value's token, and its size.
-pub inline fn Decimal.write_whole(self, value: Int) -> (u64, Int) {
-  digits = to_digits(u64.wrap(value))
-  skipped = (digits | (u64(1) << (64 - 8 * @width))).trailing_zeros() & 56
-  ((digits | zeros) >> skipped, if u64.wrap(value) < 100_000_000 { 8 - skipped / 8 } else { 0 })
+// These return each value's token, and its size.
+
+pub inline fn Decimal.write_whole(self, values: Numbers) -> (Words, Numbers) {
+  var words = to_digits(values), sizes = [0; lanes]
+  first_kept = u64(1) << (64 - 8 * @width)
+  for k in 0..lanes {
+    skipped = low_zeros(words[k] | first_kept) & 56
+    words[k] = (words[k] | zeros) >> skipped
+    sizes[k] = if u64.wrap(values[k]) < 100_000_000 { 8 - (skipped >> 3) } else { 0 }
+  }
+
+  (words, sizes)
 }
 
 // There are seven digits, so the whole part can move down to make room for the point.
-pub inline fn Decimal.write_fraction(self, value: Int) -> (u64, Int) {
-  digits = to_digits(u64.wrap(value))
+pub inline fn Decimal.write_fraction(self, values: Numbers) -> (Words, Numbers) {
+  var words = to_digits(values), sizes = [0; lanes]
   point_bit = 56 - 8 * @places
-  whole = (digits >> 8) & ((u64(1) << point_bit) - 1)
-  fraction = digits & (~u64(0xff) <<% point_bit)
-  token = (whole | fraction | zeros) ^ (u64('0' ^ '.') << point_bit)
-  skipped = (whole | (u64(1) << ((point_bit - 8 * @width) & 63))).trailing_zeros() & 56
-  (token >> skipped, if u64.wrap(value) < 10_000_000 { 8 - skipped / 8 } else { 0 })
+  (before_point, after_point) = ((u64(1) << point_bit) - 1, ~u64(0xff) <<% point_bit)
+  picture = zeros ^ (u64('0' ^ '.') << point_bit)
+  first_kept = u64(1) << ((point_bit - 8 * @width) & 63)
+  for k in 0..lanes {
+    whole = (words[k] >> 8) & before_point
+    skipped = low_zeros(whole | first_kept) & 56
+    words[k] = (whole | (words[k] & after_point) | picture) >> skipped
+    sizes[k] = if u64.wrap(values[k]) < 10_000_000 { 8 - (skipped >> 3) } else { 0 }
+  }
+
+  (words, sizes)
 }
 
 const midnight: u64 = "00:00:00".bytes.load_le64(0)
+const point_and_zeros: u64 = ".0000000".bytes.load_le64(0)
 const colons: u64 = 0x0000_ff00_00ff_0000
 
 // The timestamps of one day in one format. A time of day has just the one, with no date.
@@ -127,36 +213,52 @@ pub fn Day.of(format: Format, value: Value) -> Day? {
   Day { format, date, date_size, start, places, per_second: u32(per_second), multiplier, shift }
 }
 
-// The size of a token without its date.
-pub inline fn Day.time_size(self) -> Int { 8 + Int(@places > 0) + @places }
+pub inline fn Day.token_size(self) -> Int { @date_size + 8 + Int(@places > 0) + @places }
 
 pub inline fn Day.has(self, value: Int) -> Bool {
   u64.wrap(value -% @start) < u64(formats.day_seconds) * u64(@per_second)
 }
 
-// Reads the two words after the date.
-pub inline fn Day.read(self, clock: u64, fraction: u64) -> (Int, Bool) {
-  digits = clock ^ midnight
-  pairs = digits *% 10 +% (digits >> 8)
-  (hour, minute, second) = (pairs & 0xff, (pairs >> 24) & 0xff, (pairs >> 48) & 0xff)
-  is_clock = (over_nine(digits) | (digits & colons) == 0) & (hour < 24) & (max(minute, second) < 60)
+// Reads the two words after each date. The point is read as a leading zero.
+pub inline fn Day.read(self, clocks: Words, fractions: Words) -> (Numbers, Numbers) {
+  var aligned = [u64(0); lanes], values = [0; lanes], sizes = [0; lanes]
+  (wanted, size) = (low_bytes(Int(@places > 0) + @places), @token_size())
+  for k in 0..lanes {
+    digits = clocks[k] ^ midnight
+    pairs = (digits <<% 3) +% (digits <<% 1) +% (digits >> 8)
+    (hour, minute, second) = (pairs & 0xff, (pairs >> 24) & 0xff, (pairs >> 48) & 0xff)
+    places = (fractions[k] ^ point_and_zeros) & wanted
+    flaws = over_nine(digits) | (digits & colons) | over_nine(places) | (places & 0xff)
+    sizes[k] = if (flaws == 0) & (hour < 24) & (max(minute, second) < 60) { size } else { 0 }
+    aligned[k] = places <<% (56 - 8 * @places)
+    seconds = (hour * 3600 + minute * 60 + second) & 0xffff_ffff
+    values[k] = @start +% Int.wrap(seconds * u64(@per_second))
+  }
 
-  // The point becomes a leading zero.
-  wanted = low_bytes(@time_size() - 8)
-  places = (fraction ^ zeros ^ u64('0' ^ '.')) & wanted
-  is_fraction = over_nine(places) | (places & 0xff) == 0
-  units = from_digits(places <<% (56 - 8 * @places))
-  seconds = (hour * 3600 + minute * 60 + second) & 0xffff_ffff
-  (@start +% Int.wrap(seconds * u64(@per_second)) +% units, is_clock & is_fraction)
+  units = from_digits(aligned)
+  for k in 0..lanes { values[k] = values[k] +% units[k] }
+  (values, sizes)
 }
 
-// Returns the two words after the date, for a value that the day has.
-pub inline fn Day.write(self, value: Int) -> (u64, u64) {
-  units = u64.wrap(value -% @start)
-  seconds = ((((units >> @places) & 0xffff_ffff) * u64(@multiplier)) >> @shift) & 0x1_ffff
-  minutes = (seconds * 139_811) >> 23
-  hours = (minutes * 139_811) >> 23
-  pairs = hours | ((minutes -% hours * 60) <<% 24) | ((seconds -% minutes * 60) <<% 48)
-  places = to_digits(units -% seconds * u64(@per_second)) >> (56 - 8 * @places)
-  (split_pairs(pairs, 0x000f_0000_0f00_000f) | midnight, places ^ zeros ^ u64('0' ^ '.'))
+// Returns the two words after each date, and each token's size.
+pub inline fn Day.write(self, values: Numbers) -> (Words, Words, Numbers) {
+  var pairs = [u64(0); lanes], rest = [0; lanes], sizes = [0; lanes]
+  size = @token_size()
+  for k in 0..lanes {
+    units = u64.wrap(values[k] -% @start)
+    seconds = ((((units >> @places) & 0xffff_ffff) * u64(@multiplier)) >> @shift) & 0x1_ffff
+    (minutes, hours) = ((seconds * 139_811) >> 23, (seconds * 149_131) >> 29)
+    pairs[k] = hours | ((minutes -% hours * 60) <<% 16) | ((seconds -% minutes * 60) <<% 48)
+    rest[k] = Int.wrap(units -% seconds * u64(@per_second))
+    sizes[k] = if @has(values[k]) { size } else { 0 }
+  }
+
+  var clocks = split_pairs(pairs), fractions = to_digits(rest)
+  for k in 0..lanes {
+    minute = clocks[k] & 0xffff_0000
+    clocks[k] = (clocks[k] ^ minute) | (minute << 8) | midnight
+    fractions[k] = (fractions[k] >> (56 - 8 * @places)) ^ point_and_zeros
+  }
+
+  (clocks, fractions, sizes)
 }

@@ -8,12 +8,23 @@ fn plain_token(format: Format, value: Value) -> List<u8> {
 
 fn word_at(bytes: [u8], at: Int) -> u64 { concat([bytes, "                "]).load_le64(at) }
 
+// These use the last lane, with zeros in the others.
+fn last_lane<T: Plain>(zero: T, item: T) -> [T; lanes] {
+  var row = [zero; lanes]
+  row[lanes - 1] = item
+  row
+}
+
 fn Decimal.read(self, word: u64) -> (Int, Int) {
-  if @places == 0 { @read_whole(word) } else { @read_fraction(word) }
+  words = last_lane(u64(0), word)
+  (values, sizes) = if @places == 0 { @read_whole(words) } else { @read_fraction(words) }
+  (values[lanes - 1], sizes[lanes - 1])
 }
 
 fn Decimal.write(self, value: Int) -> (u64, Int) {
-  if @places == 0 { @write_whole(value) } else { @write_fraction(value) }
+  values = last_lane(0, value)
+  (words, sizes) = if @places == 0 { @write_whole(values) } else { @write_fraction(values) }
+  (words[lanes - 1], sizes[lanes - 1])
 }
 
 test "a decimal is read and written just if it fits in a word" (number: i32, shift: u8) {
@@ -45,13 +56,15 @@ test "whatever is read is a token that the format reads" {
 }
 
 fn Day.token(self, value: Int) -> List<u8> {
-  (clock, fraction) = @write(value)
-  concat([@date[..@date_size], clock.le_bytes(), fraction.le_bytes()[..@time_size() - 8]])
+  (clocks, fractions, sizes) = @write(last_lane(0, value))
+  words = [clocks[lanes - 1].le_bytes(), fractions[lanes - 1].le_bytes()]
+  copy concat([@date[..@date_size], words[0], words[1]])[..sizes[lanes - 1]]
 }
 
 fn Day.read_token(self, token: [u8]) -> Int? {
-  (value, is_read) = @read(word_at(token, @date_size), word_at(token, @date_size + 8))
-  if is_read { value } else { none }
+  (clock, fraction) = (word_at(token, @date_size), word_at(token, @date_size + 8))
+  (values, sizes) = @read(last_lane(u64(0), clock), last_lane(u64(0), fraction))
+  if sizes[lanes - 1] == token.size { values[lanes - 1] } else { none }
 }
 
 test "a timestamp is read and written as its format does" (
@@ -69,10 +82,11 @@ test "a timestamp is read and written as its format does" (
 
 test "every second of a day is written" {
   day = Day.of(:time_of_day(6), 0) else panic("it's in range")
-  for second in 0..86_400 {
-    value = second * 1_000_000 + 999_999
-    (clock, fraction) = day.write(value)
-    expect day.read(clock, fraction) == (value, true)
+  for first in 0..86_400 by lanes {
+    var values = [0; lanes]
+    for k in 0..lanes { values[k] = (first + k) * 1_000_000 + 999_999 }
+    (clocks, fractions, sizes) = day.write(values)
+    expect day.read(clocks, fractions) == (values, sizes) and sizes == [15; lanes]
   }
 
   expect not day.has(each(-1, 86_400_000_000))

@@ -3,6 +3,7 @@
 // A batch of lines is matched one slot at a time. A slot's loop takes the common cases, and checks
 // that the template's next piece follows. The rows that it leaves are then done one by one, and a
 // line that doesn't match at all is left over.
+import hint
 import masks
 import ../fields { Field }
 import ../formats { Format }
@@ -10,9 +11,11 @@ import ../numbers
 import ../templates { Template }
 import ../tokens { Span }
 import ./digits { Day, Decimal }
-import ./names { Names }
+import ./names { Names, Short }
 import ./sorting { Padded, Sorter }
-import ./table { Chunk, Group, Literal, Slot, Table, batch_size, chunk_size, lanes, max_value_size }
+import ./table {
+  Chunk, Group, Literal, Slot, Table, batch_size, chunk_size, lanes, max_value_size, row_at,
+}
 
 // If more than one line in this many doesn't match, the learner sees them, and it's all done again.
 const lines_per_miss = 256
@@ -72,13 +75,14 @@ fn match_guesses(log: Padded, edit sorter: Sorter, take values: List<Int>) -> (T
   (block, take matcher.misses)
 }
 
-// Up to a batch of lines, and where each has been matched to.
+// Up to a batch of lines, and where the value in the slot that's being read is in each. A slot's
+// loop gives a value no bytes if it can't read it.
 type Batch {
   count: Int,
-  cursors: [u32; batch_size] = [0; batch_size],
+  starts: [u32; batch_size] = [0; batch_size],
+  ends: [u32; batch_size] = [0; batch_size],
   line_ends: [u32; batch_size] = [0; batch_size],
-  words: [u64; batch_size] = [0; batch_size],  // The bytes at each cursor.
-  sizes: [u8; batch_size] = [0; batch_size],   // The size of each value in the slot that's next.
+  words: [u64; batch_size] = [0; batch_size],  // The bytes at each start.
 } where 1 <= count <= batch_size
 
 fn Matcher.match_group(
@@ -125,21 +129,16 @@ simd fn Matcher.match_batch(
   require 1 <= lines.size <= batch_size
 
   (log, starts) = (@log, @starts)
-  var batch = Batch { count: lines.size }
+  var batch = Batch { count: lines.size }, longest = u32(0)
   for k, line in lines {
-    (batch.cursors[k], batch.line_ends[k]) = (starts[line], starts[line + 1])
-  }
-
-  var longest = u32(0)
-  for k in 0..batch_size {
-    longest = max(longest, batch.line_ends[k] -% batch.cursors[k])
+    bounds = starts[line..Int(line) + 2]
+    (batch.ends[k], batch.line_ends[k]) = (bounds[0], bounds[1])
+    longest = max(longest, bounds[1] -% bounds[0])
   }
 
   group.longest_line = max(group.longest_line, longest)
-
   unmatched = batch.match_piece(log, pieces[0])
   if unmatched != 0 { return unmatched }
-  batch.advance(group.template.pieces[0].size)
 
   share = upcoming.size.ceil_div(max(group.slots.size, 1))
   for i, edit slot in group.slots {
@@ -148,18 +147,20 @@ simd fn Matcher.match_batch(
       for offset in [0, 64, 128] { log.prefetch(start + offset) }
     }
 
+    batch.skip(group.template.pieces[i].size)
     piece = group.template.pieces[i + 1]
     if group.row_count == 0 { slot.format = batch.choose_format(log, piece, line_count) }
     edit values = @values[slot.start + group.row_count..][..lines.size.round_up(lanes)]
-    unread = if slot.format is not some(format) {
-      batch.read_names(@names, slot.field, piece.first() else '\n', edit values)
+    if slot.format is not some(format) {
+      batch.read_names(@names.shorts, slot.field, piece.first() else '\n', edit values)
     } else if format is :decimal(width, places) {
-      batch.read_decimals(Decimal.of(width, places), edit values)
+      if Decimal.of(width, places) is some(decimal) { batch.read_decimals(decimal, edit values) }
     } else {
-      batch.read_times(log, format, edit @day, edit values)
+      batch.find_day(log, format, edit @day)
+      if @day is some(day) { batch.read_times(log, day, edit values) }
     }
 
-    odd_rows = (unread & table.first_rows(lines.size)) | batch.match_piece(log, pieces[i + 1])
+    odd_rows = batch.match_piece(log, pieces[i + 1]) | batch.unread_rows()
     if odd_rows != 0 {
       missed = batch.read_one_by_one(
         odd_rows,
@@ -172,38 +173,49 @@ simd fn Matcher.match_batch(
       )
       if missed != 0 { return missed }
     }
-
-    batch.advance(piece.size)
   }
 
   0
 }
 
 // Returns the rows whose values aren't followed by this piece. It loads the words after the piece.
-inline fn Batch.match_piece(edit self, log: [u8], piece: [Chunk]) -> u64 {
-  var unmatched = u64(0), ends = [u32(0); batch_size]
-  for k in 0..batch_size { ends[k] = @cursors[k] +% u32(@sizes[k]) }
+simd fn Batch.match_piece(edit self, log: [u8], piece: [Chunk]) -> u64 {
+  hint.no_inline()
+  var unmatched = u64(0), equal = [u32(0); batch_size]
   for i, chunk in piece {
-    (bytes, size, later) = (copy chunk.bytes, chunk.size, log[i * chunk_size..])
-    wanted = u32((u64(1) << size) - 1)
+    (bytes, later) = (copy chunk.bytes, log[i * chunk_size..])
     for k in 0..@count {
-      text = later[ends[k]..Int(ends[k]) + chunk_size + 8]
-      if masks.bitmask_x32(j => text[j] != bytes[j]) & wanted != 0 { unmatched |= u64(1) << k }
-      @words[k] = text.load_le64(size)
+      end = Int(@ends[k])
+      if end > later.size - (chunk_size + 8) { panic("a block has padding") }
+      equal[k] = masks.bitmask_x32(j => later[end + j] == bytes[j])
+      @words[k] = later.load_le64(end + chunk.size)
     }
+
+    wanted = u32((u64(1) << chunk.size) - 1)
+    unmatched |= masks.bitmask_x64(k => equal[k] & wanted != wanted)
   }
 
-  unmatched
+  unmatched & table.first_rows(@count)
 }
 
-inline fn Batch.advance(edit self, piece_size: Size) {
+inline fn Batch.unread_rows(self) -> u64 {
+  masks.bitmask_x64(k => @ends[k] == @starts[k]) & table.first_rows(@count)
+}
+
+// Moves over the piece that comes before the next slot.
+inline fn Batch.skip(edit self, piece_size: Size) {
   step = u32(piece_size)
-  for k in 0..batch_size { @cursors[k] = @cursors[k] +% u32(@sizes[k]) +% step }
+  for at in 0..batch_size by 16 {
+    var row = [u32(0); 16]
+    for k in 0..16 { row[k] = @ends[at + k] +% step }
+    @starts[at..at + 16].copy_from(row)
+    @ends[at..at + 16].copy_from(row)
+  }
 }
 
 // Returns the size of a row's value, if the piece comes after it in the line.
 inline fn Batch.value_size(self, row: Int, log: [u8], piece: [u8]) -> u8? {
-  rest = log[@cursors[row]..@line_ends[row]]
+  rest = log[@starts[row]..@line_ends[row]]
   if tokens.value_end(rest, 0) is some(end) and rest[end..].starts_with(piece) { return u8.of(end) }
   likely = rest.find_or_end(piece.first() else '\n')
   u8.of(if rest[likely..].starts_with(piece) { likely } else { try rest.find_bytes(piece) })
@@ -216,7 +228,7 @@ fn Batch.choose_format(self, log: [u8], piece: [u8], line_count: Size) -> Format
   for i in 0..count {
     row = i * @count / count
     size = @value_size(row, log, piece) else continue
-    sample.push(Span { start: @cursors[row], end: @cursors[row] + size })
+    sample.push(Span { start: @starts[row], end: @starts[row] + size })
   }
 
   numbers.choose_format(log, sample)
@@ -240,8 +252,8 @@ simd fn Batch.read_one_by_one(
       return
     }
 
-    start = Int(@cursors[row])
-    @sizes[row] = size
+    start = Int(@starts[row])
+    @ends[row] = u32(start + size)
     @words[row] = log.load_le64(start + size + piece.size)
     if slot.format is not some(format) {
       values[row] = known.index_of(slot.field, start, size)
@@ -263,63 +275,68 @@ simd fn Batch.read_one_by_one(
   missed
 }
 
-// These each set the values and their sizes, and return the rows that they couldn't read.
-
-inline fn Batch.read_decimals(edit self, short: Decimal?, edit values: [Int]) -> u64 {
-  decimal = short else return ~u64(0)
-  for at in 0..@count by lanes {
-    var row = [0; lanes], sizes = [0; lanes]
-    if decimal.places == 0 {
-      for k in 0..lanes { (row[k], sizes[k]) = decimal.read_whole(@words[at + k]) }
-    } else {
-      for k in 0..lanes { (row[k], sizes[k]) = decimal.read_fraction(@words[at + k]) }
-    }
-
-    values[at..at + lanes].copy_from(row)
-    for k in 0..lanes { @sizes[at + k] = u8.wrap(sizes[k]) }
-  }
-
-  masks.bitmask_x64(k => @sizes[k] == 0)
+// Stores a vector's values and their sizes.
+inline fn Batch.set(
+  edit self,
+  at: Int,
+  row: [Int; lanes],
+  sizes: [Int; lanes],
+  edit values: [Int],
+) {
+  values[at..at + lanes].copy_from(row)
+  var ends = [u32(0); lanes]
+  for k in 0..lanes { ends[k] = @starts[at + k] +% u32.wrap(sizes[k]) }
+  @ends[at..at + lanes].copy_from(ends)
 }
 
-inline fn Batch.read_times(
-  edit self,
-  log: [u8],
-  format: Format,
-  edit today: Day?,
-  edit values: [Int],
-) -> u64 {
-  first = log[@cursors[0]..]
-  if not (today is some(it)
-      and it.format == format
-      and first.starts_with(it.date[..it.date_size])) {
-    first_value = format.read(first[..tokens.value_end(first[..64], 0) else 0]) else return ~u64(0)
-    today = Day.of(format, first_value)
+simd fn Batch.read_decimals(edit self, decimal: Decimal, edit values: [Int]) {
+  hint.no_inline()
+  if decimal.places == 0 {
+    for at in 0..@count by lanes {
+      (row, sizes) = decimal.read_whole(row_at(@words, at))
+      @set(at, row, sizes, edit values)
+    }
+  } else {
+    for at in 0..@count by lanes {
+      (row, sizes) = decimal.read_fraction(row_at(@words, at))
+      @set(at, row, sizes, edit values)
+    }
+  }
+}
+
+// Makes `today` the day of the first row's timestamp, or none if that can't be read.
+fn Batch.find_day(self, log: [u8], format: Format, edit today: Day?) {
+  first = log[@starts[0]..@line_ends[0]]
+  if today is some(day) and day.format == format and first.starts_with(day.date[..day.date_size]) {
+    return
   }
 
-  day = today else return ~u64(0)
-  var clocks = [u64(0); batch_size], fractions = [u64(0); batch_size], other_days = u64(0)
+  value = format.read(first[..tokens.value_end(first, 0) else 0])
+  today = if value is some(time) { Day.of(format, time) } else { none }
+}
+
+simd fn Batch.read_times(edit self, log: [u8], day: Day, edit values: [Int]) {
+  hint.no_inline()
+  var clocks = [u64(0); batch_size], fractions = [u64(0); batch_size]
+  var equal = [u16(0); batch_size]
   (date, date_size) = (copy day.date, day.date_size)
-  wanted = u16((1 << date_size) - 1)
   for k in 0..@count {
-    text = log[@cursors[k]..Int(@cursors[k]) + 32]
-    if masks.bitmask_x16(j => text[j] != date[j]) & wanted != 0 { other_days |= u64(1) << k }
-    (clocks[k], fractions[k]) = (text.load_le64(date_size), text.load_le64(date_size + 8))
+    start = Int(@starts[k])
+    if start > log.size - 32 { panic("a block has padding") }
+    equal[k] = masks.bitmask_x16(j => log[start + j] == date[j])
+    clocks[k] = log.load_le64(start + date_size)
+    fractions[k] = log.load_le64(start + date_size + 8)
   }
 
-  size = date_size + day.time_size()
+  wanted = u64((1 << date_size) - 1)
   for at in 0..@count by lanes {
-    var row = [0; lanes], sizes = [0; lanes]
+    var (row, sizes) = day.read(row_at(clocks, at), row_at(fractions, at))
     for k in 0..lanes {
-      (value, is_read) = day.read(clocks[at + k], fractions[at + k])
-      (row[k], sizes[k]) = (value, if is_read { size } else { 0 })
+      sizes[k] = if u64(equal[at + k]) & wanted == wanted { sizes[k] } else { 0 }
     }
 
-    values[at..at + lanes].copy_from(row)
-    for k in 0..lanes { @sizes[at + k] = u8.wrap(sizes[k]) }
+    @set(at, row, sizes, edit values)
   }
-
-  other_days | masks.bitmask_x64(k => @sizes[k] == 0)
 }
 
 // Sets the top bit of the first of a word's bytes that's this one, and perhaps of later ones.
@@ -329,32 +346,27 @@ inline fn first_of(word: u64, byte: u8) -> u64 {
 }
 
 // Reads the names of up to eight bytes that have been seen lately.
-inline fn Batch.read_names(
-  edit self,
-  known: Names,
-  field: Field,
-  end: u8,
-  edit values: [Int],
-) -> u64 {
-  var keys = [u64(0); batch_size], homes = [u64(0); batch_size], unknown = u64(0)
+simd fn Batch.read_names(edit self, shorts: [Short], field: Field, end: u8, edit values: [Int]) {
+  require shorts.size == 1 << names.short_bits, values.size >= @count
+
+  hint.no_inline()
+  var keys = [u64(0); batch_size]
   for at in 0..@count by lanes {
-    var sizes = [0; lanes]
+    var row = [u64(0); lanes], homes = [0; lanes], sizes = [0; lanes]
     for k in 0..lanes {
       word = @words[at + k]
-      sizes[k] = (first_of(word, end) | first_of(word, '\n')).trailing_zeros() >> 3
-      keys[at + k] = names.key_of(word, sizes[k])
-      homes[at + k] = u64(names.short_home(keys[at + k], field))
+      sizes[k] = digits.low_zeros(first_of(word, end) | first_of(word, '\n')) >> 3
+      row[k] = names.key_of(word, sizes[k])
+      homes[k] = names.short_home(row[k], field)
     }
 
-    for k in 0..lanes { @sizes[at + k] = u8.wrap(sizes[k]) }
+    keys[at..at + lanes].copy_from(row)
+    @set(at, homes, sizes, edit values)
   }
 
-  shorts = known.shorts[..1 << names.short_bits]
-  for k, edit value in values[..@count] {
-    short = shorts[Int(homes[k] % (1 << names.short_bits))]
-    if short.key != keys[k] or short.field != u32(field) { unknown |= u64(1) << k }
-    value = short.index
+  for k in 0..@count {
+    short = shorts[values[k]]
+    values[k] = short.index
+    if (short.key ^ keys[k]) | u64(short.field ^ u32(field)) != 0 { @ends[k] = @starts[k] }
   }
-
-  unknown
 }

@@ -3,15 +3,16 @@
 // A stretch's lines are first written on a *stage*, where each template's are side by side, so that
 // one loop writes one slot of many lines. Stores are wide, and each runs on into room that a later
 // one writes over. The lines are then copied out in their own order.
+import hint
 import masks
 import ../columns { Lines }
 import ../damage { Damage }
 import ../formats { Format, Value }
 import ../templates
-import ./digits { Day, Decimal }
+import ./digits { Day, Decimal, Numbers, Words }
 import ./sorting { max_line_size }
 import ./table {
-  Chunk, Group, Slot, Table, batch_size, chunk_size, chunks_of, lanes, max_value_size,
+  Chunk, Literal, Table, batch_size, chunk_size, chunks_of, lanes, max_value_size, row_at,
 }
 
 // A stretch fills this much of the stage, which stays in the core's own cache.
@@ -27,8 +28,8 @@ const stage_margin = 2 * max_line_size + 64 * (max_value_size + 1)
 // Lines are copied out in steps of this size, so the output needs that much spare room.
 pub const copy_size = 128
 
-// Where a dictionary's entry is in the text of them all.
-type Entry { start: u32, size: u8 }
+// A dictionary's entry: its first eight bytes, and where it is in the text of them all.
+type Entry { word: u64, start: u32, size: u8 }
 
 // A template, and how far it's been rendered.
 type Progress { pieces: List<List<Chunk>>, rows_done: Size = 0 }
@@ -69,7 +70,12 @@ fn add_entries(dictionary: Lines, edit names: List<u8>) -> List<Entry> fails Dam
   names.extend(dictionary)
   while at < names.size {
     size = u8.of(names[at..].find_or_end('\n')) else fail :malformed
-    entries.push(Entry { start: u32(at), size })
+    entries.push(Entry {
+      word: names[at..].first_items(8).load_le64_padded(),
+      start: u32(at),
+      size,
+    })
+
     at += Int(size) + 1
   }
 
@@ -89,13 +95,14 @@ pub fn Renderer.render(edit self, edit stage: List<u8>, edit out: [u8]) -> Size 
   order = @table.order[@lines_done..]
   var counts = List.filled(@places.size, u32(0))
   line_count = count_lines(order, @places, edit counts)
-  var at = 0
+  var batch = Batch {}, at = 0
   for i in 0..@table.groups.size {
     @places[i + 1].at = u32(at)
     (stride, count) = (Int(@places[i + 1].stride), Int(counts[i + 1]))
     stage.grow_to(at + count * stride + stage_margin, 0)
     for first in 0..count by batch_size {
-      @render_batch(i, min(count - first, batch_size), edit stage, at + first * stride)
+      batch.count = min(count - first, batch_size)
+      @render_batch(i, edit batch, edit stage, at + first * stride)
     }
 
     at += count * stride
@@ -168,50 +175,73 @@ fn copy_leftover(leftovers: [u8], edit done: Size, edit out: [u8]) -> Size fails
   line.size
 }
 
-// Up to a batch of rows, and where each has been written to. A slot's loop leaves the rows that it
-// can't do, which are then written one by one.
-type Batch { count: Int, ends: [u32; batch_size] } where 1 <= count <= batch_size
+// Up to a batch of rows, and where each has been written to. A slot's values are first turned into
+// words, and those that can't be are given no size, and are written one by one.
+type Batch {
+  count: Int = 1,
+  ends: [u32; batch_size] = [0; batch_size],
+  words: [u64; batch_size] = [0; batch_size],
+  fractions: [u64; batch_size] = [0; batch_size],  // A timestamp's second word.
+  sizes: [u8; batch_size] = [0; batch_size],
+} where 1 <= count <= batch_size
 
-simd fn Renderer.render_batch(edit self, index: Size, count: Int, edit stage: [u8], start: Size)
-    fails Damage {
-  require 1 <= count <= batch_size
-
+simd fn Renderer.render_batch(
+  edit self,
+  index: Size,
+  edit batch: Batch,
+  edit stage: [u8],
+  start: Size,
+) fails Damage {
   group = @table.groups[index]
   edit progress = @progress[index]
   (first, stride) = (u32(start + header_size), @places[index + 1].stride)
-  var batch = Batch { count, ends: [u32(0); batch_size] }
   for k in 0..batch_size { batch.ends[k] = first +% u32(k) *% stride }
   for chunk in progress.pieces[0] {
     if chunk.size > 0 { batch.add_chunk(chunk, edit stage) }
   }
 
   for i, slot in group.slots {
-    values = @table.values[slot.start + progress.rows_done..][..count.round_up(lanes)]
+    values = @table.values[slot.start + progress.rows_done..][..batch.count.round_up(lanes)]
     piece = progress.pieces[i + 1]
-    literal_rows = batch.add_literals(slot, progress.rows_done, edit stage)
     if slot.format is not some(format) {
       batch.add_names(values, @entries[slot.field], @names, piece[0], edit stage)
     } else if format is :decimal(width, places) {
-      batch.add_decimals(values, literal_rows, width, places, piece[0], edit stage)
+      is_all = if Decimal.of(width, places) is some(decimal) {
+        batch.spell_decimals(values, decimal)
+      } else {
+        batch.spell_none()
+      }
+
+      if not is_all or not slot.literals.is_empty() {
+        batch.add_odd_ones(values, format, slot.literals, progress.rows_done, edit stage)
+      }
+
+      batch.add_words(piece[0], edit stage)
     } else {
       if not (@day is some(day) and day.format == format and day.has(values[0])) {
         @day = Day.of(format, Value.of(values[0]) else fail :malformed)
       }
 
-      batch.add_times(values, literal_rows, format, @day, piece[0], edit stage)
+      is_all = if @day is some(day) { batch.spell_times(values, day) } else { batch.spell_none() }
+      if not is_all or not slot.literals.is_empty() {
+        batch.add_odd_ones(values, format, slot.literals, progress.rows_done, edit stage)
+      }
+
+      batch.add_times(@day, piece[0], edit stage)
     }
 
     for chunk in piece[1..] { batch.add_chunk(chunk, edit stage) }
   }
 
-  for k in 0..count {
-    row = start + k * Int(stride)
-    size = Int(batch.ends[k]) - row - header_size
-    if size > group.longest_line { fail :malformed }
-    stage.store_le16(row, u16(size))
+  var row = start, longest = 0
+  for end in batch.ends[..batch.count] {
+    size = Int(end) - row - header_size
+    stage.store_le16(row, u16.wrap(size))
+    (row, longest) = (row + stride, max(longest, size))
   }
 
-  progress.rows_done += count
+  if longest > group.longest_line { fail :malformed }
+  progress.rows_done += batch.count
 }
 
 inline fn Batch.add_chunk(edit self, chunk: Chunk, edit stage: [u8]) {
@@ -228,22 +258,26 @@ fn Batch.add_text(edit self, row: Int, text: [u8], edit stage: [u8]) {
   @ends[row] += u32(text.size)
 }
 
-// Returns the rows that have a literal.
-inline fn Batch.add_literals(edit self, slot: Slot, first_row: Size, edit stage: [u8]) -> u64 {
-  var rows = u64(0)
-  for literal in slot.literals[slot.literals.partition_point(it => it.row < first_row)..] {
-    if literal.row - first_row >= @count { break }
-    @add_text(literal.row - first_row, literal.text, edit stage)
-    rows |= u64(1) << (literal.row - first_row)
+// Writes the slot's literals, and the rows that have no size the plain way. `first_row` is where
+// the batch starts in its table.
+simd fn Batch.add_odd_ones(
+  edit self,
+  values: [Int],
+  format: Format,
+  literals: [Literal],
+  first_row: Size,
+  edit stage: [u8],
+) fails Damage {
+  hint.no_inline()
+  var rows = masks.bitmask_x64(k => @sizes[k] == 0) & table.first_rows(@count), token = List<u8>()
+  for literal in literals[literals.partition_point(it => it.row < first_row)..] {
+    row = literal.row - first_row
+    if row >= @count { break }
+    @add_text(row, literal.text, edit stage)
+    @sizes[row] = 0
+    rows &= ~(u64(1) << row)
   }
 
-  rows
-}
-
-// Writes the given rows the plain way.
-fn Batch.add_formatted(edit self, rows: u64, values: [Int], format: Format, edit stage: [u8])
-    fails Damage {
-  var token = List<u8>()
   table.each_row(rows, row => {
     token.clear()
     value = Value.of(values[row]) else fail Damage.malformed
@@ -252,7 +286,10 @@ fn Batch.add_formatted(edit self, rows: u64, values: [Int], format: Format, edit
   })
 }
 
-inline fn Batch.add_names(
+// This is the most that a value and a chunk after it can take.
+const max_step = max_value_size + chunk_size
+
+simd fn Batch.add_names(
   edit self,
   indexes: [Int],
   entries: [Entry],
@@ -260,107 +297,96 @@ inline fn Batch.add_names(
   after: Chunk,
   edit stage: [u8],
 ) fails Damage {
-  after_bytes = copy after.bytes
-  for k, index in indexes[..@count] {
-    entry = entries.get(index) else fail :malformed
-    (from, size, end) = (Int(entry.start), Int(entry.size), Int(@ends[k]))
-    edit room = stage[end..end + max_value_size + chunk_size]
-    room[..chunk_size].copy_from(names[from..from + chunk_size])
-    if size > chunk_size {
-      for done in chunk_size..size by chunk_size {
-        room[done..done + chunk_size].copy_from(names[from + done..from + done + chunk_size])
+  require indexes.size >= @count
+
+  hint.no_inline()
+  (after_bytes, after_size) = (copy after.bytes, after.size)
+  for k in 0..@count {
+    entry = entries.get(indexes[k]) else fail :malformed
+    (size, end) = (Int(entry.size), Int(@ends[k]))
+    if end > stage.size - max_step { panic("the stage has a margin") }
+    stage.store_le64(end, entry.word)
+    if size > 8 {
+      from = Int(entry.start)
+      for done in 0..size by chunk_size {
+        stage[end + done..][..chunk_size].copy_from(names[from + done..][..chunk_size])
       }
     }
 
-    room[size..size + chunk_size].copy_from(after_bytes)
-    @ends[k] = u32.wrap(end + size + after.size)
+    stage[end + size..end + size + chunk_size].copy_from(after_bytes)
+    @ends[k] = u32.wrap(end + size + after_size)
   }
 }
 
-inline fn Batch.add_decimals(
-  edit self,
-  values: [Int],
-  literal_rows: u64,
-  width: formats.Digits,
-  places: formats.Digits,
-  after: Chunk,
-  edit stage: [u8],
-) fails Damage {
-  var words = [u64(0); batch_size], sizes = [u8(0); batch_size]
-  if Decimal.of(width, places) is some(decimal) {
+// These three return true only if every row has a size.
+
+fn Batch.spell_none(edit self) -> Bool {
+  @sizes.fill(0)
+  false
+}
+
+simd fn Batch.spell_decimals(edit self, values: [Int], decimal: Decimal) -> Bool {
+  hint.no_inline()
+  var least = [1; lanes]
+  if decimal.places == 0 {
     for at in 0..@count by lanes {
-      row = values[at..at + lanes]
-      var tokens = [u64(0); lanes], token_sizes = [0; lanes]
-      if places == 0 {
-        for k in 0..lanes { (tokens[k], token_sizes[k]) = decimal.write_whole(row[k]) }
-      } else {
-        for k in 0..lanes { (tokens[k], token_sizes[k]) = decimal.write_fraction(row[k]) }
-      }
-
-      for k in 0..lanes { words[at + k] = tokens[k] }
-      for k in 0..lanes { sizes[at + k] = u8.wrap(token_sizes[k]) }
+      (words, sizes) = decimal.write_whole(row_at(values, at))
+      @set(at, words, sizes, edit least)
+    }
+  } else {
+    for at in 0..@count by lanes {
+      (words, sizes) = decimal.write_fraction(row_at(values, at))
+      @set(at, words, sizes, edit least)
     }
   }
 
-  odd_rows = masks.bitmask_x64(k => sizes[k] == 0) & table.first_rows(@count) & ~literal_rows
-  if odd_rows != 0 {
-    @add_formatted(odd_rows, values, :decimal(width, places), edit stage)
+  masks.bitmask_x16(k => least[k % lanes] == 0) == 0
+}
+
+simd fn Batch.spell_times(edit self, values: [Int], day: Day) -> Bool {
+  hint.no_inline()
+  var least = [1; lanes]
+  for at in 0..@count by lanes {
+    (clocks, fractions, sizes) = day.write(row_at(values, at))
+    @fractions[at..at + lanes].copy_from(fractions)
+    @set(at, clocks, sizes, edit least)
   }
 
-  table.each_row(literal_rows, row => { sizes[row] = 0 })
+  masks.bitmask_x16(k => least[k % lanes] == 0) == 0
+}
 
-  after_bytes = copy after.bytes
+// Stores a vector's words and their sizes, and keeps the least size in each lane.
+inline fn Batch.set(edit self, at: Int, words: Words, sizes: Numbers, edit least: Numbers) {
+  @words[at..at + lanes].copy_from(words)
+  for k in 0..lanes { @sizes[at + k] = u8.wrap(sizes[k]) }
+  for k in 0..lanes { least[k] = min(least[k], sizes[k]) }
+}
+
+simd fn Batch.add_words(edit self, after: Chunk, edit stage: [u8]) {
+  hint.no_inline()
+  (after_bytes, after_size) = (copy after.bytes, after.size)
   for k in 0..@count {
-    (end, size) = (Int(@ends[k]), Int(sizes[k]))
-    edit room = stage[end..end + 256 + chunk_size]
-    room.store_le64(0, words[k])
-    room[size..size + chunk_size].copy_from(after_bytes)
-    @ends[k] = u32.wrap(end + size + after.size)
+    (end, size) = (Int(@ends[k]), Int(@sizes[k]))
+    if end > stage.size - max_step { panic("the stage has a margin") }
+    stage.store_le64(end, @words[k])
+    stage[end + size..end + size + chunk_size].copy_from(after_bytes)
+    @ends[k] = u32.wrap(end + size + after_size)
   }
 }
 
-inline fn Batch.add_times(
-  edit self,
-  values: [Int],
-  literal_rows: u64,
-  format: Format,
-  today: Day?,
-  after: Chunk,
-  edit stage: [u8],
-) fails Damage {
-  day = today else {
-    @add_formatted(table.first_rows(@count) & ~literal_rows, values, format, edit stage)
-    return @add_chunk(after, edit stage)
-  }
-
-  var clocks = [u64(0); batch_size], fractions = [u64(0); batch_size], sizes = [u8(0); batch_size]
-  token_size = day.date_size + day.time_size()
-  for at in 0..@count by lanes {
-    row = values[at..at + lanes]
-    var clock = [u64(0); lanes], fraction = [u64(0); lanes], token_sizes = [0; lanes]
-    for k in 0..lanes {
-      (clock[k], fraction[k]) = day.write(row[k])
-      token_sizes[k] = if day.has(row[k]) { token_size } else { 0 }
-    }
-
-    for k in 0..lanes { clocks[at + k] = clock[k] }
-    for k in 0..lanes { fractions[at + k] = fraction[k] }
-    for k in 0..lanes { sizes[at + k] = u8.wrap(token_sizes[k]) }
-  }
-
-  odd_rows = masks.bitmask_x64(k => sizes[k] == 0) & table.first_rows(@count) & ~literal_rows
-  if odd_rows != 0 { @add_formatted(odd_rows, values, format, edit stage) }
-  table.each_row(literal_rows, row => { sizes[row] = 0 })
-
-  (date, date_size, after_bytes) = (copy day.date, day.date_size, copy after.bytes)
+simd fn Batch.add_times(edit self, today: Day?, after: Chunk, edit stage: [u8]) {
+  hint.no_inline()
+  day = today else return @add_chunk(after, edit stage)
+  (date, date_size) = (copy day.date, day.date_size)
+  (after_bytes, after_size) = (copy after.bytes, after.size)
   for k in 0..@count {
-    (end, size) = (Int(@ends[k]), Int(sizes[k]))
-    edit room = stage[end..end + 256 + chunk_size]
-    room[..16].copy_from(date)
-    room.store_le64(date_size, clocks[k])
-    room.store_le64(date_size + 8, fractions[k])
-    room[size..size + chunk_size].copy_from(after_bytes)
-    @ends[k] = u32.wrap(end + size + after.size)
+    (end, size) = (Int(@ends[k]), Int(@sizes[k]))
+    if end > stage.size - max_step { panic("the stage has a margin") }
+    stage[end..end + 16].copy_from(date)
+    stage.store_le64(end + date_size, @words[k])
+    stage.store_le64(end + date_size + 8, @fractions[k])
+    stage[end + size..end + size + chunk_size].copy_from(after_bytes)
+    @ends[k] = u32.wrap(end + size + after_size)
   }
 }
 

@@ -1,5 +1,5 @@
 import ../templates { Template }
-import ./table { Literal }
+import ./table { Group, Slot }
 
 // The plain way, a value at a time. It trusts the table, apart from its numbers.
 pub fn plainly_restored(block: Table) -> List<u8>? {

@@ -4,7 +4,7 @@
 //   plain    its lowest value, and each value's distance from that in a fixed width
 //   coded    a Huffman code for each value's sign and top bits, followed by its other bits
 //   sparse   its usual value, and streams for where the others are and what they are
-//   split    a stream of high halves and one of low halves, for values too wide for the others
+//   split    a stream for each third of the bits, for values that are too wide for the others
 //
 // Distances wrap, so any Ints come back.
 import ../damage { Damage }
@@ -32,7 +32,7 @@ fn Kind.precision(self, count: Size) -> Precision {
   }
 }
 
-const max_width = 44
+const max_width = 31
 
 // A shorter stream can't pay for a table.
 const min_coded = 12
@@ -78,7 +78,13 @@ fn put_at(edit writer: Writer, values: [Int], kind: Kind, depth: Int) {
   writer.put(u64(precision), 3)
   huffman.put(edit writer, codes)
   writer.make_room(cost + 128)
-  put_lanes(edit writer, values, symbols, encodings(codes, base, precision))
+  put_lanes(
+    edit writer,
+    values,
+    symbols,
+    encodings(codes, base, precision),
+    widest(codes, precision),
+  )
 }
 
 fn put_method(edit writer: Writer, method: Method) { writer.put(u64(Int(method)), 2) }
@@ -92,10 +98,13 @@ simd fn bounds(values: [Int]) -> (Int, Int) {
   (lowest, highest)
 }
 
+const part_shifts = [0, max_width, 2 * max_width]
+
 fn put_split(edit writer: Writer, values: [Int]) {
   put_method(edit writer, :split)
-  put_at(edit writer, values.map(value => value >> 32), :amounts, 1)
-  put_at(edit writer, values.map(value => value & 0xffff_ffff), :amounts, 1)
+  for shift in part_shifts {
+    put_at(edit writer, values.map(value => (value >> shift) & ((1 << max_width) - 1)), :amounts, 1)
+  }
 }
 
 simd fn put_plain(edit writer: Writer, values: [Int], lowest: Int, width: Width) {
@@ -163,6 +172,12 @@ inline fn total_width(code: Code, precision: Precision) -> Size {
   code.length + extra_width(code.symbol, precision)
 }
 
+fn widest(codes: [Code], precision: Precision) -> Size {
+  var width = 0
+  for code in codes { width = max(width, total_width(code, precision)) }
+  width
+}
+
 // The lowest distance that has this symbol.
 inline fn first_of(symbol: Size, precision: Precision) -> Int {
   extra = extra_width(symbol, precision)
@@ -189,8 +204,10 @@ fn count_symbols(symbols: [u16], alphabet_size: Size) -> List<u32> {
   counts
 }
 
+type Shift = u8 where it <= 56
+
 // A value's field is `(value << length) + offset`, which wraps to its code and its extra bits.
-type Encoding { offset: u64 = 0, length: huffman.Length = 1, width: Width = 0 }
+type Encoding { offset: u64 = 0, length: Shift = 1, width: Shift = 0 }
 
 fn encodings(codes: [Code], base: Int, precision: Precision) -> List<Encoding> {
   var table = List.filled(codes[codes.size - 1].symbol + 1, Encoding {})
@@ -198,8 +215,8 @@ fn encodings(codes: [Code], base: Int, precision: Precision) -> List<Encoding> {
     first = u64.wrap(base +% first_of(code.symbol, precision))
     table[code.symbol] = Encoding {
       offset: code.bits -% (first <<% code.length),
-      length: code.length,
-      width: total_width(code, precision),
+      length: u8(code.length),
+      width: u8(total_width(code, precision)),
     }
   }
 
@@ -210,32 +227,71 @@ fn encodings(codes: [Code], base: Int, precision: Precision) -> List<Encoding> {
 fn lane_size_width(lane_size: Size) -> Width { u64(56 * lane_size).bit_width() }
 
 // The last lane also has the values that are left over, and needs no size.
-fn put_lanes(edit writer: Writer, values: [Int], symbols: [u16], table: [Encoding]) {
-  if values.size < min_laned { return put_codes(edit writer, values, symbols, table) }
+fn put_lanes(edit writer: Writer, values: [Int], symbols: [u16], table: [Encoding], widest: Size) {
+  if values.size < min_laned {
+    return put_codes(edit writer, values, symbols, table, widest)
+  }
+
   size = values.size / lane_count
   sizes_at = writer.position()
   for _ in 1..lane_count { writer.tip.put(edit writer.bytes, 0, lane_size_width(size)) }
   for lane in 0..lane_count - 1 {
     start = writer.position()
-    put_codes(edit writer, values.chunk(lane, size), symbols.chunk(lane, size), table)
+    put_codes(edit writer, values.chunk(lane, size), symbols.chunk(lane, size), table, widest)
     writer.patch(sizes_at + lane * lane_size_width(size), u64(writer.position() - start))
   }
 
   done = (lane_count - 1) * size
-  put_codes(edit writer, values[done..], symbols[done..], table)
+  put_codes(edit writer, values[done..], symbols[done..], table, widest)
 }
 
-simd fn put_codes(edit writer: Writer, values: [Int], symbols: [u16], table: [Encoding]) {
+simd fn put_codes(
+  edit writer: Writer,
+  values: [Int],
+  symbols: [u16],
+  table: [Encoding],
+  widest: Size,
+) {
   require symbols.size == values.size
 
   var tip = writer.tip
   edit bytes = writer.bytes[..]
-  for i, value in values {
-    encoding = table[symbols[i]]
-    tip.put(edit bytes, (u64.wrap(value) <<% encoding.length) +% encoding.offset, encoding.width)
+  done = if widest <= 14 {
+    put_groups(edit tip, edit bytes, values, symbols, table, 4)
+  } else if widest <= 28 {
+    put_groups(edit tip, edit bytes, values, symbols, table, 2)
+  } else {
+    0
   }
 
+  _ = put_groups(edit tip, edit bytes, values[done..], symbols[done..], table, 1)
   writer.tip = tip
+}
+
+// Writes as many whole groups as there are, each with one store, and returns how many values it
+// took.
+inline fn put_groups(
+  edit tip: Tip,
+  edit bytes: [u8],
+  values: [Int],
+  symbols: [u16],
+  table: [Encoding],
+  group_size: Int,
+) -> Size {
+  var at: Size = 0
+  while at + group_size <= values.size {
+    var fields = u64(0), width = 0
+    for k in 0..group_size {
+      encoding = table[symbols[at + k]]
+      fields |= ((u64.wrap(values[at + k]) <<% encoding.length) +% encoding.offset) <<% (width & 63)
+      width += encoding.width
+    }
+
+    tip.put(edit bytes, fields, width)
+    at += group_size
+  }
+
+  at
 }
 
 // Fills `values` from the stream.
@@ -287,63 +343,120 @@ simd fn read_sparse(edit reader: Reader, edit values: [Int]) fails Damage {
 }
 
 fn read_split(edit reader: Reader, edit values: [Int]) fails Damage {
-  var low_halves = List.filled(values.size, 0)
-  read_at(edit reader, edit values, 1)
-  read_at(edit reader, edit low_halves, 1)
-  for i, low in low_halves { values[i] = (values[i] <<% 32) | low }
+  var parts = List.filled(values.size, 0)
+  values.fill(0)
+  for shift in part_shifts {
+    read_at(edit reader, edit parts, 1)
+    for i, part in parts { values[i] |= part <<% shift }
+  }
 }
 
-// An entry has its symbol's first distance above two bytes: the code's length, and then its width
-// with the extra bits.
-type Decoding = Int
+// `first` is the symbol's first distance, and `width` takes in the extra bits.
+type Decoding { first: i32 = 0, length: Shift = 0, width: Shift = 0 }
 
 fn decodings(codes: [Code], precision: Precision) -> List<Decoding> fails Damage {
   var longest = 1
   for code in codes { longest = max(longest, code.length) }
-  var table = List.filled(1 << longest, 0)
+  var table = List.filled(1 << longest, Decoding {})
   for code in codes {
     if extra_width(code.symbol, precision) + precision >= max_width { fail :malformed }
-    widths = (code.length << 8) | total_width(code, precision)
-    entry = first_of(code.symbol, precision) * 65_536 + widths
+    entry = Decoding {
+      first: i32(first_of(code.symbol, precision)),
+      length: u8(code.length),
+      width: u8(total_width(code, precision)),
+    }
+
     for at in Int(code.bits)..table.size by 1 << code.length { table[at] = entry }
   }
 
   table
 }
 
-inline fn decode(bytes: [u8], edit position: Size, table: [Decoding], base: Int) -> Int
-    fails Damage {
-  word = bits.window(bytes, position)
-  entry = table[Int.wrap(word) & (table.size - 1)]
-  position += entry & 63
-  extra = (word & ((u64(1) << (entry & 63)) - 1)) >> ((entry >> 8) & 63)
-  base +% (entry >> 16) +% Int.wrap(extra)
+// Decodes a group of values from one load. Their widths can't add up to more than 57.
+inline fn decode(
+  bytes: [u8],
+  edit position: Size,
+  table: [Decoding],
+  base: Int,
+  has_extra_bits: Bool,
+  edit group: [Int],
+) fails Damage {
+  var word = bits.window(bytes, position), used = 0
+  for edit value in group {
+    entry = table[Int.wrap(word) & (table.size - 1)]
+    extra = if has_extra_bits { (word & bits.low_mask(entry.width)) >> entry.length } else { 0 }
+    value = base +% Int(entry.first) +% Int.wrap(extra)
+    word >>= entry.width
+    used += entry.width
+  }
+
+  position = position +% used
+}
+
+// Decodes as many whole groups as each lane has, and returns how many values that is in each.
+inline fn decode_lanes(
+  bytes: [u8],
+  edit positions: [Size; lane_count],
+  table: [Decoding],
+  base: Int,
+  has_extra_bits: Bool,
+  group_size: Int,
+  edit values: [Int],
+) -> Size fails Damage {
+  size = values.size / lane_count
+  var at: Size = 0
+  while at + group_size <= size {
+    for lane in 0..lane_count {
+      start = lane * size + at
+      decode(
+        bytes,
+        edit positions[lane],
+        table,
+        base,
+        has_extra_bits,
+        edit values[start..start + group_size],
+      )
+    }
+
+    at += group_size
+  }
+
+  at
 }
 
 simd fn read_coded(edit reader: Reader, edit values: [Int]) fails Damage {
   base = reader.int()
   precision = Int(reader.field(3))
-  table = decodings(huffman.read(edit reader), precision)
+  codes = huffman.read(edit reader)
+  table = decodings(codes, precision)
+  if table.is_empty() { panic("there are two codes") }
   bytes = reader.bytes
-  var done = 0
+  var starts = [reader.position; lane_count], size = 0
   if values.size >= min_laned {
     size = values.size / lane_count
-    var starts = [Size(0); lane_count]
     for lane in 1..lane_count { starts[lane] = Int(reader.field(lane_size_width(size))) }
     starts[0] = reader.position
     for lane in 1..lane_count { starts[lane] += starts[lane - 1] }
-    var positions = copy starts
-    for i in 0..size {
-      for lane in 0..lane_count {
-        values[lane * size + i] = decode(bytes, edit positions[lane], table, base)
-      }
-    }
-
-    if positions[..lane_count - 1] != starts[1..] { fail :malformed }
-    (done, reader.position) = (lane_count * size, positions[lane_count - 1])
   }
 
-  var position = reader.position
-  for edit value in values[done..] { value = decode(bytes, edit position, table, base) }
-  reader.position = position
+  var positions = copy starts
+  edit laned = values[..lane_count * size]
+  done = if extra_width(codes[codes.size - 1].symbol, precision) == 0 {
+    decode_lanes(bytes, edit positions, table, base, false, 5, edit laned)
+  } else if widest(codes, precision) <= 19 {
+    decode_lanes(bytes, edit positions, table, base, true, 3, edit laned)
+  } else {
+    decode_lanes(bytes, edit positions, table, base, true, 1, edit laned)
+  }
+
+  for lane, lane_position in copy positions {
+    var position = lane_position
+    is_last = lane == lane_count - 1
+    for i in lane * size + done..if is_last { values.size } else { (lane + 1) * size } {
+      decode(bytes, edit position, table, base, true, edit values[i..i + 1])
+    }
+
+    if not is_last and position != starts[lane + 1] { fail :malformed }
+    reader.position = position
+  }
 }

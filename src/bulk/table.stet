@@ -8,6 +8,12 @@ import ../templates { Template }
 // How many values a vector holds. A column has this much spare room, so the last one can be whole.
 pub const lanes = 8
 
+pub inline fn row_at<T: Plain>(items: [T], at: Int) -> [T; lanes] {
+  var row = [items[at]; lanes]
+  row.copy_from(items[at..at + lanes])
+  row
+}
+
 // How many rows are worked on together, which is as many as a mask has bits.
 pub const batch_size = 64
 
