@@ -62,14 +62,15 @@ pub type Learner {
   lines: List<Line> = [],
   clusters: List<Cluster> = [],
   by_pattern: Map<List<u8>, u16> = Map(),
+  key: List<u8> = [],  // Scratch space for a pattern or a shape.
   by_shape: Map<List<u8>, List<u16>> = Map(),
 }
 
 pub fn learn(log: [u8]) -> Learned {
   require log.size <= frame.max_block_size
 
-  var learner = Learner { log }, pattern = List<u8>(), start = 0
-  while start < log.size { start = learner.add_line(start, edit pattern) }
+  var learner = Learner { log }, start = 0
+  while start < log.size { start = learner.add_line(start) }
   learner.gather()
 }
 
@@ -79,9 +80,8 @@ pub fn Learner.new(log: [u8]) -> Learner { Learner { log } }
 
 // Returns the index of the cluster that the line which starts here has joined.
 pub fn Learner.place(edit self, start: Int) -> u16? {
-  var pattern = List<u8>()
-  _ = @add_line(start, edit pattern)
-  @lines[@lines.size - 1].cluster
+  (line, words) = @split_line(start)
+  @join(line, @place_shape(line, words))
 }
 
 pub fn Learner.cluster_count(self) -> Size { @clusters.size }
@@ -97,56 +97,73 @@ pub fn Learner.template(self, index: Size) -> Template {
 }
 
 // Puts the line that starts here in a cluster, and returns where it ends.
-fn Learner.add_line(edit self, start: Int, edit pattern: List<u8>) -> Int {
+fn Learner.add_line(edit self, start: Int) -> Int {
+  (line, words) = @split_line(start)
+  @set_key(line, @every_token(line) & ~words)
+  var cluster = @by_pattern.get(@key)
+  if cluster is none {
+    pattern = copy @key
+    cluster = @place_shape(line, words)
+    if cluster is some(found) and @by_pattern.size < max_patterns { @by_pattern[pattern] = found }
+  }
+
+  @lines.push(Line { ..line, cluster: @join(line, cluster) })
+  line.span.end
+}
+
+// Adds the tokens of the line that starts here. Returns the line, and which are plain words.
+inline fn Learner.split_line(edit self, start: Int) -> (Line, TokenSet) {
   log = @log
   newline = start + log[start..].find_or_end('\n')
-  end = min(newline + 1, log.size)
   first_token = @spans.size
-  var words: TokenSet = 0, copied = start
-  pattern.clear()
+  var words: TokenSet = 0
   tokens.split(log[start..newline], (from, to, is_word) => {
     words |= u64(Int(is_word)) << (@spans.size - first_token)
     @spans.push(Span { start: u32(start + from), end: u32(start + to) })
-    if not is_word {
-      pattern.extend(log[copied..start + from])
-      pattern.push('0')
-      copied = start + to
-    }
   })
 
-  pattern.extend(log[copied..end])
-  span = Span { start: u32(start), end: u32(end) }
-  var line = Line { span, first_token: u32(first_token), cluster: none }
-  line.cluster = @by_pattern.get(pattern) else @place_pattern(pattern, line, words)
-  if line.cluster is some(index) {
-    still_fixed = @shared_tokens(@clusters[index], line, @clusters[index].fixed)
-    @clusters[index].fixed = still_fixed
-    @clusters[index].line_count += 1
-  }
-
-  @lines.push(line)
-  end
+  span = Span { start: u32(start), end: u32(min(newline + 1, log.size)) }
+  (Line { span, first_token: u32(first_token), cluster: none }, words)
 }
 
-// Chooses a cluster for the latest line, whose pattern is new.
-fn Learner.place_pattern(edit self, pattern: [u8], line: Line, words: TokenSet) -> u16? {
-  token_count = @spans.size - Int(line.first_token)
-  every_token: TokenSet = u64.wrap((i128(1) << token_count) - 1)
-  shape = @pieces(line, every_token).join("0".bytes)
-  var index = @closest_cluster(shape, line, words)
-  if index is none and @clusters.size < max_clusters {
-    index = u16(@clusters.size)
-    @by_shape.get_or_insert(shape, []).push(u16(@clusters.size))
-    @clusters.push(Cluster {
-      first: line,
-      tokens: every_token,
-      words,
-      fixed: every_token,
-      line_count: 0,
-    })
-  }
+// These next four are about the latest line.
 
-  if index is some(found) and @by_pattern.size < max_patterns { @by_pattern[pattern] = found }
+inline fn Learner.every_token(self, line: Line) -> TokenSet {
+  u64.wrap((i128(1) << (@spans.size - Int(line.first_token))) - 1)
+}
+
+// Makes the key the line with a 0 for each of the given tokens.
+inline fn Learner.set_key(edit self, line: Line, hidden: TokenSet) {
+  log = @log
+  var from = line.span.start
+  @key.clear()
+  each_in(hidden, i => {
+    token = @token(line, i)
+    if token.start == from + 1 { @key.push(log[from]) } else { @key.extend(log[from..token.start]) }
+    @key.push('0')
+    from = token.end
+  })
+
+  @key.extend(log[from..line.span.end])
+}
+
+// Chooses a cluster among those of the line's shape, or starts one.
+fn Learner.place_shape(edit self, line: Line, words: TokenSet) -> u16? {
+  all = @every_token(line)
+  @set_key(line, all)
+  if @closest_cluster(@key, line, words) is some(index) { return index }
+  if @clusters.size == max_clusters { return none }
+  @by_shape.get_or_insert(@key, []).push(u16(@clusters.size))
+  @clusters.push(Cluster { first: line, tokens: all, words, fixed: all, line_count: 0 })
+  u16(@clusters.size - 1)
+}
+
+// Returns the cluster that it's given.
+inline fn Learner.join(edit self, line: Line, cluster: u16?) -> u16? {
+  index = try cluster
+  still_fixed = @shared_tokens(@clusters[index], line, @clusters[index].fixed)
+  @clusters[index].fixed = still_fixed
+  @clusters[index].line_count += 1
   index
 }
 
