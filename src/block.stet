@@ -23,12 +23,7 @@ pub table Version | byte: u8 {
 }
 
 // The large buffers that a core keeps from block to block. What's in them makes no difference.
-pub type Workspace {
-  values: List<Int> = [],
-  codes: List<Int> = [],
-  stage: List<u8> = [],
-  stretch: List<u8> = [],
-}
+pub type Workspace { values: List<Int> = [], codes: List<Int> = [], stage: List<u8> = [] }
 
 pub fn Workspace.new() -> Workspace { Workspace {} }
 
@@ -61,14 +56,13 @@ fn Workspace.pack_in_bulk(edit self, padded: Padded) -> List<u8>? {
   }
 
   packed = concat([[u8(Int(Method.bulk))], bulk_layout.write(block, edit @codes)])
-  is_same = {
+  {
     (block, _) = bulk_layout.read(packed[1..], padded.size, take block.values, edit @codes)
-    rendering.restores_to(block, padded.log(), edit @stage, edit @stretch)
+    rendering.check(block, padded, edit @stage)
   } catch _ {
-    panic("a block that was just packed is refused")
+    panic("a block that was just packed doesn't unpack to the same bytes")
   }
 
-  if not is_same { panic("a block that was just packed unpacks to other bytes") }
   @values = take block.values
   packed
 }

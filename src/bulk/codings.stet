@@ -139,30 +139,57 @@ pub fn from_field_steps(edit block: Table, columns: [Column], codes: [Int]) {
   })
 }
 
-// A dictionary is in order of first use, so 0 stands for its next entry. Other codes are one more
-// than their index.
-pub fn to_name_codes(values: [Int], columns: [Column], edit codes: [Int]) {
-  var unused = 0, done = 0
+// Most runs of this many names have no new one, and can be done in vectors.
+const run_size = 128
+
+// Visits the columns in runs, with each run's place in the values and the codes, and its size.
+inline fn each_run(columns: [Column], visit: fn(Size, Size, Size)) {
+  var done = 0
   for column in columns {
-    edit part = codes[done..done + column.size]
-    for i, index in values[column.start..column.start + column.size] {
-      part[i] = if index == unused { 0 } else { index +% 1 }
-      unused = max(unused, index +% 1)
+    for first in 0..column.size by run_size {
+      visit(column.start + first, done + first, min(column.size - first, run_size))
     }
 
     done += column.size
   }
 }
 
-pub fn from_name_codes(edit values: [Int], columns: [Column], codes: [Int]) {
-  var unused = 0, done = 0
-  for column in columns {
-    edit part = values[column.start..column.start + column.size]
-    for i, code in codes[done..done + column.size] {
-      part[i] = if code == 0 { unused } else { code -% 1 }
-      unused = max(unused, part[i] +% 1)
+// A dictionary is in order of first use, so 0 stands for its next entry. Other codes are one more
+// than their index.
+pub simd fn to_name_codes(values: [Int], columns: [Column], edit codes: [Int]) {
+  var unused = 0
+  each_run(columns, (start, done, size) => {
+    indexes = values[start..start + size]
+    edit run = codes[done..done + size]
+    var new_count = 0
+    for i, index in indexes {
+      run[i] = index +% 1
+      new_count += Int(index >= unused)
     }
 
-    done += column.size
-  }
+    if new_count == 0 { return }
+    for i, index in indexes {
+      run[i] = if index == unused { 0 } else { index +% 1 }
+      unused = max(unused, index +% 1)
+    }
+  })
+}
+
+pub simd fn from_name_codes(edit values: [Int], columns: [Column], codes: [Int]) {
+  var unused = 0
+  each_run(columns, (start, done, size) => {
+    run = codes[done..done + size]
+    edit indexes = values[start..start + size]
+    var new_count = 0
+    for i, code in run {
+      indexes[i] = code -% 1
+      new_count += Int((code == 0) | (code > unused))
+    }
+
+    if new_count == 0 { return }
+    for i, code in run {
+      indexes[i] = if code == 0 { unused } else { code -% 1 }
+      unused = max(unused, indexes[i] +% 1)
+    }
+  })
 }

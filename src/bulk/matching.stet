@@ -47,15 +47,17 @@ fn match_guesses(log: Padded, edit sorter: Sorter, take values: List<Int>) -> (T
   var matcher = Matcher { log: log.bytes, starts: sorter.starts, names, values }
   var groups = List<Group>(), start = 0
   for i, template in take guesses.templates {
-    lines = guesses.lines[guesses.bounds[i + 1]..guesses.bounds[i + 2]]
+    line_count = guesses.bounds[i + 2] - guesses.bounds[i + 1]
     var slots = List<Slot>()
     for field in field_of[slot_bounds[i]..slot_bounds[i + 1]] {
       slots.push(Slot { field, format: none, start })
-      start += lines.size + lanes
+      start += line_count + lanes
     }
 
     matcher.values.grow_to(start, 0)
-    groups.push(matcher.match_group(template, slots, lines))
+    groups.push(
+      matcher.match_group(template, slots, guesses.lines[guesses.bounds[i + 1]..], line_count)
+    )
   }
 
   var leftovers = List<u8>()
@@ -82,22 +84,25 @@ type Batch {
   starts: [u32; batch_size] = [0; batch_size],
   ends: [u32; batch_size] = [0; batch_size],
   line_ends: [u32; batch_size] = [0; batch_size],
-  words: [u64; batch_size] = [0; batch_size],  // The bytes at each start.
+  upcoming: [u32; batch_size] = [0; batch_size],  // Where the next batch's lines start.
+  words: [u64; batch_size] = [0; batch_size],     // The bytes at each start.
 } where 1 <= count <= batch_size
 
+// The template has the first `line_count` of the lines.
 fn Matcher.match_group(
   edit self,
   take template: Template,
   take slots: List<Slot>,
   lines: [u32],
+  line_count: Size,
 ) -> Group {
   pieces = template.pieces.map(piece => table.chunks_of(piece))
   var group = Group { template, slots, row_count: 0, longest_line: 0 }
-  for first in 0..lines.size by batch_size {
-    var left = lines[first..].first_items(batch_size).list()
+  for first in 0..line_count by batch_size {
+    var left = lines[first..line_count].first_items(batch_size).list()
     upcoming = lines[first + left.size..].first_items(batch_size)
     while not left.is_empty() {
-      missed_rows = @match_batch(edit group, pieces, left, upcoming, lines.size)
+      missed_rows = @match_batch(edit group, pieces, left, upcoming, line_count)
       if missed_rows == 0 { break }
 
       // The rows after a miss move up, so the batch starts again.
@@ -136,17 +141,12 @@ simd fn Matcher.match_batch(
     longest = max(longest, bounds[1] -% bounds[0])
   }
 
+  for k, line in upcoming.first_items(lines.size) { batch.upcoming[k] = starts[line] }
   group.longest_line = max(group.longest_line, longest)
-  unmatched = batch.match_piece(log, pieces[0])
+  unmatched = batch.match_piece(log, pieces[0], 0)
   if unmatched != 0 { return unmatched }
 
-  share = upcoming.size.ceil_div(max(group.slots.size, 1))
   for i, edit slot in group.slots {
-    for line in upcoming[min(i * share, upcoming.size)..].first_items(share) {
-      start = Int(starts[line])
-      for offset in [0, 64, 128] { log.prefetch(start + offset) }
-    }
-
     batch.skip(group.template.pieces[i].size)
     piece = group.template.pieces[i + 1]
     if group.row_count == 0 { slot.format = batch.choose_format(log, piece, line_count) }
@@ -160,7 +160,8 @@ simd fn Matcher.match_batch(
       if @day is some(day) { batch.read_times(log, day, edit values) }
     }
 
-    odd_rows = batch.match_piece(log, pieces[i + 1]) | batch.unread_rows()
+    odd_rows =
+      batch.match_piece(log, pieces[i + 1], min(64 * (i + 1), longest)) | batch.unread_rows()
     if odd_rows != 0 {
       missed = batch.read_one_by_one(
         odd_rows,
@@ -178,8 +179,9 @@ simd fn Matcher.match_batch(
   0
 }
 
-// Returns the rows whose values aren't followed by this piece. It loads the words after the piece.
-simd fn Batch.match_piece(edit self, log: [u8], piece: [Chunk]) -> u64 {
+// Returns the rows whose values aren't followed by this piece, and loads the words after it. It
+// also fetches the part of each upcoming line that's `ahead` bytes in.
+simd fn Batch.match_piece(edit self, log: [u8], piece: [Chunk], ahead: Size) -> u64 {
   hint.no_inline()
   var unmatched = u64(0), equal = [u32(0); batch_size]
   for i, chunk in piece {
@@ -187,6 +189,7 @@ simd fn Batch.match_piece(edit self, log: [u8], piece: [Chunk]) -> u64 {
     for k in 0..@count {
       end = Int(@ends[k])
       if end > later.size - (chunk_size + 8) { panic("a block has padding") }
+      log.prefetch(ahead +% Int(@upcoming[k]))
       equal[k] = masks.bitmask_x32(j => later[end + j] == bytes[j])
       @words[k] = later.load_le64(end + chunk.size)
     }
@@ -217,12 +220,14 @@ inline fn Batch.skip(edit self, piece_size: Size) {
 inline fn Batch.value_size(self, row: Int, log: [u8], piece: [u8]) -> u8? {
   rest = log[@starts[row]..@line_ends[row]]
   if tokens.value_end(rest, 0) is some(end) and rest[end..].starts_with(piece) { return u8.of(end) }
-  likely = rest.find_or_end(piece.first() else '\n')
+  (start, first) = (Int(@starts[row]), piece.first() else '\n')
+  nearby = log[start..start + 64]
+  likely = min(masks.bitmask_x64(k => nearby[k] == first).trailing_zeros(), rest.size)
   u8.of(if rest[likely..].starts_with(piece) { likely } else { try rest.find_bytes(piece) })
 }
 
 // The more lines there are, the more it's worth looking at.
-fn Batch.choose_format(self, log: [u8], piece: [u8], line_count: Size) -> Format? {
+simd fn Batch.choose_format(self, log: [u8], piece: [u8], line_count: Size) -> Format? {
   count = min((line_count / 32).clamp(3, 32), @count)
   var sample = List<Span>()
   for i in 0..count {

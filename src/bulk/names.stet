@@ -6,7 +6,7 @@ import ../fields { Field }
 const max_probes = 16
 const golden: u64 = 0x9e37_79b9_7f4a_7c15
 
-// A name that's at `start` in the block. No name has the tag 0.
+// A name that's at `start` in its field's dictionary. No name has the tag 0.
 type Known { tag: u32 = 0, start: u32 = 0, index: u32 = 0, field: u16 = 0, size: u8 = 0 }
 
 // A name of up to eight bytes, by its key. At first it belongs to no field.
@@ -51,7 +51,7 @@ pub simd fn Names.index_of(edit self, field: Field, start: Size, size: u8) -> u3
 
   last_key = key_of(log.load_le64(at), end - at)
   tag = u32(mixed(hash +% last_key) >> 32) | 1
-  index = @find_or_add(Known { tag, start: u32(start), field: u16(field), size })
+  index = @find_or_add(tag, field, log[start..end])
   if size <= 8 {
     @shorts[short_home(last_key, field)] = Short { key: last_key, field: u32(field), index }
   }
@@ -59,26 +59,34 @@ pub simd fn Names.index_of(edit self, field: Field, start: Size, size: u8) -> u3
   index
 }
 
-inline fn Names.text_of(self, name: Known) -> [u8] { @log[name.start..Int(name.start) + name.size] }
-
 // The table's size is a power of two.
 inline fn place_of(known: [Known], tag: u32, probe: Int) -> Int {
   (Int(tag >> 8) + probe) & (known.size - 1)
 }
 
-inline fn Names.find_or_add(edit self, name: Known) -> u32 {
+inline fn Names.find_or_add(edit self, tag: u32, field: Field, name: [u8]) -> u32 {
+  edit dictionary = @dictionaries[field]
   for probe in 0..max_probes {
-    other = @known[place_of(@known, name.tag, probe)]
+    other = @known[place_of(@known, tag, probe)]
     if other.tag == 0 { break }
-    if other.tag == name.tag and other.field == name.field and @text_of(other) == @text_of(name) {
+    if other.tag == tag
+        and other.field == field
+        and dictionary[other.start..][..other.size] == name {
       return other.index
     }
   }
 
-  index = @counts[name.field]
-  @counts[name.field] += 1
-  columns.add_line(edit @dictionaries[name.field], @log[name.start..Int(name.start) + name.size])
-  enter(edit @known, Known { ..name, index })
+  index = @counts[field]
+  @counts[field] += 1
+  enter(edit @known, Known {
+    tag,
+    start: u32(dictionary.size),
+    index,
+    field: u16(field),
+    size: u8(name.size),
+  })
+
+  columns.add_line(edit dictionary, name)
   @known_count += 1
   if 2 * @known_count > @known.size { @known = doubled(@known) }
   index

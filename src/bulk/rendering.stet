@@ -8,9 +8,10 @@ import masks
 import ../columns { Lines }
 import ../damage { Damage }
 import ../formats { Format, Value }
+import ../frame { BlockSize }
 import ../templates
 import ./digits { Day, Decimal, Numbers, Words }
-import ./sorting { max_line_size }
+import ./sorting { Padded, max_line_size }
 import ./table {
   Chunk, Literal, Table, batch_size, chunk_size, chunks_of, lanes, max_value_size, row_at,
 }
@@ -18,15 +19,14 @@ import ./table {
 // A stretch fills this much of the stage, which stays in the core's own cache.
 const stage_size = 1 << 19
 
-// A row starts with its line's size, and has room after the line for a store to run on.
-const header_size = 2
-const row_margin = 40
+// A row has room after its line for a store to run on.
+const row_margin = 32
 
 // A forged row can be longer than its template says, which is only found once it's been written.
-const stage_margin = 2 * max_line_size + 64 * (max_value_size + 1)
+const stage_margin = 3 * max_line_size + 64 * (max_value_size + 1)
 
-// Lines are copied out in steps of this size, so the output needs that much spare room.
-pub const copy_size = 128
+// Lines are copied out or compared in steps of this size.
+const step_size = 128
 
 // A dictionary's entry: its first eight bytes, and where it is in the text of them all.
 type Entry { word: u64, start: u32, size: u8 }
@@ -34,22 +34,21 @@ type Entry { word: u64, start: u32, size: u8 }
 // A template, and how far it's been rendered.
 type Progress { pieces: List<List<Chunk>>, rows_done: Size = 0 }
 
-// Where a template's next row is on the stage, and how far apart its rows are.
-type Place { at: u32 = 0, stride: u32 = 0 }
+// Where a template's next row is on the stage, its number there, and how far apart its rows are.
+type Place { at: u32 = 0, row: u32 = 0, stride: u32 = 0, count: u32 = 0 }
 
-pub type Renderer {
+type Renderer {
   table: read Table,
   names: List<u8>,
   entries: List<List<Entry>>,
   progress: List<Progress>,
-  places: List<Place>,  // By template number.
-  day: Day? = none,     // That of the last timestamp.
-  lines_done: Size = 0,
-  leftovers_done: Size = 0,
+  places: List<Place>,    // By template number.
+  day: Day? = none,       // That of the last timestamp.
+  sizes: List<u16> = [],  // The size of each line on the stage.
 }
 
 // The table's counts and positions are checked as `layout.read` reads them, and its values here.
-pub fn Renderer.new(table: read Table) -> Renderer fails Damage {
+fn Renderer.new(table: read Table) -> Renderer fails Damage {
   var names = List<u8>()
   entries = table.dictionaries.map(dictionary => add_entries(dictionary, edit names))
   names.grow_by(chunk_size, 0)
@@ -59,7 +58,7 @@ pub fn Renderer.new(table: read Table) -> Renderer fails Damage {
 
   var places = [Place {}].list()
   for group in table.groups {
-    places.push(Place { stride: u32(group.longest_line + row_margin) })
+    places.push(Place { stride: u32((group.longest_line + row_margin).round_up(32)) })
   }
 
   Renderer { table, names, entries, progress, places }
@@ -82,97 +81,70 @@ fn add_entries(dictionary: Lines, edit names: List<u8>) -> List<Entry> fails Dam
   entries
 }
 
-pub fn Renderer.is_done(self) -> Bool { @lines_done == @table.order.size }
-
-// The most that one stretch can write, with its spare room.
-pub fn Renderer.max_stretch_size(self) -> Size {
-  stage_size + 2 * max_line_size + @table.leftovers.size + copy_size
-}
-
-// Writes the next stretch at the start of `out`, and returns its size. It fails if that doesn't
-// fit. `stage` is scratch space.
-pub fn Renderer.render(edit self, edit stage: List<u8>, edit out: [u8]) -> Size fails Damage {
-  order = @table.order[@lines_done..]
-  var counts = List.filled(@places.size, u32(0))
-  line_count = count_lines(order, @places, edit counts)
-  var batch = Batch {}, at = 0
+// Writes the first stretch of these lines on the stage, and returns how many lines that is.
+fn Renderer.set_stage(edit self, order: [u16], edit stage: List<u8>) -> Size fails Damage {
+  line_count = count_lines(order, edit @places)
+  @sizes.grow_to(line_count + batch_size, 0)
+  var batch = Batch {}, at = 0, row = 0
   for i in 0..@table.groups.size {
-    @places[i + 1].at = u32(at)
-    (stride, count) = (Int(@places[i + 1].stride), Int(counts[i + 1]))
-    stage.grow_to(at + count * stride + stage_margin, 0)
+    (stride, count) = (Int(@places[i + 1].stride), Int(@places[i + 1].count))
+    @places[i + 1] = Place { at: u32(at), row: u32(row), stride: u32(stride) }
+    (at, row) = (at + count * stride, row + count)
     for first in 0..count by batch_size {
       batch.count = min(count - first, batch_size)
-      @render_batch(i, edit batch, edit stage, at + first * stride)
+      @render_batch(i, edit batch, edit stage, first)
     }
-
-    at += count * stride
   }
 
-  @lines_done += line_count
-  copy_out(
-    order[..line_count],
-    edit @places,
-    stage,
-    @table.leftovers,
-    edit @leftovers_done,
-    edit out,
-  )
+  line_count
 }
 
 // Counts each template's lines until they fill the stage, and returns how many there are in all.
-fn count_lines(order: [u16], places: [Place], edit counts: [u32]) -> Size {
-  require counts.size == places.size
-
+fn count_lines(order: [u16], edit places: [Place]) -> Size {
   var size = 0
   for line, number in order {
     if size >= stage_size { return line }
-    size += places[number].stride
-    counts[number] += 1
+    edit place = places[number]
+    size += place.stride
+    place.count += 1
   }
 
   order.size
 }
 
-simd fn copy_out(
-  order: [u16],
-  edit places: [Place],
-  stage: [u8],
-  leftovers: [u8],
-  edit leftovers_done: Size,
-  edit out: [u8],
-) -> Size fails Damage {
-  var at = 0
-  for number in order {
-    if number == templates.leftover {
-      at += copy_leftover(leftovers, edit leftovers_done, edit out[at..])
-      continue
-    }
-
-    edit place = places[number]
-    row = stage[place.at..Int(place.at) + header_size + copy_size]
-    size = Int(row.load_le16(0))
-    if at + size + copy_size > out.size { fail :malformed }
-    out[at..at + copy_size].copy_from(row[header_size..])
-    if size > copy_size {
-      from = Int(place.at) + header_size
-      for done in copy_size..size by copy_size {
-        out[at + done..at + done + copy_size].copy_from(stage[from + done..from + done + copy_size])
+// Visits each line in order, and returns the size of them all. It passes the line's position in the
+// log, some bytes, its position in those, and its size. The bytes go on for a step after the line.
+inline fn each_line<E>(
+  block: Table,
+  edit stage: List<u8>,
+  visit: fn(Size, [u8], Size, Size) fails E | Damage,
+) -> Size fails E | Damage {
+  var renderer = Renderer(block), order = block.order[..], at: Size = 0, leftovers_done = 0
+  leftovers = concat([block.leftovers, [u8(0); step_size]])
+  stage.grow_to(stage_size + stage_margin, 0)
+  while not order.is_empty() {
+    line_count = renderer.set_stage(order, edit stage)
+    edit places = renderer.places[..]
+    (sizes, rows) = (renderer.sizes[..], stage[..])
+    for number in order[..line_count] {
+      if number == templates.leftover {
+        rest = block.leftovers[leftovers_done..]
+        size = min(rest.find_or_end('\n') + 1, rest.size)
+        visit(at, leftovers, leftovers_done, size)
+        (at, leftovers_done) = (at + size, leftovers_done + size)
+      } else {
+        edit place = places[number]
+        (from, size) = (Int(place.at), Int(sizes[place.row]))
+        (place.at, place.row) = (place.at +% place.stride, place.row +% 1)
+        visit(at, rows, from, size)
+        at += size
       }
     }
 
-    place.at += place.stride
-    at += size
+    order = order[line_count..]
   }
 
   at
-}
-
-fn copy_leftover(leftovers: [u8], edit done: Size, edit out: [u8]) -> Size fails Damage {
-  line = leftovers[done..].first_items(leftovers[done..].find_or_end('\n') + 1)
-  if line.size > out.size { fail :malformed }
-  out[..line.size].copy_from(line)
-  done += line.size
-  line.size
 }
 
 // Up to a batch of rows, and where each has been written to. A slot's values are first turned into
@@ -190,12 +162,15 @@ simd fn Renderer.render_batch(
   index: Size,
   edit batch: Batch,
   edit stage: [u8],
-  start: Size,
+  first_row: Size,
 ) fails Damage {
   group = @table.groups[index]
   edit progress = @progress[index]
-  (first, stride) = (u32(start + header_size), @places[index + 1].stride)
-  for k in 0..batch_size { batch.ends[k] = first +% u32(k) *% stride }
+  place = @places[index + 1]
+  first = place.at + u32(first_row) * place.stride
+  var starts = [u32(0); batch_size]
+  for k in 0..batch_size { starts[k] = first +% u32(k) *% place.stride }
+  batch.ends = starts
   for chunk in progress.pieces[0] {
     if chunk.size > 0 { batch.add_chunk(chunk, edit stage) }
   }
@@ -233,13 +208,10 @@ simd fn Renderer.render_batch(
     for chunk in piece[1..] { batch.add_chunk(chunk, edit stage) }
   }
 
-  var row = start, longest = 0
-  for end in batch.ends[..batch.count] {
-    size = Int(end) - row - header_size
-    stage.store_le16(row, u16.wrap(size))
-    (row, longest) = (row + stride, max(longest, size))
-  }
-
+  var sizes = [u16(0); batch_size], longest = u16(0)
+  for k in 0..batch_size { sizes[k] = u16.wrap(batch.ends[k] -% starts[k]) }
+  for k in 0..batch_size { longest = max(longest, sizes[k]) }
+  @sizes[Int(place.row) + first_row..][..batch_size].copy_from(sizes)
   if longest > group.longest_line { fail :malformed }
   progress.rows_done += batch.count
 }
@@ -390,28 +362,51 @@ simd fn Batch.add_times(edit self, today: Day?, after: Chunk, edit stage: [u8]) 
   }
 }
 
-// Replaces `log` with the table's. It fails unless the table makes `log_size` bytes.
-pub fn restore(block: Table, log_size: Size, edit stage: List<u8>, edit log: List<u8>)
+// Replaces `log` with the table's. It fails unless that has `log_size` bytes. `stage` is scratch
+// space.
+pub simd fn restore(block: Table, log_size: BlockSize, edit stage: List<u8>, edit log: List<u8>)
     fails Damage {
-  var renderer = Renderer(block), size = 0
-  log.grow_to(log_size + copy_size, 0)
-  while not renderer.is_done() {
-    size += renderer.render(edit stage, edit log[size..log_size + copy_size])
-  }
+  claim if succeeds { log.size == log_size }
 
-  if size != log_size { fail :malformed }
+  log.grow_to(log_size + step_size, 0)
+  edit out = log[..log_size + step_size]
+  total = each_line(block, edit stage, (at, bytes, from, size) => {
+    if size > log_size - at { fail Damage.malformed }
+    var done: Size = 0
+    loop {
+      out[at + done..at + done + step_size].copy_from(bytes[from + done..from + done + step_size])
+      done += step_size
+      if done >= size { break }
+    }
+  })
+
+  if total != log_size { fail :malformed }
   log.truncate(log_size)
 }
 
-// Whether `restore` would make this log. It takes only a stretch's memory.
-pub fn restores_to(block: Table, log: [u8], edit stage: List<u8>, edit stretch: List<u8>) -> Bool
-    fails Damage {
-  var renderer = Renderer(block), rest = log
-  stretch.grow_to(renderer.max_stretch_size(), 0)
-  while not renderer.is_done() {
-    size = renderer.render(edit stage, edit stretch)
-    rest = rest.strip_prefix(stretch[..size]) else return false
-  }
+// Fails unless `restore` would make this log. It compares each line where that would copy it.
+pub simd fn check(block: Table, log: Padded, edit stage: List<u8>) fails Damage {
+  (original, log_size) = (log.bytes, log.size)
+  total = each_line(block, edit stage, (at, bytes, from, size) => {
+    if size > log_size - at { fail Damage.malformed }
+    var done: Size = 0
+    loop {
+      same = same_prefix(
+        original[at + done..at + done + step_size],
+        bytes[from + done..from + done + step_size],
+      )
+      done += same
+      if done >= size { break }
+      if same < step_size { fail Damage.wrong_contents }
+    }
+  })
 
-  rest.is_empty()
+  if total != log_size { fail :malformed }
+}
+
+// How many bytes at the start of a step are the same in both.
+inline fn same_prefix(one: [u8], other: [u8]) -> Size {
+  first = masks.bitmask_x64(k => one[k] != other[k])
+  second = masks.bitmask_x64(k => one[64 + k] != other[64 + k])
+  if first != 0 { first.trailing_zeros() } else { 64 + second.trailing_zeros() }
 }

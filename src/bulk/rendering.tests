@@ -1,4 +1,5 @@
 import ../templates { Template }
+import ./sorting { padded_copy }
 import ./table { Group, Slot }
 
 // The plain way, a value at a time. It trusts the table, apart from its numbers.
@@ -33,7 +34,7 @@ pub fn plainly_restored(block: Table) -> List<u8>? {
   log
 }
 
-pub fn restored(block: Table, log_size: Size) -> List<u8> {
+pub fn restored(block: Table, log_size: BlockSize) -> List<u8> {
   var stage = List<u8>(), log = List<u8>()
   restore(block, log_size, edit stage, edit log)
   log
@@ -74,10 +75,26 @@ test "a log of several stretches comes back, and no other passes for it" {
   log = plainly_restored(block) else panic("they're in range")
   expect restored(block, log.size) == log
 
-  var stage = List<u8>(), stretch = List<u8>()
-  expect restores_to(block, log, edit stage, edit stretch)
-  other = each(log + [0], copy log[..log.size - 1], log.replace("end", "and"))
-  expect not restores_to(block, other, edit stage, edit stretch)
+  checked(block, log)
+  expect checked(block, each(log + [0], copy log[..log.size - 1])) fails :malformed
+  expect checked(block, log.replace("end", "and")) fails :wrong_contents
+}
+
+fn checked(block: Table, log: [u8]) {
+  var stage = List<u8>()
+  bytes = padded_copy(log)
+  check(block, Padded { bytes, size: log.size }, edit stage)
+}
+
+test "a log with any one byte changed doesn't pass for the table's" {
+  block = one_slot(none, [0, 2, 1])
+  log = restored(block, 268)
+  checked(block, log)
+  for at in 0..log.size {
+    var other = copy log
+    other[at] ^= 1
+    expect checked(block, other) fails :wrong_contents
+  }
 }
 
 test "a table that makes a log of the wrong size is refused" {

@@ -73,38 +73,58 @@ pub type Sorter {
   clusters: List<ClusterNumber> = [],
 }
 
-pub simd fn Sorter.new(log: Padded) -> Sorter {
-  bytes = log.bytes
-  var learner = Learner(log.log()), starts = List<u32>(), clusters = List<ClusterNumber>()
-  var seen = List.filled(1 << seen_bits, Seen {}), seen_count = 0, start = 0
-  last_end = (bytes[..log.size].find_last('\n') else -1) + 1
+// Lines are signed this many at a time, so that no line has to wait for the last one's lookup.
+const run_size = 256
+
+// Fills in the signatures and ends of the lines from `start`, and returns how many there were.
+simd fn sign_run(log: [u8], start: Size, last_end: Size, edit run: [(u32, u32); run_size]) -> Size {
+  hint.no_inline()
+  var at = start
+  for i in 0..run_size {
+    if at >= last_end { return i }
+    (signature, end) = sign(log, at)
+    run[i] = (signature, u32.wrap(end))
+    at = end
+  }
+
+  run_size
+}
+
+pub fn Sorter.new(log: Padded) -> Sorter {
+  var learner = Learner(log.log()), starts: List<u32> = [0], clusters = List<ClusterNumber>()
+  var seen = List.filled(1 << seen_bits, Seen {}), seen_count = 0, start = u32(0)
+  var run = [(u32(0), u32(0)); run_size]
+  last_end = (log.log().find_last('\n') else -1) + 1
+  starts.reserve(log.size / 80)
+  clusters.reserve(log.size / 80)
   while start < last_end {
-    (signature, end) = sign(bytes, start)
-    var at = home_of(signature)
-    while seen[at].signature != signature and seen[at].cluster != 0 {
-      at = (at + 1) % (1 << seen_bits)
-    }
+    count = sign_run(log.bytes, start, last_end, edit run)
+    for (signature, end) in run[..count] {
+      var at = home_of(signature)
+      while seen[at].signature != signature and seen[at].cluster != 0 {
+        at = (at + 1) % (1 << seen_bits)
+      }
 
-    var cluster = seen[at].cluster
-    if end - start > max_line_size {
-      cluster = 0
-    } else if cluster == 0 {
-      cluster = place(edit learner, start)
-      if seen_count < max_signatures { seen[at] = Seen { signature, cluster } }
-      seen_count += 1
-    }
+      var cluster = seen[at].cluster
+      if end - start > max_line_size {
+        cluster = 0
+      } else if cluster == 0 {
+        cluster = place(edit learner, start)
+        if seen_count < max_signatures { seen[at] = Seen { signature, cluster } }
+        seen_count += 1
+      }
 
-    starts.push(u32(start))
-    clusters.push(cluster)
-    start = end
+      starts.push(end)
+      clusters.push(cluster)
+      start = end
+    }
   }
 
   if last_end < log.size {
-    starts.push(u32(last_end))
+    starts.push(u32(log.size))
     clusters.push(0)
   }
 
-  starts.push(u32(log.size))
   Sorter { learner, starts, clusters }
 }
 

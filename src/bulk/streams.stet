@@ -90,8 +90,20 @@ fn put_at(edit writer: Writer, values: [Int], kind: Kind, depth: Int) {
 fn put_method(edit writer: Writer, method: Method) { writer.put(u64(Int(method)), 2) }
 
 simd fn bounds(values: [Int]) -> (Int, Int) {
+  var lows = [Int.max_value(); 8], highs = [Int.min_value(); 8]
+  whole = values.size & ~7
+  for at in 0..whole by 8 {
+    for k in 0..8 {
+      (lows[k], highs[k]) = (min(lows[k], values[at + k]), max(highs[k], values[at + k]))
+    }
+  }
+
   var lowest = Int.max_value(), highest = Int.min_value()
-  for value in values {
+  for k in 0..8 {
+    (lowest, highest) = (min(lowest, lows[k]), max(highest, highs[k]))
+  }
+
+  for value in values[whole..] {
     (lowest, highest) = (min(lowest, value), max(highest, value))
   }
 
@@ -198,13 +210,19 @@ simd fn find_symbols(values: [Int], base: Int, precision: Precision, edit symbol
   for i in whole..values.size { symbols[i] = u16(symbol_of(values[i] - base, precision)) }
 }
 
+// A count can't wrap, since no stream is that long.
 fn count_symbols(symbols: [u16], alphabet_size: Size) -> List<u32> {
   var counts = List.filled(alphabet_size, u32(0))
-  for symbol in symbols { counts[symbol] += 1 }
+  whole = symbols.size & ~3
+  for at in 0..whole by 4 {
+    for k in 0..4 { counts[symbols[at + k]] = counts[symbols[at + k]] +% 1 }
+  }
+
+  for symbol in symbols[whole..] { counts[symbol] += 1 }
   counts
 }
 
-type Shift = u8 where it <= 56
+type Shift = u16 where it <= 56
 
 // A value's field is `(value << length) + offset`, which wraps to its code and its extra bits.
 type Encoding { offset: u64 = 0, length: Shift = 1, width: Shift = 0 }
@@ -215,8 +233,8 @@ fn encodings(codes: [Code], base: Int, precision: Precision) -> List<Encoding> {
     first = u64.wrap(base +% first_of(code.symbol, precision))
     table[code.symbol] = Encoding {
       offset: code.bits -% (first <<% code.length),
-      length: u8(code.length),
-      width: u8(total_width(code, precision)),
+      length: u16(code.length),
+      width: u16(total_width(code, precision)),
     }
   }
 
@@ -362,8 +380,8 @@ fn decodings(codes: [Code], precision: Precision) -> List<Decoding> fails Damage
     if extra_width(code.symbol, precision) + precision >= max_width { fail :malformed }
     entry = Decoding {
       first: i32(first_of(code.symbol, precision)),
-      length: u8(code.length),
-      width: u8(total_width(code, precision)),
+      length: u16(code.length),
+      width: u16(total_width(code, precision)),
     }
 
     for at in Int(code.bits)..table.size by 1 << code.length { table[at] = entry }

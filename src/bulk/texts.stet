@@ -13,6 +13,9 @@ const min_match = 6
 
 const hash_bits = 12
 
+// The longer it's been since a match, the more places are passed over, up to this many.
+const max_skip = 6
+
 // For each hash, the last two places where it was seen.
 pub type Writer { history: List<u8> = [], recent: List<[u32; 2]> }
 
@@ -67,7 +70,7 @@ simd fn find_matches(history: [u8], start: Size, edit recent: [[u32; 2]]) -> Ste
     older_length = match_length(history, older, at)
     var length = max(newer_length, older_length)
     if length < min_match {
-      at += 1
+      at += 1 + min((at - coded) >> 5, max_skip)
       continue
     }
 
