@@ -1,8 +1,9 @@
-// Puts a log back together from its table, a stretch of lines at a time.
+// Puts a log back together from its table.
 //
-// A stretch's lines are first written on a *stage*, where each template's are side by side, so that
-// one loop writes one slot of many lines. Stores are wide, and each runs on into room that a later
-// one writes over. The lines are then copied out in their own order.
+// Each template has its own part of a *stage*, where a batch of its lines is written side by side,
+// so that one loop writes one slot of many lines. Stores are wide, and each runs on into room that
+// a later one writes over. Lines are taken from the stage in the log's order, and a template's next
+// batch is written when it runs out.
 import hint
 import masks
 import ../columns { Lines }
@@ -16,14 +17,15 @@ import ./table {
   Chunk, Literal, Table, batch_size, chunk_size, chunks_of, lanes, max_value_size, row_at,
 }
 
-// A stretch fills this much of the stage, which stays in the core's own cache.
-const stage_size = 1 << 19
+// A template with long lines, or one of very many, has smaller batches.
+const max_part_size = 1 << 14
+const max_stage_size = 1 << 22
 
 // A row has room after its line for a store to run on.
 const row_margin = 32
 
 // A forged row can be longer than its template says, which is only found once it's been written.
-const stage_margin = 3 * max_line_size + 64 * (max_value_size + 1)
+const stage_margin = 2 * max_line_size + 64 * (max_value_size + 1)
 
 // Lines are copied out or compared in steps of this size.
 const step_size = 128
@@ -31,37 +33,47 @@ const step_size = 128
 // A dictionary's entry: its first eight bytes, and where it is in the text of them all.
 type Entry { word: u64, start: u32, size: u8 }
 
-// A template, and how far it's been rendered.
-type Progress { pieces: List<List<Chunk>>, rows_done: Size = 0 }
+// A template's part of the stage, and how far it's been rendered.
+type Part { pieces: List<List<Chunk>>, start: u32, capacity: Int, rows_done: Size = 0 }
 
-// Where a template's next row is on the stage, its number there, and how far apart its rows are.
-type Place { at: u32 = 0, row: u32 = 0, stride: u32 = 0, count: u32 = 0 }
+// Where a template's next line is on the stage, and the sizes of the lines in its batch.
+type Place {
+  at: u32 = 0,
+  stride: u32 = 0,
+  row: u32 = 0,
+  count: u32 = 0,
+  sizes: [u16; batch_size] = [0; batch_size],
+}
 
 type Renderer {
   table: read Table,
   names: List<u8>,
   entries: List<List<Entry>>,
-  progress: List<Progress>,
-  places: List<Place>,    // By template number.
-  day: Day? = none,       // That of the last timestamp.
-  sizes: List<u16> = [],  // The size of each line on the stage.
+  parts: List<Part>,
+  batch: Batch = Batch {},
+  day: Day? = none,  // That of the last timestamp.
 }
 
-// The table's counts and positions are checked as `layout.read` reads them, and its values here.
-fn Renderer.new(table: read Table) -> Renderer fails Damage {
-  var names = List<u8>()
-  entries = table.dictionaries.map(dictionary => add_entries(dictionary, edit names))
-  names.grow_by(chunk_size, 0)
-  progress = table.groups.map(group => Progress {
-    pieces: group.template.pieces.map(piece => chunks_of(piece)),
-  })
+// Also returns each template number's place, and makes room on the stage. The table's counts and
+// positions are checked as `layout.read` reads them, and its values here.
+fn set_up(block: read Table, edit stage: List<u8>) -> (Renderer, List<Place>) fails Damage {
+  from block
 
-  var places = [Place {}].list()
-  for group in table.groups {
-    places.push(Place { stride: u32((group.longest_line + row_margin).round_up(32)) })
+  var names = List<u8>(), parts = List<Part>(), places = [Place {}].list(), size = 0
+  entries = block.dictionaries.map(dictionary => add_entries(dictionary, edit names))
+  names.grow_by(chunk_size, 0)
+  for group in block.groups {
+    stride = (group.longest_line + row_margin).round_up(32)
+    part_size = min(max_part_size, max_stage_size / block.groups.size)
+    capacity = min(part_size / stride, group.row_count).clamp(1, batch_size)
+    pieces = group.template.pieces.map(piece => chunks_of(piece))
+    parts.push(Part { pieces, start: u32(size), capacity })
+    places.push(Place { stride: u32(stride) })
+    size += capacity * stride
   }
 
-  Renderer { table, names, entries, progress, places }
+  stage.grow_to(size + stage_margin, 0)
+  (Renderer { table: block, names, entries, parts }, places)
 }
 
 fn add_entries(dictionary: Lines, edit names: List<u8>) -> List<Entry> fails Damage {
@@ -81,37 +93,6 @@ fn add_entries(dictionary: Lines, edit names: List<u8>) -> List<Entry> fails Dam
   entries
 }
 
-// Writes the first stretch of these lines on the stage, and returns how many lines that is.
-fn Renderer.set_stage(edit self, order: [u16], edit stage: List<u8>) -> Size fails Damage {
-  line_count = count_lines(order, edit @places)
-  @sizes.grow_to(line_count + batch_size, 0)
-  var batch = Batch {}, at = 0, row = 0
-  for i in 0..@table.groups.size {
-    (stride, count) = (Int(@places[i + 1].stride), Int(@places[i + 1].count))
-    @places[i + 1] = Place { at: u32(at), row: u32(row), stride: u32(stride) }
-    (at, row) = (at + count * stride, row + count)
-    for first in 0..count by batch_size {
-      batch.count = min(count - first, batch_size)
-      @render_batch(i, edit batch, edit stage, first)
-    }
-  }
-
-  line_count
-}
-
-// Counts each template's lines until they fill the stage, and returns how many there are in all.
-fn count_lines(order: [u16], edit places: [Place]) -> Size {
-  var size = 0
-  for line, number in order {
-    if size >= stage_size { return line }
-    edit place = places[number]
-    size += place.stride
-    place.count += 1
-  }
-
-  order.size
-}
-
 // Visits each line in order, and returns the size of them all. It passes the line's position in the
 // log, some bytes, its position in those, and its size. The bytes go on for a step after the line.
 inline fn each_line<E>(
@@ -119,29 +100,28 @@ inline fn each_line<E>(
   edit stage: List<u8>,
   visit: fn(Size, [u8], Size, Size) fails E | Damage,
 ) -> Size fails E | Damage {
-  var renderer = Renderer(block), order = block.order[..], at: Size = 0, leftovers_done = 0
+  var (renderer, places) = set_up(block, edit stage)
+  var at: Size = 0, leftovers_done = 0
   leftovers = concat([block.leftovers, [u8(0); step_size]])
-  stage.grow_to(stage_size + stage_margin, 0)
-  while not order.is_empty() {
-    line_count = renderer.set_stage(order, edit stage)
-    edit places = renderer.places[..]
-    (sizes, rows) = (renderer.sizes[..], stage[..])
-    for number in order[..line_count] {
+  edit rows = stage[..]
+  for number in block.order {
+    edit place = places[number]
+    if place.row == place.count {
       if number == templates.leftover {
         rest = block.leftovers[leftovers_done..]
         size = min(rest.find_or_end('\n') + 1, rest.size)
         visit(at, leftovers, leftovers_done, size)
         (at, leftovers_done) = (at + size, leftovers_done + size)
-      } else {
-        edit place = places[number]
-        (from, size) = (Int(place.at), Int(sizes[place.row]))
-        (place.at, place.row) = (place.at +% place.stride, place.row +% 1)
-        visit(at, rows, from, size)
-        at += size
+        continue
       }
+
+      renderer.render_batch(number - 1, edit place, edit rows)
     }
 
-    order = order[line_count..]
+    (from, size) = (Int(place.at), Int(place.sizes[place.row]))
+    (place.at, place.row) = (place.at +% place.stride, place.row +% 1)
+    visit(at, rows, from, size)
+    at += size
   }
 
   at
@@ -157,27 +137,24 @@ type Batch {
   sizes: [u8; batch_size] = [0; batch_size],
 } where 1 <= count <= batch_size
 
-simd fn Renderer.render_batch(
-  edit self,
-  index: Size,
-  edit batch: Batch,
-  edit stage: [u8],
-  first_row: Size,
-) fails Damage {
+simd fn Renderer.render_batch(edit self, index: Size, edit place: Place, edit stage: [u8])
+    fails Damage {
+  hint.no_inline()
   group = @table.groups[index]
-  edit progress = @progress[index]
-  place = @places[index + 1]
-  first = place.at + u32(first_row) * place.stride
+  edit part = @parts[index]
+  edit batch = @batch
+  batch.count = min(group.row_count - part.rows_done, part.capacity)
+  (place.at, place.row, place.count) = (part.start, 0, u32(batch.count))
   var starts = [u32(0); batch_size]
-  for k in 0..batch_size { starts[k] = first +% u32(k) *% place.stride }
+  for k in 0..batch_size { starts[k] = part.start +% u32(k) *% place.stride }
   batch.ends = starts
-  for chunk in progress.pieces[0] {
+  for chunk in part.pieces[0] {
     if chunk.size > 0 { batch.add_chunk(chunk, edit stage) }
   }
 
   for i, slot in group.slots {
-    values = @table.values[slot.start + progress.rows_done..][..batch.count.round_up(lanes)]
-    piece = progress.pieces[i + 1]
+    values = @table.values[slot.start + part.rows_done..][..batch.count.round_up(lanes)]
+    piece = part.pieces[i + 1]
     if slot.format is not some(format) {
       batch.add_names(values, @entries[slot.field], @names, piece[0], edit stage)
     } else if format is :decimal(width, places) {
@@ -188,7 +165,7 @@ simd fn Renderer.render_batch(
       }
 
       if not is_all or not slot.literals.is_empty() {
-        batch.add_odd_ones(values, format, slot.literals, progress.rows_done, edit stage)
+        batch.add_odd_ones(values, format, slot.literals, part.rows_done, edit stage)
       }
 
       batch.add_words(piece[0], edit stage)
@@ -199,7 +176,7 @@ simd fn Renderer.render_batch(
 
       is_all = if @day is some(day) { batch.spell_times(values, day) } else { batch.spell_none() }
       if not is_all or not slot.literals.is_empty() {
-        batch.add_odd_ones(values, format, slot.literals, progress.rows_done, edit stage)
+        batch.add_odd_ones(values, format, slot.literals, part.rows_done, edit stage)
       }
 
       batch.add_times(@day, piece[0], edit stage)
@@ -208,12 +185,11 @@ simd fn Renderer.render_batch(
     for chunk in piece[1..] { batch.add_chunk(chunk, edit stage) }
   }
 
-  var sizes = [u16(0); batch_size], longest = u16(0)
-  for k in 0..batch_size { sizes[k] = u16.wrap(batch.ends[k] -% starts[k]) }
-  for k in 0..batch_size { longest = max(longest, sizes[k]) }
-  @sizes[Int(place.row) + first_row..][..batch_size].copy_from(sizes)
+  var longest = u16(0)
+  for k in 0..batch_size { place.sizes[k] = u16.wrap(batch.ends[k] -% starts[k]) }
+  for k in 0..batch_size { longest = max(longest, place.sizes[k]) }
   if longest > group.longest_line { fail :malformed }
-  progress.rows_done += batch.count
+  part.rows_done += batch.count
 }
 
 inline fn Batch.add_chunk(edit self, chunk: Chunk, edit stage: [u8]) {

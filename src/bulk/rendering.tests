@@ -69,7 +69,7 @@ test "any numbers are written the plain way, or refused" (format: Format, number
   }
 }
 
-test "a log of several stretches comes back, and no other passes for it" {
+test "a log of many batches comes back, and no other passes for it" {
   literals = List.filled_by(50, i => Literal { row: 99 * i, text: "odd".bytes })
   block = one_slot(:date_time(:space, 3), List.filled_by(5000, i => 77_777 * i), literals)
   log = plainly_restored(block) else panic("they're in range")
