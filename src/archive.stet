@@ -2,7 +2,9 @@
 // end. Blocks are packed separately, so only a few of them are in memory at a time.
 import cores
 import crc
+import file_changes
 import io
+import parallel
 import ./block { Unpacked, Version, Workspace }
 import ./bulk/sorting { Padded }
 import ./checksum
@@ -83,15 +85,43 @@ fn next_frame(edit leader: Leader<Packing>, edit log_checksum: u32) -> List<u8> 
   }
 }
 
-// `earlier_checksum` is the one in the frame before, which is checked before this block is used.
-// `spare` held an earlier block, and is passed back for its memory.
-type Order { frame: Frame, version: Version, earlier_checksum: u32, spare: List<u8> }
+// A frame to unpack. `earlier_checksum` is the one in the frame before, which is checked before
+// this block is used.
+type Order { frame: Frame, version: Version, earlier_checksum: u32 }
+
+// Reads an archive's frames, down to the empty one at the end.
+type Orders { version: Version, log_checksum: u32, has_ended: Bool = false }
+
+fn Orders.new(edit archive: io.Reader) -> Orders {
+  version = read_signature(edit archive)
+  Orders { version, log_checksum: first_checksum(version) }
+}
+
+fn Orders.next(edit self, edit archive: io.Reader) -> Order {
+  next = read_frame(edit archive)
+  @has_ended = next.log_size == 0
+  earlier_checksum = replace(edit @log_checksum, next.log_checksum)
+  Order { frame: next, version: @version, earlier_checksum }
+}
+
+// `spare` held an earlier block, and is only passed for its memory.
+fn Order.carry_out(self, edit workspace: Workspace, take spare: List<u8>) -> Unpacked fails Damage {
+  unpacked = workspace.unpack(@frame.packed, @frame.log_size, @version, spare)
+  if crc.crc32c(@earlier_checksum, unpacked.log) != @frame.log_checksum { fail :wrong_contents }
+  unpacked
+}
+
+fn Order.is_quick(self) -> Bool {
+  not block.is_adaptive(@frame.packed, @frame.log_size, @version)
+}
+
 type Unpacking = unpacked(Unpacked) | refused(Damage)
 
-locked port Unpackers = Trays<Order, Unpacking>
+locked port Unpackers = Trays<(Order, List<u8>), Unpacking>
 
 pub fn unpack(input: Path?, output: Path?) {
-  with Unpackers = crew.trays<Order, Unpacking>() {
+  if output is some(path) and is_plain_file(path) { return unpack_to_file(input, path) }
+  with Unpackers = crew.trays<(Order, List<u8>), Unpacking>() {
     cores.each(1 + worker_count(), core => {
       if core > 0 { return unpack_frames() }
       var archive = io.reader_or_stdin(input)
@@ -100,9 +130,54 @@ pub fn unpack(input: Path?, output: Path?) {
   }
 }
 
+// Whether this is an ordinary file or a free name, and not a link, a pipe or a device.
+fn is_plain_file(path: Path) -> Bool { (io.stat_no_follow(path)?.kind else :file) is :file }
+
+type Unpacker { workspace: Workspace = Workspace(), order: Order? = none, log: List<u8> = [] }
+
+// The runtime only has the disk start on a file before its sync if no other core has tasks. That
+// halves the time, so this uses a parallel loop instead of a crew, and writes each round's blocks
+// while the next round is unpacked.
+fn unpack_to_file(input: Path?, output: Path) {
+  var archive = io.reader_or_stdin(input)
+  file_changes.save_by_writer(output, (edit writer) => {
+    var orders = Orders(edit archive)
+    var unpackers = List.filled_by(worker_count(), _ => Unpacker {})
+    var ready = List.filled(unpackers.size, List<u8>())
+    while not orders.has_ended {
+      // Blocks in bulk are so quick to unpack that writing them takes a core of its own.
+      var count = unpackers.size
+      for i, edit unpacker in unpackers {
+        unpacker.order = if orders.has_ended or i >= count {
+          none
+        } else {
+          orders.next(edit archive)
+        }
+
+        if unpacker.order?.is_quick() == true { count = unpackers.size - 1 }
+      }
+
+      _ = parallel.both_complete(
+        () => for log in ready { writer.add(log) },
+        () => unpackers.parallel_each((_, edit unpacker) => unpacker.work()),
+      )
+
+      for i, edit log in ready { swap(edit log, edit unpackers[i].log) }
+    }
+
+    for log in ready { writer.add(log) }
+    expect_end(edit archive)
+  })
+}
+
+fn Unpacker.work(edit self) fails Damage {
+  order = @order else return @log.clear()
+  @log = order.carry_out(edit @workspace, @log.take()).log
+}
+
 // Checks the whole archive, and prints where its bytes went.
 pub fn survey(input: Path?, template_count: Size) {
-  with Unpackers = crew.trays<Order, Unpacking>() {
+  with Unpackers = crew.trays<(Order, List<u8>), Unpacking>() {
     cores.each(1 + worker_count(), core => {
       if core > 0 { return unpack_frames() }
       var archive = io.reader_or_stdin(input), log_size = 0, spent = Costs {}
@@ -120,24 +195,20 @@ pub fn survey(input: Path?, template_count: Size) {
 
 fn unpack_frames() {
   var workspace = Workspace()
-  crew.serve(Unpackers, order => {
-    Order { frame: next, version, earlier_checksum, spare } = take order
-    unpacked = workspace.unpack(next.packed, next.log_size, version, spare) catch damage {
+  crew.serve(Unpackers, job => {
+    (order, spare) = take job
+    :unpacked(order.carry_out(edit workspace, spare) catch damage {
       return Unpacking.refused(damage)
-    }
-
-    is_right = crc.crc32c(earlier_checksum, unpacked.log) == next.log_checksum
-    if is_right { :unpacked(unpacked) } else { :refused(:wrong_contents) }
+    })
   })
 }
 
 // Visits each block once it has passed its checks, down to the empty one at the end.
 fn each_block(edit archive: io.Reader, visit: fn(Unpacked) fails io.Error) {
-  version = read_signature(edit archive)
-  var leader = Leader<Unpacking>.new(worker_count() + 1), log_checksum = first_checksum(version)
-  var has_ended = false, spare = List<u8>()
-  while not has_ended or leader.is_waiting() {
-    if has_ended or leader.is_full() {
+  var orders = Orders(edit archive), spare = List<u8>()
+  var leader = Leader<Unpacking>.new(worker_count() + 1)
+  while not orders.has_ended or leader.is_waiting() {
+    if orders.has_ended or leader.is_full() {
       match take crew.receive(Unpackers, edit leader) {
         :unpacked(unpacked) => {
           visit(unpacked)
@@ -146,15 +217,15 @@ fn each_block(edit archive: io.Reader, visit: fn(Unpacked) fails io.Error) {
         :refused(damage) => fail damage
       }
     } else {
-      next = read_frame(edit archive)
-      has_ended = next.log_size == 0
-      earlier_checksum = replace(edit log_checksum, next.log_checksum)
-      order = Order { frame: next, version, earlier_checksum, spare: spare.take() }
-      crew.send(Unpackers, edit leader, order)
+      crew.send(Unpackers, edit leader, (orders.next(edit archive), spare.take()))
     }
   }
 
   crew.dismiss(Unpackers)
+  expect_end(edit archive)
+}
+
+fn expect_end(edit archive: io.Reader) {
   if archive.fill(1) > 0 { fail Damage.trailing_bytes }
 }
 

@@ -87,6 +87,10 @@ fn pack_adaptively(log: [u8]) -> List<u8> {
   packed
 }
 
+pub fn is_adaptive(packed: [u8], log_size: BlockSize, version: Version) -> Bool {
+  packed.size < log_size and (version is :first or packed.first() == u8(Int(Method.adaptive)))
+}
+
 pub data Unpacked { log: List<u8>, costs: Costs }
 
 // `spare` is only passed for its memory.

@@ -62,7 +62,11 @@ test "a named log is packed, and is printed when it's unpacked" with scenarios {
 test "an archive that's cut short anywhere is refused" with scenarios {
   with_tool(() => {
     bytes = packed(sample, 60)
-    for size in 0..bytes.size { expect unpack_to_file(bytes[..size]) == refusal(:truncated) }
+    for size in 0..bytes.size {
+      expect unpack_to_file(bytes[..size]) == refusal(:truncated)
+      expect run_command("report", input: bytes[..size]) == refusal(:truncated)
+    }
+
     expect read_file("restored") is none
   })
 }
@@ -100,9 +104,11 @@ test "blocks that are lost, repeated, swapped or foreign are refused" with scena
     foreign = parts_of(packed(sample.replace("1", "7"), 60))[1]
     for frames in [a + end, b + end, a + a + b + end, b + a + end, foreign + b + end, end] {
       expect unpack_to_file(start + frames) == refusal(:wrong_contents)
+      expect run_command("report", input: start + frames) == refusal(:wrong_contents)
     }
 
     expect unpack_to_file(start + a + b + end + start) == refusal(:trailing_bytes)
+    expect run_command("report", input: start + a + b + end + start) == refusal(:trailing_bytes)
 
     // Only the blocks before the damage are printed.
     expect run_command("unpack", input: start + a + a + end).stdout == sample.first_bytes(52)
@@ -126,6 +132,14 @@ test "whatever fails, the archive is the old one or the new one" with scenarios 
   with_tool(() => {
     _ = packed("an older log\n", 60)
     check_all_or_nothing("pack log -o packed", reads: ["unpack packed"])
+  })
+}
+
+test "whatever fails, an unpacked file is the old one or the new one" with scenarios {
+  with_tool(() => {
+    _ = packed(sample, 20)
+    write_file("restored", "an older log\n")
+    check_all_or_nothing("unpack packed -o restored", reads: ["pack restored"])
   })
 }
 

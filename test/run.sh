@@ -8,6 +8,15 @@ printf 'frame  007 \r\n\000\377\n99999999999999999999999 and no newline' > log
 cmp log restored
 cat log | "$PROGRAM" pack | "$PROGRAM" unpack | cmp - log
 
+# An output that isn't a plain file is written through.
+ln -s restored link
+: > restored
+"$PROGRAM" unpack archive -o link
+test -L link
+cmp log restored
+"$PROGRAM" unpack archive -o /dev/stdout | cmp - log
+"$PROGRAM" unpack archive -o /dev/null
+
 code=0
 head -c 30 archive | "$PROGRAM" unpack -o partial 2> error || code=$?
 test "$code" = 1
