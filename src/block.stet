@@ -55,7 +55,9 @@ fn Workspace.pack_in_bulk(edit self, padded: Padded) -> List<u8>? {
     return none
   }
 
-  packed = concat([[u8(Int(Method.bulk))], bulk_layout.write(block, edit @codes)])
+  var start: List<u8> = [u8(Int(Method.bulk))]
+  start.reserve_exact(padded.size / 16)
+  packed = bulk_layout.write(start, block, edit @codes)
   {
     (block, _) = bulk_layout.read(packed[1..], padded.size, take block.values, edit @codes)
     rendering.check(block, padded, edit @stage)

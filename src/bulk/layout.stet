@@ -85,9 +85,10 @@ fn text_fields(block: Table, bundles: [Bundle]) -> List<Bool> {
 
 simd fn line_count(lines: [u8]) -> Size { lines.count(byte => byte == '\n') }
 
-// `codes` is scratch space.
-pub fn write(block: Table, edit codes: List<Int>) -> List<u8> {
-  var writer = bits.Writer {}, text_writer = texts.Writer()
+// Returns `start` with the table after it. `codes` is scratch space.
+pub fn write(take start: List<u8>, block: Table, edit codes: List<Int>) -> List<u8> {
+  tip = bits.Tip { size: start.size }
+  var writer = bits.Writer { bytes: start, tip }, text_writer = texts.Writer()
   writer.put_count(block.groups.size)
   streams.put(edit writer, block.groups.map(group => group.slots.size), :amounts)
   streams.put(edit writer, block.groups.map(group => group.longest_line), :amounts)
@@ -95,7 +96,7 @@ pub fn write(block: Table, edit codes: List<Int>) -> List<u8> {
     edit writer,
     block.groups.flat_map(group => group.template.pieces.join("\n".bytes)),
   )
-  order.put(edit writer, block.order, block.groups.size)
+  order.put(edit writer, block.order, block.groups.size, edit codes)
   text_writer.put(edit writer, block.leftovers)
 
   coding_of = codings.choose(block)
@@ -197,7 +198,7 @@ pub fn read(
   var reader = Reader { bits: bits.Reader { bytes }, log_size }
   var groups = reader.groups()
   _ = reader.charge(:templates, groups.size)
-  (lines, line_counts) = order.read(edit reader.bits, groups.size, log_size)
+  (lines, line_counts) = order.read(edit reader.bits, groups.size, log_size, edit codes)
   _ = reader.charge(:order, lines.size)
   for i, edit group in groups { group.row_count = line_counts[i + 1] }
   if groups.sum(group => group.row_count * group.template.slot_count()) > log_size {
@@ -210,7 +211,8 @@ pub fn read(
   coding_of = reader.slots(edit groups, dictionaries.size)
 
   var block = Table { groups, order: lines, leftovers, dictionaries, values }
-  block.values.grow_to(block.groups.sum(group => (group.row_count + lanes) * group.slots.size), 0)
+  value_count = block.groups.sum(group => (group.row_count + lanes) * group.slots.size)
+  table.make_room(edit block.values, value_count)
   var spent = List.filled(block.groups.size + 1, 0)
   for bundle in bundles_of(block.groups, coding_of, block.dictionaries.size) {
     size = bundle.size()

@@ -4,7 +4,7 @@ import ./rendering { plainly_restored, restored }
 
 fn written(block: Table) -> List<u8> {
   var codes = List<Int>()
-  write(block, edit codes)
+  write([], block, edit codes)
 }
 
 fn read_back(bytes: [u8], log_size: BlockSize) -> (Table, Costs) {

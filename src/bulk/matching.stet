@@ -44,6 +44,12 @@ fn match_guesses(log: Padded, edit sorter: Sorter, take values: List<Int>) -> (T
   field_of = fields.assign(guesses.templates)
   slot_bounds = templates.slot_bounds(guesses.templates)
   names = Names(log.bytes, (field_of.max() else -1) + 1)
+  var value_count = 0
+  for i, template in guesses.templates {
+    value_count += (guesses.lines_of(i + 1).size + lanes) * template.slot_count()
+  }
+
+  table.make_room(edit values, value_count)
   var matcher = Matcher { log: log.bytes, starts: sorter.starts, names, values }
   var groups = List<Group>(), start = 0
   for i, template in take guesses.templates {
@@ -54,7 +60,6 @@ fn match_guesses(log: Padded, edit sorter: Sorter, take values: List<Int>) -> (T
       start += line_count + lanes
     }
 
-    matcher.values.grow_to(start, 0)
     groups.push(
       matcher.match_group(template, slots, guesses.lines[guesses.bounds[i + 1]..], line_count)
     )

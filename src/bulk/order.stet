@@ -26,34 +26,50 @@ fn find_successors(order: [u16], template_count: Size) -> List<Successor> {
   tallies.map(tally => if 2 * tally.repeats > tally.count { tally.repeated } else { 0 })
 }
 
-pub fn put(edit writer: Writer, order: [u16], template_count: Size) {
+// Here and in `read`, `codes` is scratch space.
+pub fn put(edit writer: Writer, order: [u16], template_count: Size, edit codes: List<Int>) {
   successors = find_successors(order, template_count)
-  var free = List<Int>(), following = List<Int>(), expected: Successor = 0
-  free.reserve(order.size)
+  codes.grow_to(order.size, 0)
+
+  // One stream fills the space from its start, and the other from its end.
+  edit both = codes[..order.size]
+  var free_end = 0, following_start = order.size, expected: Successor = 0
   for number in order {
     if expected == 0 {
-      free.push(number)
+      both[free_end] = number
+      free_end += 1
     } else {
-      following.push(if number + 1 == expected { 0 } else { number + 1 })
+      following_start -= 1
+      both[following_start] = if number + 1 == expected { 0 } else { number + 1 }
     }
 
     expected = successors[number]
   }
 
+  both[following_start..].reverse()
   streams.put(edit writer, successors.map(successor => Int(successor)), :labels)
-  for stream in [free[..], following[..]] {
+  for stream in [both[..free_end], both[free_end..]] {
     writer.put_count(stream.size)
     streams.put(edit writer, stream, :labels)
   }
 }
 
 // Also returns how many lines have each template number.
-pub fn read(edit reader: Reader, template_count: Size, max_lines: Size) -> (List<u16>, List<u32>)
-    fails Damage {
+pub fn read(
+  edit reader: Reader,
+  template_count: Size,
+  max_lines: Size,
+  edit codes: List<Int>,
+) -> (List<u16>, List<u32>) fails Damage {
   successors = streams.read_list(edit reader, template_count + 1)
-  free = streams.read_list(edit reader, reader.count(max_lines))
-  following = streams.read_list(edit reader, reader.count(max_lines - free.size))
-  var order = List.filled(free.size + following.size, u16(0))
+  free_count = reader.count(max_lines)
+  codes.grow_to(free_count, 0)
+  streams.read(edit reader, edit codes[..free_count])
+  line_count = free_count + reader.count(max_lines - free_count)
+  codes.grow_to(line_count, 0)
+  streams.read(edit reader, edit codes[free_count..line_count])
+  (free, following) = (codes[..free_count], codes[free_count..line_count])
+  var order = List.filled(line_count, u16(0))
   var counts = List.filled(successors.size, u32(0))
   var free_done = 0, following_done = 0, expected = 0
   for edit line in order {

@@ -1,12 +1,12 @@
 fn written(order: [u16], template_count: Size) -> List<u8> {
-  var writer = Writer {}
-  put(edit writer, order, template_count)
+  var writer = Writer {}, codes = List<Int>()
+  put(edit writer, order, template_count, edit codes)
   writer.finish()
 }
 
 fn read_back(bytes: [u8], template_count: Size, max_lines: Size) -> (List<u16>, List<u32>) {
-  var reader = Reader { bytes }
-  found = read(edit reader, template_count, max_lines)
+  var reader = Reader { bytes }, codes = List<Int>()
+  found = read(edit reader, template_count, max_lines, edit codes)
   reader.finish()
   found
 }

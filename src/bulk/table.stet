@@ -52,6 +52,12 @@ pub fn Table.text_size(self) -> Size {
   size
 }
 
+// A list that has to move leaves its old memory behind, so the first block leaves room for others.
+pub fn make_room(edit values: List<Int>, size: Size) {
+  if values.is_empty() { values.reserve_exact(size + size / 4) }
+  values.grow_to(size, 0)
+}
+
 pub inline fn Slot.column(self, values: [Int], row_count: Size) -> [Int] {
   from values
 

@@ -25,7 +25,7 @@ type Steps {
   runs: List<Int> = [],
   lengths: List<Int> = [],
   distances: List<Int> = [],
-  bytes: List<Int> = [],
+  bytes: List<u8> = [],
 }
 
 pub fn Writer.put(edit self, edit out: bits.Writer, text: [u8]) {
@@ -37,7 +37,7 @@ pub fn Writer.put(edit self, edit out: bits.Writer, text: [u8]) {
   streams.put(edit out, steps.runs, :amounts)
   streams.put(edit out, steps.lengths, :labels)
   streams.put(edit out, steps.distances, :amounts)
-  streams.put(edit out, steps.bytes, :bytes)
+  streams.put(edit out, steps.bytes.map(byte => Int(byte)), :bytes)
 }
 
 inline fn hash_at(history: [u8], at: Int) -> Int {
@@ -80,7 +80,7 @@ simd fn find_matches(history: [u8], start: Size, edit recent: [[u32; 2]]) -> Ste
       length += 1
     }
 
-    for byte in history[coded..at] { steps.bytes.push(byte) }
+    steps.bytes.extend(history[coded..at])
     steps.runs.push(at - coded)
     steps.lengths.push(length - min_match)
     steps.distances.push(distance)
@@ -88,7 +88,7 @@ simd fn find_matches(history: [u8], start: Size, edit recent: [[u32; 2]]) -> Ste
     coded = at
   }
 
-  for byte in history[coded..] { steps.bytes.push(byte) }
+  steps.bytes.extend(history[coded..])
   steps
 }
 
