@@ -50,10 +50,7 @@ const min_bulk_size = 1 << 19
 fn Workspace.pack_in_bulk(edit self, padded: Padded) -> List<u8>? {
   if padded.size < min_bulk_size { return none }
   var block = matching.to_table(padded, @values.take())
-  if not suits_bulk(block, padded.size) {
-    @values = take block.values
-    return none
-  }
+  if not suits_bulk(block, padded.size) { return none }
 
   var start: List<u8> = [u8(Int(Method.bulk))]
   start.reserve_exact(padded.size / 16)
@@ -73,7 +70,8 @@ fn Workspace.pack_in_bulk(edit self, padded: Padded) -> List<u8>? {
 fn suits_bulk(block: Table, log_size: BlockSize) -> Bool {
   slot_count = block.groups.sum(group => group.slots.size)
   value_count = block.groups.sum(group => group.slots.size * group.row_count)
-  8 * block.text_size() <= log_size and 32 * slot_count <= value_count <= log_size
+  is_mostly_slots = 8 * block.leftovers.size <= log_size and 3 * block.text_size() <= log_size
+  is_mostly_slots and 32 * slot_count <= value_count <= log_size
 }
 
 fn pack_adaptively(log: [u8]) -> List<u8> {

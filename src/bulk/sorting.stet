@@ -65,6 +65,9 @@ const seen_bits = 13
 // Beyond this many, each line with a new signature is shown to the learner.
 const max_signatures = 1 << (seen_bits - 1)
 
+// Beyond this many, it's left over instead. Little time is then lost on text that has no pattern.
+const max_clusters = templates.max_templates
+
 inline fn home_of(signature: u32) -> Int { Int((signature *% 0x9e37_79b1) >> (32 - seen_bits)) }
 
 pub type Sorter {
@@ -130,6 +133,7 @@ pub fn Sorter.new(log: Padded) -> Sorter {
 
 fn place(edit learner: Learner, start: Size) -> ClusterNumber {
   hint.no_inline()
+  if learner.cluster_count() >= max_clusters { return 0 }
   learner.place(start).map(index => index + 1) else 0
 }
 

@@ -52,3 +52,13 @@ test "the farm's common messages are those that a look at every line finds" {
   log = simulated_log(100_000, 1)
   expect shown(guessed(log).templates)[..10] == shown(templates.learn(log).templates)[..10]
 }
+
+test "beyond the limits, new kinds of line are left over, and old ones are still known" {
+  // The words spell out a number, so that most lines have their own signature and cluster.
+  lines = List.filled_by(
+    3 * max_signatures,
+    i => "{"x".repeat(i % 100)}{",".repeat(i / 100)} {"z".repeat(i % 97)}\n",
+  )
+  guesses = guessed("at 1\nat 2\n" + lines.join("") + "at 3\n" + "and now this\n".repeat(3))
+  expect guesses.order.last_items(4) == [guesses.order[0], 0, 0, 0] and guesses.order[0] != 0
+}
