@@ -48,6 +48,16 @@ test "a large block is packed in bulk, nearly as small, whatever the workspace l
   }
 }
 
+test "a large block with a byte changed doesn't crash" {
+  log = simulated_log(min_bulk_size, 1)
+  packed = pack(log)
+  for at in 0..packed.size by 499 {
+    var forged = copy packed
+    forged[at] ^= u8(1) << (at % 8)
+    expect_no_crash(forged, log.size)
+  }
+}
+
 test "a large block that's mostly free text is packed adaptively" {
   var rng = random.new(1)
   log = rng.bytes(1000).replace("\n", " ").repeat(min_bulk_size / 1000 + 1)

@@ -1,4 +1,5 @@
 // These tests run the real main on a simulated machine.
+import crc
 import server/scenarios {
   CommandResult, check_all_or_nothing, check_concurrent, read_file, read_file_bytes, run_command,
   write_file,
@@ -187,5 +188,16 @@ const kept_log: Str = embed "../test/fixtures/version1.txt"
 test "an archive from the first version still unpacks" with scenarios {
   with_tool(() => {
     expect run_command("unpack", input: kept_archive) == CommandResult { stdout: kept_log }
+  })
+}
+
+// Its one block is in bulk, with a stream of every kind. Don't make this one again either.
+const kept_in_bulk: [u8] = embed "../test/fixtures/version2.flog"
+
+test "an archive from the second version still unpacks" with scenarios {
+  with_tool(() => {
+    log = run_command("unpack", input: kept_in_bulk).stdout
+    expect log.size == 566_335 and crc.crc32c(0, log) == 0x3a9d_49bb
+    expect log.starts_with("2027-01-05 22:13:20.000 #0 node-0 frame 0 of 0, id x0\n")
   })
 }

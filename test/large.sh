@@ -15,6 +15,11 @@ round_trip
 test "$(size_of archive)" -lt 2900000
 "$PROGRAM" report archive | grep -q '^50,000,000 bytes of log in'
 
+# The archive is the same from a pipe on one core, and comes back through a file too.
+cat log | STET_CORES=1 "$PROGRAM" pack | cmp - archive
+"$PROGRAM" unpack archive -o restored
+cmp log restored
+
 # An archive is as good as noise, so it's stored, and grows only by its headers.
 head -c 2000000 archive > log
 round_trip
@@ -41,4 +46,14 @@ round_trip
 
 # Nearly every one of these lines is new.
 awk 'BEGIN { for (i = 0; i < 1200000; i++) print i }' | tr 0-9 a-j > log
+round_trip
+
+# These go in bulk, but with values that its quick loops leave: negative, long, or on another day.
+awk 'BEGIN {
+  srand(1)
+  for (i = 0; i < 100000; i++) {
+    printf "2027-01-%02d 18:00:00.%09d render-node-%d", 1 + rand() * 28, rand() * 1e9, rand() * 300
+    printf " at %.2f of %.0f\n", rand() * 200 - 100, rand() * 1e12
+  }
+}' > log
 round_trip
