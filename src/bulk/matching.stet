@@ -3,7 +3,6 @@
 // A batch of lines is matched one slot at a time. A slot's loop takes the common cases, and checks
 // that the template's next piece follows. The rows that it leaves are then done one by one, and a
 // line that doesn't match at all is left over.
-import hint
 import masks
 import ../fields { Field }
 import ../formats { Format }
@@ -187,7 +186,6 @@ simd fn Matcher.match_batch(
 // Returns the rows whose values aren't followed by this piece, and loads the words after it. It
 // also fetches the part of each upcoming line that's `ahead` bytes in.
 simd fn Batch.match_piece(edit self, log: [u8], piece: [Chunk], ahead: Size) -> u64 {
-  hint.no_inline()
   var unmatched = u64(0), equal = [u32(0); batch_size]
   for i, chunk in piece {
     (bytes, later) = (copy chunk.bytes, log[i * chunk_size..])
@@ -300,7 +298,6 @@ inline fn Batch.set(
 }
 
 simd fn Batch.read_decimals(edit self, decimal: Decimal, edit values: [Int]) {
-  hint.no_inline()
   if decimal.places == 0 {
     for at in 0..@count by lanes {
       (row, sizes) = decimal.read_whole(row_at(@words, at))
@@ -326,7 +323,6 @@ fn Batch.find_day(self, log: [u8], format: Format, edit today: Day?) {
 }
 
 simd fn Batch.read_times(edit self, log: [u8], day: Day, edit values: [Int]) {
-  hint.no_inline()
   var clocks = [u64(0); batch_size], fractions = [u64(0); batch_size]
   var equal = [u16(0); batch_size]
   (date, date_size) = (copy day.date, day.date_size)
@@ -359,7 +355,6 @@ inline fn first_of(word: u64, byte: u8) -> u64 {
 simd fn Batch.read_names(edit self, shorts: [Short], field: Field, end: u8, edit values: [Int]) {
   require shorts.size == 1 << names.short_bits, values.size >= @count
 
-  hint.no_inline()
   var keys = [u64(0); batch_size]
   for at in 0..@count by lanes {
     var row = [u64(0); lanes], homes = [0; lanes], sizes = [0; lanes]

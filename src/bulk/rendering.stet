@@ -4,7 +4,6 @@
 // so that one loop writes one slot of many lines. Stores are wide, and each runs on into room that
 // a later one writes over. Lines are taken from the stage in the log's order, and a template's next
 // batch is written when it runs out.
-import hint
 import masks
 import ../columns { Lines }
 import ../damage { Damage }
@@ -139,7 +138,6 @@ type Batch {
 
 simd fn Renderer.render_batch(edit self, index: Size, edit place: Place, edit stage: [u8])
     fails Damage {
-  hint.no_inline()
   group = @table.groups[index]
   edit part = @parts[index]
   edit batch = @batch
@@ -216,7 +214,6 @@ simd fn Batch.add_odd_ones(
   first_row: Size,
   edit stage: [u8],
 ) fails Damage {
-  hint.no_inline()
   var rows = masks.bitmask_x64(k => @sizes[k] == 0) & table.first_rows(@count), token = List<u8>()
   for literal in literals[literals.partition_point(it => it.row < first_row)..] {
     row = literal.row - first_row
@@ -247,7 +244,6 @@ simd fn Batch.add_names(
 ) fails Damage {
   require indexes.size >= @count
 
-  hint.no_inline()
   (after_bytes, after_size) = (copy after.bytes, after.size)
   for k in 0..@count {
     entry = entries.get(indexes[k]) else fail :malformed
@@ -274,7 +270,6 @@ fn Batch.spell_none(edit self) -> Bool {
 }
 
 simd fn Batch.spell_decimals(edit self, values: [Int], decimal: Decimal) -> Bool {
-  hint.no_inline()
   var least = [1; lanes]
   if decimal.places == 0 {
     for at in 0..@count by lanes {
@@ -292,7 +287,6 @@ simd fn Batch.spell_decimals(edit self, values: [Int], decimal: Decimal) -> Bool
 }
 
 simd fn Batch.spell_times(edit self, values: [Int], day: Day) -> Bool {
-  hint.no_inline()
   var least = [1; lanes]
   for at in 0..@count by lanes {
     (clocks, fractions, sizes) = day.write(row_at(values, at))
@@ -311,7 +305,6 @@ inline fn Batch.set(edit self, at: Int, words: Words, sizes: Numbers, edit least
 }
 
 simd fn Batch.add_words(edit self, after: Chunk, edit stage: [u8]) {
-  hint.no_inline()
   (after_bytes, after_size) = (copy after.bytes, after.size)
   for k in 0..@count {
     (end, size) = (Int(@ends[k]), Int(@sizes[k]))
@@ -323,7 +316,6 @@ simd fn Batch.add_words(edit self, after: Chunk, edit stage: [u8]) {
 }
 
 simd fn Batch.add_times(edit self, today: Day?, after: Chunk, edit stage: [u8]) {
-  hint.no_inline()
   day = today else return @add_chunk(after, edit stage)
   (date, date_size) = (copy day.date, day.date_size)
   (after_bytes, after_size) = (copy after.bytes, after.size)

@@ -3,7 +3,6 @@
 // A line's *signature* is a hash of its bytes in any order, leaving out those that numbers and
 // hexadecimal ids are made of. Only the first line with a signature is shown to the learner, and
 // the rest go where that went. A guess can be wrong, so each line is matched against it later.
-import hint
 import masks
 import ../frame { BlockSize }
 import ../templates { Learner, Template, leftover }
@@ -81,7 +80,6 @@ const run_size = 256
 
 // Fills in the signatures and ends of the lines from `start`, and returns how many there were.
 simd fn sign_run(log: [u8], start: Size, last_end: Size, edit run: [(u32, u32); run_size]) -> Size {
-  hint.no_inline()
   var at = start
   for i in 0..run_size {
     if at >= last_end { return i }
@@ -132,7 +130,6 @@ pub fn Sorter.new(log: Padded) -> Sorter {
 }
 
 fn place(edit learner: Learner, start: Size) -> ClusterNumber {
-  hint.no_inline()
   if learner.cluster_count() >= max_clusters { return 0 }
   learner.place(start).map(index => index + 1) else 0
 }
