@@ -21,8 +21,12 @@
 - An archive has to end at its end marker, so two archives that are joined together are refused.
 - A file that grows while it's being packed is packed as far as it went when it was opened.
 - The same log and block size give the same archive, on any number of cores.
+- `pack` writes version 2 of the format, which the first release refuses. Version 1 still unpacks.
 - A simulated log has exactly the size that was asked for, so it usually stops in mid-line.
 - In the report, "counters" are the numbers that were coded as differences. A template's bytes are
-  those of its slots' streams. A stream's share can be off by a few bytes, but the total is exact.
+  those of its slots' streams. A stream that several templates share is divided by their numbers of
+  values, if the block is in bulk. A share can be off by a few bytes, but the total is exact.
+- In a block that's in bulk, a line of over 4,096 bytes, or with a value of over 255, is a leftover
+  line. So is the odd line that differs from its template only in digits, a to f, `-`, `.` or `/`.
 - The report shows the first 200 bytes of a template, and counts those that begin alike as one. Past
   20,000 templates it forgets the cheaper half, so their rows may then be too low.
