@@ -116,6 +116,43 @@ test "blocks that are lost, repeated, swapped or foreign are refused" with scena
   })
 }
 
+test "what's printed before a refusal is a true start of the log" (place: u16) with scenarios {
+  is_cut = each(true, false)
+  with_tool(() => {
+    var bytes = packed(sample, 20)
+    at = Int(place) % bytes.size
+    if is_cut { bytes.truncate(at) } else { bytes[at] ^= 1 }
+    printed = run_command("unpack", input: bytes)
+    expect printed.exit_code == 1 and sample.starts_with(printed.stdout)
+
+    write_file("restored", "an older log\n")
+    expect unpack_to_file(bytes).exit_code == 1 and read_file("restored") == "an older log\n"
+  })
+}
+
+test "an archive that's only the second version's signature is refused" with scenarios {
+  with_tool(() => {
+    write_file("restored", "an older log\n")
+    expect unpack_to_file(concat(["FLOG", [u8(2)]])) == refusal(:truncated)
+    expect read_file("restored") == "an older log\n"
+  })
+}
+
+test "short logs with slow counters, odd starts or joined tasks come back" with scenarios {
+  slow = List.filled_by(24, i => "2027-01-05T18:00:0{i / 8} frame {1001 + i / 6} bucket done\n")
+  late = List.filled_by(24, i => {
+    memory = if i < 6 { "n/a" } else if i == 17 { "0042" } else { "{1000 + i / 3}" }
+    "frame {i} memory {memory} MB took {if i < 6 { "0" } else { "0.{2 * i}" }} s\n"
+  })
+
+  joined = List.filled_by(24, i => "node{i / 6 * 37} sh{i / 6 * 7} bucket {i % 6 + 1}/6 done\n")
+  log = each(slow.join(""), late.join("") + "frame 24 memory 10", joined.join(""))
+  with_tool(() => {
+    bytes = packed(log, frame.max_block_size)
+    expect run_command("unpack", input: bytes) == CommandResult { stdout: log }
+  })
+}
+
 test "a command that fails leaves the files as they were" with scenarios {
   with_tool(() => {
     write_file("kept", "precious")
