@@ -1,0 +1,25 @@
+#!/bin/sh
+# Packs large logs that the first release did well on. Each archive may be at most 1.25 times that
+# release's, plus 1,000 bytes.
+set -eu
+
+# Takes a name, the size of the first release's archive, and awk statements that print the log.
+check() {
+  awk "BEGIN { $3 }" > log
+  "$PROGRAM" pack log -o archive
+  "$PROGRAM" unpack archive | cmp - log
+  size=$(wc -c < archive)
+  if [ "$size" -gt $(($2 * 5 / 4 + 1000)) ]; then
+    echo "$1: $size bytes, where the first release took $2"
+    exit 1
+  fi
+}
+
+check "a slow counter" 2665 '
+  for (i = 0; i < 200000; i++) printf "frame %d bucket done\n", 1001 + int(i / 100)'
+"$PROGRAM" report archive | grep -q ' 200,000 .* counters$'
+
+check "a slow clock" 2657 '
+  for (i = 0; i < 200000; i++) {
+    printf "2027-01-05T18:%02d:%02d bucket done\n", int(i / 6000), int(i / 100) % 60
+  }'
