@@ -17,6 +17,34 @@ test "counters that only look alike become differences in their own slots" {
     == [:slot_steps, :slot_steps]
 }
 
+type Run = Int where 1 <= it <= 400
+
+// Makes a log in which a counter holds each of its values for a run of lines.
+fn counted(runs: [Run], template_count: Int) -> List<Text> {
+  var lines = List<Text>()
+  for count, run in runs {
+    for _ in 0..run {
+      lines.push("#{9000 + count} up{"!".repeat(lines.size % template_count)}\n")
+    }
+  }
+
+  lines
+}
+
+test "a counter becomes differences, however long it holds still" (first: Run, later: Run) {
+  runs = [first].list() + List.filled(30, later)
+  expect chosen(counted(runs, 1)) == [:slot_steps]
+  expect chosen(counted(runs, 3)) == [:field_steps, :field_steps, :field_steps]
+}
+
+test "counters that start out alike, and then part, keep their own slots" (together: Run) {
+  lines = List.filled_by(together + 100, i => {
+    "n={9000 + i} up\nn={if i < together { 9000 + i } else { 500_000 - i }} went down\n"
+  })
+
+  expect chosen(lines) == [:slot_steps, :slot_steps]
+}
+
 test "a name's first use has the code 0, even after an entry that's never used" {
   columns = [Column { number: 1, start: 0, size: 4 }, Column { number: 2, start: 4, size: 3 }]
   indexes: List<Int> = [0, 1, 0, 2, 4, 5, 1]
