@@ -1,6 +1,7 @@
 // Chooses how each slot's column becomes a stream, and does so in both directions.
 //
 // Differences wrap, so a forged one can only make a value that's refused when it's rendered.
+import ./streams
 import ./table { Table }
 
 // The archive's format depends on the order of these cases.
@@ -16,37 +17,29 @@ pub data Column { number: Size, start: Size, size: Size }
 // Going through the lines costs the same however few have the field, so this share of them must.
 pub fn is_common(value_count: Int, line_count: Int) -> Bool { 4 * value_count >= line_count }
 
-const sample_size = 64
+// A code's width is an estimate of what it costs.
+inline fn amount_width(amount: Int) -> Int { u64.wrap(amount).bit_width() }
+inline fn step_width(step: Int) -> Int { amount_width((step <<% 1) ^ (step >> 63)) }
 
-// Estimates are in sixteenths of a bit for each value.
-inline fn mean_width(count: Size, code: fn(Int) -> Int) -> Int {
-  var total = 0
-  for i in 0..count { total += u64.wrap(code(i)).bit_width() }
-  16 * total / max(count, 1)
+// Returns a column's lowest value, if distances from that are cheaper than steps. It looks at every
+// value, since any sample can fall where a counter holds still.
+simd fn base_of_amounts(column: [Int]) -> Int? {
+  lowest = streams.bounds(column).0
+  var as_amounts = 0, as_steps = 0
+  for value in column { as_amounts = as_amounts +% amount_width(value -% lowest) }
+  for i in 1..column.size {
+    as_steps = as_steps +% step_width(column[i] -% column[i - 1])
+  }
+
+  if as_steps < as_amounts { none } else { lowest }
 }
 
-inline fn step_width(values: [Int]) -> Int {
-  mean_width(max(values.size - 1, 0), i => {
-    step = values[i + 1] -% values[i]
-    (step <<% 1) ^ (step >> 63)
-  })
-}
-
-// Returns the better coding for a column by itself, and its estimate.
-simd fn choose_alone(column: [Int]) -> (Coding, Int) {
-  sample = column.first_items(sample_size)
-  lowest = sample.min() else 0
-  as_amounts = mean_width(sample.size, i => sample[i] -% lowest)
-  as_steps = step_width(sample)
-  if as_steps < as_amounts { (:slot_steps, as_steps) } else { (:amounts, as_amounts) }
-}
-
-// The slots of a field that could share a stream, and what they'd cost apart.
-type Candidate { slots: List<Size> = [], columns: List<Column> = [], cost: Int = 0 }
+// A slot that could share its field's stream. `base` is none if it would have steps of its own.
+type Candidate { slot: Size, column: Column, base: Int? }
 
 // Returns the coding of each of the table's slots.
 pub fn choose(block: Table) -> List<Coding> {
-  var codings = List<Coding>(), candidates = List.filled(block.dictionaries.size, Candidate {})
+  var codings = List<Coding>(), by_field = List.filled(block.dictionaries.size, List<Candidate>())
   for i, group in block.groups {
     for slot in group.slots {
       if slot.format is none {
@@ -54,38 +47,72 @@ pub fn choose(block: Table) -> List<Coding> {
         continue
       }
 
-      (coding, estimate) = choose_alone(slot.column(block.values, group.row_count))
-      edit candidate = candidates[slot.field]
-      if candidate.columns.last()?.number != i + 1 {
-        candidate.slots.push(codings.size)
-        candidate.columns.push(Column { number: i + 1, start: slot.start, size: group.row_count })
-        candidate.cost += estimate * group.row_count
+      base = base_of_amounts(slot.column(block.values, group.row_count))
+      edit candidates = by_field[slot.field]
+      if candidates.last()?.column.number != i + 1 {
+        column = Column { number: i + 1, start: slot.start, size: group.row_count }
+        candidates.push(Candidate { slot: codings.size, column, base })
       }
 
-      codings.push(coding)
+      codings.push(if base is none { :slot_steps } else { :amounts })
     }
   }
 
-  for candidate in candidates {
-    count = candidate.columns.sum(column => column.size)
-    if candidate.columns.size < 2 or not is_common(count, block.order.size) { continue }
-    var sample = List.filled(4 * sample_size, 0), size = 0
-    each_in_order(
-      block.order.first_items(sample.size),
-      candidate.columns,
-      block.groups.size,
-      at => {
-        sample[size] = block.values[at]
-        size += 1
-      },
-    )
-
-    if size > 1 and step_width(sample[..size]) * count < candidate.cost {
-      for slot in candidate.slots { codings[slot] = :field_steps }
+  sample = sample_lines(block)
+  for candidates in by_field {
+    count = candidates.sum(candidate => candidate.column.size)
+    if candidates.size < 2 or not is_common(count, block.order.size) { continue }
+    if is_as_cheap_together(block, candidates, sample) {
+      for candidate in candidates { codings[candidate.slot] = :field_steps }
     }
   }
 
   codings
+}
+
+// Following a field through every line is slow, so it's judged by stretches from all over a block.
+const stretch_count = 64
+const stretch_size = 64
+
+type Line { number: u16, row: u32 }
+
+fn sample_lines(block: Table) -> List<List<Line>> {
+  var rows = List.filled(block.groups.size + 1, u32(0))
+  block.order.chunks(max(block.order.size / stretch_count, stretch_size)).map(part => {
+    stretch = part.first_items(stretch_size).map(number => {
+      rows[number] += 1
+      Line { number, row: rows[number] - 1 }
+    })
+
+    for number in part[stretch.size..] { rows[number] += 1 }
+    stretch
+  })
+}
+
+// A tie counts, since that's how a shared counter looks where it holds still.
+fn is_as_cheap_together(block: Table, candidates: [Candidate], sample: [List<Line>]) -> Bool {
+  var by_number: List<Candidate?> = List.filled(block.groups.size + 1, none)
+  for candidate in candidates { by_number[candidate.column.number] = candidate }
+  var together = 0, apart = 0
+  for stretch in sample {
+    var last: Int? = none
+    for line in stretch {
+      candidate = by_number[line.number] else continue
+      at = candidate.column.start + Int(line.row)
+      value = block.values[at]
+      if last is some(earlier) and line.row > 0 {
+        together += step_width(value -% earlier)
+        apart += match candidate.base {
+          some(base) => amount_width(value -% base)
+          none => step_width(value -% block.values[at - 1])
+        }
+      }
+
+      last = value
+    }
+  }
+
+  together <= apart
 }
 
 // Visits the places of the columns' values, in the order of their lines. No two columns may be in

@@ -89,7 +89,7 @@ fn put_at(edit writer: Writer, values: [Int], kind: Kind, depth: Int) {
 
 fn put_method(edit writer: Writer, method: Method) { writer.put(u64(Int(method)), 2) }
 
-simd fn bounds(values: [Int]) -> (Int, Int) {
+pub simd fn bounds(values: [Int]) -> (Int, Int) {
   var lows = [Int.max_value(); 8], highs = [Int.min_value(); 8]
   whole = values.size & ~7
   for at in 0..whole by 8 {
