@@ -23,3 +23,9 @@ check "a slow clock" 2657 '
   for (i = 0; i < 200000; i++) {
     printf "2027-01-05T18:%02d:%02d bucket done\n", int(i / 6000), int(i / 100) % 60
   }'
+
+check "a start with no numbers" 18181 '
+  for (i = 0; i < 150000; i++) printf "frame %d memory %s MB\n", i, i < 300 ? "n/a" : 1000 + int(i / 3)'
+
+check "a start in another format" 917 '
+  for (i = 0; i < 150000; i++) printf "frame %d took " (i < 300 ? "0" : "%.2f") " s\n", i, i / 50'
