@@ -25,6 +25,48 @@ test "a scrappy log comes back" (seed: Int, line_count: u8) {
   expect_back(scrappy_log(seed, 2 * Int(line_count)))
 }
 
+// Ways for a log to begin.
+type Start = no_number | dash | zero | sentinel | unset_clock | other_messages
+
+fn Start.line(self, i: Int) -> Text {
+  match self {
+    :no_number => "the gauge reads n/a now\n"
+    :dash => "the gauge reads - now\n"
+    :zero => "the gauge reads 0 now\n"
+    :sentinel => "the gauge reads 4294967295 now\n"
+    :unset_clock => "the gauge reads 2000-01-01T00:00:00.000 now\n"
+    :other_messages => if i % 2 == 0 { "loading\n" } else { "the gauge reads 0 now\n" }
+  }
+}
+
+// Ways for it to go on.
+type Rest = counter | fractions | wandering | jittery_clock | cycle_of_messages
+
+fn Rest.line(self, i: Int) -> Text {
+  wobble = i * i % 7
+  match self {
+    :counter => "the gauge reads {1000 + i} now\n"
+    :fractions => "the gauge reads {i / 50}.{(2 * i % 100).zero_pad(2)} now\n"
+    :wandering => "the gauge reads {5000 + i / 4 + wobble} now\n"
+    :jittery_clock => {
+      time = (10_000 + i + wobble).with_commas().replace(",", ".")
+      "the gauge reads 2027-01-05T18:00:{time} now\n"
+    }
+    :cycle_of_messages => ["the gauge reads {i} now\n", "up\n", "and down\n"][i % 3]
+  }
+}
+
+fn written_size(log: Str) -> Size { written(table_of(log)).size }
+
+type StartSize = Int where 1 <= it <= 9000
+
+test "how a log begins makes little difference to what the rest costs" (start_size: StartSize) {
+  (start, rest) = (each(Start.all), each(Rest.all))
+  first = List.filled_by(start_size, i => start.line(i)).join("")
+  second = List.filled_by(3000, i => rest.line(i)).join("")
+  expect written_size(first + second) <= (written_size(first) + written_size(second)) * 5 / 4 + 100
+}
+
 test "more lines or values than the log has bytes are refused" {
   bytes = written(table_of(List.filled_by(40, i => "{i % 10},{i % 7}\n").join("")))
   expect read_back(bytes, 80).0.order.size == 40
