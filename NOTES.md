@@ -20,7 +20,8 @@ None.
 - An archive has to end at its end marker, so two archives that are joined together are refused.
 - A file that grows while it's being packed is packed as far as it went when it was opened.
 - The same log and block size give the same archive, on any number of cores.
-- `pack` writes version 2 of the format, which the first release refuses. Version 1 still unpacks.
+- `pack` writes version 3 of the format, which earlier releases refuse. Versions 1 and 2 still
+  unpack.
 - A simulated log has exactly the size that was asked for, so it usually stops in mid-line.
 - In the report, "counters" are the numbers that were coded as differences. A template's bytes are
   those of its slots' streams. A stream that several templates share is divided by their numbers of

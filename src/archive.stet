@@ -62,8 +62,8 @@ fn write_archive(
   cut: fn(fn(take Piece) fails io.Error) fails io.Error,
 ) {
   io.save_or_print(output, add => {
-    add(concat([signature, [Version.second.byte]]))
-    var leader = Leader<Packing>.new(in_flight), log_checksum = first_checksum(:second)
+    add(concat([signature, [block.latest.byte]]))
+    var leader = Leader<Packing>.new(in_flight), log_checksum = first_checksum(block.latest)
     cut(piece => {
       if leader.is_full() { add(next_frame(edit leader, edit log_checksum)) }
       crew.send(Packers, edit leader, piece)

@@ -20,7 +20,11 @@ type Method =
 pub table Version | byte: u8 {
   first           | 1
   second          | 2
+  third           | 3
 }
+
+// The one that `pack` writes.
+pub const latest = Version.third
 
 // The large buffers that a core keeps from block to block. What's in them makes no difference.
 pub type Workspace { values: List<Int> = [], codes: List<Int> = [], stage: List<u8> = [] }
@@ -40,7 +44,7 @@ pub fn Workspace.pack(edit self, padded: Padded) -> List<u8> {
 
 fn unpacked_afresh(packed: [u8], log_size: BlockSize) -> List<u8> fails Damage {
   var workspace = Workspace()
-  take workspace.unpack(packed, log_size, :second, []).log
+  take workspace.unpack(packed, log_size, latest, []).log
 }
 
 // A smaller block can't pay for the tables.

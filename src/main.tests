@@ -91,10 +91,10 @@ test "an archive with any one byte changed is refused" with scenarios {
   })
 }
 
-test "an archive that's relabeled as the other version is refused" with scenarios {
+test "an archive that's relabeled as another version is refused" with scenarios {
   with_tool(() => {
     var bytes = packed(each("", "too short to shrink"), 60)
-    bytes[4] = 1
+    bytes[4] = each(1, 2)
     expect unpack_to_file(bytes) == refusal(:wrong_contents)
   })
 }

@@ -53,15 +53,14 @@ fn match_guesses(log: Padded, edit sorter: Sorter, take values: List<Int>) -> (T
   var groups = List<Group>(), start = 0
   for i, template in take guesses.templates {
     line_count = guesses.bounds[i + 2] - guesses.bounds[i + 1]
+    lines = guesses.lines[guesses.bounds[i + 1]..]
     var slots = List<Slot>()
-    for field in field_of[slot_bounds[i]..slot_bounds[i + 1]] {
-      slots.push(Slot { field, format: none, start })
+    for k, format in matcher.choose_formats(template, lines[..line_count]) {
+      slots.push(Slot { field: field_of[slot_bounds[i] + k], format, start })
       start += line_count + lanes
     }
 
-    groups.push(
-      matcher.match_group(template, slots, guesses.lines[guesses.bounds[i + 1]..], line_count)
-    )
+    groups.push(matcher.match_group(template, slots, lines, line_count))
   }
 
   var leftovers = List<u8>()
@@ -79,6 +78,36 @@ fn match_guesses(log: Padded, edit sorter: Sorter, take values: List<Int>) -> (T
   }
 
   (block, take matcher.misses)
+}
+
+// Returns each slot's format, going by lines from all over the block. The more lines there are, the
+// more it's worth looking at.
+simd fn Matcher.choose_formats(self, template: Template, lines: [u32]) -> List<Format?> {
+  log = @log
+  count = min((lines.size / 32).clamp(3, 32), lines.size)
+  var rests = List<Span>()
+  for i in 0..count {
+    line = lines[i * lines.size / count]
+    rest = Span { start: @starts[line], end: @starts[line + 1] }
+    if rest.of(log).starts_with(template.pieces[0]) {
+      rests.push(Span { ..rest, start: rest.start + u32(template.pieces[0].size) })
+    }
+  }
+
+  var sample = List<Span>()
+  template.pieces[1..].map(piece => {
+    sample.clear()
+    for edit rest in rests {
+      size = value_size(log, rest, piece) else continue
+      value = Span { start: rest.start, end: rest.start + size }
+      rest.start = value.end + u32(piece.size)
+
+      // A value costs little while it holds still, even as a literal, so it only counts once.
+      if sample.last()?.of(log) != value.of(log) { sample.push(value) }
+    }
+
+    numbers.choose_format(log, sample)
+  })
 }
 
 // Up to a batch of lines, and where the value in the slot that's being read is in each. A slot's
@@ -106,7 +135,7 @@ fn Matcher.match_group(
     var left = lines[first..line_count].first_items(batch_size).list()
     upcoming = lines[first + left.size..].first_items(batch_size)
     while not left.is_empty() {
-      missed_rows = @match_batch(edit group, pieces, left, upcoming, line_count)
+      missed_rows = @match_batch(edit group, pieces, left, upcoming)
       if missed_rows == 0 { break }
 
       // The rows after a miss move up, so the batch starts again.
@@ -122,7 +151,21 @@ fn Matcher.match_group(
     group.row_count += left.size
   }
 
+  for slot in group.slots {
+    set_stand_ins(edit @values[slot.start..][..group.row_count], slot.literals)
+  }
+
   group
+}
+
+// A literal's stand-in is the number before it, or else the first one, so that it's cheap to code.
+fn set_stand_ins(edit column: [Int], literals: [Literal]) {
+  var first_number = 0
+  while literals.get(first_number)?.row == first_number { first_number += 1 }
+  first = column.get(first_number) else 0
+  for literal in literals {
+    column[literal.row] = if literal.row == 0 { first } else { column[literal.row - 1] }
+  }
 }
 
 // Fills in the group's next rows, or stops early and returns some of those that don't match.
@@ -133,7 +176,6 @@ simd fn Matcher.match_batch(
   pieces: [List<Chunk>],
   lines: [u32],
   upcoming: [u32],
-  line_count: Size,
 ) -> u64 {
   require 1 <= lines.size <= batch_size
 
@@ -153,7 +195,6 @@ simd fn Matcher.match_batch(
   for i, edit slot in group.slots {
     batch.skip(group.template.pieces[i].size)
     piece = group.template.pieces[i + 1]
-    if group.row_count == 0 { slot.format = batch.choose_format(log, piece, line_count) }
     edit values = @values[slot.start + group.row_count..][..lines.size.round_up(lanes)]
     if slot.format is not some(format) {
       batch.read_names(@names.shorts, slot.field, piece.first() else '\n', edit values)
@@ -219,27 +260,14 @@ inline fn Batch.skip(edit self, piece_size: Size) {
   }
 }
 
-// Returns the size of a row's value, if the piece comes after it in the line.
-inline fn Batch.value_size(self, row: Int, log: [u8], piece: [u8]) -> u8? {
-  rest = log[@starts[row]..@line_ends[row]]
+// Returns the size of the value that the rest of a line starts with, if the piece comes after it.
+inline fn value_size(log: [u8], rest_of_line: Span, piece: [u8]) -> u8? {
+  rest = rest_of_line.of(log)
   if tokens.value_end(rest, 0) is some(end) and rest[end..].starts_with(piece) { return u8.of(end) }
-  (start, first) = (Int(@starts[row]), piece.first() else '\n')
+  (start, first) = (Int(rest_of_line.start), piece.first() else '\n')
   nearby = log[start..start + 64]
   likely = min(masks.bitmask_x64(k => nearby[k] == first).trailing_zeros(), rest.size)
   u8.of(if rest[likely..].starts_with(piece) { likely } else { try rest.find_bytes(piece) })
-}
-
-// The more lines there are, the more it's worth looking at.
-simd fn Batch.choose_format(self, log: [u8], piece: [u8], line_count: Size) -> Format? {
-  count = min((line_count / 32).clamp(3, 32), @count)
-  var sample = List<Span>()
-  for i in 0..count {
-    row = i * @count / count
-    size = @value_size(row, log, piece) else continue
-    sample.push(Span { start: @starts[row], end: @starts[row] + size })
-  }
-
-  numbers.choose_format(log, sample)
 }
 
 // Returns the rows that don't match.
@@ -253,9 +281,9 @@ simd fn Batch.read_one_by_one(
   edit known: Names,
   edit values: [Int],
 ) -> u64 {
-  var missed = u64(0), literal_rows = u64(0)
+  var missed = u64(0)
   table.each_row(rows, row => {
-    size = @value_size(row, log, piece) else {
+    size = value_size(log, Span { start: @starts[row], end: @line_ends[row] }, piece) else {
       missed |= u64(1) << row
       return
     }
@@ -269,15 +297,7 @@ simd fn Batch.read_one_by_one(
       values[row] = value
     } else {
       slot.literals.push(Literal { row: first_row + row, text: log[start..start + size] })
-      literal_rows |= u64(1) << row
     }
-  })
-
-  // A stand-in is a neighbor, so that it's cheap to code.
-  first_number = (~literal_rows).trailing_zeros()
-  stand_in = if first_number < @count { values[first_number] } else { 0 }
-  table.each_row(literal_rows, row => {
-    values[row] = if row > 0 { values[row - 1] } else { stand_in }
   })
 
   missed

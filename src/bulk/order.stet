@@ -4,26 +4,30 @@ import ../damage { Damage }
 import ./bits { Reader, Writer }
 import ./streams
 
-// Successors are looked for in this many lines.
-const sample_size = 8192
+// Successors are looked for in this many stretches of lines, from all over the block.
+const stretch_count = 64
+const stretch_size = 128
 
 // One more than a template number, or 0 for none.
 type Successor = u16
 
-type Tally { last: u16 = 0, repeated: Successor = 0, count: u16 = 0, repeats: u16 = 0 }
+// `leader` is ahead in a running vote on what follows a template, so it wins if it has a majority.
+type Tally { last: u16 = 0, leader: u16 = 0, lead: Int = 0, repeats: Int = 0, count: Int = 0 }
 
 fn find_successors(order: [u16], template_count: Size) -> List<Successor> {
   var tallies = List.filled(template_count + 1, Tally {})
-  for i in 1..min(order.size, sample_size) {
-    edit tally = tallies[order[i - 1]]
-    is_repeat = order[i] == tally.last
-    tally.repeated = if is_repeat { order[i] + 1 } else { tally.repeated }
-    tally.repeats += u16(Int(is_repeat))
-    tally.count += 1
-    tally.last = order[i]
+  for part in order.chunks(max(order.size / stretch_count, stretch_size)) {
+    for i in 1..min(part.size, stretch_size) {
+      edit tally = tallies[part[i - 1]]
+      tally.leader = if tally.lead == 0 { part[i] } else { tally.leader }
+      tally.lead += 2 * Int(part[i] == tally.leader) - 1
+      tally.repeats += Int(part[i] == tally.last)
+      tally.count += 1
+      tally.last = part[i]
+    }
   }
 
-  tallies.map(tally => if 2 * tally.repeats > tally.count { tally.repeated } else { 0 })
+  tallies.map(tally => if 2 * tally.repeats > tally.count { tally.leader + 1 } else { 0 })
 }
 
 // Here and in `read`, `codes` is scratch space.

@@ -50,7 +50,7 @@ fn put_at(edit writer: Writer, values: [Int], kind: Kind, depth: Int) {
   if values.is_empty() { return }
   (lowest, highest) = bounds(values)
   width = u64.wrap(highest -% lowest).bit_width()
-  if width > max_width { return put_split(edit writer, values) }
+  if width > max_width { return put_split(edit writer, values, kind) }
   if width == 0 or values.size < min_coded { return put_plain(edit writer, values, lowest, width) }
   if depth < max_depth and usual_value(values) is some(usual) {
     return put_sparse(edit writer, values, usual, kind)
@@ -112,10 +112,18 @@ pub simd fn bounds(values: [Int]) -> (Int, Int) {
 
 const part_shifts = [0, max_width, 2 * max_width]
 
-fn put_split(edit writer: Writer, values: [Int]) {
+// The parts are signed, so a small value has only zeros above its first, even if it's negative. A
+// few wide values then leave the rest as cheap as they were.
+fn put_split(edit writer: Writer, values: [Int], kind: Kind) {
   put_method(edit writer, :split)
-  for shift in part_shifts {
-    put_at(edit writer, values.map(value => (value >> shift) & ((1 << max_width) - 1)), :amounts, 1)
+  var rests = values.list(), parts = List.filled(values.size, 0)
+  for _ in part_shifts {
+    for i, edit rest in rests {
+      parts[i] = (rest <<% (64 - max_width)) >> (64 - max_width)
+      rest = (rest -% parts[i]) >> max_width
+    }
+
+    put_at(edit writer, parts, kind, 1)
   }
 }
 
@@ -365,7 +373,7 @@ fn read_split(edit reader: Reader, edit values: [Int]) fails Damage {
   values.fill(0)
   for shift in part_shifts {
     read_at(edit reader, edit parts, 1)
-    for i, part in parts { values[i] |= part <<% shift }
+    for i, part in parts { values[i] = values[i] +% (part <<% shift) }
   }
 }
 
