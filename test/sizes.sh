@@ -29,3 +29,8 @@ check "a start with no numbers" 18181 '
 
 check "a start in another format" 917 '
   for (i = 0; i < 150000; i++) printf "frame %d took " (i < 300 ? "0" : "%.2f") " s\n", i, i / 50'
+
+check "tasks joined end to end" 157373 '
+  for (k = 0; k < 1000; k++) {
+    for (j = 1; j <= 240; j++) printf "node%d sh%d bucket %d/240 done\n", 37 * k % 200, 7 * k % 300, j
+  }'
