@@ -54,6 +54,19 @@ test "a stream costs little more than its entropy" {
   expect written(List.filled_by(10_000, _ => Int(rng.below(10) == 0)), :differences).size < 630
 }
 
+type Run = Int where 1 <= it <= 2000
+
+// Each run may take five bytes, for its value and its length.
+test "a value costs no more for holding still" (runs: List<(u8, Run)>, noise: u8, kind: Kind) {
+  var rng = random.new(noise)
+  restless = List.filled_by(20 * Int(noise), _ => rng.below(256))
+  held = runs.flat_map(((value, run)) => List.filled(run, Int(value)))
+  values = if each(true, false) { restless + held } else { held + restless }
+  bytes = written(values, kind)
+  expect read_back(bytes, values.size) == values
+  expect bytes.size <= written(restless, kind).size * 5 / 4 + 5 * runs.size + 40
+}
+
 test "a stream with any one bit changed doesn't crash" {
   values = drawn(300, 7, each(5, 50), each(20, 100), 1)
   bytes = written(values, :amounts)
