@@ -5,7 +5,7 @@ import crc
 import file_changes
 import io
 import parallel
-import ./block { Unpacked, Version, Workspace }
+import ./block { Unpacked, Workspace }
 import ./bulk/sorting { Padded }
 import ./checksum
 import ./costs { Cost, Costs }
@@ -14,6 +14,7 @@ import ./damage { Damage }
 import ./frame { Frame }
 import ./report
 import ./source { BlockLimit, Piece }
+import ./versions { Version }
 
 const signature = "FLOG"
 
@@ -62,8 +63,8 @@ fn write_archive(
   cut: fn(fn(take Piece) fails io.Error) fails io.Error,
 ) {
   io.save_or_print(output, add => {
-    add(concat([signature, [block.latest.byte]]))
-    var leader = Leader<Packing>.new(in_flight), log_checksum = first_checksum(block.latest)
+    add(concat([signature, [versions.latest.byte]]))
+    var leader = Leader<Packing>.new(in_flight), log_checksum = first_checksum(versions.latest)
     cut(piece => {
       if leader.is_full() { add(next_frame(edit leader, edit log_checksum)) }
       crew.send(Packers, edit leader, piece)

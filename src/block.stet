@@ -10,21 +10,12 @@ import ./damage { Damage }
 import ./frame { BlockSize }
 import ./layout
 import ./slots
+import ./versions { Version }
 
 // The archive's format depends on the order of these cases.
 type Method =
   | adaptive  // Learns as it goes, so it suits short streams and free text.
   | bulk      // Many times as fast, but it has to pay for its tables.
-
-// The first version's blocks are all adaptive, and have no byte to say so.
-pub table Version | byte: u8 {
-  first           | 1
-  second          | 2
-  third           | 3
-}
-
-// The one that `pack` writes.
-pub const latest = Version.third
 
 // The large buffers that a core keeps from block to block. What's in them makes no difference.
 pub type Workspace { values: List<Int> = [], codes: List<Int> = [], stage: List<u8> = [] }
@@ -44,7 +35,7 @@ pub fn Workspace.pack(edit self, padded: Padded) -> List<u8> {
 
 fn unpacked_afresh(packed: [u8], log_size: BlockSize) -> List<u8> fails Damage {
   var workspace = Workspace()
-  take workspace.unpack(packed, log_size, latest, []).log
+  take workspace.unpack(packed, log_size, versions.latest, []).log
 }
 
 // A smaller block can't pay for the tables.
@@ -60,7 +51,8 @@ fn Workspace.pack_in_bulk(edit self, padded: Padded) -> List<u8>? {
   start.reserve_exact(padded.size / 16)
   packed = bulk_layout.write(start, block, edit @codes)
   {
-    (block, _) = bulk_layout.read(packed[1..], padded.size, take block.values, edit @codes)
+    (block, _) =
+      bulk_layout.read(packed[1..], padded.size, versions.latest, take block.values, edit @codes)
     rendering.check(block, padded, edit @stage)
   } catch _ {
     panic("a block that was just packed doesn't unpack to the same bytes")
@@ -115,7 +107,7 @@ pub fn Workspace.unpack(
   method = Method.all.get(packed.first() else fail :malformed) else fail :malformed
   var unpacked = match method {
     :adaptive => unpack_adaptive(packed[1..], log_size)
-    :bulk => @unpack_bulk(packed[1..], log_size, spare)
+    :bulk => @unpack_bulk(packed[1..], log_size, version, spare)
   }
 
   unpacked.costs.charge(:framing, Cost { bytes: 1 })
@@ -131,9 +123,10 @@ fn Workspace.unpack_bulk(
   edit self,
   packed: [u8],
   log_size: BlockSize,
+  version: Version,
   take log: List<u8>,
 ) -> Unpacked fails Damage {
-  (block, spent) = bulk_layout.read(packed, log_size, @values.take(), edit @codes)
+  (block, spent) = bulk_layout.read(packed, log_size, version, @values.take(), edit @codes)
   rendering.restore(block, log_size, edit @stage, edit log)
   @values = take block.values
   Unpacked { log, costs: spent }

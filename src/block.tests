@@ -15,7 +15,7 @@ fn pack(log: [u8]) -> List<u8> {
 
 fn unpack(packed: [u8], log_size: BlockSize) -> Unpacked {
   var workspace = Workspace()
-  workspace.unpack(packed, log_size, latest, [])
+  workspace.unpack(packed, log_size, versions.latest, [])
 }
 
 test "any bytes come back" (piece: List<u8>, copies: u8) {
@@ -43,7 +43,7 @@ test "a large block is packed in bulk, nearly as small, whatever the workspace l
     bytes = padded_copy(log)
     packed = workspace.pack(Padded { bytes, size: log.size })
     expect packed[0] == u8(Int(Method.bulk)) and packed == pack(log)
-    expect workspace.unpack(packed, log.size, latest, bytes).log == log
+    expect workspace.unpack(packed, log.size, versions.latest, bytes).log == log
     expect 100 * packed.size < 110 * pack_adaptively(log).size
   }
 }

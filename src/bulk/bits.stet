@@ -1,6 +1,7 @@
 // Reads and writes fields of a few bits, starting from the lowest bit of each byte.
 import ../damage { Damage }
 import ../prediction
+import ../versions { Version }
 
 // A field this wide can be read with one load, wherever in a byte it starts.
 pub type Width = Int where 0 <= it <= 56
@@ -72,7 +73,7 @@ pub inline fn window(bytes: [u8], position: Size) -> u64 fails Damage {
   word >> (position & 7)
 }
 
-pub data Reader { bytes: [u8], position: Size = 0 }
+pub data Reader { bytes: [u8], position: Size = 0, version: Version = versions.latest }
 
 pub fn Reader.field(edit self, width: Width) -> u64 fails Damage {
   claim if succeeds { result <= low_mask(width) }

@@ -15,6 +15,7 @@ import ../formats { Format }
 import ../frame { BlockSize }
 import ../templates { Template }
 import ../tokens
+import ../versions { Version }
 import ./bits
 import ./codings { Coding, Column }
 import ./order
@@ -192,10 +193,11 @@ type Reader {
 pub fn read(
   bytes: [u8],
   log_size: BlockSize,
+  version: Version,
   take values: List<Int>,
   edit codes: List<Int>,
 ) -> (Table, Costs) fails Damage {
-  var reader = Reader { bits: bits.Reader { bytes }, log_size }
+  var reader = Reader { bits: bits.Reader { bytes, version }, log_size }
   var groups = reader.groups()
   _ = reader.charge(:templates, groups.size)
   (lines, line_counts) = order.read(edit reader.bits, groups.size, log_size, edit codes)

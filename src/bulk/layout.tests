@@ -9,7 +9,7 @@ fn written(block: Table) -> List<u8> {
 
 fn read_back(bytes: [u8], log_size: BlockSize) -> (Table, Costs) {
   var codes = List<Int>()
-  read(bytes, log_size, [], edit codes)
+  read(bytes, log_size, versions.latest, [], edit codes)
 }
 
 // A scrappy log can have more values than bytes, so the reader is given room for those.

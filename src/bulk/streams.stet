@@ -5,14 +5,21 @@
 //   coded    a Huffman code for each value's sign and top bits, followed by its other bits
 //   sparse   its usual value, and streams for where the others are and what they are
 //   split    a stream for each third of the bits, for values that are too wide for the others
+//   runs     streams for how long each value holds still, and for what it is
 //
 // Distances wrap, so any Ints come back.
 import ../damage { Damage }
+import ../versions { Version }
 import ./bits { Reader, Tip, Width, Writer }
 import ./huffman { Code }
 
 // The archive's format depends on the order of these cases.
-type Method = plain | coded | sparse | split
+type Method = plain | coded | sparse | split | runs
+
+// The second version has no runs, so it takes a bit less.
+fn method_width(version: Version) -> Width {
+  if version is :second { 2 } else { 3 }
+}
 
 // What the values are, which decides how they're grouped into symbols.
 pub type Kind =
@@ -43,8 +50,8 @@ const min_laned = 256
 
 pub fn put(edit writer: Writer, values: [Int], kind: Kind) { put_at(edit writer, values, kind, 0) }
 
-// A stream may be split, and then sparse. Its parts are one level further down.
-const max_depth = 2
+// The streams that make up another are one level further down. Only the top one may be split.
+const max_depth = 3
 
 fn put_at(edit writer: Writer, values: [Int], kind: Kind, depth: Int) {
   if values.is_empty() { return }
@@ -53,7 +60,7 @@ fn put_at(edit writer: Writer, values: [Int], kind: Kind, depth: Int) {
   if width > max_width { return put_split(edit writer, values, kind) }
   if width == 0 or values.size < min_coded { return put_plain(edit writer, values, lowest, width) }
   if depth < max_depth and usual_value(values) is some(usual) {
-    return put_sparse(edit writer, values, usual, kind)
+    return put_sparse(edit writer, values, usual, kind, depth)
   }
 
   base = if kind is :amounts { lowest } else { 0.clamp(lowest, highest) }
@@ -69,6 +76,13 @@ fn put_at(edit writer: Writer, values: [Int], kind: Kind, depth: Int) {
   // A table takes about five bits for each symbol. Plain values are quicker, so they win a tie.
   codes = huffman.build(counts)
   cost = codes.sum(code => 5 + Int(counts[code.symbol]) * total_width(code, precision))
+  if depth < max_depth and holds_still(values, counts) {
+    (before, start) = (writer.tip, writer.position())
+    put_runs(edit writer, values, kind, depth)
+    if writer.position() - start < min(cost, width * values.size) { return }
+    writer.tip = before
+  }
+
   if cost + cost / 128 >= width * values.size {
     return put_plain(edit writer, values, lowest, width)
   }
@@ -87,7 +101,9 @@ fn put_at(edit writer: Writer, values: [Int], kind: Kind, depth: Int) {
   )
 }
 
-fn put_method(edit writer: Writer, method: Method) { writer.put(u64(Int(method)), 2) }
+fn put_method(edit writer: Writer, method: Method) {
+  writer.put(u64(Int(method)), method_width(versions.latest))
+}
 
 pub simd fn bounds(values: [Int]) -> (Int, Int) {
   var lows = [Int.max_value(); 8], highs = [Int.min_value(); 8]
@@ -154,7 +170,7 @@ simd fn usual_value(values: [Int]) -> Int? {
   if 3 * count >= 2 * values.size { candidate } else { none }
 }
 
-simd fn put_sparse(edit writer: Writer, values: [Int], usual: Int, kind: Kind) {
+simd fn put_sparse(edit writer: Writer, values: [Int], usual: Int, kind: Kind, depth: Int) {
   var gaps = List<Int>(), others = List<Int>(), next = 0
   for start in 0..values.size by 64 {
     var unusual = u64(0)
@@ -171,8 +187,31 @@ simd fn put_sparse(edit writer: Writer, values: [Int], usual: Int, kind: Kind) {
   put_method(edit writer, :sparse)
   writer.put_int(usual)
   writer.put_count(others.size)
-  put_at(edit writer, gaps, :amounts, max_depth)
-  put_at(edit writer, others, kind, max_depth)
+  put_at(edit writer, gaps, :amounts, depth + 1)
+  put_at(edit writer, others, kind, depth + 1)
+}
+
+// Whether values repeat clearly more often than their symbols' counts would have them do by chance.
+simd fn holds_still(values: [Int], counts: [u32]) -> Bool {
+  var repeats = 0
+  for i in 1..values.size { repeats += Int(values[i] == values[i - 1]) }
+  by_chance = counts.sum(count => Int(count) * Int(count)) / values.size
+  repeats > by_chance + values.size / 16
+}
+
+fn put_runs(edit writer: Writer, values: [Int], kind: Kind, depth: Int) {
+  var lengths = List<Int>(), held = List<Int>(), start = 0
+  for end in 1..=values.size {
+    if values.get(end) == values[start] { continue }
+    lengths.push(end - start)
+    held.push(values[start])
+    start = end
+  }
+
+  put_method(edit writer, :runs)
+  writer.put_count(held.size)
+  put_at(edit writer, lengths, :amounts, depth + 1)
+  put_at(edit writer, held, kind, depth + 1)
 }
 
 // A symbol stands for the distances that have the same sign, width and top bits. Those of small
@@ -333,10 +372,12 @@ pub fn read_list(edit reader: Reader, count: Size) -> List<Int> fails Damage {
 
 fn read_at(edit reader: Reader, edit values: [Int], depth: Int) fails Damage {
   if values.is_empty() { return }
-  match Method.all[Int(reader.field(2))] {
+  method = Method.all.get(Int(reader.field(method_width(reader.version)))) else fail :malformed
+  match method {
     :plain => read_plain(edit reader, edit values)
     :coded => read_coded(edit reader, edit values)
-    :sparse if depth < max_depth => read_sparse(edit reader, edit values)
+    :sparse if depth < max_depth => read_sparse(edit reader, edit values, depth)
+    :runs if depth < max_depth => read_runs(edit reader, edit values, depth)
     :split if depth == 0 => read_split(edit reader, edit values)
     else => fail :malformed
   }
@@ -356,16 +397,30 @@ simd fn read_plain(edit reader: Reader, edit values: [Int]) fails Damage {
   reader.position = position
 }
 
-simd fn read_sparse(edit reader: Reader, edit values: [Int]) fails Damage {
+simd fn read_sparse(edit reader: Reader, edit values: [Int], depth: Int) fails Damage {
   values.fill(reader.int())
   var gaps = List.filled(reader.count(values.size), 0), others = List.filled(gaps.size, 0), next = 0
-  read_at(edit reader, edit gaps, max_depth)
-  read_at(edit reader, edit others, max_depth)
+  read_at(edit reader, edit gaps, depth + 1)
+  read_at(edit reader, edit others, depth + 1)
   for i, gap in gaps {
     if not 0 <= gap < values.size - next { fail :malformed }
     values[next + gap] = others[i]
     next += gap + 1
   }
+}
+
+simd fn read_runs(edit reader: Reader, edit values: [Int], depth: Int) fails Damage {
+  var lengths = List.filled(reader.count(values.size), 0), held = List.filled(lengths.size, 0)
+  read_at(edit reader, edit lengths, depth + 1)
+  read_at(edit reader, edit held, depth + 1)
+  var done = 0
+  for i, length in lengths {
+    if not 1 <= length <= values.size - done { fail :malformed }
+    values[done..done + length].fill(held[i])
+    done += length
+  }
+
+  if done < values.size { fail :malformed }
 }
 
 fn read_split(edit reader: Reader, edit values: [Int]) fails Damage {

@@ -67,8 +67,18 @@ test "a value costs no more for holding still" (runs: List<(u8, Run)>, noise: u8
   expect bytes.size <= written(restless, kind).size * 5 / 4 + 5 * runs.size + 40
 }
 
+test "runs that don't fill their stream exactly are refused" {
+  var writer = Writer {}
+  put_method(edit writer, :runs)
+  writer.put_count(2)
+  put(edit writer, each([4, 5], [4, 7], [0, 10], [-1, 11]), :amounts)
+  put(edit writer, [1, 2], :labels)
+  expect read_back(writer.finish(), 10) fails :malformed
+}
+
 test "a stream with any one bit changed doesn't crash" {
-  values = drawn(300, 7, each(5, 50), each(20, 100), 1)
+  run = each(1, 6)
+  values = drawn(300, 7, each(5, 50), each(20, 100), 1).flat_map(value => List.filled(run, value))
   bytes = written(values, :amounts)
   for at in 0..8 * min(bytes.size, 100) {
     var forged = copy bytes
