@@ -67,6 +67,14 @@ test "a value costs no more for holding still" (runs: List<(u8, Run)>, noise: u8
   expect bytes.size <= written(restless, kind).size * 5 / 4 + 5 * runs.size + 40
 }
 
+type Period = Int where 10 <= it <= 200
+
+test "a slow counter's steps cost almost nothing, wherever they fall" (period: Period) {
+  (count, phase) = (each(15, 16, 17), each(0, 1, period - 1))
+  steps = List.filled_by(2 * count * period - 1, i => Int(i % period == phase))
+  expect written(steps, :differences).size < 50
+}
+
 test "runs that don't fill their stream exactly are refused" {
   var writer = Writer {}
   put_method(edit writer, :runs)
