@@ -59,7 +59,7 @@ fn put_at(edit writer: Writer, values: [Int], kind: Kind, depth: Int) {
   width = u64.wrap(highest -% lowest).bit_width()
   if width > max_width { return put_split(edit writer, values, kind) }
   if width == 0 or values.size < min_coded { return put_plain(edit writer, values, lowest, width) }
-  if depth < max_depth and usual_value(values) is some(usual) {
+  if depth < max_depth and usual_value(values, values.size.ceil_div(16)) is some(usual) {
     return put_sparse(edit writer, values, usual, kind, depth)
   }
 
@@ -71,6 +71,13 @@ fn put_at(edit writer: Writer, values: [Int], kind: Kind, depth: Int) {
   var symbols = List.filled(values.size, u16(0))
   find_symbols(values, base, precision, edit symbols)
   counts = count_symbols(symbols, symbol_of(-1 - magnitude, precision) + 1)
+
+  // The quick look above can fall in step with a counter, and so miss the usual value.
+  has_usual_symbol = counts.any(count => 3 * Int(count) >= 2 * values.size)
+  if depth < max_depth and has_usual_symbol and usual_value(values, 1) is some(usual) {
+    return put_sparse(edit writer, values, usual, kind, depth)
+  }
+
   if counts[symbols[0]] == u32(values.size) { return put_plain(edit writer, values, lowest, width) }
 
   // A table takes about five bits for each symbol. Plain values are quicker, so they win a tie.
@@ -155,11 +162,12 @@ simd fn put_plain(edit writer: Writer, values: [Int], lowest: Int, width: Width)
   writer.tip = tip
 }
 
-// Returns a value that makes up two thirds of the stream. It may miss one that barely does.
-simd fn usual_value(values: [Int]) -> Int? {
+// Returns a value that makes up two thirds of the stream. It can only miss one if `stride` is
+// over 1.
+simd fn usual_value(values: [Int], stride: Int) -> Int? {
   var candidate = 0, lead = 0
-  for i in 0..16 {
-    value = values[i * values.size / 16]
+  for at in 0..values.size by stride {
+    value = values[at]
     candidate = if lead == 0 { value } else { candidate }
     lead += if value == candidate { 1 } else { -1 }
   }
