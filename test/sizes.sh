@@ -34,3 +34,27 @@ check "tasks joined end to end" 157373 '
   for (k = 0; k < 1000; k++) {
     for (j = 1; j <= 240; j++) printf "node%d sh%d bucket %d/240 done\n", 37 * k % 200, 7 * k % 300, j
   }'
+
+check "a counter that holds still for long" 565 '
+  for (i = 0; i < 160000; i++) printf "frame %d bucket done\n", 1001 + int(i / 10000)'
+
+check "a start that's most of the log" 40049 '
+  for (i = 0; i < 150000; i++) printf "frame %d took " (i < 120000 ? "0" : "%.2f") " s\n", i, i / 50'
+
+check "a long start that keeps changing" 120153 '
+  for (i = 0; i < 150000; i++) {
+    printf "frame %d took " (i < 70000 ? "%d" : "%.2f") " s\n", i, i < 70000 ? i : i / 50
+  }'
+
+check "messages that change their order" 837 '
+  split("is loading,has a bucket done,was saved to the disk", said, ",")
+  for (i = 0; i < 150000; i++) {
+    printf "frame %d %s\n", 1001 + int(i / 1000), said[1 + (i < 70000 ? i : 2 * i) % 3]
+  }'
+
+check "tasks that overlap" 138549 '
+  for (i = 0; i < 240000; i++) {
+    noise = (noise * 75 + 74) % 65537
+    k = int(i / 1000) + noise % 4
+    printf "node%d sh%d bucket %d/1000 done\n", 37 * k % 200, 7 * k % 300, i % 1000 + 1
+  }'
