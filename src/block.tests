@@ -48,6 +48,41 @@ test "a large block is packed in bulk, nearly as small, whatever the workspace l
   }
 }
 
+// Ways for a value to go from line to line.
+type Habit = missing | counts | fractions | ticks | one_host | few_hosts
+
+fn Habit.value(self, line: Int, run: Int, edit rng: random.Rng) -> Text {
+  step = line / run
+  match self {
+    :missing => "n/a"
+    :counts => "{1001 + step}"
+    :fractions => "{step / 50}.{(2 * step % 100).zero_pad(2)}"
+    :ticks => "{10 + step / 3600}:{(step / 60 % 60).zero_pad(2)}:{(step % 60).zero_pad(2)}"
+    :one_host => "node{37 * step % 200}"
+    :few_hosts => "node{37 * (step + rng.below(4)) % 200}"
+  }
+}
+
+const messages: [Str] = ["is loading its scene", "has one more bucket done", "went to disk"]
+
+// The adaptive method is the first release's.
+test "no start or run makes a large block much larger than the adaptive method does" (seed: Int) {
+  set_time_limit(120s)
+  var rng = random.new(seed), log = ""
+  (start_size, message_count) = (rng.below(16_000), 1 + rng.below(messages.size))
+  parts = List.filled_by(2, _ => (Habit.all[rng.below(Habit.all.size)], 1 << rng.below(13)))
+  var line = 0
+  while log.size < min_bulk_size {
+    part = Int(line >= start_size)
+    (habit, run) = parts[part]
+    message = messages[(1 + part) * line % message_count]
+    log.add("for {habit.value(line, run, edit rng)}, it {message}\n")
+    line += 1
+  }
+
+  expect pack(log).size <= pack_adaptively(log).size * 5 / 4 + 200
+}
+
 test "a large block with a byte changed doesn't crash" {
   log = simulated_log(min_bulk_size, 1)
   packed = pack(log)
