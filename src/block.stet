@@ -5,7 +5,7 @@ import ./bulk/matching
 import ./bulk/rendering
 import ./bulk/sorting { Padded }
 import ./bulk/table { Table }
-import ./costs { Cost, Costs }
+import ./costs { Cost, Costs, Part }
 import ./damage { Damage }
 import ./frame { BlockSize }
 import ./layout
@@ -29,8 +29,17 @@ pub fn Workspace.pack(edit self, padded: Padded) -> List<u8> {
   tested claim unpacked_afresh(result, padded.size) == padded.log()
 
   log = padded.log()
-  packed = @pack_in_bulk(padded) else pack_adaptively(log)
+  packed = match take @pack_in_bulk(padded) {
+    :settled(in_bulk) => in_bulk
+    :in_doubt(in_bulk) => shorter(in_bulk, pack_adaptively(log))
+    :unsuited => pack_adaptively(log)
+  }
+
   if packed.size >= log.size { log } else { packed }
+}
+
+fn shorter(take one: List<u8>, take other: List<u8>) -> List<u8> {
+  if other.size < one.size { other } else { one }
 }
 
 fn unpacked_afresh(packed: [u8], log_size: BlockSize) -> List<u8> fails Damage {
@@ -41,33 +50,49 @@ fn unpacked_afresh(packed: [u8], log_size: BlockSize) -> List<u8> fails Damage {
 // A smaller block can't pay for the tables.
 const min_bulk_size = 1 << 19
 
-// Returns none if the adaptive method would do much better.
-fn Workspace.pack_in_bulk(edit self, padded: Padded) -> List<u8>? {
-  if padded.size < min_bulk_size { return none }
+type BulkOutcome =
+  | settled(List<u8>)
+  | in_doubt(List<u8>)  // The adaptive method may do much better.
+  | unsuited            // It would.
+
+fn Workspace.pack_in_bulk(edit self, padded: Padded) -> BulkOutcome {
+  if padded.size < min_bulk_size { return :unsuited }
   var block = matching.to_table(padded, @values.take())
-  if not suits_bulk(block, padded.size) { return none }
+  if not suits_bulk(block, padded.size) { return :unsuited }
 
   var start: List<u8> = [u8(Int(Method.bulk))]
   start.reserve_exact(padded.size / 16)
   packed = bulk_layout.write(start, block, edit @codes)
+  var spent = Costs {}
   {
-    (block, _) =
+    (block, spent) =
       bulk_layout.read(packed[1..], padded.size, versions.latest, take block.values, edit @codes)
     rendering.check(block, padded, edit @stage)
   } catch _ {
     panic("a block that was just packed doesn't unpack to the same bytes")
   }
 
+  is_settled = not is_in_doubt(block, spent, padded.size)
   @values = take block.values
-  packed
+  if is_settled { :settled(packed) } else { :in_doubt(packed) }
+}
+
+// In bulk, a stream has one code for the whole block, and literals get a quick coder. The adaptive
+// method follows a log as it changes, which tells most where values are cheap or hold still. The
+// limits come from comparing the two on generated logs. The farm takes over six bits an item.
+fn is_in_doubt(block: Table, spent: Costs, log_size: BlockSize) -> Bool {
+  size = spent.total_bytes()
+  if size < log_size / 8192 { return false }  // There's next to nothing left to save.
+  if 4 * spent.parts[Int(Part.literals)].bytes > size { return true }
+  bits_per_item = 8 * size / (block.value_count() + block.order.size)
+  bits_per_item < 1 or (bits_per_item < 4 and 16 * block.repeat_count() > block.value_count())
 }
 
 // The log has to be mostly templates, with enough values in each slot.
 fn suits_bulk(block: Table, log_size: BlockSize) -> Bool {
   slot_count = block.groups.sum(group => group.slots.size)
-  value_count = block.groups.sum(group => group.slots.size * group.row_count)
   is_mostly_slots = 8 * block.leftovers.size <= log_size and 3 * block.text_size() <= log_size
-  is_mostly_slots and 32 * slot_count <= value_count <= log_size
+  is_mostly_slots and 32 * slot_count <= block.value_count() <= log_size
 }
 
 fn pack_adaptively(log: [u8]) -> List<u8> {

@@ -83,6 +83,14 @@ test "no start or run makes a large block much larger than the adaptive method d
   expect pack(log).size <= pack_adaptively(log).size * 5 / 4 + 200
 }
 
+test "the farm, and a log that's tiny in bulk, aren't packed a second time" {
+  ticking = List.filled_by(25_000, i => "frame {1001 + i / 20_000} is being rendered\n").join("")
+  log = if each(true, false) { simulated_log(1_000_000, 1) } else { ticking.repeat(2).into_bytes() }
+  bytes = padded_copy(log)
+  var workspace = Workspace()
+  expect workspace.pack_in_bulk(Padded { bytes, size: log.size }) is :settled(_)
+}
+
 test "a large block with a byte changed doesn't crash" {
   log = simulated_log(min_bulk_size, 1)
   packed = pack(log)

@@ -199,12 +199,16 @@ simd fn put_sparse(edit writer: Writer, values: [Int], usual: Int, kind: Kind, d
   put_at(edit writer, others, kind, depth + 1)
 }
 
+pub simd fn count_repeats(values: [Int]) -> Size {
+  var count = 0
+  for i in 1..values.size { count += Int(values[i] == values[i - 1]) }
+  count
+}
+
 // Whether values repeat clearly more often than their symbols' counts would have them do by chance.
-simd fn holds_still(values: [Int], counts: [u32]) -> Bool {
-  var repeats = 0
-  for i in 1..values.size { repeats += Int(values[i] == values[i - 1]) }
+fn holds_still(values: [Int], counts: [u32]) -> Bool {
   by_chance = counts.sum(count => Int(count) * Int(count)) / values.size
-  repeats > by_chance + values.size / 16
+  count_repeats(values) > by_chance + values.size / 16
 }
 
 fn put_runs(edit writer: Writer, values: [Int], kind: Kind, depth: Int) {

@@ -4,6 +4,7 @@ import ../columns { Lines }
 import ../fields { Field }
 import ../formats { Format }
 import ../templates { Template }
+import ./streams
 
 // How many values a vector holds. A column has this much spare room, so the last one can be whole.
 pub const lanes = 8
@@ -50,6 +51,15 @@ pub fn Table.text_size(self) -> Size {
   }
 
   size
+}
+
+pub fn Table.value_count(self) -> Size { @groups.sum(group => group.slots.size * group.row_count) }
+
+// How many values are the same as the one above them.
+pub fn Table.repeat_count(self) -> Size {
+  @groups.sum(
+    group => group.slots.sum(slot => streams.count_repeats(slot.column(@values, group.row_count)))
+  )
 }
 
 // A list that has to move leaves its old memory behind, so the first block leaves room for others.
