@@ -60,11 +60,18 @@ fn written_size(log: Str) -> Size { written(table_of(log)).size }
 
 type StartSize = Int where 1 <= it <= 9000
 
-test "how a log begins makes little difference to what the rest costs" (start_size: StartSize) {
-  (start, rest) = (each(Start.all), each(Rest.all))
+fn expect_little_difference(start: Start, start_size: StartSize, rest: Rest) {
   first = List.filled_by(start_size, i => start.line(i)).join("")
   second = List.filled_by(3000, i => rest.line(i)).join("")
   expect written_size(first + second) <= (written_size(first) + written_size(second)) * 5 / 4 + 100
+}
+
+test "how a log begins makes little difference to what the rest costs" {
+  expect_little_difference(each(Start.all), each(1, 500, 9000), each(Rest.all))
+}
+
+test "nor does the length of its start" (start: Start, start_size: StartSize, rest: Rest) {
+  expect_little_difference(start, start_size, rest)
 }
 
 test "more lines or values than the log has bytes are refused" {
