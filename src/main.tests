@@ -238,3 +238,14 @@ test "an archive from the second version still unpacks" with scenarios {
     expect log.starts_with("2027-01-05 22:13:20.000 #0 node-0 frame 0 of 0, id x0\n")
   })
 }
+
+// Its one block is in bulk, with runs, nested streams and negative parts. The same goes for it.
+const kept_with_runs: [u8] = embed "../test/fixtures/version3.flog"
+
+test "an archive from the third version still unpacks" with scenarios {
+  with_tool(() => {
+    log = run_command("unpack", input: kept_with_runs).stdout
+    expect log.size == 747_566 and crc.crc32c(0, log) == 0x6449_147f
+    expect log.starts_with("node0 frame 1001 at 7, clock 9999999999999, load n/a and all is well\n")
+  })
+}
