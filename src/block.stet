@@ -5,7 +5,7 @@ import ./bulk/matching
 import ./bulk/rendering
 import ./bulk/sorting { Padded }
 import ./bulk/table { Table }
-import ./costs { Cost, Costs, Part }
+import ./costs { Cost, Costs }
 import ./damage { Damage }
 import ./frame { BlockSize }
 import ./layout
@@ -78,14 +78,16 @@ fn Workspace.pack_in_bulk(edit self, padded: Padded) -> BulkOutcome {
 }
 
 // In bulk, a stream has one code for the whole block, and literals get a quick coder. The adaptive
-// method follows a log as it changes, which tells most where values are cheap or hold still. The
-// limits come from comparing the two on generated logs. The farm takes over six bits an item.
+// method follows a log as it changes, which tells most on cheap values and on names. The limits
+// come from comparing the two on generated logs. The farm takes six bits an item, a fifth of it for
+// names.
 fn is_in_doubt(block: Table, spent: Costs, log_size: BlockSize) -> Bool {
   size = spent.total_bytes()
   if size < log_size / 8192 { return false }  // There's next to nothing left to save.
-  if 4 * spent.parts[Int(Part.literals)].bytes > size { return true }
   bits_per_item = 8 * size / (block.value_count() + block.order.size)
-  bits_per_item < 1 or (bits_per_item < 4 and 16 * block.repeat_count() > block.value_count())
+  if bits_per_item < 1 or 4 * spent.bytes_of(:literals) > size { return true }
+  (bits_per_item < 4 or 3 * spent.bytes_of(:names) > size)
+    and 16 * block.repeat_count() > block.value_count()
 }
 
 // The log has to be mostly templates, with enough values in each slot.

@@ -39,6 +39,7 @@ pub data Costs {
 
 pub fn Costs.charge(edit self, part: Part, cost: Cost) { @parts[Int(part)].add(cost) }
 
+pub fn Costs.bytes_of(self, part: Part) -> Int { @parts[Int(part)].bytes }
 pub fn Costs.total_bytes(self) -> Int { @parts.sum(cost => cost.bytes) }
 
 // These keep the memory for an archive's templates from growing with its size.

@@ -58,3 +58,10 @@ check "tasks that overlap" 138549 '
     k = int(i / 1000) + noise % 4
     printf "node%d sh%d bucket %d/1000 done\n", 37 * k % 200, 7 * k % 300, i % 1000 + 1
   }'
+
+check "tasks that overlap, with their timings" 465433 '
+  for (i = 0; i < 200000; i++) {
+    noise = (noise * 75 + 74) % 65537
+    k = int(i / 1000) + noise % 4
+    printf "node%d sh%d took %d ms\n", 37 * k % 200, 7 * k % 300, noise / 4
+  }'
