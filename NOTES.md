@@ -4,7 +4,8 @@
 None.
 
 ## Rules that must always hold
-1. Unpacking gives me back every byte that I packed, whatever was in the log.
+1. Unpacking gives me back every byte that I packed, whatever was in the log. That goes for
+   archives from any earlier release too.
 2. A value is never "tidied". If its slot can't write it exactly as it was, it's kept literally.
 3. An archive that's cut short or damaged is refused, and I'm never given bytes that weren't in my
    log. Good blocks may be printed before a later one is refused, but what's printed is a true start
@@ -13,6 +14,8 @@ None.
 5. Memory doesn't grow with the size of the log.
 6. A command that fails leaves my files as they were.
 7. The report accounts for every byte of the archive, once.
+8. A large log isn't packed much worse because of how it begins, or because its values hold still for
+   a while. On such logs, size comes before speed. README.md gives the limits.
 
 ## Other rules
 - `-o` replaces an existing file, unless that's the input that was named. The input is never

@@ -12,25 +12,25 @@ With no file, a command reads standard input, and with no `-o`, it prints. It ex
 archive is refused, and with 2 for a wrong option or a file that can't be read or written. The
 report checks the whole archive, and shows where its bytes went:
 
-    50,000,000 bytes of log in 2,759,981 (18.1 to 1)
+    50,000,000 bytes of log in 2,762,551 (18.1 to 1)
 
       bytes  share    count  bits each  part
-    521,639  18.9%  539,745        7.7  timestamps
-    218,209   7.9%  671,698        2.6  counters
-    894,083  32.4%  909,880        7.9  other numbers
-    552,599  20.0%  674,958        6.5  names and paths
-     69,415   2.5%   14,892       37.3  dictionary entries
-    191,953   7.0%   37,001       41.5  text values
-        785   0.0%       64       98.1  literal values
-     34,368   1.2%    1,301      211.3  templates
-    267,805   9.7%  503,776        4.3  order of lines
-      8,741   0.3%      136      514.2  leftover lines
-        384   0.0%       13      236.3  headers and checksums
+    521,480  18.9%  539,745        7.7  timestamps
+    331,827  12.0%  730,296        3.6  counters
+    783,352  28.4%  851,282        7.4  other numbers
+    552,354  20.0%  674,958        6.5  names and paths
+     69,426   2.5%   14,892       37.3  dictionary entries
+    192,000   7.0%   37,001       41.5  text values
+        793   0.0%       64       99.1  literal values
+     34,378   1.2%    1,301      211.4  templates
+    267,823   9.7%  503,776        4.3  order of lines
+      8,735   0.3%      136      513.8  leftover lines
+        383   0.0%       13      235.7  headers and checksums
 
       bytes  share    lines  bits each  template
-    412,626  15.0%  100,699       32.8  *Z #* * INFO render: frame * bucket */240 done in *s
-    249,846   9.1%   44,189       45.2  *Z #* * INFO render: frame * *% complete, * rays/pixel, *MB in use
-    213,006   7.7%   38,998       43.7  *Z #* * DEBUG agent: heartbeat load=* temp=*C free=*MB
+    411,644  14.9%  100,699       32.7  *Z #* * INFO render: frame * bucket */240 done in *s
+    250,830   9.1%   44,189       45.4  *Z #* * INFO render: frame * *% complete, * rays/pixel, *MB in use
+    214,439   7.8%   38,998       44.0  *Z #* * DEBUG agent: heartbeat load=* temp=*C free=*MB
 
 For that log, gzip takes 10.0 MB and xz 5.8 MB. On four cores with AVX-512, 2 GB from the farm took:
 
@@ -45,10 +45,24 @@ as long. The worst of a dozen 40 MB inputs that were made to be awkward took 2.5
 each core. Logs that aren't mostly numbers in fixed messages gain less: a package manager's came out
 10% larger than with xz.
 
+## Limits on size
+Logs with slow counters and clocks, unusual starts or names that stay the same should pack into at
+most 1.25 times what the first release made of them, plus 1,000 bytes. Most come out far smaller.
+That's measured and not guaranteed, and these limits remain:
+- Many such logs are packed twice, as described below. That takes about as long as the first release
+  did, which is some seven times the farm's time, and up to about 100 MB on four cores.
+- A slot has one format in each block. If its numbers change format partway, and vary on both sides,
+  those on one side are kept literally. Numbers that come only in the last or first sixteenth or so
+  of a message's lines may be kept as names. The first release did much the same.
+- Names that change from line to line, but within a group that shifts during a block, can cost more
+  than in the first release. With forty tasks running at once, an archive was 1.4 times as large.
+
 ## How it works
 A log is cut into blocks of up to 4 MiB, and up to eight are packed at once. A block is packed in
 *bulk*, a column at a time, if it has at least 512 KiB and is mostly templates. Any other goes to the
-*adaptive* method, which is much slower, but needs no tables. The files in src/ are:
+*adaptive* method, which is much slower, but needs no tables. If what bulk made of a block suggests
+that the adaptive method may do much better, the block is packed both ways, and the smaller is kept
+(`is_in_doubt` in block.stet). The files in src/ are:
 
 | Files | Job |
 |-|-|
@@ -58,10 +72,10 @@ A log is cut into blocks of up to 4 MiB, and up to eight are packed at once. A b
 | bulk/matching, digits, names | Read one slot of many lines at once, into a table or a dictionary |
 | bulk/table, rendering | Hold those columns, and rebuild the log from them |
 | bulk/layout, codings, order | Turn the table into streams, with differences for timestamps and counters |
-| bulk/streams, texts, huffman, bits | Write the streams, with LZ77 for text and Huffman codes for everything |
+| bulk/streams, texts, huffman, bits | Write the streams, with LZ77 for text, runs for values that hold still, and Huffman codes |
 | slots, numbers, prediction, columns | The adaptive method's streams, a value at a time |
 | layout, byte_coder, entropy | Write those, with LZ77 for text and a range coder for everything |
-| block, frame, archive, checksum | Choose a method or store the block, and add the checksums |
+| block, frame, archive, checksum, versions | Choose a method or store the block, and add the checksums |
 | source, crew | Cut the log into blocks, and spread them over the cores |
 | costs, report | Account for the bytes |
 | farm, chatter.txt | Simulate the farm |
@@ -87,7 +101,9 @@ files.
 
 ## What's only tested
 - Whole logs come back, with odd spacing, leading zeros, oversized numbers, junk or no last newline.
-  So do archives that were kept from the first and second versions.
+  So do archives that were kept from each of the format's three versions.
+- How a log begins, and how long its values hold still, make little difference to its archive's
+  size. test/sizes.sh holds such logs to the first release's sizes.
 - The bulk method's vector code reads and writes what the plain, value-at-a-time code does.
 - The archive is the same from a file or a pipe, and on any number of cores. The blocks' checksums
   are joined into the whole log's.
