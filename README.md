@@ -50,7 +50,8 @@ Logs with slow counters and clocks, unusual starts or names that stay the same s
 most 1.25 times what the first release made of them, plus 1,000 bytes. Most come out far smaller.
 That's measured and not guaranteed, and these limits remain:
 - Many such logs are packed twice, as described below. That takes about as long as the first release
-  did, which is some seven times the farm's time, and up to about 100 MB on four cores.
+  did, which is some seven times the farm's time, and 75 to 95 MB on four cores. With lines of
+  only four bytes, it took 290 MB.
 - A slot has one format in each block. If its numbers change format partway, and vary on both sides,
   those on one side are kept literally. Numbers that come only in the last or first sixteenth or so
   of a message's lines may be kept as names. The first release did much the same.
