@@ -23,10 +23,10 @@ pub type Workspace { values: List<Int> = [], codes: List<Int> = [], stage: List<
 pub fn Workspace.new() -> Workspace { Workspace {} }
 
 // The operator may delete the log next, so a bug in a coder has to be caught now. Each method
-// unpacks what it has packed.
+// unpacks what it has packed, and the second claim rests on that.
 pub fn Workspace.pack(edit self, padded: Padded) -> List<u8> {
   claim result.size <= padded.size
-  tested claim unpacked_afresh(result, padded.size) == padded.log()
+  claim plain_unpack(result, padded.size, versions.latest) == padded.log()
 
   log = padded.log()
   packed = match take @pack_in_bulk(padded) {
@@ -42,11 +42,6 @@ fn shorter(take one: List<u8>, take other: List<u8>) -> List<u8> {
   if other.size < one.size { other } else { one }
 }
 
-fn unpacked_afresh(packed: [u8], log_size: BlockSize) -> List<u8> fails Damage {
-  var workspace = Workspace()
-  take workspace.unpack(packed, log_size, versions.latest, []).log
-}
-
 // A smaller block can't pay for the tables.
 const min_bulk_size = 1 << 19
 
@@ -56,6 +51,10 @@ type BulkOutcome =
   | unsuited            // It would.
 
 fn Workspace.pack_in_bulk(edit self, padded: Padded) -> BulkOutcome {
+  claim if result is :settled(packed) | :in_doubt(packed) {
+    packed.size >= padded.size or plain_unpack(packed, padded.size, versions.latest) == padded.log()
+  }
+
   if padded.size < min_bulk_size { return :unsuited }
   var block = matching.to_table(padded, @values.take())
   if not suits_bulk(block, padded.size) { return :unsuited }
@@ -63,10 +62,11 @@ fn Workspace.pack_in_bulk(edit self, padded: Padded) -> BulkOutcome {
   var start: List<u8> = [u8(Int(Method.bulk))]
   start.reserve_exact(padded.size / 16)
   packed = bulk_layout.write(start, block, edit @codes)
+  @values = take block.values
   var spent = Costs {}
   {
-    (block, spent) =
-      bulk_layout.read(packed[1..], padded.size, versions.latest, take block.values, edit @codes)
+    if method_of(packed) is not :bulk { fail Damage.malformed }
+    (block, spent) = read_table(packed[1..], padded.size, versions.latest, edit self)
     rendering.check(block, padded, edit @stage)
   } catch _ {
     panic("a block that was just packed doesn't unpack to the same bytes")
@@ -100,6 +100,8 @@ fn suits_bulk(block: Table, log_size: BlockSize) -> Bool {
 fn pack_adaptively(log: [u8]) -> List<u8> {
   require log.size <= frame.max_block_size
 
+  claim result.size >= log.size or plain_unpack(result, log.size, versions.latest) == log
+
   packed = concat([[u8(Int(Method.adaptive))], layout.write(slots.to_columns(log), log.size)])
   if packed.size >= log.size { return packed }
   restored = unpack_adaptive(packed[1..], log.size) catch _ {
@@ -124,6 +126,8 @@ pub fn Workspace.unpack(
   version: Version,
   take spare: List<u8>,
 ) -> Unpacked fails Damage {
+  claim if plain_unpack(packed, log_size, version) returns log { succeeds and result.log == log }
+
   if packed.size == log_size {
     var spent = Costs {}
     spent.charge(:stored, Cost { count: Int(log_size > 0), bytes: log_size })
@@ -131,14 +135,17 @@ pub fn Workspace.unpack(
   }
 
   if version is :first { return unpack_adaptive(packed, log_size) }
-  method = Method.all.get(packed.first() else fail :malformed) else fail :malformed
-  var unpacked = match method {
+  var unpacked = match method_of(packed) {
     :adaptive => unpack_adaptive(packed[1..], log_size)
     :bulk => @unpack_bulk(packed[1..], log_size, version, spare)
   }
 
   unpacked.costs.charge(:framing, Cost { bytes: 1 })
   unpacked
+}
+
+fn method_of(packed: [u8]) -> Method fails Damage {
+  Method.all.get(packed.first() else fail :malformed) else fail :malformed
 }
 
 fn unpack_adaptive(packed: [u8], log_size: BlockSize) -> Unpacked fails Damage {
@@ -151,10 +158,53 @@ fn Workspace.unpack_bulk(
   packed: [u8],
   log_size: BlockSize,
   version: Version,
-  take log: List<u8>,
+  take spare: List<u8>,
 ) -> Unpacked fails Damage {
-  (block, spent) = bulk_layout.read(packed, log_size, version, @values.take(), edit @codes)
-  rendering.restore(block, log_size, edit @stage, edit log)
+  claim if plain_unpack_bulk(packed, log_size, version) returns wanted {
+    succeeds and result.log == wanted
+  }
+
+  (block, spent) = read_table(packed, log_size, version, edit self)
+  log = rendering.restore(block, log_size, edit @stage, spare)
   @values = take block.values
   Unpacked { log, costs: spent }
+}
+
+// The buffers are emptied, so that no block can depend on what an earlier one left in them.
+fn read_table(
+  packed: [u8],
+  log_size: BlockSize,
+  version: Version,
+  edit workspace: Workspace,
+) -> (Table, Costs) fails Damage {
+  claim same as plain_read_table except [workspace]
+  claim if succeeds {
+    identical(result, plain_read_table(packed, log_size, version))
+  }
+
+  workspace.values.clear()
+  workspace.codes.clear()
+  bulk_layout.read(packed, log_size, version, workspace.values.take(), edit workspace.codes)
+}
+
+// The rest of this file is only for the proofs.
+
+// The log that a block stands for, worked out with no workspace.
+pub fn plain_unpack(packed: [u8], log_size: BlockSize, version: Version) -> List<u8> fails Damage {
+  if packed.size == log_size { return packed }
+  if version is :first { return unpack_adaptive(packed, log_size).log }
+  match method_of(packed) {
+    :adaptive => unpack_adaptive(packed[1..], log_size).log
+    :bulk => plain_unpack_bulk(packed[1..], log_size, version)
+  }
+}
+
+fn plain_unpack_bulk(packed: [u8], log_size: BlockSize, version: Version) -> List<u8> fails Damage {
+  rendering.plain_restore(plain_read_table(packed, log_size, version).0, log_size)
+}
+
+fn plain_read_table(packed: [u8], log_size: BlockSize, version: Version) -> (Table, Costs)
+    fails Damage {
+  var codes = List<Int>()
+  bulk_layout.read(packed, log_size, version, [], edit codes)
 }

@@ -3,7 +3,7 @@
 // Each template has its own part of a *stage*, where a batch of its lines is written side by side,
 // so that one loop writes one slot of many lines. Stores are wide, and each runs on into room that
 // a later one writes over. Lines are taken from the stage in the log's order, and a template's next
-// batch is written when it runs out.
+// batch is written when it runs out. The leftover lines are at the start of the stage.
 import masks
 import ../columns { Lines }
 import ../damage { Damage }
@@ -45,20 +45,19 @@ type Place {
 }
 
 type Renderer {
-  table: read Table,
   names: List<u8>,
   entries: List<List<Entry>>,
   parts: List<Part>,
+  places: List<Place>,  // One for each template number.
   batch: Batch = Batch {},
   day: Day? = none,  // That of the last timestamp.
 }
 
-// Also returns each template number's place, and makes room on the stage. The table's counts and
-// positions are checked as `layout.read` reads them, and its values here.
-fn set_up(block: read Table, edit stage: List<u8>) -> (Renderer, List<Place>) fails Damage {
-  from block
-
-  var names = List<u8>(), parts = List<Part>(), places = [Place {}].list(), size = 0
+// Starts the stage afresh. The table's counts and positions are checked as `layout.read` reads
+// them, and its values here.
+fn Renderer.new(block: Table, edit stage: List<u8>) -> Renderer fails Damage {
+  var names = List<u8>(), parts = List<Part>(), places = [Place {}].list()
+  var size = block.leftovers.size
   entries = block.dictionaries.map(dictionary => add_entries(dictionary, edit names))
   names.grow_by(chunk_size, 0)
   for group in block.groups {
@@ -71,8 +70,9 @@ fn set_up(block: read Table, edit stage: List<u8>) -> (Renderer, List<Place>) fa
     size += capacity * stride
   }
 
+  stage.extend(block.leftovers)
   stage.grow_to(size + stage_margin, 0)
-  (Renderer { table: block, names, entries, parts }, places)
+  Renderer { names, entries, parts, places }
 }
 
 fn add_entries(dictionary: Lines, edit names: List<u8>) -> List<Entry> fails Damage {
@@ -92,38 +92,29 @@ fn add_entries(dictionary: Lines, edit names: List<u8>) -> List<Entry> fails Dam
   entries
 }
 
-// Visits each line in order, and returns the size of them all. It passes the line's position in the
-// log, some bytes, its position in those, and its size. The bytes go on for a step after the line.
-inline fn each_line<E>(
-  block: Table,
-  edit stage: List<u8>,
-  visit: fn(Size, [u8], Size, Size) fails E | Damage,
-) -> Size fails E | Damage {
-  var (renderer, places) = set_up(block, edit stage)
-  var at: Size = 0, leftovers_done = 0
-  leftovers = concat([block.leftovers, [u8(0); step_size]])
-  edit rows = stage[..]
-  for number in block.order {
-    edit place = places[number]
-    if place.row == place.count {
-      if number == templates.leftover {
-        rest = block.leftovers[leftovers_done..]
-        size = min(rest.find_or_end('\n') + 1, rest.size)
-        visit(at, leftovers, leftovers_done, size)
-        (at, leftovers_done) = (at + size, leftovers_done + size)
-        continue
-      }
+// Returns where the next line with this template number is on the stage, and its size.
+inline fn Renderer.next_line(edit self, block: Table, number: u16, edit stage: [u8]) -> (Size, Size)
+    fails Damage {
+  claim if succeeds { result.0 + result.1 + step_size <= stage.size }
 
-      renderer.render_batch(number - 1, edit place, edit rows)
+  if @places[number].row == @places[number].count {
+    if number == templates.leftover {
+      from = Int(@places[number].at)
+      rest = block.leftovers[from..]
+      size = min(rest.find_or_end('\n') + 1, rest.size)
+      @places[number].at += u32(size)
+      if from + size > stage.size - step_size { panic("the stage has a margin") }
+      return (from, size)
     }
 
-    (from, size) = (Int(place.at), Int(place.sizes[place.row]))
-    (place.at, place.row) = (place.at +% place.stride, place.row +% 1)
-    visit(at, rows, from, size)
-    at += size
+    @render_batch(block, number - 1, edit stage)
   }
 
-  at
+  edit place = @places[number]
+  (from, size) = (Int(place.at), Int(place.sizes[place.row]))
+  (place.at, place.row) = (place.at +% place.stride, place.row +% 1)
+  if from + size > stage.size - step_size { panic("the stage has a margin") }
+  (from, size)
 }
 
 // Up to a batch of rows, and where each has been written to. A slot's values are first turned into
@@ -136,10 +127,10 @@ type Batch {
   sizes: [u8; batch_size] = [0; batch_size],
 } where 1 <= count <= batch_size
 
-simd fn Renderer.render_batch(edit self, index: Size, edit place: Place, edit stage: [u8])
-    fails Damage {
-  group = @table.groups[index]
+simd fn Renderer.render_batch(edit self, block: Table, index: Size, edit stage: [u8]) fails Damage {
+  group = block.groups[index]
   edit part = @parts[index]
+  edit place = @places[index + 1]
   edit batch = @batch
   batch.count = min(group.row_count - part.rows_done, part.capacity)
   (place.at, place.row, place.count) = (part.start, 0, u32(batch.count))
@@ -151,7 +142,7 @@ simd fn Renderer.render_batch(edit self, index: Size, edit place: Place, edit st
   }
 
   for i, slot in group.slots {
-    values = @table.values[slot.start + part.rows_done..][..batch.count.round_up(lanes)]
+    values = block.values[slot.start + part.rows_done..][..batch.count.round_up(lanes)]
     piece = part.pieces[i + 1]
     if slot.format is not some(format) {
       batch.add_names(values, @entries[slot.field], @names, piece[0], edit stage)
@@ -330,50 +321,111 @@ simd fn Batch.add_times(edit self, today: Day?, after: Chunk, edit stage: [u8]) 
   }
 }
 
-// Replaces `log` with the table's. It fails unless that has `log_size` bytes. `stage` is scratch
-// space.
-pub simd fn restore(block: Table, log_size: BlockSize, edit stage: List<u8>, edit log: List<u8>)
-    fails Damage {
-  claim if succeeds { log.size == log_size }
+// Returns the table's log, and fails unless that has `log_size` bytes. It's only here to say what
+// `restore` and `check` do.
+pub fn plain_restore(block: Table, log_size: BlockSize) -> List<u8> fails Damage {
+  var stage = List<u8>(), log = List<u8>()
+  var renderer = Renderer(block, edit stage)
+  for number in block.order {
+    (from, size) = renderer.next_line(block, number, edit stage)
+    if size > log_size - log.size { fail :malformed }
+    log.extend(stage[from..from + size])
+  }
 
+  if log.size != log_size { fail :malformed }
+  log
+}
+
+// `stage` is scratch space, and `log` is only passed for its memory.
+pub simd fn restore(
+  block: Table,
+  log_size: BlockSize,
+  edit stage: List<u8>,
+  take log: List<u8>,
+) -> List<u8> fails Damage {
+  claim if succeeds { result.size == log_size }
+  claim same as plain_restore except [stage]
+
+  stage.clear()
+  var renderer = Renderer(block, edit stage), at: Size = 0
   log.grow_to(log_size + step_size, 0)
-  edit out = log[..log_size + step_size]
-  total = each_line(block, edit stage, (at, bytes, from, size) => {
-    if size > log_size - at { fail Damage.malformed }
-    var done: Size = 0
-    loop {
-      out[at + done..at + done + step_size].copy_from(bytes[from + done..from + done + step_size])
-      done += step_size
-      if done >= size { break }
-    }
-  })
+  for i, number in block.order {
+    invariant identical(renderer, plain_restore.after(i).renderer)
+    invariant stage == plain_restore.after(i).stage
+    invariant at <= log_size and log.size >= log_size + step_size
+    invariant log[..at] == plain_restore.after(i).log
 
-  if total != log_size { fail :malformed }
+    (from, size) = renderer.next_line(block, number, edit stage)
+    if size > log_size - at { fail :malformed }
+    copy_line(stage, from, size, edit log, at)
+    at += size
+  }
+
+  if at != log_size { fail :malformed }
   log.truncate(log_size)
+  log
+}
+
+inline fn copy_line(stage: [u8], from: Size, size: Size, edit log: [u8], at: Size) {
+  proved require from + size + step_size <= stage.size, at + size + step_size <= log.size
+  claim log[..at + size] == (old log)[..at] + stage[from..from + size]
+  claim never panics
+
+  var done: Size = 0
+  loop {
+    invariant done <= size and log[..at + done] == (old log)[..at] + stage[from..from + done]
+
+    log[at + done..at + done + step_size].copy_from(stage[from + done..from + done + step_size])
+    done += step_size
+    if done >= size { break }
+  }
 }
 
 // Fails unless `restore` would make this log. It compares each line where that would copy it.
 pub simd fn check(block: Table, log: Padded, edit stage: List<u8>) fails Damage {
-  (original, log_size) = (log.bytes, log.size)
-  total = each_line(block, edit stage, (at, bytes, from, size) => {
-    if size > log_size - at { fail Damage.malformed }
-    var done: Size = 0
-    loop {
-      same = same_prefix(
-        original[at + done..at + done + step_size],
-        bytes[from + done..from + done + step_size],
-      )
-      done += same
-      if done >= size { break }
-      if same < step_size { fail Damage.wrong_contents }
-    }
-  })
+  claim if succeeds { plain_restore(block, log.size) == log.log() }
 
-  if total != log_size { fail :malformed }
+  (original, log_size) = (log.bytes, log.size)
+  stage.clear()
+  var renderer = Renderer(block, edit stage), at: Size = 0
+  for i, number in block.order {
+    invariant identical(renderer, plain_restore.given(block, log_size).after(i).renderer)
+    invariant stage == plain_restore.given(block, log_size).after(i).stage
+    invariant at <= log_size and original[..at] == plain_restore.given(block, log_size).after(i).log
+
+    (from, size) = renderer.next_line(block, number, edit stage)
+    if size > log_size - at { fail :malformed }
+    if not has_line(stage, from, size, original, at) { fail :wrong_contents }
+    at += size
+  }
+
+  if at != log_size { fail :malformed }
+}
+
+inline fn has_line(stage: [u8], from: Size, size: Size, log: [u8], at: Size) -> Bool {
+  proved require from + size + step_size <= stage.size, at + size + step_size <= log.size
+  claim result == (log[at..at + size] == stage[from..from + size])
+
+  var done: Size = 0
+  loop {
+    invariant done <= size and log[at..at + done] == stage[from..from + done]
+
+    same = same_prefix(
+      log[at + done..at + done + step_size],
+      stage[from + done..from + done + step_size],
+    )
+    done += same
+    if done >= size { return true }
+    if same < step_size { return false }
+  }
 }
 
 // How many bytes at the start of a step are the same in both.
 inline fn same_prefix(one: [u8], other: [u8]) -> Size {
+  proved require one.size == step_size, other.size == step_size
+  claim result <= step_size and one[..result] == other[..result]
+  claim result == step_size or one[result] != other[result]
+
   first = masks.bitmask_x64(k => one[k] != other[k])
   second = masks.bitmask_x64(k => one[64 + k] != other[64 + k])
   if first != 0 { first.trailing_zeros() } else { 64 + second.trailing_zeros() }

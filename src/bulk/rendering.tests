@@ -35,9 +35,8 @@ pub fn plainly_restored(block: Table) -> List<u8>? {
 }
 
 pub fn restored(block: Table, log_size: BlockSize) -> List<u8> {
-  var stage = List<u8>(), log = List<u8>()
-  restore(block, log_size, edit stage, edit log)
-  log
+  var stage = List.filled(1000, u8('?'))
+  restore(block, log_size, edit stage, List.filled(1000, u8('?')))
 }
 
 // The lines "<value>", and then a leftover one.
