@@ -1,5 +1,3 @@
-import crc
-
 test "joined checksums are the checksum of the joined bytes" (start: u32, bytes: List<u8>) {
   expect join(start, crc.crc32c(0, bytes), bytes.size) == crc.crc32c(start, bytes)
 }
