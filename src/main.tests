@@ -249,3 +249,33 @@ test "an archive from the third version still unpacks" with scenarios {
     expect log.starts_with("node0 frame 1001 at 7, clock 9999999999999, load n/a and all is well\n")
   })
 }
+
+// The first release made this, with every kind of stream, format and prediction. It has 285
+// templates, 300 names in one field, numbers of up to 59 bits, and a stream that's steady for
+// 70,000 values and then isn't, so the odds reach their limits. Don't make it again.
+const kept_long: [u8] = embed "../test/fixtures/version1_long.flog"
+
+test "long streams from the first version still unpack" with scenarios {
+  with_tool(() => {
+    log = run_command("unpack", input: kept_long).stdout
+    expect log.size == 516_041 and crc.crc32c(0, log) == 0xf52d_9a2b
+  })
+}
+
+// Each release made one of these from the same log, as three adaptive blocks and a stored one.
+const first_in_blocks: [u8] = embed "../test/fixtures/version1_blocks.flog"
+const second_in_blocks: [u8] = embed "../test/fixtures/version2_blocks.flog"
+const third_in_blocks: [u8] = embed "../test/fixtures/version3_blocks.flog"
+
+test "an archive of several blocks from each version still unpacks, and is reported"
+    with scenarios {
+  kept = each(first_in_blocks, second_in_blocks, third_in_blocks)
+  with_tool(() => {
+    log = run_command("unpack", input: kept).stdout
+    expect log.size == 8925 and crc.crc32c(0, log) == 0xcc7a_91b5
+    expect unpack_to_file(kept) == CommandResult {} and read_file("restored") == log
+
+    summary = "{log.size.with_commas()} bytes of log in {kept.size.with_commas()} ("
+    expect run_command("report", input: kept).stdout.starts_with(summary)
+  })
+}
