@@ -15,6 +15,17 @@ pub fn open_if_large(input: Path?, limit: BlockLimit) -> io.File? {
   if found.kind is :file and found.size > limit { io.open(path) } else { none }
 }
 
+// Where the block that starts at `at` ends, however the log is read.
+spec fn block_end_in(log: [u8], at: Int, limit: BlockLimit) -> Int {
+  require at >= 0
+
+  if log.size - at < limit {
+    log.size
+  } else {
+    at + (log[at..at + limit].find_last('\n') else limit - 1) + 1
+  }
+}
+
 pub fn cut_stream<E>(edit log: io.Reader, limit: BlockLimit, visit: fn(take Piece) fails E) {
   while log.fill(limit) > 0 {
     block = first_block(log.buffered(), limit)
@@ -30,6 +41,7 @@ pub fn cut_stream<E>(edit log: io.Reader, limit: BlockLimit, visit: fn(take Piec
 fn first_block(log: [u8], limit: BlockLimit) -> [u8] {
   claim log.starts_with(result) and result.size <= limit
   claim result.is_empty() == log.is_empty()
+  claim result.size == block_end_in(log, 0, limit)
 
   if log.size < limit { return log }
   log[..(log[..limit].find_last('\n') else limit - 1) + 1]
@@ -37,23 +49,81 @@ fn first_block(log: [u8], limit: BlockLimit) -> [u8] {
 
 // Cuts the first `size` bytes of a file in the same places as `cut_stream` would.
 pub fn cut_file<E>(file: io.File, size: Size, limit: BlockLimit, visit: fn(take Piece) fails E) {
+  // The pieces follow each other from the first byte to the last, and none is empty or too large.
+  claim before hand_over(start, end, _) {
+    start < end <= min(start + limit, size) and has_reached(start)
+  }
+
+  claim if succeeds { has_reached(size) }
+
   var at = 0
   while at < size {
-    end = if size - at < limit { size } else { last_line_end(file, at, at + limit) }
-    visit(:in_file(at, end - at))
+    invariant 0 <= at <= size and has_reached(at)
+
+    end = block_end(file, size, at, limit)
+    hand_over(at, end, visit)
     at = end
   }
 }
 
+spec fn has_reached(at: Int) -> Bool {
+  if hand_over called { last hand_over(_, end, _) returned _ and end == at } else { at == 0 }
+}
+
+fn hand_over<E>(start: Int, end: Int, visit: fn(take Piece) fails E) {
+  visit(:in_file(start, end - start))
+}
+
+fn block_end(file: io.File, size: Size, at: Size, limit: BlockLimit) -> Int {
+  require at < size
+
+  claim never uses files except [files.read]
+  claim if succeeds { at < result <= min(at + limit, size) }
+  claim every log: List<u8> {
+    if succeeds and log.size == size and io.holds(file.name, log) {
+      result == block_end_in(log, at, limit)
+    }
+  }
+
+  if size - at < limit { size } else { last_line_end(file, at, at + limit) }
+}
+
 const probe_size = 4096
+
+spec fn has_no_newline(log: [u8], start: Int, end: Int) -> Bool {
+  every i in start..end { log.get(i) != '\n' }
+}
 
 // Returns `end` if no line ends in the range.
 fn last_line_end(file: io.File, start: Int, end: Int) -> Int {
+  require 0 <= start < end
+
+  claim if succeeds { start < result <= end }
+  claim every log: List<u8> {
+    if succeeds and end <= log.size and io.holds(file.name, log) {
+      has_no_newline(log, result, end)
+        and (log[result - 1] == '\n' or (result == end and has_no_newline(log, start, end)))
+    }
+  }
+
   var probe = [u8(0); probe_size], to = end
   while to > start {
+    invariant start <= to <= end
+    invariant every log: List<u8> {
+      if io.holds(file.name, log) { has_no_newline(log, to, end) }
+    }
+
     from = max(to - probe_size, start)
     read_exactly(file, from, edit probe[..to - from])
-    if probe[..to - from].find_last('\n') is some(newline) { return from + newline + 1 }
+    prove every log: List<u8> {
+      if io.holds(file.name, log) {
+        every i in from..to { log.get(i) == probe[i - from] }
+      }
+    }
+
+    found = probe[..to - from].find_last('\n')
+    prove every i in from + (found else -1) + 1..to { probe[i - from] != '\n' }
+    if found is some(newline) { return from + newline + 1 }
     to = from
   }
 
