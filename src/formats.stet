@@ -1,5 +1,7 @@
 // The ways in which a slot's numbers can be written. A format only reads a token that it would
 // write again exactly, so 007, 7 and 7.0 each need their own.
+part proofs/formats
+
 import time
 import ./tokens
 
@@ -67,8 +69,30 @@ pub fn Format.from_id(id: Int) -> Format? {
   }
 }
 
+// The token that stands for a value, if the format has one.
+pub spec fn Format.spelling(self, value: Int) -> [u8] {
+  match self {
+    :decimal(width, places) => decimal_text(value, width, places)
+    :time_of_day(places) => time_text(value, places)
+    :date_time(separator, places) => date_text(
+      time.date_of_epoch_day(epoch_day + day_of(value, places))
+    )
+      + [separator.byte]
+      + time_text(value, places)
+  }
+}
+
+pub spec fn Format.can_spell(self, value: Int) -> Bool {
+  match self {
+    :decimal(_, _) => true
+    :time_of_day(places) => day_of(value, places) == 0
+    :date_time(_, places) => -719_528 <= epoch_day + day_of(value, places) <= 2_932_896
+  }
+}
+
 pub fn Format.read(self, token: [u8]) -> Value? {
-  tested claim if result is some(value) { written(self, value) == token }
+  claim if result is some(value) { @can_spell(value) and @spelling(value) == token }
+  claim if result is some(value) { written(self, value) == token }
 
   match self {
     :decimal(width, places) => read_decimal(token, width, places)
@@ -76,6 +100,8 @@ pub fn Format.read(self, token: [u8]) -> Value? {
     :date_time(separator, places) => {
       if not tokens.fits(token, "0000-00-00") or token.get(10) != separator.byte { return none }
       date = try time.Date.of(100 * pair(token, 0) + pair(token, 2), pair(token, 5), pair(token, 8))
+      proof time.epoch_day_round_trip(date)
+      prove token[..10] == date_text(date)
       read_time(token[11..], date.day_number() - epoch_day, places)
     }
   }
@@ -83,6 +109,9 @@ pub fn Format.read(self, token: [u8]) -> Value? {
 
 // Returns false if the value has no such form.
 pub fn Format.write(self, value: Value, edit out: List<u8>) -> Bool {
+  claim result == @can_spell(value)
+  claim if result { out == old out + @spelling(value) }
+
   match self {
     :decimal(width, places) => write_decimal(value, width, places, edit out)
     :time_of_day(places) => {
@@ -103,11 +132,15 @@ pub fn Format.write(self, value: Value, edit out: List<u8>) -> Bool {
 }
 
 fn written(format: Format, value: Value) -> List<u8>? {
+  claim if format.can_spell(value) { result is some(text) and text == format.spelling(value) }
+
   var token = List<u8>()
   if format.write(value, edit token) { token } else { none }
 }
 
 fn read_decimal(token: [u8], width: Digits, places: Digits) -> Value? {
+  claim if result is some(read) { decimal_text(read, width, places) == token }
+
   is_negative = token.first() == '-'
   digits = token[Int(is_negative)..]
   whole_size = digits.size - places - Int(places > 0)
@@ -115,15 +148,24 @@ fn read_decimal(token: [u8], width: Digits, places: Digits) -> Value? {
   if whole_size > max(width, 1) and digits[0] == '0' { return none }
 
   var value = try digits[..whole_size].parse_digits(10)
+  proof digits_are_padded(digits[..whole_size], width)
+  spec whole = value
   if places > 0 {
     if digits[whole_size] != '.' { return none }
-    value = value * powers_of_ten[places] + try digits[whole_size + 1..].parse_digits(10)
+    fraction = try digits[whole_size + 1..].parse_digits(10)
+    proof fraction_is_split_off(value, digits[whole_size + 1..], places)
+    value = value * powers_of_ten[places] + fraction
   }
+
+  prove whole_of(value, places) == whole
+  prove fraction_text(fraction_of(value, places), places) == digits[whole_size..]
 
   if not is_negative { value } else if value > 0 { -value } else { none }
 }
 
 fn write_decimal(value: Value, width: Digits, places: Digits, edit out: List<u8>) {
+  claim out == old out + decimal_text(value, width, places)
+
   if value < 0 { out.push('-') }
   if places == 0 { return write_padded(value.abs(), width, edit out) }
   (whole, fraction) = split_fraction(value.abs(), places)
@@ -133,6 +175,10 @@ fn write_decimal(value: Value, width: Digits, places: Digits, edit out: List<u8>
 
 // A leap second has no value of its own, so it's kept as a literal.
 fn read_time(token: [u8], day: Int, places: Digits) -> Value? {
+  claim if result is some(value) {
+    day_of(value, places) == day and time_text(value, places) == token
+  }
+
   if token.size != 8 + Int(places > 0) + places or not tokens.fits(token, "00:00:00") {
     return none
   }
@@ -140,9 +186,13 @@ fn read_time(token: [u8], day: Int, places: Digits) -> Value? {
   (hour, minute, second) = (pair(token, 0), pair(token, 3), pair(token, 6))
   if hour > 23 or minute > 59 or second > 59 { return none }
   seconds = day * day_seconds + hour * 3600 + minute * 60 + second
+  proof clock_is_split_off(day, hour, minute, second)
+  prove token[..8] == clock_text(seconds.floor_mod(day_seconds))
   if places == 0 { return Value.of(seconds) }
   if token[8] != '.' { return none }
-  Value.of(i128(seconds) * powers_of_ten[places] + try token[9..].parse_digits(10))
+  fraction = try token[9..].parse_digits(10)
+  proof fraction_is_split_off(seconds, token[9..], places)
+  Value.of(i128(seconds) * powers_of_ten[places] + fraction)
 }
 
 // Reads two digits.
@@ -154,6 +204,8 @@ inline fn write_pair(number: Int, edit text: [u8], at: Int) {
 }
 
 inline fn write_date(date: time.Date, edit out: List<u8>) {
+  claim out == old out + date_text(date)
+
   var text = [u8('-'); 10]
   write_pair(date.year / 100, edit text, 0)
   write_pair(date.year % 100, edit text, 2)
@@ -163,6 +215,9 @@ inline fn write_date(date: time.Date, edit out: List<u8>) {
 }
 
 inline fn write_time(seconds: Int, fraction: Int, places: Digits, edit out: List<u8>) {
+  proved require 0 <= seconds < day_seconds, fraction >= 0
+  claim out == old out + clock_text(seconds) + fraction_text(fraction, places)
+
   var text = [u8(':'); 8]
   write_pair(seconds / 3600, edit text, 0)
   write_pair(seconds / 60 % 60, edit text, 3)
@@ -183,7 +238,14 @@ inline fn write_fraction(fraction: Int, places: Digits, edit out: List<u8>) {
 const powers_of_ten: List<Int> = List.filled_by(max_digits + 1, n => 10.pow(n))
 
 inline fn write_padded(number: Int, width: Digits, edit out: List<u8>) {
+  proved require number >= 0
+  claim out == old out + zero_padded(number, width)
+
   for place in reverse 1..width {
+    invariant out == old out + repeated_byte('0', width - place)
+    invariant place >= width or decimal(number).size <= place
+
+    proof digit_count(number, place)
     if number >= powers_of_ten[place] { break }
     out.push('0')
   }
