@@ -1,3 +1,4 @@
+import random
 import ../farm { simulated_log }
 import ./matching { scrappy_log, table_of }
 import ./rendering { plainly_restored, restored }
@@ -117,5 +118,130 @@ test "a block with any one bit changed doesn't crash" {
     _ = restored(read_back(forged, log.size).0, log.size) catch damage {
       expect damage == :malformed
     }
+  }
+}
+
+// A changed bit is mostly caught while the block is read, so these forgeries are written properly,
+// from tables that make no sense. This returns whether the table was accepted.
+fn expect_plain_or_refused(forged: Table) -> Bool {
+  bytes = written(forged)
+  log = plainly_restored(forged)
+  log_size = BlockSize.of(log?.size else 100_000) else frame.max_block_size
+  found = restored(read_back(bytes, log_size).0, log_size) catch damage {
+    expect damage == :malformed
+    return false
+  }
+
+  expect found == log
+  true
+}
+
+// A template whose pieces have `text_size` bytes, and whose slots all have the same column.
+fn widest_table(text_size: Size, slot_count: Size, slot: Slot, name_size: Size) -> Table {
+  var pieces = List.filled(slot_count, List<u8>())
+  pieces.push("{"=".repeat(text_size - 1)}\n".bytes)
+  slots = List.filled(slot_count, slot)
+  Table {
+    groups: [
+      Group { template: Template { pieces }, slots, row_count: 3, longest_line: max_line_size },
+    ],
+    order: [1, 1, 1],
+    leftovers: [],
+    dictionaries: ["{"n".repeat(name_size)}\n".bytes],
+    values: List.filled(3 + lanes, 0),
+  }
+}
+
+test "a table is accepted at each of its limits, and refused just beyond" {
+  slot = Slot { field: 0, format: none, start: 0 }
+  over = each(0, 1)
+  block = each(
+    widest_table(max_line_size + over, 1, slot, 0),
+    widest_table(max_line_size - 10, 1, slot, 10 + over),
+    widest_table(1, tokens.max_tokens + over, slot, 1),
+    widest_table(1, 1, slot, max_value_size + over),
+  )
+  expect expect_plain_or_refused(block) == (over == 0)
+}
+
+test "the longest rows that can be forged stay on the stage" {
+  literals = List.filled_by(3, row => Literal { row, text: List.filled(max_value_size, u8('x')) })
+  format: Format? =
+    each(none, some(Format.decimal(1, 0)), some(:decimal(18, 18)), some(:date_time(:space, 6)))
+  slot = Slot { field: 0, format, start: 0, literals: if format is none { [] } else { literals } }
+  var block = widest_table(max_line_size, tokens.max_tokens, slot, max_value_size)
+  block.groups[0].longest_line = each(0, max_line_size)
+  expect not expect_plain_or_refused(block)
+}
+
+type Lie =
+  | value(Int)
+  | column(Int)
+  | format(Format?)
+  | field(u8)
+  | literal(row: u8, size: u8)
+  | piece(size: u16)
+  | longest_line(u16)
+  | dictionary(count: u8, size: u16)
+  | leftovers(List<u8>)
+
+fn tell(lie: Lie, edit block: Table, edit rng: random.Rng) {
+  edit group = block.groups[rng.below(block.groups.size)]
+  index = rng.below(group.slots.size)
+  edit slot = group.slots[index]
+  match lie {
+    :value(value) => block.values[slot.start + rng.below(group.row_count)] = value
+    :column(value) => block.values[slot.start..][..group.row_count].fill(value)
+    :format(format) => slot.format = format
+    :field(field) => slot.field = Int(field) % block.dictionaries.size
+    :literal(row, size) => slot.literals.push(Literal { row, text: List.filled(size, u8('x')) })
+    :piece(size) => group.template.pieces[index] = List.filled(size % 5000, u8('='))
+    :longest_line(size) => group.longest_line = size
+    :dictionary(count, size) =>
+      block.dictionaries[slot.field] = "{"n".repeat(size % 300)}\n".repeat(count).bytes
+    :leftovers(text) => block.leftovers = text
+  }
+}
+
+test "a well-coded table with lies in it is restored the plain way, or refused" (
+  lies: List<Lie>,
+  seed: Int,
+) {
+  lines = List.filled_by(150, i => {
+    ending = if i % 3 == 0 { "took {i * i}.5s" } else if i == 7 { "at 007" } else { "at {i}" }
+    "2027-01-05T18:00:{10 + i / 3} #{900 + i} n{i % 5} {ending}\n"
+  })
+
+  var block = table_of(lines.join("") + "the end"), rng = random.new(seed)
+  for edit group in block.groups { group.longest_line = max_line_size }
+  expect expect_plain_or_refused(block)
+
+  // A lie that's refused would hide the later ones, so it's taken back.
+  for lie in lies {
+    var forged = copy block
+    tell(lie, edit forged, edit rng)
+    if expect_plain_or_refused(forged) { block = forged }
+  }
+}
+
+test "a slot whose field has no dictionary is refused" {
+  expect from_way(each(-1, 2, fields.max_fields) * 4096, 2, 0) fails :malformed
+}
+
+// No writer makes these. The first would fill one column twice, and the second could be very slow.
+test "a field's steps can't be in one template twice, or in only a few lines" {
+  (numbers, line_count) = each(([1, 2], 8), ([1, 1], 8), ([1, 2], 9))
+  var block = table_of("a 1\na 2\na 3\nb, 1\nb, 2\nb, 3\n"), writer = bits.Writer {}, codes = [0, 0]
+  block.order = [u16(1), 2].list() + List.filled(line_count - 2, templates.leftover)
+  writer.put_int(5)
+  streams.put(edit writer, [1], :differences)
+  bytes = writer.finish()
+  var reader = bits.Reader { bytes }
+  shared = numbers.map(number => Column { number, start: number, size: 1 })
+  bundle = Bundle { coding: :field_steps, field: 0, format: :decimal(1, 0), columns: shared }
+  if numbers == [1, 2] and line_count == 8 {
+    expect read_bundle(edit reader, edit block, bundle, edit codes) succeeds
+  } else {
+    expect read_bundle(edit reader, edit block, bundle, edit codes) fails :malformed
   }
 }

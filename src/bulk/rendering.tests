@@ -2,7 +2,7 @@ import ../templates { Template }
 import ./sorting { padded_copy }
 import ./table { Group, Slot }
 
-// The plain way, a value at a time. It trusts the table, apart from its numbers.
+// The plain way, a value at a time. It trusts the table, apart from its values.
 pub fn plainly_restored(block: Table) -> List<u8>? {
   var log = List<u8>(), rows_done = List.filled(block.groups.size + 1, 0)
   leftovers = block.leftovers.split_inclusive('\n')
@@ -11,7 +11,7 @@ pub fn plainly_restored(block: Table) -> List<u8>? {
     row = rows_done[number]
     rows_done[number] += 1
     if number == templates.leftover {
-      log.extend(leftovers[row])
+      if leftovers.get(row) is some(line) { log.extend(line) }
       continue
     }
 
@@ -24,7 +24,7 @@ pub fn plainly_restored(block: Table) -> List<u8>? {
       } else if slot.format is some(format) {
         if not format.write(try Value.of(value), edit log) { return none }
       } else {
-        log.extend(entries[slot.field][value])
+        log.extend(try entries[slot.field].get(value))
       }
 
       log.extend(group.template.pieces[i + 1])
