@@ -127,6 +127,8 @@ pub fn Reader.text(edit self, edit decoder: Decoder) -> List<u8> fails Damage {
 pub fn repeat(edit history: List<u8>, distance: Size, length: Size) {
   require 1 <= distance <= history.size
 
+  claim history.size == old history.size + length
+
   from = history.size - distance
   var at = history.size
   history.grow_by(length, 0)

@@ -9,7 +9,7 @@ pub const max_symbols = 1 << max_length
 pub type Length = Int where 1 <= it <= max_length
 
 // `bits` are in the order that they're written, from the lowest.
-pub data Code { symbol: Size, length: Length = 1, bits: u64 = 0 }
+pub data Code { symbol: Size, length: Length = 1, bits: u64 = 0 } where bits < 1 << 16
 
 // Returns a code for each symbol that occurs, in order. Two have to.
 pub fn build(counts: [u32]) -> List<Code> {
@@ -67,12 +67,78 @@ fn depths_of(leaves: [Int], least: Int) -> List<Int> {
 const reversed: List<u16> =
   List.filled_by(max_symbols, i => { u16(i).reverse_bits() >> (16 - max_length) })
 
+// How much of the tree is taken by those of the first `count` codes with lengths in `low..high`.
+spec fn space(codes: [Code], count: Int, low: Int, high: Int) -> Int {
+  claim result >= 0 and (max(low, 1) < high or result == 0)
+
+  code = codes.get(count - 1) else return 0
+  space(codes, count - 1, low, high)
+    + if low <= code.length < high { max_symbols >> code.length } else { 0 }
+}
+
+spec fn space_at(codes: [Code], count: Int, length: Int) -> Int {
+  space(codes, count, length, length + 1)
+}
+
+spec fn space_below(codes: [Code], length: Int) -> Int { space(codes, codes.size, 0, length) }
+spec fn all_space(codes: [Code]) -> Int { codes.sum(code => max_symbols >> code.length) }
+
+proof fn spaces_add_up(codes: [Code], count: Int, length: Int) {
+  require 0 <= count <= codes.size, length >= 0
+  decreases count
+
+  claim space(codes, count, 0, length) + space_at(codes, count, length)
+    == space(codes, count, 0, length + 1)
+  claim space(codes, count, 0, length + 1) <= all_space(codes[..count])
+
+  if count > 0 { spaces_add_up(codes, count - 1, length) }
+}
+
+proof fn space_grows(codes: [Code], count: Int, length: Int) {
+  require 0 <= count <= codes.size
+  decreases codes.size - count
+
+  claim space_at(codes, count, length) <= space_at(codes, codes.size, length)
+
+  if count < codes.size { space_grows(codes, count + 1, length) }
+}
+
 // Gives out the canonical codes. The lengths have to fill the tree exactly.
 fn assign_bits(edit codes: [Code]) {
+  require codes.sum(code => max_symbols >> code.length) == max_symbols
+
+  claim never panics
+
+  spec given = codes
+  prove every length in 0..=max_length {
+    space_below(given, length) + space_at(given, given.size, length)
+        == space_below(given, length + 1)
+      and space_below(given, length + 1) <= max_symbols
+  } by {
+    spaces_add_up(given, given.size, length)
+  }
+
   var next = [0; max_length + 2]
-  for code in codes { next[code.length + 1] += max_symbols >> code.length }
-  for length in 1..=max_length { next[length + 1] += next[length] }
-  for edit code in codes {
+  for i, code in codes {
+    invariant every length in 0..=max_length { next[length + 1] == space_at(given, i, length) }
+
+    proof space_grows(given, i + 1, code.length)
+    next[code.length + 1] += max_symbols >> code.length
+  }
+
+  for length in 1..max_length + 1 {
+    invariant every n in 1..=length { next[n] == space_below(given, n) }
+    invariant every n in length..=max_length { next[n + 1] == space_at(given, given.size, n) }
+
+    next[length + 1] += next[length]
+  }
+
+  for i, edit code in codes {
+    invariant every j in i..codes.size { codes[j].length == given[j].length }
+    invariant every n in 1..=max_length { next[n] == space_below(given, n) + space_at(given, i, n) }
+
+    proof space_grows(given, i + 1, code.length)
+    prove max_symbols >> code.length >= 1
     code.bits = u64(reversed[next[code.length]])
     next[code.length] += max_symbols >> code.length
   }
@@ -89,8 +155,13 @@ pub fn put(edit writer: Writer, codes: [Code]) {
 
 // Reads lengths until they fill the tree, so any bits at all begin with one of the codes.
 pub fn read(edit reader: Reader) -> List<Code> fails Damage {
+  claim if succeeds { result.size > 0 }
+  claim never panics
+
   var codes = List<Code>(), next_symbol = 0, last_length = 0, room = max_symbols
   while room > 0 {
+    invariant room == max_symbols - all_space(codes)
+
     symbol = next_symbol + reader.count(max_symbols - 1 - next_symbol)
     length = Length.of(last_length + reader.step(max_length)) else fail :malformed
     codes.push(Code { symbol, length })

@@ -1,6 +1,8 @@
 // Writes the order of a block's lines. Some templates are nearly always followed by the same one,
 // their *successor*. The lines after those have a stream of their own, in which 0 is as expected.
 import ../damage { Damage }
+import ../frame { max_block_size }
+import ../templates { max_templates }
 import ./bits { Reader, Writer }
 import ./streams
 
@@ -65,6 +67,11 @@ pub fn read(
   max_lines: Size,
   edit codes: List<Int>,
 ) -> (List<u16>, List<u32>) fails Damage {
+  require template_count <= max_templates, max_lines <= max_block_size
+
+  claim never panics except ["deep recursion"]
+  claim terminates
+
   successors = streams.read_list(edit reader, template_count + 1)
   free_count = reader.count(max_lines)
   codes.grow_to(free_count, 0)
@@ -76,7 +83,9 @@ pub fn read(
   var order = List.filled(line_count, u16(0))
   var counts = List.filled(successors.size, u32(0))
   var free_done = 0, following_done = 0, expected = 0
-  for edit line in order {
+  for i, edit line in order {
+    invariant every count in counts { count <= i }
+
     var number = 0
     if expected == 0 {
       number = free.get(free_done) else fail :malformed

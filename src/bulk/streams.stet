@@ -373,6 +373,10 @@ inline fn put_groups(
 
 // Fills `values` from the stream.
 pub fn read(edit reader: Reader, edit values: [Int]) fails Damage {
+  // It's never more than `max_depth` streams deep.
+  claim never panics except ["deep recursion"]
+  claim terminates
+
   read_at(edit reader, edit values, 0)
 }
 
@@ -383,6 +387,9 @@ pub fn read_list(edit reader: Reader, count: Size) -> List<Int> fails Damage {
 }
 
 fn read_at(edit reader: Reader, edit values: [Int], depth: Int) fails Damage {
+  require 0 <= depth <= max_depth
+  decreases (max_depth - depth, 1)
+
   if values.is_empty() { return }
   method = Method.all.get(Int(reader.field(method_width(reader.version)))) else fail :malformed
   match method {
@@ -410,6 +417,9 @@ simd fn read_plain(edit reader: Reader, edit values: [Int]) fails Damage {
 }
 
 simd fn read_sparse(edit reader: Reader, edit values: [Int], depth: Int) fails Damage {
+  require 0 <= depth < max_depth
+  decreases (max_depth - depth, 0)
+
   values.fill(reader.int())
   var gaps = List.filled(reader.count(values.size), 0), others = List.filled(gaps.size, 0), next = 0
   read_at(edit reader, edit gaps, depth + 1)
@@ -422,6 +432,9 @@ simd fn read_sparse(edit reader: Reader, edit values: [Int], depth: Int) fails D
 }
 
 simd fn read_runs(edit reader: Reader, edit values: [Int], depth: Int) fails Damage {
+  require 0 <= depth < max_depth
+  decreases (max_depth - depth, 0)
+
   var lengths = List.filled(reader.count(values.size), 0), held = List.filled(lengths.size, 0)
   read_at(edit reader, edit lengths, depth + 1)
   read_at(edit reader, edit held, depth + 1)
@@ -436,6 +449,8 @@ simd fn read_runs(edit reader: Reader, edit values: [Int], depth: Int) fails Dam
 }
 
 fn read_split(edit reader: Reader, edit values: [Int]) fails Damage {
+  decreases (max_depth, 0)
+
   var parts = List.filled(values.size, 0)
   values.fill(0)
   for shift in part_shifts {
@@ -448,11 +463,14 @@ fn read_split(edit reader: Reader, edit values: [Int]) fails Damage {
 type Decoding { first: i32 = 0, length: Shift = 0, width: Shift = 0 }
 
 fn decodings(codes: [Code], precision: Precision) -> List<Decoding> fails Damage {
+  claim if succeeds { result.size > 0 }
+
   var longest = 1
   for code in codes { longest = max(longest, code.length) }
   var table = List.filled(1 << longest, Decoding {})
   for code in codes {
     if extra_width(code.symbol, precision) + precision >= max_width { fail :malformed }
+    proof first_fits(code.symbol, precision)
     entry = Decoding {
       first: i32(first_of(code.symbol, precision)),
       length: u16(code.length),
@@ -463,6 +481,18 @@ fn decodings(codes: [Code], precision: Precision) -> List<Decoding> fails Damage
   }
 
   table
+}
+
+proof fn first_fits(symbol: Size, precision: Precision) {
+  require extra_width(symbol, precision) + precision < max_width
+
+  claim -(1 << max_width) <= first_of(symbol, precision) < 1 << max_width
+
+  extra = extra_width(symbol, precision)
+  top = symbol / 2 - (extra << precision)
+  prove 0 <= top < 2 << precision by { cases precision }
+  prove top < 1 << (max_width - extra)
+  prove (top + 1) * (1 << extra) <= 1 << max_width by { cases extra }
 }
 
 // Decodes a group of values from one load. Their widths can't add up to more than 57.

@@ -94,6 +94,11 @@ simd fn find_matches(history: [u8], start: Size, edit recent: [[u32; 2]]) -> Ste
 
 // Adds the next text to `history`, unless that would make it larger than `capacity`.
 pub fn read(edit reader: bits.Reader, edit history: List<u8>, capacity: Size) fails Damage {
+  require capacity <= 1 << 24
+
+  claim never panics except ["deep recursion"]
+  claim terminates
+
   size = reader.count(capacity - history.size)
   match_count = reader.count(size / min_match)
   runs = streams.read_list(edit reader, match_count)
@@ -101,6 +106,9 @@ pub fn read(edit reader: bits.Reader, edit history: List<u8>, capacity: Size) fa
   distances = streams.read_list(edit reader, match_count)
   var unmatched = size, last_run = size
   for i, run in runs {
+    invariant 0 <= last_run <= unmatched <= size and unmatched == last_run + runs[..i].sum()
+    invariant every j in 0..i { runs[j] >= 0 and 0 <= lengths[j] <= size }
+
     if not 0 <= run <= last_run or not 0 <= lengths[i] <= last_run - run - min_match {
       fail :malformed
     }
@@ -114,6 +122,9 @@ pub fn read(edit reader: bits.Reader, edit history: List<u8>, capacity: Size) fa
   history.reserve(size)
   var done = 0
   for i, run in runs {
+    invariant done >= 0 and done == runs[..i].sum() and history.size <= (2 * i + 1) * (1 << 25)
+
+    prove runs[..i + 1].sum() <= runs.sum()
     history.extend(bytes[done..done + run])
     done += run
     if not 1 <= distances[i] <= history.size { fail :malformed }
