@@ -109,6 +109,10 @@ pub fn Format.read(self, token: [u8]) -> Value? {
 
 // Returns false if the value has no such form.
 pub fn Format.write(self, value: Value, edit out: List<u8>) -> Bool {
+  require out.size <= 1 << 32
+
+  claim never panics
+  claim out.size <= old out.size + 255
   claim result == @can_spell(value)
   claim if result { out == old out + @spelling(value) }
 
@@ -240,6 +244,7 @@ const powers_of_ten: List<Int> = List.filled_by(max_digits + 1, n => 10.pow(n))
 inline fn write_padded(number: Int, width: Digits, edit out: List<u8>) {
   proved require number >= 0
   claim out == old out + zero_padded(number, width)
+  claim out.size <= old out.size + 100
 
   for place in reverse 1..width {
     invariant out == old out + repeated_byte('0', width - place)

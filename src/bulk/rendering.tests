@@ -110,3 +110,19 @@ test "a line that's longer than its template says is refused" {
   block.groups[0].longest_line = each(0, 257)
   expect restored(block, 25_803) fails :malformed
 }
+
+// `layout.read` never makes these.
+test "a table whose parts don't fit together is refused" {
+  var block = one_slot(none, [0, 0])
+  match each(0..7) {
+    0 => block.order[0] = 2
+    1 => block.order[2] = 1
+    2 => block.values.truncate(2)
+    3 => block.dictionaries.clear()
+    4 => block.groups[0].slots.clear()
+    5 => block.groups[0].longest_line = max_line_size + 1
+    else => block.groups[0].template.pieces[0].grow_by(max_row_size, '<')
+  }
+
+  expect restored(block, 11) fails :malformed
+}
