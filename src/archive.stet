@@ -51,10 +51,34 @@ fn pack_pieces(file: read io.File?) {
   var buffer = List<u8>(), workspace = Workspace()
   crew.serve(Packers, piece => {
     size = piece.load(file, edit buffer) catch e { return Packing.unreadable(e) }
-    log_checksum = crc.crc32c(0, buffer[..size])
-    packed = workspace.pack(Padded { bytes: buffer, size })
-    :packed(Frame { log_size: size, log_checksum, packed })
+    :packed(pack_alone(Padded { bytes: buffer, size }, edit workspace))
   })
+}
+
+// Whether the frame's size and checksum are those of this block, after a log with that checksum.
+spec fn describes(header: Frame, earlier_checksum: u32, log: [u8]) -> Bool {
+  header.log_size == log.size and header.log_checksum == crc.crc32c_of(earlier_checksum, log)
+}
+
+fn pack_alone(padded: Padded, edit workspace: Workspace) -> Frame {
+  claim describes(result, 0, padded.log())
+  claim block.plain_unpack(result.packed, result.log_size, versions.latest) == padded.log()
+
+  log_checksum = crc.crc32c(0, padded.log())
+  Frame { log_size: padded.size, log_checksum, packed: workspace.pack(padded) }
+}
+
+// Gives a worker's frame the checksum of the whole log so far.
+fn chained(take alone: Frame, earlier_checksum: u32) -> Frame {
+  claim result.packed == old alone.packed
+  claim every log: List<u8> {
+    if describes(old alone, 0, log) { describes(result, earlier_checksum, log) }
+  } by {
+    checksum.joining_carries_on(earlier_checksum, log)
+  }
+
+  alone.log_checksum = checksum.join(earlier_checksum, alone.log_checksum, alone.log_size)
+  alone
 }
 
 fn write_archive(
@@ -79,8 +103,9 @@ fn write_archive(
 fn next_frame(edit leader: Leader<Packing>, edit log_checksum: u32) -> List<u8> {
   match take crew.receive(Packers, edit leader) {
     :packed(alone) => {
-      log_checksum = checksum.join(log_checksum, alone.log_checksum, alone.log_size)
-      frame.write(Frame { ..alone, log_checksum })
+      next = chained(alone, log_checksum)
+      log_checksum = next.log_checksum
+      frame.write(next)
     }
     :unreadable(error) => fail error
   }
@@ -107,6 +132,14 @@ fn Orders.next(edit self, edit archive: io.Reader) -> Order {
 
 // `spare` held an earlier block, and is only passed for its memory.
 fn Order.carry_out(self, edit workspace: Workspace, take spare: List<u8>) -> Unpacked fails Damage {
+  claim if succeeds {
+    crc.crc32c_of(@earlier_checksum, result.log) == @frame.log_checksum
+  }
+
+  claim if block.plain_unpack(@frame.packed, @frame.log_size, @version) returns log {
+    if describes(@frame, @earlier_checksum, log) { succeeds and result.log == log }
+  }
+
   unpacked = workspace.unpack(@frame.packed, @frame.log_size, @version, spare)
   if crc.crc32c(@earlier_checksum, unpacked.log) != @frame.log_checksum { fail :wrong_contents }
   unpacked

@@ -23,6 +23,8 @@ fn product(a: u32, b: u32) -> u32 {
 pub fn join(first: u32, second: u32, second_size: Size) -> u32 {
   // Each byte that follows multiplies the first checksum by x^8.
   claim result == times_x(first, 8 * second_size) ^ second
+  claim never panics
+  claim terminates
 
   var moved = first, power = one >> 8, left = second_size
   spec var exponent = 8
