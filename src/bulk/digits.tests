@@ -1,5 +1,7 @@
 // Each of these compares a quick way with `Format`, which is the plain one.
 
+import arrays
+
 fn plain_token(format: Format, value: Value) -> List<u8> {
   var token = List<u8>()
   expect format.write(value, edit token)
@@ -97,4 +99,73 @@ test "a time with one byte changed is read as its format reads it" {
   token[each(0..token.size)] = "01469 /:.\u{7f}".bytes[each(0..10)]
   day = Day.of(:time_of_day(2), 0) else panic("it's in range")
   expect day.read_token(token) == Format.time_of_day(2).read(token)
+}
+
+// Each half of a word's digits is worked out by itself, so this gives each half every value, with
+// another in each lane.
+test "every four digits are written and read, in both halves of a word" {
+  decimal = Decimal { width: 8, places: 0 }
+  for first in 0..10_000 by lanes {
+    var values = [0; lanes]
+    for k in 0..lanes { values[k] = 10_000 * (first + k) }
+    for row in [
+      values,
+      arrays.map(values, n => n + 9999),
+      arrays.map(values, n => n + n / 10_000),
+    ] {
+      (words, sizes) = decimal.write_whole(row)
+      for k in 0..lanes { expect words[k].le_bytes() == row[k].zero_pad(8).bytes }
+      expect sizes == [8; lanes] and decimal.read_whole(words) == (row, sizes)
+    }
+  }
+}
+
+test "in every short format, a decimal with any byte changed is only read as its format reads it" {
+  (width, places) = (each(0..=8), each(0..=6))
+  (decimal, format) = (Decimal.of(width, places) else return, Format.decimal(width, places))
+  for cut in 0..=8 {
+    number = 90_817_263 / 10.pow(cut)
+    token = plain_token(format, number)
+    (word, size) = decimal.write(number)
+    expect word.le_bytes()[..size] == token[..if token.size <= 8 { token.size } else { 0 }]
+    if size == 0 { continue }
+    expect decimal.read(word_at(token, 0)) == (number, size)
+
+    for at in 0..8 {
+      var changed = word_at(token, 0).le_bytes()
+      for byte in 0..256 {
+        changed[at] = u8(byte)
+        (value, end) = decimal.read(changed.load_le64(0))
+        if end > 0 { expect format.read(changed[..end]) == value }
+      }
+    }
+  }
+}
+
+test "at every precision, both ends of every second are written as the format writes them" {
+  places = each(0..=6)
+  (format, unit) = (Format.time_of_day(places), 10.pow(places))
+  day = Day.of(format, 0) else panic("it's in range")
+  for first in 0..86_400 by lanes / 2 {
+    var values = [0; lanes]
+    for k in 0..lanes { values[k] = (first + k / 2) * unit + k % 2 * (unit - 1) }
+    (clocks, fractions, sizes) = day.write(values)
+    expect day.read(clocks, fractions) == (values, sizes)
+    for k, value in values {
+      token = concat([clocks[k].le_bytes(), fractions[k].le_bytes()])
+      expect token[..sizes[k]] == plain_token(format, value)
+    }
+  }
+}
+
+test "at every precision, a time with any byte changed is read as its format reads it" {
+  places = each(0..=6)
+  format = Format.time_of_day(places)
+  day = Day.of(format, 0) else panic("it's in range")
+  var token = plain_token(format, each(0, 86_400 * 10.pow(places) - 1))
+  at = each(0..token.size)
+  for byte in 0..256 {
+    token[at] = u8(byte)
+    expect day.read_token(token) == format.read(token)
+  }
 }
