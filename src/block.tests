@@ -48,6 +48,21 @@ test "a large block is packed in bulk, nearly as small, whatever the workspace l
   }
 }
 
+fn Workspace.sizes(self) -> (Size, Size, Size) { (@values.size, @codes.size, @stage.size) }
+
+test "a workspace holds no more after several blocks than after one" {
+  log = simulated_log(1_000_000, 1)
+  bytes = padded_copy(log)
+  var packer = Workspace(), unpacker = Workspace()
+  held = List.filled_by(3, _ => {
+    packed = packer.pack(Padded { bytes, size: log.size })
+    expect unpacker.unpack(packed, log.size, versions.latest, []).log == log
+    (packer.sizes(), unpacker.sizes())
+  })
+
+  expect not unpacker.stage.is_empty() and held.all(sizes => sizes == held[0])
+}
+
 // Ways for a value to go from line to line.
 type Habit = missing | counts | fractions | ticks | one_host | few_hosts
 
@@ -89,6 +104,14 @@ test "the farm, and a log that's tiny in bulk, aren't packed a second time" {
   bytes = padded_copy(log)
   var workspace = Workspace()
   expect workspace.pack_in_bulk(Padded { bytes, size: log.size }) is :settled(_)
+}
+
+test "every byte of a block is charged once, whatever its method" {
+  log = simulated_log(each(0, 30, 20_000, 1_000_000), 1)
+  packed = pack(log)
+  spent = unpack(packed, log.size).costs
+  expect spent.total_bytes() == packed.size
+  expect spent.parts.all(cost => cost.bytes >= 0 and cost.count >= 0)
 }
 
 test "a large block with a byte changed doesn't crash" {

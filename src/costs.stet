@@ -47,6 +47,8 @@ const max_text_size = 200
 const max_templates = 20_000
 
 pub fn Costs.charge_template(edit self, text: [u8], cost: Cost) {
+  claim @templates.size <= max_templates
+
   @templates.get_or_insert(text.first_items(max_text_size), Cost {}).add(cost)
   if @templates.size > max_templates {
     @templates = Map.of_pairs(@costliest_templates(max_templates / 2))
@@ -54,6 +56,8 @@ pub fn Costs.charge_template(edit self, text: [u8], cost: Cost) {
 }
 
 pub fn Costs.costliest_templates(self, count: Size) -> List<(List<u8>, Cost)> {
+  claim result.size <= count
+
   var all = @templates.map((text, cost) => (copy text, cost))
   all.sort_by(((_, cost)) => -cost.bytes)
   all.truncate(count)

@@ -32,6 +32,7 @@ pub type Leader<R> {
   received: Int = 0,
   early: Map<Int, R> = Map(),  // Results that came before their turn.
 }
+  claim 0 <= @sent - @received <= @limit <= 2 * max_workers
 
 pub fn Leader.new<R>(limit: Int) -> Leader<R> {
   require 1 <= limit <= 2 * max_workers
