@@ -23,6 +23,7 @@ type Model {
   lengths: NumberModel = NumberModel(),
   distances: NumberModel = NumberModel(),
 }
+  claim @bytes.size == 256
 
 type Match { length: Size = 0, distance: Size = 0 }
 
@@ -104,6 +105,9 @@ pub type Reader { model: Model = Model {}, history: List<u8> = [], capacity: Cap
 pub fn Reader.new(capacity: Capacity) -> Reader { Reader { capacity } }
 
 pub fn Reader.text(edit self, edit decoder: Decoder) -> List<u8> fails Damage {
+  claim never panics
+  claim terminates
+
   start = @history.size
   end = start + decoder.number_up_to(edit @model.sizes, @capacity - start)
   var last_steps = 0

@@ -19,6 +19,7 @@ type Bit = Int where 0 <= it <= 1
 
 // What's been learned about one bit. The chance is in 65,536ths.
 pub type Odds { chance_of_zero: u16 = 1 << 15, seen: u8 = 0 }
+  claim margin <= @chance_of_zero <= 65_536 - margin
 
 pub fn Odds.new() -> Odds { Odds {} }
 
@@ -95,6 +96,7 @@ pub fn Encoder.finish(take self) -> List<u8> {
 
 // `offset` is how far above the bottom of the range the coded number lies.
 pub type Decoder { input: [u8], pub readonly position: Size, offset: u64, range: u64 }
+  claim @range >= min_range
 
 pub fn Decoder.new(input: [u8]) -> Decoder fails Damage {
   offset = input.be64(0) else fail :malformed
@@ -111,8 +113,15 @@ pub inline fn Decoder.bit(edit self, edit odds: Odds) -> Bit fails Damage {
 }
 
 pub inline fn Decoder.symbol(edit self, edit tree: [Odds], width: Width) -> Size fails Damage {
+  claim if succeeds { result < 1 << width }
+
   var path = 1
-  for _ in 0..width { path = 2 * path + @bit(edit tree[path]) }
+  for done in 0..width {
+    invariant 1 << done <= path < 2 << done
+
+    path = 2 * path + @bit(edit tree[path])
+  }
+
   path - (1 << width)
 }
 
@@ -133,13 +142,16 @@ pub inline fn Decoder.raw(edit self, count: Int) -> Int fails Damage {
 }
 
 inline fn Decoder.narrow(edit self, offset: u64, range: u64) fails Damage {
+  proved require range > 0
+
   @offset -= offset
-  @range = range
   if range < min_range {
     next = @input.be32(@position) else fail :malformed
     @position += 4
     @offset = (@offset <<% 32) | u64(next)
     @range = range << 32
+  } else {
+    @range = range
   }
 }
 
@@ -172,6 +184,9 @@ pub fn Encoder.put_number(edit self, edit model: NumberModel, number: Natural) {
 }
 
 pub fn Decoder.number(edit self, edit model: NumberModel) -> Natural fails Damage {
+  claim never panics
+  claim terminates
+
   width = @symbol(edit model.widths, 6)
   if width <= 1 { return width }
   modeled = min(width - 1, modeled_bits)
