@@ -62,7 +62,7 @@ spec fn describes(header: Frame, earlier_checksum: u32, log: [u8]) -> Bool {
 
 fn pack_alone(padded: Padded, edit workspace: Workspace) -> Frame {
   claim describes(result, 0, padded.log())
-  claim block.plain_unpack(result.packed, result.log_size, versions.latest) == padded.log()
+  claim block.unpacks_to(result.packed, padded.log())
 
   log_checksum = crc.crc32c(0, padded.log())
   Frame { log_size: padded.size, log_checksum, packed: workspace.pack(padded) }

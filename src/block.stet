@@ -26,7 +26,7 @@ pub fn Workspace.new() -> Workspace { Workspace {} }
 // unpacks what it has packed, and the second claim rests on that.
 pub fn Workspace.pack(edit self, padded: Padded) -> List<u8> {
   claim result.size <= padded.size
-  claim plain_unpack(result, padded.size, versions.latest) == padded.log()
+  claim unpacks_to(result, padded.log())
 
   log = padded.log()
   packed = match take @pack_in_bulk(padded) {
@@ -52,7 +52,7 @@ type BulkOutcome =
 
 fn Workspace.pack_in_bulk(edit self, padded: Padded) -> BulkOutcome {
   claim if result is :settled(packed) | :in_doubt(packed) {
-    packed.size >= padded.size or plain_unpack(packed, padded.size, versions.latest) == padded.log()
+    packed.size >= padded.size or unpacks_to(packed, padded.log())
   }
 
   if padded.size < min_bulk_size { return :unsuited }
@@ -100,7 +100,7 @@ fn suits_bulk(block: Table, log_size: BlockSize) -> Bool {
 fn pack_adaptively(log: [u8]) -> List<u8> {
   require log.size <= frame.max_block_size
 
-  claim result.size >= log.size or plain_unpack(result, log.size, versions.latest) == log
+  claim result.size >= log.size or unpacks_to(result, log)
 
   packed = concat([[u8(Int(Method.adaptive))], layout.write(slots.to_columns(log), log.size)])
   if packed.size >= log.size { return packed }
@@ -199,6 +199,17 @@ pub fn plain_unpack(packed: [u8], log_size: BlockSize, version: Version) -> List
   }
 }
 
+// To a proof, this is also none if unpacking would crash or hang.
+fn known_log(packed: [u8], log_size: BlockSize) -> List<u8>? {
+  plain_unpack(packed, log_size, versions.latest) catch _ { return none }
+}
+
+pub spec fn unpacks_to(packed: [u8], log: [u8]) -> Bool {
+  packed.size <= log.size <= frame.max_block_size
+    and known_log(packed, log.size) is some(found)
+    and found == log
+}
+
 fn plain_unpack_bulk(packed: [u8], log_size: BlockSize, version: Version) -> List<u8> fails Damage {
   rendering.plain_restore(plain_read_table(packed, log_size, version).0, log_size)
 }
@@ -207,4 +218,18 @@ fn plain_read_table(packed: [u8], log_size: BlockSize, version: Version) -> (Tab
     fails Damage {
   var codes = List<Int>()
   bulk_layout.read(packed, log_size, version, [], edit codes)
+}
+
+// Whatever the two cores' buffers hold, one unpacks what the other packed.
+pub fn comes_back(
+  padded: Padded,
+  edit packer: Workspace,
+  edit unpacker: Workspace,
+  take spare: List<u8>,
+) -> Bool {
+  claim succeeds and result
+
+  packed = packer.pack(padded)
+  prove known_log(packed, padded.size) is some(log) and log == padded.log()
+  unpacker.unpack(packed, padded.size, versions.latest, spare).log == padded.log()
 }
