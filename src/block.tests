@@ -204,3 +204,20 @@ test "well-coded numbers that make no sense don't crash" (
 
   expect_no_crash(concat([[u8(Int(Method.adaptive))], layout.write(forged, 10_000)]), 10_000)
 }
+
+test "a block with runs of bytes overwritten doesn't crash" (runs: List<(u16, List<u8>)>) {
+  log = simulated_log(4000, 1)
+  bytes = padded_copy(log)
+  var codes = List<Int>()
+  block = matching.to_table(Padded { bytes, size: log.size }, [])
+  packed = each(pack(log), bulk_layout.write([u8(Int(Method.bulk))], block, edit codes))
+  for (place, run) in runs {
+    // Generated places are mostly small, so they're counted from both ends.
+    for at in [Int(place) % packed.size, packed.size - 1 - Int(place) % packed.size] {
+      expect_no_crash(
+        concat([packed[..at], run, packed[min(at + run.size, packed.size)..]]),
+        log.size,
+      )
+    }
+  }
+}
