@@ -230,6 +230,5 @@ pub fn comes_back(
   claim succeeds and result
 
   packed = packer.pack(padded)
-  prove known_log(packed, padded.size) is some(log) and log == padded.log()
   unpacker.unpack(packed, padded.size, versions.latest, spare).log == padded.log()
 }

@@ -28,7 +28,6 @@ pub fn join(first: u32, second: u32, second_size: Size) -> u32 {
 
   var moved = first, power = one >> 8, left = second_size
   spec var exponent = 8
-  prove power == times_x(one, 8) by { crc.shift_byte_splits(one, polynomial) }
   while left > 0 {
     invariant exponent >= 0 and power == times_x(one, exponent)
     invariant times_x(moved, exponent * left) == times_x(first, 8 * second_size)
@@ -37,7 +36,6 @@ pub fn join(first: u32, second: u32, second_size: Size) -> u32 {
     proof product_with_power(power, exponent)
     proof crc.shift_bits_add(moved, polynomial, exponent, exponent * (left - 1))
     proof crc.shift_bits_add(one, polynomial, exponent, exponent)
-    prove 2 * exponent * (left / 2) == exponent * (left - left % 2)
     if left % 2 == 1 { moved = product(moved, power) }
     power = product(power, power)
     left /= 2

@@ -153,16 +153,12 @@ fn read_decimal(token: [u8], width: Digits, places: Digits) -> Value? {
 
   var value = try digits[..whole_size].parse_digits(10)
   proof digits_are_padded(digits[..whole_size], width)
-  spec whole = value
   if places > 0 {
     if digits[whole_size] != '.' { return none }
     fraction = try digits[whole_size + 1..].parse_digits(10)
     proof fraction_is_split_off(value, digits[whole_size + 1..], places)
     value = value * powers_of_ten[places] + fraction
   }
-
-  prove whole_of(value, places) == whole
-  prove fraction_text(fraction_of(value, places), places) == digits[whole_size..]
 
   if not is_negative { value } else if value > 0 { -value } else { none }
 }

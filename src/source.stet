@@ -58,8 +58,6 @@ pub fn cut_file<E>(file: io.File, size: Size, limit: BlockLimit, visit: fn(take 
 
   var at = 0
   while at < size {
-    invariant 0 <= at <= size and has_reached(at)
-
     end = block_end(file, size, at, limit)
     hand_over(at, end, visit)
     at = end
@@ -108,7 +106,6 @@ fn last_line_end(file: io.File, start: Int, end: Int) -> Int {
 
   var probe = [u8(0); probe_size], to = end
   while to > start {
-    invariant start <= to <= end
     invariant every log: List<u8> {
       if io.holds(file.name, log) { has_no_newline(log, to, end) }
     }
@@ -122,7 +119,6 @@ fn last_line_end(file: io.File, start: Int, end: Int) -> Int {
     }
 
     found = probe[..to - from].find_last('\n')
-    prove every i in from + (found else -1) + 1..to { probe[i - from] != '\n' }
     if found is some(newline) { return from + newline + 1 }
     to = from
   }

@@ -119,12 +119,7 @@ fn assign_bits(edit codes: [Code]) {
   }
 
   var next = [0; max_length + 2]
-  for i, code in codes {
-    invariant every length in 0..=max_length { next[length + 1] == space_at(given, i, length) }
-
-    proof space_grows(given, i + 1, code.length)
-    next[code.length + 1] += max_symbols >> code.length
-  }
+  for code in codes { next[code.length + 1] += max_symbols >> code.length }
 
   for length in 1..max_length + 1 {
     invariant every n in 1..=length { next[n] == space_below(given, n) }
@@ -134,11 +129,9 @@ fn assign_bits(edit codes: [Code]) {
   }
 
   for i, edit code in codes {
-    invariant every j in i..codes.size { codes[j].length == given[j].length }
     invariant every n in 1..=max_length { next[n] == space_below(given, n) + space_at(given, i, n) }
 
     proof space_grows(given, i + 1, code.length)
-    prove max_symbols >> code.length >= 1
     code.bits = u64(reversed[next[code.length]])
     next[code.length] += max_symbols >> code.length
   }

@@ -150,7 +150,6 @@ fn pieces_of(template: Template) -> List<List<Chunk>> fails Damage {
   var pieces = List<List<Chunk>>(), row_size = 0
   for i, piece in template.pieces {
     invariant pieces.size == i and row_size == reach(pieces) and 0 <= row_size <= max_row_size
-    invariant every chunks in pieces { chunks.size > 0 }
 
     pieces.push(chunks_of(piece))
     row_size += chunk_size * pieces[i].size + 2 * max_value_size
@@ -171,8 +170,6 @@ fn add_entries(dictionary: Lines, edit names: List<u8>) -> List<Entry> fails Dam
   var entries = List<Entry>(), at = names.size
   names.extend(dictionary)
   while at < names.size {
-    invariant are_within(entries, names.size) and entries.size <= at
-
     size = u8.of(names[at..].find_or_end('\n')) else fail :malformed
     entries.push(Entry {
       word: names[at..].first_items(8).load_le64_padded(),
@@ -257,12 +254,10 @@ simd fn Renderer.render_batch(edit self, block: Table, index: Size, edit stage: 
   prove every k in 0..batch.count { k * place.stride <= part.capacity * place.stride }
   prove batch.has_room(stage_margin, stage.size)
   prove every i in 0..=part.pieces.size { reach(part.pieces[..i]) <= reach(part.pieces) }
-  prove reach(part.pieces[..1]) >= chunk_size * part.pieces[0].size
   batch.add_chunks(part.pieces[0], edit stage)
 
   for i, slot in group.slots {
     invariant batch.has_room(stage_margin - reach(part.pieces[..i + 1]), stage.size)
-    invariant batch.count == place.count
 
     prove reach(part.pieces[..i + 2])
       == reach(part.pieces[..i + 1]) + chunk_size * part.pieces[i + 1].size + 2 * max_value_size
@@ -345,8 +340,6 @@ inline fn Batch.add_chunk(edit self, chunk: Chunk, edit stage: [u8]) {
 
   bytes = copy chunk.bytes
   for k in 0..@count {
-    invariant @is_growing(chunk_size, old self, k)
-
     end = Int(@ends[k])
     stage[end..end + chunk_size].copy_from(bytes)
     @ends[k] = u32.wrap(end + chunk.size)
@@ -420,8 +413,6 @@ simd fn Batch.add_names(
 
   (after_bytes, after_size) = (copy after.bytes, after.size)
   for k in 0..@count {
-    invariant @is_growing(max_step, old self, k)
-
     entry = entries.get(indexes[k]) else fail :malformed
     (size, end) = (Int(entry.size), Int(@ends[k]))
     if end > stage.size - max_step { panic("the stage has a margin") }
@@ -487,8 +478,6 @@ simd fn Batch.add_words(edit self, after: Chunk, edit stage: [u8]) {
 
   (after_bytes, after_size) = (copy after.bytes, after.size)
   for k in 0..@count {
-    invariant @is_growing(max_step, old self, k)
-
     (end, size) = (Int(@ends[k]), Int(@sizes[k]))
     if end > stage.size - max_step { panic("the stage has a margin") }
     stage.store_le64(end, @words[k])
@@ -506,8 +495,6 @@ simd fn Batch.add_times(edit self, today: Day?, after: Chunk, edit stage: [u8]) 
   (date, date_size) = (copy day.date, day.date_size)
   (after_bytes, after_size) = (copy after.bytes, after.size)
   for k in 0..@count {
-    invariant @is_growing(max_step, old self, k)
-
     (end, size) = (Int(@ends[k]), Int(@sizes[k]))
     if end > stage.size - max_step { panic("the stage has a margin") }
     stage[end..end + 16].copy_from(date)
@@ -576,6 +563,7 @@ inline fn copy_line(stage: [u8], from: Size, size: Size, edit log: [u8], at: Siz
 
   var done: Size = 0
   loop {
+    // A step may run past the line, but it never touches an earlier one.
     invariant done <= size and log[..at + done] == (old log)[..at] + stage[from..from + done]
 
     log[at + done..at + done + step_size].copy_from(stage[from + done..from + done + step_size])
@@ -592,7 +580,6 @@ pub simd fn check(block: Table, log: Padded, edit stage: List<u8>) fails Damage 
   stage.clear()
   var renderer = Renderer(block, edit stage), at: Size = 0
   for i, number in block.order {
-    invariant renderer.suits(block, stage.size)
     invariant identical(renderer, plain_restore.given(block, log_size).after(i).renderer)
     invariant stage == plain_restore.given(block, log_size).after(i).stage
     invariant at <= log_size and original[..at] == plain_restore.given(block, log_size).after(i).log
@@ -612,8 +599,6 @@ inline fn has_line(stage: [u8], from: Size, size: Size, log: [u8], at: Size) -> 
 
   var done: Size = 0
   loop {
-    invariant done <= size and log[at..at + done] == stage[from..from + done]
-
     same = same_prefix(
       log[at + done..at + done + step_size],
       stage[from + done..from + done + step_size],

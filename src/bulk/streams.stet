@@ -491,7 +491,6 @@ proof fn first_fits(symbol: Size, precision: Precision) {
   extra = extra_width(symbol, precision)
   top = symbol / 2 - (extra << precision)
   prove 0 <= top < 2 << precision by { cases precision }
-  prove top < 1 << (max_width - extra)
   prove (top + 1) * (1 << extra) <= 1 << max_width by { cases extra }
 }
 

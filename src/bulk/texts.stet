@@ -124,7 +124,6 @@ pub fn read(edit reader: bits.Reader, edit history: List<u8>, capacity: Size) fa
   for i, run in runs {
     invariant done >= 0 and done == runs[..i].sum() and history.size <= (2 * i + 1) * (1 << 25)
 
-    prove runs[..i + 1].sum() <= runs.sum()
     history.extend(bytes[done..done + run])
     done += run
     if not 1 <= distances[i] <= history.size { fail :malformed }

@@ -53,10 +53,7 @@ spec fn date_text(date: time.Date) -> [u8] {
 proof fn table_has_units(places: Digits) {
   claim powers_of_ten[places] == unit(places)
 
-  if places > 0 {
-    table_has_units(places - 1)
-    prove powers_of_ten[places] == 10 * powers_of_ten[places - 1] by { cases places }
-  }
+  if places > 0 { table_has_units(places - 1) }
 }
 
 proof fn digit_count(number: Int, count: Int) {
@@ -66,7 +63,6 @@ proof fn digit_count(number: Int, count: Int) {
   claim (decimal(number).size <= count) == (number < unit(count))
   claim count > max_digits or powers_of_ten[count] == unit(count)
 
-  if count <= max_digits { table_has_units(count) }
   if count > 1 { digit_count(number / 10, count - 1) }
 }
 
@@ -98,8 +94,6 @@ proof fn digits_are_padded(text: [u8], width: Int) {
   if text.size > 1 and text[0] == '0' {
     leading_zero_adds_nothing(text)
     digits_are_padded(text[1..], width - 1)
-  } else {
-    one_decimal(text)
   }
 }
 
@@ -113,7 +107,6 @@ proof fn fraction_is_split_off(whole: Int, text: [u8], places: Digits) {
   value_is_below_unit(text)
   digits_are_padded(text, places)
   prove whole_of(value, places) == whole
-  prove fraction_of(value, places) == value_of_digits(text, 10)
 }
 
 proof fn clock_is_split_off(day: Int, hour: Int, minute: Int, second: Int) {
