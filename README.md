@@ -40,6 +40,8 @@ For that log, gzip takes 10.0 MB and xz 5.8 MB. On four cores with AVX-512, 2 GB
 | `unpack` to a file, where writing it is the limit | 0.8 s | 47 MB |
 | `unpack` to /dev/null | 0.35 s | 53 MB |
 
+From a pipe, `pack` took 76 MB for 10 GB.
+
 With only AVX2 it's about a fifth slower. Free text and first-version archives take about seven times
 as long. The worst of a dozen 40 MB inputs that were made to be awkward took 2.5 s, and 170 MB for
 each core. Logs that aren't mostly numbers in fixed messages gain less: a package manager's came out
@@ -50,8 +52,9 @@ Logs with slow counters and clocks, unusual starts or names that stay the same s
 most 1.25 times what the first release made of them, plus 1,000 bytes. Most come out far smaller.
 That's measured and not guaranteed, and these limits remain:
 - Many such logs are packed twice, as described below. That takes about as long as the first release
-  did, which is some seven times the farm's time, and 75 to 95 MB on four cores. With lines of
-  only four bytes, it took 290 MB.
+  did, which is some seven times the farm's time, and up to about 140 MB on four cores. Piped in,
+  a log in the style of Blender's Cycles peaked at 88 MB after 100 MB, 120 MB after 5 GB and 137 MB
+  from 20 to 50 GB. With lines of only four bytes, it took 290 MB, and a longer log may take more.
 - A slot has one format in each block. If its numbers change format partway, and vary on both sides,
   those on one side are kept literally. Numbers that come only in the last or first sixteenth or so
   of a message's lines may be kept as names. The first release did much the same.
@@ -68,7 +71,7 @@ that the adaptive method may do much better, the block is packed both ways, and 
 | Files | Job |
 |-|-|
 | tokens, templates, fields | Split lines into tokens, cluster similar lines, and group their slots |
-| formats | Read and write numbers and timestamps, exactly or not at all |
+| formats, proofs/formats | Read and write numbers and timestamps, exactly or not at all |
 | bulk/sorting | Guess each line's template from a hash, so that few lines have to be split |
 | bulk/matching, digits, names | Read one slot of many lines at once, into a table or a dictionary |
 | bulk/table, rendering | Hold those columns, and rebuild the log from them |
@@ -85,33 +88,65 @@ The format is described at the tops of archive.stet, frame.stet, block.stet and 
 files.
 
 ## What's proved
-- A block's frame is accepted exactly when it's whole, its sizes are possible and its checksums
-  match, and reading one can't crash. A frame that was written is read back as it was. One that's
-  cut short, or has any one byte changed, is refused.
-- In the adaptive method, a number is recovered from its code, given the same earlier values. That
-  the packer and the unpacker do have the same earlier values isn't proved, and nor is any of the
-  bulk method's coding, but the next check covers both.
+The rules are those of NOTES.md.
+
+**Every byte comes back (rule 1).**
+- A block that `pack` has finished unpacks to its log, by any method, whatever either core worked on
+  before (`comes_back` in block.stet). This rests on the check that's made on every run, below. That
+  the coders always pass that check is only tested.
+- A block's frame gets the checksum that `unpack` will look for, given the one before it. Passing
+  the frames between the cores and writing them in order is only tested.
+- A large file is cut into pieces that follow each other from its first byte to its last, with none
+  empty or too large. If the file doesn't change, each cut follows the same rule as a pipe's. The
+  loop that cuts a pipe, and loading the pieces, are only tested.
 - A packed block is never larger than the original, apart from its 20-byte header.
 
+**No value is tidied (rule 2).**
+- A format only reads a number or a timestamp that it would write again exactly.
+- In the adaptive method, a number is recovered from its code, given the same earlier values.
+- The bulk method's vector readers and writers aren't proved to agree with the formats. If they
+  changed a value, the check would stop `pack`.
+
+**Damage is refused (rule 3).**
+- A block's frame is accepted exactly when it's whole, its sizes are possible and its checksums
+  match. A frame that was written is read back as it was. One that's cut short, or has any one byte
+  changed, is refused.
+- An unpacked block is refused unless it has its frame's checksum of the log.
+
+**No archive crashes or hangs the command (rule 4),** for these parts only:
+- Reading a frame can't crash.
+- In bulk, no bytes crash or hang the readers of streams, texts and the order of lines. That leaves
+  out the stack, but streams nest at most four deep. No table crashes or hangs the code that rebuilds
+  the log, so the stage's margin is always enough.
+- In the adaptive method, no bytes crash or hang the readers of numbers and texts.
+- What joins those up is only tested: both layout.stet files, bulk/codings, columns and the report.
+
+**Memory is bounded (rule 5),** in that at most 16 blocks are with the workers at once, and a report
+keeps at most 20,000 templates. Nothing is proved about bytes of memory.
+
 ## What's checked on every run
-- `pack` unpacks each block that it compresses, and compares it with the original before writing it.
-  If they ever differed, it would stop with exit code 101, and save nothing to `-o`. For a block in
-  bulk, it compares each line where `unpack` would copy it out. That the two agree is only tested.
+- `pack` decodes each block that it compresses, and compares it with the original before writing it.
+  If they ever differed, it would stop with exit code 101, and save nothing to `-o`.
 - `unpack` and `report` check each block's size, and a CRC of the whole log so far, before they use
   the block. CRCs catch accidents, and not forgery.
 
 ## What's only tested
 - Whole logs come back, with odd spacing, leading zeros, oversized numbers, junk or no last newline.
-  So do archives that were kept from each of the format's three versions.
+- So do archives that were kept from each of the format's three versions. Each version has one of
+  several blocks, the first has one with long streams, and the others have one in bulk.
 - How a log begins, and how long its values hold still, make little difference to its archive's
   size. test/sizes.sh holds such logs to the first release's sizes.
-- The bulk method's vector code reads and writes what the plain, value-at-a-time code does.
-- The archive is the same from a file or a pipe, and on any number of cores. The blocks' checksums
-  are joined into the whole log's.
-- A slot only reads a value that it would write again exactly.
+- The bulk method's vector code reads and writes what the plain, value-at-a-time code does. That's
+  tried for every second of the day, every group of four digits, and any byte in each place of some
+  tokens.
+- The archive is the same from a file or a pipe, and on any number of cores.
 - A whole archive is refused if it's cut short anywhere, or a block is lost, repeated or moved.
-- A forged block with the right checksum doesn't crash the decoder.
+- A forged block with the right checksum doesn't crash the decoder, whether bits or runs of bytes
+  were changed, or it was written properly from a table that makes no sense.
+- A core's buffers don't grow when a block is repeated, and `pack` and `unpack` stop reading while
+  nobody takes their output.
 - A failed command, a kill or a power cut leaves the old output file or the new one.
 - The report's parts add up to the size of the archive.
 
-Speed and memory were measured by hand.
+Speed and memory were measured by hand. slow/memory.sh, which takes a few minutes and isn't in the
+gate, fails if 10 GB of log takes over 1.5 times the memory of 500 MB.
