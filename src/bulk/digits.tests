@@ -1,7 +1,5 @@
 // Each of these compares a quick way with `Format`, which is the plain one.
 
-import arrays
-
 fn plain_token(format: Format, value: Value) -> List<u8> {
   var token = List<u8>()
   expect format.write(value, edit token)
@@ -105,18 +103,13 @@ test "a time with one byte changed is read as its format reads it" {
 // another in each lane.
 test "every four digits are written and read, in both halves of a word" {
   decimal = Decimal { width: 8, places: 0 }
+  (times, plus) = each((10_000, 0), (10_000, 9999), (10_001, 0))
   for first in 0..10_000 by lanes {
     var values = [0; lanes]
-    for k in 0..lanes { values[k] = 10_000 * (first + k) }
-    for row in [
-      values,
-      arrays.map(values, n => n + 9999),
-      arrays.map(values, n => n + n / 10_000),
-    ] {
-      (words, sizes) = decimal.write_whole(row)
-      for k in 0..lanes { expect words[k].le_bytes() == row[k].zero_pad(8).bytes }
-      expect sizes == [8; lanes] and decimal.read_whole(words) == (row, sizes)
-    }
+    for k in 0..lanes { values[k] = times * (first + k) + plus }
+    (words, sizes) = decimal.write_whole(values)
+    for k in 0..lanes { expect words[k].le_bytes() == values[k].zero_pad(8).bytes }
+    expect sizes == [8; lanes] and decimal.read_whole(words) == (values, sizes)
   }
 }
 
