@@ -58,6 +58,11 @@ test "if many lines don't match, the template is learned again" {
   expect block.leftovers == [] and block.dictionaries == ["bad\nfab\n".bytes]
 }
 
+test "blank lines aren't given room for the slots of a line of numbers" {
+  log = "{"1/".repeat(63)}1\n" + "\n".repeat(1000) + "{"2/".repeat(63)}2\n"
+  expect table_of(log).values.size <= log.size
+}
+
 test "the farm's lines nearly all match" {
   log = simulated_log(300_000, 1)
   expect table_of(log).leftovers.size < log.size / 30
