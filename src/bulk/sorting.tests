@@ -48,6 +48,18 @@ test "a wrong guess is put right when it's reconsidered" {
   expect shown(sorter.guess().templates) == ["it was a * day\n"]
 }
 
+// A table has room for every value that's guessed. These lines all have the same signature.
+test "no line is guessed to have more values than bytes" (kinds: List<(u8, u8)>) {
+  lines = kinds.flat_map(((width, copies)) => {
+    List.filled_by(copies % 8, i => "{i}/".repeat(width % 80) + "\n")
+  })
+
+  guesses = guessed(lines.join(""))
+  for i, number in guesses.order {
+    expect number == leftover or guesses.templates[number - 1].slot_count() <= lines[i].size
+  }
+}
+
 test "the farm's common messages are those that a look at every line finds" {
   log = simulated_log(100_000, 1)
   expect shown(guessed(log).templates)[..10] == shown(templates.learn(log).templates)[..10]
