@@ -85,6 +85,7 @@ pub fn Learner.place(edit self, start: Int) -> u16? {
 }
 
 pub fn Learner.cluster_count(self) -> Size { @clusters.size }
+pub fn Learner.token_count(self, index: Size) -> u8 { u8(@clusters[index].tokens.count_ones()) }
 
 // Whether a token that's expected to change has been the same in all of the cluster's lines.
 pub fn Learner.has_fixed_values(self, index: Size) -> Bool {

@@ -13,10 +13,9 @@ fn read_back(bytes: [u8], log_size: BlockSize) -> (Table, Costs) {
   read(bytes, log_size, versions.latest, [], edit codes)
 }
 
-// A scrappy log can have more values than bytes, so the reader is given room for those.
 fn expect_back(log: [u8]) {
   bytes = written(table_of(log))
-  (block, spent) = read_back(bytes, 4 * log.size)
+  (block, spent) = read_back(bytes, log.size)
   expect plainly_restored(block) == log and spent.total_bytes() == bytes.size
 }
 

@@ -57,7 +57,7 @@ inline fn sign(log: [u8], start: Size) -> (u32, Size) {
 type ClusterNumber = u16
 
 // An entry of the table of signatures, which is empty if its cluster is 0.
-type Seen { signature: u32 = 0, cluster: ClusterNumber = 0 }
+type Seen { signature: u32 = 0, cluster: ClusterNumber = 0, token_count: u8 = 0 }
 
 const seen_bits = 13
 
@@ -109,9 +109,13 @@ pub fn Sorter.new(log: Padded) -> Sorter {
       var cluster = seen[at].cluster
       if end - start > max_line_size {
         cluster = 0
-      } else if cluster == 0 {
+      } else if cluster == 0 or end - start < seen[at].token_count {
+        // A guess is given room for all of its values, so a line must be long enough to hold them.
         cluster = place(edit learner, start)
-        if seen_count < max_signatures { seen[at] = Seen { signature, cluster } }
+        if cluster != 0 and seen_count < max_signatures {
+          seen[at] = Seen { signature, cluster, token_count: learner.token_count(cluster - 1) }
+        }
+
         seen_count += 1
       }
 
