@@ -67,6 +67,13 @@ test "a value costs no more for holding still" (runs: List<(u8, Run)>, noise: u8
   expect bytes.size <= written(restless, kind).size * 5 / 4 + 5 * runs.size + 40
 }
 
+test "a run is found among values that share its symbol" {
+  var rng = random.new(9)
+  restless = List.filled_by(180, _ => rng.below(256))
+  expect written(restless + List.filled(93, 128), :differences).size
+    <= written(restless, :differences).size + 10
+}
+
 type Period = Int where 10 <= it <= 200
 
 test "a slow counter's steps cost almost nothing, wherever they fall" (period: Period) {
