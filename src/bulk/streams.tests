@@ -74,6 +74,18 @@ test "a run is found among values that share its symbol" {
     <= written(restless, :differences).size + 10
 }
 
+// A stray value far below the rest crowds them into a few symbols.
+test "saying each value again costs little, wherever the values lie" (
+  distance: u32,
+  copies: u8,
+  kind: Kind,
+) {
+  var rng = random.new(copies)
+  once = [0].list() + List.filled_by(300, _ => Int(distance) + rng.below(1000))
+  held = once.flat_map(value => List.filled(2 + copies % 8, value))
+  expect written(held, kind).size <= written(once, kind).size * 5 / 4
+}
+
 type Period = Int where 10 <= it <= 200
 
 test "a slow counter's steps cost almost nothing, wherever they fall" (period: Period) {
