@@ -83,7 +83,7 @@ fn put_at(edit writer: Writer, values: [Int], kind: Kind, depth: Int) {
   // A table takes about five bits for each symbol. Plain values are quicker, so they win a tie.
   codes = huffman.build(counts)
   cost = codes.sum(code => 5 + Int(counts[code.symbol]) * total_width(code, precision))
-  if depth < max_depth and holds_still(values, counts) {
+  if depth < max_depth and holds_still(values, counts, precision) {
     (before, start) = (writer.tip, writer.position())
     put_runs(edit writer, values, kind, depth)
     if writer.position() - start < min(cost, width * values.size) { return }
@@ -206,9 +206,14 @@ pub simd fn count_repeats(values: [Int]) -> Size {
 }
 
 // Whether values repeat clearly more often than their symbols' counts would have them do by chance.
-fn holds_still(values: [Int], counts: [u32]) -> Bool {
-  by_chance = counts.sum(count => Int(count) * Int(count)) / values.size
-  count_repeats(values) > by_chance + values.size / 16
+// A symbol's values are taken to be equally likely, since that's how they'd be paid for.
+fn holds_still(values: [Int], counts: [u32], precision: Precision) -> Bool {
+  var equal_pairs = 0
+  for symbol, count in counts {
+    equal_pairs += (Int(count) * Int(count)) >> extra_width(symbol, precision)
+  }
+
+  count_repeats(values) > equal_pairs / values.size + values.size / 16
 }
 
 fn put_runs(edit writer: Writer, values: [Int], kind: Kind, depth: Int) {

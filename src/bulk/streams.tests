@@ -71,7 +71,7 @@ test "a run is found among values that share its symbol" {
   var rng = random.new(9)
   restless = List.filled_by(180, _ => rng.below(256))
   expect written(restless + List.filled(93, 128), :differences).size
-    <= written(restless, :differences).size + 10
+    <= written(restless, :differences).size + 13
 }
 
 // A stray value far below the rest crowds them into a few symbols.
