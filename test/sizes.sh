@@ -65,3 +65,9 @@ check "tasks that overlap, with their timings" 465433 '
     k = int(i / 1000) + noise % 4
     printf "node%d sh%d took %d ms\n", 37 * k % 200, 7 * k % 300, noise / 4
   }'
+
+check "a start with a plain number where a pair comes later" 441 '
+  for (i = 0; i < 73976; i++) {
+    sample = i < 9000 ? i : i % 1024 "/1024"
+    printf "the renderer is now at its sample %s of the frame\n", sample
+  }'
