@@ -62,7 +62,10 @@ type StartSize = Int where 1 <= it <= 9000
 
 fn expect_little_difference(start: Start, start_size: StartSize, rest: Rest) {
   first = List.filled_by(start_size, i => start.line(i)).join("")
-  second = List.filled_by(3000, i => rest.line(i)).join("")
+  expect_as_small_together(first, List.filled_by(3000, i => rest.line(i)).join(""))
+}
+
+fn expect_as_small_together(first: Str, second: Str) {
   expect written_size(first + second) <= (written_size(first) + written_size(second)) * 5 / 4 + 100
 }
 
@@ -72,6 +75,25 @@ test "how a log begins makes little difference to what the rest costs" {
 
 test "nor does the length of its start" (start: Start, start_size: StartSize, rest: Rest) {
   expect_little_difference(start, start_size, rest)
+}
+
+// Ways to write a counter that split into different tokens, and yet give a line the same signature.
+type Shape = alone | out_of | version | file_name | path
+
+fn Shape.lines(self, count: Size) -> Text {
+  List
+    .filled_by(count, i => match self {
+      :alone => "it is at {i} now\n"
+      :out_of => "it is at {i}/3000 now\n"
+      :version => "it is at 1.2.{i} now\n"
+      :file_name => "it is at face.{i}.abc now\n"
+      :path => "it is at {i / 100}/{i}/cafe now\n"
+    })
+    .join("")
+}
+
+test "nor does the shape that its values have at first" {
+  expect_as_small_together(each(Shape.all).lines(each(1, 500, 9000)), each(Shape.all).lines(3000))
 }
 
 test "more lines or values than the log has bytes are refused" {
