@@ -50,6 +50,12 @@ pub inline fn split(line: [u8], visit: fn(Int, Int, Bool)) {
   }
 }
 
+pub fn count_in(text: [u8]) -> Size {
+  var count = 0
+  split(text, (_, _, _) => { count += 1 })
+  count
+}
+
 // Returns the end of the timestamp or the number that starts here, if one does.
 pub inline fn value_end(line: [u8], start: Int) -> Int? {
   first_digit = start + Int(line[start] == '-')

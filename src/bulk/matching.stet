@@ -16,15 +16,15 @@ import ./table {
   Chunk, Group, Literal, Slot, Table, batch_size, chunk_size, lanes, max_value_size, row_at,
 }
 
-// If more than one line in this many doesn't match, the learner sees them, and it's all done again.
-const lines_per_miss = 256
+// If over one line in this many is suspect, the learner sees them, and it's all done again.
+const lines_per_suspect = 256
 
 // `values` is only passed for its memory.
 pub fn to_table(log: Padded, take values: List<Int>) -> Table {
   var sorter = Sorter(log)
-  (first_try, misses) = match_guesses(log, edit sorter, values)
-  if misses.size * lines_per_miss <= first_try.order.size { return first_try }
-  sorter.reconsider(misses)
+  (first_try, suspects) = match_guesses(log, edit sorter, values)
+  if suspects.size * lines_per_suspect <= first_try.order.size { return first_try }
+  sorter.reconsider(suspects)
   match_guesses(log, edit sorter, take first_try.values).0
 }
 
@@ -37,7 +37,7 @@ type Matcher {
   misses: List<u32> = [],
 }
 
-// Also returns the lines that didn't match.
+// Also returns the suspect lines: those that didn't match, and all that are in a mixed group.
 fn match_guesses(log: Padded, edit sorter: Sorter, take values: List<Int>) -> (Table, List<u32>) {
   var guesses = sorter.guess()
   field_of = fields.assign(guesses.templates)
@@ -50,12 +50,14 @@ fn match_guesses(log: Padded, edit sorter: Sorter, take values: List<Int>) -> (T
 
   table.make_room(edit values, value_count)
   var matcher = Matcher { log: log.bytes, starts: sorter.starts, names, values }
-  var groups = List<Group>(), start = 0
+  var groups = List<Group>(), mixed = List<u32>(), start = 0
   for i, template in take guesses.templates {
     line_count = guesses.bounds[i + 2] - guesses.bounds[i + 1]
     lines = guesses.lines[guesses.bounds[i + 1]..]
+    survey = matcher.survey(template, lines[..line_count])
+    if survey.is_mixed { mixed.extend(lines[..line_count]) }
     var slots = List<Slot>()
-    for k, format in matcher.choose_formats(template, lines[..line_count]) {
+    for k, format in survey.formats {
       slots.push(Slot { field: field_of[slot_bounds[i] + k], format, start })
       start += line_count + lanes
     }
@@ -77,12 +79,15 @@ fn match_guesses(log: Padded, edit sorter: Sorter, take values: List<Int>) -> (T
     values: take matcher.values,
   }
 
-  (block, take matcher.misses)
+  (block, matcher.misses + mixed)
 }
 
-// Returns each slot's format, going by lines from all over the block. The more lines there are, the
-// more it's worth looking at.
-simd fn Matcher.choose_formats(self, template: Template, lines: [u32]) -> List<Format?> {
+// A group is mixed if one of its slots takes several tokens, such as 17/240, for one value. That
+// line matches, but would cost far less with a template of its own.
+type Survey { formats: List<Format?>, is_mixed: Bool }
+
+// This goes by lines from all over the block. The more there are, the more it's worth looking at.
+simd fn Matcher.survey(self, template: Template, lines: [u32]) -> Survey {
   log = @log
   count = min((lines.size / 32).clamp(3, 32), lines.size)
   var rests = List<Span>()
@@ -94,8 +99,8 @@ simd fn Matcher.choose_formats(self, template: Template, lines: [u32]) -> List<F
     }
   }
 
-  var sample = List<Span>()
-  template.pieces[1..].map(piece => {
+  var sample = List<Span>(), is_mixed = false
+  chosen = template.pieces[1..].map(piece => {
     sample.clear()
     for edit rest in rests {
       size = value_size(log, rest, piece) else continue
@@ -106,8 +111,13 @@ simd fn Matcher.choose_formats(self, template: Template, lines: [u32]) -> List<F
       if sample.last()?.of(log) != value.of(log) { sample.push(value) }
     }
 
+    is_mixed |= sample.any(value => tokens.count_in(value.of(log)) > 1)
     numbers.choose_format(log, sample)
   })
+
+  // In a line with too many tokens, the last slot is meant to take several.
+  first = log[@starts[lines[0]]..@starts[lines[0] + 1] - 1]
+  Survey { formats: chosen, is_mixed: is_mixed and tokens.count_in(first) < tokens.max_tokens }
 }
 
 // Up to a batch of lines, and where the value in the slot that's being read is in each. A slot's

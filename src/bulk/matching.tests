@@ -58,6 +58,14 @@ test "if many lines don't match, the template is learned again" {
   expect block.leftovers == [] and block.dictionaries == ["bad\nfab\n".bytes]
 }
 
+test "lines with more tokens than a template can have aren't suspect" {
+  log = List.filled_by(10, i => "{i} ".repeat(tokens.max_tokens + 2) + "\n").join("")
+  bytes = padded_copy(log)
+  padded = Padded { bytes, size: log.size }
+  var sorter = Sorter(padded)
+  expect match_guesses(padded, edit sorter, []).1 == []
+}
+
 test "blank lines aren't given room for the slots of a line of numbers" {
   log = "{"1/".repeat(63)}1\n" + "\n".repeat(1000) + "{"2/".repeat(63)}2\n"
   expect table_of(log).values.size <= log.size
