@@ -71,3 +71,16 @@ check "a start with a plain number where a pair comes later" 441 '
     sample = i < 9000 ? i : i % 1024 "/1024"
     printf "the renderer is now at its sample %s of the frame\n", sample
   }'
+
+check "a start with thousands of kinds of line" 83529 '
+  for (i = 0; i < 66000; i++) {
+    noise = (noise * 75 + 74) % 65537
+    if (i > 0 && i <= 6000) {
+      for (k = 0; k < 6; k++) printf "%c", 65 + (noise = (noise * 75 + 74) % 65537) % 26
+      print ""
+    } else if (i > 0 && i % 10 == 0) {
+      printf "frame %d bucket %d of %d, ray %d of %d\n", i, 3 * i, 7 * i, 11 * i, 13 * i
+    } else {
+      printf "the renderer has finished one more of its buckets and it took %d ms\n", noise % 100
+    }
+  }'
