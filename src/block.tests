@@ -81,6 +81,10 @@ fn Habit.value(self, line: Int, run: Int, edit rng: random.Rng) -> Text {
 const messages: [Str] = ["is loading its scene", "has one more bucket done", "went to disk"]
 
 // The adaptive method is the first release's.
+fn expect_nearly_as_small(log: Str) {
+  expect pack(log).size <= pack_adaptively(log).size * 5 / 4 + 200
+}
+
 test "no start or run makes a large block much larger than the adaptive method does" (seed: Int) {
   set_time_limit(120s)
   var rng = random.new(seed), log = ""
@@ -95,7 +99,36 @@ test "no start or run makes a large block much larger than the adaptive method d
     line += 1
   }
 
-  expect pack(log).size <= pack_adaptively(log).size * 5 / 4 + 200
+  expect_nearly_as_small(log)
+}
+
+// Adds lines until there's enough to pack in bulk.
+fn large_log(line: fn(Int) -> Text) -> Text {
+  var log = "", count = 0
+  while log.size < min_bulk_size {
+    log.add(line(count))
+    count += 1
+  }
+
+  log
+}
+
+// Why the bulk method may leave over a message that comes often.
+type Obstacle = too_many_kinds | long_line | long_value
+
+test "nor do lines that are left over, whatever the reason" {
+  (obstacle, rarity) = (each(Obstacle.all), each(1, 2, 4, 8, 16))
+  var rng = random.new(1)
+  expect_nearly_as_small(large_log(i => {
+    counters = List.filled_by(30, k => "{(k + 7) * i}").join(" ")
+    match obstacle {
+      :too_many_kinds if 0 < i < 4200 => "{i.to_radix(2, 13).replace("0", ",").replace("1", ";")}\n"
+      :too_many_kinds if i % (30 * rarity) == 9 => "{counters}\n"
+      :long_line if i % (700 * rarity) == 9 => "{counters} {"=".repeat(4100)}\n"
+      :long_value if i % (70 * rarity) == 9 => "{counters} {"x".repeat(256)}{i % 3}\n"
+      else => "the renderer has finished one more of its buckets, in {rng.below(8)} ms\n"
+    }
+  }))
 }
 
 test "the farm, and a log that's tiny in bulk, aren't packed a second time" {
