@@ -77,15 +77,16 @@ fn Workspace.pack_in_bulk(edit self, padded: Padded) -> BulkOutcome {
   if is_settled { :settled(packed) } else { :in_doubt(packed) }
 }
 
-// In bulk, a stream has one code for the whole block, and literals get a quick coder. The adaptive
-// method follows a log as it changes, which tells most on cheap values and on names. The limits
-// come from comparing the two on generated logs. The farm takes six bits an item, a fifth of it for
-// names.
+// In bulk, a stream has one code for the whole block, and literals and leftover lines get a quick
+// coder. The adaptive method follows a log as it changes, which tells most on cheap values and on
+// names. The limits come from comparing the two on generated logs. The farm takes six bits an item,
+// a fifth of it for names.
 fn is_in_doubt(block: Table, spent: Costs, log_size: BlockSize) -> Bool {
   size = spent.total_bytes()
   if size < log_size / 8192 { return false }  // There's next to nothing left to save.
   bits_per_item = 8 * size / (block.value_count() + block.order.size)
-  if bits_per_item < 1 or 4 * spent.bytes_of(:literals) > size { return true }
+  unsorted = spent.bytes_of(:literals) + spent.bytes_of(:leftovers)
+  if bits_per_item < 1 or 5 * unsorted > size { return true }
   (bits_per_item < 4 or 3 * spent.bytes_of(:names) > size)
     and 16 * block.repeat_count() > block.value_count()
 }
