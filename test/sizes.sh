@@ -84,3 +84,11 @@ check "a start with thousands of kinds of line" 83529 '
       printf "the renderer has finished one more of its buckets and it took %d ms\n", noise % 100
     }
   }'
+
+check "ids that hold still from one message to the next" 65313 '
+  split("job ,frame=,asset: ,lease #,tile @", label, ",")
+  split("queued,was sent,is now loading,has got under way,is now very nearly done", said, ",")
+  for (i = 0; i < 160000; i++) {
+    if (i % 5 == 0) noise = (noise * 75 + 74) % 65537
+    printf "%s%d %s\n", label[1 + int(i / 5) % 5], noise, said[1 + i % 5]
+  }'
