@@ -131,6 +131,17 @@ test "nor do lines that are left over, whatever the reason" {
   }))
 }
 
+test "nor do values that hold still from message to message, however few lines have them" {
+  (field_count, run, share) = (each(1, 4, 5, 20), each(2, 6), each(1, 3))
+  var rng = random.new(1), value = 0
+  expect_nearly_as_small(large_log(i => {
+    if i % share != 0 { return "it took {rng.below(8)} ms\n" }
+    (field, step) = (i / share / run % field_count, i / share % run)
+    if step == 0 { value = rng.below(1_000_000) }
+    "job{"=".repeat(field)} {value} is at the next step{"!".repeat(step)}\n"
+  }))
+}
+
 test "the farm, and a log that's tiny in bulk, aren't packed a second time" {
   ticking = List.filled_by(25_000, i => "frame {1001 + i / 20_000} is being rendered\n").join("")
   log = if each(true, false) { simulated_log(1_000_000, 1) } else { ticking.repeat(2).into_bytes() }
