@@ -1,6 +1,7 @@
 // Chooses how each slot's column becomes a stream, and does so in both directions.
 //
 // Differences wrap, so a forged one can only make a value that's refused when it's rendered.
+import ../templates
 import ./streams
 import ./table { Table }
 
@@ -113,6 +114,39 @@ fn is_as_cheap_together(block: Table, candidates: [Candidate], sample: [List<Lin
   }
 
   together <= apart
+}
+
+// Estimates what the fields that are too rare to share a stream would save if they could.
+pub fn bytes_lost_to_rarity(block: Table) -> Int {
+  var counts = List.filled(block.dictionaries.size, 0)
+  for group in block.groups {
+    for slot in group.slots {
+      if slot.format is not none { counts[slot.field] += group.row_count }
+    }
+  }
+
+  rare_slots = block.groups.map(group => group.slots.filter_map(slot => {
+    if slot.format is none or is_common(counts[slot.field], block.order.size) { return none }
+    (slot.field, slot.start)
+  }))
+
+  sample = sample_lines(block)
+  var saved = List.filled(counts.size, 0), last: List<Int?> = List.filled(counts.size, none)
+  for stretch in sample {
+    last.fill(none)
+    for line in stretch {
+      if line.number == templates.leftover or line.row == 0 { continue }
+      for (field, start) in rare_slots[line.number - 1] {
+        at = start + Int(line.row)
+        value = block.values[at]
+        if replace(edit last[field], value) is some(earlier) {
+          saved[field] += step_width(value -% block.values[at - 1]) - step_width(value -% earlier)
+        }
+      }
+    }
+  }
+
+  saved.sum(bits => max(bits, 0)) * block.order.size / (8 * sample.sum(stretch => stretch.size))
 }
 
 // Visits the places of the columns' values, in the order of their lines. No two columns may be in
