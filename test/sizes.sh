@@ -92,3 +92,9 @@ check "ids that hold still from one message to the next" 65313 '
     if (i % 5 == 0) noise = (noise * 75 + 74) % 65537
     printf "%s%d %s\n", label[1 + int(i / 5) % 5], noise, said[1 + i % 5]
   }'
+
+check "twenty tasks that overlap" 118109 '
+  for (i = 0; i < 200000; i++) {
+    noise = (noise * 75 + 74) % 65537
+    printf "node%d bucket done\n", int(i / 200) + noise % 20
+  }'
