@@ -142,6 +142,14 @@ test "nor do values that hold still from message to message, however few lines h
   }))
 }
 
+test "nor do names from a group that shifts, however large it is" {
+  (group_size, run) = (each(2, 8, 20, 60), each(20, 200))
+  var rng = random.new(1)
+  expect_nearly_as_small(
+    large_log(i => "node{i / run + rng.below(group_size)} has a bucket done\n")
+  )
+}
+
 test "the farm, and a log that's tiny in bulk, aren't packed a second time" {
   ticking = List.filled_by(25_000, i => "frame {1001 + i / 20_000} is being rendered\n").join("")
   log = if each(true, false) { simulated_log(1_000_000, 1) } else { ticking.repeat(2).into_bytes() }
