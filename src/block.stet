@@ -89,10 +89,11 @@ fn is_in_doubt(block: Table, spent: Costs, lost_to_rarity: Int, log_size: BlockS
   size = spent.total_bytes()
   if size < log_size / 8192 { return false }  // There's next to nothing left to save.
   bits_per_item = 8 * size / (block.value_count() + block.order.size)
-  unsorted = spent.bytes_of(:literals) + spent.bytes_of(:leftovers)
-  if bits_per_item < 1 or 5 * unsorted > size or 8 * lost_to_rarity > size { return true }
-  (bits_per_item < 4 or 3 * spent.bytes_of(:names) > size)
-    and 16 * block.repeat_count() > block.value_count()
+  bits_per_item < 1
+    or 5 * (spent.bytes_of(:literals) + spent.bytes_of(:leftovers)) > size
+    or 3 * spent.bytes_of(:names) > size
+    or 8 * lost_to_rarity > size
+    or (bits_per_item < 4 and 16 * block.repeat_count() > block.value_count())
 }
 
 // The log has to be mostly templates, with enough values in each slot.
