@@ -116,6 +116,15 @@ test "each part is charged for its own things" {
       + "literals=1 templates=1 order=21 leftovers=1 stored=0 framing=0"
 }
 
+test "counters that share a stream with timestamps are reported as counters" {
+  clocks = List.filled_by(40, i => "18:00:{10 + i} bucket done\n").join("")
+  rays = List.filled_by(30, i => "{if i == 7 { "007" } else { "{900 + i}" }} rays were traced\n")
+  log = clocks + rays.join("")
+  (_, spent) = read_back(written(table_of(log)), log.size)
+  expect spent.parts[Int(Part.counters)].count == 29
+  expect spent.parts[Int(Part.timestamps)].count == 40
+}
+
 test "a shared stream's bytes are divided by the templates' values" {
   parts = [Column { number: 1, start: 0, size: 2 }, Column { number: 2, start: 0, size: 1 }]
   var spent = List.filled(3, 0)
