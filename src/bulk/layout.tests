@@ -125,6 +125,33 @@ test "counters that share a stream with timestamps are reported as counters" {
   expect spent.parts[Int(Part.timestamps)].count == 40
 }
 
+type Token = clock | number | name
+
+test "each value is reported as what it is, whatever shares its field" (messages: List<Token>) {
+  var log = ""
+  for kind, token in messages {
+    for i in 10..30 {
+      value = match token {
+        :clock => "18:00:{i}"
+        :number => "{i}"
+        :name => "n{i}"
+      }
+
+      log.add("{value} {"!".repeat(kind)}\n")
+    }
+  }
+
+  (_, spent) = read_back(written(table_of(log)), log.size)
+  counts = spent.parts.map(cost => cost.count)
+  reported = [
+    counts[Int(Part.timestamps)],
+    counts[Int(Part.counters)] + counts[Int(Part.measurements)],
+    counts[Int(Part.names)] + counts[Int(Part.text)],
+  ]
+
+  expect reported == Token.all.map(token => 20 * messages.count(it => it == token))
+}
+
 test "a shared stream's bytes are divided by the templates' values" {
   parts = [Column { number: 1, start: 0, size: 2 }, Column { number: 2, start: 0, size: 1 }]
   var spent = List.filled(3, 0)
