@@ -39,8 +39,8 @@ fn from_way(way: Int, field_count: Size, start: Size) -> (Slot, Coding) fails Da
   (Slot { field, format, start }, coding)
 }
 
-// The columns that go in one stream.
-type Bundle { coding: Coding, field: Field, format: Format?, columns: List<Column> = [] }
+// The columns that go in one stream, and what the report calls each.
+type Bundle { coding: Coding, field: Field, columns: List<Column> = [], parts: List<Part> = [] }
 
 fn Bundle.size(self) -> Size { @columns.sum(column => column.size) }
 
@@ -57,10 +57,8 @@ fn bundles_of(groups: [Group], coding_of: [Coding], field_count: Size) -> List<B
         first = index
       }
 
-      if index == bundles.size {
-        bundles.push(Bundle { coding, field: slot.field, format: slot.format })
-      }
-
+      if index == bundles.size { bundles.push(Bundle { coding, field: slot.field }) }
+      bundles[index].parts.push(part_of(slot.format, coding))
       bundles[index].columns.push(Column {
         number: i + 1,
         start: slot.start,
@@ -221,8 +219,15 @@ pub fn read(
     codes.grow_to(size, 0)
     read_bundle(edit reader.bits, edit block, bundle, edit codes[..size])
     text_share = if bundle.coding is :names { text_shares[bundle.field] } else { none }
-    stream_bytes = reader.charge(if text_share is none { bundle.part() } else { :text }, size)
-    share_out(stream_bytes + (text_share else 0), bundle, edit spent)
+    stream_bytes = reader.take_uncharged()
+    for i, share in bundle.shares_of(stream_bytes) {
+      part = if text_share is none { bundle.parts[i] } else { Part.text }
+      reader.costs.charge(part, Cost { count: bundle.columns[i].size, bytes: share })
+    }
+
+    for i, share in bundle.shares_of(stream_bytes + (text_share else 0)) {
+      spent[bundle.columns[i].number] += share
+    }
   }
 
   reader.bits.finish()
@@ -242,24 +247,28 @@ fn part_of(format: Format?, coding: Coding) -> Part {
   )
 }
 
-fn Bundle.part(self) -> Part { part_of(@format, @coding) }
-
-// Divides a stream's bytes among its templates, by their numbers of values.
-fn share_out(bytes: Int, bundle: Bundle, edit spent: [Int]) {
-  size = bundle.size()
+// Divides a stream's bytes among its columns, by their numbers of values.
+fn Bundle.shares_of(self, bytes: Int) -> List<Int> {
+  size = @size()
   var values_before = 0, bytes_before = 0
-  for column in bundle.columns {
+  @columns.map(column => {
     values_before += column.size
     bytes_so_far = bytes * values_before / size
-    spent[column.number] += bytes_so_far - replace(edit bytes_before, bytes_so_far)
-  }
+    bytes_so_far - replace(edit bytes_before, bytes_so_far)
+  })
 }
 
-// Charges a part for the bytes that have been read since the last charge, and returns their number.
-fn Reader.charge(edit self, part: Part, count: Int) -> Int {
+// Returns how many bytes have been read since the last charge. The caller has to charge them.
+fn Reader.take_uncharged(edit self) -> Int {
   bytes = @bits.position / 8 - @charged
-  @costs.charge(part, Cost { count, bytes })
   @charged += bytes
+  bytes
+}
+
+// Charges one part for all of those, and returns their number.
+fn Reader.charge(edit self, part: Part, count: Int) -> Int {
+  bytes = @take_uncharged()
+  @costs.charge(part, Cost { count, bytes })
   bytes
 }
 

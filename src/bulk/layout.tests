@@ -154,9 +154,7 @@ test "each value is reported as what it is, whatever shares its field" (messages
 
 test "a shared stream's bytes are divided by the templates' values" {
   parts = [Column { number: 1, start: 0, size: 2 }, Column { number: 2, start: 0, size: 1 }]
-  var spent = List.filled(3, 0)
-  share_out(100, Bundle { coding: :names, field: 0, format: none, columns: parts }, edit spent)
-  expect spent == [0, 66, 34]
+  expect Bundle { coding: :names, field: 0, columns: parts }.shares_of(100) == [66, 34]
 }
 
 // Anyone can give a forged block the right checksum.
@@ -295,7 +293,7 @@ test "a field's steps can't be in one template twice, or in only a few lines" {
   bytes = writer.finish()
   var reader = bits.Reader { bytes }
   shared = numbers.map(number => Column { number, start: number, size: 1 })
-  bundle = Bundle { coding: :field_steps, field: 0, format: :decimal(1, 0), columns: shared }
+  bundle = Bundle { coding: :field_steps, field: 0, columns: shared }
   if numbers == [1, 2] and line_count == 8 {
     expect read_bundle(edit reader, edit block, bundle, edit codes) succeeds
   } else {
