@@ -133,11 +133,12 @@ test "nor do lines that are left over, whatever the reason" {
 
 test "nor do values that hold still from message to message, however few lines have them" {
   (field_count, run, share) = (each(1, 4, 5, 20), each(2, 6), each(1, 3))
+  range = each(30, 300, 1_000_000)
   var rng = random.new(1), value = 0
   expect_nearly_as_small(large_log(i => {
     if i % share != 0 { return "it took {rng.below(8)} ms\n" }
     (field, step) = (i / share / run % field_count, i / share % run)
-    if step == 0 { value = rng.below(1_000_000) }
+    if step == 0 { value = rng.below(range) }
     "job{"=".repeat(field)} {value} is at the next step{"!".repeat(step)}\n"
   }))
 }
