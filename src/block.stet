@@ -61,7 +61,7 @@ fn Workspace.pack_in_bulk(edit self, padded: Padded) -> BulkOutcome {
   if not suits_bulk(block, padded.size) { return :unsuited }
 
   // This can't wait for the table to be read back, since a rare slot's field isn't written.
-  lost_to_rarity = codings.bytes_lost_to_rarity(block)
+  lost_bytes = codings.bytes_lost_across_messages(block)
 
   var start: List<u8> = [u8(Int(Method.bulk))]
   start.reserve_exact(padded.size / 16)
@@ -76,7 +76,7 @@ fn Workspace.pack_in_bulk(edit self, padded: Padded) -> BulkOutcome {
     panic("a block that was just packed doesn't unpack to the same bytes")
   }
 
-  is_settled = not is_in_doubt(block, spent, lost_to_rarity, padded.size)
+  is_settled = not is_in_doubt(block, spent, lost_bytes, padded.size)
   @values = take block.values
   if is_settled { :settled(packed) } else { :in_doubt(packed) }
 }
@@ -85,14 +85,14 @@ fn Workspace.pack_in_bulk(edit self, padded: Padded) -> BulkOutcome {
 // coder. The adaptive method follows a log as it changes, which tells most on cheap values and on
 // names. The limits come from comparing the two on generated logs. The farm takes six bits an item,
 // a fifth of it for names.
-fn is_in_doubt(block: Table, spent: Costs, lost_to_rarity: Int, log_size: BlockSize) -> Bool {
+fn is_in_doubt(block: Table, spent: Costs, lost_bytes: Int, log_size: BlockSize) -> Bool {
   size = spent.total_bytes()
   if size < log_size / 8192 { return false }  // There's next to nothing left to save.
   bits_per_item = 8 * size / (block.value_count() + block.order.size)
   bits_per_item < 1
     or 5 * (spent.bytes_of(:literals) + spent.bytes_of(:leftovers)) > size
     or 3 * spent.bytes_of(:names) > size
-    or 8 * lost_to_rarity > size
+    or 8 * lost_bytes > size
     or (bits_per_item < 4 and 16 * block.repeat_count() > block.value_count())
 }
 

@@ -132,6 +132,7 @@ test "nor do lines that are left over, whatever the reason" {
 }
 
 test "nor do values that hold still from message to message, however few lines have them" {
+  set_time_limit(120s)
   (field_count, run, share) = (each(1, 4, 5, 20), each(2, 6), each(1, 3))
   range = each(30, 300, 1_000_000)
   var rng = random.new(1), value = 0

@@ -72,12 +72,11 @@ pub fn choose(block: Table) -> List<Coding> {
 }
 
 // Following a field through every line is slow, so it's judged by stretches from all over a block.
-const stretch_count = 64
 const stretch_size = 64
 
 type Line { number: u16, row: u32 }
 
-fn sample_lines(block: Table) -> List<List<Line>> {
+fn sample_lines(block: Table, stretch_count: Int = 64) -> List<List<Line>> {
   var rows = List.filled(block.groups.size + 1, u32(0))
   block.order.chunks(max(block.order.size / stretch_count, stretch_size)).map(part => {
     stretch = part.first_items(stretch_size).map(number => {
@@ -116,8 +115,9 @@ fn is_as_cheap_together(block: Table, candidates: [Candidate], sample: [List<Lin
   together <= apart
 }
 
-// Estimates what the fields that are too rare to share a stream would save if they could.
-pub fn bytes_lost_to_rarity(block: Table) -> Int {
+// Estimates what's lost on numbers that carry on from one message to the next. A rare field can't
+// share a stream. A common one can, but then pays a little each time to say that it's unchanged.
+pub fn bytes_lost_across_messages(block: Table) -> Int {
   var counts = List.filled(block.dictionaries.size, 0)
   for group in block.groups {
     for slot in group.slots {
@@ -125,28 +125,27 @@ pub fn bytes_lost_to_rarity(block: Table) -> Int {
     }
   }
 
-  rare_slots = block.groups.map(group => group.slots.filter_map(slot => {
-    if slot.format is none or is_common(counts[slot.field], block.order.size) { return none }
-    (slot.field, slot.start)
-  }))
-
-  sample = sample_lines(block)
-  var saved = List.filled(counts.size, 0), last: List<Int?> = List.filled(counts.size, none)
+  sample = sample_lines(block, stretch_count: 16)
+  var lost = List.filled(counts.size, 0), last: List<Int?> = List.filled(counts.size, none)
   for stretch in sample {
     last.fill(none)
     for line in stretch {
       if line.number == templates.leftover or line.row == 0 { continue }
-      for (field, start) in rare_slots[line.number - 1] {
-        at = start + Int(line.row)
-        value = block.values[at]
-        if replace(edit last[field], value) is some(earlier) {
-          saved[field] += step_width(value -% block.values[at - 1]) - step_width(value -% earlier)
+      for slot in block.groups[line.number - 1].slots {
+        if slot.format is none { continue }
+        at = slot.start + Int(line.row)
+        (value, above) = (block.values[at], block.values[at - 1])
+        earlier = replace(edit last[slot.field], value) else continue
+        lost[slot.field] += if is_common(counts[slot.field], block.order.size) {
+          2 * Int(value == earlier and value != above)
+        } else {
+          step_width(value -% above) - step_width(value -% earlier)
         }
       }
     }
   }
 
-  saved.sum(bits => max(bits, 0)) * block.order.size / (8 * sample.sum(stretch => stretch.size))
+  lost.sum(bits => max(bits, 0)) * block.order.size / (8 * sample.sum(stretch => stretch.size))
 }
 
 // Visits the places of the columns' values, in the order of their lines. No two columns may be in
