@@ -25,3 +25,27 @@ check log pack --block-size 1000000
 mv output archive
 check archive unpack
 cmp log output
+
+# `unpack -o` has a loop of its own. Given half of the archive, it has to have written a fifth of
+# the log, under whatever name.
+mkdir saved
+half=$(($(wc -c < archive) / 2))
+{
+  head -c "$half" archive
+  for _ in $(seq 60); do
+    sleep 1
+    if [ "$(du -sb saved | cut -f 1)" -gt 20000000 ]; then
+      : > was_written
+      break
+    fi
+  done
+
+  tail -c "+$((half + 1))" archive
+} | "$PROGRAM" unpack -o saved/log
+
+if [ ! -e was_written ]; then
+  echo "unpack -o held its blocks in memory while it waited for more"
+  exit 1
+fi
+
+cmp log saved/log
