@@ -1,7 +1,15 @@
 # Notes
 
 ## Open questions about the spec
-None.
+1. Should `pack` have a way to try both methods on every block? It now guesses when that's worth it,
+   so rule 8 can't be guaranteed, and some logs of new ids are just over the limit in README.md.
+   Trying both would keep each block within a byte of the first release's, at seven times the time.
+2. Should `pack -o night.log < night.log` be refused? It now replaces the log with its archive,
+   since only an input that's named is compared with the output. The same goes for `unpack`.
+3. Should a new output take its input's permissions, as with gzip? It now gets the usual ones, so
+   others may be able to read the archive of a private log.
+4. Should Ctrl-C remove what was written so far? With `-o NAME`, an interruption now leaves that in
+   a hidden file beside it, `.NAME.….saving~`, until NAME is next saved.
 
 ## Rules that must always hold
 1. Unpacking gives me back every byte that I packed, whatever was in the log. That goes for
@@ -18,8 +26,8 @@ None.
    a while. On such logs, size comes before speed. README.md gives the limits.
 
 ## Other rules
-- `-o` replaces an existing file, unless that's the input that was named. The input is never
-  removed.
+- `-o` replaces an existing file, unless that's the input that was named. No other file is
+  changed or removed.
 - An archive has to end at its end marker, so two archives that are joined together are refused.
 - A file that grows while it's being packed is packed as far as it went when it was opened.
 - The same log and block size give the same archive, on any number of cores.
@@ -28,7 +36,8 @@ None.
 - A simulated log has exactly the size that was asked for, so it usually stops in mid-line.
 - In the report, "counters" are the numbers that were coded as differences. A template's bytes are
   those of its slots' streams. A stream that several templates share is divided by their numbers of
-  values, if the block is in bulk. A share can be off by a few bytes, but the total is exact.
+  values, if the block is in bulk, and so is one that timestamps and counters share. A share can be
+  off by a few bytes, but the total is exact.
 - In a block that's in bulk, a line of over 4,096 bytes, or with a value of over 255, is a leftover
   line. So is the odd line that differs from its template only in digits, a to f, `-`, `.` or `/`.
 - The report shows the first 200 bytes of a template, and counts those that begin alike as one. Past

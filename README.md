@@ -54,12 +54,13 @@ That's measured and not guaranteed, and these limits remain:
 - Many such logs are packed twice, as described below. That takes about as long as the first release
   did, which is some seven times the farm's time, and up to about 140 MB on four cores. Piped in,
   a log in the style of Blender's Cycles peaked at 88 MB after 100 MB, 120 MB after 5 GB and 137 MB
-  from 20 to 50 GB. With lines of only four bytes, it took 290 MB, and a longer log may take more.
+  from 20 to 50 GB. With lines of only four bytes, it took 280 to 300 MB, from 200 MB to 5 GB.
+  A log whose archive is over a third names is packed twice too, even if that gains nothing.
 - A slot has one format in each block. If its numbers change format partway, and vary on both sides,
   those on one side are kept literally. Numbers that come only in the last or first sixteenth or so
   of a message's lines may be kept as names. The first release did much the same.
-- Names that change from line to line, but within a group that shifts during a block, can cost more
-  than in the first release. With forty tasks running at once, an archive was 1.4 times as large.
+- Short names that are mostly new, such as an id for every line or two, can cost more than in the
+  first release. Of 1,096 generated logs, four such were over the limit, at up to 1.29 times.
 
 ## How it works
 A log is cut into blocks of up to 4 MiB, and up to eight are packed at once. A block is packed in
@@ -96,9 +97,9 @@ The rules are those of NOTES.md.
   the coders always pass that check is only tested.
 - A block's frame gets the checksum that `unpack` will look for, given the one before it. Passing
   the frames between the cores and writing them in order is only tested.
-- A large file is cut into pieces that follow each other from its first byte to its last, with none
+- A large file is cut into ranges that follow each other from its first byte to its last, with none
   empty or too large. If the file doesn't change, each cut follows the same rule as a pipe's. The
-  loop that cuts a pipe, and loading the pieces, are only tested.
+  loop that cuts a pipe, and handing those ranges to the cores and loading them, are only tested.
 - A packed block is never larger than the original, apart from its 20-byte header.
 
 **No value is tidied (rule 2).**
@@ -122,7 +123,8 @@ The rules are those of NOTES.md.
 - What joins those up is only tested: both layout.stet files, bulk/codings, columns and the report.
 
 **Memory is bounded (rule 5),** in that at most 16 blocks are with the workers at once, and a report
-keeps at most 20,000 templates. Nothing is proved about bytes of memory.
+keeps at most 20,000 templates. That leaves out `unpack` to a file, which has a loop of its own.
+Nothing is proved about bytes of memory.
 
 ## What's checked on every run
 - `pack` decodes each block that it compresses, and compares it with the original before writing it.
@@ -144,9 +146,10 @@ keeps at most 20,000 templates. Nothing is proved about bytes of memory.
 - A forged block with the right checksum doesn't crash the decoder, whether bits or runs of bytes
   were changed, or it was written properly from a table that makes no sense.
 - A core's buffers don't grow when a block is repeated, and `pack` and `unpack` stop reading while
-  nobody takes their output.
+  nobody takes their output. `unpack` writes a file as it goes. No line is given room for more
+  values than it has bytes.
 - A failed command, a kill or a power cut leaves the old output file or the new one.
-- The report's parts add up to the size of the archive.
+- The report's parts add up to the size of the archive, and each value is counted under its type.
 
 Speed and memory were measured by hand. slow/memory.sh, which takes a few minutes and isn't in the
 gate, fails if 10 GB of log takes over 1.5 times the memory of 500 MB.

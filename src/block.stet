@@ -82,9 +82,9 @@ fn Workspace.pack_in_bulk(edit self, padded: Padded) -> BulkOutcome {
 }
 
 // In bulk, a stream has one code for the whole block, and literals and leftover lines get a quick
-// coder. The adaptive method follows a log as it changes, which tells most on cheap values and on
-// names. The limits come from comparing the two on generated logs. The farm takes six bits an item,
-// a fifth of it for names.
+// coder. The adaptive method follows a log as it changes, which tells most on cheap values, on
+// names, and on numbers that carry on across messages (`lost_bytes`). The limits come from
+// comparing the two on generated logs. The farm takes six bits an item, a fifth of it for names.
 fn is_in_doubt(block: Table, spent: Costs, lost_bytes: Int, log_size: BlockSize) -> Bool {
   size = spent.total_bytes()
   if size < log_size / 8192 { return false }  // There's next to nothing left to save.
