@@ -26,7 +26,7 @@
    a while. On such logs, size comes before speed. README.md gives the limits.
 
 ## Other rules
-- `-o` replaces an existing file, unless that's the input that was named. No other file is
+- `-o` replaces an existing file, unless that's the input that was named. No file but the output is
   changed or removed.
 - An archive has to end at its end marker, so two archives that are joined together are refused.
 - A file that grows while it's being packed is packed as far as it went when it was opened.
