@@ -1,8 +1,9 @@
 // These tests run the real main on a simulated machine.
 import crc
+import file_details
 import server/scenarios {
-  CommandResult, check_all_or_nothing, check_concurrent, read_file, read_file_bytes, run_command,
-  write_file,
+  CommandResult, check_all_or_nothing, check_concurrent, main_host, read_file, read_file_bytes,
+  run_command, write_file,
 }
 import ./farm { simulated_log }
 
@@ -163,6 +164,23 @@ test "a command that fails leaves the files as they were" with scenarios {
       == CommandResult { exit_code: 2, stderr: "farmlog: the output would replace the input\n" }
     expect run_command("pack log -o kept --block-size 0").exit_code == 2
     expect read_file("kept") == "precious"
+  })
+}
+
+fn set_mode(path: Path, mode: Int) {
+  main_host().run_function(() => file_details.chmod(path, mode))
+}
+
+fn mode_of(path: Path) -> Int? {
+  main_host().run_function(() => file_details.metadata(path, follow: true)?.mode)
+}
+
+test "a private log gets a private archive, and is restored as one" with scenarios {
+  with_tool(() => {
+    set_mode("log", 0o600)
+    expect run_command("pack log -o packed") == CommandResult {} and mode_of("packed") == 0o600
+    expect run_command("unpack packed -o restored") == CommandResult {}
+    expect mode_of("restored") == 0o600
   })
 }
 
