@@ -1,9 +1,10 @@
 // These tests run the real main on a simulated machine.
 import crc
 import file_details
+import io
 import server/scenarios {
   CommandResult, check_all_or_nothing, check_concurrent, main_host, read_file, read_file_bytes,
-  run_command, write_file,
+  run_command, start_command, write_file,
 }
 import ./farm { simulated_log }
 
@@ -179,6 +180,77 @@ test "a private log gets a private archive, and is restored as one" with scenari
   with_tool(() => {
     set_mode("log", 0o600)
     expect run_command("pack log -o packed") == CommandResult {} and mode_of("packed") == 0o600
+    expect run_command("unpack packed -o restored") == CommandResult {}
+    expect mode_of("restored") == 0o600
+  })
+}
+
+fn unfinished_files() -> List<Text> {
+  main_host().run_function(() => io.list_names(".")).filter(name => name.starts_with("."))
+}
+
+// Runs a command, and returns each permission that its unfinished file was seen to have.
+fn mode_while_running(command: Str) -> Int {
+  process = start_command(command)
+  var seen = 0
+  while process.wait_for_exit(100us) is none {
+    for name in unfinished_files() { seen |= mode_of("./{name}") else 0 }
+  }
+
+  expect process.exit_code() == 0 and seen != 0
+  seen
+}
+
+// The ticket's rule, a permission at a time.
+fn expected_mode(input_mode: Int, umask: Int, has_same_group: Bool) -> Int {
+  var mode = 0o666 & ~umask
+  for others_bit in [2, 4] {
+    group_bit = 8 * others_bit
+    for bit in [group_bit, others_bit] {
+      needed = if has_same_group { bit } else { group_bit + others_bit }
+      if input_mode & needed != needed { mode &= ~bit }
+    }
+  }
+
+  mode
+}
+
+expect [0o600, 0o640, 0o444, 0o666, 0o755].map(mode => expected_mode(mode, 0o022, true))
+  == [0o600, 0o640, 0o644, 0o644, 0o644]
+
+expect expected_mode(0o644, 0o077, true) == 0o600
+expect [0o640, 0o644].map(mode => expected_mode(mode, 0o022, false)) == [0o600, 0o644]
+
+test "a new output withholds what its input does, finished or not" (bits: u8) with scenarios {
+  command = each("pack log", "pack log --block-size 20", "unpack packed")
+  umask = each(0, 0o022, 0o077)
+  group = each(0, 7)
+  input_mode = 0o400 | Int(bits)
+  with_tool(() => {
+    _ = packed(sample, 60)
+    main_host().edit_disk(disk => { disk.default_umask = umask })
+    for name in ["log", "packed"] {
+      main_host().run_function(() => file_details.chown("./{name}", user: none, group: group))
+      set_mode("./{name}", input_mode)
+    }
+
+    expected = expected_mode(input_mode, umask, has_same_group: group == 0)
+    expect mode_while_running("{command} -o new") & ~expected == 0
+    expect mode_of("new") == expected and unfinished_files().is_empty()
+  })
+}
+
+test "an old output keeps its mode, and one with no file for input has the usual" with scenarios {
+  with_tool(() => {
+    bytes = packed(sample, 60)
+    expect unpack_to_file(bytes) == CommandResult {}
+    expect run_command("simulate --size 9 -o night") == CommandResult {}
+    expect mode_of("packed") == 0o644 and mode_of("restored") == 0o644 and mode_of("night") == 0o644
+
+    set_mode("log", 0o600)
+    set_mode("packed", 0o664)
+    expect run_command("pack log -o packed") == CommandResult {} and mode_of("packed") == 0o664
+    set_mode("restored", 0o600)
     expect run_command("unpack packed -o restored") == CommandResult {}
     expect mode_of("restored") == 0o600
   })

@@ -1,0 +1,57 @@
+#!/bin/sh
+# A new output has to be as private as its input, however the two are reached. A simulated machine
+# has no redirections.
+set -eu
+umask 022
+
+# Takes a mode, and a command that has to give it to the file `new`.
+check() {
+  rm -f new
+  eval "$2"
+  if [ "$(stat -c %a new)" != "$1" ]; then
+    echo "$2 gave mode $(stat -c %a new), and not $1"
+    exit 1
+  fi
+}
+
+farmlog() { "$PROGRAM" "$@"; }
+
+farmlog simulate --size 1000 -o pack.in
+farmlog pack pack.in -o unpack.in
+ln -s new to_new
+mkfifo -m 600 pipe
+
+for command in pack unpack; do
+  cp "$command.in" input
+  chmod 640 input
+  ln -sf input to_input
+  check 640 "farmlog $command input -o new"
+  check 640 "farmlog $command to_input -o new"
+  check 640 "farmlog $command input -o to_new"
+  check 640 "farmlog $command -o new < input"
+  check 640 "farmlog $command -o new <> input"
+  check 640 "farmlog $command /dev/stdin -o new < input"
+  check 600 "(umask 077; farmlog $command input -o new)"
+
+  # A pipe's own mode says nothing about what's in it.
+  check 644 "cat input | farmlog $command -o new"
+  check 644 "cat input > pipe & farmlog $command pipe -o new"
+
+  # A script has read the first line itself.
+  { echo heading; cat input; } > headed
+  chmod 600 headed
+  check 600 "{ read -r _; farmlog $command -o new; } < headed"
+  farmlog "$command" input | cmp - new
+done
+
+# A folder can give its own group to new files. Only root can be sure of having a second group.
+if [ "$(id -u)" = 0 ]; then
+  chmod 640 pack.in
+  mkdir team
+  chgrp 7 team
+  chmod g+s team
+  check 600 "farmlog pack pack.in -o team/new; mv team/new new"
+  chgrp 7 pack.in
+  check 640 "farmlog pack pack.in -o team/new; mv team/new new"
+  check 600 "farmlog pack -o new < pack.in"
+fi
