@@ -6,9 +6,7 @@
    Trying both would keep each block within a byte of the first release's, at seven times the time.
 2. Should `pack -o night.log < night.log` be refused? It now replaces the log with its archive,
    since only an input that's named is compared with the output. The same goes for `unpack`.
-3. Should a new output take its input's permissions, as with gzip? It now gets the usual ones, so
-   others may be able to read the archive of a private log.
-4. Should Ctrl-C remove what was written so far? With `-o NAME`, an interruption now leaves that in
+3. Should Ctrl-C remove what was written so far? With `-o NAME`, an interruption now leaves that in
    a hidden file beside it, `.NAME.….saving~`, until NAME is next saved.
 
 ## Rules that must always hold
@@ -24,10 +22,16 @@
 7. The report accounts for every byte of the archive, once.
 8. A large log isn't packed much worse because of how it begins, or because its values hold still for
    a while. On such logs, size comes before speed. README.md gives the limits.
+9. A new archive or restored log is never open to people whom its input's mode shut out, even while
+   it's being written.
 
 ## Other rules
 - `-o` replaces an existing file, unless that's the input that was named. No file but the output is
   changed or removed.
+- If the input is an ordinary file, whether named, linked to or redirected, a new output gets 666 less
+  the umask, less what the input withholds from its group or from others. If the output's group isn't
+  the input's, its group and others get only what the input gives to both. A pipe and `simulate` give
+  the usual mode, and an output that exists keeps its permissions.
 - An archive has to end at its end marker, so two archives that are joined together are refused.
 - A file that grows while it's being packed is packed as far as it went when it was opened.
 - The same log and block size give the same archive, on any number of cores.

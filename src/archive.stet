@@ -12,6 +12,8 @@ import ./costs { Cost, Costs }
 import ./crew { Leader, Trays }
 import ./damage { Damage }
 import ./frame { Frame }
+import ./input { Input }
+import ./output { Output }
 import ./report
 import ./source { BlockLimit, Piece }
 import ./versions { Version }
@@ -28,9 +30,8 @@ type Packing = packed(Frame) | unreadable(io.Error)
 
 locked port Packers = Trays<Piece, Packing>
 
-// Without paths, this and `unpack` use the standard streams.
-pub fn pack(input: Path?, output: Path?, limit: BlockLimit) {
-  file = source.open_if_large(input, limit)
+pub fn pack(input: Input, output: Output, limit: BlockLimit) {
+  file = source.file_if_large(input, limit)
   workers = worker_count()
   with Packers = crew.trays<Piece, Packing>() {
     cores.each(1 + workers, core => {
@@ -40,7 +41,7 @@ pub fn pack(input: Path?, output: Path?, limit: BlockLimit) {
         size = large.size()
         write_archive(output, 2 * workers, send => source.cut_file(large, size, limit, send))
       } else {
-        var log = io.reader_or_stdin(input)
+        var log = input.reader()
         write_archive(output, workers + 1, send => source.cut_stream(edit log, limit, send))
       }
     })
@@ -82,11 +83,11 @@ fn chained(take alone: Frame, earlier_checksum: u32) -> Frame {
 }
 
 fn write_archive(
-  output: Path?,
+  output: Output,
   in_flight: Int,
   cut: fn(fn(take Piece) fails io.Error) fails io.Error,
 ) {
-  io.save_or_print(output, add => {
+  output.write(add => {
     add(concat([signature, [versions.latest.byte]]))
     var leader = Leader<Packing>.new(in_flight), log_checksum = first_checksum(versions.latest)
     cut(piece => {
@@ -153,28 +154,25 @@ type Unpacking = unpacked(Unpacked) | refused(Damage)
 
 locked port Unpackers = Trays<(Order, List<u8>), Unpacking>
 
-pub fn unpack(input: Path?, output: Path?) {
-  if output is some(path) and is_plain_file(path) { return unpack_to_file(input, path) }
+pub fn unpack(input: Input, output: Output) {
+  if output is :draft(file) { return unpack_to_file(input, file) }
   with Unpackers = crew.trays<(Order, List<u8>), Unpacking>() {
     cores.each(1 + worker_count(), core => {
       if core > 0 { return unpack_frames() }
-      var archive = io.reader_or_stdin(input)
-      io.save_or_print(output, add => each_block(edit archive, unpacked => add(unpacked.log)))
+      var archive = input.reader()
+      output.write(add => each_block(edit archive, unpacked => add(unpacked.log)))
     })
   }
 }
-
-// Whether this is an ordinary file or a free name, and not a link, a pipe or a device.
-fn is_plain_file(path: Path) -> Bool { (io.stat_no_follow(path)?.kind else :file) is :file }
 
 type Unpacker { workspace: Workspace = Workspace(), order: Order? = none, log: List<u8> = [] }
 
 // The runtime only has the disk start on a file before its sync if no other core has tasks. That
 // halves the time, so this uses a parallel loop instead of a crew, and writes each round's blocks
 // while the next round is unpacked.
-fn unpack_to_file(input: Path?, output: Path) {
-  var archive = io.reader_or_stdin(input)
-  file_changes.save_by_writer(output, (edit writer) => {
+fn unpack_to_file(input: Input, output: io.File) {
+  var archive = input.reader()
+  file_changes.write_from(output, 0, (edit writer) => {
     var orders = Orders(edit archive)
     var unpackers = List.filled_by(worker_count(), _ => Unpacker {})
     var ready = List.filled(unpackers.size, List<u8>())
@@ -210,11 +208,11 @@ fn Unpacker.work(edit self) fails Damage {
 }
 
 // Checks the whole archive, and prints where its bytes went.
-pub fn survey(input: Path?, template_count: Size) {
+pub fn survey(input: Input, template_count: Size) {
   with Unpackers = crew.trays<(Order, List<u8>), Unpacking>() {
     cores.each(1 + worker_count(), core => {
       if core > 0 { return unpack_frames() }
-      var archive = io.reader_or_stdin(input), log_size = 0, spent = Costs {}
+      var archive = input.reader(), log_size = 0, spent = Costs {}
       spent.charge(:framing, Cost { bytes: signature.size + 1 })
       each_block(edit archive, unpacked => {
         log_size += unpacked.log.size

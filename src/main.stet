@@ -6,6 +6,8 @@ import ./archive
 import ./damage { Damage }
 import ./farm
 import ./frame
+import ./input { Input }
+import ./output { with_output }
 import ./source
 
 // Packs a render farm's logs, and unpacks them byte for byte.
@@ -52,15 +54,19 @@ fn run(command: Command) {
   match command {
     :pack(file, options) => {
       refuse_replacing(file?.path(), options.out?.path())
-      archive.pack(file?.path(), options.out?.path(), options.block_size)
+      log = Input.open(file?.path())
+      with_output(options.out?.path(), log, out => archive.pack(log, out, options.block_size))
     }
     :unpack(file, options) => {
       refuse_replacing(file?.path(), options.out?.path())
-      archive.unpack(file?.path(), options.out?.path())
+      packed = Input.open(file?.path())
+      with_output(options.out?.path(), packed, out => archive.unpack(packed, out))
     }
-    :report(file, options) => archive.survey(file?.path(), options.top)
+    :report(file, options) => archive.survey(Input.open(file?.path()), options.top)
     :simulate(options) => {
-      io.save_or_print(options.out?.path(), add => farm.write_log(options.size, options.seed, add))
+      with_output(options.out?.path(), input: none, out => {
+        out.write(add => farm.write_log(options.size, options.seed, add))
+      })
     }
   }
 }

@@ -256,6 +256,14 @@ test "an old output keeps its mode, and one with no file for input has the usual
   })
 }
 
+test "a name that was meant as a folder or a device isn't made into a file" with scenarios {
+  name = each("new/", "/dev/nul")
+  with_tool(() => {
+    expect run_command("pack log -o {name}").exit_code == 2
+    expect read_file(name.trim_suffix("/")) is none
+  })
+}
+
 test "whatever fails, the archive is the old one or the new one" with scenarios {
   with_tool(() => {
     _ = packed("an older log\n", 60)

@@ -3,16 +3,17 @@
 import io
 import ./bulk/sorting { padding }
 import ./frame
+import ./input { Input }
 
 pub type BlockLimit = Int where 1 <= it <= frame.max_block_size
 
 pub type Piece = held(List<u8>) | in_file(at: Int, size: frame.BlockSize)
 
 // Returns the file if it's an ordinary one of more than a block. Anything else is read in order.
-pub fn open_if_large(input: Path?, limit: BlockLimit) -> io.File? {
-  path = try input
-  found = try io.stat(path)
-  if found.kind is :file and found.size > limit { io.open(path) } else { none }
+pub fn file_if_large(input: Input, limit: BlockLimit) -> read io.File? {
+  file = try input.file
+  found = file.stat()
+  if found.kind is :file and found.size > limit { file } else { none }
 }
 
 // Where the block that starts at `at` ends, however the log is read.

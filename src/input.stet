@@ -1,0 +1,29 @@
+// What a command reads. It's opened once, so the file that's asked about is the one that's read.
+import file_details
+import io
+import unix { Metadata }
+
+// There's no file if this is standard input, and that can only be read in order.
+pub type Input { pub readonly file: io.File? }
+
+// Without a path, this is standard input.
+pub fn Input.open(path: Path?) -> Input {
+  Input { file: if path is some(named) { io.open(named) } else { io.open_stdin() } }
+}
+
+// Call this only once.
+pub fn Input.reader(self) -> io.Reader {
+  if @file is some(file) { file.reader() } else { io.stdin() }
+}
+
+// Returns none for a pipe, a terminal or anything else that isn't an ordinary file.
+pub fn Input.ordinary_file(self) -> Metadata? {
+  found = if @file is some(file) {
+    file_details.metadata_of(file)
+  } else {
+    // This may still be a file, if part of it has been read, or it's open for writing too.
+    try file_details.metadata("/dev/stdin", follow: true)
+  }
+
+  if found.kind is :file { found } else { none }
+}

@@ -1,0 +1,93 @@
+// Where a command writes. A file is written as a hidden draft, which takes its name once it's
+// whole. `io.save_or_print` does that too, but can't be told the draft's mode.
+import file_changes
+import file_details
+import io
+import system { Disk, FileId, OpenFile }
+import unix { FileInfo, Metadata }
+import ./input { Input }
+import ./modes
+
+// A stream is a pipe, a device or, with no path, standard output.
+pub type Output = stream(Path?) | draft(read io.File)
+
+// Call this only once.
+pub fn Output.write<E>(self, fill: fn(fn([u8]) fails io.Error) fails E | io.Error) {
+  match self {
+    :stream(path) => io.save_or_print(path, fill)
+    :draft(file) =>
+      file_changes.write_from(file, 0, (edit writer) => fill(bytes => writer.add(bytes)))
+  }
+}
+
+// Runs `work`, and saves what it wrote if it succeeds. A new file is as private as `input`.
+pub fn with_output<E>(path: Path?, input: read Input?, work: fn(Output) fails E | io.Error) {
+  named = path else return work(:stream(none))
+  target = file_to_save(named) else return work(:stream(named))
+  place = Place.open(target, named)
+  draft = place.new_draft(input?.ordinary_file())
+  work(:draft(draft.file))
+  place.publish(draft.file)
+}
+
+// Returns the ordinary file or the free name that `path` leads to, if it leads to one.
+fn file_to_save(path: Path) -> Path? {
+  is_link = Disk.save_target(path) is :other(_)
+  target = if is_link { file_details.resolve_link(path) } else { path }
+  if (io.stat_no_follow(target)?.kind else :file) is :file { target } else { none }
+}
+
+// Removing a draft does nothing once it has been published.
+unique type Draft { id: FileId, file: io.File } cleanup Disk.unlink(id)
+
+// A name in an open folder. `shown` is what the user called it.
+type Place { path: Path, folder: OpenFile, name: List<u8>, shown: Text }
+
+fn Place.open(target: Path, named: Path) -> Place {
+  // These were meant as a folder or a device, so `io.save_with` refuses them too.
+  text = target.display()
+  if text.ends_with("/") or (text.starts_with("/dev/") and not text.starts_with("/dev/shm/")) {
+    fail io.error(named, :invalid)
+  }
+
+  name = target.name() else fail io.error(named, :invalid)
+  match take FileInfo.open_parent(target, :manage) {
+    :ok(folder) => Place { path: target, folder, name: name.bytes, shown: named.display() }
+    :failed(reason) => fail io.error(named, reason)
+  }
+}
+
+// The mode is set as the draft is made, since anyone who opened it before a chmod could keep
+// reading.
+fn Place.new_draft(self, input: Metadata?) -> Draft {
+  source = input else return @draft_with_mode(modes.usual)
+
+  // The folder or the disk may choose the group, so it takes a draft to find that out.
+  cautious = modes.of_copy(source.mode, has_same_group: false)
+  generous = modes.of_copy(source.mode, has_same_group: true)
+  draft = @draft_with_mode(cautious)
+  if generous == cautious or file_details.metadata_of(draft.file).group != source.group {
+    return draft
+  }
+
+  _ = take draft
+  @draft_with_mode(generous)
+}
+
+// If there's a file to replace, the draft has that one's permissions instead.
+fn Place.draft_with_mode(self, mode: Int) -> Draft {
+  match take Disk.draft(@folder, @name, :writable, mode) {
+    :ok(handle) => Draft { id: handle.id(), file: io.File.of(handle, @shown) }
+    :failed(reason) => fail io.Error { path: @shown, reason }
+  }
+}
+
+fn Place.publish(self, draft: io.File) {
+  draft.sync()
+  match Disk.publish(draft.handle, even_if_canceled: false, stays_open: false) {
+    :done => io.sync_parent(@path)
+    :failed(reason) => fail draft.error(reason)
+    :timed_out | :canceled => fail draft.error(:busy)
+    :malformed => fail draft.error(:other)
+  }
+}
