@@ -161,10 +161,53 @@ test "a command that fails leaves the files as they were" with scenarios {
     expect run_command("unpack log -o kept") == refusal(:not_an_archive)
     expect run_command("pack missing -o kept")
       == CommandResult { exit_code: 2, stderr: "farmlog: \"missing\": no such file or folder\n" }
-    expect run_command("pack kept -o ./kept")
-      == CommandResult { exit_code: 2, stderr: "farmlog: the output would replace the input\n" }
+    expect run_command("pack kept -o ./kept") == would_replace
     expect run_command("pack log -o kept --block-size 0").exit_code == 2
     expect read_file("kept") == "precious"
+  })
+}
+
+const would_replace = CommandResult {
+  exit_code: 2,
+  stderr: "farmlog: the output would replace the input\n",
+}
+
+test "neither command replaces its input, under any of its names" with scenarios {
+  command = each("pack", "unpack")
+  names = ["night", "./night", "symbolic", "hard"]
+  from = names[each(0..4)]
+  to = names[each(0..4)]
+  with_tool(() => {
+    bytes = packed(sample, 60)
+    write_file("night", bytes)
+    main_host().run_function(() => {
+      file_details.make_symlink("night", "symbolic")
+      file_details.make_hard_link("night", "hard")
+    })
+
+    expect run_command("{command} {from} -o {to}") == would_replace
+    expect main_host().run_function(() => io.read("night") == bytes and io.read("hard") == bytes)
+  })
+}
+
+test "an archive is only replaced by a command that succeeds, and doesn't read it" with scenarios {
+  first = """
+    2027-01-06T22:14:07Z node041 INFO render: frame 1001 done in 41.20s
+    2027-01-06T22:14:09Z node007 WARN  license: 003 seats left\r
+    no last newline
+    """
+  second = "2027-01-07T01:00:00Z node112 INFO render: frame 1002 done in 39.75s\n"
+  with_tool(() => {
+    write_file("night.log", first)
+    expect run_command("pack night.log -o ./night.log") == would_replace
+    expect run_command("pack night.log -o night.flog") == CommandResult {}
+    expect run_command("unpack night.flog -o night.flog") == would_replace
+    expect run_command("unpack ./night.flog -o night.flog") == would_replace
+    expect run_command("unpack night.flog") == CommandResult { stdout: first }
+    expect run_command("pack -o night.flog", input: second) == CommandResult {}
+    expect run_command("unpack -o night.flog", input: concat(["FLOG", [u8(3)]]))
+      == refusal(:truncated)
+    expect run_command("unpack night.flog") == CommandResult { stdout: second }
   })
 }
 
