@@ -4,9 +4,7 @@
 1. Should `pack` have a way to try both methods on every block? It now guesses when that's worth it,
    so rule 8 can't be guaranteed, and some logs of new ids are just over the limit in README.md.
    Trying both would keep each block within a byte of the first release's, at seven times the time.
-2. Should `pack -o night.log < night.log` be refused? It now replaces the log with its archive,
-   since only an input that's named is compared with the output. The same goes for `unpack`.
-3. Should Ctrl-C remove what was written so far? With `-o NAME`, an interruption now leaves that in
+2. Should Ctrl-C remove what was written so far? With `-o NAME`, an interruption now leaves that in
    a hidden file beside it, `.NAME.….saving~`, until NAME is next saved.
 
 ## Rules that must always hold
@@ -24,10 +22,11 @@
    a while. On such logs, size comes before speed. README.md gives the limits.
 9. A new archive or restored log is never open to people whom its input's mode shut out, even while
    it's being written.
+10. `-o` never replaces the file that's being read.
 
 ## Other rules
-- `-o` replaces an existing file, unless that's the input that was named. No file but the output is
-  changed or removed.
+- `-o` replaces an existing file, unless that's the input, whether named, linked to or redirected.
+  Then it exits with 2. No file but the output is changed or removed.
 - If the input is an ordinary file, whether named, linked to or redirected, a new output gets 666 less
   the umask, less what the input withholds from its group or from others. If the output's group isn't
   the input's, its group and others get only what the input gives to both. A pipe and `simulate` give

@@ -27,3 +27,10 @@ pub fn Input.ordinary_file(self) -> Metadata? {
 
   if found.kind is :file { found } else { none }
 }
+
+// Whether `path` leads to what's being read. A pipe's source can't be known.
+pub fn Input.is_at(self, path: Path) -> Bool {
+  there = io.stat(path) else return false
+  if @file is some(file) { return file.stat().is_same_file(there) }
+  @ordinary_file() is some(found) and found.device == there.device and found.inode == there.inode
+}

@@ -44,22 +44,25 @@ Simulate is cli.Cli { out as "-o --out FILE", size as "--size BYTES" }
 
 type OutputIsInput {}
 
-fn refuse_replacing(input: Path?, output: Path?) {
-  if input is some(from) and output is some(to) and io.is_same_file(from, to) {
-    fail OutputIsInput {}
-  }
+fn refuse_replacing(input: Input, output: Path?) {
+  if output is some(path) and input.is_at(path) { fail OutputIsInput {} }
 }
 
 fn run(command: Command) {
+  // A command that has an input asks about its output before it touches it.
+  claim before with_output(path, input, _) {
+    input is none or refuse_replacing(output: path) returned _
+  }
+
   match command {
     :pack(file, options) => {
-      refuse_replacing(file?.path(), options.out?.path())
       log = Input.open(file?.path())
+      refuse_replacing(log, options.out?.path())
       with_output(options.out?.path(), log, out => archive.pack(log, out, options.block_size))
     }
     :unpack(file, options) => {
-      refuse_replacing(file?.path(), options.out?.path())
       packed = Input.open(file?.path())
+      refuse_replacing(packed, options.out?.path())
       with_output(options.out?.path(), packed, out => archive.unpack(packed, out))
     }
     :report(file, options) => archive.survey(Input.open(file?.path()), options.top)
