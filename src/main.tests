@@ -307,6 +307,16 @@ test "a name that was meant as a folder or a device isn't made into a file" with
   })
 }
 
+test "Ctrl-C leaves no hidden file" with scenarios {
+  with_tool(() => {
+    process = start_command("pack -o packed")
+    process.type_text(sample)
+    expect process.wait_for_exit(1s) is none
+    process.signal(:int)
+    expect process.wait_for_exit(5s) == 130 and unfinished_files().is_empty()
+  })
+}
+
 test "whatever fails, the archive is the old one or the new one" with scenarios {
   with_tool(() => {
     _ = packed("an older log\n", 60)
