@@ -6,6 +6,7 @@ import server/scenarios {
   CommandResult, check_all_or_nothing, check_concurrent, main_host, read_file, read_file_bytes,
   run_command, start_command, write_file,
 }
+import unix { SignalKind }
 import ./farm { simulated_log }
 
 const sample = "frame 1 done\nframe 2 done\nframe 3 done\nframe 4 done\nframe 5 done\nframe 6 don"
@@ -314,6 +315,51 @@ test "Ctrl-C leaves no hidden file" with scenarios {
     expect process.wait_for_exit(1s) is none
     process.signal(:int)
     expect process.wait_for_exit(5s) == 130 and unfinished_files().is_empty()
+  })
+}
+
+const stop_signals: [SignalKind] = [:int, :term, :hup]
+
+test "a signal at any moment leaves the old output or the whole new one, and no more" (moment: u8)
+    with scenarios {
+  command = each("pack log --block-size 20", "unpack packed", "simulate --size 300")
+  signal = stop_signals[each(0..3)]
+  had_output = each(true, false)
+  with_tool(() => {
+    _ = packed(sample, 20)
+    set_mode("log", 0o640)
+    expect run_command("{command} -o whole") == CommandResult {}
+    if had_output { write_file("night", "an older one") }
+    earlier = read_file_bytes("night")
+
+    process = start_command("{command} -o night")
+    if process.wait_for_exit(100us * Int(moment)) is none {
+      process.signal(signal)
+      expect process.wait_for_exit(5s) == Int(signal.exit_code()) and process.stderr() == ""
+    }
+
+    left = read_file_bytes("night")
+    expect left == earlier or left == read_file_bytes("whole")
+    expect unfinished_files().is_empty()
+  })
+}
+
+// Ctrl-C also ends the program that feeds a pipe, so the input may seem to have ended.
+test "part of a pipe isn't saved or printed as the whole" (place: u8) with scenarios {
+  command = each("pack --block-size 20", "unpack")
+  destination = each("", "-o night")
+  signal = stop_signals[each(0..3)]
+  pipe_closes = each(true, false)
+  with_tool(() => {
+    bytes = packed(sample, 20)
+    process = start_command("{command} {destination}")
+    process.type_bytes(bytes[..Int(place) % bytes.size])
+    expect process.wait_for_exit(1s) is none
+    process.signal(signal)
+    if pipe_closes { process.close_input() }
+    expect process.wait_for_exit(5s) == Int(signal.exit_code()) and process.stderr() == ""
+    expect read_file_bytes("night") is none and unfinished_files().is_empty()
+    expect unpack_to_file(process.stdout_bytes()).exit_code == 1
   })
 }
 
