@@ -4,8 +4,6 @@
 1. Should `pack` have a way to try both methods on every block? It now guesses when that's worth it,
    so rule 8 can't be guaranteed, and some logs of new ids are just over the limit in README.md.
    Trying both would keep each block within a byte of the first release's, at seven times the time.
-2. Should Ctrl-C remove what was written so far? With `-o NAME`, an interruption now leaves that in
-   a hidden file beside it, `.NAME.….saving~`, until NAME is next saved.
 
 ## Rules that must always hold
 1. Unpacking gives me back every byte that I packed, whatever was in the log. That goes for
@@ -23,6 +21,8 @@
 9. A new archive or restored log is never open to people whom its input's mode shut out, even while
    it's being written.
 10. `-o` never replaces the file that's being read.
+11. A command that I interrupt leaves no unfinished file behind, and never passes off part of my log
+    as the whole.
 
 ## Other rules
 - `-o` replaces an existing file, unless that's the input, whether named, linked to or redirected.
@@ -31,6 +31,9 @@
   the umask, less what the input withholds from its group or from others. If the output's group isn't
   the input's, its group and others get only what the input gives to both. A pipe and `simulate` give
   the usual mode, and an output that exists keeps its permissions.
+- At SIGINT, SIGTERM or SIGHUP, a command removes its unfinished file and ends by that signal within
+  five seconds, even if it's waiting on a pipe. The output is as it was, or whole. A signal that was
+  ignored at the start stays ignored.
 - An archive has to end at its end marker, so two archives that are joined together are refused.
 - A file that grows while it's being packed is packed as far as it went when it was opened.
 - The same log and block size give the same archive, on any number of cores.

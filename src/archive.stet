@@ -13,6 +13,7 @@ import ./crew { Leader, Trays }
 import ./damage { Damage }
 import ./frame { Frame }
 import ./input { Input }
+import ./interruption { Watch }
 import ./output { Output }
 import ./report
 import ./source { BlockLimit, Piece }
@@ -34,7 +35,7 @@ pub fn pack(input: Input, output: Output, limit: BlockLimit) {
   file = source.file_if_large(input, limit)
   workers = worker_count()
   with Packers = crew.trays<Piece, Packing>() {
-    cores.each(1 + workers, core => {
+    output.watching(() => cores.each(1 + workers, core => {
       if core > 0 { return pack_pieces(file) }
       if file is some(large) {
         // Its pieces hold no memory until they're worked on, so more of them can wait.
@@ -44,7 +45,7 @@ pub fn pack(input: Input, output: Output, limit: BlockLimit) {
         var log = input.reader()
         write_archive(output, workers + 1, send => source.cut_stream(edit log, limit, send))
       }
-    })
+    }))
   }
 }
 
@@ -155,7 +156,7 @@ type Unpacking = unpacked(Unpacked) | refused(Damage)
 locked port Unpackers = Trays<(Order, List<u8>), Unpacking>
 
 pub fn unpack(input: Input, output: Output) {
-  if output is :draft(file) { return unpack_to_file(input, file) }
+  if output is :draft(file, watch) { return unpack_to_file(input, file, watch) }
   with Unpackers = crew.trays<(Order, List<u8>), Unpacking>() {
     cores.each(1 + worker_count(), core => {
       if core > 0 { return unpack_frames() }
@@ -170,24 +171,26 @@ type Unpacker { workspace: Workspace = Workspace(), order: Order? = none, log: L
 // The runtime only has the disk start on a file before its sync if no other core has tasks. That
 // halves the time, so this uses a parallel loop instead of a crew, and writes each round's blocks
 // while the next round is unpacked.
-fn unpack_to_file(input: Input, output: io.File) {
+fn unpack_to_file(input: Input, output: io.File, watch: Watch) {
   var archive = input.reader()
   file_changes.write_from(output, 0, (edit writer) => {
-    var orders = Orders(edit archive)
+    var orders = watch.during(() => Orders(edit archive))
     var unpackers = List.filled_by(worker_count(), _ => Unpacker {})
     var ready = List.filled(unpackers.size, List<u8>())
     while not orders.has_ended {
       // Blocks in bulk are so quick to unpack that writing them takes a core of its own.
       var count = unpackers.size
-      for i, edit unpacker in unpackers {
-        unpacker.order = if orders.has_ended or i >= count {
-          none
-        } else {
-          orders.next(edit archive)
-        }
+      watch.during(() => {
+        for i, edit unpacker in unpackers {
+          unpacker.order = if orders.has_ended or i >= count {
+            none
+          } else {
+            orders.next(edit archive)
+          }
 
-        if unpacker.order?.is_quick() == true { count = unpackers.size - 1 }
-      }
+          if unpacker.order?.is_quick() == true { count = unpackers.size - 1 }
+        }
+      })
 
       _ = parallel.both_complete(
         () => for log in ready { writer.add(log) },
@@ -198,7 +201,7 @@ fn unpack_to_file(input: Input, output: io.File) {
     }
 
     for log in ready { writer.add(log) }
-    expect_end(edit archive)
+    watch.during(() => expect_end(edit archive))
   })
 }
 

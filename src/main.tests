@@ -334,8 +334,13 @@ test "a signal at any moment leaves the old output or the whole new one, and no 
 
     process = start_command("{command} -o night")
     if process.wait_for_exit(100us * Int(moment)) is none {
+      was_saved = read_file_bytes("night") != earlier
       process.signal(signal)
-      expect process.wait_for_exit(5s) == Int(signal.exit_code()) and process.stderr() == ""
+      exit_code = process.wait_for_exit(5s)
+
+      // A signal is too late if it comes after the last check, which follows the save.
+      expect exit_code == Int(signal.exit_code()) or (was_saved and exit_code == 0)
+      expect process.stderr() == ""
     }
 
     left = read_file_bytes("night")
@@ -353,7 +358,7 @@ test "part of a pipe isn't saved or printed as the whole" (place: u8) with scena
   with_tool(() => {
     bytes = packed(sample, 20)
     process = start_command("{command} {destination}")
-    process.type_bytes(bytes[..Int(place) % bytes.size])
+    process.type_bytes(bytes[..Int(place) % (bytes.size + 1)])
     expect process.wait_for_exit(1s) is none
     process.signal(signal)
     if pipe_closes { process.close_input() }

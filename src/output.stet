@@ -6,17 +6,29 @@ import io
 import system { Disk, FileId, OpenFile }
 import unix { FileInfo, Metadata }
 import ./input { Input }
+import ./interruption { Watch }
 import ./modes
 
-// A stream is a pipe, a device or, with no path, standard output.
-pub type Output = stream(Path?) | draft(read io.File)
+// A stream is a pipe, a device or, with no path, standard output. It leaves nothing to remove, so
+// there a signal just ends the program, as it usually does.
+pub type Output = stream(Path?) | draft(read io.File, Watch)
 
 // Call this only once.
 pub fn Output.write<E>(self, fill: fn(fn([u8]) fails io.Error) fails E | io.Error) {
   match self {
     :stream(path) => io.save_or_print(path, fill)
-    :draft(file) =>
-      file_changes.write_from(file, 0, (edit writer) => fill(bytes => writer.add(bytes)))
+    :draft(file, watch) => file_changes.write_from(file, 0, (edit writer) => fill(bytes => {
+      watch.check()
+      writer.add(bytes)
+    }))
+  }
+}
+
+// Runs `work` so that a signal is noticed even while it waits.
+pub fn Output.watching<E>(self, work: fn() fails E) {
+  match self {
+    :stream(_) => work()
+    :draft(_, watch) => watch.during(work)
   }
 }
 
@@ -25,9 +37,21 @@ pub fn with_output<E>(path: Path?, input: read Input?, work: fn(Output) fails E 
   named = path else return work(:stream(none))
   target = file_to_save(named) else return work(:stream(named))
   place = Place.open(target, named)
-  draft = place.new_draft(input?.ordinary_file())
-  work(:draft(draft.file))
-  place.publish(draft.file)
+  interruption.holding_signals(signals => {
+    draft = place.new_draft(input?.ordinary_file())
+    watch = Watch { signals, draft: draft.id }
+
+    // Ctrl-C also ends the program that feeds a pipe, and that looks like the end of the input. So
+    // neither a failure nor a success counts until a check has found no signal.
+    {
+      work(:draft(draft.file, watch))
+      watch.during(() => draft.file.sync())
+      watch.during(() => place.publish(draft.file))
+    } catch e {
+      watch.check()
+      fail e
+    }
+  })
 }
 
 // Returns the ordinary file or the free name that `path` leads to, if it leads to one.
@@ -83,7 +107,6 @@ fn Place.draft_with_mode(self, mode: Int) -> Draft {
 }
 
 fn Place.publish(self, draft: io.File) {
-  draft.sync()
   match Disk.publish(draft.handle, even_if_canceled: false, stays_open: false) {
     :done => io.sync_parent(@path)
     :failed(reason) => fail draft.error(reason)

@@ -49,7 +49,8 @@ def interrupt(process, kind):
 def check_busy(kind):
     for command in ["simulate --size 3000000000", "pack zeros", "unpack zeros.flog"]:
         process = start(f"{command} -o {night}")
-        wait_for_draft(min_size=1)
+        wait_for_draft()
+        time.sleep(0.05)
         with open(next(saved.glob(".*")), "rb") as draft:
             interrupt(process, kind)
             assert draft.seek(0, os.SEEK_END) < zeros_size, f"{command} didn't stop writing"
@@ -60,6 +61,13 @@ def check_waiting(kind):
         process = start(f"{command} -o {night}", stdin=PIPE)
         wait_for_draft()
         interrupt(process, kind)
+
+    # This one has all of its archive, and only waits to see whether there's more.
+    process = start(f"unpack -o {night}", stdin=PIPE)
+    process.stdin.write(archive)
+    process.stdin.flush()
+    wait_for_draft(min_size=49_000_000)
+    interrupt(process, kind)
 
     # Nobody reads what these print.
     for command in ["simulate", "simulate -o /dev/stdout", "unpack zeros.flog"]:
