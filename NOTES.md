@@ -1,9 +1,7 @@
 # Notes
 
 ## Open questions about the spec
-1. Should `pack` have a way to try both methods on every block? It now guesses when that's worth it,
-   so rule 8 can't be guaranteed, and some logs of new ids are just over the limit in README.md.
-   Trying both would keep each block within a byte of the first release's, at seven times the time.
+None.
 
 ## Rules that must always hold
 1. Unpacking gives me back every byte that I packed, whatever was in the log. That goes for

@@ -62,6 +62,25 @@ That's measured and not guaranteed, and these limits remain:
 - Short names that are mostly new, such as an id for every line or two, can cost more than in the
   first release. Of 1,096 generated logs, four such were over the limit, at up to 1.29 times.
 
+## Limits on `-o`
+`-o` makes a new file as private as its input, never replaces that input, and leaves nothing behind
+at SIGINT, SIGTERM or SIGHUP. NOTES.md has the rules, and these limits remain:
+- Only the input's mode and group count. Its access control list (ACL) isn't read or copied, so a
+  user whom only that shuts out may be let in. If it has one, its group's bits are really the list's
+  mask, and the output's group may get those. A folder that hides the input doesn't count either.
+- A default ACL on the output's folder takes the umask's place, and those whom it names get up to
+  what the output's group does. So 600 stays private, but 640 may let them in. A disk that ignores
+  modes, such as FAT, gives its own.
+- An output that already exists keeps its permissions, however open they are. So does a file that
+  the shell made, as with `> night.flog`.
+- A pipe's source can't be known. Its output gets the usual mode and may replace that source, and if
+  only the program that feeds `pack` is stopped, the log seems to have ended.
+- If redirected input has been partly read, or is open for writing too, it's recognized through
+  /dev/stdin. Where that's missing, as with no /proc, it counts as a pipe.
+- SIGKILL, any signal but those three, a crash or a power cut may leave a hidden `.NAME.….saving~`,
+  until NAME is next saved. A disk that hangs in a write or a sync can hold up an interruption for
+  more than five seconds.
+
 ## How it works
 A log is cut into blocks of up to 4 MiB, and up to eight are packed at once. A block is packed in
 *bulk*, a column at a time, if it has at least 512 KiB and is mostly templates. Any other goes to the
@@ -82,6 +101,7 @@ that the adaptive method may do much better, the block is packed both ways, and 
 | layout, byte_coder, entropy | Write those, with LZ77 for text and a range coder for everything |
 | block, frame, archive, checksum, versions | Choose a method or store the block, and add the checksums |
 | source, crew | Cut the log into blocks, and spread them over the cores |
+| input, output, modes, interruption | Open the input, and save the output with its mode, or remove it at a signal |
 | costs, report | Account for the bytes |
 | farm, chatter.txt | Simulate the farm |
 
@@ -126,6 +146,13 @@ The rules are those of NOTES.md.
 keeps at most 20,000 templates. That leaves out `unpack` to a file, which has a loop of its own.
 Nothing is proved about bytes of memory.
 
+**A new output is no more open than its input (rule 9),** in that the mode that's worked out from the
+input's gives its group and others no right that the input's withheld, and withholds nothing else.
+Finding the input's mode, comparing the groups and making the file with that mode are only tested.
+
+**The input isn't replaced (rule 10),** in that `pack` and `unpack` only start on an output once
+`refuse_replacing` has passed it. That it recognizes the input is only tested.
+
 ## What's checked on every run
 - `pack` decodes each block that it compresses, and compares it with the original before writing it.
   If they ever differed, it would stop with exit code 101, and save nothing to `-o`.
@@ -149,6 +176,10 @@ Nothing is proved about bytes of memory.
   nobody takes their output. `unpack` writes a file as it goes. No line is given room for more
   values than it has bytes.
 - A failed command, a kill or a power cut leaves the old output file or the new one.
+- A new output has the right mode, and its unfinished file never has a wider one, for a range of
+  modes, umasks and groups. The input is recognized by name, through links and as standard input.
+- SIGINT, SIGTERM and SIGHUP end a command and leave no unfinished file, whether it's busy or waiting,
+  and even if its pipe closes just then (rule 11). One that was ignored stays ignored.
 - The report's parts add up to the size of the archive, and each value is counted under its type.
 
 Speed and memory were measured by hand. slow/memory.sh, which takes a few minutes and isn't in the
