@@ -68,17 +68,18 @@ unique type Draft { id: FileId, file: io.File } cleanup Disk.unlink(id)
 type Place { path: Path, folder: OpenFile, name: List<u8>, shown: Text }
 
 fn Place.open(target: Path, named: Path) -> Place {
+  name = target.name() else fail io.error(named, :invalid)
+  folder = match take FileInfo.open_parent(target, :manage) {
+    :ok(opened) => opened
+    :failed(reason) => fail io.error(named, reason)
+  }
+
   // These were meant as a folder or a device, so `io.save_with` refuses them too.
-  text = target.display()
-  if text.ends_with("/") or (text.starts_with("/dev/") and not text.starts_with("/dev/shm/")) {
+  if target.display().ends_with("/") or FileInfo.real_path_of(folder) == :ok("/dev") {
     fail io.error(named, :invalid)
   }
 
-  name = target.name() else fail io.error(named, :invalid)
-  match take FileInfo.open_parent(target, :manage) {
-    :ok(folder) => Place { path: target, folder, name: name.bytes, shown: named.display() }
-    :failed(reason) => fail io.error(named, reason)
-  }
+  Place { path: target, folder, name: name.bytes, shown: named.display() }
 }
 
 // The mode is set as the draft is made, since anyone who opened it before a chmod could keep

@@ -17,6 +17,10 @@ cmp log restored
 "$PROGRAM" unpack archive -o /dev/stdout | cmp - log
 "$PROGRAM" unpack archive -o /dev/null
 
+# This only looks like the name of a device.
+"$PROGRAM" unpack archive -o "/dev/..$PWD/roundabout"
+cmp log roundabout
+
 code=0
 head -c 30 archive | "$PROGRAM" unpack -o partial 2> error || code=$?
 test "$code" = 1
