@@ -245,7 +245,7 @@ fn mode_while_running(command: Str) -> Int {
   seen
 }
 
-// The ticket's rule, a permission at a time.
+// The rule in NOTES.md, a permission at a time.
 fn expected_mode(input_mode: Int, umask: Int, has_same_group: Bool) -> Int {
   var mode = 0o666 & ~umask
   for others_bit in [2, 4] {
@@ -259,17 +259,11 @@ fn expected_mode(input_mode: Int, umask: Int, has_same_group: Bool) -> Int {
   mode
 }
 
-expect [0o600, 0o640, 0o444, 0o666, 0o755].map(mode => expected_mode(mode, 0o022, true))
-  == [0o600, 0o640, 0o644, 0o644, 0o644]
+const own_group = 0
+const other_group = 7
 
-expect expected_mode(0o644, 0o077, true) == 0o600
-expect [0o640, 0o644].map(mode => expected_mode(mode, 0o022, false)) == [0o600, 0o644]
-
-test "a new output withholds what its input does, finished or not" (bits: u8) with scenarios {
+fn check_new_mode(input_mode: Int, umask: Int, group: Int, expected: Int) {
   command = each("pack log", "pack log --block-size 20", "unpack packed")
-  umask = each(0, 0o022, 0o077)
-  group = each(0, 7)
-  input_mode = 0o400 | Int(bits)
   with_tool(() => {
     _ = packed(sample, 60)
     main_host().edit_disk(disk => { disk.default_umask = umask })
@@ -278,10 +272,32 @@ test "a new output withholds what its input does, finished or not" (bits: u8) wi
       set_mode("./{name}", input_mode)
     }
 
-    expected = expected_mode(input_mode, umask, has_same_group: group == 0)
     expect mode_while_running("{command} -o new") & ~expected == 0
     expect mode_of("new") == expected and unfinished_files().is_empty()
   })
+}
+
+test "a new output withholds what its input does, finished or not" (bits: u8) with scenarios {
+  umask = each(0, 0o022, 0o077)
+  group = each(own_group, other_group)
+  input_mode = 0o400 | Int(bits)
+  check_new_mode(input_mode, umask, group, expected_mode(input_mode, umask, group == own_group))
+}
+
+test "the usual modes give what the owner asked for" with scenarios {
+  (input_mode, umask, group, expected) = each(
+    (0o600, 0o022, own_group, 0o600),
+    (0o640, 0o022, own_group, 0o640),
+    (0o444, 0o022, own_group, 0o644),
+    (0o666, 0o022, own_group, 0o644),
+    (0o755, 0o022, own_group, 0o644),
+    (0o644, 0o077, own_group, 0o600),
+    (0o640, 0o022, other_group, 0o600),
+    (0o644, 0o022, other_group, 0o644),
+  )
+
+  expect expected_mode(input_mode, umask, group == own_group) == expected
+  check_new_mode(input_mode, umask, group, expected)
 }
 
 test "an old output keeps its mode, and one with no file for input has the usual" with scenarios {
