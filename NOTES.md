@@ -11,7 +11,7 @@ None.
    log. Good blocks may be printed before a later one is refused, but what's printed is a true start
    of the log. With `-o`, nothing is written.
 4. No archive, however it was made, crashes or hangs the command.
-5. Memory doesn't grow with the size of the log.
+5. Memory doesn't grow with the size of the log. It may grow with the number of logs in a folder.
 6. A command that fails leaves my files as they were.
 7. The report accounts for every byte of the archive, once.
 8. A large log isn't packed much worse because of how it begins, or because its values hold still for
@@ -21,6 +21,10 @@ None.
 10. `-o` never replaces the file that's being read.
 11. A command that I interrupt leaves no unfinished file behind, and never passes off part of my log
     as the whole.
+12. A restored folder has exactly the logs that I packed, each with its own name and bytes.
+13. No archive, however it was made, makes a restore write outside the new folder, or replace
+    anything.
+14. The rules on damage, failure, privacy and interruption hold for folders too.
 
 ## Other rules
 - `-o` replaces an existing file, unless that's the input, whether named, linked to or redirected.
@@ -36,7 +40,7 @@ None.
 - A file that grows while it's being packed is packed as far as it went when it was opened.
 - The same log and block size give the same archive, on any number of cores.
 - `pack` writes version 3 of the format, which earlier releases refuse. Versions 1 and 2 still
-  unpack.
+  unpack. A release from before folders refuses a folder's archive.
 - A simulated log has exactly the size that was asked for, so it usually stops in mid-line.
 - In the report, "counters" are the numbers that were coded as differences. A template's bytes are
   those of its slots' streams. A stream that several templates share is divided by their numbers of
@@ -46,3 +50,33 @@ None.
   line. So is the odd line that differs from its template only in digits, a to f, `-`, `.` or `/`.
 - The report shows the first 200 bytes of a template, and counts those that begin alike as one. Past
   20,000 templates it forgets the cheaper half, so their rows may then be too low.
+
+### Folders
+- `pack FOLDER` packs every ordinary file below it, at any depth, even hidden or empty ones. Each
+  keeps its bytes, its modification time to the second, and its name, which is its path below the
+  folder in any bytes. Logs are ordered by the bytes of their whole names.
+- Links and special files inside are skipped, and named on standard error. Empty folders aren't
+  kept, but an archive may hold no logs.
+- If a log or folder can't be read, `pack` names it and exits with 2. A growing log is packed as far
+  as it went when it was first opened.
+- An `-o` that leads inside the folder, by any route, exits with 2 and says "inside".
+- A new archive gets only the permissions that the rule above gives for every one of the logs and
+  folders, including the top one. A folder withholds everything from those who can't search it.
+- The same logs, names, times and block size give the same archive. A night of 20,000 logs packs in
+  a few seconds, into at most a tenth more than its logs joined. Packing and restoring work when only
+  256 files may be open.
+- `list` prints each log's size, a space and its name, in order. A backslash, byte 127 or a byte
+  below 32 is shown as `\x` and two lowercase hex digits.
+- `unpack --only NAME` prints that log, or saves it to `-o` like any single log. NAME is exact and
+  unescaped. If no log has it, the command names it and exits with 2.
+- `unpack -o NEW` restores the folder as NEW, with its logs' times. If anything is there, it exits
+  with 2 and says "exists". Logs get the mode that a single restored log would, and folders get that
+  plus search for whoever may read. NEW appears whole or not at all. A failure or an interruption
+  removes the unfinished folder, even if that takes over five seconds.
+- With neither option, `unpack` prints all the logs in order, with nothing between them.
+- On a single log's archive, `list` and `--only` exit with 2 and say "single".
+- Damage anywhere in a folder's archive is refused with exit code 1, even by `list` and `--only`, and
+  what's printed first is a true start of the right answer. So is a name that's repeated, is both a
+  log's and a folder's, holds a zero byte, or has an empty, `.` or `..` part.
+- The report counts all the logs' bytes together. Their names, sizes and times are its "list of
+  logs".
