@@ -8,4 +8,6 @@ pub table Damage | message: LogLine {
   malformed      | "a block has the right checksum, but can't be decoded"
   wrong_contents | "a block is missing, out of order or from another archive"
   trailing_bytes | "there's more data after the end of the archive"
+  bad_list       | "the list of logs can't be read, or doesn't match their bytes"
+  bad_name       | "a log has an impossible name, or one that clashes with another"
 }

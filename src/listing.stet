@@ -1,0 +1,81 @@
+// The list of a folder's logs, as its archive holds it. Each log has a line such as
+//
+//   1799172000 9300 sh010/beauty.9.log
+//
+// with its time, its size and its name. A name may hold newlines, so a zero byte comes before the
+// one that ends the line. The lines are packed as a log's would be.
+import ./damage { Damage }
+import ./frame
+
+// `modified` is in seconds since 1970.
+pub data Entry { name: List<u8>, size: Size, modified: Int }
+
+const line_end = "\u{0}\n"
+
+fn line(entry: Entry) -> List<u8> {
+  concat(["{entry.modified} {entry.size} ", entry.name, line_end])
+}
+
+// Returns the lines of as many of the first entries as fit in a block, and their number.
+pub fn first_batch(entries: [Entry]) -> (List<u8>, Size) {
+  var lines = List<u8>()
+  for count, entry in entries {
+    next = line(entry)
+    if lines.size + next.size > frame.max_block_size { return (lines, count) }
+    lines.extend(next)
+  }
+
+  (lines, entries.size)
+}
+
+// Reads an archive's batches in order. However many there are, it only remembers one name.
+pub type Reader {
+  last_name: List<u8> = [],
+
+  // The earlier names that `last_name` starts with, itself included, by their sizes. In sorted
+  // order, no other earlier name can be a folder of a later one.
+  prefix_sizes: List<Size> = [],
+}
+
+pub fn Reader.new() -> Reader { Reader {} }
+
+pub fn Reader.read(edit self, batch: [u8]) -> List<Entry> fails Damage {
+  var entries = List<Entry>(), rest = batch
+  while not rest.is_empty() {
+    (modified, some(after_time)) = rest.cut(' ') else fail :bad_list
+    (size, some(after_size)) = after_time.cut(' ') else fail :bad_list
+    (name, some(after_name)) = after_size.cut(0) else fail :bad_list
+    rest = after_name.strip_prefix("\n") else fail :bad_list
+    @admit(name)
+    entries.push(Entry {
+      name,
+      size: Size.of(size.to_int() else fail :bad_list) else fail :bad_list,
+      modified: modified.to_int() else fail :bad_list,
+    })
+  }
+
+  entries
+}
+
+fn Reader.admit(edit self, name: [u8]) fails Damage {
+  if not stays_below(name) or name <= @last_name[..] { fail :bad_name }
+  shared = common_size(name, @last_name)
+  while @prefix_sizes.last() is some(size) and size > shared { _ = @prefix_sizes.pop() }
+
+  // A shorter prefix is followed by the same byte as it was in the last name.
+  if @prefix_sizes.last() == shared and name.get(shared) == '/' { fail :bad_name }
+  @prefix_sizes.push(name.size)
+  @last_name = name
+}
+
+// Whether each part of the name is one that a folder could hold.
+fn stays_below(name: [u8]) -> Bool {
+  not name.has(0) and name.split('/').all(part => not (part is [] | ['.'] | ['.', '.']))
+}
+
+// The number of bytes that both start with.
+pub fn common_size(one: [u8], other: [u8]) -> Size {
+  var size = 0
+  while size < min(one.size, other.size) and one[size] == other[size] { size += 1 }
+  size
+}
