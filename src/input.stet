@@ -2,6 +2,7 @@
 import file_details
 import io
 import unix { Metadata }
+import ./modes { Access }
 
 // There's no file if this is standard input, and that can only be read in order.
 pub type Input { pub readonly file: io.File? }
@@ -17,7 +18,7 @@ pub fn Input.reader(self) -> io.Reader {
 }
 
 // Returns none for a pipe, a terminal or anything else that isn't an ordinary file.
-pub fn Input.ordinary_file(self) -> Metadata? {
+fn Input.ordinary_file(self) -> Metadata? {
   found = if @file is some(file) {
     file_details.metadata_of(file)
   } else {
@@ -26,6 +27,12 @@ pub fn Input.ordinary_file(self) -> Metadata? {
   }
 
   if found.kind is :file { found } else { none }
+}
+
+// What a new output has to be as private as.
+pub fn Input.sources(self) -> List<Access> {
+  found = @ordinary_file() else return []
+  [Access { mode: found.mode, group: found.group }]
 }
 
 // Whether `path` leads to what's being read. A pipe's source can't be known.

@@ -29,3 +29,39 @@ pub fn of_copy(input_mode: Int, has_same_group: Bool) -> Int {
   given_to_both = (input_mode >> 3) & input_mode & 7
   usual & (0o700 | (given_to_both << 3) | given_to_both)
 }
+
+// Whom a file or a folder that's read lets in.
+pub data Access { mode: Int, group: Int }
+
+// The mode to ask for, for a file in `group` that's made from all of `sources`. Pass none while its
+// group isn't known.
+pub fn of_copy_of_all(sources: [Access], group: Int?) -> Int {
+  // It has a permission just if a copy of each one would.
+  claim result & ~0o066 == 0o600
+  claim every bit in [0o040, 0o020, 0o004, 0o002] {
+    (result & bit != 0) == (every source in sources { gives(source, group, bit) })
+  }
+
+  var mode = usual
+  for source in sources {
+    mode &= of_copy(source.mode, has_same_group: source.group == group)
+  }
+
+  mode
+}
+
+spec fn gives(source: Access, group: Int?, bit: Int) -> Bool {
+  of_copy(source.mode, has_same_group: source.group == group) & bit != 0
+}
+
+// What a folder's mode is worth to those who want its logs.
+pub fn through_folder(mode: Int) -> Int {
+  claim every is_in_group: Bool {
+    given = rights(mode, is_in_group)
+    rights(result, is_in_group) == if given & 1 == 1 { given } else { 0 }
+  }
+
+  group_bits = if mode & 0o010 != 0 { 0o070 } else { 0 }
+  others_bits = if mode & 0o001 != 0 { 0o007 } else { 0 }
+  mode & (0o700 | group_bits | others_bits)
+}

@@ -4,10 +4,10 @@ import file_changes
 import file_details
 import io
 import system { Disk, FileId, OpenFile }
-import unix { FileInfo, Metadata }
+import unix { FileInfo }
 import ./input { Input }
 import ./interruption { Watch }
-import ./modes
+import ./modes { Access }
 
 // A stream is a pipe, a device or, with no path, standard output. It leaves nothing to remove, so
 // there a signal just ends the program, as it usually does.
@@ -38,7 +38,7 @@ pub fn with_output<E>(path: Path?, input: read Input?, work: fn(Output) fails E 
   target = file_to_save(named) else return work(:stream(named))
   place = Place.open(target, named)
   interruption.holding_signals(signals => {
-    draft = place.new_draft(input?.ordinary_file())
+    draft = place.new_draft(input?.sources() else [])
     watch = Watch { signals, draft: draft.id }
 
     // Ctrl-C also ends the program that feeds a pipe, and that looks like the end of the input. So
@@ -84,19 +84,16 @@ fn Place.open(target: Path, named: Path) -> Place {
 
 // The mode is set as the draft is made, since anyone who opened it before a chmod could keep
 // reading.
-fn Place.new_draft(self, input: Metadata?) -> Draft {
-  source = input else return @draft_with_mode(modes.usual)
-
+fn Place.new_draft(self, sources: [Access]) -> Draft {
   // The folder or the disk may choose the group, so it takes a draft to find that out.
-  cautious = modes.of_copy(source.mode, has_same_group: false)
-  generous = modes.of_copy(source.mode, has_same_group: true)
+  cautious = modes.of_copy_of_all(sources, group: none)
   draft = @draft_with_mode(cautious)
-  if generous == cautious or file_details.metadata_of(draft.file).group != source.group {
-    return draft
-  }
+  if cautious == modes.usual { return draft }
+  wanted = modes.of_copy_of_all(sources, file_details.metadata_of(draft.file).group)
+  if wanted == cautious { return draft }
 
   _ = take draft
-  @draft_with_mode(generous)
+  @draft_with_mode(wanted)
 }
 
 // If there's a file to replace, the draft has that one's permissions instead.
