@@ -1,0 +1,75 @@
+// What's below a folder that's being packed. All of it is looked at before anything is written,
+// since the archive's mode depends on every log. No log is left open.
+import file_details
+import io
+import system
+import unix { Metadata }
+import ./listing { Entry }
+import ./modes { Access }
+
+// A file or a folder, under any of its names.
+pub data Identity { device: Int, inode: Int }
+
+fn Identity.of(found: Metadata) -> Identity {
+  Identity { device: found.device, inode: found.inode }
+}
+
+// A log as it was when it was first opened.
+pub data Found { entry: Entry, identity: Identity, access: Access }
+
+fn Found.of(name: [u8], file: io.File) -> Found {
+  found = file_details.metadata_of(file)
+  size = Size.of(found.size) else fail file.error(:too_large)
+  Found {
+    entry: Entry { name, size, modified: found.modified.seconds },
+    identity: Identity.of(found),
+    access: Access { mode: found.mode, group: found.group },
+  }
+}
+
+pub type Survey {
+  pub readonly top: io.Folder,
+  pub readonly logs: List<Found> = [],  // These are in the order of their names.
+  folders: Map<Identity, Access> = Map(),
+}
+
+pub fn Survey.of(take top: io.Folder) -> Survey {
+  var survey = Survey { top }, unvisited: List<Text> = [""]
+  while take unvisited.pop() is some(path) { unvisited.append(survey.visit(path)) }
+  survey.logs.sort_by(log => log.entry.name[..])
+  survey
+}
+
+// Notes a folder and its logs, and returns the paths of its subfolders. This doesn't use std's
+// walks, which pass over a folder that has been moved, and so would lose its logs without a word.
+fn Survey.visit(edit self, path: Str) -> List<Text> {
+  subfolder = if path.is_empty() { none } else { some(@top.subfolder(path)) }
+  folder = subfolder else @top
+  about = file_details.metadata_of(folder)
+  @folders[Identity.of(about)] = Access {
+    mode: modes.through_folder(about.mode),
+    group: about.group,
+  }
+
+  var subfolders = List<Text>()
+  for name in folder.list_names() {
+    whole_name = if path.is_empty() { name } else { "{path}/{name}" }
+    match (folder.stat(name) else fail folder.error(name, :missing)).kind {
+      :folder => subfolders.push(whole_name)
+      :file => @logs.push(Found.of(system.raw_name_bytes(whole_name), folder.open(name)))
+      else => Log.line("farmlog: skipped {folder.name_of(name)}, which isn't an ordinary file")
+    }
+  }
+
+  subfolders
+}
+
+pub fn Survey.sources(self) -> List<Access> { @folders.values() + @logs.map(log => log.access) }
+
+// Fails if the name now leads to another file, or the archive may be too open for this one.
+pub fn Survey.reopen(self, log: Found) -> io.File {
+  file = @top.open(system.decode_file_name(log.entry.name))
+  now = Found.of(log.entry.name, file)
+  if now.identity != log.identity or now.access != log.access { fail file.error(:changed) }
+  file
+}

@@ -1,0 +1,53 @@
+import system { FakeDisk, FileTime }
+
+fn night() -> FakeDisk {
+  var disk = FakeDisk.new()
+  for name in ["a/b/c", "a.b", "a-b/c", "a0", ".hidden/.too"] {
+    disk.files["night/{name}"] = name.bytes
+  }
+
+  disk
+}
+
+with Fs, Disk, FileInfo, FileControl = night()
+
+fn surveyed() -> Survey { Survey.of(io.Folder.open_to_read("night")) }
+
+fn names(survey: Survey) -> List<Text> { survey.logs.map(log => log.entry.name.utf8_lossy()) }
+
+test "logs are found at any depth, and ordered by their whole names" {
+  expect names(surveyed()) == [".hidden/.too", "a-b/c", "a.b", "a/b/c", "a0"]
+}
+
+test "a log has its size, and its time rounded down to the second" {
+  time = FileTime.from_seconds(-5, 999_999_999)
+  file_details.set_times("night/a0", time, time)
+  expect surveyed().logs[4].entry == Entry { name: "a0".bytes, size: 2, modified: -5 }
+}
+
+test "links are skipped" {
+  before = names(surveyed())
+  file_details.make_symlink(each("a0", "a", "..", "nowhere"), "night/link")
+  expect names(surveyed()) == before
+}
+
+test "a log or a folder that can't be read is named" {
+  name = each("a0", "a/b/c", "a/b")
+  file_details.set_metadata(io.Folder.open_to_edit("night"), name, mode: 0o300)
+  message = {
+    _ = surveyed()
+    ""
+  } catch e {
+    "{e}"
+  }
+
+  expect message == "\"night/{name}\": access is denied"
+}
+
+test "a log is only opened again if it's the same file, with the same mode" {
+  survey = surveyed()
+  io.open_to_write("night/a0").add(" and more")
+  expect survey.reopen(survey.logs[4]).size() == 11
+  if each(true, false) { io.save("night/a0", "a0") } else { file_details.chmod("night/a0", 0o600) }
+  expect survey.reopen(survey.logs[4]) fails io.Error { reason: :changed, .. }
+}
