@@ -1,5 +1,8 @@
 // An archive is a signature, a frame for each block of the log, and an empty frame that marks the
 // end. Blocks are packed separately, so only a few of them are in memory at a time.
+//
+// The signature is FLOG, then DIR if it's a folder's archive, and then the version. A folder's
+// blocks hold the list of its logs as well as their bytes, as splitting.stet describes.
 import cores
 import crc
 import file_changes
@@ -17,12 +20,19 @@ import ./interruption { Watch }
 import ./output { Output }
 import ./report
 import ./source { BlockLimit, Piece }
+import ./splitting { Portion, Splitter }
 import ./versions { Version }
 
-const signature = "FLOG"
+table Kind | signature: Str {
+  single   | "FLOG"
+  folder   | "FLOGDIR"
+}
 
-// The log's checksum starts from this, so an archive whose version has been changed is refused.
-fn first_checksum(version: Version) -> u32 { u32(version.byte) - 1 }
+// The log's checksum starts from this, so an archive whose kind or version has been changed is
+// refused.
+fn first_checksum(kind: Kind, version: Version) -> u32 {
+  u32(256 * Int(kind)) + u32(version.byte) - 1
+}
 
 fn worker_count() -> Int { min(cores.count(), crew.max_workers) }
 
@@ -37,13 +47,25 @@ pub fn pack(input: Input, output: Output, limit: BlockLimit) {
   with Packers = crew.trays<Piece, Packing>() {
     output.watching(() => cores.each(1 + workers, core => {
       if core > 0 { return pack_pieces(file) }
-      if file is some(large) {
+      if input.folder is some(folder) {
+        write_archive(output, :folder, workers + 1, send => source.cut_folder(folder, limit, send))
+      } else if file is some(large) {
         // Its pieces hold no memory until they're worked on, so more of them can wait.
         size = large.size()
-        write_archive(output, 2 * workers, send => source.cut_file(large, size, limit, send))
+        write_archive(
+          output,
+          :single,
+          2 * workers,
+          send => source.cut_file(large, size, limit, send),
+        )
       } else {
         var log = input.reader()
-        write_archive(output, workers + 1, send => source.cut_stream(edit log, limit, send))
+        write_archive(
+          output,
+          :single,
+          workers + 1,
+          send => source.cut_stream(edit log, limit, send),
+        )
       }
     }))
   }
@@ -85,12 +107,14 @@ fn chained(take alone: Frame, earlier_checksum: u32) -> Frame {
 
 fn write_archive(
   output: Output,
+  kind: Kind,
   in_flight: Int,
   cut: fn(fn(take Piece) fails io.Error) fails io.Error,
 ) {
   output.write(add => {
-    add(concat([signature, [versions.latest.byte]]))
-    var leader = Leader<Packing>.new(in_flight), log_checksum = first_checksum(versions.latest)
+    add(concat([kind.signature, [versions.latest.byte]]))
+    var leader = Leader<Packing>.new(in_flight)
+    var log_checksum = first_checksum(kind, versions.latest)
     cut(piece => {
       if leader.is_full() { add(next_frame(edit leader, edit log_checksum)) }
       crew.send(Packers, edit leader, piece)
@@ -118,11 +142,11 @@ fn next_frame(edit leader: Leader<Packing>, edit log_checksum: u32) -> List<u8> 
 type Order { frame: Frame, version: Version, earlier_checksum: u32 }
 
 // Reads an archive's frames, down to the empty one at the end.
-type Orders { version: Version, log_checksum: u32, has_ended: Bool = false }
+type Orders { kind: Kind, version: Version, log_checksum: u32, has_ended: Bool = false }
 
 fn Orders.new(edit archive: io.Reader) -> Orders {
-  version = read_signature(edit archive)
-  Orders { version, log_checksum: first_checksum(version) }
+  (kind, version) = read_signature(edit archive)
+  Orders { kind, version, log_checksum: first_checksum(kind, version) }
 }
 
 fn Orders.next(edit self, edit archive: io.Reader) -> Order {
@@ -161,7 +185,11 @@ pub fn unpack(input: Input, output: Output) {
     cores.each(1 + worker_count(), core => {
       if core > 0 { return unpack_frames() }
       var archive = input.reader()
-      output.write(add => each_block(edit archive, unpacked => add(unpacked.log)))
+      output.write(add => if holds_folder(edit archive) {
+        each_portion(edit archive, portion => add(portion.bytes))
+      } else {
+        each_block(edit archive, unpacked => add(unpacked.log))
+      })
     })
   }
 }
@@ -175,6 +203,7 @@ fn unpack_to_file(input: Input, output: io.File, watch: Watch) {
   var archive = input.reader()
   file_changes.write_from(output, 0, (edit writer) => {
     var orders = watch.during(() => Orders(edit archive))
+    if orders.kind is :folder { fail Damage.other_version }
     var unpackers = List.filled_by(worker_count(), _ => Unpacker {})
     var ready = List.filled(unpackers.size, List<u8>())
     while not orders.has_ended {
@@ -216,11 +245,23 @@ pub fn survey(input: Input, template_count: Size) {
     cores.each(1 + worker_count(), core => {
       if core > 0 { return unpack_frames() }
       var archive = input.reader(), log_size = 0, spent = Costs {}
-      spent.charge(:framing, Cost { bytes: signature.size + 1 })
+      var splitter = Splitter()
+      kind: Kind = if holds_folder(edit archive) { :folder } else { :single }
+      spent.charge(:framing, Cost { bytes: kind.signature.size + 1 })
       each_block(edit archive, unpacked => {
-        log_size += unpacked.log.size
-        spent.add(unpacked.costs)
+        if kind is :folder and splitter.is_between_batches() {
+          spent.charge(:list, Cost { bytes: unpacked.costs.total_bytes() })
+        } else {
+          log_size += unpacked.log.size
+          spent.add(unpacked.costs)
+        }
+
         spent.charge(:framing, Cost { count: 1, bytes: frame.header_size })
+        if kind is :folder {
+          splitter.split(unpacked.log, portion => {
+            spent.charge(:list, Cost { count: Int(portion.is_first()) })
+          })
+        }
       })
 
       io.write_stdout(report.text(spent, log_size, template_count))
@@ -238,8 +279,14 @@ fn unpack_frames() {
   })
 }
 
+// Visits the logs of a folder's archive in order.
+fn each_portion(edit archive: io.Reader, visit: fn(Portion) fails io.Error) {
+  var splitter = Splitter()
+  each_block(edit archive, unpacked => splitter.split(unpacked.log, visit))
+}
+
 // Visits each block once it has passed its checks, down to the empty one at the end.
-fn each_block(edit archive: io.Reader, visit: fn(Unpacked) fails io.Error) {
+fn each_block(edit archive: io.Reader, visit: fn(Unpacked) fails io.Error | Damage) {
   var orders = Orders(edit archive), spare = List<u8>()
   var leader = Leader<Unpacking>.new(worker_count() + 1)
   while not orders.has_ended or leader.is_waiting() {
@@ -264,13 +311,21 @@ fn expect_end(edit archive: io.Reader) {
   if archive.fill(1) > 0 { fail Damage.trailing_bytes }
 }
 
-fn read_signature(edit archive: io.Reader) -> Version {
-  _ = archive.fill(signature.size + 1)
-  start = archive.buffered().first_items(signature.size)
-  if not signature.bytes.starts_with(start) { fail Damage.not_an_archive }
-  byte = archive.buffered().get(signature.size) else fail Damage.truncated
-  archive.skip(signature.size + 1)
-  Version.all.first_where(version => version.byte == byte) else fail Damage.other_version
+// This only looks ahead, and refuses nothing.
+fn holds_folder(edit archive: io.Reader) -> Bool {
+  _ = archive.fill(Kind.folder.signature.size)
+  archive.buffered().starts_with(Kind.folder.signature)
+}
+
+fn read_signature(edit archive: io.Reader) -> (Kind, Version) {
+  kind: Kind = if holds_folder(edit archive) { :folder } else { :single }
+  size = kind.signature.size
+  _ = archive.fill(size + 1)
+  if Kind.folder.signature.bytes.starts_with(archive.buffered()) { fail Damage.truncated }
+  if not archive.buffered().starts_with(kind.signature) { fail Damage.not_an_archive }
+  byte = archive.buffered()[size]
+  archive.skip(size + 1)
+  (kind, Version.all.first_where(version => version.byte == byte) else fail Damage.other_version)
 }
 
 fn read_frame(edit archive: io.Reader) -> Frame {

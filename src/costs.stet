@@ -14,6 +14,7 @@ pub table Part | title: Str {
   order        | "order of lines"
   leftovers    | "leftover lines"
   stored       | "stored blocks"
+  list         | "list of logs"
   framing      | "headers and checksums"
 }
 

@@ -3,16 +3,27 @@ import file_details
 import io
 import unix { Metadata }
 import ./modes { Access }
+import ./survey { Survey }
 
-// There's no file if this is standard input, and that can only be read in order.
-pub type Input { pub readonly file: io.File? }
+// There's no file if this is a folder, or is standard input that can only be read in order.
+pub type Input { pub readonly file: io.File?, pub readonly folder: Survey? = none }
 
 // Without a path, this is standard input.
 pub fn Input.open(path: Path?) -> Input {
   Input { file: if path is some(named) { io.open(named) } else { io.open_stdin() } }
 }
 
-// Call this only once.
+// Like `open`, but the path may lead to a folder.
+pub fn Input.open_logs(path: Path?) -> Input {
+  input = Input.open(path)
+  if path is not none and input.file is some(file) and file.stat().kind is :folder {
+    return Input { file: none, folder: Survey.of(file_details.folder_of(file)) }
+  }
+
+  input
+}
+
+// Call this only once, and not for a folder.
 pub fn Input.reader(self) -> io.Reader {
   if @file is some(file) { file.reader() } else { io.stdin() }
 }
@@ -31,6 +42,7 @@ fn Input.ordinary_file(self) -> Metadata? {
 
 // What a new output has to be as private as.
 pub fn Input.sources(self) -> List<Access> {
+  if @folder is some(folder) { return folder.sources() }
   found = @ordinary_file() else return []
   [Access { mode: found.mode, group: found.group }]
 }

@@ -12,7 +12,7 @@ import ./source
 
 // Packs a render farm's logs, and unpacks them byte for byte.
 type Command =
-  | pack(log: cli.File?, Pack)          // compress a log, or standard input
+  | pack(log: cli.File?, Pack)          // compress a log, a folder of logs or standard input
   | unpack(archive: cli.File?, Unpack)  // restore the log in an archive, or in standard input
   | report(archive: cli.File?, Report)  // check an archive, and show where its bytes went
   | simulate(Simulate)                  // write the log of a simulated farm
@@ -56,7 +56,7 @@ fn run(command: Command) {
 
   match command {
     :pack(file, options) => {
-      log = Input.open(file?.path())
+      log = Input.open_logs(file?.path())
       refuse_replacing(log, options.out?.path())
       with_output(options.out?.path(), log, out => archive.pack(log, out, options.block_size))
     }

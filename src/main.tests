@@ -6,6 +6,7 @@ import server/scenarios {
   CommandResult, check_all_or_nothing, check_concurrent, main_host, read_file, read_file_bytes,
   run_command, start_command, write_file,
 }
+import system
 import unix { SignalKind }
 import ./farm { simulated_log }
 
@@ -495,5 +496,120 @@ test "an archive of several blocks from each version still unpacks, and is repor
 
     summary = "{log.size.with_commas()} bytes of log in {kept.size.with_commas()} ("
     expect run_command("report", input: kept).stdout.starts_with(summary)
+  })
+}
+
+// The rest of this file is about folders.
+
+// These are in the order of their names.
+const night: List<(Text, Text)> = [
+  (".queue", "2 jobs waiting\n"),
+  ("Zoë's test.log", ""),
+  ("sh010-fx/smoke.9.log", "00:00:02  90MB | frame 0009 started on node112\n"),
+  ("sh010.log", "job sh010 submitted with 2 frames\n"),
+  (
+    "sh010/beauty.10.log",
+    "00:00:01  86MB | frame 0010 started on node007\r\n00:01:40 998MB | ERROR  out of mem",
+  ),
+  (
+    "sh010/beauty.9.log",
+    "00:00:01  84MB | frame 0009 started on node041\n00:04:12 912MB | frame 0009 done in 251.20s\n",
+  ),
+  ("win\\node3.log", "no last newline"),
+]
+
+const night_joined = night.map(((_, log)) => copy log).join("")
+
+fn with_night(scene: fn()) {
+  with_tool(() => {
+    for (name, log) in night { write_file("night/{name}", log) }
+    scene()
+  })
+}
+
+fn packed_night(block_size: Int = 64) -> List<u8> {
+  expect run_command("pack night -o night.flog --block-size {block_size}") == CommandResult {}
+  read_file_bytes("night.flog") else panic("pack succeeded")
+}
+
+// Splits a folder's archive into its signature and its frames.
+fn folder_parts_of(bytes: [u8]) -> List<List<u8>> {
+  [copy bytes[..8]].list() + parts_of(bytes[3..])[1..]
+}
+
+test "a folder's logs are printed in order, in blocks of any size" (size: u8) with scenarios {
+  with_night(() => {
+    bytes = packed_night(1 + Int(size))
+    expect run_command("unpack night.flog") == CommandResult { stdout: night_joined }
+    expect run_command("unpack", input: bytes) == CommandResult { stdout: night_joined }
+  })
+}
+
+test "a folder's logs are packed into the blocks that they would be if joined" (size: u8)
+    with scenarios {
+  with_night(() => {
+    apart = folder_parts_of(packed_night(1 + Int(size)))[2..]
+    joined = parts_of(packed(night_joined, 1 + Int(size)))[1..]
+    expect apart.map(part => frame.read(part).packed) == joined.map(part => frame.read(part).packed)
+  })
+}
+
+test "links in a folder are skipped and named, but the folder may be one" with scenarios {
+  with_night(() => {
+    bytes = packed_night()
+    main_host().run_function(() => {
+      file_details.make_symlink("../../log", "night/sh010/link")
+      file_details.make_symlink("night", "tonight")
+      io.make_folders("night/empty")
+    })
+
+    expect run_command("pack tonight -o again --block-size 64") == CommandResult {
+      stderr: "farmlog: skipped tonight/sh010/link, which isn't an ordinary file\n",
+    }
+
+    expect read_file_bytes("again") == bytes
+  })
+}
+
+test "a log or folder that can't be read is named, and nothing is saved" with scenarios {
+  name = each("night/sh010.log", "night/sh010")
+  with_night(() => {
+    main_host().run_function(() => file_details.chmod(system.any_path(name), 0o300))
+    expect run_command("pack night -o packed")
+      == CommandResult { exit_code: 2, stderr: "farmlog: \"{name}\": access is denied\n" }
+    expect read_file("packed") is none and unfinished_files().is_empty()
+  })
+}
+
+test "a folder's archive is as private as each of its logs and folders" (bits: u8) with scenarios {
+  (path, is_folder) =
+    each(("", true), ("sh010", true), ("empty", true), ("sh010/beauty.9.log", false))
+  group = each(own_group, other_group)
+  mode = 0o700 | Int(bits)
+  var given = mode
+  if is_folder and mode & 0o010 == 0 { given &= ~0o070 }
+  if is_folder and mode & 0o001 == 0 { given &= ~0o007 }
+  expected = expected_mode(given, 0o022, group == own_group)
+  with_night(() => {
+    main_host().run_function(() => {
+      io.make_folders("night/empty")
+      file_details.set_metadata(io.Folder.open_to_edit("night"), path, mode: mode, group: group)
+    })
+
+    expect mode_while_running("pack night -o new") & ~expected == 0
+    expect mode_of("new") == expected
+  })
+}
+
+test "the report counts a folder's logs together, and its list apart" with scenarios {
+  with_night(() => {
+    bytes = packed_night(each(20, 1000))
+    printed = run_command("report night.flog --top 0").stdout
+    expect printed.starts_with("{night_joined.size} bytes of log in {bytes.size.with_commas()} (")
+    rows = printed.lines()[3..].map(row => row.words().list())
+    expect rows.sum(row => row[0].replace(",", "").to_int() else 0) == bytes.size
+
+    list = rows.first_where(row => row[4..].join(" ") == "list of logs") else panic("it has a row")
+    expect list[0] == "{folder_parts_of(bytes)[1].size - frame.header_size}" and list[2] == "7"
   })
 }

@@ -4,6 +4,8 @@ import io
 import ./bulk/sorting { padding }
 import ./frame
 import ./input { Input }
+import ./listing
+import ./survey { Found, Survey }
 
 pub type BlockLimit = Int where 1 <= it <= frame.max_block_size
 
@@ -29,13 +31,60 @@ spec fn block_end_in(log: [u8], at: Int, limit: BlockLimit) -> Int {
 
 pub fn cut_stream<E>(edit log: io.Reader, limit: BlockLimit, visit: fn(take Piece) fails E) {
   while log.fill(limit) > 0 {
-    block = first_block(log.buffered(), limit)
-    var bytes = List<u8>()
-    bytes.reserve_exact(block.size + padding)
-    bytes.extend(block)
+    bytes = with_room_to_pad(first_block(log.buffered(), limit))
     log.skip(bytes.size)
     visit(:held(bytes))
   }
+}
+
+fn with_room_to_pad(block: [u8]) -> List<u8> {
+  var bytes = List<u8>()
+  bytes.reserve_exact(block.size + padding)
+  bytes.extend(block)
+  bytes
+}
+
+// Visits each batch of a folder's list, followed by the blocks of that batch's logs.
+pub fn cut_folder<E>(folder: Survey, limit: BlockLimit, visit: fn(take Piece) fails E) {
+  entries = folder.logs.map(log => copy log.entry)
+  var list = listing.Reader(), start = 0
+  while start < entries.size {
+    (batch, count) = listing.first_batch(entries[start..])
+    if count == 0 {
+      fail folder.top.error(entries[start].name.utf8_lossy(), :too_large)
+    }
+
+    // The operator may delete the folder next, so a bug in the list has to be caught now.
+    listed = list.read(batch) catch _ { panic("a list that was just written is refused") }
+    if listed != entries[start..start + count] { panic("a list reads back as other logs") }
+
+    visit(:held(batch))
+    cut_joined(folder, folder.logs[start..start + count], limit, visit)
+    start += count
+  }
+}
+
+// Cuts the logs where `cut_stream` would if they were joined, so that they pack just as well.
+fn cut_joined<E>(folder: Survey, logs: [Found], limit: BlockLimit, visit: fn(take Piece) fails E) {
+  var buffer = List.filled(limit, u8(0)), filled = 0
+  for log in logs {
+    file = folder.reopen(log)
+    var at = 0
+    while at < log.entry.size {
+      size = min(log.entry.size - at, limit - filled)
+      read_exactly(file, at, edit buffer[filled..filled + size])
+      at += size
+      filled += size
+      if filled == limit {
+        block = with_room_to_pad(first_block(buffer, limit))
+        buffer.copy_items(block.size, 0, limit - block.size)
+        filled -= block.size
+        visit(:held(block))
+      }
+    }
+  }
+
+  if filled > 0 { visit(:held(with_room_to_pad(buffer[..filled]))) }
 }
 
 // Returns as many whole lines as fit in the limit. A line that's longer than that is cut.

@@ -113,7 +113,7 @@ test "each part is charged for its own things" {
   counts = Part.all.map(part => "{part.name}={spent.parts[Int(part)].count}").join(" ")
   expect counts
     == "timestamps=20 counters=20 measurements=19 names=20 dictionaries=2 text=20 "
-      + "literals=1 templates=1 order=21 leftovers=1 stored=0 framing=0"
+      + "literals=1 templates=1 order=21 leftovers=1 stored=0 list=0 framing=0"
 }
 
 test "counters that share a stream with timestamps are reported as counters" {
