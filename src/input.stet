@@ -16,8 +16,8 @@ pub fn Input.open(path: Path?) -> Input {
 // Like `open`, but the path may lead to a folder.
 pub fn Input.open_logs(path: Path?) -> Input {
   input = Input.open(path)
-  if path is not none and input.file is some(file) and file.stat().kind is :folder {
-    return Input { file: none, folder: Survey.of(file_details.folder_of(file)) }
+  if path is some(named) and input.file is some(file) and file.stat().kind is :folder {
+    return Input { file: none, folder: Survey.of(named, file_details.folder_of(file)) }
   }
 
   input

@@ -7,7 +7,7 @@ import ./damage { Damage }
 import ./farm
 import ./frame
 import ./input { Input }
-import ./output { with_output }
+import ./output { leads_inside, with_output }
 import ./source
 
 // Packs a render farm's logs, and unpacks them byte for byte.
@@ -42,10 +42,19 @@ Unpack is cli.Cli { out as "-o --out FILE" }
 Report is cli.Cli { top as "--top N" }
 Simulate is cli.Cli { out as "-o --out FILE", size as "--size BYTES" }
 
-type OutputIsInput {}
+// The mistakes that a command line can make about its files.
+table Misuse      | message: LogLine {
+  output_is_input | "the output would replace the input"
+  output_inside   | "the output would be inside the folder, or replace one of its logs"
+}
 
 fn refuse_replacing(input: Input, output: Path?) {
-  if output is some(path) and input.is_at(path) { fail OutputIsInput {} }
+  path = output else return
+  if input.folder is some(folder) {
+    if leads_inside(path, folder) { fail Misuse.output_inside }
+  } else if input.is_at(path) {
+    fail Misuse.output_is_input
+  }
 }
 
 fn run(command: Command) {
@@ -79,7 +88,7 @@ fn main() -> u8 {
   run(command) catch e {
     return match e {
       Damage(damage) => io.report(1, "farmlog: {damage.message}")
-      OutputIsInput(_) => io.report(2, "farmlog: the output would replace the input")
+      Misuse(misuse) => io.report(2, "farmlog: {misuse.message}")
       io.Error(error) => io.report(2, "farmlog: {error}")
     }
   }

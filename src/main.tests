@@ -613,3 +613,39 @@ test "the report counts a folder's logs together, and its list apart" with scena
     expect list[0] == "{folder_parts_of(bytes)[1].size - frame.header_size}" and list[2] == "7"
   })
 }
+
+const inside = CommandResult {
+  exit_code: 2,
+  stderr: "farmlog: the output would be inside the folder, or replace one of its logs\n",
+}
+
+test "an output that leads inside the folder is refused, by any route" with scenarios {
+  folder = each("night", "tonight/")
+  outputs = [
+    "night", "night/", "night/new", "night/sh010.log", "night/sh010/new", "night/missing/new",
+    "other/../night/new", "tonight/new", "shot/new", "shot/../new", "to_log", "to_new", "hard",
+  ]
+
+  output = outputs[each(0..13)]
+  with_night(() => {
+    bytes = packed_night()
+    main_host().run_function(() => {
+      io.make_folders("other")
+      file_details.make_symlink("night", "tonight")
+      file_details.make_symlink("night/sh010", "shot")
+      file_details.make_symlink("night/sh010.log", "to_log")
+      file_details.make_symlink("night/new", "to_new")
+      file_details.make_hard_link("night/sh010.log", "hard")
+    })
+
+    expect run_command("pack {folder} -o {output}") == inside
+    expect packed_night() == bytes
+  })
+}
+
+test "an output that only seems to be inside the folder is saved" with scenarios {
+  output = each("night2", "night/../new", "night/sh010/../../new")
+  with_night(() => {
+    expect run_command("pack night -o {output}") == CommandResult {}
+  })
+}

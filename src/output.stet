@@ -8,6 +8,7 @@ import unix { FileInfo }
 import ./input { Input }
 import ./interruption { Watch }
 import ./modes { Access }
+import ./survey { Survey }
 
 // A stream is a pipe, a device or, with no path, standard output. It leaves nothing to remove, so
 // there a signal just ends the program, as it usually does.
@@ -54,10 +55,29 @@ pub fn with_output<E>(path: Path?, input: read Input?, work: fn(Output) fails E 
   })
 }
 
+// Whether an output at `path` would be in the folder, or would replace one of its logs.
+// It compares files and not paths, which wouldn't show a hard link or a second mount.
+pub fn leads_inside(path: Path, folder: Survey) -> Bool {
+  target = through_links(path)
+  there = io.stat(target)
+  if there is some(found) and folder.has(found.device, found.inode) { return true }
+  if take FileInfo.open_parent(target, :read) is :ok(parent) {
+    found = file_details.metadata_of(parent)
+    return folder.has(found.device, found.inode)
+  }
+
+  // A folder on the way is missing, so there are only the paths to go by. `stet check` warns that
+  // this may edit the folder, but it only reads, so the limits needn't allow more.
+  there is none and io.is_within(target, folder.path)
+}
+
+fn through_links(path: Path) -> Path {
+  if Disk.save_target(path) is :other(_) { file_details.resolve_link(path) } else { path }
+}
+
 // Returns the ordinary file or the free name that `path` leads to, if it leads to one.
 fn file_to_save(path: Path) -> Path? {
-  is_link = Disk.save_target(path) is :other(_)
-  target = if is_link { file_details.resolve_link(path) } else { path }
+  target = through_links(path)
   if (io.stat_no_follow(target)?.kind else :file) is :file { target } else { none }
 }
 

@@ -28,14 +28,16 @@ fn Found.of(name: [u8], file: io.File) -> Found {
 }
 
 pub type Survey {
+  pub readonly path: Path,
   pub readonly top: io.Folder,
   pub readonly logs: List<Found> = [],  // These are in the order of their names.
   folders: Map<Identity, Access> = Map(),
 }
 
-pub fn Survey.of(take top: io.Folder) -> Survey {
-  var survey = Survey { top }, unvisited: List<Text> = [""]
-  while take unvisited.pop() is some(path) { unvisited.append(survey.visit(path)) }
+// `top` was opened by `path`.
+pub fn Survey.of(path: Path, take top: io.Folder) -> Survey {
+  var survey = Survey { path, top }, unvisited: List<Text> = [""]
+  while take unvisited.pop() is some(next) { unvisited.append(survey.visit(next)) }
   survey.logs.sort_by(log => log.entry.name[..])
   survey
 }
@@ -65,6 +67,12 @@ fn Survey.visit(edit self, path: Str) -> List<Text> {
 }
 
 pub fn Survey.sources(self) -> List<Access> { @folders.values() + @logs.map(log => log.access) }
+
+// Whether this is one of the logs or folders, under whatever name.
+pub fn Survey.has(self, device: Int, inode: Int) -> Bool {
+  identity = Identity { device, inode }
+  @folders.has(identity) or @logs.any(log => log.identity == identity)
+}
 
 // Fails if the name now leads to another file, or the archive may be too open for this one.
 pub fn Survey.reopen(self, log: Found) -> io.File {

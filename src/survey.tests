@@ -11,7 +11,7 @@ fn night() -> FakeDisk {
 
 with Fs, Disk, FileInfo, FileControl = night()
 
-fn surveyed() -> Survey { Survey.of(io.Folder.open_to_read("night")) }
+fn surveyed() -> Survey { Survey.of("night", io.Folder.open_to_read("night")) }
 
 fn names(survey: Survey) -> List<Text> { survey.logs.map(log => log.entry.name.utf8_lossy()) }
 
