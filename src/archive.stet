@@ -8,6 +8,7 @@ import crc
 import file_changes
 import io
 import parallel
+import system
 import ./block { Unpacked, Workspace }
 import ./bulk/sorting { Padded }
 import ./checksum
@@ -237,6 +238,46 @@ fn unpack_to_file(input: Input, output: io.File, watch: Watch) {
 fn Unpacker.work(edit self) fails Damage {
   order = @order else return @log.clear()
   @log = order.carry_out(edit @workspace, @log.take()).log
+}
+
+// What to write of a folder's archive.
+pub type Selection = list | only(name: List<u8>)
+
+pub data NotAFolder {}
+pub data NoSuchLog { name: Text }
+
+// Checks the whole archive, however little of it is selected.
+pub fn select(input: Input, output: Output, selection: Selection) {
+  with Unpackers = crew.trays<(Order, List<u8>), Unpacking>() {
+    output.watching(() => cores.each(1 + worker_count(), core => {
+      if core > 0 { return unpack_frames() }
+      var archive = input.reader()
+      if not holds_folder(edit archive) {
+        // A folder's archive whose signature is damaged won't get past these.
+        _ = read_signature(edit archive)
+        _ = read_frame(edit archive)
+        fail NotAFolder {}
+      }
+
+      output.write(add => match selection {
+        :list => each_portion(edit archive, portion => {
+          if portion.is_first() { add(portion.log.shown()) }
+        })
+        :only(name) => write_only(edit archive, name, add)
+      })
+    }))
+  }
+}
+
+fn write_only(edit archive: io.Reader, name: [u8], add: fn([u8]) fails io.Error) {
+  var was_found = false
+  each_portion(edit archive, portion => {
+    is_wanted = portion.log.name == name
+    was_found = was_found or is_wanted
+    add(if is_wanted { portion.bytes } else { [] })  // Even adding nothing notices a signal.
+  })
+
+  if not was_found { fail NoSuchLog { name: system.decode_file_name(name) } }
 }
 
 // Checks the whole archive, and prints where its bytes went.

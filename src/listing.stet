@@ -10,6 +10,17 @@ import ./frame
 // `modified` is in seconds since 1970.
 pub data Entry { name: List<u8>, size: Size, modified: Int }
 
+// The entry's line in what `list` prints.
+pub fn Entry.shown(self) -> List<u8> {
+  var shown = concat(["{@size} "])
+  for byte in @name {
+    if byte is 0..=31 | '\\' | 127 { shown.extend("\\x{byte.hex(2)}") } else { shown.push(byte) }
+  }
+
+  shown.push('\n')
+  shown
+}
+
 const line_end = "\u{0}\n"
 
 fn line(entry: Entry) -> List<u8> {

@@ -81,3 +81,8 @@ test "a batch ends before the line that wouldn't fit" {
   expect first_batch(named([half, half + "a"])).1 == 1
   expect first_batch(named([half.repeat(3)])).1 == 0
 }
+
+test "a name is shown with only its backslashes and control characters escaped" {
+  entry = Entry { name: [1, 10, 31, ' ', '\\', '~', 127, 128, 255], size: 1234, modified: 0 }
+  expect entry.shown() == concat([`1234 \x01\x0a\x1f \x5c~\x7f`, [u8(128), 255, '\n']])
+}

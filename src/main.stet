@@ -2,7 +2,8 @@
 // file that can't be read or written.
 import cli
 import io
-import ./archive
+import system
+import ./archive { NoSuchLog, NotAFolder }
 import ./damage { Damage }
 import ./farm
 import ./frame
@@ -12,10 +13,11 @@ import ./source
 
 // Packs a render farm's logs, and unpacks them byte for byte.
 type Command =
-  | pack(log: cli.File?, Pack)          // compress a log, a folder of logs or standard input
-  | unpack(archive: cli.File?, Unpack)  // restore the log in an archive, or in standard input
+  | pack(log: cli.File?, Pack)  // compress a log, a folder of logs or standard input
+  | unpack(archive: cli.File?, Unpack)  // restore the logs in an archive, or in standard input
+  | list(archive: cli.File?)  // print the sizes and names of the logs in a folder's archive
   | report(archive: cli.File?, Report)  // check an archive, and show where its bytes went
-  | simulate(Simulate)                  // write the log of a simulated farm
+  | simulate(Simulate)  // write the log of a simulated farm
 
 data Pack {
   out: cli.File?,  // save the archive here instead of printing it
@@ -23,7 +25,8 @@ data Pack {
 }
 
 data Unpack {
-  out: cli.File?,  // save the log here instead of printing it
+  out: cli.File?,      // save the log here instead of printing it
+  only: cli.AnyText?,  // restore just this log from a folder's archive
 }
 
 data Report {
@@ -38,7 +41,7 @@ data Simulate {
 
 Command is cli.Cli
 Pack is cli.Cli { out as "-o --out FILE", block_size as "--block-size BYTES" }
-Unpack is cli.Cli { out as "-o --out FILE" }
+Unpack is cli.Cli { out as "-o --out FILE", only as "--only NAME" }
 Report is cli.Cli { top as "--top N" }
 Simulate is cli.Cli { out as "-o --out FILE", size as "--size BYTES" }
 
@@ -72,8 +75,13 @@ fn run(command: Command) {
     :unpack(file, options) => {
       packed = Input.open(file?.path())
       refuse_replacing(packed, options.out?.path())
-      with_output(options.out?.path(), packed, out => archive.unpack(packed, out))
+      with_output(options.out?.path(), packed, out => if options.only is some(name) {
+        archive.select(packed, out, :only(system.raw_name_bytes(name.text())))
+      } else {
+        archive.unpack(packed, out)
+      })
     }
+    :list(file) => archive.select(Input.open(file?.path()), :stream(none), :list)
     :report(file, options) => archive.survey(Input.open(file?.path()), options.top)
     :simulate(options) => {
       with_output(options.out?.path(), input: none, out => {
@@ -89,6 +97,8 @@ fn main() -> u8 {
     return match e {
       Damage(damage) => io.report(1, "farmlog: {damage.message}")
       Misuse(misuse) => io.report(2, "farmlog: {misuse.message}")
+      NotAFolder(_) => io.report(2, "farmlog: this is a single log's archive, and not a folder's")
+      NoSuchLog(log) => io.report(2, "farmlog: the archive has no log named {log.name}")
       io.Error(error) => io.report(2, "farmlog: {error}")
     }
   }

@@ -6,6 +6,7 @@ import server/scenarios {
   CommandResult, check_all_or_nothing, check_concurrent, main_host, read_file, read_file_bytes,
   run_command, start_command, write_file,
 }
+import shlex
 import system
 import unix { SignalKind }
 import ./farm { simulated_log }
@@ -647,5 +648,148 @@ test "an output that only seems to be inside the folder is saved" with scenarios
   output = each("night2", "night/../new", "night/sh010/../../new")
   with_night(() => {
     expect run_command("pack night -o {output}") == CommandResult {}
+  })
+}
+
+const night_listed = """
+  15 .queue
+  0 Zoë's test.log
+  47 sh010-fx/smoke.9.log
+  34 sh010.log
+  82 sh010/beauty.10.log
+  91 sh010/beauty.9.log
+  15 win\\x5cnode3.log
+
+  """
+
+test "a folder's logs are listed, and each can be had alone" with scenarios {
+  with_night(() => {
+    bytes = packed_night(each(7, 64, 1000))
+    expect run_command("list night.flog") == CommandResult { stdout: night_listed }
+    expect run_command("list", input: bytes) == CommandResult { stdout: night_listed }
+    for (name, log) in night {
+      only = shlex.join(["--only", name])
+      expect run_command("unpack {only}", input: bytes) == CommandResult { stdout: log }
+      expect run_command("unpack night.flog {only} -o one") == CommandResult {}
+      expect read_file("one") == log
+    }
+  })
+}
+
+test "a name that no log has exactly is named, and nothing is saved" with scenarios {
+  name = each("sh010", "beauty.9.log", "./sh010.log", "sh010.lo", "-x")
+  with_night(() => {
+    _ = packed_night()
+    refused = run_command("unpack night.flog --only {name} -o log")
+    expect refused.exit_code == 2 and refused.stderr.contains(name) and read_file("log") == sample
+    expect run_command(`unpack night.flog --only 'win\x5cnode3.log'`).exit_code == 2
+  })
+}
+
+test "one log is saved as a single one is" with scenarios {
+  with_night(() => {
+    _ = packed_night()
+    set_mode("night.flog", 0o640)
+    expect mode_while_running("unpack night.flog --only .queue -o new") == 0o640
+    expect run_command("unpack night.flog --only .queue -o night.flog") == would_replace
+  })
+}
+
+test "a single log's archive has no list and no names" with scenarios {
+  command = each("list", "unpack --only log", "unpack --only log -o new")
+  with_tool(() => {
+    refused = run_command(command, input: packed(each("", sample), 60))
+    expect refused.exit_code == 2 and refused.stderr.contains("single") and refused.stdout == ""
+    expect run_command(command, input: sample) == refusal(:not_an_archive)
+    expect read_file("new") is none
+  })
+}
+
+// Each of these has the answer that it would print if nothing were wrong.
+const folder_readings: List<(Text, Text)> = [
+  ("unpack", night_joined),
+  ("list", night_listed),
+  ("unpack --only sh010.log", night[3].1),
+  ("unpack --only absent", ""),
+  ("unpack --only .queue -o new", ""),
+  ("report", ""),
+]
+
+fn expect_folder_refused(bytes: [u8]) {
+  for (command, answer) in folder_readings {
+    printed = run_command(command, input: bytes)
+    expect printed.exit_code == 1 and answer.starts_with(printed.stdout)
+  }
+
+  expect not main_host().run_function(() => io.exists("new")) and unfinished_files().is_empty()
+}
+
+test "a folder's archive is refused if it's cut or changed anywhere" (place: u16) with scenarios {
+  is_cut = each(true, false)
+  with_night(() => {
+    var bytes = packed_night()
+    at = Int(place) % bytes.size
+    if is_cut { bytes.truncate(at) } else { bytes[at] ^= u8(1) << (at % 8) }
+    expect_folder_refused(bytes)
+  })
+}
+
+test "an archive can't be relabeled as the other kind" with scenarios {
+  with_night(() => {
+    bytes = packed_night()
+    for size in 0..=8 {
+      expect run_command("list", input: bytes[..size]) == refusal(:truncated)
+    }
+
+    for version in 1..=3 {
+      expect_folder_refused(concat(["FLOG", [u8(version)], bytes[5..]]))
+    }
+
+    expect_folder_refused(concat(["FLOGDIR", packed("0 0 a\u{0}\n", 60)[4..]]))
+    expect run_command("unpack", input: concat(["FLOG", bytes[7..]])) == refusal(:wrong_contents)
+  })
+}
+
+test "a folder's blocks that are lost, repeated or swapped are refused" with scenarios {
+  with_night(() => {
+    [start, list, a, b, end] = folder_parts_of(packed_night(200)) else panic("it has two blocks")
+    for frames in [end, list + end, a + b + end, list + b + a + end, list + list + a + b + end] {
+      expect_folder_refused(start + frames)
+    }
+
+    expect_folder_refused(start + list + a + b + end + start)
+  })
+}
+
+// Makes a folder's archive of these blocks, with every checksum right.
+fn forged(blocks: [Text]) -> List<u8> {
+  var bytes = concat(["FLOGDIR", [u8(3)]]), log_checksum = u32(258)
+  for block in blocks + [""] {
+    log_checksum = crc.crc32c(log_checksum, block)
+    bytes.extend(frame.write(frame.Frame {
+      log_size: block.size,
+      log_checksum,
+      packed: block.bytes,
+    }))
+  }
+
+  bytes
+}
+
+test "a forged list is refused if a name is unsafe or clashes, in any batch" with scenarios {
+  name = each("a", "a/b", "b/../../log", "b//c", "b/.", "b/", "b\u{0}c", "/b", "../log", "A")
+  with_tool(() => {
+    expect run_command("list", input: forged(["0 1 a\u{0}\n", "x"])).stdout == "1 a\n"
+    for blocks in [
+      ["0 1 a\u{0}\n0 1 {name}\u{0}\n", "xy"].list(),
+      ["0 1 a\u{0}\n", "x", "0 1 {name}\u{0}\n", "y"].list(),
+    ] {
+      for (command, _) in folder_readings {
+        expect run_command(command, input: forged(blocks)).exit_code == 1
+      }
+    }
+
+    expect not main_host().run_function(() => io.exists("new")) and unfinished_files().is_empty()
+    expect read_file("log") == sample
   })
 }
