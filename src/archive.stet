@@ -20,6 +20,7 @@ import ./input { Input }
 import ./interruption { Watch }
 import ./output { Output }
 import ./report
+import ./restoring { NewFolder }
 import ./source { BlockLimit, Piece }
 import ./splitting { Portion, Splitter }
 import ./versions { Version }
@@ -180,12 +181,29 @@ type Unpacking = unpacked(Unpacked) | refused(Damage)
 
 locked port Unpackers = Trays<(Order, List<u8>), Unpacking>
 
-pub fn unpack(input: Input, output: Output) {
-  if output is :draft(file, watch) { return unpack_to_file(input, file, watch) }
-  with Unpackers = crew.trays<(Order, List<u8>), Unpacking>() {
+// An archive that can be looked at before it's unpacked, even if it's in a pipe.
+pub type Unread { reader: io.Reader? }
+
+pub fn Unread.new(input: Input) -> Unread { Unread { reader: input.reader() } }
+
+pub fn Unread.is_of_folder(edit self) -> Bool {
+  edit reader = @reader else panic("it hasn't been collected")
+  holds_folder(edit reader)
+}
+
+fn Unread.collect(edit self) -> io.Reader { @reader.take() else panic("it's collected once") }
+fn Unread.handed_over(edit self) -> Unread { Unread { reader: @collect() } }
+
+// A function that runs on every core can't bring a Reader with it, so the leader gets it here.
+locked port Handover = Unread { collect }
+
+// A folder's logs are written with nothing between them, and only to a stream.
+pub fn unpack(edit unread: Unread, output: Output) {
+  if output is :draft(file, watch) { return unpack_to_file(unread.collect(), file, watch) }
+  with Unpackers = crew.trays<(Order, List<u8>), Unpacking>(), Handover = unread.handed_over() {
     cores.each(1 + worker_count(), core => {
       if core > 0 { return unpack_frames() }
-      var archive = input.reader()
+      var archive = Handover.collect()
       output.write(add => if holds_folder(edit archive) {
         each_portion(edit archive, portion => add(portion.bytes))
       } else {
@@ -195,16 +213,24 @@ pub fn unpack(input: Input, output: Output) {
   }
 }
 
+pub fn restore(edit unread: Unread, into: NewFolder) {
+  with Unpackers = crew.trays<(Order, List<u8>), Unpacking>(), Handover = unread.handed_over() {
+    into.watch.during(() => cores.each(1 + worker_count(), core => {
+      if core > 0 { return unpack_frames() }
+      var archive = Handover.collect(), writer = restoring.Writer(into)
+      each_portion(edit archive, portion => writer.add(portion))
+    }))
+  }
+}
+
 type Unpacker { workspace: Workspace = Workspace(), order: Order? = none, log: List<u8> = [] }
 
 // The runtime only has the disk start on a file before its sync if no other core has tasks. That
 // halves the time, so this uses a parallel loop instead of a crew, and writes each round's blocks
 // while the next round is unpacked.
-fn unpack_to_file(input: Input, output: io.File, watch: Watch) {
-  var archive = input.reader()
+fn unpack_to_file(take archive: io.Reader, output: io.File, watch: Watch) {
   file_changes.write_from(output, 0, (edit writer) => {
     var orders = watch.during(() => Orders(edit archive))
-    if orders.kind is :folder { fail Damage.other_version }
     var unpackers = List.filled_by(worker_count(), _ => Unpacker {})
     var ready = List.filled(unpackers.size, List<u8>())
     while not orders.has_ended {

@@ -1,4 +1,4 @@
-// Ends the program at SIGINT, SIGTERM or SIGHUP, after removing its unfinished file.
+// Ends the program at SIGINT, SIGTERM or SIGHUP, after removing its unfinished file or folder.
 //
 // This doesn't use `sockets.until_signal`. There a second Ctrl-C would kill the program in a slow
 // step and leave the file, and the task that waits for signals would slow down writing.
@@ -6,6 +6,7 @@ import sockets { SignalQueue, Signals }
 import system { Disk, FileId }
 import tasks
 import unix { SignalKind }
+import ./stage { Stage }
 
 // While `work` runs, signals only go to its queue, so that's where to make the file and its Watch.
 pub fn holding_signals<E>(work: fn(SignalQueue) fails E) {
@@ -20,7 +21,8 @@ fn signals_not_ignored() -> List<SignalKind> {
   caught
 }
 
-pub data Watch { signals: read SignalQueue, draft: FileId }
+pub type Unfinished = file(FileId) | folder(read Stage)
+pub data Watch { signals: read SignalQueue, unfinished: Unfinished }
 
 // Only returns if no signal has come. Long work has to call this between its steps.
 pub fn Watch.check(self) { @stop_if_signaled(wait: 0s) }
@@ -35,7 +37,12 @@ pub fn Watch.during<R: Owned, E>(self, work: fn() -> R fails E) -> R {
 
 fn Watch.stop_if_signaled(self, wait: Duration) {
   if @signals.next(wait) is some(signal) {
-    _ = Disk.unlink(@draft)  // This does nothing if it has been published.
+    // Neither of these touches what has been published.
+    match @unfinished {
+      :file(draft) => _ = Disk.unlink(draft)
+      :folder(hidden) => hidden.remove()
+    }
+
     end_by(signal)
   }
 }

@@ -9,7 +9,9 @@ import ./farm
 import ./frame
 import ./input { Input }
 import ./output { leads_inside, with_output }
+import ./restoring { with_new_folder }
 import ./source
+import ./stage { Taken }
 
 // Packs a render farm's logs, and unpacks them byte for byte.
 type Command =
@@ -25,7 +27,7 @@ data Pack {
 }
 
 data Unpack {
-  out: cli.File?,      // save the log here instead of printing it
+  out: cli.File?,      // save the log or the folder here instead of printing it
   only: cli.AnyText?,  // restore just this log from a folder's archive
 }
 
@@ -74,12 +76,20 @@ fn run(command: Command) {
     }
     :unpack(file, options) => {
       packed = Input.open(file?.path())
-      refuse_replacing(packed, options.out?.path())
-      with_output(options.out?.path(), packed, out => if options.only is some(name) {
-        archive.select(packed, out, :only(system.raw_name_bytes(name.text())))
-      } else {
-        archive.unpack(packed, out)
-      })
+      path = options.out?.path()
+      if options.only is some(name) {
+        refuse_replacing(packed, path)
+        wanted = system.raw_name_bytes(name.text())
+        return with_output(path, packed, out => archive.select(packed, out, :only(wanted)))
+      }
+
+      var unread = archive.Unread(packed)
+      if path is some(new) and unread.is_of_folder() {
+        return with_new_folder(new, packed, into => archive.restore(edit unread, into))
+      }
+
+      refuse_replacing(packed, path)
+      with_output(path, packed, out => archive.unpack(edit unread, out))
     }
     :list(file) => archive.select(Input.open(file?.path()), :stream(none), :list)
     :report(file, options) => archive.survey(Input.open(file?.path()), options.top)
@@ -99,6 +109,7 @@ fn main() -> u8 {
       Misuse(misuse) => io.report(2, "farmlog: {misuse.message}")
       NotAFolder(_) => io.report(2, "farmlog: this is a single log's archive, and not a folder's")
       NoSuchLog(log) => io.report(2, "farmlog: the archive has no log named {log.name}")
+      Taken(taken) => io.report(2, "farmlog: {taken.path} exists, and a restore won't replace it")
       io.Error(error) => io.report(2, "farmlog: {error}")
     }
   }

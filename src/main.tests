@@ -712,6 +712,7 @@ const folder_readings: List<(Text, Text)> = [
   ("unpack --only sh010.log", night[3].1),
   ("unpack --only absent", ""),
   ("unpack --only .queue -o new", ""),
+  ("unpack -o new", ""),
   ("report", ""),
 ]
 
@@ -791,5 +792,168 @@ test "a forged list is refused if a name is unsafe or clashes, in any batch" wit
 
     expect not main_host().run_function(() => io.exists("new")) and unfinished_files().is_empty()
     expect read_file("log") == sample
+  })
+}
+
+// Each file below the folder, with its bytes.
+fn logs_in(folder: Path) -> List<(Text, List<u8>)> {
+  main_host().run_function(() => {
+    top = io.Folder.open_to_read(folder)
+    files = top.walk(enter: _ => true).filter(entry => entry.stat.kind is not :folder)
+    files.map(file => (copy file.name, top.read(file.name)))
+  })
+}
+
+test "the ticket's night is restored once, and packs again" with scenarios {
+  with_night(() => {
+    _ = packed_night()
+    expect run_command("unpack night.flog -o back") == CommandResult {}
+    expect logs_in("back") == logs_in("night") and unfinished_files().is_empty()
+    again = run_command("unpack night.flog -o back")
+    expect again.exit_code == 2 and again.stdout == "" and again.stderr.contains("exists")
+    expect run_command("pack back -o night/../back/sh010/again.flog") == inside
+    expect run_command("pack back -o back.flog") == CommandResult {}
+    expect run_command("unpack back.flog") == CommandResult { stdout: night_joined }
+  })
+}
+
+// Some of these sort before a slash, and one is a name that std keeps for itself.
+const name_parts: [Str] = ["a", "a-", "a.b", "a0", "...", " ", "\n", "\\", ".partial-tree-of-new"]
+
+test "any folder comes back, with its times" (logs: List<(List<u8>, u8, List<u8>, i32)>, size: u8)
+    with scenarios {
+  with_tool(() => {
+    var times = Map<Text, Int>()
+    main_host().run_function(() => {
+      top = io.Folder.open_or_create("night")
+      for (steps, byte, log, seconds) in logs.first_items(12) {
+        folders = steps.first_items(3).map(step => name_parts[Int(step) % name_parts.size])
+        if not folders.is_empty() { top.make_folders(folders.join("/")) }
+        last = system.decode_file_name(['a', if byte is 0 | '/' { '_' } else { byte }, 'z'])
+        name = folders.map(folder => "{folder}/").join("") + last
+        top.save(name, log)
+        file_details.set_metadata(top, name, modified: system.FileTime.from_seconds(seconds, 7))
+        times[name] = seconds
+      }
+    })
+
+    bytes = packed_night(1 + Int(size))
+    expect run_command("unpack -o new", input: bytes) == CommandResult {}
+    expect logs_in("new") == logs_in("night")
+    for name, seconds in times {
+      found = main_host().run_function(() => io.Folder.open_to_read("new").stat(name))
+      expect found?.modified == system.FileTime.from_seconds(seconds)
+    }
+
+    expect run_command("pack new -o again --block-size {1 + Int(size)}") == CommandResult {}
+    expect read_file_bytes("again") == bytes
+  })
+}
+
+test "a restore replaces nothing, not even its archive" with scenarios {
+  output = each("log", "night", "empty", "empty/", "dangling", "night.flog", ".", "/dev/null")
+  with_night(() => {
+    bytes = packed_night()
+    main_host().run_function(() => {
+      io.make_folders("empty")
+      file_details.make_symlink("new", "dangling")
+    })
+
+    refused = run_command("unpack night.flog -o {output}")
+    expect refused.exit_code == 2 and refused.stderr.contains("exists")
+    expect read_file_bytes("night.flog") == bytes and logs_in("empty").is_empty()
+    expect not main_host().run_function(() => io.exists("new")) and unfinished_files().is_empty()
+  })
+}
+
+test "a restored folder is as private as its archive, finished or not" (bits: u8) with scenarios {
+  umask = each(0, 0o022, 0o033, 0o044, 0o177)
+  group = each(own_group, other_group)
+  log_mode = expected_mode(0o400 | Int(bits), umask, group == own_group)
+  var folder_mode = log_mode
+  for read_bit in [0o400, 0o040, 0o004] {
+    if log_mode & read_bit != 0 { folder_mode |= read_bit >> 2 }
+  }
+
+  with_night(() => {
+    _ = packed_night()
+    main_host().run_function(() => file_details.chown("night.flog", user: none, group: group))
+    set_mode("night.flog", 0o400 | Int(bits))
+    main_host().edit_disk(disk => { disk.default_umask = umask })
+    expect mode_while_running("unpack night.flog -o new") & 0o077 == 0
+    expect mode_of("new") == folder_mode and mode_of("new/sh010") == folder_mode
+    expect mode_of("new/.queue") == log_mode and mode_of("new/sh010/beauty.9.log") == log_mode
+  })
+}
+
+test "a signal at any moment leaves a whole folder or none, and no more" (moment: u8)
+    with scenarios {
+  command = each("pack night", "unpack night.flog", "unpack night.flog --only sh010.log")
+  signal = stop_signals[each(0..3)]
+  with_night(() => {
+    _ = packed_night()
+    expect run_command("{command} -o whole") == CommandResult {}
+    process = start_command("{command} -o new")
+    if process.wait_for_exit(200us * Int(moment)) is none {
+      was_saved = main_host().run_function(() => io.exists("new"))
+      process.signal(signal)
+      exit_code = process.wait_for_exit(5s)
+      expect exit_code == Int(signal.exit_code()) or (was_saved and exit_code == 0)
+      expect process.stderr() == ""
+    }
+
+    match main_host().run_function(() => io.stat("new")?.kind) {
+      some(:folder) => expect logs_in("new") == logs_in("night")
+      some(_) => expect read_file_bytes("new") == read_file_bytes("whole")
+      none => {}
+    }
+
+    expect unfinished_files().is_empty()
+  })
+}
+
+test "part of a pipe isn't restored as a folder" (place: u16) with scenarios {
+  pipe_closes = each(true, false)
+  with_night(() => {
+    bytes = packed_night(20)
+    process = start_command("unpack -o new")
+    process.type_bytes(bytes[..Int(place) % (bytes.size + 1)])
+    expect process.wait_for_exit(1s) is none
+    process.signal(:int)
+    if pipe_closes { process.close_input() }
+    expect process.wait_for_exit(5s) == 130 and process.stderr() == ""
+    expect not main_host().run_function(() => io.exists("new")) and unfinished_files().is_empty()
+  })
+}
+
+fn with_small_night(scene: fn()) {
+  with_tool(() => {
+    write_file("night/a/b", "one\n")
+    write_file("night/c", "two\n")
+    _ = packed_night()
+    scene()
+  })
+}
+
+test "whatever fails, a folder's archive is the old one or the new one" with scenarios {
+  with_small_night(() => {
+    write_file("night/d", "three\n")
+    check_all_or_nothing("pack night -o night.flog", reads: ["unpack night.flog"])
+  })
+}
+
+test "whatever fails, a restored folder is whole or isn't there" with scenarios {
+  with_small_night(() => check_all_or_nothing("unpack night.flog -o new", reads: ["pack new"]))
+}
+
+test "of two restores at once, one makes the folder and the other is refused" with scenarios {
+  with_small_night(() => {
+    write_file("other.flog", forged(["0 2 c\u{0}\n0 1 e\u{0}\n", "xyz"]))
+    check_concurrent(
+      "unpack night.flog -o new",
+      "unpack other.flog -o new",
+      reads: ["pack new"],
+      busy: [".partial-tree-of-new"],
+    )
   })
 }

@@ -65,3 +65,14 @@ pub fn through_folder(mode: Int) -> Int {
   others_bits = if mode & 0o001 != 0 { 0o007 } else { 0 }
   mode & (0o700 | group_bits | others_bits)
 }
+
+// The mode for a restored folder, given the one that its logs get. Its owner has to fill it.
+pub fn of_folder(log_mode: Int) -> Int {
+  claim result & ~0o077 == 0o700
+  claim every is_in_group: Bool {
+    given = rights(log_mode, is_in_group)
+    rights(result, is_in_group) == (given & 6) | (if given & 4 == 4 { 1 } else { 0 })
+  }
+
+  0o700 | (log_mode & 0o066) | ((log_mode & 0o044) >> 2)
+}

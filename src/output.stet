@@ -40,7 +40,7 @@ pub fn with_output<E>(path: Path?, input: read Input?, work: fn(Output) fails E 
   place = Place.open(target, named)
   interruption.holding_signals(signals => {
     draft = place.new_draft(input?.sources() else [])
-    watch = Watch { signals, draft: draft.id }
+    watch = Watch { signals, unfinished: :file(draft.id) }
 
     // Ctrl-C also ends the program that feeds a pipe, and that looks like the end of the input. So
     // neither a failure nor a success counts until a check has found no signal.

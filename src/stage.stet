@@ -31,6 +31,7 @@ pub fn Stage.open(path: Path) -> Stage {
 
   name = system.decode_file_name(stage_name(parent, target.bytes))
   folder = lock_stage(parent, name) catch io.Error(e) {
+    if e.reason is :missing { fail Taken { path: name } }  // Another run took it, and has ended.
     _ = parent.remove_folder_if_empty(name, durable: false) catch _ { false }  // `e` says more.
     fail io.error(path, e.reason)
   }
@@ -84,19 +85,22 @@ pub fn make_folder(parent: io.Folder, name: Str, mode: Int) -> io.Folder {
 
   at = parent.handle.entry(system.raw_name_bytes(name))
   if Fs.mkdir(at, :mode(mode)) is :failed(reason) { fail parent.error(name, reason) }
-  folder = match take Disk.open(at, :manage, :private) {
+  made = mode_in(parent, name)
+  if mode & ~made != 0 {
+    // This may clear the bit that hands the folder's group down, which the logs' mode relies on.
+    file_details.set_metadata(parent, name, mode: made | mode)
+    if made & ~mode_in(parent, name) != 0 { fail parent.error(name, :denied) }
+  }
+
+  // `subfolder` would keep the whole path as its name, which is slow in a very deep tree.
+  match take Disk.open(at, :manage, :private) {
     :ok(handle) => file_details.folder_of(io.File.of(handle, name))
     :failed(reason) => fail parent.error(name, reason)
   }
+}
 
-  made = file_details.metadata_of(folder).mode
-  if mode & ~made != 0 {
-    // This may clear the bit that hands the folder's group down, which the logs' mode relies on.
-    file_details.set_metadata(folder, mode: made | mode)
-    if made & ~file_details.metadata_of(folder).mode != 0 { fail folder.error("", :denied) }
-  }
-
-  folder
+fn mode_in(parent: io.Folder, name: Str) -> Int {
+  file_details.metadata_in(parent, name)?.mode else fail parent.error(name, :missing)
 }
 
 // Returns the group and the mode that a new file gets here if it asks for `mode`.

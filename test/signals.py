@@ -57,10 +57,23 @@ def check_busy(kind):
 
 
 def check_waiting(kind):
-    for command in ["pack", "unpack", "pack silent", "unpack silent"]:
+    for command in ["pack", "pack silent"]:
         process = start(f"{command} -o {night}", stdin=PIPE)
         wait_for_draft()
         interrupt(process, kind)
+
+    # `unpack` only makes a draft once the signature has shown that it's not of a folder.
+    for command in ["unpack", "unpack silent"]:
+        process = start(f"{command} -o {night}", stdin=PIPE)
+        time.sleep(0.2)
+        interrupt(process, kind)
+
+        process = start(f"{command} -o {night}", stdin=PIPE)
+        with open("silent", "r+b", buffering=0) as silent:
+            silent.write(archive[:8])
+            os.write(process.stdin.fileno(), archive[:8])
+            wait_for_draft()
+            interrupt(process, kind)
 
     # This one has all of its archive, and only waits to see whether there's more.
     process = start(f"unpack -o {night}", stdin=PIPE)
