@@ -3,6 +3,7 @@
 import file_details
 import io
 import system { FileTime }
+import ./descent
 import ./input { Input }
 import ./interruption { Watch }
 import ./listing
@@ -40,12 +41,14 @@ pub fn with_new_folder<E>(path: Path, input: Input, work: fn(NewFolder) fails E 
 // Writes logs that come in the order of their names, so each folder's come together.
 pub type Writer {
   into: NewFolder,
-  path: List<u8> = [],           // The last log's name, up to and with its last slash.
-  subfolder: io.Folder? = none,  // The folder at that path, unless it's the top one.
+  path: List<u8> = [],  // The last log's name, up to and with its last slash.
+  folder: io.Folder,    // The folder at that path.
   file: io.File? = none,
 }
 
-pub fn Writer.new(into: NewFolder) -> Writer { Writer { into } }
+pub fn Writer.new(into: NewFolder) -> Writer {
+  Writer { into, folder: descent.open_folder(into.top, []) }
+}
 
 pub fn Writer.add(edit self, portion: Portion) {
   @into.watch.check()
@@ -74,21 +77,18 @@ fn Writer.create(edit self, name: [u8]) -> io.File {
   path = folder_path(name)
   existing = folder_path(path[..listing.common_size(path, @path)])
   if existing.size < @path.size {
-    kept = system.decode_file_name(existing).trim_suffix("/")
-    @subfolder = if kept.is_empty() { none } else { @into.top.subfolder(kept) }
+    @folder = descent.open_folder(@into.top, existing.strip_suffix("/") else existing)
   }
 
   for part in path[existing.size..].split('/') {
     if part.is_empty() { break }  // This is after the last slash.
     @into.watch.check()
     mode = modes.of_folder(@into.log_mode)
-    @subfolder = stage.make_folder(@folder(), system.decode_file_name(part), mode)
+    @folder = stage.make_folder(@folder, system.decode_file_name(part), mode)
   }
 
   @path = path
-  @folder().create_new(system.decode_file_name(name[path.size..]), replacing: none, @into.log_mode)
+  @folder.create_new(system.decode_file_name(name[path.size..]), replacing: none, @into.log_mode)
 }
-
-fn Writer.folder(self) -> read io.Folder { @subfolder else @into.top }
 
 fn folder_path(name: [u8]) -> [u8] { name[..(name.find_last('/') else -1) + 1] }

@@ -4,6 +4,7 @@ import file_details
 import io
 import system
 import unix { Metadata }
+import ./descent
 import ./listing { Entry }
 import ./modes { Access }
 
@@ -45,8 +46,7 @@ pub fn Survey.of(path: Path, take top: io.Folder) -> Survey {
 // Notes a folder and its logs, and returns the paths of its subfolders. This doesn't use std's
 // walks, which pass over a folder that has been moved, and so would lose its logs without a word.
 fn Survey.visit(edit self, path: Str) -> List<Text> {
-  subfolder = if path.is_empty() { none } else { some(@top.subfolder(path)) }
-  folder = subfolder else @top
+  folder = descent.open_folder(@top, system.raw_name_bytes(path))
   about = file_details.metadata_of(folder)
   @folders[Identity.of(about)] = Access {
     mode: modes.through_folder(about.mode),
@@ -76,7 +76,7 @@ pub fn Survey.has(self, device: Int, inode: Int) -> Bool {
 
 // Fails if the name now leads to another file, or the archive may be too open for this one.
 pub fn Survey.reopen(self, log: Found) -> io.File {
-  file = @top.open(system.decode_file_name(log.entry.name))
+  file = descent.open(@top, log.entry.name)
   now = Found.of(log.entry.name, file)
   if now.identity != log.identity or now.access != log.access { fail file.error(:changed) }
   file
