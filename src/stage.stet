@@ -46,8 +46,8 @@ fn stage_name(parent: io.Folder, target: [u8]) -> List<u8> {
   usual = concat([".partial-tree-of-", target])
   if usual.size <= max_name_size { return usual }
 
-  // A draft's name is shortened to fit.
-  :ok(draft) = take Disk.draft(parent.handle, target, :nothing, 0o600) else return usual
+  // A draft's name is shortened to fit. It avoids names in use, so a killed run's stage stays.
+  :ok(draft) = take Disk.draft(parent.handle, target, :writable, 0o600) else return usual
   path = FileInfo.real_path_of(draft)
   _ = Disk.unlink(draft)
   if path is :ok(text) and text.cut_last('/').1 is some(name) {

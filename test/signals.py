@@ -119,6 +119,43 @@ def check_ignored(kind):
     interrupt(process, SIGINT if kind == SIGTERM else SIGTERM)
 
 
+def check_folders(kind):
+    for command in ["pack logs", "unpack logs.flog --only z"]:
+        process = start(f"{command} -o {night}")
+        wait_for_draft()
+        interrupt(process, kind)
+
+    # One of these is busy, and the other has all of its archive but the end.
+    for source in ["logs.flog", ""]:
+        process = start(f"unpack {source} -o saved/new", stdin=PIPE)
+        if not source:
+            process.stdin.write(Path("logs.flog").read_bytes()[:-1])
+            process.stdin.flush()
+
+        wait_for_restored("100")
+        process.send_signal(kind)
+        interrupt(process, kind)
+
+
+def wait_for_restored(name):
+    deadline = time.monotonic() + 60
+    while not any(saved.glob(f".*/*/{name}")):
+        assert time.monotonic() < deadline, "no unfinished folder appeared"
+        time.sleep(0.001)
+
+
+# A killed restore doesn't stop the next, which takes over what it left unless the name is very long.
+def check_killed():
+    for new in ["new", "n" * 255]:
+        process = start(f"unpack logs.flog -o saved/{new}")
+        wait_for_restored("100")
+        process.kill()
+        process.wait(5)
+        assert start(f"unpack empty.flog -o saved/{new}").wait(60) == 0
+        os.rmdir(saved / new)
+        assert new != "new" or os.listdir(saved) == ["night"]
+
+
 # The pause stands for a slow step, during which the user presses Ctrl-C again.
 def check_repeated():
     process = start(f"unpack zeros.flog -o {night}")
@@ -141,13 +178,23 @@ try:
         assert start("pack zeros -o zeros.flog").wait(300) == 0
         zeros.truncate(20 * zeros_size)
 
+    os.mkdir("logs")
+    assert start("pack logs -o empty.flog").wait(60) == 0
+    for number in range(3000):
+        Path(f"logs/{number}").write_text("a short log\n")
+    with open("logs/z", "wb") as zeros:
+        zeros.truncate(zeros_size // 4)
+    assert start("pack logs -o logs.flog").wait(300) == 0
+
     for stop_signal in stop_signals:
         check_busy(stop_signal)
         check_waiting(stop_signal)
         check_closing_pipe(stop_signal)
         check_ignored(stop_signal)
+        check_folders(stop_signal)
 
     check_repeated()
+    check_killed()
 finally:
     for leftover in started:
         leftover.kill()
