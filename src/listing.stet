@@ -51,6 +51,15 @@ pub type Reader {
 pub fn Reader.new() -> Reader { Reader {} }
 
 pub fn Reader.read(edit self, batch: [u8]) -> List<Entry> fails Damage {
+  claim if succeeds {
+    every entry in result { leads_down(entry.name) }
+  }
+
+  // The names rise from one batch to the next too, so none is repeated.
+  claim if succeeds { rise(old @last_name, result, @last_name) }
+  claim never panics
+  claim terminates
+
   var entries = List<Entry>(), rest = batch
   while not rest.is_empty() {
     (modified, some(after_time)) = rest.cut(' ') else fail :bad_list
@@ -81,7 +90,23 @@ fn Reader.admit(edit self, name: [u8]) fails Damage {
 
 // Whether each part of the name is one that a folder could hold.
 fn stays_below(name: [u8]) -> Bool {
-  not name.has(0) and name.split('/').all(part => not (part is [] | ['.'] | ['.', '.']))
+  claim result == leads_down(name)
+
+  if name.has(0) { return false }
+  var start = 0
+  for end in 0..name.size + 1 {
+    invariant 0 <= start <= end and (start == 0 or ends_part(name, start - 1))
+    invariant every at in start..end { not ends_part(name, at) }
+    invariant every at in 0..start {
+      if at == 0 or name[at - 1] == '/' { not is_dots(name, at) }
+    }
+
+    if end < name.size and name[end] != '/' { continue }
+    if name[start..end] is [] | ['.'] | ['.', '.'] { return false }
+    start = end + 1
+  }
+
+  true
 }
 
 // The number of bytes that both start with.
@@ -89,4 +114,31 @@ pub fn common_size(one: [u8], other: [u8]) -> Size {
   var size = 0
   while size < min(one.size, other.size) and one[size] == other[size] { size += 1 }
   size
+}
+
+// The rest of this file is only for the proofs.
+
+// Whether a path goes down at each step, as the system would read it.
+spec fn leads_down(path: [u8]) -> Bool {
+  not path.has(0) and every at in 0..=path.size {
+    if at == 0 or path[at - 1] == '/' { not is_dots(path, at) }
+  }
+}
+
+// Whether the part that starts here is empty, `.` or `..`.
+spec fn is_dots(path: [u8], at: Int) -> Bool {
+  ends_part(path, at)
+    or (path.get(at) == '.' and ends_part(path, at + 1))
+    or (path.get(at) == '.' and path.get(at + 1) == '.' and ends_part(path, at + 2))
+}
+
+spec fn ends_part(path: [u8], at: Int) -> Bool { at == path.size or path.get(at) == '/' }
+
+// Whether each name is after the one before it, going from `earlier` to `latest`.
+spec fn rise(earlier: [u8], entries: [Entry], latest: [u8]) -> Bool {
+  (if entries.is_empty() {
+    latest == earlier
+  } else {
+    earlier < entries[0].name[..] and latest == entries[entries.size - 1].name
+  }) and every i in 1..entries.size { entries[i - 1].name < entries[i].name }
 }

@@ -15,6 +15,8 @@ pub data NewFolder { top: read io.Folder, log_mode: Int, watch: Watch }
 
 // Runs `work`, and gives the folder its name if that succeeds. It's as private as `input`.
 pub fn with_new_folder<E>(path: Path, input: Input, work: fn(NewFolder) fails E | io.Error) {
+  claim before Stage.publish(_) { Stage.sync returned _ }
+
   interruption.holding_signals(signals => {
     hidden = Stage.open(path)
     watch = Watch { signals, unfinished: :folder(hidden) }

@@ -14,6 +14,7 @@ pub type Splitter {
   waiting: List<Entry> = [],  // The batch's unfinished logs, with the next one last.
   at: Size = 0,               // How much of that one has come.
 }
+  claim if @waiting.last() is some(log) { @at <= log.size } else { @at == 0 }
 
 pub fn Splitter.new() -> Splitter { Splitter {} }
 
