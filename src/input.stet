@@ -3,10 +3,10 @@ import file_details
 import io
 import unix { Metadata }
 import ./modes { Access }
-import ./survey { Survey }
+import ./inventory { Inventory }
 
 // There's no file if this is a folder, or is standard input that can only be read in order.
-pub type Input { pub readonly file: io.File?, pub readonly folder: Survey? = none }
+pub type Input { pub readonly file: io.File?, pub readonly folder: Inventory? = none }
 
 // Without a path, this is standard input.
 pub fn Input.open(path: Path?) -> Input {
@@ -17,7 +17,7 @@ pub fn Input.open(path: Path?) -> Input {
 pub fn Input.open_logs(path: Path?) -> Input {
   input = Input.open(path)
   if path is some(named) and input.file is some(file) and file.stat().kind is :folder {
-    return Input { file: none, folder: Survey.of(named, file_details.folder_of(file)) }
+    return Input { file: none, folder: Inventory.of(named, file_details.folder_of(file)) }
   }
 
   input

@@ -8,7 +8,7 @@ import unix { FileInfo }
 import ./input { Input }
 import ./interruption { Watch }
 import ./modes { Access }
-import ./survey { Survey }
+import ./inventory { Inventory }
 
 // A stream is a pipe, a device or, with no path, standard output. It leaves nothing to remove, so
 // there a signal just ends the program, as it usually does.
@@ -57,7 +57,7 @@ pub fn with_output<E>(path: Path?, input: read Input?, work: fn(Output) fails E 
 
 // Whether an output at `path` would be in the folder, or would replace one of its logs.
 // It compares files and not paths, which wouldn't show a hard link or a second mount.
-pub fn leads_inside(path: Path, folder: Survey) -> Bool {
+pub fn leads_inside(path: Path, folder: Inventory) -> Bool {
   target = through_links(path)
   there = io.stat(target)
   if there is some(found) and folder.has(found.device, found.inode) { return true }

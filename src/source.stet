@@ -5,7 +5,7 @@ import ./bulk/sorting { padding }
 import ./frame
 import ./input { Input }
 import ./listing
-import ./survey { Found, Survey }
+import ./inventory { Found, Inventory }
 
 pub type BlockLimit = Int where 1 <= it <= frame.max_block_size
 
@@ -45,7 +45,7 @@ fn with_room_to_pad(block: [u8]) -> List<u8> {
 }
 
 // Visits each batch of a folder's list, followed by the blocks of that batch's logs.
-pub fn cut_folder<E>(folder: Survey, limit: BlockLimit, visit: fn(take Piece) fails E) {
+pub fn cut_folder<E>(folder: Inventory, limit: BlockLimit, visit: fn(take Piece) fails E) {
   entries = folder.logs.map(log => copy log.entry)
   var list = listing.Reader(), start = 0
   while start < entries.size {
@@ -65,7 +65,12 @@ pub fn cut_folder<E>(folder: Survey, limit: BlockLimit, visit: fn(take Piece) fa
 }
 
 // Cuts the logs where `cut_stream` would if they were joined, so that they pack just as well.
-fn cut_joined<E>(folder: Survey, logs: [Found], limit: BlockLimit, visit: fn(take Piece) fails E) {
+fn cut_joined<E>(
+  folder: Inventory,
+  logs: [Found],
+  limit: BlockLimit,
+  visit: fn(take Piece) fails E,
+) {
   var buffer = List.filled(limit, u8(0)), filled = 0
   for log in logs {
     file = folder.reopen(log)

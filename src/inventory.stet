@@ -28,7 +28,7 @@ fn Found.of(name: [u8], file: io.File) -> Found {
   }
 }
 
-pub type Survey {
+pub type Inventory {
   pub readonly path: Path,
   pub readonly top: io.Folder,
   pub readonly logs: List<Found> = [],  // These are in the order of their names.
@@ -36,16 +36,16 @@ pub type Survey {
 }
 
 // `top` was opened by `path`.
-pub fn Survey.of(path: Path, take top: io.Folder) -> Survey {
-  var survey = Survey { path, top }, unvisited: List<Text> = [""]
-  while take unvisited.pop() is some(next) { unvisited.append(survey.visit(next)) }
-  survey.logs.sort_by(log => log.entry.name[..])
-  survey
+pub fn Inventory.of(path: Path, take top: io.Folder) -> Inventory {
+  var inventory = Inventory { path, top }, unvisited: List<Text> = [""]
+  while take unvisited.pop() is some(next) { unvisited.append(inventory.visit(next)) }
+  inventory.logs.sort_by(log => log.entry.name[..])
+  inventory
 }
 
 // Notes a folder and its logs, and returns the paths of its subfolders. This doesn't use std's
 // walks, which pass over a folder that has been moved, and so would lose its logs without a word.
-fn Survey.visit(edit self, path: Str) -> List<Text> {
+fn Inventory.visit(edit self, path: Str) -> List<Text> {
   folder = descent.open_folder(@top, system.raw_name_bytes(path))
   about = file_details.metadata_of(folder)
   @folders[Identity.of(about)] = Access {
@@ -66,16 +66,16 @@ fn Survey.visit(edit self, path: Str) -> List<Text> {
   subfolders
 }
 
-pub fn Survey.sources(self) -> List<Access> { @folders.values() + @logs.map(log => log.access) }
+pub fn Inventory.sources(self) -> List<Access> { @folders.values() + @logs.map(log => log.access) }
 
 // Whether this is one of the logs or folders, under whatever name.
-pub fn Survey.has(self, device: Int, inode: Int) -> Bool {
+pub fn Inventory.has(self, device: Int, inode: Int) -> Bool {
   identity = Identity { device, inode }
   @folders.has(identity) or @logs.any(log => log.identity == identity)
 }
 
 // Fails if the name now leads to another file, or the archive may be too open for this one.
-pub fn Survey.reopen(self, log: Found) -> io.File {
+pub fn Inventory.reopen(self, log: Found) -> io.File {
   file = descent.open(@top, log.entry.name)
   now = Found.of(log.entry.name, file)
   if now.identity != log.identity or now.access != log.access { fail file.error(:changed) }

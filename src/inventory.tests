@@ -11,31 +11,33 @@ fn night() -> FakeDisk {
 
 with Fs, Disk, FileInfo, FileControl = night()
 
-fn surveyed() -> Survey { Survey.of("night", io.Folder.open_to_read("night")) }
+fn of_night() -> Inventory { Inventory.of("night", io.Folder.open_to_read("night")) }
 
-fn names(survey: Survey) -> List<Text> { survey.logs.map(log => log.entry.name.utf8_lossy()) }
+fn names(inventory: Inventory) -> List<Text> {
+  inventory.logs.map(log => log.entry.name.utf8_lossy())
+}
 
 test "logs are found at any depth, and ordered by their whole names" {
-  expect names(surveyed()) == [".hidden/.too", "a-b/c", "a.b", "a/b/c", "a0"]
+  expect names(of_night()) == [".hidden/.too", "a-b/c", "a.b", "a/b/c", "a0"]
 }
 
 test "a log has its size, and its time rounded down to the second" {
   time = FileTime.from_seconds(-5, 999_999_999)
   file_details.set_times("night/a0", time, time)
-  expect surveyed().logs[4].entry == Entry { name: "a0".bytes, size: 2, modified: -5 }
+  expect of_night().logs[4].entry == Entry { name: "a0".bytes, size: 2, modified: -5 }
 }
 
 test "links are skipped" {
-  before = names(surveyed())
+  before = names(of_night())
   file_details.make_symlink(each("a0", "a", "..", "nowhere"), "night/link")
-  expect names(surveyed()) == before
+  expect names(of_night()) == before
 }
 
 test "a log or a folder that can't be read is named" {
   name = each("a0", "a/b/c", "a/b")
   file_details.set_metadata(io.Folder.open_to_edit("night"), name, mode: 0o300)
   message = {
-    _ = surveyed()
+    _ = of_night()
     ""
   } catch e {
     "{e}"
@@ -45,9 +47,9 @@ test "a log or a folder that can't be read is named" {
 }
 
 test "a log is only opened again if it's the same file, with the same mode" {
-  survey = surveyed()
+  inventory = of_night()
   io.open_to_write("night/a0").add(" and more")
-  expect survey.reopen(survey.logs[4]).size() == 11
+  expect inventory.reopen(inventory.logs[4]).size() == 11
   if each(true, false) { io.save("night/a0", "a0") } else { file_details.chmod("night/a0", 0o600) }
-  expect survey.reopen(survey.logs[4]) fails io.Error { reason: :changed, .. }
+  expect inventory.reopen(inventory.logs[4]) fails io.Error { reason: :changed, .. }
 }
