@@ -1,6 +1,7 @@
 // Cuts a log into blocks. A large file's blocks are only located here, so that each core can read
 // its own.
 import io
+import tasks
 import ./bulk/sorting { padding }
 import ./frame
 import ./input { Input }
@@ -73,6 +74,7 @@ fn cut_joined<E>(
 ) {
   var buffer = List.filled(limit, u8(0)), filled = 0
   for log in logs {
+    _ = tasks.yield_now()  // A block can take many logs, and a signal mustn't wait for them all.
     file = folder.reopen(log)
     var at = 0
     while at < log.entry.size {
