@@ -27,15 +27,35 @@ check() {
     measure report.$count report archive > /dev/null
   done
 
-  for command in pack unpack report; do
+  compare "$1" pack unpack report
+}
+
+compare() {
+  name=$1
+  shift
+  for command in "$@"; do
     short=$(cat $command.10) long=$(cat $command.200)
-    echo "$1, $command: $((short / 1000)) MB, and then $((long / 1000)) MB"
+    echo "$name, $command: $((short / 1000)) MB, and then $((long / 1000)) MB"
     test "$long" -le $((short * 3 / 2))
   done
 }
 
 "$PROGRAM" simulate -o farm
 check farm
+
+# A folder of two logs, one of which is 500 MB and then 10 GB.
+mkdir night
+cp farm night/small
+for count in 10 200; do
+  copies farm $count > night/large
+  measure pack.$count pack night -o archive
+  measure list.$count list archive > /dev/null
+  measure restore.$count unpack archive -o back
+  cmp night/large back/large
+  rm -r night/large back
+done
+
+compare folder pack list restore
 
 # This is in the style of Blender's Cycles, and its blocks are packed twice.
 awk 'BEGIN {

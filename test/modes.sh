@@ -6,7 +6,7 @@ umask 022
 
 # Takes a mode, and a command that has to give it to the file `new`.
 check() {
-  rm -f new
+  rm -rf new
   eval "$2"
   if [ "$(stat -c %a new)" != "$1" ]; then
     echo "$2 gave mode $(stat -c %a new), and not $1"
@@ -44,6 +44,17 @@ for command in pack unpack; do
   farmlog "$command" input | cmp - new
 done
 
+# A restored folder is as private as its archive, and can be searched by whoever may read it.
+mkdir logs
+cp pack.in logs
+chmod 750 logs
+check 640 "farmlog pack logs -o new"
+mv new logs.in
+check 750 "farmlog unpack -o new < logs.in"
+check 640 "farmlog unpack logs.in -o whole; mv whole/pack.in new; rmdir whole"
+check 755 "cat logs.in | farmlog unpack -o new"
+check 755 "(umask 033; cat logs.in | farmlog unpack -o new)"
+
 # A folder can give its own group to new files. Only root can be sure of having a second group.
 if [ "$(id -u)" = 0 ]; then
   chmod 640 pack.in
@@ -51,7 +62,10 @@ if [ "$(id -u)" = 0 ]; then
   chgrp 7 team
   chmod g+s team
   check 600 "farmlog pack pack.in -o team/new; mv team/new new"
-  chgrp 7 pack.in
+  check 2700 "farmlog unpack logs.in -o team/new; mv team/new new"
+  chgrp 7 pack.in logs.in
+  check 2750 "farmlog unpack logs.in -o team/new; mv team/new new"
+  check 700 "farmlog unpack logs.in -o new"
   check 640 "farmlog pack pack.in -o team/new; mv team/new new"
   check 600 "farmlog pack -o new < pack.in"
 fi
