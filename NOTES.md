@@ -58,8 +58,10 @@ None.
 - Links and special files inside are skipped, and named on standard error. Empty folders aren't
   kept, but an archive may hold no logs.
 - If a log or folder can't be read, `pack` names it and exits with 2. A growing log is packed as far
-  as it went when it was first opened.
-- An `-o` that leads inside the folder, by any route, exits with 2 and says "inside".
+  as it went when it was first opened. Every log is opened once before any is packed, and one that's
+  then removed, replaced, shortened or given another mode or group counts as unreadable.
+- An `-o` that leads inside the folder, by any route, exits with 2 and says "inside". So does a hard
+  link to one of its logs.
 - A new archive gets only the permissions that the rule above gives for every one of the logs and
   folders, including the top one. A folder withholds everything from those who can't search it.
 - The same logs, names, times and block size give the same archive. A night of 20,000 logs packs in
@@ -73,6 +75,8 @@ None.
   with 2 and says "exists". Logs get the mode that a single restored log would, and folders get that
   plus search for whoever may read. NEW appears whole or not at all. A failure or an interruption
   removes the unfinished folder, even if that takes over five seconds.
+- While one restore of NEW is under way, another exits with 2 and says that its hidden folder
+  "exists". A restored folder's owner can always read, write and search it, whatever the umask.
 - With neither option, `unpack` prints all the logs in order, with nothing between them.
 - On a single log's archive, `list` and `--only` exit with 2 and say "single".
 - Damage anywhere in a folder's archive is refused with exit code 1, even by `list` and `--only`, and

@@ -8,6 +8,13 @@ and codes each variable slot by its type. Build it with `stet build -o farmlog`.
     ./farmlog unpack night.flog | cmp - night.log
     ./farmlog report night.flog --top 3
 
+A folder of logs goes into one archive, which keeps each log's name and time:
+
+    ./farmlog pack night -o night.flog
+    ./farmlog list night.flog                  # each log's size and name
+    ./farmlog unpack night.flog --only sh010/beauty.9.log
+    ./farmlog unpack night.flog -o back        # a new folder
+
 With no file, a command reads standard input, and with no `-o`, it prints. It exits with 1 if an
 archive is refused, and with 2 for a wrong option or a file that can't be read or written. The
 report checks the whole archive, and shows where its bytes went:
@@ -40,7 +47,8 @@ For that log, gzip takes 10.0 MB and xz 5.8 MB. On four cores with AVX-512, 2 GB
 | `unpack` to a file, where writing it is the limit | 0.8 s | 47 MB |
 | `unpack` to /dev/null | 0.35 s | 53 MB |
 
-From a pipe, `pack` took 76 MB for 10 GB.
+From a pipe, `pack` took 76 MB for 10 GB. A folder of 20,000 logs (185 MB) that the system had cached
+took 0.4 s and 72 MB to pack, and 0.8 s to restore. Each log adds about 250 bytes to `pack`'s memory.
 
 With only AVX2 it's about a fifth slower. Free text and first-version archives take about seven times
 as long. The worst of a dozen 40 MB inputs that were made to be awkward took 2.5 s, and 170 MB for
@@ -81,6 +89,20 @@ at SIGINT, SIGTERM or SIGHUP. NOTES.md has the rules, and these limits remain:
   until NAME is next saved. A disk that hangs in a write or a sync can hold up an interruption for
   more than five seconds.
 
+## Limits on folders
+- An archive is as large as its logs joined, plus their list. That took 4 to 10 bytes a log with
+  names that follow a pattern, and 24 with a random UUID in each.
+- Only names, bytes and times are kept. Hard links come back as separate files, and a disk that can't
+  store a time keeps the nearest one that it can.
+- A log's whole name has to fit in a block, which is 4 MiB. Restoring slows with the square of the
+  depth: 8,000 folders inside one another took 3 s, and a forged archive of 100,000 would take many
+  minutes. It can be interrupted.
+- A restore builds the folder inside a private `.partial-tree-of-NEW`. SIGKILL or a power cut may
+  leave that, until NEW is next restored. If NEW's own name is over 238 bytes, the hidden one is
+  `.NEW….saving~`, has to be removed by hand, and can't be made without /proc.
+- A restore waits for the disk before NEW appears, which may include what other programs have written
+  to it. An interruption waits for that too.
+
 ## How it works
 A log is cut into blocks of up to 4 MiB, and up to eight are packed at once. A block is packed in
 *bulk*, a column at a time, if it has at least 512 KiB and is mostly templates. Any other goes to the
@@ -102,11 +124,17 @@ that the adaptive method may do much better, the block is packed both ways, and 
 | block, frame, archive, checksum, versions | Choose a method or store the block, and add the checksums |
 | source, crew | Cut the log into blocks, and spread them over the cores |
 | input, output, modes, interruption | Open the input, and save the output with its mode, or remove it at a signal |
+| inventory, descent | Find the logs below a folder, and reach them at any depth |
+| listing, splitting | Write and check the list of logs, and split the blocks into logs again |
+| restoring, stage | Write a new folder in a hidden one, and move it into place |
 | costs, report | Account for the bytes |
 | farm, chatter.txt | Simulate the farm |
 
-The format is described at the tops of archive.stet, frame.stet, block.stet and both layout.stet
-files.
+A folder's logs are joined in the order of their names and packed as one log would be, after a block
+that lists them. If the list is longer than a block, they go in several batches.
+
+The format is described at the tops of archive.stet, frame.stet, block.stet, listing.stet,
+splitting.stet and both layout.stet files.
 
 ## What's proved
 The rules are those of NOTES.md.
@@ -135,12 +163,13 @@ The rules are those of NOTES.md.
 - An unpacked block is refused unless it has its frame's checksum of the log.
 
 **No archive crashes or hangs the command (rule 4),** for these parts only:
-- Reading a frame can't crash.
+- Reading a frame can't crash. No bytes crash or hang the reader of a folder's list.
 - In bulk, no bytes crash or hang the readers of streams, texts and the order of lines. That leaves
   out the stack, but streams nest at most four deep. No table crashes or hangs the code that rebuilds
   the log, so the stage's margin is always enough.
 - In the adaptive method, no bytes crash or hang the readers of numbers and texts.
-- What joins those up is only tested: both layout.stet files, bulk/codings, columns and the report.
+- What joins those up is only tested: both layout.stet files, bulk/codings, columns, the report and
+  splitting blocks into logs.
 
 **Memory is bounded (rule 5),** in that at most 16 blocks are with the workers at once, and a report
 keeps at most 20,000 templates. That leaves out `unpack` to a file, which has a loop of its own.
@@ -148,15 +177,25 @@ Nothing is proved about bytes of memory.
 
 **A new output is no more open than its input (rule 9),** in that the mode that's worked out from the
 input's gives its group and others no right that the input's withheld, and withholds nothing else.
-Finding the input's mode, comparing the groups and making the file with that mode are only tested.
+For a folder's archive, that mode has a right just if each log's and folder's would, and a folder
+gives nothing to those who can't search it. A restored folder's mode gives its group and others what
+its logs' does, and search just where they may read. Finding the inputs' modes, comparing the groups
+and making the files and folders with those modes are only tested.
 
-**The input isn't replaced (rule 10),** in that `pack` and `unpack` only start on an output once
-`refuse_replacing` has passed it. That it recognizes the input is only tested.
+**The input isn't replaced (rule 10),** in that `pack` and `unpack` only start on an output file
+once `refuse_replacing` has passed it. That it recognizes the input, or a place inside the folder, is
+only tested.
+
+**A restore stays inside its folder (rule 13),** in that no name that's read from a list has a zero
+byte or an empty, `.` or `..` part, and each comes after the one before, so none is repeated. The
+folder only gets its name after it's been synced. Refusing a name that's both a log's and a folder's,
+writing each log at its name and replacing nothing are only tested.
 
 ## What's checked on every run
 - `pack` decodes each block that it compresses, and compares it with the original before writing it.
   If they ever differed, it would stop with exit code 101, and save nothing to `-o`.
-- `unpack` and `report` check each block's size, and a CRC of the whole log so far, before they use
+- `pack` also reads back each batch of a folder's list, and stops in the same way if it differs.
+- `unpack`, `list` and `report` check each block's size, and a CRC of the whole log so far, before they use
   the block. CRCs catch accidents, and not forgery.
 
 ## What's only tested
@@ -180,7 +219,12 @@ Finding the input's mode, comparing the groups and making the file with that mod
   modes, umasks and groups. The input is recognized by name, through links and as standard input.
 - SIGINT, SIGTERM and SIGHUP end a command and leave no unfinished file, whether it's busy or waiting,
   and even if its pipe closes just then (rule 11). One that was ignored stays ignored.
+- A folder comes back with just its logs, their bytes and their times (rule 12), with any byte in
+  their names, 1,100 folders deep or 20,000 strong, when only 256 files may be open. Its logs are cut
+  into the same blocks as if they were joined.
+- Each command refuses a folder's archive that's cut, changed or has a forged list. A failing disk, a
+  kill, a power cut, a signal or a second restore leaves the new folder whole or absent (rule 14).
 - The report's parts add up to the size of the archive, and each value is counted under its type.
 
 Speed and memory were measured by hand. slow/memory.sh, which takes a few minutes and isn't in the
-gate, fails if 10 GB of log takes over 1.5 times the memory of 500 MB.
+gate, fails if 10 GB of log takes over 1.5 times the memory of 500 MB, alone or in a folder.
