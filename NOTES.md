@@ -1,7 +1,11 @@
 # Notes
 
 ## Open questions about the spec
-None.
+- Should a single log's archive stay the same byte for byte even where that breaks rule 8? The ticket
+  for folders says that it stays, but a generated test found two kinds of large log that packed 1.3
+  to 24 times worse than they need to: a counter that gives way to something else halfway, and
+  messages with no values that change their order halfway. Rule 8 wins for now. Blocks that look like
+  those are packed twice, which is slower, and only change if they were over a quarter too large.
 
 ## Rules that must always hold
 1. Unpacking gives me back every byte that I packed, whatever was in the log. That goes for

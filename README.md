@@ -108,7 +108,8 @@ A log is cut into blocks of up to 4 MiB, and up to eight are packed at once. A b
 *bulk*, a column at a time, if it has at least 512 KiB and is mostly templates. Any other goes to the
 *adaptive* method, which is much slower, but needs no tables. If what bulk made of a block suggests
 that the adaptive method may do much better, the block is packed both ways, and the smaller is kept
-(`is_in_doubt` in block.stet). The files in src/ are:
+(`is_in_doubt` in block.stet). In two rare cases it's only kept if it's far smaller (`is_suspect`).
+The files in src/ are:
 
 | Files | Job |
 |-|-|

@@ -6,8 +6,10 @@ import ./bulk/matching
 import ./bulk/rendering
 import ./bulk/sorting { Padded }
 import ./bulk/table { Table }
+import ./columns { Lines }
 import ./costs { Cost, Costs }
 import ./damage { Damage }
+import ./formats { Format }
 import ./frame { BlockSize }
 import ./layout
 import ./slots
@@ -33,6 +35,7 @@ pub fn Workspace.pack(edit self, padded: Padded) -> List<u8> {
   packed = match take @pack_in_bulk(padded) {
     :settled(in_bulk) => in_bulk
     :in_doubt(in_bulk) => shorter(in_bulk, pack_adaptively(log))
+    :suspect(in_bulk) => unless_far_shorter(in_bulk, pack_adaptively(log))
     :unsuited => pack_adaptively(log)
   }
 
@@ -43,16 +46,22 @@ fn shorter(take one: List<u8>, take other: List<u8>) -> List<u8> {
   if other.size < one.size { other } else { one }
 }
 
+// Earlier releases kept these blocks in bulk, and an archive only changes where that costs much.
+fn unless_far_shorter(take in_bulk: List<u8>, take other: List<u8>) -> List<u8> {
+  if in_bulk.size > other.size * 5 / 4 + 200 { other } else { in_bulk }
+}
+
 // A smaller block can't pay for the tables.
 const min_bulk_size = 1 << 19
 
 type BulkOutcome =
   | settled(List<u8>)
   | in_doubt(List<u8>)  // The adaptive method may do much better.
+  | suspect(List<u8>)   // So it may here, if the log changes partway.
   | unsuited            // It would.
 
 fn Workspace.pack_in_bulk(edit self, padded: Padded) -> BulkOutcome {
-  claim if result is :settled(packed) | :in_doubt(packed) {
+  claim if result is :settled(packed) | :in_doubt(packed) | :suspect(packed) {
     packed.size >= padded.size or unpacks_to(packed, padded.log())
   }
 
@@ -76,9 +85,16 @@ fn Workspace.pack_in_bulk(edit self, padded: Padded) -> BulkOutcome {
     panic("a block that was just packed doesn't unpack to the same bytes")
   }
 
-  is_settled = not is_in_doubt(block, spent, lost_bytes, padded.size)
+  is_doubted = is_in_doubt(block, spent, lost_bytes, padded.size)
+  is_suspected = is_suspect(block, spent, padded.size)
   @values = take block.values
-  if is_settled { :settled(packed) } else { :in_doubt(packed) }
+  if is_doubted {
+    :in_doubt(packed)
+  } else if is_suspected {
+    :suspect(packed)
+  } else {
+    :settled(packed)
+  }
 }
 
 // In bulk, a stream has one code for the whole block, and literals and leftover lines get a quick
@@ -94,6 +110,30 @@ fn is_in_doubt(block: Table, spent: Costs, lost_bytes: Int, log_size: BlockSize)
     or 3 * spent.bytes_of(:names) > size
     or 8 * lost_bytes > size
     or (bits_per_item < 4 and 16 * block.repeat_count() > block.value_count())
+}
+
+// Whether most of the block went on a counter that's kept as text, or on an order of lines that
+// takes about a bit each. A change halfway through a log can cause either.
+fn is_suspect(block: Table, spent: Costs, log_size: BlockSize) -> Bool {
+  size = spent.total_bytes()
+  if size < log_size / 8192 { return false }
+  if 8 * spent.bytes_of(:order) > 7 * size { return 4 * size < block.order.size }
+  2 * spent.bytes_of(:text) > size
+    and block.dictionaries.any(dictionary => 2 * dictionary.size > size and counts_up(dictionary))
+}
+
+// Whether many entries are numbers that are a little more than the one before, going by a sample.
+fn counts_up(dictionary: Lines) -> Bool {
+  var steps = 0
+  for i in 0..32 {
+    (_, some(rest)) = dictionary[i * dictionary.size / 32..].cut('\n') else continue
+    (one, some(later)) = rest.cut('\n') else continue
+    format = Format.of(one) else continue
+    (some(from), some(to)) = (format.read(one), format.read(later.cut('\n').0)) else continue
+    steps += Int(from < to <= from + 64)
+  }
+
+  steps >= 8
 }
 
 // The log has to be mostly templates, with enough values in each slot.

@@ -85,8 +85,8 @@ fn expect_nearly_as_small(log: Str) {
   expect pack(log).size <= pack_adaptively(log).size * 5 / 4 + 200
 }
 
-test "no start or run makes a large block much larger than the adaptive method does" (seed: Int) {
-  set_time_limit(120s)
+// Its one value has one habit at the start, and then another.
+fn log_that_changes(seed: Int) -> Text {
   var rng = random.new(seed), log = ""
   (start_size, message_count) = (rng.below(16_000), 1 + rng.below(messages.size))
   parts = List.filled_by(2, _ => (Habit.all[rng.below(Habit.all.size)], 1 << rng.below(13)))
@@ -99,7 +99,20 @@ test "no start or run makes a large block much larger than the adaptive method d
     line += 1
   }
 
-  expect_nearly_as_small(log)
+  log
+}
+
+test "no start or run makes a large block much larger than the adaptive method does" (seed: Int) {
+  set_time_limit(120s)
+  expect_nearly_as_small(log_that_changes(seed))
+}
+
+test "nor does a counter that gives way to something else halfway" {
+  expect_nearly_as_small(log_that_changes(each(15_466_177_232_933, 1270, 11_920, 13_078)))
+}
+
+test "nor do messages with no values that change their order halfway" {
+  expect_nearly_as_small(log_that_changes(505))
 }
 
 // Adds lines until there's enough to pack in bulk.
