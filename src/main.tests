@@ -894,7 +894,7 @@ test "a signal at any moment leaves a whole folder or none, and no more" (moment
     _ = packed_night()
     expect run_command("{command} -o whole") == CommandResult {}
     process = start_command("{command} -o new")
-    if process.wait_for_exit(200us * Int(moment)) is none {
+    if process.wait_for_exit(400us * Int(moment)) is none {
       was_saved = main_host().run_function(() => io.exists("new"))
       process.signal(signal)
       exit_code = process.wait_for_exit(5s)
