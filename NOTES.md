@@ -1,11 +1,10 @@
 # Notes
 
 ## Open questions about the spec
-- Should a single log's archive stay the same byte for byte even where that breaks rule 8? The ticket
-  for folders says that it stays, but a generated test found two kinds of large log that packed 1.3
-  to 24 times worse than they need to: a counter that gives way to something else halfway, and
-  messages with no values that change their order halfway. Rule 8 wins for now. Blocks that look like
-  those are packed twice, which is slower, and only change if they were over a quarter too large.
+- May `search` use a temporary file? It has to print a whole line, even from a pipe and when the text
+  comes last, but one line can be as large as its log, and rule 5 rules out holding that in memory.
+  For now, the start of a line of over 4 MiB waits in a private file with no name, in $TMPDIR or /tmp.
+  Without that file, such a line could only be refused.
 
 ## Rules that must always hold
 1. Unpacking gives me back every byte that I packed, whatever was in the log. That goes for
@@ -29,6 +28,9 @@
 13. No archive, however it was made, makes a restore write outside the new folder, or replace
     anything.
 14. The rules on damage, failure, privacy and interruption hold for folders too.
+15. A search finds every line that holds the text and no other, each under its own log's name and its
+    own number.
+16. The block size that I packed with makes no difference to a search's answer.
 
 ## Other rules
 - `-o` replaces an existing file, unless that's the input, whether named, linked to or redirected.
@@ -42,7 +44,8 @@
   ignored at the start stays ignored.
 - An archive has to end at its end marker, so two archives that are joined together are refused.
 - A file that grows while it's being packed is packed as far as it went when it was opened.
-- The same log and block size give the same archive, on any number of cores.
+- The same log and block size give the same archive, on any number of cores. A single log's
+  archive may differ from an earlier release's where it would otherwise be much too large.
 - `pack` writes version 3 of the format, which earlier releases refuse. Versions 1 and 2 still
   unpack. A release from before folders refuses a folder's archive.
 - A simulated log has exactly the size that was asked for, so it usually stops in mid-line.
@@ -88,3 +91,18 @@
   log's and a folder's, holds a zero byte, or has an empty, `.` or `..` part.
 - The report counts all the logs' bytes together. Their names, sizes and times are its "list of
   logs".
+
+### Searching
+- `search TEXT [ARCHIVE]` prints each line that holds TEXT once, in the order of the logs and of their
+  lines. If none does, it prints nothing and exits with 0. A rare message takes about as long to find
+  as unpacking into a pipe does.
+- TEXT is matched byte for byte, and names aren't searched. One that starts with a dash goes after
+  `--`. One that's empty or holds a newline exits with 2 and says "text", before the archive is opened.
+- A line ends at a newline or at the end of its log, and a carriage return is an ordinary byte. Each
+  log's lines are numbered from 1, counting empty ones.
+- A line is printed as `NAME:NUMBER:LINE` and one newline, with the name as `list` shows it. For a
+  single log's archive, from any release, it's `NUMBER:LINE`.
+- Damage anywhere is refused with exit code 1, and what's printed first is a true start of the right
+  answer. A line only gets its newline once it's whole.
+- If the temporary file can't be written, `search` only fails if it has to print a line that was meant
+  to be there. Then it exits with 2.
