@@ -16,11 +16,13 @@ import ./costs { Cost, Costs }
 import ./crew { Leader, Trays }
 import ./damage { Damage }
 import ./frame { Frame }
+import ./hits { Wanted }
 import ./input { Input }
 import ./interruption { Watch }
 import ./output { Output }
 import ./report
 import ./restoring { NewFolder }
+import ./searching { Searcher }
 import ./source { BlockLimit, Piece }
 import ./splitting { Portion, Splitter }
 import ./versions { Version }
@@ -304,6 +306,26 @@ fn write_only(edit archive: io.Reader, name: [u8], add: fn([u8]) fails io.Error)
   })
 
   if not was_found { fail NoSuchLog { name: system.decode_file_name(name) } }
+}
+
+// Checks the whole archive, and prints the lines that hold the text.
+pub fn search(input: Input, text: Wanted) {
+  with Unpackers = crew.trays<(Order, List<u8>), Unpacking>() {
+    cores.each(1 + worker_count(), core => {
+      if core > 0 { return unpack_frames() }
+      var archive = input.reader(), searcher = Searcher(text)
+      io.with_stdout(print => if holds_folder(edit archive) {
+        each_portion(edit archive, portion => {
+          if portion.is_first() { searcher.name_log(portion.log.shown_name()) }
+          searcher.add(portion.bytes, print)
+          if portion.is_last() { searcher.end_log(print) }
+        })
+      } else {
+        each_block(edit archive, unpacked => searcher.add(unpacked.log, print))
+        searcher.end_log(print)
+      })
+    })
+  }
 }
 
 // Checks the whole archive, and prints where its bytes went.

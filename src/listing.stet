@@ -11,13 +11,14 @@ import ./frame
 pub data Entry { name: List<u8>, size: Size, modified: Int }
 
 // The entry's line in what `list` prints.
-pub fn Entry.shown(self) -> List<u8> {
-  var shown = concat(["{@size} "])
+pub fn Entry.shown(self) -> List<u8> { concat(["{@size} ", @shown_name(), "\n"]) }
+
+pub fn Entry.shown_name(self) -> List<u8> {
+  var shown = List<u8>()
   for byte in @name {
     if byte is 0..=31 | '\\' | 127 { shown.extend("\\x{byte.hex(2)}") } else { shown.push(byte) }
   }
 
-  shown.push('\n')
   shown
 }
 

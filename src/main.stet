@@ -7,6 +7,7 @@ import ./archive { NoSuchLog, NotAFolder }
 import ./damage { Damage }
 import ./farm
 import ./frame
+import ./hits { Wanted }
 import ./input { Input }
 import ./output { leads_inside, with_output }
 import ./restoring { with_new_folder }
@@ -18,8 +19,10 @@ type Command =
   | pack(log: cli.File?, Pack)  // compress a log, a folder of logs or standard input
   | unpack(archive: cli.File?, Unpack)  // restore the logs in an archive, or in standard input
   | list(archive: cli.File?)  // print the sizes and names of the logs in a folder's archive
+  // print the lines that hold the text, with their numbers
+  | search(text: Text, archive: cli.File?)
   | report(archive: cli.File?, Report)  // check an archive, and show where its bytes went
-  | simulate(Simulate)  // write the log of a simulated farm
+  | simulate(Simulate)                  // write the log of a simulated farm
 
 data Pack {
   out: cli.File?,  // save the archive here instead of printing it
@@ -47,10 +50,11 @@ Unpack is cli.Cli { out as "-o --out FILE", only as "--only NAME" }
 Report is cli.Cli { top as "--top N" }
 Simulate is cli.Cli { out as "-o --out FILE", size as "--size BYTES" }
 
-// The mistakes that a command line can make about its files.
+// The mistakes that a command line can make about its files and its text.
 table Misuse      | message: LogLine {
   output_is_input | "the output would replace the input"
   output_inside   | "the output would be inside the folder, or replace one of its logs"
+  bad_text        | "the text to search for can't be empty or hold a newline"
 }
 
 fn refuse_replacing(input: Input, output: Path?) {
@@ -92,6 +96,10 @@ fn run(command: Command) {
       with_output(path, packed, out => archive.unpack(edit unread, out))
     }
     :list(file) => archive.select(Input.open(file?.path()), :stream(none), :list)
+    :search(text, file) => {
+      wanted = Wanted.of(system.raw_name_bytes(text)) else fail Misuse.bad_text
+      archive.search(Input.open(file?.path()), wanted)
+    }
     :report(file, options) => archive.survey(Input.open(file?.path()), options.top)
     :simulate(options) => {
       with_output(options.out?.path(), input: none, out => {

@@ -10,6 +10,7 @@ import shlex
 import system
 import unix { SignalKind }
 import ./farm { simulated_log }
+import ./search_model { expected_lines, few_letters }
 
 const sample = "frame 1 done\nframe 2 done\nframe 3 done\nframe 4 done\nframe 5 done\nframe 6 don"
 
@@ -500,7 +501,7 @@ test "an archive of several blocks from each version still unpacks, and is repor
   })
 }
 
-// The rest of this file is about folders.
+// The next tests are about folders.
 
 // These are in the order of their names.
 const night: List<(Text, Text)> = [
@@ -710,6 +711,8 @@ const folder_readings: List<(Text, Text)> = [
   ("unpack", night_joined),
   ("list", night_listed),
   ("unpack --only sh010.log", night[3].1),
+  ("search ERROR", "sh010/beauty.10.log:2:00:01:40 998MB | ERROR  out of mem\n"),
+  ("search absent", ""),
   ("unpack --only absent", ""),
   ("unpack --only .queue -o new", ""),
   ("unpack -o new", ""),
@@ -955,5 +958,120 @@ test "of two restores at once, one makes the folder and the other is refused" wi
       reads: ["pack new"],
       busy: [".partial-tree-of-new"],
     )
+  })
+}
+
+// The rest of this file is about searching.
+
+const troubled_night: List<(Text, Text)> = [
+  (
+    "sh010/beauty.9.log",
+    "frame 0009 started on node041\n\nERROR [texture] can't open wood.tx, ERROR code -13\n"
+      + "no error after a retry\nframe 0009 done\n",
+  ),
+  (
+    "sh010/beauty.10.log",
+    "frame 0010 started on node007\r\n10%\r20%\rERROR [driver] disk full\r\nERROR out of mem",
+  ),
+  ("sh010/beauty.11.log", "ory is low on node112\n[texture] loaded *.tx\nERROR out of memory\n"),
+  ("ERROR.log", "nothing went wrong\n"),
+  ("empty.log", ""),
+  ("win\\Zoë.log", "\n\n\n\n\n\n\n\n\n\n\n  ERROR in /proj/Zoë/a.ass  \n"),
+]
+
+const night_errors = """
+  sh010/beauty.10.log:2:10%\r20%\rERROR [driver] disk full\r
+  sh010/beauty.10.log:3:ERROR out of mem
+  sh010/beauty.11.log:3:ERROR out of memory
+  sh010/beauty.9.log:3:ERROR [texture] can't open wood.tx, ERROR code -13
+  win\\x5cZoë.log:12:  ERROR in /proj/Zoë/a.ass\u{20}\u{20}
+
+  """
+
+test "a folder's lines are found under their own names and numbers" with scenarios {
+  with_tool(() => {
+    for (name, log) in troubled_night { write_file("night/{name}", log) }
+    bytes = packed_night(each(1, 16, frame.max_block_size))
+    expect run_command("search ERROR night.flog") == CommandResult { stdout: night_errors }
+    expect run_command("search ERROR", input: bytes) == CommandResult { stdout: night_errors }
+    expect run_command("search 'out of memory' night.flog")
+      == CommandResult { stdout: "sh010/beauty.11.log:3:ERROR out of memory\n" }
+    expect run_command("search '*.tx' night.flog")
+      == CommandResult { stdout: "sh010/beauty.11.log:2:[texture] loaded *.tx\n" }
+    expect run_command("search Error night.flog") == CommandResult {}
+  })
+}
+
+test "a single log's lines have only numbers, and a text may start with a dash" with scenarios {
+  log = "-13 at the start\nexit code 13\n\nexit code -13, and -13 again\nexit code -1\n3 retries\n"
+    + "last -13"
+  with_tool(() => {
+    _ = packed(log, each(1, 16, frame.max_block_size))
+    expect run_command("search -- -13 packed") == CommandResult {
+      stdout: "1:-13 at the start\n4:exit code -13, and -13 again\n7:last -13\n",
+    }
+
+    for text in ["--help", "-h", "--", "-", "-o"] {
+      expect run_command("search -- {text}", input: packed("none\na {text}\n", 60))
+        == CommandResult { stdout: "2:a {text}\n" }
+    }
+
+    expect run_command("search -i packed").exit_code == 2
+    expect run_command("search a", input: packed("", 60)) == CommandResult {}
+  })
+}
+
+test "a text that's empty or holds a newline is refused, whatever the archive" with scenarios {
+  text = each("", "done\n", "\n", "1 done\nframe")
+  with_tool(() => {
+    _ = packed(sample, 60)
+    for archive in ["packed", "log", "missing", ""] {
+      expect run_command("search '{text}' {archive}") == CommandResult {
+        exit_code: 2,
+        stderr: "farmlog: the text to search for can't be empty or hold a newline\n",
+      }
+    }
+  })
+}
+
+test "any logs give what the model does, in blocks of any size" (picks: List<List<u8>>, size: u8)
+    with scenarios {
+  text = each("b", "aba")
+  logs = picks.first_items(9).map(log => few_letters(log)) + [copy "aba".bytes]
+  with_tool(() => {
+    var expected = List<u8>()
+    for i, log in logs {
+      write_file("night/{i}", log)
+      expected.extend(expected_lines("{i}:", log, text))
+    }
+
+    in_folder = run_command("search {text}", input: packed_night(1 + Int(size)))
+    expect in_folder == CommandResult { stdout: expected.utf8_lossy() }
+
+    joined = logs.flat_map(log => copy log)
+    alone = run_command("search {text}", input: packed(joined, 1 + Int(size)))
+    expect alone == CommandResult { stdout: expected_lines("", joined, text).utf8_lossy() }
+  })
+}
+
+test "an archive from each version is searched" with scenarios {
+  kept = each(kept_archive, first_in_blocks, second_in_blocks, third_in_blocks)
+  with_tool(() => {
+    expected = expected_lines("", run_command("unpack", input: kept).stdout, "7").utf8_lossy()
+    expect not expected.is_empty()
+    expect run_command("search 7", input: kept) == CommandResult { stdout: expected }
+  })
+}
+
+test "a search of a damaged log is refused, after a true start of its answer" (place: u16)
+    with scenarios {
+  is_cut = each(true, false)
+  text = each("fr", "absent")
+  with_tool(() => {
+    var bytes = packed(sample, 5)
+    at = Int(place) % bytes.size
+    if is_cut { bytes.truncate(at) } else { bytes[at] ^= 1 }
+    printed = run_command("search {text}", input: bytes)
+    expect printed.exit_code == 1 and expected_lines("", sample, text).starts_with(printed.stdout)
   })
 }

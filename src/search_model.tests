@@ -16,6 +16,4 @@ pub fn expected_lines(label: Str, log: [u8], text: [u8]) -> List<u8> {
 }
 
 // Makes a log in which a short text of a's and b's is often found, and often nearly found.
-pub fn few_letters(picks: [u8]) -> List<u8> {
-  picks.map(pick => "aaabb\r\u{0}\n"[Int(pick) % 8])
-}
+pub fn few_letters(picks: [u8]) -> List<u8> { picks.map(pick => "aaabb\r\u{0}\n"[Int(pick) % 8]) }
