@@ -25,6 +25,7 @@ import ./restoring { NewFolder }
 import ./searching { Searcher }
 import ./source { BlockLimit, Piece }
 import ./splitting { Portion, Splitter }
+import ./spool { Scratch }
 import ./versions { Version }
 
 table Kind | signature: Str {
@@ -310,10 +311,12 @@ fn write_only(edit archive: io.Reader, name: [u8], add: fn([u8]) fails io.Error)
 
 // Checks the whole archive, and prints the lines that hold the text.
 pub fn search(input: Input, text: Wanted) {
+  // This can't wait until it's needed, since signals can't be put off under `cores.each`.
+  scratch = Scratch(io.temp_folder())
   with Unpackers = crew.trays<(Order, List<u8>), Unpacking>() {
     cores.each(1 + worker_count(), core => {
       if core > 0 { return unpack_frames() }
-      var archive = input.reader(), searcher = Searcher(text)
+      var archive = input.reader(), searcher = Searcher(text, scratch)
       io.with_stdout(print => if holds_folder(edit archive) {
         each_portion(edit archive, portion => {
           if portion.is_first() { searcher.name_log(portion.log.shown_name()) }

@@ -13,10 +13,19 @@ pub fn holding_signals<E>(work: fn(SignalQueue) fails E) {
   sockets.receive_signals(signals_not_ignored(), work)
 }
 
+const stop_signals: [SignalKind] = [:int, :term, :hup]
+
+// A signal that comes during this short step ends the program just after it.
+pub fn putting_off_signals<R: Owned>(step: fn() -> R) -> R {
+  :held(level, _) = Signals.catch(stop_signals, mutes: false, ms: 5000) else return step()
+  done = step()
+  if Signals.release(level, failed: false) is some(signal) { end_by(signal) }
+  done
+}
+
 // A queue would catch a signal that was ignored at the start, but `Signals.catch` leaves those out.
 fn signals_not_ignored() -> List<SignalKind> {
-  :held(level, caught) =
-    take Signals.catch([:int, :term, :hup], mutes: false, ms: 5000) else return []
+  :held(level, caught) = take Signals.catch(stop_signals, mutes: false, ms: 5000) else return []
   if Signals.release(level, failed: false) is some(signal) { end_by(signal) }
   caught
 }

@@ -1075,3 +1075,17 @@ test "a search of a damaged log is refused, after a true start of its answer" (p
     expect printed.exit_code == 1 and expected_lines("", sample, text).starts_with(printed.stdout)
   })
 }
+
+test "a signal ends a search that's waiting, and leaves no temporary file" with scenarios {
+  signal = stop_signals[each(0..3)]
+  with_tool(() => {
+    bytes = packed(sample, 20)
+    main_host().run_function(() => io.make_folders("/tmp"))
+    process = start_command("search done")
+    process.type_bytes(bytes[..bytes.size - 1])
+    expect process.wait_for_exit(1s) is none
+    process.signal(signal)
+    expect process.wait_for_exit(5s) == Int(signal.exit_code()) and process.stderr() == ""
+    expect main_host().run_function(() => io.list_names("/tmp")).is_empty()
+  })
+}

@@ -2,15 +2,23 @@
 // anywhere in a line, even in the middle of the text.
 import io
 import ./hits { Wanted }
+import ./spool { Scratch, Spool }
 
+// A line may be as long as its log, so it isn't all held in memory. Once it's known to hold the
+// text, it's printed as it comes. Until then, its start waits in the spool.
 pub type Searcher {
   text: Wanted,
+  max_held: Size,
   label: List<u8> = [],  // What goes before each line's number.
   number: Int = 1,       // That of the current line, which hasn't ended yet.
-  held: List<u8> = [],   // What has come of that line.
+  is_printing: Bool = false,
+  spool: Spool,  // What has come of that line and isn't printed is this, and then `held`.
+  held: List<u8> = [],
 }
 
-pub fn Searcher.new(text: Wanted) -> Searcher { Searcher { text } }
+pub fn Searcher.new(text: Wanted, scratch: Scratch, max_held: Size = 1 << 22) -> Searcher {
+  Searcher { text, max_held, spool: Spool(scratch) }
+}
 
 // Names the log that comes next. A single log has no name.
 pub fn Searcher.name_log(edit self, shown_name: [u8]) { @label = concat([shown_name, ":"]) }
@@ -18,7 +26,7 @@ pub fn Searcher.name_log(edit self, shown_name: [u8]) { @label = concat([shown_n
 // Takes the log's next bytes.
 pub fn Searcher.add(edit self, bytes: [u8], print: fn([u8]) fails io.Error) {
   (first, after_first) = bytes.cut('\n')
-  @held.extend(first)
+  @extend_line(first, print)
   rest = after_first else return
   @end_line(print)
 
@@ -30,7 +38,7 @@ pub fn Searcher.add(edit self, bytes: [u8], print: fn([u8]) fails io.Error) {
   }
 
   @number += count
-  @held.extend(rest[whole_lines.size..])
+  @extend_line(rest[whole_lines.size..], print)
 }
 
 // If the log ended with a newline, the current line is empty, and so isn't printed.
@@ -39,15 +47,35 @@ pub fn Searcher.end_log(edit self, print: fn([u8]) fails io.Error) {
   @number = 1
 }
 
-fn Searcher.end_line(edit self, print: fn([u8]) fails io.Error) {
-  if @held.contains(@text) {
-    @print_start(@number, print)
-    print(@held)
-    print("\n")
-  }
+fn Searcher.extend_line(edit self, bytes: [u8], print: fn([u8]) fails io.Error) {
+  if @is_printing { return print(bytes) }
+  @held.extend(bytes)
 
+  // The last bytes may be the start of the text, so they stay to be searched again.
+  excess = @held.size - (@text.size - 1)
+  if excess <= @max_held { return }
+  @print_if_found(print)
+  if not @is_printing {
+    @spool.add(@held[..excess])
+    @held.remove_range(0, excess)
+  }
+}
+
+fn Searcher.end_line(edit self, print: fn([u8]) fails io.Error) {
+  @print_if_found(print)
+  if @is_printing { print("\n") }
+  @is_printing = false
+  @spool.clear()
   @held.clear()
   @number += 1
+}
+
+fn Searcher.print_if_found(edit self, print: fn([u8]) fails io.Error) {
+  if @is_printing or not @held.contains(@text) { return }
+  @print_start(@number, print)
+  @spool.replay(print)
+  print(@held)
+  @is_printing = true
 }
 
 fn Searcher.print_start(self, number: Int, print: fn([u8]) fails io.Error) {
