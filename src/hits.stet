@@ -69,10 +69,6 @@ proof fn counts_add_up(lines: [u8], start: Int, end: Int) {
 
   claim newlines_before(lines, end)
     == newlines_before(lines, start) + lines[start..end].count(byte => byte == '\n')
-
-  prove lines[..end] == lines[..start] + lines[start..end]
-
-  count_join(lines[..start], lines[start..end], byte => byte == '\n')
 }
 
 spec fn is_hit(lines: [u8], text: [u8], hit: Hit) -> Bool {
