@@ -15,9 +15,14 @@ A folder of logs goes into one archive, which keeps each log's name and time:
     ./farmlog unpack night.flog --only sh010/beauty.9.log
     ./farmlog unpack night.flog -o back        # a new folder
 
+`search` prints the lines that hold some text, byte for byte, without restoring anything:
+
+    ./farmlog search ERROR night.flog          # sh010/beauty.9.log:3:ERROR out of memory
+    ./farmlog search -- -13 task.flog          # a single log has no name: 4:exit code -13
+
 With no file, a command reads standard input, and with no `-o`, it prints. It exits with 1 if an
-archive is refused, and with 2 for a wrong option or a file that can't be read or written. The
-report checks the whole archive, and shows where its bytes went:
+archive is refused, and with 2 for a wrong option or a file that can't be read or written. A search
+that finds nothing exits with 0. The report checks the whole archive, and shows where its bytes went:
 
     50,000,000 bytes of log in 2,762,551 (18.1 to 1)
 
@@ -49,6 +54,9 @@ For that log, gzip takes 10.0 MB and xz 5.8 MB. On four cores with AVX-512, 2 GB
 
 From a pipe, `pack` took 76 MB for 10 GB. A folder of 20,000 logs (185 MB) that the system had cached
 took 0.4 s and 72 MB to pack, and 0.8 s to restore. Each log adds about 250 bytes to `pack`'s memory.
+
+On another machine, searching those 2 GB for a rare message took 0.55 s, as `unpack` to /dev/null
+did there. Unpacking into a pipe took 1.2 s, and a search that printed every line 3.8 s.
 
 With only AVX2 it's about a fifth slower. Free text and first-version archives take about seven times
 as long. The worst of a dozen 40 MB inputs that were made to be awkward took 2.5 s, and 170 MB for
@@ -103,6 +111,15 @@ at SIGINT, SIGTERM or SIGHUP. NOTES.md has the rules, and these limits remain:
 - A restore waits for the disk before NEW appears, which may include what other programs have written
   to it. An interruption waits for that too.
 
+## Limits on searching
+- A line may be of any length. If the text hasn't come in its first 4 MiB or so, the line's start
+  waits in a temporary file in $TMPDIR, or else /tmp, which needs room for the longest such line. If
+  that folder is kept in memory, point TMPDIR at a disk.
+- If that file can't be made or written, a search only fails, with exit code 2, when it has to print
+  such a line. Just which lines of 4 to 8 MiB count depends on the block size.
+- Every search makes that file, which is private and has no name. SIGKILL or a power cut in the
+  moment that it's made may leave an empty `.farmlog-line.….saving~`.
+
 ## How it works
 A log is cut into blocks of up to 4 MiB, and up to eight are packed at once. A block is packed in
 *bulk*, a column at a time, if it has at least 512 KiB and is mostly templates. Any other goes to the
@@ -128,6 +145,7 @@ The files in src/ are:
 | inventory, descent | Find the logs below a folder, and reach them at any depth |
 | listing, splitting | Write and check the list of logs, and split the blocks into logs again |
 | restoring, stage | Write a new folder in a hidden one, and move it into place |
+| hits, searching, spool | Find the lines that hold a text, follow them across blocks, and keep a long one on disk |
 | costs, report | Account for the bytes |
 | farm, chatter.txt | Simulate the farm |
 
@@ -192,12 +210,18 @@ byte or an empty, `.` or `..` part, and each comes after the one before, so none
 folder only gets its name after it's been synced. Refusing a name that's both a log's and a folder's,
 writing each log at its name and replacing nothing are only tested.
 
+**A search finds just the right lines (rule 15),** in a stretch of whole lines from one block. Each
+line that's found is whole, holds the text and has the right place in that stretch. None comes twice
+or out of order, none is missed, and no bytes crash or hang that code. Choosing the stretch, the lines
+at the edges of blocks and logs, carrying the numbers on, the logs' names and the printing are only
+tested.
+
 ## What's checked on every run
 - `pack` decodes each block that it compresses, and compares it with the original before writing it.
   If they ever differed, it would stop with exit code 101, and save nothing to `-o`.
 - `pack` also reads back each batch of a folder's list, and stops in the same way if it differs.
-- `unpack`, `list` and `report` check each block's size, and a CRC of the whole log so far, before they use
-  the block. CRCs catch accidents, and not forgery.
+- `unpack`, `list`, `search` and `report` check each block's size, and a CRC of the whole log so far,
+  before they use the block. CRCs catch accidents, and not forgery.
 
 ## What's only tested
 - Whole logs come back, with odd spacing, leading zeros, oversized numbers, junk or no last newline.
@@ -225,7 +249,13 @@ writing each log at its name and replacing nothing are only tested.
   into the same blocks as if they were joined.
 - Each command refuses a folder's archive that's cut, changed or has a forged list. A failing disk, a
   kill, a power cut, a signal or a second restore leaves the new folder whole or absent (rule 14).
+- A search prints what a slow model does, wherever the blocks end (rule 16), for a folder, a single
+  log and each version of the format. That's tried on 20,000 logs, with any byte that a text can hold,
+  and on lines of up to 23 MB. A damaged archive is refused after a true start of the answer.
+- A search's temporary file is private, isn't shared with another search and is gone after a signal.
+  If it can't be written, no line is passed over or printed with a gap.
 - The report's parts add up to the size of the archive, and each value is counted under its type.
 
 Speed and memory were measured by hand. slow/memory.sh, which takes a few minutes and isn't in the
-gate, fails if 10 GB of log takes over 1.5 times the memory of 500 MB, alone or in a folder.
+gate, fails if 10 GB of log takes over 1.5 times the memory of 500 MB, alone or in a folder,
+or searched as one long line.

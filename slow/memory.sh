@@ -25,9 +25,10 @@ check() {
     copies "$1" $count | measure pack.$count pack > archive
     test "$(measure unpack.$count unpack archive | cksum)" = "$(copies "$1" $count | cksum)"
     measure report.$count report archive > /dev/null
+    measure search.$count search ERROR archive > /dev/null
   done
 
-  compare "$1" pack unpack report
+  compare "$1" pack unpack report search
 }
 
 compare() {
@@ -56,6 +57,16 @@ for count in 10 200; do
 done
 
 compare folder pack list restore
+
+# A log that's all one line, with the text at its very end. It comes from a pipe.
+yes '50% done' | tr '\n' '\r' | head -c 50000000 > bar
+for count in 10 200; do
+  { copies bar $count; echo ERROR; } | "$PROGRAM" pack > archive
+  expected=$({ printf 1:; copies bar $count; echo ERROR; } | cksum)
+  test "$(cat archive | measure search.$count search ERROR | cksum)" = "$expected"
+done
+
+compare "one line" search
 
 # This is in the style of Blender's Cycles, and its blocks are packed twice.
 awk 'BEGIN {
