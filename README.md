@@ -156,65 +156,71 @@ The format is described at the tops of archive.stet, frame.stet, block.stet, lis
 splitting.stet and both layout.stet files.
 
 ## What's proved
-The rules are those of NOTES.md.
+The rules are those of NOTES.md. Only a part of each is proved, mostly for one block at a time.
+Passing blocks between the cores, keeping them in order, and what's really read from the disk, written
+to it or printed are only tested.
 
 **Every byte comes back (rule 1).**
-- A block that `pack` has finished unpacks to its log, by any method, whatever either core worked on
-  before (`comes_back` in block.stet). This rests on the check that's made on every run, below. That
-  the coders always pass that check is only tested.
-- A block's frame gets the checksum that `unpack` will look for, given the one before it. Passing
-  the frames between the cores and writing them in order is only tested.
-- A large file is cut into ranges that follow each other from its first byte to its last, with none
-  empty or too large. If the file doesn't change, each cut follows the same rule as a pipe's. The
-  loop that cuts a pipe, and handing those ranges to the cores and loading them, are only tested.
-- A packed block is never larger than the original, apart from its 20-byte header.
+- Any block that `pack` finishes unpacks to the bytes that went in, whatever was packed or unpacked
+  before it (`comes_back` in block.stet). That's because `pack` checks each block on every run, and
+  stops if it differs. That it never has to stop is only tested.
+- Each block gets the checksum that `unpack` will look for, and is never larger than the original,
+  apart from its 20-byte header.
+- A large file is cut into blocks with no gap or overlap, from its first byte to its last. Cutting up
+  a pipe or a folder's logs is only tested, as is unpacking an earlier release's archives.
+- No proof says that the bytes that went in are one version of your log. If a log is rewritten or
+  replaced while `pack` runs, that can go unnoticed (REVIEWS.md).
 
 **No value is tidied (rule 2).**
-- A format only reads a number or a timestamp that it would write again exactly.
-- In the adaptive method, a number is recovered from its code, given the same earlier values.
-- The bulk method's vector readers and writers aren't proved to agree with the formats. If they
-  changed a value, the check would stop `pack`.
+- The plain reader of numbers and timestamps only accepts one that would be written again exactly.
+- In the adaptive method, a number that's stored as a difference comes back the same.
+- The bulk method's faster readers and writers aren't proved. If they changed a value, the check on
+  each block would stop `pack`.
 
 **Damage is refused (rule 3).**
-- A block's frame is accepted exactly when it's whole, its sizes are possible and its checksums
-  match. A frame that was written is read back as it was. One that's cut short, or has any one byte
-  changed, is refused.
-- An unpacked block is refused unless it has its frame's checksum of the log.
+- A block is read from an archive exactly when it's whole, its sizes are possible and its checksums
+  match. One that's cut short, or has any one byte changed, is refused.
+- Once it's unpacked, it's refused unless it matches the checksum of the log so far.
+- Refusing an archive that's cut between blocks, or has one lost, repeated or moved, is only tested.
 
-**No archive crashes or hangs the command (rule 4),** for these parts only:
-- Reading a frame can't crash. No bytes crash or hang the reader of a folder's list.
-- In bulk, no bytes crash or hang the readers of streams, texts and the order of lines. That leaves
-  out the stack, but streams nest at most four deep. No table crashes or hangs the code that rebuilds
-  the log, so the stage's margin is always enough.
-- In the adaptive method, no bytes crash or hang the readers of numbers and texts.
-- What joins those up is only tested: both layout.stet files, bulk/codings, columns, the report and
-  splitting blocks into logs.
+**No archive crashes or hangs the command (rule 4).**
+- No bytes can crash the reading of a block's header. None can crash or hang the reading of a folder's
+  list, the decoding of a stream of numbers or text, or the rebuilding of a bulk block's lines.
+- The code that joins those steps is only tested, and so are rebuilding an adaptive block's lines, the
+  report and restoring a folder.
+- The proofs don't limit time or memory. In bulk they also leave out the stack, but streams nest at
+  most four deep.
 
-**Memory is bounded (rule 5),** in that at most 16 blocks are with the workers at once, and a report
-keeps at most 20,000 templates. That leaves out `unpack` to a file, which has a loop of its own.
-Nothing is proved about bytes of memory.
+**Memory is bounded (rule 5).** At most 16 blocks are being worked on at once, and a report keeps at
+most 20,000 templates. The first isn't proved for `unpack` to a file, and nothing is proved about
+bytes of memory.
 
-**A new output is no more open than its input (rule 9),** in that the mode that's worked out from the
-input's gives its group and others no right that the input's withheld, and withholds nothing else.
-For a folder's archive, that mode has a right just if each log's and folder's would, and a folder
-gives nothing to those who can't search it. A restored folder's mode gives its group and others what
-its logs' does, and search just where they may read. Finding the inputs' modes, comparing the groups
-and making the files and folders with those modes are only tested.
+**A new output is no more open than its input (rule 9).**
+- The mode that's chosen gives the group and others no right that the input's mode withheld, and takes
+  no other right away.
+- A folder's archive gets a right only if every log and folder gives it. A folder gives nothing to
+  those who can't search it.
+- A restored folder gives its group and others what its logs do, plus search for whoever may read.
+- Finding the inputs' modes and groups, and making the output with the chosen mode, are only tested.
 
-**The input isn't replaced (rule 10),** in that `pack` and `unpack` only start on an output file
-once `refuse_replacing` has passed it. That it recognizes the input, or a place inside the folder, is
-only tested.
+**The input isn't replaced (rule 10).** A command that says it has an input checks its output file
+before starting on it. That `pack` and `unpack` always say so, and that the check recognizes the input
+or a place inside the folder, are only tested.
 
-**A restore stays inside its folder (rule 13),** in that no name that's read from a list has a zero
-byte or an empty, `.` or `..` part, and each comes after the one before, so none is repeated. The
-folder only gets its name after it's been synced. Refusing a name that's both a log's and a folder's,
-writing each log at its name and replacing nothing are only tested.
+**A restore stays inside its folder (rule 13).**
+- No name that's accepted from an archive has a zero byte or an empty, `.` or `..` part, and none is
+  repeated.
+- Refusing a name that's both a log's and a folder's, writing each log at its name and replacing
+  nothing are only tested.
+- The new folder only gets its name after a wait for the disk. That all its logs were written before
+  that wait is only tested.
 
-**A search finds just the right lines (rule 15),** in a stretch of whole lines from one block. Each
-line that's found is whole, holds the text and has the right place in that stretch. None comes twice
-or out of order, none is missed, and no bytes crash or hang that code. Choosing the stretch, the lines
-at the edges of blocks and logs, carrying the numbers on, the logs' names and the printing are only
-tested.
+**A search finds just the right lines (rule 15).**
+- In a run of whole lines from one block of one log, every line that holds the text is found, and no
+  other. Each comes whole, once, in order and with the right number within that run. No bytes can
+  crash or hang that step.
+- The first and last line of each log and each block, numbering the lines across blocks, and the logs'
+  names are only tested.
 
 ## What's checked on every run
 - `pack` decodes each block that it compresses, and compares it with the original before writing it.
