@@ -68,3 +68,75 @@ I saw each of these. README.md or NOTES.md allows for all but the first.
   a new id on every line were over the limit.
 
 Everything ran as root, so being refused access to a file was hardly tried.
+
+## 2027-01-07, a second look, of commit d65961e
+The code hasn't changed since the review above, so its bug is still open.
+
+### Bugs
+**1. A log that's moved within its folder during `pack` is left out, without warning.**
+This is what happens on a farm that files a task's log when the task ends:
+
+    mkdir -p night/active night/cache night/done
+    (cd night/cache; seq 20000 | xargs touch)
+    echo 'ERROR out of memory' > night/active/t.log
+    (sleep 0.03; mv night/active/t.log night/done/) &
+    ./farmlog pack night -o night.flog; echo "exit $?"
+    ./farmlog search ERROR night.flog
+
+- The right answer is an archive with t.log under either name, or else exit code 2. The log was below
+  the folder all along, and NOTES.md says that `pack` "packs every ordinary file below it". A move the
+  other way, from done to active, does exit with 2.
+- `pack` said nothing and exited with 0, ten times out of ten. The archive has no t.log, and the search
+  prints nothing. If the folder is then deleted, the log is lost. A subfolder that's moved in the same
+  way is left out with its logs.
+- The move has to come while `pack` is first looking through the folder, so a faster or slower machine
+  may need another delay.
+
+**2. One very large number among small ones makes an archive up to ten times larger (rule 8).**
+Here the first line's timer was never started, so it gives the time since 1970:
+
+    python3 -c "
+    import random
+    random.seed(1)
+    for i in range(200000):
+        print('bucket took', 1799172000000 if i == 0 else random.randrange(10, 14), 'ms')" > a.log
+    ./farmlog pack a.log | wc -c
+
+| Log | Bytes | Now | First release | gzip |
+|-|-|-|-|-|
+| With an ordinary first line | 3,600,000 | 50,095 | 50,573 | 108,042 |
+| As above | 3,600,011 | 490,865 | 50,641 | 108,079 |
+| With that line in the middle instead | 3,600,011 | 490,871 | 50,609 | 108,078 |
+| 2,800,000 lines, with a like one in every 50,000 | 50,400,616 | 6,751,518 | 708,753 | 1,509,555 |
+
+- The right answer is at most 64,301 bytes. Rule 8 says that a log isn't packed much worse because of
+  how it begins, and README.md allows 1.25 times the first release's size, plus 1,000. None of the
+  limits that it lists covers this.
+- `pack` made 9.7 times the first release's size, and 4.5 times gzip's. The log does come back exactly.
+- It depends on the number: 3500000000 does it too, but 3000000000 and 4294967295 don't. A log of
+  read sizes, where one in 10,000 was of 2 to 8 GiB, came to 1.8 times the first release's size.
+
+### For the owner to decide
+1. **A night of very regular logs packs into far more than a tenth over its logs joined.** NOTES.md
+   promises a tenth, while README.md only gives the list's cost for each log. I packed 20,000 logs
+   (239 MB) that each had 240 lines of tile progress, with times spread over ten hours. They took
+   126,271 bytes, against 84,178 joined. With a UUID in each name, they took 527,936. Is the tenth
+   meant only for nights like yours?
+2. **A folder can't be restored into one that you may write to but not list** (mode 300). It exits
+   with 2 and says `"": access is denied`, which names nothing. `pack -o`, a single log's `unpack -o`
+   and `mkdir` all work there.
+
+### What else was tried, with no bug found
+- 1,224 generated logs of up to 4 MiB, at the limits of 4,095 templates, 1,024 fields, 64 tokens,
+  4,096-byte lines and 255-byte values. Each was packed by this release and by four earlier ones, built
+  from their commits, which cover all three formats. Every archive came back, and its report added up.
+  Apart from bug 2, the worst size was about 1.5 times the first release's, mostly spent on text values.
+- Six real folders of headers, documents, logs and binary files, 19,000 files in all.
+- Refused access, as root without its right to override modes: unreadable logs and folders, read-only
+  outputs, outputs in another group, sticky and set-group-id folders, and odd umasks.
+- Limits on a file's size and on open files, and a failed restore 3,000 folders deep. Only with as few
+  as 16 files allowed did `pack` crash and leave its hidden file.
+- Sockets, non-blocking pipes and terminals, stopping and continuing a command, `-o` naming an open
+  descriptor, logs named like the program's own hidden files, and 50,000 skipped links.
+- STET_CORES from 1 to 256, and packing without AVX-512, under valgrind. The archive was the same.
+- Search times for texts made of a log's commonest bytes, and odd settings of TMPDIR.
