@@ -7,6 +7,7 @@ import server/scenarios {
   run_command, start_command, write_file,
 }
 import shlex
+import sim
 import system
 import unix { SignalKind }
 import ./farm { simulated_log }
@@ -959,6 +960,94 @@ test "of two restores at once, one makes the folder and the other is refused" wi
       busy: [".partial-tree-of-new"],
     )
   })
+}
+
+// The next tests are about logs that change while they're being packed.
+
+// Packs `path` again and again, making `change` before each of its file operations in turn, and at
+// last not at all. `check` is given the result, and a failure must have saved nothing.
+fn at_each_moment(path: Str, prepare: fn(), change: concurrent fn(), check: fn(CommandResult)) {
+  var operation = 1
+  loop {
+    main_host().run_function(() => {
+      io.remove_tree("night")
+      io.remove("packed")
+    })
+
+    prepare()
+    (ended, changed) = sim.pause_at_file_operation(
+      operation,
+      1m,
+      () => run_command("pack {path} -o packed --block-size 300"),
+      _ => main_host().run_function(() => change()),
+    )
+
+    expect (read_file_bytes("packed") is none) == (ended.exit_code != 0)
+    check(ended)
+    if changed is none { return }
+    operation += 1
+  }
+}
+
+type Rewrite = overwritten | in_place | removed_first | moved_over
+
+fn Rewrite.apply(self, path: Path, log: [u8]) {
+  match self {
+    :overwritten => io.open_to_write(path).resize(0)
+    :in_place => {}
+    :removed_first => io.remove(path)
+    :moved_over => return io.save(path, log)
+  }
+
+  io.open_to_write(path).write_at(0, log)
+}
+
+type LogSize = Int where 1 <= it <= 1200
+
+test "a log that's rewritten at any moment is named, or else is packed as one whole version" (
+  rewrite: Rewrite,
+  size: LogSize,
+  extra: u8,
+  depth: u8,
+  is_near_start: Bool,
+) with scenarios {
+  set_time_limit(120s)
+  path = each("night", "night/z.log")
+
+  // Only one of the 256 bytes at either end is different, but all of those between them are.
+  earlier = "a".repeat(size)
+  var later =
+    List.filled_by(size + Int(extra), i => u8(if 256 <= i < size - 256 { 'b' } else { 'a' }))
+  later[if is_near_start { Int(depth) % size } else { size - 1 - Int(depth) % size }] = 'c'
+  with_tool(
+    () => at_each_moment(
+      path,
+      () => write_file("night/z.log", earlier),
+      () => rewrite.apply("night/z.log", later),
+      ended => if ended.exit_code == 0 {
+        back = run_command("unpack packed").stdout
+        expect back == earlier or back.bytes == later
+      } else {
+        expect ended.exit_code == 2 and ended.stderr.contains("night/z.log")
+      },
+    )
+  )
+}
+
+test "a log that grows at any moment is packed as far as it went before, or after" with scenarios {
+  path = each("night", "night/z.log")
+  earlier = "a".repeat(each(0, 1, 256, 400, 512, 1000))
+  with_tool(
+    () => at_each_moment(
+      path,
+      () => write_file("night/z.log", earlier),
+      () => io.open_to_write("night/z.log").add(sample),
+      ended => {
+        back = run_command("unpack packed").stdout
+        expect ended == CommandResult {} and (back == earlier or back == earlier + sample)
+      },
+    )
+  )
 }
 
 // The rest of this file is about searching.
