@@ -31,6 +31,7 @@
 15. A search finds every line that holds the text and no other, each under its own log's name and its
     own number.
 16. The block size that I packed with makes no difference to a search's answer.
+17. A `pack` that succeeds never loses a log, or mixes two versions of one. README.md gives the limits.
 
 ## Other rules
 - `-o` replaces an existing file, unless that's the input, whether named, linked to or redirected.
@@ -43,7 +44,11 @@
   five seconds, even if it's waiting on a pipe. The output is as it was, or whole. A signal that was
   ignored at the start stays ignored.
 - An archive has to end at its end marker, so two archives that are joined together are refused.
-- A file that grows while it's being packed is packed as far as it went when it was opened.
+- A log that only grows is packed as far as it went when it was first opened, whether it's in a folder,
+  named alone or redirected. If its first or last 256 bytes from then are different by the time it has
+  been read, or it has been removed and written again, `pack` names it and exits with 2.
+- A single log may be renamed while it's being packed, and one that's named may be removed. Removing
+  a redirected one counts as writing it again.
 - The same log and block size give the same archive, on any number of cores. A single log's
   archive may differ from an earlier release's where it would otherwise be much too large.
 - `pack` writes version 3 of the format, which earlier releases refuse. Versions 1 and 2 still
@@ -64,9 +69,9 @@
   folder in any bytes. Logs are ordered by the bytes of their whole names.
 - Links and special files inside are skipped, and named on standard error. Empty folders aren't
   kept, but an archive may hold no logs.
-- If a log or folder can't be read, `pack` names it and exits with 2. A growing log is packed as far
-  as it went when it was first opened. Every log is opened once before any is packed, and one that's
-  then removed, replaced, shortened or given another mode or group counts as unreadable.
+- If a log or folder can't be read, `pack` names it and exits with 2. Every log is opened once before
+  any is packed, and one that's removed, replaced, shortened or given another mode or group before its
+  turn counts as unreadable. So does one that's removed while it's being read.
 - An `-o` that leads inside the folder, by any route, exits with 2 and says "inside". So does a hard
   link to one of its logs.
 - A new archive gets only the permissions that the rule above gives for every one of the logs and

@@ -111,6 +111,19 @@ at SIGINT, SIGTERM or SIGHUP. NOTES.md has the rules, and these limits remain:
 - A restore waits for the disk before NEW appears, which may include what other programs have written
   to it. An interruption waits for that too.
 
+## Limits on logs that change
+If a log is rewritten while `pack` runs, `pack` names it and exits with 2, and can be run again. A log
+that only grows is packed as far as it went when it was first opened. These limits remain:
+- A rewrite can look like growth. `pack` goes by the first and last 256 bytes of the log as it first
+  found it, and looks at them again once it has read the log. If they're the same then, it may store
+  the new log cut to the old one's size, or a mixture of the two. So any rewrite of an empty log looks
+  like growth.
+- A log that's rewritten after it has been read is kept as it was before. So is one that's replaced
+  while it's being read, if the old one still has a name somewhere.
+- Nothing is noticed behind a pipe, or in a file of /proc or /sys. Redirected input that has been
+  partly read, or is open for writing too, counts as a pipe unless there's a /proc and you may open
+  the file yourself.
+
 ## Limits on searching
 - A line may be of any length. If the text hasn't come in its first 4 MiB or so, the line's start
   waits in a temporary file in $TMPDIR, or else /tmp, which needs room for the longest such line. If
@@ -141,6 +154,7 @@ The files in src/ are:
 | layout, byte_coder, entropy | Write those, with LZ77 for text and a range coder for everything |
 | block, frame, archive, checksum, versions | Choose a method or store the block, and add the checksums |
 | source, crew | Cut the log into blocks, and spread them over the cores |
+| snapshot, single | Notice that a log has been rewritten, in a folder or alone |
 | input, output, modes, interruption | Open the input, and save the output with its mode, or remove it at a signal |
 | inventory, descent | Find the logs below a folder, and reach them at any depth |
 | listing, splitting | Write and check the list of logs, and split the blocks into logs again |
@@ -166,10 +180,9 @@ to it or printed are only tested.
   stops if it differs. That it never has to stop is only tested.
 - Each block gets the checksum that `unpack` will look for, and is never larger than the original,
   apart from its 20-byte header.
-- A large file is cut into blocks with no gap or overlap, from its first byte to its last. Cutting up
+- A file is cut into blocks with no gap or overlap, from its first byte to its last. Cutting up
   a pipe or a folder's logs is only tested, as is unpacking an earlier release's archives.
-- No proof says that the bytes that went in are one version of your log. If a log is rewritten or
-  replaced while `pack` runs, that can go unnoticed (REVIEWS.md).
+- That the bytes that went in are one version of your log is only tested.
 
 **No value is tidied (rule 2).**
 - The plain reader of numbers and timestamps only accepts one that would be written again exactly.
@@ -255,6 +268,8 @@ or a place inside the folder, are only tested.
   into the same blocks as if they were joined.
 - Each command refuses a folder's archive that's cut, changed or has a forged list. A failing disk, a
   kill, a power cut, a signal or a second restore leaves the new folder whole or absent (rule 14).
+- A log that's rewritten before any one of `pack`'s file operations is named, or else is packed as one
+  whole version, and one that grows is never refused (rule 17).
 - A search prints what a slow model does, wherever the blocks end (rule 16), for a folder, a single
   log and each version of the format. That's tried on 20,000 logs, with any byte that a text can hold,
   and on lines of up to 23 MB. A damaged archive is refused after a true start of the answer.

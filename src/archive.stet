@@ -47,30 +47,23 @@ type Packing = packed(Frame) | unreadable(io.Error)
 locked port Packers = Trays<Piece, Packing>
 
 pub fn pack(input: Input, output: Output, limit: BlockLimit) {
-  file = source.file_if_large(input, limit)
+  file = source.file_to_cut(input)
   workers = worker_count()
   with Packers = crew.trays<Piece, Packing>() {
     output.watching(() => cores.each(1 + workers, core => {
       if core > 0 { return pack_pieces(file) }
-      if input.folder is some(folder) {
-        write_archive(output, :folder, workers + 1, send => source.cut_folder(folder, limit, send))
-      } else if file is some(large) {
+      match input {
+        :folder(folder) =>
+          write_archive(input, output, workers + 1, send => source.cut_folder(folder, limit, send))
         // Its pieces hold no memory until they're worked on, so more of them can wait.
-        size = large.size()
-        write_archive(
+        :log(log) if not log.is_streamed => write_archive(
+          input,
           output,
-          :single,
           2 * workers,
-          send => source.cut_file(large, size, limit, send),
+          send => source.cut_file(log.file, log.snapshot.size, limit, send),
         )
-      } else {
-        var log = input.reader()
-        write_archive(
-          output,
-          :single,
-          workers + 1,
-          send => source.cut_stream(edit log, limit, send),
-        )
+        else =>
+          write_archive(input, output, workers + 1, send => source.cut_stream(input, limit, send))
       }
     }))
   }
@@ -111,11 +104,12 @@ fn chained(take alone: Frame, earlier_checksum: u32) -> Frame {
 }
 
 fn write_archive(
+  input: Input,
   output: Output,
-  kind: Kind,
   in_flight: Int,
   cut: fn(fn(take Piece) fails io.Error) fails io.Error,
 ) {
+  kind: Kind = if input is :folder(_) { :folder } else { :single }
   output.write(add => {
     add(concat([kind.signature, [versions.latest.byte]]))
     var leader = Leader<Packing>.new(in_flight)
@@ -127,6 +121,9 @@ fn write_archive(
 
     crew.dismiss(Packers)
     while leader.is_waiting() { add(next_frame(edit leader, edit log_checksum)) }
+
+    // The workers have only now read all of it. Without its end, what's been printed is refused.
+    if input is :log(log) { log.refuse_rewritten() }
     add(frame.write(Frame { log_size: 0, log_checksum, packed: [] }))
   })
 }

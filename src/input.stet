@@ -4,37 +4,52 @@ import io
 import unix { Metadata }
 import ./modes { Access }
 import ./inventory { Inventory }
+import ./single { SingleLog }
 
-// There's no file if this is a folder, or is standard input that can only be read in order.
-pub type Input { pub readonly file: io.File?, pub readonly folder: Inventory? = none }
+pub type Input =
+  | stream  // Standard input that can only be read in order.
+  | file(io.File)
+  | log(SingleLog)
+  | folder(Inventory)
 
 // Without a path, this is standard input.
 pub fn Input.open(path: Path?) -> Input {
-  Input { file: if path is some(named) { io.open(named) } else { io.open_stdin() } }
+  :file(if path is some(named) { io.open(named) } else { io.open_stdin() else return :stream })
 }
 
-// Like `open`, but the path may lead to a folder.
+// Like `open`, but the path may lead to a folder, and it notes how each log is now.
 pub fn Input.open_logs(path: Path?) -> Input {
   input = Input.open(path)
-  if path is some(named) and input.file is some(file) and file.stat().kind is :folder {
-    return Input { file: none, folder: Inventory.of(named, file_details.folder_of(file)) }
+  if input is :stream and input.ordinary_file() is not none {
+    return :log(SingleLog.behind_stdin() else return :stream)
   }
 
-  input
+  :file(file) = take input else return :stream
+  if path is some(named) and file.stat().kind is :folder {
+    return :folder(Inventory.of(named, file_details.folder_of(file)))
+  }
+
+  if single.suits(file) { :log(SingleLog(file, path)) } else { :file(file) }
 }
 
-// Call this only once, and not for a folder.
+// Call this only once.
 pub fn Input.reader(self) -> io.Reader {
-  if @file is some(file) { file.reader() } else { io.stdin() }
+  match self {
+    :stream => io.stdin()
+    :file(file) => file.reader()
+    :log(log) => if log.is_streamed { io.stdin() } else { log.file.reader() }
+    :folder(_) => panic("a folder's logs are opened one by one")
+  }
 }
 
 // Returns none for a pipe, a terminal or anything else that isn't an ordinary file.
 fn Input.ordinary_file(self) -> Metadata? {
-  found = if @file is some(file) {
-    file_details.metadata_of(file)
-  } else {
+  found = match self {
     // This may still be a file, if part of it has been read, or it's open for writing too.
-    try file_details.metadata("/dev/stdin", follow: true)
+    :stream => try file_details.metadata("/dev/stdin", follow: true)
+    :file(file) => file_details.metadata_of(file)
+    :log(log) => file_details.metadata_of(log.file)
+    :folder(_) => return none
   }
 
   if found.kind is :file { found } else { none }
@@ -42,7 +57,7 @@ fn Input.ordinary_file(self) -> Metadata? {
 
 // What a new output has to be as private as.
 pub fn Input.sources(self) -> List<Access> {
-  if @folder is some(folder) { return folder.sources() }
+  if self is :folder(folder) { return folder.sources() }
   found = @ordinary_file() else return []
   [Access { mode: found.mode, group: found.group }]
 }
@@ -50,6 +65,6 @@ pub fn Input.sources(self) -> List<Access> {
 // Whether `path` leads to what's being read. A pipe's source can't be known.
 pub fn Input.is_at(self, path: Path) -> Bool {
   there = io.stat(path) else return false
-  if @file is some(file) { return file.stat().is_same_file(there) }
+  if self is :file(file) { return file.stat().is_same_file(there) }
   @ordinary_file() is some(found) and found.device == there.device and found.inode == there.inode
 }

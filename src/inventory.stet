@@ -7,6 +7,7 @@ import unix { Metadata }
 import ./descent
 import ./listing { Entry }
 import ./modes { Access }
+import ./snapshot { Snapshot }
 
 // A file or a folder, under any of its names.
 pub data Identity { device: Int, inode: Int }
@@ -16,16 +17,21 @@ fn Identity.of(found: Metadata) -> Identity {
 }
 
 // A log as it was when it was first opened.
-pub data Found { entry: Entry, identity: Identity, access: Access }
+pub data Found { entry: Entry, identity: Identity, access: Access, snapshot: Snapshot }
 
 fn Found.of(name: [u8], file: io.File) -> Found {
-  found = file_details.metadata_of(file)
-  size = Size.of(found.size) else fail file.error(:too_large)
+  (snapshot, found) = Snapshot.of(file)
   Found {
-    entry: Entry { name, size, modified: found.modified.seconds },
+    entry: Entry { name, size: snapshot.size, modified: found.modified.seconds },
     identity: Identity.of(found),
     access: Access { mode: found.mode, group: found.group },
+    snapshot,
   }
+}
+
+// Call this once the log has been read from `file`.
+pub fn Found.refuse_rewritten(self, file: io.File) {
+  if @snapshot.is_removed(file) or @snapshot.is_overwritten(file) { fail file.error(:changed) }
 }
 
 pub type Inventory {
@@ -77,7 +83,8 @@ pub fn Inventory.has(self, device: Int, inode: Int) -> Bool {
 // Fails if the name now leads to another file, or the archive may be too open for this one.
 pub fn Inventory.reopen(self, log: Found) -> io.File {
   file = descent.open(@top, log.entry.name)
-  now = Found.of(log.entry.name, file)
-  if now.identity != log.identity or now.access != log.access { fail file.error(:changed) }
+  now = file_details.metadata_of(file)
+  access = Access { mode: now.mode, group: now.group }
+  if Identity.of(now) != log.identity or access != log.access { fail file.error(:changed) }
   file
 }

@@ -59,7 +59,7 @@ table Misuse      | message: LogLine {
 
 fn refuse_replacing(input: Input, output: Path?) {
   path = output else return
-  if input.folder is some(folder) {
+  if input is :folder(folder) {
     if leads_inside(path, folder) { fail Misuse.output_inside }
   } else if input.is_at(path) {
     fail Misuse.output_is_input

@@ -1,6 +1,7 @@
-// Cuts a log into blocks. A large file's blocks are only located here, so that each core can read
+// Cuts a log into blocks. A file's blocks are only located here, so that each core can read
 // its own.
 import io
+import system
 import tasks
 import ./bulk/sorting { padding }
 import ./frame
@@ -12,11 +13,9 @@ pub type BlockLimit = Int where 1 <= it <= frame.max_block_size
 
 pub type Piece = held(List<u8>) | in_file(at: Int, size: frame.BlockSize)
 
-// Returns the file if it's an ordinary one of more than a block. Anything else is read in order.
-pub fn file_if_large(input: Input, limit: BlockLimit) -> read io.File? {
-  file = try input.file
-  found = file.stat()
-  if found.kind is :file and found.size > limit { file } else { none }
+// Returns the file if its blocks can be located. Anything else is read in order.
+pub fn file_to_cut(input: Input) -> read io.File? {
+  if input is :log(log) and not log.is_streamed { log.file } else { none }
 }
 
 // Where the block that starts at `at` ends, however the log is read.
@@ -30,12 +29,18 @@ spec fn block_end_in(log: [u8], at: Int, limit: BlockLimit) -> Int {
   }
 }
 
-pub fn cut_stream<E>(edit log: io.Reader, limit: BlockLimit, visit: fn(take Piece) fails E) {
-  while log.fill(limit) > 0 {
-    bytes = with_room_to_pad(first_block(log.buffered(), limit))
-    log.skip(bytes.size)
+// Cuts all that comes, or if it's known to be a file, just what that held when it was opened.
+pub fn cut_stream<E>(input: Input, limit: BlockLimit, visit: fn(take Piece) fails E) {
+  var stream = input.reader()
+  var left = if input is :log(log) { log.snapshot.size } else { system.no_limit }
+  while left > 0 and stream.fill(min(limit, left)) > 0 {
+    bytes = with_room_to_pad(first_block(stream.buffered().first_items(left), limit))
+    stream.skip(bytes.size)
+    left -= bytes.size
     visit(:held(bytes))
   }
+
+  if input is :log(log) and left > 0 { fail log.file.error(:changed) }
 }
 
 fn with_room_to_pad(block: [u8]) -> List<u8> {
@@ -89,6 +94,8 @@ fn cut_joined<E>(
         visit(:held(block))
       }
     }
+
+    log.refuse_rewritten(file)
   }
 
   if filled > 0 { visit(:held(with_room_to_pad(buffer[..filled]))) }
