@@ -1050,6 +1050,68 @@ test "a log that grows at any moment is packed as far as it went before, or afte
   )
 }
 
+// Each of these holds its own name, so it can be known wherever it goes.
+const busy_night: [Str] = ["a/1", "a/task/2", "b/3", "c/4", "top"]
+
+fn write_busy_night() {
+  for name in busy_night { write_file("night/{name}", "{name}\n") }
+  main_host().run_function(() => io.make_folders("night/empty"))
+}
+
+fn logs_packed() -> List<Text> {
+  run_command("unpack packed").stdout
+    .lines()
+    .map(line => "{line}")
+    .filter(line => line != "new")
+    .sorted()
+}
+
+test "what's moved at any moment is packed exactly once, or else is named" with scenarios {
+  set_time_limit(120s)
+  from = each("a/1", "a/task/2", "c/4", "top", "a/task", "b")
+  to = each("moved", "a/moved", "c/moved", "empty/moved", "made/meanwhile/moved")
+  leaves_new_log = each(false, true)
+  with_tool(
+    () => at_each_moment(
+      "night",
+      write_busy_night,
+      () => {
+        top = io.Folder.open_to_edit("night")
+        if to.starts_with("made") { top.make_folders("made/meanwhile") }
+        was_folder = top.stat(from)?.kind == :folder
+        top.rename(from, to)
+
+        // Its old name goes to a log if it was a folder's, and the other way round.
+        if leaves_new_log and not was_folder { top.make_folders(from) }
+        if leaves_new_log {
+          top.save(if was_folder { from } else { "{from}/new" }, "new\n")
+        }
+      },
+      ended => if ended.exit_code == 0 {
+        expect logs_packed() == busy_night.map(name => "{name}")
+      } else {
+        expect ended.exit_code == 2 and ended.stderr.contains("night/{from}")
+      },
+    )
+  )
+}
+
+test "a log that's made at any moment doesn't keep the others from being packed" with scenarios {
+  folder = each("night", "night/a", "night/c", "night/empty", "night/made/meanwhile")
+  with_tool(
+    () => at_each_moment(
+      "night",
+      write_busy_night,
+      () => {
+        io.make_folders(system.any_path(folder))
+        io.save(system.any_path("{folder}/new"), "new\n")
+      },
+      ended => expect ended == CommandResult {}
+        and logs_packed() == busy_night.map(name => "{name}"),
+    )
+  )
+}
+
 // The rest of this file is about searching.
 
 const troubled_night: List<(Text, Text)> = [
