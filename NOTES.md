@@ -72,6 +72,9 @@
 - If a log or folder can't be read, `pack` names it and exits with 2. Every log is opened once before
   any is packed, and one that's removed, replaced, shortened or given another mode or group before its
   turn counts as unreadable. So does one that's removed while it's being read.
+- A log or subfolder that's moved once within the folder is packed exactly once, under either name, or
+  else `pack` names it or one of its logs and exits with 2. Logs that are made meanwhile may be left
+  out, and don't make it fail. Nor does one that's removed before it's first opened.
 - An `-o` that leads inside the folder, by any route, exits with 2 and says "inside". So does a hard
   link to one of its logs.
 - A new archive gets only the permissions that the rule above gives for every one of the logs and

@@ -112,14 +112,19 @@ at SIGINT, SIGTERM or SIGHUP. NOTES.md has the rules, and these limits remain:
   to it. An interruption waits for that too.
 
 ## Limits on logs that change
-If a log is rewritten while `pack` runs, `pack` names it and exits with 2, and can be run again. A log
-that only grows is packed as far as it went when it was first opened. These limits remain:
+If a log is rewritten while `pack` runs, `pack` names it and exits with 2, and can be run again. One
+that's moved within the folder is packed once, or is refused in the same way. A log that only grows is
+packed as far as it went when it was first opened. These limits remain:
 - A rewrite can look like growth. `pack` goes by the first and last 256 bytes of the log as it first
   found it, and looks at them again once it has read the log. If they're the same then, it may store
   the new log cut to the old one's size, or a mixture of the two. So any rewrite of an empty log looks
   like growth.
 - A log that's rewritten after it has been read is kept as it was before. So is one that's replaced
   while it's being read, if the old one still has a name somewhere.
+- `pack` looks through a folder twice before it packs anything. A log whose path changes during both
+  looks may be left out, and moving a folder above it counts as a change.
+- A log that's made meanwhile may be left out. If `pack` does find it, it counts like any other, so
+  it's refused if it's then moved, removed, rewritten or given another mode.
 - Nothing is noticed behind a pipe, or in a file of /proc or /sys. Redirected input that has been
   partly read, or is open for writing too, counts as a pipe unless there's a /proc and you may open
   the file yourself.
@@ -269,7 +274,8 @@ or a place inside the folder, are only tested.
 - Each command refuses a folder's archive that's cut, changed or has a forged list. A failing disk, a
   kill, a power cut, a signal or a second restore leaves the new folder whole or absent (rule 14).
 - A log that's rewritten before any one of `pack`'s file operations is named, or else is packed as one
-  whole version, and one that grows is never refused (rule 17).
+  whole version. One that's moved is named, or else is packed exactly once. Growing a log or making a
+  new one never makes it fail (rule 17).
 - A search prints what a slow model does, wherever the blocks end (rule 16), for a folder, a single
   log and each version of the format. That's tried on 20,000 logs, with any byte that a text can hold,
   and on lines of up to 23 MB. A damaged archive is refused after a true start of the answer.

@@ -33,6 +33,14 @@ test "links are skipped" {
   expect names(of_night()) == before
 }
 
+test "a listing may repeat names, and needn't say what kind they are" {
+  file_details.make_symlink("a0", "night/link")
+  before = names(of_night())
+  entries = io.list_names("night").map(name => unix.Entry { name: name.bytes, kind: :unknown })
+  FileInfo.read_folder.answer_next(:ok(entries + entries))
+  expect names(of_night()) == before
+}
+
 test "a log or a folder that can't be read is named" {
   name = each("a0", "a/b/c", "a/b")
   file_details.set_metadata(io.Folder.open_to_edit("night"), name, mode: 0o300)

@@ -76,6 +76,12 @@ fn run(command: Command) {
     :pack(file, options) => {
       log = Input.open_logs(file?.path())
       refuse_replacing(log, options.out?.path())
+      if log is :folder(folder) {
+        for name in folder.skipped {
+          Log.line("farmlog: skipped {name}, which isn't an ordinary file")
+        }
+      }
+
       with_output(options.out?.path(), log, out => archive.pack(log, out, options.block_size))
     }
     :unpack(file, options) => {
