@@ -32,10 +32,16 @@
     own number.
 16. The block size that I packed with makes no difference to a search's answer.
 17. A `pack` that succeeds never loses a log, or mixes two versions of one. README.md gives the limits.
+18. No command prints onto the file that it's reading.
 
 ## Other rules
 - `-o` replaces an existing file, unless that's the input, whether named, linked to or redirected.
   Then it exits with 2. No file but the output is changed or removed.
+- A command that would print to the ordinary file that it's reading, by any name or redirection,
+  prints nothing there, says "input" and exits with 2. For one of its folder's logs, `pack` says
+  "inside". With `-o` nothing is printed, so standard output may lead anywhere.
+- If standard error leads to such a file, a command that has a message to give exits with 2 in
+  silence, even for damage or a skipped link. One that has none works as usual.
 - If the input is an ordinary file, whether named, linked to or redirected, a new output gets 666 less
   the umask, less what the input withholds from its group or from others. If the output's group isn't
   the input's, its group and others get only what the input gives to both. A pipe and `simulate` give

@@ -97,6 +97,15 @@ at SIGINT, SIGTERM or SIGHUP. NOTES.md has the rules, and these limits remain:
   until NAME is next saved. A disk that hangs in a write or a sync can hold up an interruption for
   more than five seconds.
 
+## Limits on printing
+A command never prints onto the file that it's reading, or onto a log in the folder that it's packing.
+That goes for its messages too, so with `2>&1` it may exit with 2 and say nothing. These limits remain:
+- With `> FILE`, the shell has emptied the file before the command starts.
+- A pipe's source and destination can't be known, as in `cat q.log | farmlog pack >> q.log`.
+- The file is recognized through /dev/stdout and /dev/stderr. Where those are missing, as with no
+  /proc, it isn't. Printing to a file whose whole path is over 4,095 bytes is refused.
+- Help, the message for a wrong option and that of a crash go wherever they were sent.
+
 ## Limits on folders
 - An archive is as large as its logs joined, plus their list. That took 4 to 10 bytes a log with
   names that follow a pattern, and 24 with a random UUID in each.
@@ -161,6 +170,7 @@ The files in src/ are:
 | source, crew | Cut the log into blocks, and spread them over the cores |
 | snapshot, single | Notice that a log has been rewritten, in a folder or alone |
 | input, output, modes, interruption | Open the input, and save the output with its mode, or remove it at a signal |
+| messages | Keep messages off the input |
 | inventory, descent | Find the logs below a folder, and reach them at any depth |
 | listing, splitting | Write and check the list of logs, and split the blocks into logs again |
 | restoring, stage | Write a new folder in a hidden one, and move it into place |
@@ -221,9 +231,10 @@ bytes of memory.
 - A restored folder gives its group and others what its logs do, plus search for whoever may read.
 - Finding the inputs' modes and groups, and making the output with the chosen mode, are only tested.
 
-**The input isn't replaced (rule 10).** A command that says it has an input checks its output file
-before starting on it. That `pack` and `unpack` always say so, and that the check recognizes the input
-or a place inside the folder, are only tested.
+**The input isn't replaced or printed onto (rules 10 and 18).** A command that says it has an input
+checks its output file, or where it's printing, before starting on it. `list`, `search` and `report`
+always check. That `pack` and `unpack` always say so, that the check recognizes the input or a place
+inside the folder, and that messages are kept off the input, are only tested.
 
 **A restore stays inside its folder (rule 13).**
 - No name that's accepted from an archive has a zero byte or an empty, `.` or `..` part, and none is

@@ -42,16 +42,23 @@ pub fn Input.reader(self) -> io.Reader {
   }
 }
 
-// Returns none for a pipe, a terminal or anything else that isn't an ordinary file.
-fn Input.ordinary_file(self) -> Metadata? {
-  found = match self {
-    // This may still be a file, if part of it has been read, or it's open for writing too.
-    :stream => try file_details.metadata("/dev/stdin", follow: true)
-    :file(file) => file_details.metadata_of(file)
-    :log(log) => file_details.metadata_of(log.file)
-    :folder(_) => return none
-  }
+// These return none for a pipe, a terminal or anything else that isn't an ordinary file.
 
+pub fn ordinary_file_at(path: Path) -> Metadata? {
+  if_ordinary(try file_details.metadata(path, follow: true))
+}
+
+fn Input.ordinary_file(self) -> Metadata? {
+  match self {
+    // This may still be a file, if part of it has been read, or it's open for writing too.
+    :stream => ordinary_file_at("/dev/stdin")
+    :file(file) => if_ordinary(file_details.metadata_of(file))
+    :log(log) => file_details.metadata_of(log.file)
+    :folder(_) => none
+  }
+}
+
+fn if_ordinary(found: Metadata) -> Metadata? {
   if found.kind is :file { found } else { none }
 }
 
@@ -60,6 +67,12 @@ pub fn Input.sources(self) -> List<Access> {
   if self is :folder(folder) { return folder.sources() }
   found = @ordinary_file() else return []
   [Access { mode: found.mode, group: found.group }]
+}
+
+// Whether this ordinary file is the one that's being read, or one of the folder's logs.
+pub fn Input.has(self, file: Metadata) -> Bool {
+  if self is :folder(folder) { return folder.has(file.device, file.inode) }
+  @ordinary_file()?.is_same_file(file) == true
 }
 
 // Whether `path` leads to what's being read. A pipe's source can't be known.

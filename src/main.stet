@@ -8,7 +8,9 @@ import ./damage { Damage }
 import ./farm
 import ./frame
 import ./hits { Wanted }
-import ./input { Input }
+import ./input { Input, ordinary_file_at }
+import ./inventory { Inventory }
+import ./messages { Messages }
 import ./output { leads_inside, with_output }
 import ./restoring { with_new_folder }
 import ./source
@@ -54,11 +56,16 @@ Simulate is cli.Cli { out as "-o --out FILE", size as "--size BYTES" }
 table Misuse      | message: LogLine {
   output_is_input | "the output would replace the input"
   output_inside   | "the output would be inside the folder, or replace one of its logs"
+  prints_on_input | "the output would be printed onto the input"
+  prints_inside   | "the output would be printed onto a log inside the folder"
   bad_text        | "the text to search for can't be empty or hold a newline"
 }
 
+// With no path, the output is printed.
 fn refuse_replacing(input: Input, output: Path?) {
-  path = output else return
+  claim if succeeds and output is none { refuse_printing returned _ }
+
+  path = output else return refuse_printing(input)
   if input is :folder(folder) {
     if leads_inside(path, folder) { fail Misuse.output_inside }
   } else if input.is_at(path) {
@@ -66,22 +73,44 @@ fn refuse_replacing(input: Input, output: Path?) {
   }
 }
 
-fn run(command: Command) {
+fn refuse_printing(input: Input) {
+  if ordinary_file_at("/dev/stdout") is some(file) and input.has(file) {
+    fail if input is :folder(_) { Misuse.prints_inside } else { Misuse.prints_on_input }
+  }
+}
+
+// Opens the archive of a command that always prints.
+fn open_to_print(file: cli.File?) -> Input {
+  claim if succeeds { refuse_printing returned _ }
+
+  packed = Input.open(file?.path())
+  refuse_printing(packed)
+  packed
+}
+
+fn name_skipped(folder: Inventory, is_muted: Bool) {
+  if is_muted and not folder.skipped.is_empty() { fail Misuse.prints_inside }
+  for name in folder.skipped {
+    Log.line("farmlog: skipped {name}, which isn't an ordinary file")
+  }
+}
+
+fn run(command: Command, is_muted: Bool) {
   // A command that has an input asks about its output before it touches it.
   claim before with_output(path, input, _) {
     input is none or refuse_replacing(output: path) returned _
   }
 
+  // So do those that can only print.
+  claim before archive.select(_, _, selection) { selection is :only(_) or open_to_print returned _ }
+  claim before archive.search(_, _) { open_to_print returned _ }
+  claim before archive.survey(_, _) { open_to_print returned _ }
+
   match command {
     :pack(file, options) => {
       log = Input.open_logs(file?.path())
       refuse_replacing(log, options.out?.path())
-      if log is :folder(folder) {
-        for name in folder.skipped {
-          Log.line("farmlog: skipped {name}, which isn't an ordinary file")
-        }
-      }
-
+      if log is :folder(folder) { name_skipped(folder, is_muted) }
       with_output(options.out?.path(), log, out => archive.pack(log, out, options.block_size))
     }
     :unpack(file, options) => {
@@ -101,12 +130,12 @@ fn run(command: Command) {
       refuse_replacing(packed, path)
       with_output(path, packed, out => archive.unpack(edit unread, out))
     }
-    :list(file) => archive.select(Input.open(file?.path()), :stream(none), :list)
+    :list(file) => archive.select(open_to_print(file), :stream(none), :list)
     :search(text, file) => {
       wanted = Wanted.of(system.raw_name_bytes(text)) else fail Misuse.bad_text
-      archive.search(Input.open(file?.path()), wanted)
+      archive.search(open_to_print(file), wanted)
     }
-    :report(file, options) => archive.survey(Input.open(file?.path()), options.top)
+    :report(file, options) => archive.survey(open_to_print(file), options.top)
     :simulate(options) => {
       with_output(options.out?.path(), input: none, out => {
         out.write(add => farm.write_log(options.size, options.seed, add))
@@ -115,16 +144,29 @@ fn run(command: Command) {
   }
 }
 
+fn messages_reach_input(command: Command) -> Bool {
+  match command {
+    :pack(some(file), _) => messages.reach_file(file.path()) or messages.reach_folder(file.path())
+    :pack(file, _) | :unpack(file, _) | :list(file) | :search(_, file) | :report(file, _) =>
+      messages.reach_file(file?.path())
+    :simulate(_) => false
+  }
+}
+
 fn main() -> u8 {
   command = cli.read<Command>("farmlog") catch e { return cli.report(e) }
-  run(command) catch e {
-    return match e {
-      Damage(damage) => io.report(1, "farmlog: {damage.message}")
-      Misuse(misuse) => io.report(2, "farmlog: {misuse.message}")
-      NotAFolder(_) => io.report(2, "farmlog: this is a single log's archive, and not a folder's")
-      NoSuchLog(log) => io.report(2, "farmlog: the archive has no log named {log.name}")
-      Taken(taken) => io.report(2, "farmlog: {taken.path} exists, and a restore won't replace it")
-      io.Error(error) => io.report(2, "farmlog: {error}")
+  is_muted = messages_reach_input(command)
+  with Log = Messages { is_muted } {
+    run(command, is_muted) catch e {
+      if is_muted { return 2 }  // Even the reason would be printed onto the input.
+      return match e {
+        Damage(damage) => io.report(1, "farmlog: {damage.message}")
+        Misuse(misuse) => io.report(2, "farmlog: {misuse.message}")
+        NotAFolder(_) => io.report(2, "farmlog: this is a single log's archive, and not a folder's")
+        NoSuchLog(log) => io.report(2, "farmlog: the archive has no log named {log.name}")
+        Taken(taken) => io.report(2, "farmlog: {taken.path} exists, and a restore won't replace it")
+        io.Error(error) => io.report(2, "farmlog: {error}")
+      }
     }
   }
 

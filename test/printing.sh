@@ -62,12 +62,13 @@ for command in pack unpack "unpack --only q.log" list "search INFO" report; do
   farmlog $command input < printed >> printed
 done
 
-for command in pack unpack; do
-  for to in "-o /dev/stdout >> input" "-o /dev/fd/3 3>> input"; do
-    check_refused input input "farmlog $command input $to"
-  done
+for to in "-o /dev/stdout >> input" "-o /dev/fd/3 3>> input"; do
+  check_refused input input "farmlog pack input $to"
+  check_refused input input "farmlog unpack --only q.log input $to"
+done
 
-  # With `-o`, nothing is printed.
+# With `-o`, nothing is printed.
+for command in pack unpack; do
   check_silent 0 input "farmlog $command input -o new.$command >> input 2>&1"
 done
 
