@@ -98,3 +98,16 @@ check "twenty tasks that overlap" 118109 '
     noise = (noise * 75 + 74) % 65537
     printf "node%d bucket done\n", int(i / 200) + noise % 20
   }'
+
+# Takes a line's number, the value that it has, and the size of the first release's archive.
+check_stray() {
+  check "$2 among small numbers, on line $1" "$3" '
+    for (i = 0; i < 200000; i++) {
+      noise = (noise * 75 + 74) % 65537
+      printf "bucket took %s ms\n", i == '"$1"' ? "'"$2"'" : 10 + int(noise / 16385)
+    }'
+}
+
+check_stray 0 1799172000000 50645
+check_stray 0 3500000000 50641
+check_stray 100000 1799172000000 50613
