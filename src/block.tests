@@ -165,6 +165,23 @@ test "nor do names from a group that shifts, however large it is" {
   )
 }
 
+test "nor do a few numbers of any size, anywhere among small ones" (seed: Int) {
+  set_time_limit(120s)
+  var rng = random.new(seed), strays = Map<Int, Text>()
+  (lowest, count, step) = (rng.below(1 << rng.below(12)), 2 << rng.below(7), 1 + 9 * rng.below(2))
+  for _ in 0..=rng.below(6) {
+    // Those that are just under a power of two have low bits that look like a small number's.
+    limit = i128(1) << (1 + rng.below(66))
+    size = limit - if rng.below(2) == 0 { rng.below(300) } else { limit * rng.below(500) / 1000 }
+    strays[rng.below(2) * rng.below(8000)] = "{if rng.below(4) == 0 { -size } else { size }}"
+  }
+
+  expect_nearly_as_small(large_log(i => {
+    value = strays.get(i) else "{lowest + step * rng.below(count)}"
+    "the renderer has finished one more of its buckets, in {value} ms\n"
+  }))
+}
+
 test "the farm, and a log that's tiny in bulk, aren't packed a second time" {
   ticking = List.filled_by(25_000, i => "frame {1001 + i / 20_000} is being rendered\n").join("")
   log = if each(true, false) { simulated_log(1_000_000, 1) } else { ticking.repeat(2).into_bytes() }

@@ -86,6 +86,25 @@ test "saying each value again costs little, wherever the values lie" (
   expect written(held, kind).size <= written(once, kind).size * 5 / 4
 }
 
+// Each may take 16 bytes, and the streams for their top bits another 40.
+test "a few large amounts leave the others as cheap as they were" (
+  strays: List<(u16, u64, u8)>,
+  lowest: i16,
+  spread: u8,
+) {
+  var rng = random.new(spread)
+  usual = List.filled_by(3000, _ => Int(lowest) + rng.below(2 + Int(spread)))
+  var values = copy usual
+  for (place, bits, width) in strays.first_items(8) {
+    values[Int(place) % values.size] =
+      Int(lowest) + Int((bits *% 0x9e37_79b9_7f4a_7c15) >> (2 + width % 62))
+  }
+
+  bytes = written(values, :amounts)
+  expect read_back(bytes, values.size) == values
+  expect bytes.size <= written(usual, :amounts).size * 5 / 4 + 16 * min(strays.size, 8) + 40
+}
+
 type Period = Int where 10 <= it <= 200
 
 test "a slow counter's steps cost almost nothing, wherever they fall" (period: Period) {
