@@ -17,8 +17,9 @@
 5. Memory doesn't grow with the size of the log. It may grow with the number of logs in a folder.
 6. A command that fails leaves my files as they were.
 7. The report accounts for every byte of the archive, once.
-8. A large log isn't packed much worse because of how it begins, or because its values hold still for
-   a while. On such logs, size comes before speed. README.md gives the limits.
+8. A large log isn't packed much worse because of how it begins, because its values hold still for a
+   while, or because of a few huge numbers. On such logs, size comes before speed. README.md gives the
+   limits.
 9. A new archive or restored log is never open to people whom its input's mode shut out, even while
    it's being written.
 10. `-o` never replaces the file that's being read.
@@ -56,7 +57,8 @@
 - A single log may be renamed while it's being packed, and one that's named may be removed. Removing
   a redirected one counts as writing it again.
 - The same log and block size give the same archive, on any number of cores. A single log's
-  archive may differ from an earlier release's where it would otherwise be much too large.
+  archive may differ from an earlier release's where it would otherwise be much too large, or where
+  numbers in one slot are over two thousand million apart.
 - `pack` writes version 3 of the format, which earlier releases refuse. Versions 1 and 2 still
   unpack. A release from before folders refuses a folder's archive.
 - A simulated log has exactly the size that was asked for, so it usually stops in mid-line.

@@ -64,9 +64,9 @@ each core. Logs that aren't mostly numbers in fixed messages gain less: a packag
 10% larger than with xz.
 
 ## Limits on size
-Logs with slow counters and clocks, unusual starts or names that stay the same should pack into at
-most 1.25 times what the first release made of them, plus 1,000 bytes. Most come out far smaller.
-That's measured and not guaranteed, and these limits remain:
+Logs with slow counters and clocks, unusual starts, names that stay the same or a few numbers of any
+size among small ones should pack into at most 1.25 times what the first release made of them, plus
+1,000 bytes. Most come out far smaller. That's measured and not guaranteed, and these limits remain:
 - Many such logs are packed twice, as described below. That takes about as long as the first release
   did, which is some seven times the farm's time, and up to about 140 MB on four cores. Piped in,
   a log in the style of Blender's Cycles peaked at 88 MB after 100 MB, 120 MB after 5 GB and 137 MB
@@ -76,7 +76,10 @@ That's measured and not guaranteed, and these limits remain:
   those on one side are kept literally. Numbers that come only in the last or first sixteenth or so
   of a message's lines may be kept as names. The first release did much the same.
 - Short names that are mostly new, such as an id for every line or two, can cost more than in the
-  first release. Of 1,096 generated logs, four such were over the limit, at up to 1.29 times.
+  first release. Of 1,096 generated logs, four such were over the limit, at up to 1.29 times. New ids
+  on every line have cost 2.2 times the first release's size.
+- A count that starts again every 10 to 20 lines, and is shared by messages that come in no order, has
+  cost 1.6 times.
 
 ## Limits on `-o`
 `-o` makes a new file as private as its input, never replaces that input, and leaves nothing behind
@@ -262,8 +265,8 @@ inside the folder, and that messages are kept off the input, are only tested.
 - Whole logs come back, with odd spacing, leading zeros, oversized numbers, junk or no last newline.
 - So do archives that were kept from each of the format's three versions. Each version has one of
   several blocks, the first has one with long streams, and the others have one in bulk.
-- How a log begins, and how long its values hold still, make little difference to its archive's
-  size. test/sizes.sh holds such logs to the first release's sizes.
+- How a log begins, how long its values hold still and a few huge numbers make little difference to
+  its archive's size. test/sizes.sh holds such logs to the first release's sizes.
 - The bulk method's vector code reads and writes what the plain, value-at-a-time code does. That's
   tried for every second of the day, every group of four digits, and any byte in each place of some
   tokens.

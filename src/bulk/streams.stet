@@ -135,14 +135,15 @@ pub simd fn bounds(values: [Int]) -> (Int, Int) {
 
 const part_shifts = [0, max_width, 2 * max_width]
 
-// The parts are signed, so a small value has only zeros above its first, even if it's negative. A
-// few wide values then leave the rest as cheap as they were.
+// Each part keeps what its kind is measured from: amounts stay above their lowest, and the others
+// around zero. A few wide values then leave the rest as cheap as they were.
 fn put_split(edit writer: Writer, values: [Int], kind: Kind) {
   put_method(edit writer, :split)
   var rests = values.list(), parts = List.filled(values.size, 0)
   for _ in part_shifts {
+    floor = if kind is :amounts { bounds(rests).0 } else { -(1 << (max_width - 1)) }
     for i, edit rest in rests {
-      parts[i] = (rest <<% (64 - max_width)) >> (64 - max_width)
+      parts[i] = floor +% ((rest -% floor) & ((1 << max_width) - 1))
       rest = (rest -% parts[i]) >> max_width
     }
 

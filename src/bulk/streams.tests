@@ -86,7 +86,8 @@ test "saying each value again costs little, wherever the values lie" (
   expect written(held, kind).size <= written(once, kind).size * 5 / 4
 }
 
-// Each may take 16 bytes, and the streams for their top bits another 40.
+// Each may take 16 bytes, and the streams for their top bits another 40. A Huffman code makes room
+// for them by giving one more bit to one of the usual values.
 test "a few large amounts leave the others as cheap as they were" (
   strays: List<(u16, u64, u8)>,
   lowest: i16,
@@ -102,7 +103,8 @@ test "a few large amounts leave the others as cheap as they were" (
 
   bytes = written(values, :amounts)
   expect read_back(bytes, values.size) == values
-  expect bytes.size <= written(usual, :amounts).size * 5 / 4 + 16 * min(strays.size, 8) + 40
+  allowance = 16 * min(strays.size, 8) + 40 + usual.size / (2 + Int(spread)) / 8
+  expect bytes.size <= written(usual, :amounts).size * 5 / 4 + allowance
 }
 
 type Period = Int where 10 <= it <= 200
