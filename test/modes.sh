@@ -69,3 +69,15 @@ if [ "$(id -u)" = 0 ]; then
   check 640 "farmlog pack pack.in -o team/new; mv team/new new"
   check 600 "farmlog pack -o new < pack.in"
 fi
+
+# A drop folder may be written but not listed. Root has to give up its right to list it anyway.
+if [ "$(id -u)" = 0 ]; then
+  farmlog() { setpriv --bounding-set -dac_override,-dac_read_search "$PROGRAM" "$@"; }
+fi
+
+if farmlog simulate --size 0; then
+  mkdir -m 300 drop
+  trap 'chmod 700 drop' EXIT
+  farmlog unpack logs.in -o drop/back
+  cmp pack.in drop/back/pack.in
+fi
