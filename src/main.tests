@@ -870,6 +870,37 @@ test "a restore replaces nothing, not even its archive" with scenarios {
   })
 }
 
+test "any output can be made where one may write and search, and a refusal says where"
+    with scenarios {
+  command = each(
+    "pack log",
+    "pack night",
+    "unpack packed",
+    "unpack night.flog --only .queue",
+    "unpack night.flog",
+    "simulate --size 9",
+  )
+  mode = 0o100 * each(0..8)
+  name = "n".repeat(each(1, 255))  // The long one gets another hidden name.
+  with_night(() => {
+    _ = (packed(sample, 60), packed_night())
+    main_host().run_function(() => file_details.make_folder("drop", mode))
+    ended = run_command("{command} -o drop/{name}")
+    if mode & 0o300 == 0o300 {
+      expect ended == CommandResult {}
+    } else {
+      expect ended.exit_code == 2 and ended.stderr.contains("drop")
+    }
+
+    set_mode("drop", 0o700)
+    made = main_host().run_function(() => io.list_names("drop"))
+    expect made == if ended.exit_code == 0 { [name].list() } else { [] }
+    if command == "unpack night.flog" and ended.exit_code == 0 {
+      expect logs_in("drop/{name}") == logs_in("night")
+    }
+  })
+}
+
 test "a restored folder is as private as its archive, finished or not" (bits: u8) with scenarios {
   umask = each(0, 0o022, 0o033, 0o044, 0o177)
   group = each(own_group, other_group)
