@@ -98,6 +98,7 @@
   with 2 and says "exists". Logs get the mode that a single restored log would, and folders get that
   plus search for whoever may read. NEW appears whole or not at all. A failure or an interruption
   removes the unfinished folder, even if that takes over five seconds.
+- NEW's parent needn't be listable, so a folder restores wherever a single log does.
 - While one restore of NEW is under way, another exits with 2 and says that its hidden folder
   "exists". A restored folder's owner can always read, write and search it, whatever the umask.
 - With neither option, `unpack` prints all the logs in order, with nothing between them.

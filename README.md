@@ -122,6 +122,8 @@ That goes for its messages too, so with `2>&1` it may exit with 2 and say nothin
   `.NEW….saving~`, has to be removed by hand, and can't be made without /proc.
 - A restore waits for the disk before NEW appears, which may include what other programs have written
   to it. An interruption waits for that too.
+- A folder that you may write to but not list can't be synced. So on some disks, a power cut just after
+  a restore there may undo it, as it may any other `-o`.
 
 ## Limits on logs that change
 If a log is rewritten while `pack` runs, `pack` names it and exits with 2, and can be run again. One

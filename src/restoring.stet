@@ -86,7 +86,7 @@ fn Writer.create(edit self, name: [u8]) -> io.File {
     if part.is_empty() { break }  // This is after the last slash.
     @into.watch.check()
     mode = modes.of_folder(@into.log_mode)
-    @folder = stage.make_folder(@folder, system.decode_file_name(part), mode)
+    @folder = stage.make_folder(@folder.handle, part, mode)
   }
 
   @path = path

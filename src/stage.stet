@@ -3,51 +3,58 @@
 // the logs' mode before their group is known.
 import file_details
 import io
-import system { Disk, Fs, OpenFile }
+import system { Disk, Fs, FsError, OpenFile }
 import unix { FileControl, FileInfo, Metadata, Process }
 
 // Something has the name that a new folder needs.
 pub data Taken { path: Text }
 
-// Whoever has the lock on `folder` owns what's in it. `shown` is what the user called the target.
-pub type Stage { parent: io.Folder, target: Text, shown: Text, name: Text, folder: io.Folder }
+// Whoever has the lock on `folder` owns what's in it. `path` is the target, as the user called it.
+// `parent` isn't an `io.Folder`, since that would need the right to list it.
+pub type Stage { path: Path, parent: OpenFile, target: List<u8>, name: List<u8>, folder: io.Folder }
 
 // The only name inside a stage.
 const unfinished = "unfinished"
 
 // Takes over any stage that a killed run left.
 pub fn Stage.open(path: Path) -> Stage {
-  shown = path.display()
-  if io.exists(path) { fail Taken { path: shown } }
-  target = path.name() else fail io.error(path, :invalid)
+  if io.exists(path) { fail Taken { path: path.display() } }
+  target = (path.name() else fail io.error(path, :invalid)).bytes
   parent = match take FileInfo.open_parent(path, :manage) {
-    :ok(handle) => file_details.folder_of(io.File.of(handle, ""))
+    :ok(opened) => opened
     :failed(reason) => fail io.error(path, reason)
   }
 
   // A slash at the end of the path hides a file or a link from the first test.
-  target_name = system.decode_file_name(target.bytes)
-  if parent.exists(target_name) { fail Taken { path: shown } }
+  if FileInfo.stat(parent.entry(target), follow: false) is :ok(_) {
+    fail Taken { path: path.display() }
+  }
 
-  name = system.decode_file_name(stage_name(parent, target.bytes))
+  name = stage_name(parent, target)
   folder = lock_stage(parent, name) catch io.Error(e) {
-    if e.reason is :missing { fail Taken { path: name } }  // Another run took it, and has ended.
-    _ = parent.remove_folder_if_empty(name, durable: false) catch _ { false }  // `e` says more.
+    if e.reason is :missing { fail taken(name) }    // Another run took it, and has ended.
+    _ = FileControl.remove_folder_in(parent, name)  // If this fails too, `e` says more.
     fail io.error(path, e.reason)
   }
 
-  Stage { parent, target: target_name, shown, name, folder }
+  Stage { path, parent, target, name, folder }
+}
+
+fn taken(name: [u8]) -> Taken { Taken { path: system.decode_file_name(name) } }
+
+fn error_at(name: [u8], reason: FsError) -> io.Error {
+  io.Error { path: system.decode_file_name(name), reason }
 }
 
 const max_name_size = 255
 
 // The program's limits only allow the names that std's own saves would use beside the target.
-fn stage_name(parent: io.Folder, target: [u8]) -> List<u8> {
+fn stage_name(parent: OpenFile, target: [u8]) -> List<u8> {
   usual = concat([".partial-tree-of-", target])
   if usual.size <= max_name_size { return usual }
 
   // A draft's name is shortened to fit. It avoids names in use, so a killed run's stage stays.
-  :ok(draft) = take Disk.draft(parent.handle, target, :writable, 0o600) else return usual
+  :ok(draft) = take Disk.draft(parent, target, :writable, 0o600) else return usual
   path = FileInfo.real_path_of(draft)
   _ = Disk.unlink(draft)
   if path is :ok(text) and text.cut_last('/').1 is some(name) {
@@ -57,11 +64,11 @@ fn stage_name(parent: io.Folder, target: [u8]) -> List<u8> {
   }
 }
 
-fn lock_stage(parent: io.Folder, name: Str) -> io.Folder {
+fn lock_stage(parent: OpenFile, name: [u8]) -> io.Folder {
   var is_new = true
   folder = make_folder(parent, name, 0o700) catch io.Error { reason: :exists, .. } {
     is_new = false
-    parent.subfolder(name) catch _ { fail Taken { path: name } }
+    open_folder(parent, name) catch _ { fail taken(name) }
   }
 
   found = file_details.metadata_of(folder)
@@ -71,36 +78,43 @@ fn lock_stage(parent: io.Folder, name: Str) -> io.Folder {
   }
 
   // The run that had the lock before may have removed this one.
-  if not is_locked or file_details.metadata_in(parent, name)?.is_same_file(found) != true {
-    fail Taken { path: name }
-  }
+  if not is_locked or not metadata_in(parent, name).is_same_file(found) { fail taken(name) }
 
   folder.remove_tree(unfinished, durable: false)
   folder
 }
 
 // Makes and opens a folder that has at least the permissions in `mode`, whatever the umask.
-pub fn make_folder(parent: io.Folder, name: Str, mode: Int) -> io.Folder {
+pub fn make_folder(parent: OpenFile, name: [u8], mode: Int) -> io.Folder {
   require 0 <= mode <= 0o777
 
-  at = parent.handle.entry(system.raw_name_bytes(name))
-  if Fs.mkdir(at, :mode(mode)) is :failed(reason) { fail parent.error(name, reason) }
-  made = mode_in(parent, name)
+  if Fs.mkdir(parent.entry(name), :mode(mode)) is :failed(reason) { fail error_at(name, reason) }
+  made = metadata_in(parent, name).mode
   if mode & ~made != 0 {
     // This may clear the bit that hands the folder's group down, which the logs' mode relies on.
-    file_details.set_metadata(parent, name, mode: made | mode)
-    if made & ~mode_in(parent, name) != 0 { fail parent.error(name, :denied) }
+    if FileControl.chmod_in(parent, name, made | mode) is :failed(reason) {
+      fail error_at(name, reason)
+    }
+
+    if made & ~metadata_in(parent, name).mode != 0 { fail error_at(name, :denied) }
   }
 
-  // `subfolder` would keep the whole path as its name, which is slow in a very deep tree.
-  match take Disk.open(at, :manage, :private) {
-    :ok(handle) => file_details.folder_of(io.File.of(handle, name))
-    :failed(reason) => fail parent.error(name, reason)
+  open_folder(parent, name)
+}
+
+// `Folder.subfolder` would keep the whole path as its name, which is slow in a very deep tree.
+fn open_folder(parent: OpenFile, name: [u8]) -> io.Folder {
+  match take Disk.open(parent.entry(name), :manage, :private) {
+    :ok(handle) => file_details.folder_of(io.File.of(handle, system.decode_file_name(name)))
+    :failed(reason) => fail error_at(name, reason)
   }
 }
 
-fn mode_in(parent: io.Folder, name: Str) -> Int {
-  file_details.metadata_in(parent, name)?.mode else fail parent.error(name, :missing)
+fn metadata_in(parent: OpenFile, name: [u8]) -> Metadata {
+  match FileInfo.stat(parent.entry(name), follow: false) {
+    :ok(found) => found
+    :failed(reason) => fail error_at(name, reason)
+  }
 }
 
 // Returns the group and the mode that a new file gets here if it asks for `mode`.
@@ -112,15 +126,25 @@ pub fn Stage.try_file(self, mode: Int) -> Metadata {
 
 // Makes the new folder. Its failures name it as the user did.
 pub fn Stage.begin(self, mode: Int) -> io.Folder {
-  file_details.folder_of(io.File.of(make_folder(@folder, unfinished, mode).into_handle(), @shown))
+  made = make_folder(@folder.handle, unfinished, mode)
+  file_details.folder_of(io.File.of(made.into_handle(), @path.display()))
 }
 
 pub fn Stage.sync(self) { @folder.sync_tree(unfinished) }
 
 pub fn Stage.publish(self) {
-  @folder.rename_new(unfinished, @target, into: @parent) catch e {
-    if e.reason is :exists | :not_empty { fail Taken { path: @shown } }
-    fail io.Error { path: @shown, reason: e.reason }
+  match FileControl.rename_new_in(@folder.handle, unfinished, @parent, @target) {
+    :done => {}
+    :failed(:exists | :not_empty) => fail Taken { path: @path.display() }
+    :failed(reason) => fail io.error(@path, reason)
+  }
+
+  // A drop folder can't be synced, but on most disks syncing either end makes a move durable.
+  {
+    io.sync_parent(@path)
+    @folder.sync()
+  } catch e {
+    fail io.error(@path, e.reason)
   }
 }
 
@@ -128,7 +152,10 @@ pub fn Stage.publish(self) {
 pub fn Stage.remove(self) {
   {
     @folder.remove_tree(unfinished, durable: false)
-    _ = @parent.remove_folder_if_empty(@name, durable: false)
+    if FileControl.remove_folder_in(@parent, @name) is :failed(reason)
+        and reason is not :missing | :not_empty | :not_folder {
+      fail error_at(@name, reason)
+    }
   } catch e {
     Log.line("farmlog: couldn't remove the unfinished folder: {e}")
   }
