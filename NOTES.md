@@ -1,10 +1,9 @@
 # Notes
 
 ## Open questions about the spec
-- May `search` use a temporary file? It has to print a whole line, even from a pipe and when the text
-  comes last, but one line can be as large as its log, and rule 5 rules out holding that in memory.
-  For now, the start of a line of over 4 MiB waits in a private file with no name, in $TMPDIR or /tmp.
-  Without that file, such a line could only be refused.
+- Should a refusal be silent when standard error leads to the input, as with `>> x.flog 2>&1`? It has
+  to say "input", but rule 18 forbids printing there. For now, it exits with 2 and says nothing. So a
+  failing `pack night -o night.flog 2>> night/pack.log` gives no reason either.
 
 ## Rules that must always hold
 1. Unpacking gives me back every byte that I packed, whatever was in the log. That goes for
@@ -88,8 +87,8 @@
 - A new archive gets only the permissions that the rule above gives for every one of the logs and
   folders, including the top one. A folder withholds everything from those who can't search it.
 - The same logs, names, times and block size give the same archive. A night of 20,000 logs packs in
-  a few seconds, into at most a tenth more than its logs joined. Packing and restoring work when only
-  256 files may be open.
+  a few seconds, and may be as large as its logs joined plus their list. Packing and restoring work
+  when only 256 files may be open.
 - `list` prints each log's size, a space and its name, in order. A backslash, byte 127 or a byte
   below 32 is shown as `\x` and two lowercase hex digits.
 - `unpack --only NAME` prints that log, or saves it to `-o` like any single log. NAME is exact and

@@ -53,7 +53,7 @@ For that log, gzip takes 10.0 MB and xz 5.8 MB. On four cores with AVX-512, 2 GB
 | `unpack` to /dev/null | 0.35 s | 53 MB |
 
 From a pipe, `pack` took 76 MB for 10 GB. A folder of 20,000 logs (185 MB) that the system had cached
-took 0.4 s and 72 MB to pack, and 0.8 s to restore. Each log adds about 250 bytes to `pack`'s memory.
+took 0.4 s and 72 MB to pack, and 0.8 s to restore. Each log adds about 500 bytes to `pack`'s memory.
 
 On another machine, searching those 2 GB for a rare message took 0.55 s, as `unpack` to /dev/null
 did there. Unpacking into a pipe took 1.2 s, and a search that printed every line 3.8 s.
@@ -282,6 +282,8 @@ inside the folder, and that messages are kept off the input, are only tested.
 - A failed command, a kill or a power cut leaves the old output file or the new one.
 - A new output has the right mode, and its unfinished file never has a wider one, for a range of
   modes, umasks and groups. The input is recognized by name, through links and as standard input.
+- No command prints onto its input, by any name or redirection, and nor do its messages (rule 18).
+- Each command saves its output in any folder that may be written and searched, and names any other.
 - SIGINT, SIGTERM and SIGHUP end a command and leave no unfinished file, whether it's busy or waiting,
   and even if its pipe closes just then (rule 11). One that was ignored stays ignored.
 - A folder comes back with just its logs, their bytes and their times (rule 12), with any byte in
