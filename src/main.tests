@@ -993,6 +993,39 @@ test "of two restores at once, one makes the folder and the other is refused" wi
   })
 }
 
+test "numbers of any size come back from among small ones, and are found" with scenarios {
+  timings = [
+    "1799172000000", "12", "10", "3500000000", "13", "4294967295", "4294967296", "0",
+    "01799172000000", "11", "18446744073709551616",
+  ]
+  log = timings.map(timing => "bucket took {timing} ms").join("\n")
+  with_tool(() => {
+    write_file("timer.log", log)
+    expect run_command("pack timer.log -o timer.flog") == CommandResult {}
+    expect run_command("unpack timer.flog") == CommandResult { stdout: log }
+    expect run_command("search 1799172000000 timer.flog") == CommandResult {
+      stdout: "1:bucket took 1799172000000 ms\n9:bucket took 01799172000000 ms\n",
+    }
+  })
+}
+
+test "logs that are alike are each kept, and are restored beside others" with scenarios {
+  (first, second) = ("attempt 1: ok\n", "attempt 2: started, ERROR out of memory\n")
+  with_tool(() => {
+    for name in ["night/active/t.log", "night/done/t.log"] { write_file(name, second) }
+    for name in ["night/z.log", "drop/earlier.log"] { write_file(name, first) }
+    write_file("night/done/empty.log", "")
+    expect run_command("list", input: packed_night(16))
+      == CommandResult { stdout: "40 active/t.log\n0 done/empty.log\n40 done/t.log\n14 z.log\n" }
+    expect run_command("unpack night.flog -o drop/back") == CommandResult {}
+    expect run_command("pack drop -o drop.flog") == CommandResult {}
+    expect run_command("search attempt drop.flog") == CommandResult {
+      stdout: "back/active/t.log:1:{second}back/done/t.log:1:{second}back/z.log:1:{first}"
+        + "earlier.log:1:{first}",
+    }
+  })
+}
+
 // The next tests are about logs that change while they're being packed.
 
 // Packs `path` again and again, making `change` before each of its file operations in turn, and at
