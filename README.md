@@ -236,12 +236,12 @@ bytes of memory.
 - A restored folder gives its group and others what its logs do, plus search for whoever may read.
 - Finding the inputs' modes and groups, and making the output with the chosen mode, are only tested.
 
-**The input isn't replaced or printed onto (rules 10 and 18).** A command that says it has an input
+**The input isn't replaced or printed onto (rule 10).** A command that says it has an input
 checks its output file, or where it's printing, before starting on it. `list`, `search` and `report`
 always check. That `pack` and `unpack` always say so, that the check recognizes the input or a place
 inside the folder, and that messages are kept off the input, are only tested.
 
-**A restore stays inside its folder (rule 13).**
+**A restore stays inside its folder (rule 12).**
 - No name that's accepted from an archive has a zero byte or an empty, `.` or `..` part, and none is
   repeated.
 - Refusing a name that's both a log's and a folder's, writing each log at its name and replacing
@@ -249,7 +249,7 @@ inside the folder, and that messages are kept off the input, are only tested.
 - The new folder only gets its name after a wait for the disk. That all its logs were written before
   that wait is only tested.
 
-**A search finds just the right lines (rule 15).**
+**A search finds just the right lines (rule 13).**
 - In a run of whole lines from one block of one log, every line that holds the text is found, and no
   other. Each comes whole, once, in order and with the right number within that run. No bytes can
   crash or hang that step.
@@ -282,19 +282,19 @@ inside the folder, and that messages are kept off the input, are only tested.
 - A failed command, a kill or a power cut leaves the old output file or the new one.
 - A new output has the right mode, and its unfinished file never has a wider one, for a range of
   modes, umasks and groups. The input is recognized by name, through links and as standard input.
-- No command prints onto its input, by any name or redirection, and nor do its messages (rule 18).
+- No command prints onto its input, by any name or redirection, and nor do its messages (rule 10).
 - Each command saves its output in any folder that may be written and searched, and names any other.
 - SIGINT, SIGTERM and SIGHUP end a command and leave no unfinished file, whether it's busy or waiting,
   and even if its pipe closes just then (rule 11). One that was ignored stays ignored.
-- A folder comes back with just its logs, their bytes and their times (rule 12), with any byte in
+- A folder comes back with just its logs, their bytes and their times (rule 1), with any byte in
   their names, 1,100 folders deep or 20,000 strong, when only 256 files may be open. Its logs are cut
   into the same blocks as if they were joined.
 - Each command refuses a folder's archive that's cut, changed or has a forged list. A failing disk, a
-  kill, a power cut, a signal or a second restore leaves the new folder whole or absent (rule 14).
+  kill, a power cut, a signal or a second restore leaves the new folder whole or absent (rules 6 and 11).
 - A log that's rewritten before any one of `pack`'s file operations is named, or else is packed as one
   whole version. One that's moved is named, or else is packed exactly once. Growing a log or making a
-  new one never makes it fail (rule 17).
-- A search prints what a slow model does, wherever the blocks end (rule 16), for a folder, a single
+  new one never makes it fail (rule 14).
+- A search prints what a slow model does, wherever the blocks end (rule 13), for a folder, a single
   log and each version of the format. That's tried on 20,000 logs, with any byte that a text can hold,
   and on lines of up to 23 MB. A damaged archive is refused after a true start of the answer.
 - A search's temporary file is private, isn't shared with another search and is gone after a signal.
