@@ -67,6 +67,22 @@ test "a named log is packed, and is printed when it's unpacked" with scenarios {
   })
 }
 
+test "a block may be as large as 4 MiB, and no larger" with scenarios {
+  with_tool(() => {
+    write_file("task.log", "frame 1 done\n")
+    expect run_command("pack task.log -o task.flog --block-size 4194304") == CommandResult {}
+    saved = read_file_bytes("task.flog")
+    refused = run_command("pack -o task.flog --block-size 4194305", input: "another log\n")
+    expect refused.exit_code == 2 and refused.stdout == "" and refused.stderr.contains("block-size")
+    expect read_file_bytes("task.flog") == saved
+  })
+}
+
+test "a log isn't taken for an archive" with scenarios {
+  command = each("unpack", "list", "search frame", "report")
+  with_tool(() => expect run_command("{command} log") == refusal(:not_an_archive))
+}
+
 test "an archive that's cut short anywhere is refused" with scenarios {
   with_tool(() => {
     bytes = packed(sample, 60)
@@ -415,6 +431,8 @@ test "a simulated log is printed or saved" with scenarios {
   with_tool(() => {
     printed = run_command("simulate --size 300 --seed 7").stdout
     expect printed.size == 300 and printed.starts_with("2027-01-05T18:00:00.")
+    expect run_command("simulate --size 19 --seed 7")
+      == CommandResult { stdout: "2027-01-05T18:00:00" }
     expect run_command("simulate --size 300 --seed 7 -o night") == CommandResult {}
     expect read_file("night") == printed
   })
@@ -430,6 +448,21 @@ test "the report accounts for every byte of the archive" (size: u16, seed: u8) w
     amounts =
       printed.lines()[3..].filter_map(row => row.trim().cut(' ').0.replace(",", "").to_int())
     expect amounts.sum() == bytes.size
+  })
+}
+
+test "a short log's report shows that it's stored, and what its headers cost" with scenarios {
+  expected = """
+    13 bytes of log in 58 (0.2 to 1)
+
+    bytes  share  count  bits each  part
+       13  22.4%      1      104.0  stored blocks
+       45  77.6%      2      180.0  headers and checksums
+
+    """
+  with_tool(() => {
+    _ = packed("frame 1 done\n", frame.max_block_size)
+    expect run_command("report packed") == CommandResult { stdout: expected }
   })
 }
 
