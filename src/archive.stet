@@ -19,6 +19,7 @@ import ./frame { Frame }
 import ./hits { Wanted }
 import ./input { Input }
 import ./interruption { Watch }
+import ./logs { Logs }
 import ./output { Output }
 import ./report
 import ./restoring { NewFolder }
@@ -46,25 +47,15 @@ type Packing = packed(Frame) | unreadable(io.Error)
 
 locked port Packers = Trays<Piece, Packing>
 
-pub fn pack(input: Input, output: Output, limit: BlockLimit) {
-  file = source.file_to_cut(input)
+pub fn pack(logs: Logs, output: Output, limit: BlockLimit) {
+  file = logs.shared_file()
   workers = worker_count()
+
+  // A piece that its worker reads holds no memory until then, so more of those can wait.
+  in_flight = if file is none { workers + 1 } else { 2 * workers }
   with Packers = crew.trays<Piece, Packing>() {
     output.watching(() => cores.each(1 + workers, core => {
-      if core > 0 { return pack_pieces(file) }
-      match input {
-        :folder(folder) =>
-          write_archive(input, output, workers + 1, send => source.cut_folder(folder, limit, send))
-        // Its pieces hold no memory until they're worked on, so more of them can wait.
-        :log(log) if not log.is_streamed => write_archive(
-          input,
-          output,
-          2 * workers,
-          send => source.cut_file(log.file, log.snapshot.size, limit, send),
-        )
-        else =>
-          write_archive(input, output, workers + 1, send => source.cut_stream(input, limit, send))
-      }
+      if core > 0 { pack_pieces(file) } else { write_archive(logs, output, limit, in_flight) }
     }))
   }
 }
@@ -103,27 +94,24 @@ fn chained(take alone: Frame, earlier_checksum: u32) -> Frame {
   alone
 }
 
-fn write_archive(
-  input: Input,
-  output: Output,
-  in_flight: Int,
-  cut: fn(fn(take Piece) fails io.Error) fails io.Error,
-) {
-  kind: Kind = if input is :folder(_) { :folder } else { :single }
+fn write_archive(logs: Logs, output: Output, limit: BlockLimit, in_flight: Int) {
+  kind: Kind = if logs is :folder(_) { :folder } else { :single }
   output.write(add => {
     add(concat([kind.signature, [versions.latest.byte]]))
     var leader = Leader<Packing>.new(in_flight)
     var log_checksum = first_checksum(kind, versions.latest)
-    cut(piece => {
-      if leader.is_full() { add(next_frame(edit leader, edit log_checksum)) }
-      crew.send(Packers, edit leader, piece)
+    logs.read(limit, step => match take step {
+      :pack(piece) => {
+        if leader.is_full() { add(next_frame(edit leader, edit log_checksum)) }
+        crew.send(Packers, edit leader, piece)
+      }
+      :finish => {
+        crew.dismiss(Packers)
+        while leader.is_waiting() { add(next_frame(edit leader, edit log_checksum)) }
+      }
     })
 
-    crew.dismiss(Packers)
-    while leader.is_waiting() { add(next_frame(edit leader, edit log_checksum)) }
-
-    // The workers have only now read all of it. Without its end, what's been printed is refused.
-    if input is :log(log) { log.refuse_rewritten() }
+    // If the logs were refused, this is left off, so what's been printed is refused too.
     add(frame.write(Frame { log_size: 0, log_checksum, packed: [] }))
   })
 }

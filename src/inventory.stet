@@ -34,11 +34,6 @@ fn Found.of(name: Str, file: io.File) -> Found {
   }
 }
 
-// Call this once the log has been read from `file`.
-pub fn Found.refuse_rewritten(self, file: io.File) {
-  if @snapshot.is_removed(file) or @snapshot.is_overwritten(file) { fail file.error(:changed) }
-}
-
 pub type Inventory {
   pub readonly path: Path,
   pub readonly top: io.Folder,

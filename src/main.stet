@@ -8,9 +8,11 @@ import ./damage { Damage }
 import ./farm
 import ./frame
 import ./hits { Wanted }
-import ./input { Input, ordinary_file_at }
+import ./input { Input }
 import ./inventory { Inventory }
+import ./logs { Logs }
 import ./messages { Messages }
+import ./origin { Origin, ordinary_file_at }
 import ./output { leads_inside, with_output }
 import ./restoring { with_new_folder }
 import ./source
@@ -62,7 +64,7 @@ table Misuse      | message: LogLine {
 }
 
 // With no path, the output is printed.
-fn refuse_replacing(input: Input, output: Path?) {
+fn refuse_replacing(input: Origin, output: Path?) {
   claim if succeeds and output is none { refuse_printing returned _ }
 
   path = output else return refuse_printing(input)
@@ -73,7 +75,7 @@ fn refuse_replacing(input: Input, output: Path?) {
   }
 }
 
-fn refuse_printing(input: Input) {
+fn refuse_printing(input: Origin) {
   if ordinary_file_at("/dev/stdout") is some(file) and input.has(file) {
     fail if input is :folder(_) { Misuse.prints_inside } else { Misuse.prints_on_input }
   }
@@ -84,7 +86,7 @@ fn open_to_print(file: cli.File?) -> Input {
   claim if succeeds { refuse_printing returned _ }
 
   packed = Input.open(file?.path())
-  refuse_printing(packed)
+  refuse_printing(packed.origin())
   packed
 }
 
@@ -108,27 +110,28 @@ fn run(command: Command, is_muted: Bool) {
 
   match command {
     :pack(file, options) => {
-      log = Input.open_logs(file?.path())
-      refuse_replacing(log, options.out?.path())
-      if log is :folder(folder) { name_skipped(folder, is_muted) }
-      with_output(options.out?.path(), log, out => archive.pack(log, out, options.block_size))
+      logs = Logs.open(file?.path())
+      path = options.out?.path()
+      refuse_replacing(logs.origin(), path)
+      if logs is :folder(folder) { name_skipped(folder, is_muted) }
+      with_output(path, logs.origin(), out => archive.pack(logs, out, options.block_size))
     }
     :unpack(file, options) => {
       packed = Input.open(file?.path())
       path = options.out?.path()
       if options.only is some(name) {
-        refuse_replacing(packed, path)
+        refuse_replacing(packed.origin(), path)
         wanted = system.raw_name_bytes(name.text())
-        return with_output(path, packed, out => archive.select(packed, out, :only(wanted)))
+        return with_output(path, packed.origin(), out => archive.select(packed, out, :only(wanted)))
       }
 
       var unread = archive.Unread(packed)
       if path is some(new) and unread.is_of_folder() {
-        return with_new_folder(new, packed, into => archive.restore(edit unread, into))
+        return with_new_folder(new, packed.origin(), into => archive.restore(edit unread, into))
       }
 
-      refuse_replacing(packed, path)
-      with_output(path, packed, out => archive.unpack(edit unread, out))
+      refuse_replacing(packed.origin(), path)
+      with_output(path, packed.origin(), out => archive.unpack(edit unread, out))
     }
     :list(file) => archive.select(open_to_print(file), :stream(none), :list)
     :search(text, file) => {

@@ -1,7 +1,8 @@
 // Keeps a command's messages off the file that it's reading, which they'd ruin as any output would.
 import io
 import system { Disk, LogLevel, LogRecord }
-import ./input { Input, ordinary_file_at }
+import ./logs { Logs }
+import ./origin { ordinary_file_at }
 
 // Whether standard error is redirected to the file at `path`, or to standard input's if it's none.
 // This doesn't need the input to have been opened, since that may be what fails.
@@ -24,7 +25,7 @@ pub fn reach_folder(path: Path) -> Bool {
     }
 
     // Only a look through the folder shows a hard link.
-    errors.links > 1 and Input.open_logs(path).has(errors)
+    errors.links > 1 and Logs.open(path).origin().has(errors)
   } catch _ {
     false
   }

@@ -5,10 +5,10 @@ import file_details
 import io
 import system { Disk, FileId, OpenFile }
 import unix { FileInfo }
-import ./input { Input }
 import ./interruption { Watch }
 import ./modes { Access }
 import ./inventory { Inventory }
+import ./origin { Origin }
 
 // A stream is a pipe, a device or, with no path, standard output. It leaves nothing to remove, so
 // there a signal just ends the program, as it usually does.
@@ -34,7 +34,7 @@ pub fn Output.watching<E>(self, work: fn() fails E) {
 }
 
 // Runs `work`, and saves what it wrote if it succeeds. A new file is as private as `input`.
-pub fn with_output<E>(path: Path?, input: read Input?, work: fn(Output) fails E | io.Error) {
+pub fn with_output<E>(path: Path?, input: Origin?, work: fn(Output) fails E | io.Error) {
   named = path else return work(:stream(none))
   target = file_to_save(named) else return work(:stream(named))
   place = Place.open(target, named)

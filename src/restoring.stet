@@ -4,17 +4,17 @@ import file_details
 import io
 import system { FileTime }
 import ./descent
-import ./input { Input }
 import ./interruption { Watch }
 import ./listing
 import ./modes
+import ./origin { Origin }
 import ./splitting { Portion }
 import ./stage { Stage }
 
 pub data NewFolder { top: read io.Folder, log_mode: Int, watch: Watch }
 
 // Runs `work`, and gives the folder its name if that succeeds. It's as private as `input`.
-pub fn with_new_folder<E>(path: Path, input: Input, work: fn(NewFolder) fails E | io.Error) {
+pub fn with_new_folder<E>(path: Path, input: Origin, work: fn(NewFolder) fails E | io.Error) {
   claim before Stage.publish(_) { Stage.sync returned _ }
 
   interruption.holding_signals(signals => {

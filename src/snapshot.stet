@@ -39,13 +39,13 @@ fn digest_of_ends(file: io.File, start: Size, size: Size) -> [u8; 32] {
   sha256.sha256(ends[..head_size + tail_size])
 }
 
-// Call these once the log has been read, since a change before that may have got into the archive.
-
-pub fn Snapshot.is_overwritten(self, file: io.File) -> Bool {
-  digest_of_ends(file, @start, @size) != @ends
-}
-
-// An open file can still be read after it's removed, but a new log may have its name by then.
-pub fn Snapshot.is_removed(self, file: io.File) -> Bool {
-  @had_name and file_details.metadata_of(file).links == 0
+// Call this once the log has been read, since a change before that may have got into the archive.
+//
+// An open file can still be read after it's removed, but a new log may have its name by then. So a
+// removal counts as a rewrite, unless the caller gives that name and it's still free. A redirected
+// log's name is beyond this program's limits, and a folder's log may not be removed at all.
+pub fn Snapshot.refuse_rewritten(self, file: io.File, removable_as: Path?) {
+  is_removed = @had_name and file_details.metadata_of(file).links == 0
+  is_replaced = is_removed and (removable_as is not some(name) or io.exists(name))
+  if is_replaced or digest_of_ends(file, @start, @size) != @ends { fail file.error(:changed) }
 }

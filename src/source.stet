@@ -1,22 +1,12 @@
 // Cuts a log into blocks. A file's blocks are only located here, so that each core can read
 // its own.
 import io
-import system
-import tasks
 import ./bulk/sorting { padding }
 import ./frame
-import ./input { Input }
-import ./listing
-import ./inventory { Found, Inventory }
 
 pub type BlockLimit = Int where 1 <= it <= frame.max_block_size
 
 pub type Piece = held(List<u8>) | in_file(at: Int, size: frame.BlockSize)
-
-// Returns the file if its blocks can be located. Anything else is read in order.
-pub fn file_to_cut(input: Input) -> read io.File? {
-  if input is :log(log) and not log.is_streamed { log.file } else { none }
-}
 
 // Where the block that starts at `at` ends, however the log is read.
 spec fn block_end_in(log: [u8], at: Int, limit: BlockLimit) -> Int {
@@ -29,10 +19,14 @@ spec fn block_end_in(log: [u8], at: Int, limit: BlockLimit) -> Int {
   }
 }
 
-// Cuts all that comes, or if it's known to be a file, just what that held when it was opened.
-pub fn cut_stream<E>(input: Input, limit: BlockLimit, visit: fn(take Piece) fails E) {
-  var stream = input.reader()
-  var left = if input is :log(log) { log.snapshot.size } else { system.no_limit }
+// Cuts what comes, up to `max_size` bytes, and returns how many there were.
+pub fn cut_stream<E>(
+  take stream: io.Reader,
+  max_size: Size,
+  limit: BlockLimit,
+  visit: fn(take Piece) fails E,
+) -> Int {
+  var left = max_size
   while left > 0 and stream.fill(min(limit, left)) > 0 {
     bytes = with_room_to_pad(first_block(stream.buffered().first_items(left), limit))
     stream.skip(bytes.size)
@@ -40,7 +34,7 @@ pub fn cut_stream<E>(input: Input, limit: BlockLimit, visit: fn(take Piece) fail
     visit(:held(bytes))
   }
 
-  if input is :log(log) and left > 0 { fail log.file.error(:changed) }
+  max_size - left
 }
 
 fn with_room_to_pad(block: [u8]) -> List<u8> {
@@ -50,55 +44,32 @@ fn with_room_to_pad(block: [u8]) -> List<u8> {
   bytes
 }
 
-// Visits each batch of a folder's list, followed by the blocks of that batch's logs.
-pub fn cut_folder<E>(folder: Inventory, limit: BlockLimit, visit: fn(take Piece) fails E) {
-  entries = folder.logs.map(log => copy log.entry)
-  var list = listing.Reader(), start = 0
-  while start < entries.size {
-    (batch, count) = listing.first_batch(entries[start..])
-    if count == 0 {
-      fail folder.top.error(entries[start].name.utf8_lossy(), :too_large)
+// Cuts several files where `cut_stream` would if they were joined, so that they pack just as well.
+pub type Joiner { limit: BlockLimit, buffer: List<u8>, filled: Size = 0 }
+
+pub fn Joiner.new(limit: BlockLimit) -> Joiner {
+  Joiner { limit, buffer: List.filled(limit, u8(0)) }
+}
+
+// Takes the first `size` bytes of the file, and visits each block that they complete.
+pub fn Joiner.add<E>(edit self, file: io.File, size: Size, visit: fn(take Piece) fails E) {
+  var at = 0
+  while at < size {
+    count = min(size - at, @limit - @filled)
+    read_exactly(file, at, edit @buffer[@filled..@filled + count])
+    at += count
+    @filled += count
+    if @filled == @limit {
+      block = with_room_to_pad(first_block(@buffer, @limit))
+      @buffer.copy_items(block.size, 0, @limit - block.size)
+      @filled -= block.size
+      visit(:held(block))
     }
-
-    // The operator may delete the folder next, so a bug in the list has to be caught now.
-    listed = list.read(batch) catch _ { panic("a list that was just written is refused") }
-    if listed != entries[start..start + count] { panic("a list reads back as other logs") }
-
-    visit(:held(batch))
-    cut_joined(folder, folder.logs[start..start + count], limit, visit)
-    start += count
   }
 }
 
-// Cuts the logs where `cut_stream` would if they were joined, so that they pack just as well.
-fn cut_joined<E>(
-  folder: Inventory,
-  logs: [Found],
-  limit: BlockLimit,
-  visit: fn(take Piece) fails E,
-) {
-  var buffer = List.filled(limit, u8(0)), filled = 0
-  for log in logs {
-    _ = tasks.yield_now()  // A block can take many logs, and a signal mustn't wait for them all.
-    file = folder.reopen(log)
-    var at = 0
-    while at < log.entry.size {
-      size = min(log.entry.size - at, limit - filled)
-      read_exactly(file, at, edit buffer[filled..filled + size])
-      at += size
-      filled += size
-      if filled == limit {
-        block = with_room_to_pad(first_block(buffer, limit))
-        buffer.copy_items(block.size, 0, limit - block.size)
-        filled -= block.size
-        visit(:held(block))
-      }
-    }
-
-    log.refuse_rewritten(file)
-  }
-
-  if filled > 0 { visit(:held(with_room_to_pad(buffer[..filled]))) }
+pub fn Joiner.finish<E>(take self, visit: fn(take Piece) fails E) {
+  if @filled > 0 { visit(:held(with_room_to_pad(@buffer[..@filled]))) }
 }
 
 // Returns as many whole lines as fit in the limit. A line that's longer than that is cut.
