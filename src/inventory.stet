@@ -3,18 +3,12 @@
 import file_details
 import io
 import system { Disk }
-import unix { FileInfo, Metadata }
+import unix { FileInfo }
 import ./descent
+import ./identity { Identity }
 import ./listing { Entry }
 import ./modes { Access }
 import ./snapshot { Snapshot }
-
-// A file or a folder, under any of its names.
-pub data Identity { device: Int, inode: Int }
-
-fn Identity.of(found: Metadata) -> Identity {
-  Identity { device: found.device, inode: found.inode }
-}
 
 // A log as it was when it was first opened.
 pub data Found { entry: Entry, identity: Identity, access: Access, snapshot: Snapshot }
@@ -143,9 +137,8 @@ fn open_in(folder: io.File, entry: unix.Entry, shown: Str) -> io.File {
 
 pub fn Inventory.sources(self) -> List<Access> { @folders.values() + @logs.map(log => log.access) }
 
-// Whether this is one of the logs or folders, under whatever name.
-pub fn Inventory.has(self, device: Int, inode: Int) -> Bool {
-  identity = Identity { device, inode }
+// Whether this is one of the logs or folders.
+pub fn Inventory.has(self, identity: Identity) -> Bool {
   @folders.has(identity) or @logs.any(log => log.identity == identity)
 }
 

@@ -5,10 +5,11 @@ import io
 import system
 import tasks
 import unix { FileInfo }
+import ./identity { ordinary_file_at }
 import ./input { Input }
 import ./inventory { Inventory }
 import ./listing
-import ./origin { Origin, ordinary_file_at }
+import ./origin { Origin }
 import ./snapshot { Snapshot }
 import ./source { BlockLimit, Joiner, Piece }
 

@@ -9,11 +9,9 @@ import ./farm
 import ./frame
 import ./hits { Wanted }
 import ./input { Input }
-import ./inventory { Inventory }
 import ./logs { Logs }
-import ./messages { Messages }
-import ./origin { Origin, ordinary_file_at }
-import ./output { leads_inside, with_output }
+import ./output { with_output }
+import ./protection { Clash, Silence, check_output, refuse_printing_onto }
 import ./restoring { with_new_folder }
 import ./source
 import ./stage { Taken }
@@ -54,53 +52,23 @@ Unpack is cli.Cli { out as "-o --out FILE", only as "--only NAME" }
 Report is cli.Cli { top as "--top N" }
 Simulate is cli.Cli { out as "-o --out FILE", size as "--size BYTES" }
 
-// The mistakes that a command line can make about its files and its text.
-table Misuse      | message: LogLine {
-  output_is_input | "the output would replace the input"
-  output_inside   | "the output would be inside the folder, or replace one of its logs"
-  prints_on_input | "the output would be printed onto the input"
-  prints_inside   | "the output would be printed onto a log inside the folder"
-  bad_text        | "the text to search for can't be empty or hold a newline"
-}
-
-// With no path, the output is printed.
-fn refuse_replacing(input: Origin, output: Path?) {
-  claim if succeeds and output is none { refuse_printing returned _ }
-
-  path = output else return refuse_printing(input)
-  if input is :folder(folder) {
-    if leads_inside(path, folder) { fail Misuse.output_inside }
-  } else if input.is_at(path) {
-    fail Misuse.output_is_input
-  }
-}
-
-fn refuse_printing(input: Origin) {
-  if ordinary_file_at("/dev/stdout") is some(file) and input.has(file) {
-    fail if input is :folder(_) { Misuse.prints_inside } else { Misuse.prints_on_input }
-  }
-}
+// The text to search for is empty or holds a newline.
+data BadText {}
 
 // Opens the archive of a command that always prints.
 fn open_to_print(file: cli.File?) -> Input {
-  claim if succeeds { refuse_printing returned _ }
+  claim if succeeds { refuse_printing_onto returned _ }
 
   packed = Input.open(file?.path())
-  refuse_printing(packed.origin())
+  refuse_printing_onto(packed.origin())
   packed
 }
 
-fn name_skipped(folder: Inventory, is_muted: Bool) {
-  if is_muted and not folder.skipped.is_empty() { fail Misuse.prints_inside }
-  for name in folder.skipped {
-    Log.line("farmlog: skipped {name}, which isn't an ordinary file")
-  }
-}
-
-fn run(command: Command, is_muted: Bool) {
+// `warn` is given each message that doesn't end the command.
+fn run<E>(command: Command, warn: fn(LogLine) fails E) {
   // A command that has an input asks about its output before it touches it.
   claim before with_output(path, input, _) {
-    input is none or refuse_replacing(output: path) returned _
+    input is none or check_output(output: path) returned _
   }
 
   // So do those that can only print.
@@ -112,15 +80,20 @@ fn run(command: Command, is_muted: Bool) {
     :pack(file, options) => {
       logs = Logs.open(file?.path())
       path = options.out?.path()
-      refuse_replacing(logs.origin(), path)
-      if logs is :folder(folder) { name_skipped(folder, is_muted) }
+      check_output(logs.origin(), path)
+      if logs is :folder(folder) {
+        for name in folder.skipped {
+          warn("farmlog: skipped {name}, which isn't an ordinary file")
+        }
+      }
+
       with_output(path, logs.origin(), out => archive.pack(logs, out, options.block_size))
     }
     :unpack(file, options) => {
       packed = Input.open(file?.path())
       path = options.out?.path()
       if options.only is some(name) {
-        refuse_replacing(packed.origin(), path)
+        check_output(packed.origin(), path)
         wanted = system.raw_name_bytes(name.text())
         return with_output(path, packed.origin(), out => archive.select(packed, out, :only(wanted)))
       }
@@ -130,12 +103,12 @@ fn run(command: Command, is_muted: Bool) {
         return with_new_folder(new, packed.origin(), into => archive.restore(edit unread, into))
       }
 
-      refuse_replacing(packed.origin(), path)
+      check_output(packed.origin(), path)
       with_output(path, packed.origin(), out => archive.unpack(edit unread, out))
     }
     :list(file) => archive.select(open_to_print(file), :stream(none), :list)
     :search(text, file) => {
-      wanted = Wanted.of(system.raw_name_bytes(text)) else fail Misuse.bad_text
+      wanted = Wanted.of(system.raw_name_bytes(text)) else fail BadText {}
       archive.search(open_to_print(file), wanted)
     }
     :report(file, options) => archive.survey(open_to_print(file), options.top)
@@ -149,27 +122,34 @@ fn run(command: Command, is_muted: Bool) {
 
 fn messages_reach_input(command: Command) -> Bool {
   match command {
-    :pack(some(file), _) => messages.reach_file(file.path()) or messages.reach_folder(file.path())
-    :pack(file, _) | :unpack(file, _) | :list(file) | :search(_, file) | :report(file, _) =>
-      messages.reach_file(file?.path())
+    :pack(file, _) => protection.messages_reach(file?.path(), reads_folders: true)
+    :unpack(file, _) | :list(file) | :search(_, file) | :report(file, _) =>
+      protection.messages_reach(file?.path(), reads_folders: false)
     :simulate(_) => false
   }
 }
 
+// Any message would be printed onto the input, so a command that has one to give just exits with 2.
+fn run_in_silence(command: Command) -> u8 {
+  with Log = Silence {} {
+    run(command, warn: _ => fail Clash.prints_inside) catch _ { return 2 }
+  }
+
+  0
+}
+
 fn main() -> u8 {
   command = cli.read<Command>("farmlog") catch e { return cli.report(e) }
-  is_muted = messages_reach_input(command)
-  with Log = Messages { is_muted } {
-    run(command, is_muted) catch e {
-      if is_muted { return 2 }  // Even the reason would be printed onto the input.
-      return match e {
-        Damage(damage) => io.report(1, "farmlog: {damage.message}")
-        Misuse(misuse) => io.report(2, "farmlog: {misuse.message}")
-        NotAFolder(_) => io.report(2, "farmlog: this is a single log's archive, and not a folder's")
-        NoSuchLog(log) => io.report(2, "farmlog: the archive has no log named {log.name}")
-        Taken(taken) => io.report(2, "farmlog: {taken.path} exists, and a restore won't replace it")
-        io.Error(error) => io.report(2, "farmlog: {error}")
-      }
+  if messages_reach_input(command) { return run_in_silence(command) }
+  run(command, warn: message => Log.line(message)) catch e {
+    return match e {
+      Damage(damage) => io.report(1, "farmlog: {damage.message}")
+      Clash(clash) => io.report(2, "farmlog: {clash.message}")
+      BadText(_) => io.report(2, "farmlog: the text to search for can't be empty or hold a newline")
+      NotAFolder(_) => io.report(2, "farmlog: this is a single log's archive, and not a folder's")
+      NoSuchLog(log) => io.report(2, "farmlog: the archive has no log named {log.name}")
+      Taken(taken) => io.report(2, "farmlog: {taken.path} exists, and a restore won't replace it")
+      io.Error(error) => io.report(2, "farmlog: {error}")
     }
   }
 

@@ -7,7 +7,6 @@ import system { Disk, FileId, OpenFile }
 import unix { FileInfo }
 import ./interruption { Watch }
 import ./modes { Access }
-import ./inventory { Inventory }
 import ./origin { Origin }
 
 // A stream is a pipe, a device or, with no path, standard output. It leaves nothing to remove, so
@@ -55,23 +54,8 @@ pub fn with_output<E>(path: Path?, input: Origin?, work: fn(Output) fails E | io
   })
 }
 
-// Whether an output at `path` would be in the folder, or would replace one of its logs.
-// It compares files and not paths, which wouldn't show a hard link or a second mount.
-pub fn leads_inside(path: Path, folder: Inventory) -> Bool {
-  target = through_links(path)
-  there = io.stat(target)
-  if there is some(found) and folder.has(found.device, found.inode) { return true }
-  if take FileInfo.open_parent(target, :read) is :ok(parent) {
-    found = file_details.metadata_of(parent)
-    return folder.has(found.device, found.inode)
-  }
-
-  // A folder on the way is missing, so there are only the paths to go by. `stet check` warns that
-  // this may edit the folder, but it only reads, so the limits needn't allow more.
-  there is none and io.is_within(target, folder.path)
-}
-
-fn through_links(path: Path) -> Path {
+// Where a file that's saved as `path` would go.
+pub fn through_links(path: Path) -> Path {
   if Disk.save_target(path) is :other(_) { file_details.resolve_link(path) } else { path }
 }
 

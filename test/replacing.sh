@@ -37,6 +37,9 @@ for command in pack unpack; do
   done
 done
 
+# A device that's named as the input is refused too.
+check_refused "farmlog pack /dev/null -o /dev/null"
+
 # Another file may be replaced, and so may the source of a pipe. A device is never replaced.
 cp original copy
 farmlog pack -o copy < original
