@@ -10,8 +10,6 @@ import io
 import parallel
 import system
 import ./block { Unpacked, Workspace }
-import ./bulk/sorting { Padded }
-import ./checksum
 import ./costs { Cost, Costs }
 import ./crew { Leader, Trays }
 import ./damage { Damage }
@@ -19,112 +17,30 @@ import ./frame { Frame }
 import ./hits { Wanted }
 import ./input { Input }
 import ./interruption { Watch }
-import ./logs { Logs }
 import ./output { Output }
-import ./report
+import ./commands/report
 import ./restoring { NewFolder }
 import ./searching { Searcher }
-import ./source { BlockLimit, Piece }
 import ./splitting { Portion, Splitter }
 import ./spool { Scratch }
 import ./versions { Version }
 
-table Kind | signature: Str {
-  single   | "FLOG"
-  folder   | "FLOGDIR"
+pub table Kind | signature: Str {
+  single       | "FLOG"
+  folder       | "FLOGDIR"
 }
+
+pub fn Kind.opening(self) -> List<u8> { concat([@signature, [versions.latest.byte]]) }
 
 // The log's checksum starts from this, so an archive whose kind or version has been changed is
 // refused.
-fn first_checksum(kind: Kind, version: Version) -> u32 {
+pub fn first_checksum(kind: Kind, version: Version) -> u32 {
   u32(256 * Int(kind)) + u32(version.byte) - 1
 }
 
-fn worker_count() -> Int { min(cores.count(), crew.max_workers) }
-
-// A worker's frame has the checksum of its own block alone.
-type Packing = packed(Frame) | unreadable(io.Error)
-
-locked port Packers = Trays<Piece, Packing>
-
-pub fn pack(logs: Logs, output: Output, limit: BlockLimit) {
-  file = logs.shared_file()
-  workers = worker_count()
-
-  // A piece that its worker reads holds no memory until then, so more of those can wait.
-  in_flight = if file is none { workers + 1 } else { 2 * workers }
-  with Packers = crew.trays<Piece, Packing>() {
-    output.watching(() => cores.each(1 + workers, core => {
-      if core > 0 { pack_pieces(file) } else { write_archive(logs, output, limit, in_flight) }
-    }))
-  }
-}
-
-fn pack_pieces(file: read io.File?) {
-  var buffer = List<u8>(), workspace = Workspace()
-  crew.serve(Packers, piece => {
-    size = piece.load(file, edit buffer) catch e { return Packing.unreadable(e) }
-    :packed(pack_alone(Padded { bytes: buffer, size }, edit workspace))
-  })
-}
-
 // Whether the frame's size and checksum are those of this block, after a log with that checksum.
-spec fn describes(header: Frame, earlier_checksum: u32, log: [u8]) -> Bool {
+pub spec fn describes(header: Frame, earlier_checksum: u32, log: [u8]) -> Bool {
   header.log_size == log.size and header.log_checksum == crc.crc32c_of(earlier_checksum, log)
-}
-
-fn pack_alone(padded: Padded, edit workspace: Workspace) -> Frame {
-  claim describes(result, 0, padded.log())
-  claim block.unpacks_to(result.packed, padded.log())
-
-  log_checksum = crc.crc32c(0, padded.log())
-  Frame { log_size: padded.size, log_checksum, packed: workspace.pack(padded) }
-}
-
-// Gives a worker's frame the checksum of the whole log so far.
-fn chained(take alone: Frame, earlier_checksum: u32) -> Frame {
-  claim result.packed == old alone.packed
-  claim every log: List<u8> {
-    if describes(old alone, 0, log) { describes(result, earlier_checksum, log) }
-  } by {
-    checksum.joining_carries_on(earlier_checksum, log)
-  }
-
-  alone.log_checksum = checksum.join(earlier_checksum, alone.log_checksum, alone.log_size)
-  alone
-}
-
-fn write_archive(logs: Logs, output: Output, limit: BlockLimit, in_flight: Int) {
-  kind: Kind = if logs is :folder(_) { :folder } else { :single }
-  output.write(add => {
-    add(concat([kind.signature, [versions.latest.byte]]))
-    var leader = Leader<Packing>.new(in_flight)
-    var log_checksum = first_checksum(kind, versions.latest)
-    logs.read(limit, step => match take step {
-      :pack(piece) => {
-        if leader.is_full() { add(next_frame(edit leader, edit log_checksum)) }
-        crew.send(Packers, edit leader, piece)
-      }
-      :finish => {
-        crew.dismiss(Packers)
-        while leader.is_waiting() { add(next_frame(edit leader, edit log_checksum)) }
-      }
-    })
-
-    // If the logs were refused, this is left off, so what's been printed is refused too.
-    add(frame.write(Frame { log_size: 0, log_checksum, packed: [] }))
-  })
-}
-
-fn next_frame(edit leader: Leader<Packing>, edit log_checksum: u32) -> List<u8> {
-  match take crew.receive(Packers, edit leader) {
-    :packed(alone) => {
-      next = chained(alone, log_checksum)
-      log_checksum = next.log_checksum
-      frame.write(next)
-    }
-    :unreadable(error) => fail error
-  }
 }
 
 // A frame to unpack. `earlier_checksum` is the one in the frame before, which is checked before
@@ -189,7 +105,7 @@ locked port Handover = Unread { collect }
 pub fn unpack(edit unread: Unread, output: Output) {
   if output is :draft(file, watch) { return unpack_to_file(unread.collect(), file, watch) }
   with Unpackers = crew.trays<(Order, List<u8>), Unpacking>(), Handover = unread.handed_over() {
-    cores.each(1 + worker_count(), core => {
+    cores.each(1 + crew.worker_count(), core => {
       if core > 0 { return unpack_frames() }
       var archive = Handover.collect()
       output.write(add => if holds_folder(edit archive) {
@@ -203,7 +119,7 @@ pub fn unpack(edit unread: Unread, output: Output) {
 
 pub fn restore(edit unread: Unread, into: NewFolder) {
   with Unpackers = crew.trays<(Order, List<u8>), Unpacking>(), Handover = unread.handed_over() {
-    into.watch.during(() => cores.each(1 + worker_count(), core => {
+    into.watch.during(() => cores.each(1 + crew.worker_count(), core => {
       if core > 0 { return unpack_frames() }
       var archive = Handover.collect(), writer = restoring.Writer(into)
       each_portion(edit archive, portion => writer.add(portion))
@@ -219,7 +135,7 @@ type Unpacker { workspace: Workspace = Workspace(), order: Order? = none, log: L
 fn unpack_to_file(take archive: io.Reader, output: io.File, watch: Watch) {
   file_changes.write_from(output, 0, (edit writer) => {
     var orders = watch.during(() => Orders(edit archive))
-    var unpackers = List.filled_by(worker_count(), _ => Unpacker {})
+    var unpackers = List.filled_by(crew.worker_count(), _ => Unpacker {})
     var ready = List.filled(unpackers.size, List<u8>())
     while not orders.has_ended {
       // Blocks in bulk are so quick to unpack that writing them takes a core of its own.
@@ -263,7 +179,7 @@ pub data NoSuchLog { name: Text }
 // Checks the whole archive, however little of it is selected.
 pub fn select(input: Input, output: Output, selection: Selection) {
   with Unpackers = crew.trays<(Order, List<u8>), Unpacking>() {
-    output.watching(() => cores.each(1 + worker_count(), core => {
+    output.watching(() => cores.each(1 + crew.worker_count(), core => {
       if core > 0 { return unpack_frames() }
       var archive = input.reader()
       if not holds_folder(edit archive) {
@@ -299,7 +215,7 @@ pub fn search(input: Input, text: Wanted) {
   // This can't wait until it's needed, since signals can't be put off under `cores.each`.
   scratch = Scratch(io.temp_folder())
   with Unpackers = crew.trays<(Order, List<u8>), Unpacking>() {
-    cores.each(1 + worker_count(), core => {
+    cores.each(1 + crew.worker_count(), core => {
       if core > 0 { return unpack_frames() }
       var archive = input.reader(), searcher = Searcher(text, scratch)
       io.with_stdout(print => if holds_folder(edit archive) {
@@ -319,7 +235,7 @@ pub fn search(input: Input, text: Wanted) {
 // Checks the whole archive, and prints where its bytes went.
 pub fn survey(input: Input, template_count: Size) {
   with Unpackers = crew.trays<(Order, List<u8>), Unpacking>() {
-    cores.each(1 + worker_count(), core => {
+    cores.each(1 + crew.worker_count(), core => {
       if core > 0 { return unpack_frames() }
       var archive = input.reader(), log_size = 0, spent = Costs {}
       var splitter = Splitter()
@@ -365,7 +281,7 @@ fn each_portion(edit archive: io.Reader, visit: fn(Portion) fails io.Error) {
 // Visits each block once it has passed its checks, down to the empty one at the end.
 fn each_block(edit archive: io.Reader, visit: fn(Unpacked) fails io.Error | Damage) {
   var orders = Orders(edit archive), spare = List<u8>()
-  var leader = Leader<Unpacking>.new(worker_count() + 1)
+  var leader = Leader<Unpacking>.new(crew.worker_count() + 1)
   while not orders.has_ended or leader.is_waiting() {
     if orders.has_ended or leader.is_full() {
       match take crew.receive(Unpackers, edit leader) {

@@ -1,9 +1,12 @@
 // Spreads jobs over the cores, and gives back their results in order. One core leads: it sends the
 // jobs and saves the results, while the others work.
+import cores
 import queue { Queue, Request, Response }
 
 // This bounds the memory on a large machine.
 pub const max_workers = 8
+
+pub fn worker_count() -> Int { min(cores.count(), max_workers) }
 
 internal data Numbered<T> { number: Int, item: T }
 

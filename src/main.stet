@@ -4,6 +4,7 @@ import cli
 import io
 import system
 import ./archive { NoSuchLog, NotAFolder }
+import ./commands/pack
 import ./damage { Damage }
 import ./farm
 import ./frame
@@ -87,7 +88,7 @@ fn run<E>(command: Command, warn: fn(LogLine) fails E) {
         }
       }
 
-      with_output(path, logs.origin(), out => archive.pack(logs, out, options.block_size))
+      with_output(path, logs.origin(), out => pack.write(logs, out, options.block_size))
     }
     :unpack(file, options) => {
       packed = Input.open(file?.path())

@@ -1,6 +1,6 @@
 // Shows the operator where an archive's bytes went.
 import unicode
-import ./costs { Cost, Costs, Part }
+import ../costs { Cost, Costs, Part }
 
 pub fn text(costs: Costs, log_size: Int, template_count: Size) -> Text {
   total = costs.total_bytes()
