@@ -3,8 +3,12 @@
 import cli
 import io
 import system
-import ./archive { NoSuchLog, NotAFolder }
+import ./archive { NotAFolder }
+import ./commands/list
 import ./commands/pack
+import ./commands/report
+import ./commands/search
+import ./commands/unpack { NoSuchLog }
 import ./damage { Damage }
 import ./farm
 import ./frame
@@ -13,9 +17,9 @@ import ./input { Input }
 import ./logs { Logs }
 import ./output { with_output }
 import ./protection { Clash, Silence, check_output, refuse_printing_onto }
-import ./restoring { with_new_folder }
 import ./source
 import ./stage { Taken }
+import ./unpacking { Unpackers }
 
 // Packs a render farm's logs, and unpacks them byte for byte.
 type Command =
@@ -73,50 +77,41 @@ fn run<E>(command: Command, warn: fn(LogLine) fails E) {
   }
 
   // So do those that can only print.
-  claim before archive.select(_, _, selection) { selection is :only(_) or open_to_print returned _ }
-  claim before archive.search(_, _) { open_to_print returned _ }
-  claim before archive.survey(_, _) { open_to_print returned _ }
+  claim before list.print(_) { open_to_print returned _ }
+  claim before search.print(_, _) { open_to_print returned _ }
+  claim before report.print(_, _) { open_to_print returned _ }
 
-  match command {
-    :pack(file, options) => {
-      logs = Logs.open(file?.path())
-      path = options.out?.path()
-      check_output(logs.origin(), path)
-      if logs is :folder(folder) {
-        for name in folder.skipped {
-          warn("farmlog: skipped {name}, which isn't an ordinary file")
+  with Unpackers = unpacking.trays() {
+    match command {
+      :pack(file, options) => {
+        logs = Logs.open(file?.path())
+        path = options.out?.path()
+        check_output(logs.origin(), path)
+        if logs is :folder(folder) {
+          for name in folder.skipped {
+            warn("farmlog: skipped {name}, which isn't an ordinary file")
+          }
         }
-      }
 
-      with_output(path, logs.origin(), out => pack.write(logs, out, options.block_size))
-    }
-    :unpack(file, options) => {
-      packed = Input.open(file?.path())
-      path = options.out?.path()
-      if options.only is some(name) {
-        check_output(packed.origin(), path)
-        wanted = system.raw_name_bytes(name.text())
-        return with_output(path, packed.origin(), out => archive.select(packed, out, :only(wanted)))
+        with_output(path, logs.origin(), out => pack.write(logs, out, options.block_size))
       }
-
-      var unread = archive.Unread(packed)
-      if path is some(new) and unread.is_of_folder() {
-        return with_new_folder(new, packed.origin(), into => archive.restore(edit unread, into))
+      :unpack(file, options) => {
+        packed = Input.open(file?.path())
+        path = options.out?.path()
+        name = options.only else return unpack.all(packed, path)
+        unpack.only(packed, system.raw_name_bytes(name.text()), path)
       }
-
-      check_output(packed.origin(), path)
-      with_output(path, packed.origin(), out => archive.unpack(edit unread, out))
-    }
-    :list(file) => archive.select(open_to_print(file), :stream(none), :list)
-    :search(text, file) => {
-      wanted = Wanted.of(system.raw_name_bytes(text)) else fail BadText {}
-      archive.search(open_to_print(file), wanted)
-    }
-    :report(file, options) => archive.survey(open_to_print(file), options.top)
-    :simulate(options) => {
-      with_output(options.out?.path(), input: none, out => {
-        out.write(add => farm.write_log(options.size, options.seed, add))
-      })
+      :list(file) => list.print(open_to_print(file))
+      :search(text, file) => {
+        wanted = Wanted.of(system.raw_name_bytes(text)) else fail BadText {}
+        search.print(open_to_print(file), wanted)
+      }
+      :report(file, options) => report.print(open_to_print(file), options.top)
+      :simulate(options) => {
+        with_output(options.out?.path(), input: none, out => {
+          out.write(add => farm.write_log(options.size, options.seed, add))
+        })
+      }
     }
   }
 }

@@ -1,8 +1,46 @@
-// Shows the operator where an archive's bytes went.
+// `report` shows the operator where an archive's bytes went.
+import io
 import unicode
+import ../archive
 import ../costs { Cost, Costs, Part }
+import ../frame
+import ../input { Input }
+import ../splitting { Splitter }
+import ../unpacking { Unread, each_block, with_crew }
 
-pub fn text(costs: Costs, log_size: Int, template_count: Size) -> Text {
+pub fn print(input: Input, template_count: Size) {
+  var unread = Unread(input)
+  with_crew(edit unread, (edit reader) => {
+    (spent, log_size) = add_up(edit reader)
+    io.write_stdout(text(spent, log_size, template_count))
+  })
+}
+
+// Charges each byte of the archive to one part, and also returns the size of its logs.
+fn add_up(edit reader: io.Reader) -> (Costs, Int) {
+  kind = archive.kind_ahead(edit reader)
+  var spent = Costs {}, log_size = 0, splitter = Splitter()
+  spent.charge(:framing, Cost { bytes: kind.opening().size })
+  each_block(edit reader, unpacked => {
+    if kind is :folder and splitter.is_between_batches() {
+      spent.charge(:list, Cost { bytes: unpacked.costs.total_bytes() })
+    } else {
+      log_size += unpacked.log.size
+      spent.add(unpacked.costs)
+    }
+
+    spent.charge(:framing, Cost { count: 1, bytes: frame.header_size })
+    if kind is :folder {
+      splitter.split(unpacked.log, portion => {
+        spent.charge(:list, Cost { count: Int(portion.is_first()) })
+      })
+    }
+  })
+
+  (spent, log_size)
+}
+
+fn text(costs: Costs, log_size: Int, template_count: Size) -> Text {
   total = costs.total_bytes()
   ratio = (F64(log_size) / F64(total)).to_fixed(1)
   summary = "{log_size.with_commas()} bytes of log in {total.with_commas()} ({ratio} to 1)\n"
