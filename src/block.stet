@@ -1,18 +1,18 @@
 // Packs and unpacks one block of a log. A block that wouldn't shrink is stored as it is, which its
 // size gives away. Any other starts with a byte for its method.
+import ./adaptive/layout as adaptive_layout
+import ./adaptive/slots
 import ./bulk/codings
 import ./bulk/layout as bulk_layout
 import ./bulk/matching
 import ./bulk/rendering
 import ./bulk/sorting { Padded }
 import ./bulk/table { Table }
-import ./columns { Lines }
 import ./costs { Cost, Costs }
 import ./damage { Damage }
 import ./formats { Format }
 import ./frame { BlockSize }
-import ./layout
-import ./slots
+import ./tokens { Lines }
 import ./versions { Version }
 
 // The archive's format depends on the order of these cases.
@@ -148,7 +148,8 @@ fn pack_adaptively(log: [u8]) -> List<u8> {
 
   claim result.size >= log.size or unpacks_to(result, log)
 
-  packed = concat([[u8(Int(Method.adaptive))], layout.write(slots.to_columns(log), log.size)])
+  packed =
+    concat([[u8(Int(Method.adaptive))], adaptive_layout.write(slots.to_columns(log), log.size)])
   if packed.size >= log.size { return packed }
   restored = unpack_adaptive(packed[1..], log.size) catch _ {
     panic("a block that was just packed is refused")
@@ -195,7 +196,7 @@ fn method_of(packed: [u8]) -> Method fails Damage {
 }
 
 fn unpack_adaptive(packed: [u8], log_size: BlockSize) -> Unpacked fails Damage {
-  (columns, spent) = layout.read(packed, log_size)
+  (columns, spent) = adaptive_layout.read(packed, log_size)
   Unpacked { log: columns.restore(log_size), costs: spent }
 }
 

@@ -1,10 +1,10 @@
 import random
+import ./adaptive/columns { Columns, Numbers }
+import ./adaptive/entropy { Natural }
+import ./adaptive/prediction { Prediction }
 import ./bulk/sorting { padded_copy }
-import ./columns { Columns, Numbers }
-import ./entropy { Natural }
 import ./farm { simulated_log }
 import ./formats { Format }
-import ./prediction { Prediction }
 import ./templates { Template }
 
 fn pack(log: [u8]) -> List<u8> {
@@ -286,7 +286,10 @@ test "well-coded numbers that make no sense don't crash" (
     streams: [:numbers(Numbers { field: 0, format, prediction, codes, literals })],
   }
 
-  expect_no_crash(concat([[u8(Int(Method.adaptive))], layout.write(forged, 10_000)]), 10_000)
+  expect_no_crash(
+    concat([[u8(Int(Method.adaptive))], adaptive_layout.write(forged, 10_000)]),
+    10_000,
+  )
 }
 
 test "a block with runs of bytes overwritten doesn't crash" (runs: List<(u16, List<u8>)>) {

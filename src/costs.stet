@@ -1,6 +1,6 @@
 // Where an archive's bytes went.
+import ./adaptive/prediction { Prediction }
 import ./formats { Format }
-import ./prediction { Prediction }
 
 pub table Part | title: Str {
   timestamps   | "timestamps"

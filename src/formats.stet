@@ -3,7 +3,7 @@
 part proofs/formats
 
 import time
-import ./tokens
+import ./tokens { Span }
 
 // Small enough that the code for any difference between two values fits in an Int.
 pub const max_value = (1 << 61) - 1
@@ -252,4 +252,23 @@ inline fn write_padded(number: Int, width: Digits, edit out: List<u8>) {
   }
 
   out.extend_number(number, 10)
+}
+
+const sample_size = 32
+
+// Returns the format that reads the most of an even sample, if that's over half of it.
+pub fn choose_format(log: [u8], values: [Span]) -> Format? {
+  count = min(values.size, sample_size)
+  sample = List.filled_by(count, i => values[i * values.size / count].of(log))
+  var tried = List<Format>(), best: Format? = none, best_count = count / 2
+  for token in sample {
+    format = Format.of(token) else continue
+    if tried.has(format) { continue }
+    tried.push(format)
+    read_count = sample.count(other => format.read(other) is not none)
+    if read_count > best_count { (best, best_count) = (format, read_count) }
+    if read_count == count { break }
+  }
+
+  best
 }

@@ -107,3 +107,11 @@ inline fn may_follow_number(rest: [u8]) -> Bool {
 
   rest.is_empty() or not looks_hex
 }
+
+// Values that are each followed by a newline, which no value has in it.
+pub type Lines = List<u8>
+
+pub fn add_line(edit lines: Lines, value: [u8]) {
+  lines.extend(value)
+  lines.push('\n')
+}

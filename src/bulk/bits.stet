@@ -1,6 +1,6 @@
 // Reads and writes fields of a few bits, starting from the lowest bit of each byte.
+import ../adaptive/prediction
 import ../damage { Damage }
-import ../prediction
 import ../versions { Version }
 
 // A field this wide can be read with one load, wherever in a byte it starts.

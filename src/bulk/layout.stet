@@ -7,14 +7,13 @@
 //   the slots           the different ways in which they're coded, and each one's way
 //   the literals        their number, slots, rows and text
 //   the streams         in the order of their first slots
-import ../columns { Lines }
 import ../costs { Cost, Costs, Part }
 import ../damage { Damage }
 import ../fields { Field }
 import ../formats { Format }
 import ../frame { BlockSize }
 import ../templates { Template }
-import ../tokens
+import ../tokens { Lines }
 import ../versions { Version }
 import ./bits
 import ./codings { Coding, Column }
@@ -142,7 +141,7 @@ fn put_slots(
       for literal in slot.literals {
         literal_slots.push(indexes.size)
         literal_rows.push(literal.row)
-        columns.add_line(edit literals, literal.text)
+        tokens.add_line(edit literals, literal.text)
       }
 
       indexes.push(ways.get_or_insert(way_of(slot, coding_of[indexes.size]), ways.size))

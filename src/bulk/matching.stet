@@ -6,7 +6,6 @@
 import masks
 import ../fields { Field }
 import ../formats { Format }
-import ../numbers
 import ../templates { Template }
 import ../tokens { Span }
 import ./digits { Day, Decimal }
@@ -112,7 +111,7 @@ simd fn Matcher.survey(self, template: Template, lines: [u32]) -> Survey {
     }
 
     is_mixed |= sample.any(value => tokens.count_in(value.of(log)) > 1)
-    numbers.choose_format(log, sample)
+    formats.choose_format(log, sample)
   })
 
   // In a line with too many tokens, the last slot is meant to take several.

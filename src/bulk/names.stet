@@ -1,7 +1,7 @@
 // Builds the dictionaries of a block's fields. A name that's entered twice only costs room, so a
 // search may give up, and no log can make one slow.
-import ../columns { Lines }
 import ../fields { Field }
+import ../tokens { Lines }
 
 const max_probes = 16
 const golden: u64 = 0x9e37_79b9_7f4a_7c15
@@ -86,7 +86,7 @@ inline fn Names.find_or_add(edit self, tag: u32, field: Field, name: [u8]) -> u3
     size: u8(name.size),
   })
 
-  columns.add_line(edit dictionary, name)
+  tokens.add_line(edit dictionary, name)
   @known_count += 1
   if 2 * @known_count > @known.size { @known = doubled(@known) }
   index

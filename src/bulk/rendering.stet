@@ -5,11 +5,11 @@
 // a later one writes over. Lines are taken from the stage in the log's order, and a template's next
 // batch is written when it runs out. The leftover lines are at the start of the stage.
 import masks
-import ../columns { Lines }
 import ../damage { Damage }
 import ../formats { Format, Value }
 import ../frame { BlockSize }
 import ../templates { Template }
+import ../tokens { Lines }
 import ./digits { Day, Decimal, Numbers, Words }
 import ./sorting { Padded, max_line_size }
 import ./table {

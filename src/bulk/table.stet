@@ -1,9 +1,9 @@
 // A block as a table for each template, with a row for each of its lines and a column for each
 // slot.
-import ../columns { Lines }
 import ../fields { Field }
 import ../formats { Format }
 import ../templates { Template }
+import ../tokens { Lines }
 import ./streams
 
 // How many values a vector holds. A column has this much spare room, so the last one can be whole.

@@ -3,7 +3,7 @@
 // bytes of the runs.
 //
 // A block's texts share one history, so a short text gains from the earlier ones.
-import ../byte_coder
+import ../adaptive/byte_coder
 import ../damage { Damage }
 import ./bits
 import ./streams

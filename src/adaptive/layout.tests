@@ -1,4 +1,4 @@
-import ./farm { simulated_log }
+import ../farm { simulated_log }
 import ./slots
 
 test "reading undoes writing" (size: u16, seed: u8) {

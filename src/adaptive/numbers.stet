@@ -1,30 +1,11 @@
 // Codes the slots that hold numbers: it picks each one's format, and then its best prediction.
-import ./columns { Lines, Numbers }
+import ../fields { Field }
+import ../formats { Format, Value }
+import ../templates { Learned }
+import ../tokens { Lines, Span }
+import ./columns { Numbers }
 import ./entropy { Natural }
-import ./fields { Field }
-import ./formats { Format, Value }
 import ./prediction { Earlier, Prediction }
-import ./templates { Learned }
-import ./tokens { Span }
-
-const sample_size = 32
-
-// Returns the format that reads the most of an even sample, if that's over half of it.
-pub fn choose_format(log: [u8], values: [Span]) -> Format? {
-  count = min(values.size, sample_size)
-  sample = List.filled_by(count, i => values[i * values.size / count].of(log))
-  var tried = List<Format>(), best: Format? = none, best_count = count / 2
-  for token in sample {
-    format = Format.of(token) else continue
-    if tried.has(format) { continue }
-    tried.push(format)
-    read_count = sample.count(other => format.read(other) is not none)
-    if read_count > best_count { (best, best_count) = (format, read_count) }
-    if read_count == count { break }
-  }
-
-  best
-}
 
 // A slot whose values have been read. A value is none if it's one of the literals.
 type Readings {
@@ -35,11 +16,11 @@ type Readings {
 }
 
 fn read_slot(log: [u8], spans: [Span]) -> Readings? {
-  var readings = Readings { format: try choose_format(log, spans) }
+  var readings = Readings { format: try formats.choose_format(log, spans) }
   readings.values.reserve(spans.size)
   for span in spans {
     value = readings.format.read(span.of(log))
-    if value is none { columns.add_line(edit readings.literals, span.of(log)) }
+    if value is none { tokens.add_line(edit readings.literals, span.of(log)) }
     readings.values.push(value)
   }
 

@@ -1,9 +1,9 @@
 // Turns a block into columns, choosing how each slot is coded.
-import ./columns { Columns, Lines, Stream }
-import ./fields { Field }
+import ../fields { Field }
+import ../templates
+import ../tokens { Lines, Span }
+import ./columns { Columns, Stream }
 import ./numbers
-import ./templates
-import ./tokens { Span }
 
 pub fn to_columns(log: [u8]) -> Columns {
   learned = templates.learn(log)
@@ -55,12 +55,12 @@ fn code_words(
   }
 
   var dictionary = List<u8>()
-  for entry, _ in entries { columns.add_line(edit dictionary, entry) }
+  for entry, _ in entries { tokens.add_line(edit dictionary, entry) }
   dictionary
 }
 
 fn as_lines(log: [u8], values: [Span]) -> Lines {
   var lines = List<u8>()
-  for value in values { columns.add_line(edit lines, value.of(log)) }
+  for value in values { tokens.add_line(edit lines, value.of(log)) }
   lines
 }

@@ -1,6 +1,6 @@
 // A number is coded as its difference from a prediction, so that most codes are small.
+import ../formats { Value }
 import ./entropy { Natural }
-import ./formats { Value }
 
 pub type Prediction =
   | lowest(Value)  // The slot's lowest value, for measurements.

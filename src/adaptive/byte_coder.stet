@@ -2,7 +2,7 @@
 // does, and predicts each other byte from the one before it.
 //
 // A block's texts share one history and one model, so a short text gains from the earlier ones.
-import ./damage { Damage }
+import ../damage { Damage }
 import ./entropy { Decoder, Encoder, NumberModel, Odds }
 
 // A shorter match costs about as much as its bytes would.

@@ -1,19 +1,12 @@
 // A block as columns: its templates, the order of its lines, and a stream for each slot.
-import ./damage { Damage }
+import ../damage { Damage }
+import ../fields { Field }
+import ../formats { Format, Value }
+import ../frame { BlockSize }
+import ../templates { Template }
+import ../tokens { Lines }
 import ./entropy { Natural }
-import ./fields { Field }
-import ./formats { Format, Value }
-import ./frame { BlockSize }
 import ./prediction { Earlier, Prediction }
-import ./templates { Template }
-
-// Values that are each followed by a newline, which no value has in it.
-pub type Lines = List<u8>
-
-pub fn add_line(edit lines: Lines, value: [u8]) {
-  lines.extend(value)
-  lines.push('\n')
-}
 
 // `literals` are the values that the format can't write exactly.
 pub data Numbers {

@@ -6,17 +6,17 @@
 //   the leftover lines
 //   the dictionaries    their number, and the text of each
 //   each slot's stream  its kind, and a value for each line that its template has
+import ../costs { Cost, Costs, Part }
+import ../damage { Damage }
+import ../fields { Field }
+import ../formats { Format, Value }
+import ../frame { BlockSize }
+import ../templates { Template }
+import ../tokens { Lines }
 import ./byte_coder
-import ./columns { Columns, Lines, Numbers, Stream }
-import ./costs { Cost, Costs, Part }
-import ./damage { Damage }
+import ./columns { Columns, Numbers, Stream }
 import ./entropy { Decoder, Encoder, NumberModel, Odds, Width }
-import ./fields { Field }
-import ./formats { Format, Value }
-import ./frame { BlockSize }
 import ./prediction { Prediction }
-import ./templates { Template }
-import ./tokens
 
 // Each byte of a log is in at most one text, and a value gains a newline.
 fn text_capacity(log_size: BlockSize) -> byte_coder.Capacity { 2 * log_size }

@@ -3,7 +3,7 @@
 // Each bit is coded against the odds that have been learned for its place, so no frequency tables
 // are stored, and a stream of ten values costs little. The range has 64 bits and is topped up 32 at
 // a time, which makes that branch rare. Coding the bit itself takes no branch.
-import ./damage { Damage }
+import ../damage { Damage }
 
 const min_range = u64(1) << 32
 
