@@ -1,5 +1,5 @@
 // Packs and unpacks one block of a log. A block that wouldn't shrink is stored as it is, which its
-// size gives away. Any other starts with a byte for its method.
+// size gives away. Any other starts with a byte for its method, which choice.stet picks.
 import ./adaptive/layout as adaptive_layout
 import ./adaptive/slots
 import ./bulk/codings
@@ -8,11 +8,10 @@ import ./bulk/matching
 import ./bulk/rendering
 import ./bulk/sorting { Padded }
 import ./bulk/table { Table }
+import ./choice { Doubt, min_bulk_size, suits_bulk }
 import ./costs { Cost, Costs }
 import ./damage { Damage }
-import ./formats { Format }
 import ./frame { BlockSize }
-import ./tokens { Lines }
 import ./versions { Version }
 
 // The archive's format depends on the order of these cases.
@@ -34,34 +33,23 @@ pub fn Workspace.pack(edit self, padded: Padded) -> List<u8> {
   log = padded.log()
   packed = match take @pack_in_bulk(padded) {
     :settled(in_bulk) => in_bulk
-    :in_doubt(in_bulk) => shorter(in_bulk, pack_adaptively(log))
-    :suspect(in_bulk) => unless_far_shorter(in_bulk, pack_adaptively(log))
+    :in_doubt(in_bulk, doubt) => {
+      adaptive = pack_adaptively(log)
+      if doubt.is_borne_out(in_bulk.size, adaptive.size) { adaptive } else { in_bulk }
+    }
     :unsuited => pack_adaptively(log)
   }
 
   if packed.size >= log.size { log } else { packed }
 }
 
-fn shorter(take one: List<u8>, take other: List<u8>) -> List<u8> {
-  if other.size < one.size { other } else { one }
-}
-
-// Earlier releases kept these blocks in bulk, and an archive only changes where that costs much.
-fn unless_far_shorter(take in_bulk: List<u8>, take other: List<u8>) -> List<u8> {
-  if in_bulk.size > other.size * 5 / 4 + 200 { other } else { in_bulk }
-}
-
-// A smaller block can't pay for the tables.
-const min_bulk_size = 1 << 19
-
 type BulkOutcome =
   | settled(List<u8>)
-  | in_doubt(List<u8>)  // The adaptive method may do much better.
-  | suspect(List<u8>)   // So it may here, if the log changes partway.
-  | unsuited            // It would.
+  | in_doubt(List<u8>, Doubt)  // The adaptive method may do much better.
+  | unsuited                   // It would.
 
 fn Workspace.pack_in_bulk(edit self, padded: Padded) -> BulkOutcome {
-  claim if result is :settled(packed) | :in_doubt(packed) | :suspect(packed) {
+  claim if result is :settled(packed) | :in_doubt(packed, _) {
     packed.size >= padded.size or unpacks_to(packed, padded.log())
   }
 
@@ -85,62 +73,9 @@ fn Workspace.pack_in_bulk(edit self, padded: Padded) -> BulkOutcome {
     panic("a block that was just packed doesn't unpack to the same bytes")
   }
 
-  is_doubted = is_in_doubt(block, spent, lost_bytes, padded.size)
-  is_suspected = is_suspect(block, spent, padded.size)
+  doubt = choice.doubt_about(block, spent, lost_bytes, padded.size)
   @values = take block.values
-  if is_doubted {
-    :in_doubt(packed)
-  } else if is_suspected {
-    :suspect(packed)
-  } else {
-    :settled(packed)
-  }
-}
-
-// In bulk, a stream has one code for the whole block, and literals and leftover lines get a quick
-// coder. The adaptive method follows a log as it changes, which tells most on cheap values, on
-// names, and on numbers that carry on across messages (`lost_bytes`). The limits come from
-// comparing the two on generated logs. The farm takes six bits an item, a fifth of it for names.
-fn is_in_doubt(block: Table, spent: Costs, lost_bytes: Int, log_size: BlockSize) -> Bool {
-  size = spent.total_bytes()
-  if size < log_size / 8192 { return false }  // There's next to nothing left to save.
-  bits_per_item = 8 * size / (block.value_count() + block.order.size)
-  bits_per_item < 1
-    or 5 * (spent.bytes_of(:literals) + spent.bytes_of(:leftovers)) > size
-    or 3 * spent.bytes_of(:names) > size
-    or 8 * lost_bytes > size
-    or (bits_per_item < 4 and 16 * block.repeat_count() > block.value_count())
-}
-
-// Whether most of the block went on a counter that's kept as text, or on an order of lines that
-// takes about a bit each. A change halfway through a log can cause either.
-fn is_suspect(block: Table, spent: Costs, log_size: BlockSize) -> Bool {
-  size = spent.total_bytes()
-  if size < log_size / 8192 { return false }
-  if 8 * spent.bytes_of(:order) > 7 * size { return 4 * size < block.order.size }
-  2 * spent.bytes_of(:text) > size
-    and block.dictionaries.any(dictionary => 2 * dictionary.size > size and counts_up(dictionary))
-}
-
-// Whether many entries are numbers that are a little more than the one before, going by a sample.
-fn counts_up(dictionary: Lines) -> Bool {
-  var steps = 0
-  for i in 0..32 {
-    (_, some(rest)) = dictionary[i * dictionary.size / 32..].cut('\n') else continue
-    (one, some(later)) = rest.cut('\n') else continue
-    format = Format.of(one) else continue
-    (some(from), some(to)) = (format.read(one), format.read(later.cut('\n').0)) else continue
-    steps += Int(from < to <= from + 64)
-  }
-
-  steps >= 8
-}
-
-// The log has to be mostly templates, with enough values in each slot.
-fn suits_bulk(block: Table, log_size: BlockSize) -> Bool {
-  slot_count = block.groups.sum(group => group.slots.size)
-  is_mostly_slots = 8 * block.leftovers.size <= log_size and 3 * block.text_size() <= log_size
-  is_mostly_slots and 32 * slot_count <= block.value_count() <= log_size
+  if doubt is some(reason) { :in_doubt(packed, reason) } else { :settled(packed) }
 }
 
 fn pack_adaptively(log: [u8]) -> List<u8> {
