@@ -37,7 +37,8 @@ test "a log can't be a folder too, whatever is sorted between them" {
   expect read_back(named(["a", "a-b", "a-b.c", "a.d/e", "a/f"]), each(0..5)) fails :bad_name
 }
 
-// The ticket's rule, a pair of names at a time.
+// A slow model, a pair of names at a time. The names have to rise, none may have an empty, `.` or
+// `..` part, and none may be both a log's and a folder's.
 fn could_be_restored(names: [Text]) -> Bool {
   for i, name in names {
     if name.split('/').any(part => part == "" or part == "." or part == "..") { return false }

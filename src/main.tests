@@ -30,9 +30,10 @@ fn refusal(damage: Damage) -> CommandResult {
 
 fn unpack_to_file(bytes: [u8]) -> CommandResult { run_command("unpack -o restored", input: bytes) }
 
-// Splits an archive into its signature and its frames.
+// Splits an archive into its signature, which ends with a byte for the version, and its frames.
 fn parts_of(bytes: [u8]) -> List<List<u8>> {
-  var parts = [copy bytes[..5]].list(), rest = bytes[5..]
+  signature_size = 1 + if bytes.starts_with("FLOGDIR") { "FLOGDIR".size } else { "FLOG".size }
+  var parts = [copy bytes[..signature_size]].list(), rest = bytes[signature_size..]
   while not rest.is_empty() {
     size = frame.measure(rest)
     parts.push(rest[..size])
@@ -265,7 +266,8 @@ fn mode_while_running(command: Str) -> Int {
   seen
 }
 
-// The rule in NOTES.md, a permission at a time.
+// A slow model of a new file's mode, a permission at a time. The group or others only get what the
+// input gave them, or if the output's group is another, what it gave to both.
 fn expected_mode(input_mode: Int, umask: Int, has_same_group: Bool) -> Int {
   var mode = 0o666 & ~umask
   for others_bit in [2, 4] {
@@ -304,7 +306,7 @@ test "a new output withholds what its input does, finished or not" (bits: u8) wi
   check_new_mode(input_mode, umask, group, expected_mode(input_mode, umask, group == own_group))
 }
 
-test "the usual modes give what the owner asked for" with scenarios {
+test "common modes and umasks give a new output just what its input allows" with scenarios {
   (input_mode, umask, group, expected) = each(
     (0o600, 0o022, own_group, 0o600),
     (0o640, 0o022, own_group, 0o640),
@@ -568,11 +570,6 @@ fn packed_night(block_size: Int = 64) -> List<u8> {
   read_file_bytes("night.flog") else panic("pack succeeded")
 }
 
-// Splits a folder's archive into its signature and its frames.
-fn folder_parts_of(bytes: [u8]) -> List<List<u8>> {
-  [copy bytes[..8]].list() + parts_of(bytes[3..])[1..]
-}
-
 test "a folder's logs are printed in order, in blocks of any size" (size: u8) with scenarios {
   with_night(() => {
     bytes = packed_night(1 + Int(size))
@@ -584,7 +581,7 @@ test "a folder's logs are printed in order, in blocks of any size" (size: u8) wi
 test "a folder's logs are packed into the blocks that they would be if joined" (size: u8)
     with scenarios {
   with_night(() => {
-    apart = folder_parts_of(packed_night(1 + Int(size)))[2..]
+    apart = parts_of(packed_night(1 + Int(size)))[2..]
     joined = parts_of(packed(night_joined, 1 + Int(size)))[1..]
     expect apart.map(part => frame.read(part).packed) == joined.map(part => frame.read(part).packed)
   })
@@ -646,7 +643,7 @@ test "the report counts a folder's logs together, and its list apart" with scena
     expect rows.sum(row => row[0].replace(",", "").to_int() else 0) == bytes.size
 
     list = rows.first_where(row => row[4..].join(" ") == "list of logs") else panic("it has a row")
-    expect list[0] == "{folder_parts_of(bytes)[1].size - frame.header_size}" and list[2] == "7"
+    expect list[0] == "{parts_of(bytes)[1].size - frame.header_size}" and list[2] == "7"
   })
 }
 
@@ -790,7 +787,7 @@ test "an archive can't be relabeled as the other kind" with scenarios {
 
 test "a folder's blocks that are lost, repeated or swapped are refused" with scenarios {
   with_night(() => {
-    [start, list, a, b, end] = folder_parts_of(packed_night(200)) else panic("it has two blocks")
+    [start, list, a, b, end] = parts_of(packed_night(200)) else panic("it has two blocks")
     for frames in [end, list + end, a + b + end, list + b + a + end, list + list + a + b + end] {
       expect_folder_refused(start + frames)
     }
@@ -841,7 +838,7 @@ fn logs_in(folder: Path) -> List<(Text, List<u8>)> {
   })
 }
 
-test "the ticket's night is restored once, and packs again" with scenarios {
+test "a folder is restored only to a free name, and the copy can be packed again" with scenarios {
   with_night(() => {
     _ = packed_night()
     expect run_command("unpack night.flog -o back") == CommandResult {}
