@@ -1,37 +1,95 @@
-// These tests run the real main on a simulated machine.
+// These tests run the real main on a simulated machine. The helpers that they share come first.
 import crc
 import file_details
 import io
-import server/scenarios {
-  CommandResult, check_all_or_nothing, check_concurrent, main_host, read_file, read_file_bytes,
-  run_command, start_command, write_file,
-}
 import shlex
 import sim
 import system
 import unix { SignalKind }
+import server/scenarios {
+  CommandResult, check_all_or_nothing, check_concurrent, main_host, read_file, read_file_bytes,
+  run_command, start_command, write_file,
+}
 import ./farm { simulated_log }
 import ./search_model { expected_lines, few_letters }
 
-const sample = "frame 1 done\nframe 2 done\nframe 3 done\nframe 4 done\nframe 5 done\nframe 6 don"
+pub const sample =
+  "frame 1 done\nframe 2 done\nframe 3 done\nframe 4 done\nframe 5 done\nframe 6 don"
 
-fn with_tool(scene: fn()) {
+// Runs the scene on a machine that has `sample` in a file named log.
+pub fn with_tool(scene: fn()) {
   scenarios.run(main, autostart: false, files: [("log", sample)], scene)
 }
 
-fn packed(log: [u8], block_size: Int) -> List<u8> {
+// This also leaves the archive in a file named packed.
+pub fn packed(log: [u8], block_size: Int) -> List<u8> {
   expect run_command("pack -o packed --block-size {block_size}", input: log) == CommandResult {}
   read_file_bytes("packed") else panic("pack succeeded")
 }
 
-fn refusal(damage: Damage) -> CommandResult {
+pub fn unpack_to_file(bytes: [u8]) -> CommandResult {
+  run_command("unpack -o restored", input: bytes)
+}
+
+// A folder's logs, in the order of their names.
+pub const night: List<(Text, Text)> = [
+  (".queue", "2 jobs waiting\n"),
+  ("Zoë's test.log", ""),
+  ("sh010-fx/smoke.9.log", "00:00:02  90MB | frame 0009 started on node112\n"),
+  ("sh010.log", "job sh010 submitted with 2 frames\n"),
+  (
+    "sh010/beauty.10.log",
+    "00:00:01  86MB | frame 0010 started on node007\r\n00:01:40 998MB | ERROR  out of mem",
+  ),
+  (
+    "sh010/beauty.9.log",
+    "00:00:01  84MB | frame 0009 started on node041\n00:04:12 912MB | frame 0009 done in 251.20s\n",
+  ),
+  ("win\\node3.log", "no last newline"),
+]
+
+pub const night_joined = night.map(((_, log)) => copy log).join("")
+
+pub const night_listed = """
+  15 .queue
+  0 Zoë's test.log
+  47 sh010-fx/smoke.9.log
+  34 sh010.log
+  82 sh010/beauty.10.log
+  91 sh010/beauty.9.log
+  15 win\\x5cnode3.log
+
+  """
+
+// Runs the scene on a machine that also has those logs in a folder named night.
+pub fn with_night(scene: fn()) {
+  with_tool(() => {
+    for (name, log) in night { write_file("night/{name}", log) }
+    scene()
+  })
+}
+
+pub fn packed_night(block_size: Int = 64) -> List<u8> {
+  expect run_command("pack night -o night.flog --block-size {block_size}") == CommandResult {}
+  read_file_bytes("night.flog") else panic("pack succeeded")
+}
+
+pub fn refusal(damage: Damage) -> CommandResult {
   CommandResult { exit_code: 1, stderr: "farmlog: {damage.message}\n" }
 }
 
-fn unpack_to_file(bytes: [u8]) -> CommandResult { run_command("unpack -o restored", input: bytes) }
+pub const would_replace = CommandResult {
+  exit_code: 2,
+  stderr: "farmlog: the output would replace the input\n",
+}
+
+pub const inside = CommandResult {
+  exit_code: 2,
+  stderr: "farmlog: the output would be inside the folder, or replace one of its logs\n",
+}
 
 // Splits an archive into its signature, which ends with a byte for the version, and its frames.
-fn parts_of(bytes: [u8]) -> List<List<u8>> {
+pub fn parts_of(bytes: [u8]) -> List<List<u8>> {
   signature_size = 1 + if bytes.starts_with("FLOGDIR") { "FLOGDIR".size } else { "FLOG".size }
   var parts = [copy bytes[..signature_size]].list(), rest = bytes[signature_size..]
   while not rest.is_empty() {
@@ -41,6 +99,39 @@ fn parts_of(bytes: [u8]) -> List<List<u8>> {
   }
 
   parts
+}
+
+// Makes a folder's archive of these blocks, with every checksum right.
+pub fn forged(blocks: [Text]) -> List<u8> {
+  var bytes = concat(["FLOGDIR", [u8(3)]]), log_checksum = u32(258)
+  for block in blocks + [""] {
+    log_checksum = crc.crc32c(log_checksum, block)
+    bytes.extend(frame.write(frame.Frame {
+      log_size: block.size,
+      log_checksum,
+      packed: block.bytes,
+    }))
+  }
+
+  bytes
+}
+
+pub fn set_mode(path: Path, mode: Int) {
+  main_host().run_function(() => file_details.chmod(path, mode))
+}
+
+// Whatever a command is still writing, or has left behind, has a hidden name.
+pub fn unfinished_files() -> List<Text> {
+  main_host().run_function(() => io.list_names(".")).filter(name => name.starts_with("."))
+}
+
+// Each file below the folder, with its bytes.
+pub fn logs_in(folder: Path) -> List<(Text, List<u8>)> {
+  main_host().run_function(() => {
+    top = io.Folder.open_to_read(folder)
+    files = top.walk(enter: _ => true).filter(entry => entry.stat.kind is not :folder)
+    files.map(file => (copy file.name, top.read(file.name)))
+  })
 }
 
 test "any bytes come back, in blocks of any size" (log: List<u8>, size: u8) with scenarios {
@@ -189,11 +280,6 @@ test "a command that fails leaves the files as they were" with scenarios {
   })
 }
 
-const would_replace = CommandResult {
-  exit_code: 2,
-  stderr: "farmlog: the output would replace the input\n",
-}
-
 test "neither command replaces its input, under any of its names" with scenarios {
   command = each("pack", "unpack")
   names = ["night", "./night", "symbolic", "hard"]
@@ -233,10 +319,6 @@ test "an archive is only replaced by a command that succeeds, and doesn't read i
   })
 }
 
-fn set_mode(path: Path, mode: Int) {
-  main_host().run_function(() => file_details.chmod(path, mode))
-}
-
 fn mode_of(path: Path) -> Int? {
   main_host().run_function(() => file_details.metadata(path, follow: true)?.mode)
 }
@@ -248,10 +330,6 @@ test "a private log gets a private archive, and is restored as one" with scenari
     expect run_command("unpack packed -o restored") == CommandResult {}
     expect mode_of("restored") == 0o600
   })
-}
-
-fn unfinished_files() -> List<Text> {
-  main_host().run_function(() => io.list_names(".")).filter(name => name.starts_with("."))
 }
 
 // Runs a command, and returns each permission that its unfinished file was seen to have.
@@ -537,39 +615,6 @@ test "an archive of several blocks from each version still unpacks, and is repor
   })
 }
 
-// The next tests are about folders.
-
-// These are in the order of their names.
-const night: List<(Text, Text)> = [
-  (".queue", "2 jobs waiting\n"),
-  ("Zoë's test.log", ""),
-  ("sh010-fx/smoke.9.log", "00:00:02  90MB | frame 0009 started on node112\n"),
-  ("sh010.log", "job sh010 submitted with 2 frames\n"),
-  (
-    "sh010/beauty.10.log",
-    "00:00:01  86MB | frame 0010 started on node007\r\n00:01:40 998MB | ERROR  out of mem",
-  ),
-  (
-    "sh010/beauty.9.log",
-    "00:00:01  84MB | frame 0009 started on node041\n00:04:12 912MB | frame 0009 done in 251.20s\n",
-  ),
-  ("win\\node3.log", "no last newline"),
-]
-
-const night_joined = night.map(((_, log)) => copy log).join("")
-
-fn with_night(scene: fn()) {
-  with_tool(() => {
-    for (name, log) in night { write_file("night/{name}", log) }
-    scene()
-  })
-}
-
-fn packed_night(block_size: Int = 64) -> List<u8> {
-  expect run_command("pack night -o night.flog --block-size {block_size}") == CommandResult {}
-  read_file_bytes("night.flog") else panic("pack succeeded")
-}
-
 test "a folder's logs are printed in order, in blocks of any size" (size: u8) with scenarios {
   with_night(() => {
     bytes = packed_night(1 + Int(size))
@@ -647,11 +692,6 @@ test "the report counts a folder's logs together, and its list apart" with scena
   })
 }
 
-const inside = CommandResult {
-  exit_code: 2,
-  stderr: "farmlog: the output would be inside the folder, or replace one of its logs\n",
-}
-
 test "an output that leads inside the folder is refused, by any route" with scenarios {
   folder = each("night", "tonight/")
   outputs = [
@@ -682,17 +722,6 @@ test "an output that only seems to be inside the folder is saved" with scenarios
     expect run_command("pack night -o {output}") == CommandResult {}
   })
 }
-
-const night_listed = """
-  15 .queue
-  0 Zoë's test.log
-  47 sh010-fx/smoke.9.log
-  34 sh010.log
-  82 sh010/beauty.10.log
-  91 sh010/beauty.9.log
-  15 win\\x5cnode3.log
-
-  """
 
 test "a folder's logs are listed, and each can be had alone" with scenarios {
   with_night(() => {
@@ -796,21 +825,6 @@ test "a folder's blocks that are lost, repeated or swapped are refused" with sce
   })
 }
 
-// Makes a folder's archive of these blocks, with every checksum right.
-fn forged(blocks: [Text]) -> List<u8> {
-  var bytes = concat(["FLOGDIR", [u8(3)]]), log_checksum = u32(258)
-  for block in blocks + [""] {
-    log_checksum = crc.crc32c(log_checksum, block)
-    bytes.extend(frame.write(frame.Frame {
-      log_size: block.size,
-      log_checksum,
-      packed: block.bytes,
-    }))
-  }
-
-  bytes
-}
-
 test "a forged list is refused if a name is unsafe or clashes, in any batch" with scenarios {
   name = each("a", "a/b", "b/../../log", "b//c", "b/.", "b/", "b\u{0}c", "/b", "../log", "A")
   with_tool(() => {
@@ -826,15 +840,6 @@ test "a forged list is refused if a name is unsafe or clashes, in any batch" wit
 
     expect not main_host().run_function(() => io.exists("new")) and unfinished_files().is_empty()
     expect read_file("log") == sample
-  })
-}
-
-// Each file below the folder, with its bytes.
-fn logs_in(folder: Path) -> List<(Text, List<u8>)> {
-  main_host().run_function(() => {
-    top = io.Folder.open_to_read(folder)
-    files = top.walk(enter: _ => true).filter(entry => entry.stat.kind is not :folder)
-    files.map(file => (copy file.name, top.read(file.name)))
   })
 }
 
@@ -1056,8 +1061,6 @@ test "logs that are alike are each kept, and are restored beside others" with sc
   })
 }
 
-// The next tests are about logs that change while they're being packed.
-
 // Packs `path` again and again, making `change` before each of its file operations in turn, and at
 // last not at all. `check` is given the result, and a failure must have saved nothing.
 fn at_each_moment(path: Str, prepare: fn(), change: concurrent fn(), check: fn(CommandResult)) {
@@ -1205,8 +1208,6 @@ test "a log that's made at any moment doesn't keep the others from being packed"
     )
   )
 }
-
-// The rest of this file is about searching.
 
 const troubled_night: List<(Text, Text)> = [
   (
