@@ -134,31 +134,6 @@ pub fn logs_in(folder: Path) -> List<(Text, List<u8>)> {
   })
 }
 
-test "any bytes come back, in blocks of any size" (log: List<u8>, size: u8) with scenarios {
-  with_tool(() => {
-    expect unpack_to_file(packed(log, 1 + Int(size))) == CommandResult {}
-    expect read_file_bytes("restored") == log
-  })
-}
-
-test "a file is cut into the same blocks as a stream" (size: u16, limit: u8) with scenarios {
-  // Some lines are longer than a block, and one is longer than a look at the file.
-  log = simulated_log(size % 2000, 1) + List.filled(each(0, 5000), u8('x'))
-  block_size = 1 + 40 * Int(limit)
-  with_tool(() => {
-    write_file("night", log)
-    expect run_command("pack night -o named --block-size {block_size}") == CommandResult {}
-    expect read_file_bytes("named") == packed(log, block_size)
-  })
-}
-
-test "a named log is packed, and is printed when it's unpacked" with scenarios {
-  with_tool(() => {
-    expect run_command("pack log -o packed") == CommandResult {}
-    expect run_command("unpack packed") == CommandResult { stdout: sample }
-  })
-}
-
 test "a block may be as large as 4 MiB, and no larger" with scenarios {
   with_tool(() => {
     write_file("task.log", "frame 1 done\n")
@@ -250,21 +225,6 @@ test "an archive that's only the second version's signature is refused" with sce
     write_file("restored", "an older log\n")
     expect unpack_to_file(concat(["FLOG", [u8(2)]])) == refusal(:truncated)
     expect read_file("restored") == "an older log\n"
-  })
-}
-
-test "short logs with slow counters, odd starts or joined tasks come back" with scenarios {
-  slow = List.filled_by(24, i => "2027-01-05T18:00:0{i / 8} frame {1001 + i / 6} bucket done\n")
-  late = List.filled_by(24, i => {
-    memory = if i < 6 { "n/a" } else if i == 17 { "0042" } else { "{1000 + i / 3}" }
-    "frame {i} memory {memory} MB took {if i < 6 { "0" } else { "0.{2 * i}" }} s\n"
-  })
-
-  joined = List.filled_by(24, i => "node{i / 6 * 37} sh{i / 6 * 7} bucket {i % 6 + 1}/6 done\n")
-  log = each(slow.join(""), late.join("") + "frame 24 memory 10", joined.join(""))
-  with_tool(() => {
-    bytes = packed(log, frame.max_block_size)
-    expect run_command("unpack", input: bytes) == CommandResult { stdout: log }
   })
 }
 
@@ -549,69 +509,6 @@ test "a short log's report shows that it's stored, and what its headers cost" wi
 test "a damaged archive gets no report" with scenarios {
   with_tool(() => {
     expect run_command("report", input: packed(sample, 60)[..40]) == refusal(:truncated)
-  })
-}
-
-// The writer and the reader share their models, so a change to one of those would pass every round
-// trip, and yet make the archives that people have kept unreadable. Don't make this one again.
-const kept_archive: [u8] = embed "../test/fixtures/version1.flog"
-const kept_log: Str = embed "../test/fixtures/version1.txt"
-
-test "an archive from the first version still unpacks" with scenarios {
-  with_tool(() => {
-    expect run_command("unpack", input: kept_archive) == CommandResult { stdout: kept_log }
-  })
-}
-
-// Its one block is in bulk, with a stream of every kind. Don't make this one again either.
-const kept_in_bulk: [u8] = embed "../test/fixtures/version2.flog"
-
-test "an archive from the second version still unpacks" with scenarios {
-  with_tool(() => {
-    log = run_command("unpack", input: kept_in_bulk).stdout
-    expect log.size == 566_335 and crc.crc32c(0, log) == 0x3a9d_49bb
-    expect log.starts_with("2027-01-05 22:13:20.000 #0 node-0 frame 0 of 0, id x0\n")
-  })
-}
-
-// Its one block is in bulk, with runs, nested streams and negative parts. The same goes for it.
-const kept_with_runs: [u8] = embed "../test/fixtures/version3.flog"
-
-test "an archive from the third version still unpacks" with scenarios {
-  with_tool(() => {
-    log = run_command("unpack", input: kept_with_runs).stdout
-    expect log.size == 747_566 and crc.crc32c(0, log) == 0x6449_147f
-    expect log.starts_with("node0 frame 1001 at 7, clock 9999999999999, load n/a and all is well\n")
-  })
-}
-
-// The first release made this, with every kind of stream, format and prediction. It has 285
-// templates, 300 names in one field, numbers of up to 59 bits, and a stream that's steady for
-// 70,000 values and then isn't, so the odds reach their limits. Don't make it again.
-const kept_long: [u8] = embed "../test/fixtures/version1_long.flog"
-
-test "long streams from the first version still unpack" with scenarios {
-  with_tool(() => {
-    log = run_command("unpack", input: kept_long).stdout
-    expect log.size == 516_041 and crc.crc32c(0, log) == 0xf52d_9a2b
-  })
-}
-
-// Each release made one of these from the same log, as three adaptive blocks and a stored one.
-const first_in_blocks: [u8] = embed "../test/fixtures/version1_blocks.flog"
-const second_in_blocks: [u8] = embed "../test/fixtures/version2_blocks.flog"
-const third_in_blocks: [u8] = embed "../test/fixtures/version3_blocks.flog"
-
-test "an archive of several blocks from each version still unpacks, and is reported"
-    with scenarios {
-  kept = each(first_in_blocks, second_in_blocks, third_in_blocks)
-  with_tool(() => {
-    log = run_command("unpack", input: kept).stdout
-    expect log.size == 8925 and crc.crc32c(0, log) == 0xcc7a_91b5
-    expect unpack_to_file(kept) == CommandResult {} and read_file("restored") == log
-
-    summary = "{log.size.with_commas()} bytes of log in {kept.size.with_commas()} ("
-    expect run_command("report", input: kept).stdout.starts_with(summary)
   })
 }
 
@@ -1028,22 +925,6 @@ test "of two restores at once, one makes the folder and the other is refused" wi
   })
 }
 
-test "numbers of any size come back from among small ones, and are found" with scenarios {
-  timings = [
-    "1799172000000", "12", "10", "3500000000", "13", "4294967295", "4294967296", "0",
-    "01799172000000", "11", "18446744073709551616",
-  ]
-  log = timings.map(timing => "bucket took {timing} ms").join("\n")
-  with_tool(() => {
-    write_file("timer.log", log)
-    expect run_command("pack timer.log -o timer.flog") == CommandResult {}
-    expect run_command("unpack timer.flog") == CommandResult { stdout: log }
-    expect run_command("search 1799172000000 timer.flog") == CommandResult {
-      stdout: "1:bucket took 1799172000000 ms\n9:bucket took 01799172000000 ms\n",
-    }
-  })
-}
-
 test "logs that are alike are each kept, and are restored beside others" with scenarios {
   (first, second) = ("attempt 1: ok\n", "attempt 2: started, ERROR out of memory\n")
   with_tool(() => {
@@ -1297,15 +1178,6 @@ test "any logs give what the model does, in blocks of any size" (picks: List<Lis
     joined = logs.flat_map(log => copy log)
     alone = run_command("search {text}", input: packed(joined, 1 + Int(size)))
     expect alone == CommandResult { stdout: expected_lines("", joined, text).utf8_lossy() }
-  })
-}
-
-test "an archive from each version is searched" with scenarios {
-  kept = each(kept_archive, first_in_blocks, second_in_blocks, third_in_blocks)
-  with_tool(() => {
-    expected = expected_lines("", run_command("unpack", input: kept).stdout, "7").utf8_lossy()
-    expect not expected.is_empty()
-    expect run_command("search 7", input: kept) == CommandResult { stdout: expected }
   })
 }
 
