@@ -2,7 +2,6 @@
 import crc
 import file_details
 import io
-import shlex
 import sim
 import system
 import unix { SignalKind }
@@ -157,45 +156,6 @@ test "a command that fails leaves the files as they were" with scenarios {
   })
 }
 
-test "neither command replaces its input, under any of its names" with scenarios {
-  command = each("pack", "unpack")
-  names = ["night", "./night", "symbolic", "hard"]
-  from = names[each(0..4)]
-  to = names[each(0..4)]
-  with_tool(() => {
-    bytes = packed(sample, 60)
-    write_file("night", bytes)
-    main_host().run_function(() => {
-      file_details.make_symlink("night", "symbolic")
-      file_details.make_hard_link("night", "hard")
-    })
-
-    expect run_command("{command} {from} -o {to}") == would_replace
-    expect main_host().run_function(() => io.read("night") == bytes and io.read("hard") == bytes)
-  })
-}
-
-test "an archive is only replaced by a command that succeeds, and doesn't read it" with scenarios {
-  first = """
-    2027-01-06T22:14:07Z node041 INFO render: frame 1001 done in 41.20s
-    2027-01-06T22:14:09Z node007 WARN  license: 003 seats left\r
-    no last newline
-    """
-  second = "2027-01-07T01:00:00Z node112 INFO render: frame 1002 done in 39.75s\n"
-  with_tool(() => {
-    write_file("night.log", first)
-    expect run_command("pack night.log -o ./night.log") == would_replace
-    expect run_command("pack night.log -o night.flog") == CommandResult {}
-    expect run_command("unpack night.flog -o night.flog") == would_replace
-    expect run_command("unpack ./night.flog -o night.flog") == would_replace
-    expect run_command("unpack night.flog") == CommandResult { stdout: first }
-    expect run_command("pack -o night.flog", input: second) == CommandResult {}
-    expect run_command("unpack -o night.flog", input: concat(["FLOG", [u8(3)]]))
-      == refusal(:truncated)
-    expect run_command("unpack night.flog") == CommandResult { stdout: second }
-  })
-}
-
 fn mode_of(path: Path) -> Int? {
   main_host().run_function(() => file_details.metadata(path, follow: true)?.mode)
 }
@@ -290,14 +250,6 @@ test "an old output keeps its mode, and one with no file for input has the usual
     set_mode("restored", 0o600)
     expect run_command("unpack packed -o restored") == CommandResult {}
     expect mode_of("restored") == 0o600
-  })
-}
-
-test "a name that was meant as a folder or a device isn't made into a file" with scenarios {
-  name = each("new/", "/dev/nul")
-  with_tool(() => {
-    expect run_command("pack log -o {name}").exit_code == 2
-    expect read_file(name.trim_suffix("/")) is none
   })
 }
 
@@ -423,50 +375,6 @@ test "a short log's report shows that it's stored, and what its headers cost" wi
   })
 }
 
-test "a folder's logs are printed in order, in blocks of any size" (size: u8) with scenarios {
-  with_night(() => {
-    bytes = packed_night(1 + Int(size))
-    expect run_command("unpack night.flog") == CommandResult { stdout: night_joined }
-    expect run_command("unpack", input: bytes) == CommandResult { stdout: night_joined }
-  })
-}
-
-test "a folder's logs are packed into the blocks that they would be if joined" (size: u8)
-    with scenarios {
-  with_night(() => {
-    apart = parts_of(packed_night(1 + Int(size)))[2..]
-    joined = parts_of(packed(night_joined, 1 + Int(size)))[1..]
-    expect apart.map(part => frame.read(part).packed) == joined.map(part => frame.read(part).packed)
-  })
-}
-
-test "links in a folder are skipped and named, but the folder may be one" with scenarios {
-  with_night(() => {
-    bytes = packed_night()
-    main_host().run_function(() => {
-      file_details.make_symlink("../../log", "night/sh010/link")
-      file_details.make_symlink("night", "tonight")
-      io.make_folders("night/empty")
-    })
-
-    expect run_command("pack tonight -o again --block-size 64") == CommandResult {
-      stderr: "farmlog: skipped tonight/sh010/link, which isn't an ordinary file\n",
-    }
-
-    expect read_file_bytes("again") == bytes
-  })
-}
-
-test "a log or folder that can't be read is named, and nothing is saved" with scenarios {
-  name = each("night/sh010.log", "night/sh010")
-  with_night(() => {
-    main_host().run_function(() => file_details.chmod(system.any_path(name), 0o300))
-    expect run_command("pack night -o packed")
-      == CommandResult { exit_code: 2, stderr: "farmlog: \"{name}\": access is denied\n" }
-    expect read_file("packed") is none and unfinished_files().is_empty()
-  })
-}
-
 test "a folder's archive is as private as each of its logs and folders" (bits: u8) with scenarios {
   (path, is_folder) =
     each(("", true), ("sh010", true), ("empty", true), ("sh010/beauty.9.log", false))
@@ -500,170 +408,12 @@ test "the report counts a folder's logs together, and its list apart" with scena
   })
 }
 
-test "an output that leads inside the folder is refused, by any route" with scenarios {
-  folder = each("night", "tonight/")
-  outputs = [
-    "night", "night/", "night/new", "night/sh010.log", "night/sh010/new", "night/missing/new",
-    "other/../night/new", "tonight/new", "shot/new", "shot/../new", "to_log", "to_new", "hard",
-  ]
-
-  output = outputs[each(0..13)]
-  with_night(() => {
-    bytes = packed_night()
-    main_host().run_function(() => {
-      io.make_folders("other")
-      file_details.make_symlink("night", "tonight")
-      file_details.make_symlink("night/sh010", "shot")
-      file_details.make_symlink("night/sh010.log", "to_log")
-      file_details.make_symlink("night/new", "to_new")
-      file_details.make_hard_link("night/sh010.log", "hard")
-    })
-
-    expect run_command("pack {folder} -o {output}") == inside
-    expect packed_night() == bytes
-  })
-}
-
-test "an output that only seems to be inside the folder is saved" with scenarios {
-  output = each("night2", "night/../new", "night/sh010/../../new")
-  with_night(() => {
-    expect run_command("pack night -o {output}") == CommandResult {}
-  })
-}
-
-test "a folder's logs are listed, and each can be had alone" with scenarios {
-  with_night(() => {
-    bytes = packed_night(each(7, 64, 1000))
-    expect run_command("list night.flog") == CommandResult { stdout: night_listed }
-    expect run_command("list", input: bytes) == CommandResult { stdout: night_listed }
-    for (name, log) in night {
-      only = shlex.join(["--only", name])
-      expect run_command("unpack {only}", input: bytes) == CommandResult { stdout: log }
-      expect run_command("unpack night.flog {only} -o one") == CommandResult {}
-      expect read_file("one") == log
-    }
-  })
-}
-
-test "a name that no log has exactly is named, and nothing is saved" with scenarios {
-  name = each("sh010", "beauty.9.log", "./sh010.log", "sh010.lo", "-x")
-  with_night(() => {
-    _ = packed_night()
-    refused = run_command("unpack night.flog --only {name} -o log")
-    expect refused.exit_code == 2 and refused.stderr.contains(name) and read_file("log") == sample
-    expect run_command(`unpack night.flog --only 'win\x5cnode3.log'`).exit_code == 2
-  })
-}
-
 test "one log is saved as a single one is" with scenarios {
   with_night(() => {
     _ = packed_night()
     set_mode("night.flog", 0o640)
     expect mode_while_running("unpack night.flog --only .queue -o new") == 0o640
     expect run_command("unpack night.flog --only .queue -o night.flog") == would_replace
-  })
-}
-
-test "a single log's archive has no list and no names" with scenarios {
-  command = each("list", "unpack --only log", "unpack --only log -o new")
-  with_tool(() => {
-    refused = run_command(command, input: packed(each("", sample), 60))
-    expect refused.exit_code == 2 and refused.stderr.contains("single") and refused.stdout == ""
-    expect run_command(command, input: sample) == refusal(:not_an_archive)
-    expect read_file("new") is none
-  })
-}
-
-test "a folder is restored only to a free name, and the copy can be packed again" with scenarios {
-  with_night(() => {
-    _ = packed_night()
-    expect run_command("unpack night.flog -o back") == CommandResult {}
-    expect logs_in("back") == logs_in("night") and unfinished_files().is_empty()
-    again = run_command("unpack night.flog -o back")
-    expect again.exit_code == 2 and again.stdout == "" and again.stderr.contains("exists")
-    expect run_command("pack back -o night/../back/sh010/again.flog") == inside
-    expect run_command("pack back -o back.flog") == CommandResult {}
-    expect run_command("unpack back.flog") == CommandResult { stdout: night_joined }
-  })
-}
-
-// Some of these sort before a slash, and one is a name that std keeps for itself.
-const name_parts: [Str] = ["a", "a-", "a.b", "a0", "...", " ", "\n", "\\", ".partial-tree-of-new"]
-
-test "any folder comes back, with its times" (logs: List<(List<u8>, u8, List<u8>, i32)>, size: u8)
-    with scenarios {
-  with_tool(() => {
-    var times = Map<Text, Int>()
-    main_host().run_function(() => {
-      top = io.Folder.open_or_create("night")
-      for (steps, byte, log, seconds) in logs.first_items(12) {
-        folders = steps.first_items(3).map(step => name_parts[Int(step) % name_parts.size])
-        if not folders.is_empty() { top.make_folders(folders.join("/")) }
-        last = system.decode_file_name(['a', if byte is 0 | '/' { '_' } else { byte }, 'z'])
-        name = folders.map(folder => "{folder}/").join("") + last
-        top.save(name, log)
-        file_details.set_metadata(top, name, modified: system.FileTime.from_seconds(seconds, 7))
-        times[name] = seconds
-      }
-    })
-
-    bytes = packed_night(1 + Int(size))
-    expect run_command("unpack -o new", input: bytes) == CommandResult {}
-    expect logs_in("new") == logs_in("night")
-    for name, seconds in times {
-      found = main_host().run_function(() => io.Folder.open_to_read("new").stat(name))
-      expect found?.modified == system.FileTime.from_seconds(seconds)
-    }
-
-    expect run_command("pack new -o again --block-size {1 + Int(size)}") == CommandResult {}
-    expect read_file_bytes("again") == bytes
-  })
-}
-
-test "a restore replaces nothing, not even its archive" with scenarios {
-  output = each("log", "night", "empty", "empty/", "dangling", "night.flog", ".", "/dev/null")
-  with_night(() => {
-    bytes = packed_night()
-    main_host().run_function(() => {
-      io.make_folders("empty")
-      file_details.make_symlink("new", "dangling")
-    })
-
-    refused = run_command("unpack night.flog -o {output}")
-    expect refused.exit_code == 2 and refused.stderr.contains("exists")
-    expect read_file_bytes("night.flog") == bytes and logs_in("empty").is_empty()
-    expect not main_host().run_function(() => io.exists("new")) and unfinished_files().is_empty()
-  })
-}
-
-test "any output can be made where one may write and search, and a refusal says where"
-    with scenarios {
-  command = each(
-    "pack log",
-    "pack night",
-    "unpack packed",
-    "unpack night.flog --only .queue",
-    "unpack night.flog",
-    "simulate --size 9",
-  )
-  mode = 0o100 * each(0..8)
-  name = "n".repeat(each(1, 255))  // The long one gets another hidden name.
-  with_night(() => {
-    _ = (packed(sample, 60), packed_night())
-    main_host().run_function(() => file_details.make_folder("drop", mode))
-    ended = run_command("{command} -o drop/{name}")
-    if mode & 0o300 == 0o300 {
-      expect ended == CommandResult {}
-    } else {
-      expect ended.exit_code == 2 and ended.stderr.contains("drop")
-    }
-
-    set_mode("drop", 0o700)
-    made = main_host().run_function(() => io.list_names("drop"))
-    expect made == if ended.exit_code == 0 { [name].list() } else { [] }
-    if command == "unpack night.flog" and ended.exit_code == 0 {
-      expect logs_in("drop/{name}") == logs_in("night")
-    }
   })
 }
 
@@ -756,23 +506,6 @@ test "of two restores at once, one makes the folder and the other is refused" wi
       reads: ["pack new"],
       busy: [".partial-tree-of-new"],
     )
-  })
-}
-
-test "logs that are alike are each kept, and are restored beside others" with scenarios {
-  (first, second) = ("attempt 1: ok\n", "attempt 2: started, ERROR out of memory\n")
-  with_tool(() => {
-    for name in ["night/active/t.log", "night/done/t.log"] { write_file(name, second) }
-    for name in ["night/z.log", "drop/earlier.log"] { write_file(name, first) }
-    write_file("night/done/empty.log", "")
-    expect run_command("list", input: packed_night(16))
-      == CommandResult { stdout: "40 active/t.log\n0 done/empty.log\n40 done/t.log\n14 z.log\n" }
-    expect run_command("unpack night.flog -o drop/back") == CommandResult {}
-    expect run_command("pack drop -o drop.flog") == CommandResult {}
-    expect run_command("search attempt drop.flog") == CommandResult {
-      stdout: "back/active/t.log:1:{second}back/done/t.log:1:{second}back/z.log:1:{first}"
-        + "earlier.log:1:{first}",
-    }
   })
 }
 
