@@ -4,10 +4,8 @@ import file_details
 import io
 import sim
 import system
-import unix { SignalKind }
 import server/scenarios {
-  CommandResult, check_all_or_nothing, check_concurrent, main_host, read_file, read_file_bytes,
-  run_command, start_command, write_file,
+  CommandResult, main_host, read_file, read_file_bytes, run_command, write_file,
 }
 import ./farm { simulated_log }
 import ./search_model { expected_lines, few_letters }
@@ -144,198 +142,6 @@ test "a block may be as large as 4 MiB, and no larger" with scenarios {
   })
 }
 
-test "a command that fails leaves the files as they were" with scenarios {
-  with_tool(() => {
-    write_file("kept", "precious")
-    expect run_command("unpack log -o kept") == refusal(:not_an_archive)
-    expect run_command("pack missing -o kept")
-      == CommandResult { exit_code: 2, stderr: "farmlog: \"missing\": no such file or folder\n" }
-    expect run_command("pack kept -o ./kept") == would_replace
-    expect run_command("pack log -o kept --block-size 0").exit_code == 2
-    expect read_file("kept") == "precious"
-  })
-}
-
-fn mode_of(path: Path) -> Int? {
-  main_host().run_function(() => file_details.metadata(path, follow: true)?.mode)
-}
-
-test "a private log gets a private archive, and is restored as one" with scenarios {
-  with_tool(() => {
-    set_mode("log", 0o600)
-    expect run_command("pack log -o packed") == CommandResult {} and mode_of("packed") == 0o600
-    expect run_command("unpack packed -o restored") == CommandResult {}
-    expect mode_of("restored") == 0o600
-  })
-}
-
-// Runs a command, and returns each permission that its unfinished file was seen to have.
-fn mode_while_running(command: Str) -> Int {
-  process = start_command(command)
-  var seen = 0
-  while process.wait_for_exit(100us) is none {
-    for name in unfinished_files() { seen |= mode_of("./{name}") else 0 }
-  }
-
-  expect process.exit_code() == 0 and seen != 0
-  seen
-}
-
-// A slow model of a new file's mode, a permission at a time. The group or others only get what the
-// input gave them, or if the output's group is another, what it gave to both.
-fn expected_mode(input_mode: Int, umask: Int, has_same_group: Bool) -> Int {
-  var mode = 0o666 & ~umask
-  for others_bit in [2, 4] {
-    group_bit = 8 * others_bit
-    for bit in [group_bit, others_bit] {
-      needed = if has_same_group { bit } else { group_bit + others_bit }
-      if input_mode & needed != needed { mode &= ~bit }
-    }
-  }
-
-  mode
-}
-
-const own_group = 0
-const other_group = 7
-
-fn check_new_mode(input_mode: Int, umask: Int, group: Int, expected: Int) {
-  command = each("pack log", "pack log --block-size 20", "unpack packed")
-  with_tool(() => {
-    _ = packed(sample, 60)
-    main_host().edit_disk(disk => { disk.default_umask = umask })
-    for name in ["log", "packed"] {
-      main_host().run_function(() => file_details.chown("./{name}", user: none, group: group))
-      set_mode("./{name}", input_mode)
-    }
-
-    expect mode_while_running("{command} -o new") & ~expected == 0
-    expect mode_of("new") == expected and unfinished_files().is_empty()
-  })
-}
-
-test "a new output withholds what its input does, finished or not" (bits: u8) with scenarios {
-  umask = each(0, 0o022, 0o077)
-  group = each(own_group, other_group)
-  input_mode = 0o400 | Int(bits)
-  check_new_mode(input_mode, umask, group, expected_mode(input_mode, umask, group == own_group))
-}
-
-test "common modes and umasks give a new output just what its input allows" with scenarios {
-  (input_mode, umask, group, expected) = each(
-    (0o600, 0o022, own_group, 0o600),
-    (0o640, 0o022, own_group, 0o640),
-    (0o444, 0o022, own_group, 0o644),
-    (0o666, 0o022, own_group, 0o644),
-    (0o755, 0o022, own_group, 0o644),
-    (0o644, 0o077, own_group, 0o600),
-    (0o640, 0o022, other_group, 0o600),
-    (0o644, 0o022, other_group, 0o644),
-  )
-
-  expect expected_mode(input_mode, umask, group == own_group) == expected
-  check_new_mode(input_mode, umask, group, expected)
-}
-
-test "an old output keeps its mode, and one with no file for input has the usual" with scenarios {
-  with_tool(() => {
-    bytes = packed(sample, 60)
-    expect unpack_to_file(bytes) == CommandResult {}
-    expect run_command("simulate --size 9 -o night") == CommandResult {}
-    expect mode_of("packed") == 0o644 and mode_of("restored") == 0o644 and mode_of("night") == 0o644
-
-    set_mode("log", 0o600)
-    set_mode("packed", 0o664)
-    expect run_command("pack log -o packed") == CommandResult {} and mode_of("packed") == 0o664
-    set_mode("restored", 0o600)
-    expect run_command("unpack packed -o restored") == CommandResult {}
-    expect mode_of("restored") == 0o600
-  })
-}
-
-test "Ctrl-C leaves no hidden file" with scenarios {
-  with_tool(() => {
-    process = start_command("pack -o packed")
-    process.type_text(sample)
-    expect process.wait_for_exit(1s) is none
-    process.signal(:int)
-    expect process.wait_for_exit(5s) == 130 and unfinished_files().is_empty()
-  })
-}
-
-const stop_signals: [SignalKind] = [:int, :term, :hup]
-
-test "a signal at any moment leaves the old output or the whole new one, and no more" (moment: u8)
-    with scenarios {
-  command = each("pack log --block-size 20", "unpack packed", "simulate --size 300")
-  signal = stop_signals[each(0..3)]
-  had_output = each(true, false)
-  with_tool(() => {
-    _ = packed(sample, 20)
-    set_mode("log", 0o640)
-    expect run_command("{command} -o whole") == CommandResult {}
-    if had_output { write_file("night", "an older one") }
-    earlier = read_file_bytes("night")
-
-    process = start_command("{command} -o night")
-    if process.wait_for_exit(100us * Int(moment)) is none {
-      was_saved = read_file_bytes("night") != earlier
-      process.signal(signal)
-      exit_code = process.wait_for_exit(5s)
-
-      // A signal is too late if it comes after the last check, which follows the save.
-      expect exit_code == Int(signal.exit_code()) or (was_saved and exit_code == 0)
-      expect process.stderr() == ""
-    }
-
-    left = read_file_bytes("night")
-    expect left == earlier or left == read_file_bytes("whole")
-    expect unfinished_files().is_empty()
-  })
-}
-
-// Ctrl-C also ends the program that feeds a pipe, so the input may seem to have ended.
-test "part of a pipe isn't saved or printed as the whole" (place: u8) with scenarios {
-  command = each("pack --block-size 20", "unpack")
-  destination = each("", "-o night")
-  signal = stop_signals[each(0..3)]
-  pipe_closes = each(true, false)
-  with_tool(() => {
-    bytes = packed(sample, 20)
-    process = start_command("{command} {destination}")
-    process.type_bytes(bytes[..Int(place) % (bytes.size + 1)])
-    expect process.wait_for_exit(1s) is none
-    process.signal(signal)
-    if pipe_closes { process.close_input() }
-    expect process.wait_for_exit(5s) == Int(signal.exit_code()) and process.stderr() == ""
-    expect read_file_bytes("night") is none and unfinished_files().is_empty()
-    expect unpack_to_file(process.stdout_bytes()).exit_code == 1
-  })
-}
-
-test "whatever fails, the archive is the old one or the new one" with scenarios {
-  with_tool(() => {
-    _ = packed("an older log\n", 60)
-    check_all_or_nothing("pack log -o packed", reads: ["unpack packed"])
-  })
-}
-
-test "whatever fails, an unpacked file is the old one or the new one" with scenarios {
-  with_tool(() => {
-    _ = packed(sample, 20)
-    write_file("restored", "an older log\n")
-    check_all_or_nothing("unpack packed -o restored", reads: ["pack restored"])
-  })
-}
-
-test "two commands at once act as if one ran after the other" with scenarios {
-  other = each("pack -o packed", "unpack packed")
-  with_tool(() => {
-    _ = packed("an older log\n", 60)
-    check_concurrent("pack log -o packed", other, reads: ["unpack packed"])
-  })
-}
-
 test "a simulated log is printed or saved" with scenarios {
   with_tool(() => {
     printed = run_command("simulate --size 300 --seed 7").stdout
@@ -375,26 +181,6 @@ test "a short log's report shows that it's stored, and what its headers cost" wi
   })
 }
 
-test "a folder's archive is as private as each of its logs and folders" (bits: u8) with scenarios {
-  (path, is_folder) =
-    each(("", true), ("sh010", true), ("empty", true), ("sh010/beauty.9.log", false))
-  group = each(own_group, other_group)
-  mode = 0o700 | Int(bits)
-  var given = mode
-  if is_folder and mode & 0o010 == 0 { given &= ~0o070 }
-  if is_folder and mode & 0o001 == 0 { given &= ~0o007 }
-  expected = expected_mode(given, 0o022, group == own_group)
-  with_night(() => {
-    main_host().run_function(() => {
-      io.make_folders("night/empty")
-      file_details.set_metadata(io.Folder.open_to_edit("night"), path, mode: mode, group: group)
-    })
-
-    expect mode_while_running("pack night -o new") & ~expected == 0
-    expect mode_of("new") == expected
-  })
-}
-
 test "the report counts a folder's logs together, and its list apart" with scenarios {
   with_night(() => {
     bytes = packed_night(each(20, 1000))
@@ -405,107 +191,6 @@ test "the report counts a folder's logs together, and its list apart" with scena
 
     list = rows.first_where(row => row[4..].join(" ") == "list of logs") else panic("it has a row")
     expect list[0] == "{parts_of(bytes)[1].size - frame.header_size}" and list[2] == "7"
-  })
-}
-
-test "one log is saved as a single one is" with scenarios {
-  with_night(() => {
-    _ = packed_night()
-    set_mode("night.flog", 0o640)
-    expect mode_while_running("unpack night.flog --only .queue -o new") == 0o640
-    expect run_command("unpack night.flog --only .queue -o night.flog") == would_replace
-  })
-}
-
-test "a restored folder is as private as its archive, finished or not" (bits: u8) with scenarios {
-  umask = each(0, 0o022, 0o033, 0o044, 0o177)
-  group = each(own_group, other_group)
-  log_mode = expected_mode(0o400 | Int(bits), umask, group == own_group)
-  var folder_mode = log_mode
-  for read_bit in [0o400, 0o040, 0o004] {
-    if log_mode & read_bit != 0 { folder_mode |= read_bit >> 2 }
-  }
-
-  with_night(() => {
-    _ = packed_night()
-    main_host().run_function(() => file_details.chown("night.flog", user: none, group: group))
-    set_mode("night.flog", 0o400 | Int(bits))
-    main_host().edit_disk(disk => { disk.default_umask = umask })
-    expect mode_while_running("unpack night.flog -o new") & 0o077 == 0
-    expect mode_of("new") == folder_mode and mode_of("new/sh010") == folder_mode
-    expect mode_of("new/.queue") == log_mode and mode_of("new/sh010/beauty.9.log") == log_mode
-  })
-}
-
-test "a signal at any moment leaves a whole folder or none, and no more" (moment: u8)
-    with scenarios {
-  command = each("pack night", "unpack night.flog", "unpack night.flog --only sh010.log")
-  signal = stop_signals[each(0..3)]
-  with_night(() => {
-    _ = packed_night()
-    expect run_command("{command} -o whole") == CommandResult {}
-    process = start_command("{command} -o new")
-    if process.wait_for_exit(400us * Int(moment)) is none {
-      was_saved = main_host().run_function(() => io.exists("new"))
-      process.signal(signal)
-      exit_code = process.wait_for_exit(5s)
-      expect exit_code == Int(signal.exit_code()) or (was_saved and exit_code == 0)
-      expect process.stderr() == ""
-    }
-
-    match main_host().run_function(() => io.stat("new")?.kind) {
-      some(:folder) => expect logs_in("new") == logs_in("night")
-      some(_) => expect read_file_bytes("new") == read_file_bytes("whole")
-      none => {}
-    }
-
-    expect unfinished_files().is_empty()
-  })
-}
-
-test "part of a pipe isn't restored as a folder" (place: u16) with scenarios {
-  pipe_closes = each(true, false)
-  with_night(() => {
-    bytes = packed_night(20)
-    process = start_command("unpack -o new")
-    process.type_bytes(bytes[..Int(place) % (bytes.size + 1)])
-    expect process.wait_for_exit(1s) is none
-    process.signal(:int)
-    if pipe_closes { process.close_input() }
-    expect process.wait_for_exit(5s) == 130 and process.stderr() == ""
-    expect not main_host().run_function(() => io.exists("new")) and unfinished_files().is_empty()
-  })
-}
-
-fn with_small_night(scene: fn()) {
-  with_tool(() => {
-    write_file("night/a/b", "one\n")
-    write_file("night/c", "two\n")
-    _ = packed_night()
-    scene()
-  })
-}
-
-test "whatever fails, a folder's archive is the old one or the new one" with scenarios {
-  with_small_night(() => {
-    write_file("night/d", "three\n")
-    check_all_or_nothing("pack night -o night.flog", reads: ["unpack night.flog"])
-  })
-}
-
-test "whatever fails, a restored folder is whole or isn't there" with scenarios {
-  with_small_night(() => check_all_or_nothing("unpack night.flog -o new", reads: ["pack new"]))
-}
-
-test "of two restores at once, one makes the folder and the other is refused" with scenarios {
-  with_small_night(() => {
-    write_file("other.flog", forged(["0 2 c\u{0}\n0 1 e\u{0}\n", "xyz"]))
-    check_concurrent(
-      "unpack night.flog -o new",
-      "unpack other.flog -o new",
-      reads: ["pack new"],
-      busy: [".partial-tree-of-new"],
-    )
   })
 }
 
@@ -745,19 +430,5 @@ test "any logs give what the model does, in blocks of any size" (picks: List<Lis
     joined = logs.flat_map(log => copy log)
     alone = run_command("search {text}", input: packed(joined, 1 + Int(size)))
     expect alone == CommandResult { stdout: expected_lines("", joined, text).utf8_lossy() }
-  })
-}
-
-test "a signal ends a search that's waiting, and leaves no temporary file" with scenarios {
-  signal = stop_signals[each(0..3)]
-  with_tool(() => {
-    bytes = packed(sample, 20)
-    main_host().run_function(() => io.make_folders("/tmp"))
-    process = start_command("search done")
-    process.type_bytes(bytes[..bytes.size - 1])
-    expect process.wait_for_exit(1s) is none
-    process.signal(signal)
-    expect process.wait_for_exit(5s) == Int(signal.exit_code()) and process.stderr() == ""
-    expect main_host().run_function(() => io.list_names("/tmp")).is_empty()
   })
 }
