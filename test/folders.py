@@ -8,16 +8,11 @@ import socket
 import subprocess
 from pathlib import Path
 
-program = os.environ["PROGRAM"]
+from helpers import run
+
 resource.setrlimit(resource.RLIMIT_NOFILE, (256, 256))
 os.umask(0o022)
 rng = random.Random(1)
-
-
-def run(*arguments, code=0, **options):
-    done = subprocess.run([program, *arguments], capture_output=True, timeout=120, **options)
-    assert done.returncode == code, (arguments, done.returncode, done.stderr)
-    return done
 
 
 # Opens a log a folder at a time, since its path may be too long for the system.
@@ -82,7 +77,8 @@ def check_night():
 
     joined = run("pack", input=b"".join(logs.values())).stdout
 
-    # The owner's logs pack smaller than this farm's, so a tenth of them is 590,000 bytes.
+    # An archive may be as large as its logs joined, plus their list. This list takes about 9 bytes a
+    # log, and the dearest that README.md gives takes 24, so one of nearly 30 means a fault.
     assert len(round_trip("night", logs)) <= len(joined) + 590_000
 
 
@@ -111,7 +107,7 @@ def check_special_files():
     with socket.socket(socket.AF_UNIX) as listener:
         listener.bind("special/socket")
 
-    packed = run("pack", "special")
+    packed = run("pack", "special", may_warn=True)
     assert run("list", input=packed.stdout).stdout == b"4 log\n"
     for name in [b"pipe", b"link", b"loop", b"socket"]:
         assert b"special/" + name in packed.stderr
@@ -122,36 +118,11 @@ def check_special_files():
 
     # A pipe elsewhere is written through.
     reader, writer = os.pipe()
-    run("pack", "special", "-o", f"/dev/fd/{writer}", pass_fds=[writer])
+    run("pack", "special", "-o", f"/dev/fd/{writer}", pass_fds=[writer], may_warn=True)
     assert os.read(reader, 1000) == packed.stdout
-
-
-# Nobody takes the output until a log has changed, so `pack` can't have finished with either.
-def check_changing_logs():
-    os.mkdir("live")
-    noise = rng.randbytes(3_000_000)
-    for change, code in [(lambda log: log.write(b"more"), 0), (lambda log: log.truncate(1), 2)]:
-        for name in ["a", "b"]:
-            Path("live/a").write_bytes(noise)
-            Path("live/b").write_bytes(b"so far")
-            command = [program, "pack", "live", "--block-size", "10000"]
-            pipes = {"stdout": subprocess.PIPE, "stderr": subprocess.PIPE, "bufsize": 0}
-            with subprocess.Popen(command, **pipes) as process:
-                start = process.stdout.read(1)
-                with open(f"live/{name}", "ab") as log:
-                    change(log)
-                rest, error = process.communicate(timeout=60)
-
-            assert process.returncode == code
-            if code == 0:
-                assert run("unpack", input=start + rest).stdout == noise + b"so far"
-            else:
-                assert f"live/{name}".encode() in error
-                run("unpack", input=start + rest, code=1)
 
 
 check_night()
 check_odd_names()
 check_deep()
 check_special_files()
-check_changing_logs()

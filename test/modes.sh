@@ -2,6 +2,7 @@
 # A new output has to be as private as its input, however the two are reached. A simulated machine
 # has no redirections.
 set -eu
+. "$(dirname "$0")/helpers.sh"
 umask 022
 
 # Takes a mode, and a command that has to give it to the file `new`.
@@ -13,8 +14,6 @@ check() {
     exit 1
   fi
 }
-
-farmlog() { "$PROGRAM" "$@"; }
 
 farmlog simulate --size 1000 -o pack.in
 farmlog pack pack.in -o unpack.in

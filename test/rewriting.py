@@ -5,7 +5,8 @@ import random
 import subprocess
 from pathlib import Path
 
-program = os.environ["PROGRAM"]
+from helpers import program
+
 rng = random.Random(1)
 first, second = rng.randbytes(3_000_000), rng.randbytes(3_600_000)
 heading = b"heading\n"
@@ -39,6 +40,7 @@ def pack_during(command, change):
         rest, error = process.communicate(timeout=60)
 
     back = subprocess.run([program, "unpack"], input=start + rest, capture_output=True, timeout=60)
+    assert back.returncode in (0, 1), (command, back.returncode, back.stderr)
     return process.returncode, error, back.stdout if back.returncode == 0 else None
 
 
@@ -60,6 +62,22 @@ def check_retried_task():
         expect_refused('"$PROGRAM" pack night', "night/z.log", retry)
 
     os.remove("night/z.log")
+
+
+# One log is being read when it changes, and the other is waiting its turn.
+def check_growing_and_shrinking():
+    command, whole = '"$PROGRAM" pack live', first + b"so far"
+
+    def write_logs():
+        overwrite("live/a", first)
+        overwrite("live/b", b"so far")
+
+    os.mkdir("live")
+    for path in ["live/a", "live/b"]:
+        write_logs()
+        expect_packed(command, whole, lambda: grow(path, b"more"))
+        write_logs()
+        expect_refused(command, path, lambda: os.truncate(path, 1))
 
 
 def check_log_being_read():
@@ -91,5 +109,6 @@ def check_false_sizes():
 
 os.mkdir("night")
 check_retried_task()
+check_growing_and_shrinking()
 check_log_being_read()
 check_false_sizes()

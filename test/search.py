@@ -2,21 +2,14 @@
 # Searches real archives: a whole night, texts of any bytes, and lines far too long to hold.
 import os
 import random
-import subprocess
 from concurrent.futures import ThreadPoolExecutor
 from pathlib import Path
 
-program = os.environ["PROGRAM"]
+from helpers import run
+
 os.mkdir("temp")
 os.environ["TMPDIR"] = os.path.abspath("temp")
 rng = random.Random(1)
-
-
-def run(*arguments, code=0, **options):
-    done = subprocess.run([program, *arguments], capture_output=True, timeout=120, **options)
-    assert done.returncode == code, (arguments, done.returncode, done.stderr)
-    assert code != 0 or done.stderr == b"", (arguments, done.stderr)
-    return done
 
 
 def expected(log, text, label=b""):
