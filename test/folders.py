@@ -77,8 +77,8 @@ def check_night():
 
     joined = run("pack", input=b"".join(logs.values())).stdout
 
-    # An archive may be as large as its logs joined, plus their list. This list takes about 9 bytes a
-    # log, and the dearest that README.md gives takes 24, so one of nearly 30 means a fault.
+    # An archive may be as large as its logs joined, plus their list. This list takes about 9 bytes
+    # a log, and the dearest that README.md gives takes 24, so one of nearly 30 means a fault.
     assert len(round_trip("night", logs)) <= len(joined) + 590_000
 
 
